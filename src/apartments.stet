@@ -1,0 +1,31 @@
+// The apartments that people are moving into.
+import time { Date }
+import server/backend { Staff, Tx, User }
+import ./access
+import ./state { Apartment, State }
+
+pub data Details { name: state.ApartmentName, residents: state.ResidentNames }
+
+pub data Overview { key id: Text, details: Details, moving_day: Date }
+
+// The apartments that the user may see, with the first to move in first.
+export query list(user: User, db: State) -> List<Overview> {
+  overviews = access.passes(db, user).map(pass => {
+    Apartment { name, residents, moving_day } = pass.apartment(db)
+    Overview { id: pass.apartment_id(), details: Details { name, residents }, moving_day }
+  })
+
+  overviews.sorted_by(overview => overview.moving_day)
+}
+
+export mutation add(
+  _: Staff,
+  edit db: State,
+  edit tx: Tx,
+  details: Details,
+  moving_day: Date,
+) -> Text {
+  id = tx.new_id()
+  db.put_apartment(id, Apartment { name: details.name, residents: details.residents, moving_day })
+  id
+}
