@@ -2,6 +2,7 @@
 import time { Date }
 import server/backend { Staff, Tx, User }
 import ./access
+import ./calendar
 import ./state { Apartment, State }
 
 pub data Details { name: state.ApartmentName, residents: state.ResidentNames }
@@ -25,6 +26,7 @@ export mutation add(
   details: Details,
   moving_day: Date,
 ) -> Text {
+  calendar.check_moving_day(moving_day, db.village.date_at(tx.now))
   id = tx.new_id()
   db.put_apartment(id, Apartment { name: details.name, residents: details.residents, moving_day })
   id

@@ -17,8 +17,8 @@ import ./people
 import ./routes
 import ./state { database }
 
-// Only the holder of a Pass can look inside an apartment's rows.
-claim never uses private_rows.read_as except [access.pass]
+// Only the rules, and the holder of a Pass, can look inside an apartment's rows.
+claim never uses private_rows.read_as except [access.pass, state.State.rules]
 
 fn main() {
   system.private_file_modes()  // so that this machine's other users can't read what it saves

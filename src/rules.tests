@@ -37,3 +37,16 @@ test "only a counselor changes an apartment" {
   expect broken_by(:resident, db => db.put_apartment("willow", willow("2027-06-01"))) == rule
   expect broken_by(:resident, db => db.put_apartment("birch", willow())) == rule
 }
+
+test "only an admin changes the settings" {
+  expect broken_by(:admin, db => db.village.phone = "555 0100") is none
+  expect broken_by(:counselor, db => db.village.phone = "555 0100")
+    == "only an admin changes the settings"
+}
+
+test "a moving date is never set in the past" {
+  id = each("willow", "birch")
+  expect broken_by(:counselor, db => db.put_apartment(id, willow("2027-03-01"))) is none
+  expect broken_by(:counselor, db => db.put_apartment(id, willow("2027-02-28")))
+    == "a moving date is never set in the past"
+}

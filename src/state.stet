@@ -7,6 +7,7 @@ import server/saved_state
 import server/store
 import ./roles { Role }
 import ./rules
+import ./village { Village }
 
 // A form shows the message that follows each `where`.
 pub type UserName = Text
@@ -23,6 +24,7 @@ pub data Apartment { name: ApartmentName, residents: ResidentNames, moving_day: 
 
 // A private row's owner is its apartment's id, and access.stet says who may look inside.
 pub type State {
+  pub village: Village = Village {},
   pub names: store.Table<Text, UserName> = store.Table(),  // by user id
   pub apartments: store.Table<Text, Private<Apartment>> = store.Table(),
 }
@@ -51,7 +53,7 @@ pub State is saved_state.Stored {
   // has the prover show that no mutation or job ever breaks that rule.
   fn rules(before: State, after: State, edit tx: saved_state.Tx) {
     // A new table won't compile until it's listed here, as a reminder to give it a rule.
-    State { names: _, apartments: _ } = after
+    State { village: _, names: _, apartments: _ } = after
 
     kept_names = tx.keeps_rule(
       "only a counselor sets someone else's name",
@@ -64,6 +66,18 @@ pub State is saved_state.Stored {
       rules.counselors_keep_apartments(before, after, tx),
     )
     proved require kept_apartments
+
+    kept_village = tx.keeps_rule(
+      "only an admin changes the settings",
+      rules.admins_keep_village(before, after, tx),
+    )
+    proved require kept_village
+
+    kept_moving_days = tx.keeps_rule(
+      "a moving date is never set in the past",
+      rules.moving_days_are_ahead(before, after, tx),
+    )
+    proved require kept_moving_days
   }
 }
 

@@ -2,12 +2,13 @@
 // import that file here.
 import calls { CallError }
 import site
-import ./layout { Plain }
 import ./account_screen
 import ./home_screen
+import ./layout { Plain }
 import ./people_screen
 import ./reset_screens
 import ./sign_in { SignInForm }
+import ./village_screen
 
 // The page's settings, which an ordinary app leaves as they are.
 const config = site.Config {}

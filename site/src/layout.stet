@@ -5,6 +5,7 @@ import router
 import widgets/dialog
 import widgets/toasts
 import ../../src/account
+import ../../src/village
 import ./sign_in { SignInAgain }
 
 // Goes around every screen.
@@ -30,13 +31,15 @@ pub view Plain(children: view()) in Layout {
 pub view Shell(children: view()) in Layout {
   live name = await Server.account.my_name()
   live is_counselor = await Server.account.is_counselor()
+  live is_admin = await Server.account.is_admin()
+  live settings = await Server.village.get()
   live section = router.segments().first() else "apartments"
 
   task live { await Server.follow_changes() }
 
   <div class="shell">
     <header>
-      <a class="brand" href="/"><Icon name={icons.swatch_book}/>"Finishes"</a>
+      <a class="brand" href="/"><Icon name={icons.swatch_book}/>{@settings.name}</a>
       <nav aria-label="Main">
         <a href="/" aria-current={if @section == "apartments" { "page" }}>
           <Icon name={icons.house}/>
@@ -45,6 +48,11 @@ pub view Shell(children: view()) in Layout {
         if @is_counselor {
           <a href="/people" aria-current={if @section == "people" { "page" }}>
             <Icon name={icons.users}/>"People"
+          </a>
+        }
+        if @is_admin {
+          <a href="/village" aria-current={if @section == "village" { "page" }}>
+            <Icon name={icons.settings}/>"Village"
           </a>
         }
       </nav>
