@@ -10,12 +10,21 @@ pub check Pass { reader: Reader }
 
 pub fn is_counselor(user: User) -> Bool { user.role >= Role.counselor.rank() }
 
+fn may_see(db: State, user: User, apartment_id: Str) -> Bool {
+  is_counselor(user) or db.households.has((apartment_id, user.id))
+}
+
 // A stranger gets the same answer whether or not the apartment exists.
 pub fn pass(db: State, user: User, apartment_id: Str) -> Pass {
-  claim succeeds == (db.apartments.has(apartment_id) and user.role >= Role.counselor.rank())
+  claim succeeds
+    == (db.apartments.has(apartment_id)
+      and (user.role >= Role.counselor.rank() or db.households.has((apartment_id, user.id))))
   claim if succeeds { result.reader.owner == apartment_id }
 
-  if not (is_counselor(user) and db.apartments.has(apartment_id)) { fail no_such_apartment() }
+  if not (may_see(db, user, apartment_id) and db.apartments.has(apartment_id)) {
+    fail no_such_apartment()
+  }
+
   Pass { reader: private_rows.read_as(apartment_id) }
 }
 
@@ -25,13 +34,20 @@ pub fn counselor_pass(db: State, counselor: Staff, apartment_id: Str) -> Pass {
 
 // A pass for each apartment that the user may see.
 pub fn passes(db: State, user: User) -> List<Pass> {
-  ids = if is_counselor(user) { db.apartments.all().keys() } else { [] }
-  ids.map(id => pass(db, user, id))
+  db.apartments.all().keys().filter(id => may_see(db, user, id)).map(id => pass(db, user, id))
 }
 
 fn no_such_apartment() -> calls.CallError { calls.not_found("We can't find that apartment.") }
 
 pub fn Pass.apartment_id(self) -> Str { @reader.owner }
+
+// The key of one of the apartment's rows.
+pub fn Pass.key(self, id: Str) -> (Text, Text) { (@apartment_id(), id) }
+
+// The user ids of the people who choose for the apartment.
+pub fn Pass.household(self, db: State) -> List<Text> {
+  db.households.all().under(@apartment_id()).keys().map(((_, user_id)) => user_id)
+}
 
 pub fn Pass.apartment(self, db: State) -> Apartment {
   @open(db.apartments.get(@apartment_id()) else fail no_such_apartment())

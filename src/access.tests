@@ -1,9 +1,13 @@
+import calls { Edit }
 import server/access_test { Customer }
 import server/scenarios { anonymous }
 import server/two_worlds
 import ./account { joined, signed_in }
+import ./helpers { add_apartment }
 import ./main { play }
 import ./people { invited }
+import ./village { Village }
+import ./households
 
 // This fails if a user can see or change what's another's, or use what's only for counselors. It
 // finds each export by itself.
@@ -31,6 +35,12 @@ test "only staff can tell what a member's email address is" with scenarios {
 }
 
 // List what a lower role may use after `except`, so that a route that's added later is refused too.
+const only_for_counselors = """
+  /_calls/* except /_calls/account/* /_calls/reset/* /_calls/session /_calls/sign_out
+  /_calls/village/get /_calls/village/today /_calls/households/list
+  /_calls/apartments/list /_calls/apartments/get
+  """
+
 const only_for_admins = """
   /_calls/village/update /_calls/people/* except /_calls/people/list /_calls/people/invite
   /_calls/people/withdraw /_calls/people/set_disabled
@@ -43,10 +53,14 @@ fn set_up_users(name: Str) -> Customer {
   expect signed_out.post("/_calls/sign_out", "").status() == 204
   ((clerk, _), (leaver, leaver_id)) =
     (invited("clerk-{name}", :counselor), invited("left-{name}", :counselor))
+  village = admin.send(Server.village.get())
+  _ = admin.send(Server.village.update(Edit.of(village, Village { ..village, phone: "555 0100" })))
+  id = add_apartment(clerk, "{name} 1", name, "2027-04-30")
+  clerk.send(Server.households.add(id, name, "{name}@example.com"))
   Customer {
     people: [user],
     staff: [copy admin, copy clerk],  // They may see every user's data.
-    staff_only: ["/_calls/people/*", "/_calls/apartments/add"],
+    staff_only: [only_for_counselors],
     refused: [(signed_out, "/_calls/account/my_name"), (clerk, only_for_admins)],
     leavers: [(leaver, admin.new_call(Server.people.set_disabled(leaver_id, true)))],
   }

@@ -9,14 +9,18 @@ pub data Details { name: state.ApartmentName, residents: state.ResidentNames }
 
 pub data Overview { key id: Text, details: Details, moving_day: Date }
 
+fn overview(db: State, pass: access.Pass) -> Overview {
+  Apartment { name, residents, moving_day } = pass.apartment(db)
+  Overview { id: pass.apartment_id(), details: Details { name, residents }, moving_day }
+}
+
 // The apartments that the user may see, with the first to move in first.
 export query list(user: User, db: State) -> List<Overview> {
-  overviews = access.passes(db, user).map(pass => {
-    Apartment { name, residents, moving_day } = pass.apartment(db)
-    Overview { id: pass.apartment_id(), details: Details { name, residents }, moving_day }
-  })
+  access.passes(db, user).map(pass => overview(db, pass)).sorted_by(it => it.moving_day)
+}
 
-  overviews.sorted_by(overview => overview.moving_day)
+export query get(user: User, db: State, id: Text) -> Overview {
+  overview(db, access.pass(db, user, id))
 }
 
 export mutation add(

@@ -16,7 +16,9 @@ pub fn names_are_own(before: State, after: State, tx: Tx) -> Bool {
 }
 
 pub fn counselors_keep_apartments(before: State, after: State, tx: Tx) -> Bool {
-  is_counselor(tx) or after.apartments.all_changes(before.apartments, (_, _, _) => false)
+  is_counselor(tx)
+    or (after.apartments.all_changes(before.apartments, (_, _, _) => false)
+      and after.households.all_changes(before.households, (_, _, _) => false))
 }
 
 pub fn admins_keep_village(before: State, after: State, tx: Tx) -> Bool {

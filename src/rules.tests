@@ -31,11 +31,12 @@ test "only a counselor sets someone else's name" {
     == "only a counselor sets someone else's name"
 }
 
-test "only a counselor changes an apartment" {
-  rule = "only a counselor changes an apartment"
+test "only a counselor changes an apartment or its household" {
+  rule = "only a counselor changes an apartment or its household"
   expect broken_by(:counselor, db => db.put_apartment("willow", willow("2027-06-01"))) is none
   expect broken_by(:resident, db => db.put_apartment("willow", willow("2027-06-01"))) == rule
   expect broken_by(:resident, db => db.put_apartment("birch", willow())) == rule
+  expect broken_by(:resident, db => db.households.put(("willow", "sam"), Moment.epoch())) == rule
 }
 
 test "only an admin changes the settings" {

@@ -27,6 +27,9 @@ pub type State {
   pub village: Village = Village {},
   pub names: store.Table<Text, UserName> = store.Table(),  // by user id
   pub apartments: store.Table<Text, Private<Apartment>> = store.Table(),
+
+  // When each person was added to a household, by apartment id and user id.
+  pub households: store.Table<(Text, Text), Moment> = store.Table(),
 }
 
 pub State is store.Tables
@@ -53,7 +56,7 @@ pub State is saved_state.Stored {
   // has the prover show that no mutation or job ever breaks that rule.
   fn rules(before: State, after: State, edit tx: saved_state.Tx) {
     // A new table won't compile until it's listed here, as a reminder to give it a rule.
-    State { village: _, names: _, apartments: _ } = after
+    State { village: _, names: _, apartments: _, households: _ } = after
 
     kept_names = tx.keeps_rule(
       "only a counselor sets someone else's name",
@@ -62,7 +65,7 @@ pub State is saved_state.Stored {
     proved require kept_names
 
     kept_apartments = tx.keeps_rule(
-      "only a counselor changes an apartment",
+      "only a counselor changes an apartment or its household",
       rules.counselors_keep_apartments(before, after, tx),
     )
     proved require kept_apartments

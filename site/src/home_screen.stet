@@ -18,7 +18,12 @@ view HomeScreen() at "/" in Shell {
   </header>
   <ul class="list">
     for overview in @overviews {
-      <li>"{overview.details.name}: {locale.date(overview.moving_day)}"</li>
+      <li>
+        <p>
+          <a href="/apartments/{overview.id}">{overview.details.name}</a>
+          ": {locale.date(overview.moving_day)}"
+        </p>
+      </li>
     }
   </ul>
   if @is_adding { <NewApartmentForm on.close={@is_adding = false}/> }

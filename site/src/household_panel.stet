@@ -1,0 +1,77 @@
+// The people who may see an apartment and choose for it.
+import avatar { Avatar }
+import widgets/dialog
+import ../../src/households { Housemate }
+import ./layout { Field }
+
+pub view HouseholdPanel(apartment_id: Text, is_counselor: Bool) {
+  live household = Server.households.list(apartment_id)
+
+  <div class="columns">
+    <section class="stack">
+      <h2>"Who can choose"</h2>
+      if @household is some(housemates) {
+        if housemates.is_empty() {
+          <p class="empty">"Nobody yet. Add the resident, and anyone who is helping them."</p>
+        }
+        <ul class="list household">
+          for housemate in housemates {
+            <HousemateRow
+              apartment_id={apartment_id}
+              housemate={housemate}
+              may_remove={is_counselor}
+            />
+          }
+        </ul>
+      }
+      if not is_counselor {
+        <p class="muted">
+          "If you'd like a relative or a friend to help, ask your counselor to add them."
+        </p>
+      }
+    </section>
+    if is_counselor { <NewcomerForm apartment_id={apartment_id}/> }
+  </div>
+}
+
+view HousemateRow(apartment_id: Text, housemate: Housemate, may_remove: Bool) {
+  fn remove() {
+    detail = "They'll no longer see this apartment. The choices that they made will stay."
+    if await dialog.confirm(
+      "Remove {housemate.name}?",
+      detail: detail,
+      accept: "Remove",
+      is_destructive: true,
+    ) {
+      await Server.households.remove(apartment_id, housemate.id)
+    }
+  }
+
+  <li>
+    <Avatar name={housemate.name}/>
+    <p>{housemate.name}</p>
+    if may_remove {
+      <button class="ghost" aria-label="Remove {housemate.name}" on.click={await remove()}>
+        "Remove"
+      </button>
+    }
+  </li>
+}
+
+view NewcomerForm(apartment_id: Text) {
+  <form
+    class="card"
+    on.submit={
+      await Server.households.add(apartment_id, form)
+      form.reset()
+    }
+  >
+    <h2>"Add someone"</h2>
+    <p class="muted">
+      "If they have no account yet, we'll email them a link to choose a password."
+    </p>
+    <Field label="Their name" name="name" required autocomplete="off"/>
+    <Field label="Their email" name="email" type="email" required autocomplete="off"/>
+    <button class="primary">"Add to the household"</button>
+  </form>
+}
