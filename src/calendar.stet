@@ -27,6 +27,14 @@ pub fn ready_day(lead_days: LeadDays, ordered_on: Date) -> Date {
   ordered_on.plus_days(lead_days) else panic("an order is never dated in the future")
 }
 
+// How far one apartment is from its moving day.
+pub data Countdown { today: Date, moving_day: Date }
+
+// This is negative once moving day has passed.
+pub fn Countdown.days_left(self) -> Int { time.days_between(@today, @moving_day) }
+
+pub fn Countdown.has_time_for(self, lead_days: LeadDays) -> Bool { fits(lead_days, @today, @moving_day) }
+
 pub fn check_moving_day(moving_day: Date, today: Date) {
   if moving_day < today {
     fail calls.invalid("That date has already passed.", field: "moving_day")

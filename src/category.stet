@@ -1,0 +1,108 @@
+// One decision about an apartment, such as its carpet: the options, the choice and the order.
+import calls
+import time { Date }
+import ./calendar { Countdown }
+import ./option { Option }
+
+pub type CategoryName = Text
+  where not it.is_blank() and it.char_count() <= 60, "Name the category, in up to 60 characters."
+
+pub data Choice { option_id: Text, user_id: Text, made_on: Date }
+
+pub data Category {
+  name: CategoryName,
+  options: Map<Text, Option>,  // by id
+  standard_id: Text,
+  choice: Choice? = none,
+  ordered_on: Date? = none,  // when the selected option was ordered
+} where options.has(standard_id) and options.has(choice?.option_id else standard_id)
+
+pub type Stage = open | defaulted | chosen | ordered
+
+// The option that the resident gets if nothing else happens.
+pub fn Category.selected_id(self) -> Text {
+  claim if @choice is some(choice) { result == choice.option_id } else { result == @standard_id }
+
+  @choice?.option_id else @standard_id
+}
+
+pub fn Category.selected(self) -> Option { @options.get(@selected_id()) else never }
+
+pub fn Category.standard(self) -> Option { @options.get(@standard_id) else never }
+
+pub fn Category.option(self, id: Str) -> Option {
+  @options.get(id) else fail calls.not_found("That option is no longer offered.")
+}
+
+// The standard applies on its own last day, since a day later it couldn't be ready in time.
+pub fn Category.stage(self, countdown: Countdown) -> Stage {
+  claim (result is :ordered) == (@ordered_on is not none)
+  claim (result is :chosen) == (@ordered_on is none and @choice is not none)
+  claim (result is :open)
+    == (@ordered_on is none and @choice is none and countdown.days_left() > @standard().lead_days)
+
+  if @ordered_on is not none { return :ordered }
+  if @choice is not none { return :chosen }
+  if countdown.days_left() <= @standard().lead_days { :defaulted } else { :open }
+}
+
+// When the selected option will be ready, supposing that it's ordered today if it hasn't been.
+pub fn Category.ready_day(self, today: Date) -> Date {
+  calendar.ready_day(@selected().lead_days, @ordered_on else today)
+}
+
+// How long after moving day that is, or 0 if it's in time.
+pub fn Category.days_late(self, countdown: Countdown) -> Int {
+  claim (result == 0)
+    == calendar.fits(@selected().lead_days, @ordered_on else countdown.today, countdown.moving_day)
+
+  max(0, time.days_between(countdown.moving_day, @ready_day(countdown.today)))
+}
+
+// ## Choosing
+
+pub fn Category.check_not_ordered(self) {
+  if @ordered_on is not none {
+    fail calls.invalid(
+      "{@selected().name} has already been ordered. That can't change unless a counselor cancels the order."
+    )
+  }
+}
+
+pub fn Category.choose(edit self, option_id: Str, user_id: Str, countdown: Countdown) {
+  claim succeeds
+    == (old @ordered_on is none
+      and (old @options).get(option_id) is some(wanted)
+      and wanted.lead_days <= time.days_between(countdown.today, countdown.moving_day))
+  claim if succeeds { @selected_id() == option_id }
+
+  // Nobody is told that they've chosen something which would be late even if it were ordered now.
+  claim if succeeds { @days_late(countdown) == 0 }
+
+  @check_not_ordered()
+  Option { name, lead_days, .. } = @option(option_id)
+  if not countdown.has_time_for(lead_days) {
+    last_day = calendar.in_words(calendar.last_day(lead_days, countdown.moving_day))
+    fail calls.invalid("{name} can't be ready by moving day. The last day for it was {last_day}.")
+  }
+
+  @choice = Choice { option_id, user_id, made_on: countdown.today }
+}
+
+// ## Ordering
+
+pub fn Category.order(edit self, countdown: Countdown) {
+  claim succeeds == ((old self).stage(countdown) is :chosen | :defaulted)
+  claim if succeeds { @ordered_on == countdown.today }
+  claim @selected_id() == (old self).selected_id()
+
+  @check_not_ordered()
+  if @stage(countdown) is :open {
+    applies_on = calendar.in_words(calendar.last_day(@standard().lead_days, countdown.moving_day))
+    fail calls.invalid(
+      "Nothing has been chosen, and the standard doesn't apply until {applies_on}."
+    )
+  }
+
+  @ordered_on = countdown.today
+}

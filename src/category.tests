@@ -1,0 +1,59 @@
+import ./helpers { day }
+
+// For a move on April 30, the last days are March 11 for wool, March 31 for loop and April 20 for
+// vinyl.
+pub fn carpet() -> Category {
+  var options = Map<Text, Option>()
+  options["loop"] = Option { name: "Oatmeal loop", lead_days: 30 }
+  options["wool"] = Option { name: "Sage wool", lead_days: 50, extra_cost: 900 }
+  options["vinyl"] = Option { name: "Quick vinyl", lead_days: 10, extra_cost: 120.50 }
+  Category { name: "Carpet", options, standard_id: "loop" }
+}
+
+fn on(today: Str, moving_day: Str = "2027-04-30") -> Countdown {
+  Countdown { today: day(today), moving_day: day(moving_day) }
+}
+
+test "an option can be chosen on its last day, and not after" {
+  var category = carpet()
+  expect category.choose("wool", "ruth", on("2027-03-12")) fails e
+    and e.message
+      == "Sage wool can't be ready by moving day. The last day for it was March 11, 2027."
+  category.choose("wool", "ruth", on("2027-03-11"))
+  expect category.selected().name == "Sage wool"
+}
+
+test "the standard applies on its last day, when it can still be ordered in time" {
+  var category = carpet()
+  expect category.order(on("2027-03-30")) fails e
+    and e.message == "Nothing has been chosen, and the standard doesn't apply until March 31, 2027."
+  expect category.stage(on("2027-03-31")) is :defaulted
+  category.order(on("2027-03-31"))
+  expect category.days_late(on("2027-04-15")) == 0
+}
+
+test "a quicker option can be chosen after the standard applies, until that's ordered" {
+  var category = carpet()
+  category.choose("vinyl", "ruth", on("2027-04-05"))
+
+  category = carpet()
+  category.order(on("2027-03-31"))
+  expect category.choose("vinyl", "ruth", on("2027-04-05")) fails e
+    and e.message.starts_with("Oatmeal loop has already been ordered.")
+}
+
+test "a choice that isn't ordered in time is kept, and gets later each day" {
+  var category = carpet()
+  category.choose("wool", "ruth", on("2027-03-11"))
+  expect category.days_late(on("2027-03-14")) == 3
+  expect category.stage(on("2027-04-10")) is :chosen and category.selected_id() == "wool"
+}
+
+test "an order is late only if moving day comes before it's ready" {
+  var category = carpet()
+  category.choose("wool", "ruth", on("2027-03-01"))
+  category.order(on("2027-03-02"))
+  expect category.ready_day(day("2027-04-01")) == day("2027-04-21")
+  expect category.days_late(on("2027-04-01", moving_day: "2027-04-21")) == 0
+  expect category.days_late(on("2027-04-01", moving_day: "2027-04-20")) == 1
+}
