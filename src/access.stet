@@ -2,6 +2,8 @@
 import calls
 import server/backend { Staff, User }
 import server/private_rows { Private, Reader }
+import ./calendar { Countdown }
+import ./category { Category }
 import ./roles { Role }
 import ./state { Apartment, State }
 
@@ -51,6 +53,19 @@ pub fn Pass.household(self, db: State) -> List<Text> {
 
 pub fn Pass.apartment(self, db: State) -> Apartment {
   @open(db.apartments.get(@apartment_id()) else fail no_such_apartment())
+}
+
+pub fn Pass.countdown(self, db: State, now: Moment) -> Countdown {
+  Countdown { today: db.village.date_at(now), moving_day: @apartment(db).moving_day }
+}
+
+pub fn Pass.category(self, db: State, id: Str) -> Category {
+  @open(db.categories.get(@key(id)) else fail calls.not_found("That category has been removed."))
+}
+
+// By id.
+pub fn Pass.categories(self, db: State) -> Map<Text, Category> {
+  Map.of(db.categories.all().under(@apartment_id()).to_list(), ((key, row)) => (key.1, @open(row)))
 }
 
 fn Pass.open<T: Copy + Owned>(self, stored: Private<T>) -> T {

@@ -3,11 +3,12 @@ import server/access_test { Customer }
 import server/scenarios { anonymous }
 import server/two_worlds
 import ./account { joined, signed_in }
-import ./helpers { add_apartment }
+import ./helpers { Home, add_apartment }
+import ./households
 import ./main { play }
+import ./option { Option }
 import ./people { invited }
 import ./village { Village }
-import ./households
 
 // This fails if a user can see or change what's another's, or use what's only for counselors. It
 // finds each export by itself.
@@ -38,7 +39,7 @@ test "only staff can tell what a member's email address is" with scenarios {
 const only_for_counselors = """
   /_calls/* except /_calls/account/* /_calls/reset/* /_calls/session /_calls/sign_out
   /_calls/village/get /_calls/village/today /_calls/households/list
-  /_calls/apartments/list /_calls/apartments/get
+  /_calls/apartments/list /_calls/apartments/get /_calls/plans/get
   """
 
 const only_for_admins = """
@@ -57,6 +58,12 @@ fn set_up_users(name: Str) -> Customer {
   _ = admin.send(Server.village.update(Edit.of(village, Village { ..village, phone: "555 0100" })))
   id = add_apartment(clerk, "{name} 1", name, "2027-04-30")
   clerk.send(Server.households.add(id, name, "{name}@example.com"))
+  home = Home { id, cora: clerk, ruth: user }
+  home.add_category("{name} carpet", ["loop", "wool"].map(kind => Option {
+    name: "{name} {kind}",
+    lead_days: 30,
+  }))
+
   Customer {
     people: [user],
     staff: [copy admin, copy clerk],  // They may see every user's data.

@@ -7,6 +7,10 @@ import ./state { Apartment, State }
 
 pub data Details { name: state.ApartmentName, residents: state.ResidentNames }
 
+pub fn Details.new(apartment: Apartment) -> Details {
+  Details { name: apartment.name, residents: apartment.residents }
+}
+
 pub data Overview { key id: Text, details: Details, moving_day: Date }
 
 fn overview(db: State, pass: access.Pass) -> Overview {

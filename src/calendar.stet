@@ -33,7 +33,9 @@ pub data Countdown { today: Date, moving_day: Date }
 // This is negative once moving day has passed.
 pub fn Countdown.days_left(self) -> Int { time.days_between(@today, @moving_day) }
 
-pub fn Countdown.has_time_for(self, lead_days: LeadDays) -> Bool { fits(lead_days, @today, @moving_day) }
+pub fn Countdown.has_time_for(self, lead_days: LeadDays) -> Bool {
+  fits(lead_days, @today, @moving_day)
+}
 
 pub fn check_moving_day(moving_day: Date, today: Date) {
   if moving_day < today {

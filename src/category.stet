@@ -106,3 +106,19 @@ pub fn Category.order(edit self, countdown: Countdown) {
 
   @ordered_on = countdown.today
 }
+
+// ## Listing options
+
+// Whether someone is counting on the selected option, because it's been chosen or ordered.
+pub fn Category.is_spoken_for(self) -> Bool { @choice is not none or @ordered_on is not none }
+
+// Adds an option, or edits one. A lead time can always change, since suppliers' do.
+pub fn Category.put_option(edit self, id: Str, take option: Option) {
+  if @is_spoken_for() and id == @selected_id() and option.terms() != @selected().terms() {
+    fail calls.invalid(
+      "{@selected().name} has been chosen or ordered, so its name and price can't change."
+    )
+  }
+
+  @options[id] = option
+}

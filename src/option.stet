@@ -11,7 +11,8 @@ pub type Money = Decimal(2)
 pub type ExtraCost = Money where 0 <= it <= 10_000_000, "Enter an amount from 0 to 10,000,000."
 
 pub type Color = Text
-  where it.size == 7 and it.strip_prefix("#")?.parse_digits(16) is not none, "Enter a color such as #d8cfbf."
+  where it.size == 7 and it.strip_prefix("#")?.parse_digits(16) is not none,
+    "Enter a color such as #d8cfbf."
 
 // How the page draws an option's swatch.
 pub type Texture = plain | fabric | wood | tile | stone | metal

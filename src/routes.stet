@@ -4,8 +4,10 @@ import server/http
 import ./account
 import ./account_mail
 import ./apartments
+import ./catalog
 import ./households
 import ./people
+import ./plans
 import ./reset
 import ./state { database }
 import ./village
@@ -21,8 +23,10 @@ pub fn config() -> http.Config {
 pub fn add(edit router: backend.Router) {
   account.add_routes(edit router)
   apartments.add_routes(edit router)
+  catalog.add_routes(edit router)
   households.add_routes(edit router)
   people.add_routes(edit router)
+  plans.add_routes(edit router)
   reset.add_routes(edit router)
   village.add_routes(edit router)
   backend.add_sign_out(edit router, database)

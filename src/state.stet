@@ -5,6 +5,7 @@ import server/members
 import server/private_rows { Private }
 import server/saved_state
 import server/store
+import ./category { Category }
 import ./roles { Role }
 import ./rules
 import ./village { Village }
@@ -27,6 +28,9 @@ pub type State {
   pub village: Village = Village {},
   pub names: store.Table<Text, UserName> = store.Table(),  // by user id
   pub apartments: store.Table<Text, Private<Apartment>> = store.Table(),
+
+  // By apartment id and category id.
+  pub categories: store.Table<(Text, Text), Private<Category>> = store.Table(),
 
   // When each person was added to a household, by apartment id and user id.
   pub households: store.Table<(Text, Text), Moment> = store.Table(),
@@ -56,7 +60,7 @@ pub State is saved_state.Stored {
   // has the prover show that no mutation or job ever breaks that rule.
   fn rules(before: State, after: State, edit tx: saved_state.Tx) {
     // A new table won't compile until it's listed here, as a reminder to give it a rule.
-    State { village: _, names: _, apartments: _, households: _ } = after
+    State { village: _, names: _, apartments: _, categories: _, households: _ } = after
 
     kept_names = tx.keeps_rule(
       "only a counselor sets someone else's name",
@@ -86,4 +90,8 @@ pub State is saved_state.Stored {
 
 pub fn State.put_apartment(edit self, id: Str, take apartment: Apartment) {
   @apartments.put(id, Private(id, apartment))
+}
+
+pub fn State.put_category(edit self, key: (Text, Text), take category: Category) {
+  @categories.put(key, Private(key.0, category))
 }

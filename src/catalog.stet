@@ -1,0 +1,74 @@
+// The counselor's list of what can be chosen for an apartment.
+import calls { Edit }
+import server/backend { Staff, Tx }
+import ./access
+import ./category { Category, CategoryName }
+import ./option { Option }
+import ./state { State }
+
+// A category begins with its standard option, so it's never without one. Returns its id.
+// allow(mass-assignment): A counselor writes all of an option.
+export mutation add_category(
+  counselor: Staff,
+  edit db: State,
+  edit tx: Tx,
+  apartment_id: Text,
+  category_name: CategoryName,
+  standard: Option,
+) -> Text {
+  pass = access.counselor_pass(db, counselor, apartment_id)
+  (id, standard_id) = (tx.new_id(), tx.new_id())
+  var options = Map<Text, Option>()
+  options[standard_id] = standard
+  db.put_category(pass.key(id), Category { name: category_name, options, standard_id })
+  id
+}
+
+export mutation rename_category(
+  counselor: Staff,
+  edit db: State,
+  apartment_id: Text,
+  category_id: Text,
+  name: Edit<CategoryName>,
+) -> CategoryName {
+  pass = access.counselor_pass(db, counselor, apartment_id)
+  var category = pass.category(db, category_id)
+  category.name = name.over(category.name)
+  db.put_category(pass.key(category_id), category)
+  category.name
+}
+
+// Returns the option's id.
+// allow(mass-assignment): A counselor writes all of an option.
+export mutation add_option(
+  counselor: Staff,
+  edit db: State,
+  edit tx: Tx,
+  apartment_id: Text,
+  category_id: Text,
+  option: Option,
+) -> Text {
+  pass = access.counselor_pass(db, counselor, apartment_id)
+  var category = pass.category(db, category_id)
+  id = tx.new_id()
+  category.put_option(id, option)
+  db.put_category(pass.key(category_id), category)
+  id
+}
+
+// allow(mass-assignment): A counselor writes all of an option.
+export mutation edit_option(
+  counselor: Staff,
+  edit db: State,
+  apartment_id: Text,
+  category_id: Text,
+  option_id: Text,
+  change: Edit<Option>,
+) -> Option {
+  pass = access.counselor_pass(db, counselor, apartment_id)
+  var category = pass.category(db, category_id)
+  edited = change.over(category.option(option_id))
+  category.put_option(option_id, edited)
+  db.put_category(pass.key(category_id), category)
+  edited
+}

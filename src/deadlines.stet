@@ -1,0 +1,44 @@
+// What's about to slip out of reach, and when each standard applies.
+import time { Date }
+import ./category { Stage }
+import ./decisions { Decision }
+
+pub type DeadlineKind = standard_applies | last_day_to_choose | last_day_to_switch
+
+pub data Deadline {
+  day: Date,
+  kind: DeadlineKind,
+  category_id: Text,
+  category: Text,
+  option_id: Text,
+  option: Text,
+}
+
+// The deadlines from today on, with the nearest first.
+pub fn upcoming(decisions: [Decision]) -> List<Deadline> {
+  decisions.flat_map(of_decision).sorted_by(deadline => (deadline.day, Int(deadline.kind)))
+}
+
+fn of_decision(decision: Decision) -> List<Deadline> {
+  decision.offers.filter(offer => offer.is_in_reach).filter_map(offer => {
+    kind = try kind_for(decision.standing.stage, is_selected: offer.id == decision.selected.id)
+    some(Deadline {
+      day: offer.last_day,
+      kind,
+      category_id: decision.id,
+      category: decision.name,
+      option_id: offer.id,
+      option: offer.option.name,
+    })
+  })
+}
+
+// What an option's last day means to the resident. It means nothing if they have it already, or if
+// an order has settled the category.
+table kind_for(stage: Stage, is_selected: Bool) -> DeadlineKind? {
+  :ordered | _     => none
+  :open    | true  => :standard_applies
+  _        | true  => none
+  :chosen  | false => :last_day_to_switch
+  _        | false => :last_day_to_choose
+}

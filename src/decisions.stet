@@ -1,0 +1,89 @@
+// A category as the page shows it, with its dates worked out.
+import time { Date }
+import ./access { Pass }
+import ./account
+import ./calendar { Countdown }
+import ./category { Category, CategoryName, Stage }
+import ./option { Money, Option }
+import ./state { State }
+
+pub data Offer {
+  key id: Text,
+  option: Option,
+  last_day: Date,
+  is_in_reach: Bool,
+  is_standard: Bool,
+}
+
+// All that choosing, ordering or removing something depends on. The page sends this back, and the
+// mutation refuses if any of it has changed since the person saw it.
+pub data Standing {
+  apartment_id: Text,
+  category_id: Text,
+  stage: Stage,
+  selected_id: Text,
+  standard_id: Text,
+  ordered_on: Date?,
+  is_late: Bool,
+  terms: List<(Text, Money)>,
+}
+
+pub data Decision {
+  key id: Text,
+  name: CategoryName,
+  standing: Standing,
+  offers: List<Offer>,  // with the standard first
+  selected: Offer,
+  standard: Offer,
+  chosen_by: Text?,
+  chosen_on: Date?,
+  ready_day: Date,
+  days_late: Int,
+}
+
+// Each of an apartment's categories, in the order that they were added.
+pub fn all(db: State, pass: Pass, countdown: Countdown) -> List<Decision> {
+  pass.categories(db).map((id, category) => Decision {
+    id,
+    name: category.name,
+    standing: Standing(pass, id, category, countdown),
+    offers: category.options.keys()
+      .map(option_id => Offer(category, option_id, countdown))
+      .sorted_by(offer => not offer.is_standard),
+    selected: Offer(category, category.selected_id(), countdown),
+    standard: Offer(category, category.standard_id, countdown),
+    chosen_by: category.choice.map(choice => account.name_of(db, choice.user_id)),
+    chosen_on: category.choice?.made_on,
+    ready_day: category.ready_day(countdown.today),
+    days_late: category.days_late(countdown),
+  })
+}
+
+fn Offer.new(category: Category, id: Str, countdown: Countdown) -> Offer {
+  option = category.options.get(id) else panic("that's one of the category's ids")
+  Offer {
+    id,
+    option,
+    last_day: calendar.last_day(option.lead_days, countdown.moving_day),
+    is_in_reach: countdown.has_time_for(option.lead_days),
+    is_standard: id == category.standard_id,
+  }
+}
+
+fn Standing.new(
+  pass: Pass,
+  category_id: Str,
+  category: Category,
+  countdown: Countdown,
+) -> Standing {
+  Standing {
+    apartment_id: pass.apartment_id(),
+    category_id,
+    stage: category.stage(countdown),
+    selected_id: category.selected_id(),
+    standard_id: category.standard_id,
+    ordered_on: category.ordered_on,
+    is_late: category.days_late(countdown) > 0,
+    terms: category.options.map((_, option) => option.terms()),
+  }
+}

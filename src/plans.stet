@@ -1,0 +1,39 @@
+// Everything that's shown for one apartment, as it stands today.
+import time { Date }
+import server/backend { Now, User }
+import ./access { Pass }
+import ./apartments { Details }
+import ./deadlines { Deadline }
+import ./decisions { Decision }
+import ./option { Money }
+import ./state { State }
+
+pub data Plan {
+  id: Text,
+  details: Details,
+  today: Date,
+  moving_day: Date,
+  decisions: List<Decision>,
+  deadlines: List<Deadline>,
+  extra_cost: Money,  // of all that's selected
+  currency: Text,
+}
+
+pub fn Plan.new(db: State, pass: Pass, now: Moment) -> Plan {
+  (apartment, countdown) = (pass.apartment(db), pass.countdown(db, now))
+  all_decisions = decisions.all(db, pass, countdown)
+  Plan {
+    id: pass.apartment_id(),
+    details: Details(apartment),
+    today: countdown.today,
+    moving_day: countdown.moving_day,
+    deadlines: deadlines.upcoming(all_decisions),
+    extra_cost: all_decisions.sum(decision => decision.selected.option.extra_cost),
+    decisions: all_decisions,
+    currency: db.village.currency,
+  }
+}
+
+export query get(user: User, db: State, now: Now, apartment_id: Text) -> Plan {
+  Plan(db, access.pass(db, user, apartment_id), now)
+}
