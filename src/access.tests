@@ -9,6 +9,7 @@ import ./main { play }
 import ./option { Option }
 import ./people { invited }
 import ./village { Village }
+import ./orders
 
 // This fails if a user can see or change what's another's, or use what's only for counselors. It
 // finds each export by itself.
@@ -39,7 +40,7 @@ test "only staff can tell what a member's email address is" with scenarios {
 const only_for_counselors = """
   /_calls/* except /_calls/account/* /_calls/reset/* /_calls/session /_calls/sign_out
   /_calls/village/get /_calls/village/today /_calls/households/list
-  /_calls/apartments/list /_calls/apartments/get /_calls/plans/get
+  /_calls/apartments/list /_calls/apartments/get /_calls/plans/get /_calls/choices/*
   """
 
 const only_for_admins = """
@@ -59,11 +60,16 @@ fn set_up_users(name: Str) -> Customer {
   id = add_apartment(clerk, "{name} 1", name, "2027-04-30")
   clerk.send(Server.households.add(id, name, "{name}@example.com"))
   home = Home { id, cora: clerk, ruth: user }
-  home.add_category("{name} carpet", ["loop", "wool"].map(kind => Option {
+  carpet = "{name} carpet"
+  home.add_category(carpet, ["loop", "wool"].map(kind => Option {
     name: "{name} {kind}",
     lead_days: 30,
   }))
 
+  home.edit_option(carpet, "{name} wool", it => Option { ..it, texture: :fabric })
+  home.choose(carpet, "{name} wool")
+  home.order(carpet)
+  clerk.send(Server.orders.cancel(home.seen(carpet)))
   Customer {
     people: [user],
     staff: [copy admin, copy clerk],  // They may see every user's data.

@@ -89,6 +89,12 @@ pub fn Category.choose(edit self, option_id: Str, user_id: Str, countdown: Count
   @choice = Choice { option_id, user_id, made_on: countdown.today }
 }
 
+pub fn Category.withdraw_choice(edit self) {
+  @check_not_ordered()
+  if @choice is none { fail calls.invalid("Nothing has been chosen.") }
+  @choice = none
+}
+
 // ## Ordering
 
 pub fn Category.order(edit self, countdown: Countdown) {
@@ -105,6 +111,11 @@ pub fn Category.order(edit self, countdown: Countdown) {
   }
 
   @ordered_on = countdown.today
+}
+
+pub fn Category.cancel_order(edit self) {
+  if @ordered_on is none { fail calls.invalid("There's no order to cancel.") }
+  @ordered_on = none
 }
 
 // ## Listing options

@@ -1,4 +1,5 @@
 // A category as the page shows it, with its dates worked out.
+import calls { CallError, Seen }
 import time { Date }
 import ./access { Pass }
 import ./account
@@ -86,4 +87,21 @@ fn Standing.new(
     is_late: category.days_late(countdown) > 0,
     terms: category.options.map((_, option) => option.terms()),
   }
+}
+
+// Edits a category, unless it has changed since the person saw it. The edit is tried first, since
+// its own refusal says more about what happened.
+pub fn change(
+  edit db: State,
+  pass: Pass,
+  now: Moment,
+  seen: Seen<Standing>,
+  make_edit: fn(edit Category, Countdown) fails CallError,
+) {
+  id = seen.value.category_id
+  (saved, countdown) = (pass.category(db, id), pass.countdown(db, now))
+  var edited = copy saved
+  make_edit(edit edited, countdown)
+  seen.check_unchanged(Standing(pass, id, saved, countdown))
+  db.put_category(pass.key(id), edited)
 }

@@ -1,11 +1,15 @@
 // What the tests share. Every scene starts on Monday, March 1, 2027, just after 09:00 UTC.
+import calls { Edit, ExportCall, Seen }
 import time { Date }
 import server/scenarios { TestClient }
 import ./account { joined }
 import ./apartments { Details }
 import ./catalog
+import ./choices
+import ./decisions { Decision, Offer, Standing }
 import ./households
 import ./option { Option }
+import ./orders
 import ./people { invited }
 import ./plans { Plan }
 
@@ -54,3 +58,36 @@ pub fn Home.add_category(self, name: Str, options: [Option]) {
 }
 
 pub fn Home.plan(self) -> Plan { @ruth.send(Server.plans.get(@id)) }
+
+pub fn Home.decision(self, category: Str) -> Decision {
+  @plan().decisions.first_where(it => it.name == category) else panic("there's no such category")
+}
+
+pub fn Home.offer(self, category: Str, option: Str) -> Offer {
+  @decision(category).offers.first_where(it => it.option.name == option)
+    else panic("there's no such option")
+}
+
+// The category as a screen that was drawn now would have it.
+pub fn Home.seen(self, category: Str) -> Seen<Standing> { Seen.of(@decision(category).standing) }
+
+// What's selected, as in "Sage wool: ordered", or "Sage wool: ordered, 3 late".
+pub fn Home.outcome(self, category: Str) -> Text {
+  Decision { selected, standing, days_late, .. } = @decision(category)
+  lateness = if days_late > 0 { ", {days_late} late" } else { "" }
+  "{selected.option.name}: {standing.stage.name}{lateness}"
+}
+
+pub fn Home.choosing(self, category: Str, option: Str) -> ExportCall<()> {
+  Server.choices.choose(@seen(category), @offer(category, option).id)
+}
+
+pub fn Home.choose(self, category: Str, option: Str) { @ruth.send(@choosing(category, option)) }
+
+pub fn Home.order(self, category: Str) { @cora.send(Server.orders.place(@seen(category))) }
+
+pub fn Home.edit_option(self, category: Str, option: Str, edited: fn(Option) -> Option) {
+  offer = @offer(category, option)
+  change = Edit.of(offer.option, edited(offer.option))
+  _ = @cora.send(Server.catalog.edit_option(@id, @decision(category).id, offer.id, change))
+}

@@ -5,7 +5,9 @@ import ./account
 import ./account_mail
 import ./apartments
 import ./catalog
+import ./choices
 import ./households
+import ./orders
 import ./people
 import ./plans
 import ./reset
@@ -24,7 +26,9 @@ pub fn add(edit router: backend.Router) {
   account.add_routes(edit router)
   apartments.add_routes(edit router)
   catalog.add_routes(edit router)
+  choices.add_routes(edit router)
   households.add_routes(edit router)
+  orders.add_routes(edit router)
   people.add_routes(edit router)
   plans.add_routes(edit router)
   reset.add_routes(edit router)

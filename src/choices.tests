@@ -1,0 +1,137 @@
+// These call the server directly, as anyone could.
+import calls { Edit }
+import tasks
+import server/scenarios { anonymous, kill, start, wait }
+import ./account { joined, signed_in }
+import ./helpers { furnished_home }
+import ./main { play }
+import ./option { Option }
+import ./village { Village }
+import ./plans
+import ./orders
+
+with scenarios
+
+test "an option is refused once its last day has passed, even for a counselor" {
+  play(() => {
+    home = furnished_home()
+    for person in [copy home.ruth, copy home.cora] {
+      expect person.send(home.choosing("Carpet", "Hand-tufted")) fails e
+        and e.message.ends_with("The last day for it was February 28, 2027.")
+    }
+  })
+}
+
+test "a last day ends at the village's midnight" {
+  play(() => {
+    home = furnished_home()
+    in_chicago = Edit.of(Village {}, Village { time_zone: "America/Chicago" })
+    _ = signed_in("admin").send(Server.village.update(in_chicago))
+
+    wait(68h + 30m)  // It's now 23:30 on March 3 in Chicago, and March 4 in UTC.
+    home.choose("Carpet", "Sage wool")
+    home.choose("Carpet", "Quick vinyl")
+    from_last_night = home.choosing("Carpet", "Sage wool")
+    wait(1h)
+    expect home.ruth.send(from_last_night) fails e
+      and e.message.contains("can't be ready by moving day")
+  })
+}
+
+test "an old screen can't replace or withdraw what has been ordered" {
+  play(() => {
+    home = furnished_home()
+    home.choose("Carpet", "Sage wool")
+    old_calls = [
+      home.choosing("Carpet", "Quick vinyl"),
+      Server.choices.withdraw(home.seen("Carpet")),
+    ]
+    home.order("Carpet")
+    for call in old_calls {
+      expect home.ruth.send(call) fails e
+        and e.message.starts_with("Sage wool has already been ordered.")
+    }
+
+    expect home.ruth.send(home.choosing("Carpet", "Quick vinyl")) fails e and e.kind is :invalid
+    expect home.outcome("Carpet") == "Sage wool: ordered"
+  })
+}
+
+test "an old screen can't undo someone else's choice, or agree to a price that it didn't show" {
+  play(() => {
+    home = furnished_home()
+    (old_carpet, old_paint) =
+      (home.choosing("Carpet", "Sage wool"), home.choosing("Paint", "Sky blue"))
+    home.cora.send(home.choosing("Carpet", "Quick vinyl"))
+    home.edit_option("Paint", "Sky blue", it => Option { ..it, extra_cost: 1800 })
+    expect home.ruth.send(old_carpet) fails e and e.code == "changed_elsewhere"
+    expect home.ruth.send(old_paint) fails e and e.code == "changed_elsewhere"
+  })
+}
+
+test "only a counselor can fall back to a standard that no longer fits" {
+  play(() => {
+    home = furnished_home()
+    home.choose("Carpet", "Quick vinyl")
+    wait(24h * 5)
+    withdrawing = Server.choices.withdraw(home.seen("Carpet"))
+    expect home.ruth.send(withdrawing) fails e and e.message.starts_with("It's too late to go back")
+    home.cora.send(withdrawing)
+    expect home.outcome("Carpet") == "Oatmeal loop: defaulted, 1 late"
+  })
+}
+
+test "a stranger can't see a plan or choose for it" {
+  play(() => {
+    (home, mal) = (furnished_home(), joined("mal"))
+    expect mal.send(Server.plans.get(home.id)) fails e and e.kind is :not_found
+    expect mal.send(home.choosing("Paint", "Sky blue")) fails e and e.kind is :not_found
+    expect anonymous().send(home.choosing("Paint", "Sky blue")) fails e and e.kind is :signed_out
+  })
+}
+
+test "only a counselor places or cancels an order, and not before there's something to order" {
+  play(() => {
+    home = furnished_home()
+    expect home.order("Paint") fails e
+      and e.message.ends_with("doesn't apply until April 23, 2027.")
+    home.choose("Paint", "Sky blue")
+    expect home.ruth.send(Server.orders.place(home.seen("Paint"))) fails e and e.kind is :forbidden
+    home.order("Paint")
+    expect home.ruth.send(Server.orders.cancel(home.seen("Paint"))) fails e and e.kind is :forbidden
+    home.cora.send(Server.orders.cancel(home.seen("Paint")))
+    expect home.outcome("Paint") == "Sky blue: chosen"
+  })
+}
+
+test "if a resident switches just as the counselor orders, exactly one of them succeeds" {
+  play(() => {
+    home = furnished_home()
+    home.choose("Carpet", "Sage wool")
+    racers = [
+      (copy home.ruth, home.choosing("Carpet", "Quick vinyl")),
+      (copy home.cora, Server.orders.place(home.seen("Carpet"))),
+    ]
+    won = simulate(
+      only: [],
+      () => tasks.map_index(2, i => racers[i].0.post_call(racers[i].1).status() == 200),
+    )
+    expect won[0] != won[1]
+    expect home.outcome("Carpet")
+      == if won[0] { "Quick vinyl: chosen" } else { "Sage wool: ordered" }
+  })
+}
+
+test "an order is saved once and lasts, even if the server crashes or its disk fails" {
+  play(() => {
+    home = furnished_home()
+    home.choose("Carpet", "Sage wool")
+    (same_call, ordering) =
+      (home.cora.with_header("idempotency-key", "k1"), Server.orders.place(home.seen("Carpet")))
+    _ = simulate(() => same_call.post_call(ordering))
+    same_call.send(ordering)
+    kill()
+    start([])
+    expect home.outcome("Carpet") == "Sage wool: ordered"
+  })
+}
