@@ -20,7 +20,7 @@ export mutation add_category(
   (id, standard_id) = (tx.new_id(), tx.new_id())
   var options = Map<Text, Option>()
   options[standard_id] = standard
-  db.put_category(pass.key(id), Category { name: category_name, options, standard_id })
+  db.add_category(pass.key(id), Category { name: category_name, options, standard_id })
   id
 }
 

@@ -1,6 +1,8 @@
 // The rules that every change to the saved data has to follow. State.rules names and enforces each.
 import server/private_rows { Private }
 import server/saved_state { Tx }
+import ./calendar { Countdown }
+import ./category { Category }
 import ./roles { Role }
 import ./state { State }
 
@@ -32,4 +34,77 @@ pub fn moving_days_are_ahead(before: State, after: State, tx: Tx) -> Bool {
     row => opened(row).moving_day,
     day => day >= today,
   )
+}
+
+// ## Categories
+// `all_changes` gives each row that changed. It's none before it's added, and after it's removed.
+
+fn countdown_for(db: State, apartment_id: Str, tx: Tx) -> Countdown? {
+  row = try db.apartments.get(apartment_id)
+  Countdown { today: db.village.date_at(tx.now), moving_day: opened(row).moving_day }
+}
+
+pub fn residents_only_choose(before: State, after: State, tx: Tx) -> Bool {
+  if is_counselor(tx) { return true }
+  after.categories.all_changes(before.categories, (key, old_row, new_row) => {
+    (some(was), some(now)) = (old_row, new_row) else return false
+    before.households.has((key.0, tx.user_id)) and differ_only_in_choice(opened(was), opened(now))
+  })
+}
+
+fn differ_only_in_choice(was: Category, now: Category) -> Bool {
+  Category { ..was, choice: none } == Category { ..now, choice: none }
+}
+
+pub fn choices_fit(before: State, after: State, tx: Tx) -> Bool {
+  after.categories.all_changes(before.categories, (key, old_row, new_row) => {
+    now = opened(new_row else return true)
+    if now.choice is none or (old_row is some(was) and opened(was).choice == now.choice) {
+      return true
+    }
+
+    countdown = countdown_for(after, key.0, tx) else return false
+    countdown.has_time_for(now.selected().lead_days)
+  })
+}
+
+pub fn orders_wait_for_residents(before: State, after: State, tx: Tx) -> Bool {
+  after.categories.all_changes(before.categories, (key, old_row, new_row) => {
+    now = opened(new_row else return true)
+    if now.ordered_on is none or (old_row is some(was) and opened(was).ordered_on is not none) {
+      return true
+    }
+
+    countdown = countdown_for(after, key.0, tx) else return false
+    now.choice is not none or countdown.days_left() <= now.standard().lead_days
+  })
+}
+
+// An order may be canceled, and goes when its apartment does.
+pub fn orders_stand(before: State, after: State) -> Bool {
+  after.categories.all_changes(before.categories, (key, old_row, new_row) => {
+    was = opened(old_row else return true)
+    if was.ordered_on is none { return true }
+    now = opened(new_row else return not after.apartments.has(key.0))
+    now.selected_id() == was.selected_id()
+      and (now.ordered_on is none or now.ordered_on == was.ordered_on)
+  })
+}
+
+pub fn terms_stand(before: State, after: State) -> Bool {
+  after.categories.all_changes(before.categories, (key, old_row, new_row) => {
+    was = opened(old_row else return true)
+    if was.choice is none and was.ordered_on is none { return true }
+    now = opened(new_row else return not after.apartments.has(key.0))
+    kept = now.options.get(was.selected_id()) else return false
+    kept.name == was.selected().name and kept.extra_cost == was.selected().extra_cost
+  })
+}
+
+pub fn new_dates_leave_categories(before: State, after: State) -> Bool {
+  after.categories.all_changes(before.categories, (key, _, _) => {
+    (some(was), some(now)) =
+      (before.apartments.get(key.0), after.apartments.get(key.0)) else return true
+    opened(now).moving_day == opened(was).moving_day
+  })
 }

@@ -1,16 +1,38 @@
 // These tests break each rule on purpose. The mutations never do, so nothing else would notice if
 // one were weakened.
 import server/saved_state
+import ./category { Choice, carpet }
 import ./helpers { day }
+import ./option { Option }
 import ./state { Apartment }
 
 fn willow(moving_day: Str = "2027-04-30") -> Apartment {
   Apartment { name: "Willow 12", residents: "Ruth", moving_day: day(moving_day) }
 }
 
+const open_key: (Text, Text) = ("willow", "open")
+const chosen_key: (Text, Text) = ("willow", "chosen")
+const ordered_key: (Text, Text) = ("willow", "ordered")
+const neighbors_key: (Text, Text) = ("aspen", "open")
+
+fn chosen(option_id: Str) -> Category {
+  Category { ..carpet(), choice: Choice { option_id, user_id: "ruth", made_on: day("2027-03-01") } }
+}
+
+fn ordered(category: Category, on: Str = "2027-03-01") -> Category {
+  Category { ..category, ordered_on: day(on) }
+}
+
+// Ruth moves in 60 days, and her neighbor in 30, which is just what the standard carpet takes.
 fn sample_state() -> State {
   var sample = State {}
   sample.put_apartment("willow", willow())
+  sample.households.put(("willow", "ruth"), Moment.epoch())
+  sample.put_category(open_key, carpet())
+  sample.put_category(chosen_key, chosen("wool"))
+  sample.put_category(ordered_key, ordered(chosen("wool")))
+  sample.put_apartment("aspen", willow("2027-03-31"))
+  sample.put_category(neighbors_key, carpet())
   sample
 }
 
@@ -50,4 +72,58 @@ test "a moving date is never set in the past" {
   expect broken_by(:counselor, db => db.put_apartment(id, willow("2027-03-01"))) is none
   expect broken_by(:counselor, db => db.put_apartment(id, willow("2027-02-28")))
     == "a moving date is never set in the past"
+}
+
+test "a resident only chooses, and only at home" {
+  rule = "a resident only chooses, and only at home"
+  expect broken_by(:resident, db => db.put_category(open_key, chosen("vinyl"))) is none
+  expect broken_by(:resident, db => db.put_category(neighbors_key, chosen("vinyl"))) == rule
+  expect broken_by(:resident, db => db.put_category(chosen_key, ordered(chosen("wool")))) == rule
+  expect broken_by(:resident, db => db.put_category(ordered_key, chosen("wool"))) == rule
+  expect broken_by(:resident, db => db.categories.remove(open_key)) == rule
+}
+
+test "an option is chosen only while it fits" {
+  rule = "an option is chosen only while it fits"
+  expect broken_by(:counselor, db => db.put_category(neighbors_key, chosen("loop"))) is none
+  expect broken_by(:counselor, db => db.put_category(neighbors_key, chosen("wool"))) == rule
+}
+
+test "the standard isn't ordered before it applies" {
+  rule = "the standard isn't ordered before it applies"
+  expect broken_by(:counselor, db => db.put_category(neighbors_key, ordered(carpet()))) is none
+  expect broken_by(:counselor, db => db.put_category(open_key, ordered(carpet()))) == rule
+}
+
+test "an order is never replaced" {
+  rule = "an order is never replaced"
+  expect broken_by(:counselor, db => db.put_category(ordered_key, chosen("wool"))) is none
+  expect broken_by(:counselor, db => db.categories.remove(ordered_key)) == rule
+  for replaced in [
+    ordered(chosen("vinyl")),
+    chosen("vinyl"),
+    ordered(chosen("wool"), on: "2027-02-01"),
+  ] {
+    expect broken_by(:counselor, db => db.put_category(ordered_key, replaced)) == rule
+  }
+}
+
+test "what's chosen or ordered keeps its name and price" {
+  rule = "what's chosen or ordered keeps its name and price"
+  expect broken_by(:counselor, db => db.categories.remove(chosen_key)) == rule
+
+  var edited = chosen("wool")
+  wool = edited.selected()
+  edited.options["wool"] =
+    each(Option { ..wool, name: "Nylon" }, Option { ..wool, extra_cost: 901 })
+  expect broken_by(:counselor, db => db.put_category(chosen_key, edited)) == rule
+}
+
+test "a new moving date alters no choice or order" {
+  broken = broken_by(:counselor, db => {
+    db.put_apartment("willow", willow("2027-03-15"))
+    db.put_category(ordered_key, chosen("wool"))
+  })
+
+  expect broken == "a new moving date alters no choice or order"
 }

@@ -85,11 +85,46 @@ pub State is saved_state.Stored {
       rules.moving_days_are_ahead(before, after, tx),
     )
     proved require kept_moving_days
+
+    kept_households = tx.keeps_rule(
+      "a resident only chooses, and only at home",
+      rules.residents_only_choose(before, after, tx),
+    )
+    proved require kept_households
+
+    kept_choices =
+      tx.keeps_rule("an option is chosen only while it fits", rules.choices_fit(before, after, tx))
+    proved require kept_choices
+
+    kept_pace = tx.keeps_rule(
+      "the standard isn't ordered before it applies",
+      rules.orders_wait_for_residents(before, after, tx),
+    )
+    proved require kept_pace
+
+    kept_orders = tx.keeps_rule("an order is never replaced", rules.orders_stand(before, after))
+    proved require kept_orders
+
+    kept_terms = tx.keeps_rule(
+      "what's chosen or ordered keeps its name and price",
+      rules.terms_stand(before, after),
+    )
+    proved require kept_terms
+
+    kept_categories = tx.keeps_rule(
+      "a new moving date alters no choice or order",
+      rules.new_dates_leave_categories(before, after),
+    )
+    proved require kept_categories
   }
 }
 
 pub fn State.put_apartment(edit self, id: Str, take apartment: Apartment) {
   @apartments.put(id, Private(id, apartment))
+}
+
+pub fn State.add_category(edit self, key: (Text, Text), take category: Category) {
+  @categories.insert(key, Private(key.0, category))
 }
 
 pub fn State.put_category(edit self, key: (Text, Text), take category: Category) {
