@@ -23,10 +23,6 @@ export query list(user: User, db: State) -> List<Overview> {
   access.passes(db, user).map(pass => overview(db, pass)).sorted_by(it => it.moving_day)
 }
 
-export query get(user: User, db: State, id: Text) -> Overview {
-  overview(db, access.pass(db, user, id))
-}
-
 export mutation add(
   _: Staff,
   edit db: State,

@@ -1,5 +1,6 @@
 // What the tests share. Every scene starts on Monday, March 1, 2027, just after 09:00 UTC.
 import calls { Edit, ExportCall, Seen }
+import test_tabs { BrowserTab }
 import time { Date }
 import server/scenarios { TestClient }
 import ./account { joined }
@@ -90,4 +91,12 @@ pub fn Home.edit_option(self, category: Str, option: Str, edited: fn(Option) -> 
   offer = @offer(category, option)
   change = Edit.of(offer.option, edited(offer.option))
   _ = @cora.send(Server.catalog.edit_option(@id, @decision(category).id, offer.id, change))
+}
+
+pub fn Home.residents_tab(self, tab: Str = "choices") -> BrowserTab {
+  @ruth.open_tab("/apartments/{@id}?tab={tab}")
+}
+
+pub fn Home.counselors_tab(self, tab: Str) -> BrowserTab {
+  @cora.open_tab("/apartments/{@id}?tab={tab}")
 }

@@ -12,7 +12,7 @@ with scenarios
 test "a counselor invites a relative, who sees the apartment until they're removed" with test_tabs {
   play(() => {
     home = empty_home()
-    (office, since) = (home.cora.open_tab("/apartments/{home.id}?tab=household"), checkpoint())
+    (office, since) = (home.counselors_tab("household"), checkpoint())
     office.type("Their name", "Dana")
     office.type("Their email", "dana@example.com")
     office.click("Add to the household")

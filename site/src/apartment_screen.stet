@@ -1,14 +1,86 @@
-// One apartment.
+// One apartment: its moving day, and a tab for each thing that there is to see or do.
+import locale
+import widgets/tabs
 import ../../src/account
-import ../../src/apartments
+import ../../src/plans { Plan }
+import ../../src/village
+import ./choices_panel { ChoicesPanel }
 import ./household_panel { HouseholdPanel }
 import ./layout { Shell }
+import ./wording
 
-view ApartmentScreen(id: Text) at "/apartments/{id}" in Shell {
-  live overview = await Server.apartments.get(id)
+table Tab   | label: Str  | is_for_residents: Bool {
+  choices   | "Choices"   | true
+  household | "Household" | true
+}
+
+view ApartmentScreen(id: Text, edit tab: Tab = :choices) at "/apartments/{id}" in Shell {
+  live plan = await Server.plans.get(id)
   live is_counselor = await Server.account.is_counselor()
+  live settings = await Server.village.get()
+  live offered = Tab.all.filter(it => it.is_for_residents or @is_counselor)
+  live shown = if @offered.has(@tab) { @tab } else { Tab.choices }
 
-  <title>{@overview.details.name}</title>
-  <h1>{@overview.details.name}</h1>
-  <HouseholdPanel apartment_id={id} is_counselor={@is_counselor}/>
+  <title>{@plan.details.name}</title>
+  <Banner plan={@plan}/>
+  <LateAlert plan={@plan}/>
+  <tabs.Tabs
+    id="apartment"
+    aria-label="This apartment"
+    items={@offered}
+    selected={@shown}
+    on.select={@tab = value}
+  >
+    view label(item) { {item.label} }
+  </tabs.Tabs>
+  <tabs.Panel id="apartment">
+    match @shown {
+      :household => <HouseholdPanel apartment_id={id} is_counselor={@is_counselor}/>
+      _ if @plan.decisions.is_empty() => <p class="empty">
+        "The counselor hasn't listed any options yet."
+      </p>
+      :choices => <ChoicesPanel plan={@plan} is_counselor={@is_counselor}/>
+    }
+  </tabs.Panel>
+  if not (@is_counselor or @settings.phone.is_blank()) {
+    <p class="muted">"Questions? Call your move-in counselor on {@settings.phone}."</p>
+  }
+}
+
+view Banner(plan: Plan) {
+  live open_count = plan.decisions.count(decision => decision.standing.stage is :open)
+  live ordered_count = plan.decisions.count(decision => decision.standing.stage is :ordered)
+
+  <div class="banner">
+    <hgroup><h1>{plan.details.name}</h1><p>{plan.details.residents}</p></hgroup>
+    <dl>
+      <div>
+        <dt>"Moving day"</dt>
+        <dd>{locale.date(plan.moving_day, :long)}</dd>
+        <dd>
+          "{locale.date(plan.moving_day, :weekday)}, {wording.how_soon(plan.moving_day, plan.today)}"
+        </dd>
+      </div>
+      <div>
+        <dt>"Still to choose"</dt>
+        <dd>"{@open_count} of {plan.decisions.size}"</dd>
+        <dd>"{@ordered_count} ordered"</dd>
+      </div>
+      <div>
+        <dt>"Extra cost"</dt>
+        <dd>{locale.money(plan.extra_cost, plan.currency)}</dd>
+        <dd>"as things stand"</dd>
+      </div>
+    </dl>
+  </div>
+}
+
+view LateAlert(plan: Plan) {
+  live late = plan.decisions
+    .filter(it => it.standing.is_late)
+    .map(it => "{it.selected.option.name} ({it.name})")
+
+  if not @late.is_empty() {
+    <p class="alert danger">"Late for moving day: {locale.list(@late)}."</p>
+  }
 }

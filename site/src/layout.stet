@@ -37,6 +37,14 @@ pub view Shell(children: view()) in Layout {
 
   task live { await Server.follow_changes() }
 
+  // Deadlines pass at midnight without anything being saved, so following changes isn't enough.
+  task follow_the_date {
+    loop {
+      await sleep(2m)
+      Server.refresh()
+    }
+  }
+
   <div class="shell">
     <header>
       <a class="brand" href="/"><Icon name={icons.swatch_book}/>{@settings.name}</a>

@@ -1,0 +1,15 @@
+.banner {
+  display: flex;
+  flex-wrap: wrap;
+  align-items: center;
+  justify-content: space-between;
+  gap: 1rem 3rem;
+  padding: clamp(1rem, 3vw, 1.75rem);
+  border-radius: calc(var(--radius) + 0.6rem);
+  background: var(--selected);
+}
+
+h1 { font-size: 2.2rem }
+dl { display: flex; flex-wrap: wrap; gap: 0.75rem 2.75rem; margin: 0 }
+dt, dd { margin: 0; color: var(--muted-foreground); font-size: 0.95rem }
+dt + dd { color: var(--foreground); font: 600 1.45rem / 1.4 var(--font-heading) }

@@ -1,0 +1,29 @@
+// The small pieces that an option or a category is drawn with.
+import ../../src/category { Stage }
+import ../../src/decisions { Standing }
+import ../../src/option { Option }
+import ./wording
+
+table tone(stage: Stage, is_late: Bool) -> Literal {
+  _          | true => "danger"
+  :open      | _    => ""
+  :defaulted | _    => "warning"
+  :chosen    | _    => "hue-1"
+  :ordered   | _    => "success"
+}
+
+pub view StatusBadge(standing: Standing) {
+  <span class="badge {tone(standing.stage, standing.is_late)}">
+    {wording.status(standing.stage, standing.is_late)}
+  </span>
+}
+
+pub view Swatch(option: Option, ...span) {
+  live rgb = option.color[1..].parse_digits(16) else 0
+
+  <span
+    class="swatch swatch-{option.texture.name}"
+    style.background-color="rgb({@rgb >> 16} {(@rgb >> 8) & 255} {@rgb & 255})"
+    ...
+  ></span>
+}
