@@ -19,4 +19,6 @@
 .sign-in-again::backdrop { background: var(--background) }
 fieldset[name=code] { display: contents }
 
+.two-lines { display: grid; justify-items: start }
+:where(.two-lines) small { color: var(--muted-foreground) }
 .soon { color: var(--warning); font-weight: 600 }

@@ -1,9 +1,12 @@
-// The apartments that people are moving into.
+// Adding, renaming and removing the apartments that people are moving into.
+import calls { Edit, Seen }
 import time { Date }
-import server/backend { Staff, Tx, User }
+import server/backend { Staff, Tx }
 import ./access
 import ./calendar
+import ./category { Category }
 import ./state { Apartment, State }
+import ./typical_list
 
 pub data Details { name: state.ApartmentName, residents: state.ResidentNames }
 
@@ -11,27 +14,64 @@ pub fn Details.new(apartment: Apartment) -> Details {
   Details { name: apartment.name, residents: apartment.residents }
 }
 
-pub data Overview { key id: Text, details: Details, moving_day: Date }
+// Where a new apartment's options come from.
+pub type FirstOptions = empty | typical | copy_of(Text)
 
-fn overview(db: State, pass: access.Pass) -> Overview {
-  Apartment { name, residents, moving_day } = pass.apartment(db)
-  Overview { id: pass.apartment_id(), details: Details { name, residents }, moving_day }
-}
-
-// The apartments that the user may see, with the first to move in first.
-export query list(user: User, db: State) -> List<Overview> {
-  access.passes(db, user).map(pass => overview(db, pass)).sorted_by(it => it.moving_day)
-}
-
+// Returns the apartment's id.
 export mutation add(
-  _: Staff,
+  counselor: Staff,
   edit db: State,
   edit tx: Tx,
   details: Details,
   moving_day: Date,
+  first_options: FirstOptions,
 ) -> Text {
   calendar.check_moving_day(moving_day, db.village.date_at(tx.now))
+  categories = first_categories(db, counselor, first_options)
   id = tx.new_id()
-  db.put_apartment(id, Apartment { name: details.name, residents: details.residents, moving_day })
+  db.add_apartment(id, Apartment { name: details.name, residents: details.residents, moving_day })
+  for category in categories {
+    db.add_category((id, tx.new_id()), Category { ..category, choice: none, ordered_on: none })
+  }
+
   id
+}
+
+fn first_categories(db: State, counselor: Staff, first_options: FirstOptions) -> List<Category> {
+  match first_options {
+    :empty => []
+    :typical => typical_list.categories()
+    :copy_of(other_id) => access.counselor_pass(db, counselor, other_id).categories(db).values()
+  }
+}
+
+export mutation rename(
+  counselor: Staff,
+  edit db: State,
+  id: Text,
+  change: Edit<Details>,
+) -> Details {
+  saved = access.counselor_pass(db, counselor, id).apartment(db)
+  details = change.over(Details(saved))
+  db.put_apartment(id, Apartment { ..saved, name: details.name, residents: details.residents })
+  details
+}
+
+export mutation remove(
+  counselor: Staff,
+  edit db: State,
+  edit tx: Tx,
+  id: Text,
+  seen: Seen<Details>,
+) {
+  pass = access.counselor_pass(db, counselor, id)
+  seen.check_unchanged(Details(pass.apartment(db)))
+  today = db.village.date_at(tx.now)
+  if pass.categories(db).any((_, category) => category.is_on_its_way(today)) {
+    fail calls.invalid("This apartment has orders on their way. Cancel those before you remove it.")
+  }
+
+  db.apartments.remove(id)
+  _ = db.categories.remove_range(:under(id))
+  _ = db.households.remove_range(:under(id))
 }

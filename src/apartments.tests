@@ -1,19 +1,71 @@
-import test_tabs { css }
-import server/scenarios
-import ./account { joined, signed_in }
+import test_tabs { BrowserTab, css }
+import server/scenarios { wait }
+import ./account { signed_in }
+import ./helpers { furnished_home }
 import ./main { play }
 
-with scenarios
+with scenarios, test_tabs
 
-test "a counselor adds an apartment, which a stranger doesn't see" with test_tabs {
+fn fill_in_apartment(tab: BrowserTab, moving_day: Str) {
+  tab.click("Add an apartment")
+  tab.type("Apartment name", "Birch 3")
+  tab.type("Who is moving in", "Sam Lee")
+  tab.type("Moving date", moving_day)
+}
+
+test "a counselor adds an apartment with the typical list, but not for a date that has passed" {
   play(() => {
     tab = signed_in("admin").open_tab("/")
-    tab.click("Add an apartment")
-    tab.type("Apartment name", "Willow 12")
-    tab.type("Who is moving in", "Ruth Okafor")
-    tab.type("Moving date", "2027-04-30")
+    fill_in_apartment(tab, "2027-02-28")
     tab.click("Add apartment")
-    expect tab.texts(css("main li")) == ["Willow 12: Apr 30, 2027"]
-    expect joined("mal").send(Server.apartments.list()).is_empty()
+    expect tab.is_visible("That date has already passed.")
+    tab.type("Moving date", "2027-06-01")
+    tab.click("Add apartment")
+    expect tab.is_visible("June 1, 2027") and tab.is_visible("6 of 6")
+  })
+}
+
+test "a copy has its own deadlines, and none of the other household's choices or orders" {
+  play(() => {
+    home = furnished_home()
+    home.choose("Carpet", "Sage wool")
+    home.order("Carpet")
+    tab = home.cora.open_tab("/")
+    fill_in_apartment(tab, "2027-05-10")
+    tab.type("Options to start with", "A copy of another apartment's")
+    tab.click("Add apartment")
+    tab.click("Choices")
+    expect tab.texts(css(".explanation")) == [
+      "If nothing is chosen, the standard, Oatmeal loop, applies on Mar 15.",
+      "If nothing is chosen, the standard, Warm white, applies on May 3.",
+    ]
+  })
+}
+
+test "a counselor corrects an apartment's details" {
+  play(() => {
+    home = furnished_home()
+    tab = home.counselors_tab("choices")
+    tab.click("Edit apartment")
+    tab.type("Who is moving in", "Ruth and Sam")
+    tab.click("Save")
+    expect home.plan().details == Details { name: "Willow 12", residents: "Ruth and Sam" }
+  })
+}
+
+test "an apartment can be removed only when no order is on its way" {
+  play(() => {
+    home = furnished_home()
+    home.choose("Paint", "Warm white")
+    home.order("Paint")
+    wait(24h * 7)
+    removing = Server.apartments.remove(home.id, Seen.of(home.plan().details))
+    expect home.cora.send(removing) fails e and e.message.contains("has orders on their way")
+
+    wait(24h)
+    tab = home.counselors_tab("choices")
+    for button in ["Edit apartment", "Remove this apartment", "Remove"] { tab.click(button) }
+    expect tab.address() == "/"
+    expect home.plan() fails e and e.kind is :not_found
   })
 }

@@ -118,6 +118,10 @@ pub fn Category.cancel_order(edit self) {
   @ordered_on = none
 }
 
+pub fn Category.is_on_its_way(self, today: Date) -> Bool {
+  @ordered_on is not none and @ready_day(today) >= today
+}
+
 // ## Listing options
 
 // Whether someone is counting on the selected option, because it's been chosen or ordered.

@@ -28,7 +28,7 @@ pub fn empty_home() -> Home {
 }
 
 pub fn add_apartment(counselor: TestClient, name: Str, residents: Str, moving_day: Str) -> Text {
-  counselor.send(Server.apartments.add(Details { name, residents }, day(moving_day)))
+  counselor.send(Server.apartments.add(Details { name, residents }, day(moving_day), :empty))
 }
 
 // Adds these options, whose last days are:

@@ -4,8 +4,8 @@ import ./account { joined, mailed_code, signed_in }
 import ./helpers { empty_home }
 import ./main { play }
 import ./reset
-import ./apartments
 import ./people
+import ./board
 
 with scenarios
 
@@ -20,11 +20,11 @@ test "a counselor invites a relative, who sees the apartment until they're remov
 
     anonymous().send(Server.reset.set_password(mailed_code("dana", since), "a-password"))
     dana = signed_in("dana")
-    expect dana.send(Server.apartments.list()).map(it => it.id) == [copy home.id]
+    expect dana.send(Server.board.list()).map(it => it.id) == [copy home.id]
 
     office.click("Remove Dana")
     office.click("Remove")
-    expect dana.send(Server.apartments.list()).is_empty()
+    expect dana.send(Server.board.list()).is_empty()
     expect dana.send(Server.households.list(home.id)) fails e and e.kind is :not_found
   })
 }

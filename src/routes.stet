@@ -4,6 +4,7 @@ import server/http
 import ./account
 import ./account_mail
 import ./apartments
+import ./board
 import ./catalog
 import ./choices
 import ./households
@@ -25,6 +26,7 @@ pub fn config() -> http.Config {
 pub fn add(edit router: backend.Router) {
   account.add_routes(edit router)
   apartments.add_routes(edit router)
+  board.add_routes(edit router)
   catalog.add_routes(edit router)
   choices.add_routes(edit router)
   households.add_routes(edit router)

@@ -123,6 +123,10 @@ pub fn State.put_apartment(edit self, id: Str, take apartment: Apartment) {
   @apartments.put(id, Private(id, apartment))
 }
 
+pub fn State.add_apartment(edit self, id: Str, take apartment: Apartment) {
+  @apartments.insert(id, Private(id, apartment))
+}
+
 pub fn State.add_category(edit self, key: (Text, Text), take category: Category) {
   @categories.insert(key, Private(key.0, category))
 }

@@ -1,19 +1,84 @@
 // The counselor's forms for an apartment.
-import ../../src/apartments
+import calls
+import editing { Draft }
+import router
+import widgets/dialog
+import ../../src/apartments { Details }
+import ../../src/board { Overview }
 import ./layout { Field, FormButtons, FormDialog }
 
-pub view NewApartmentForm(on.close) {
+pub view NewApartmentForm(others: List<Overview>, on.close) {
+  var is_copying = false
+
   <FormDialog title="New apartment" on.close={on.close()}>
     <form
       on.submit={
-        _ = await Server.apartments.add(form)
-        on.close()
+        id = await Server.apartments.add(form)
+        router.push("/apartments/{id}?tab=household")
       }
     >
       <Field label="Apartment name" name="name" placeholder="Willow 12" required autofocus/>
       <Field label="Who is moving in" name="residents" required/>
       <Field label="Moving date" name="moving_day" type="date" required/>
+      <label>
+        "Options to start with"
+        <select name="first_options" on.change={@is_copying = value == "copy_of"}>
+          <option value="typical">"A typical list, to adjust"</option>
+          if not others.is_empty() {
+            <option value="copy_of">"A copy of another apartment's"</option>
+          }
+          <option value="empty">"None"</option>
+        </select>
+      </label>
+      if @is_copying {
+        <label>
+          "Apartment to copy"
+          <select name="first_options.copy_of">
+            for other in others {
+              <option value={other.id}>"{other.name} ({other.residents})"</option>
+            }
+          </select>
+        </label>
+      }
       <FormButtons submit="Add apartment" on.cancel={on.close()}/>
+    </form>
+  </FormDialog>
+}
+
+pub view ApartmentEditor(id: Text, details: Details, on.close) {
+  var draft = Draft.of(details)
+  live deciding = calls.deciding_on(details)
+
+  fn remove() {
+    detail = "Its options, choices and history will be gone for good."
+    if await dialog.confirm(
+      "Remove {details.name}?",
+      detail: detail,
+      accept: "Remove",
+      is_destructive: true,
+    ) {
+      await Server.apartments.remove(id, @deciding.seen)
+      router.replace("/")
+    }
+  }
+
+  <FormDialog title="Apartment details" on.close={on.close()}>
+    <form
+      edits={edit @draft}
+      key={id}
+      on.submit={
+        await Server.apartments.rename(id, form)
+        on.close()
+      }
+    >
+      <Field label="Apartment name" value={edit @draft.name} required/>
+      <Field label="Who is moving in" value={edit @draft.residents} required/>
+      <p>
+        <button type="button" class="link danger" on.click={await remove()}>
+          "Remove this apartment"
+        </button>
+      </p>
+      <FormButtons submit="Save" on.cancel={on.close()}/>
     </form>
   </FormDialog>
 }

@@ -1,9 +1,11 @@
 // One apartment: its moving day, and a tab for each thing that there is to see or do.
+import icons { Icon }
 import locale
 import widgets/tabs
 import ../../src/account
 import ../../src/plans { Plan }
 import ../../src/village
+import ./apartment_forms { ApartmentEditor }
 import ./choices_panel { ChoicesPanel }
 import ./household_panel { HouseholdPanel }
 import ./layout { Shell }
@@ -22,7 +24,7 @@ view ApartmentScreen(id: Text, edit tab: Tab = :choices) at "/apartments/{id}" i
   live shown = if @offered.has(@tab) { @tab } else { Tab.choices }
 
   <title>{@plan.details.name}</title>
-  <Banner plan={@plan}/>
+  <Banner plan={@plan} is_counselor={@is_counselor}/>
   <LateAlert plan={@plan}/>
   <tabs.Tabs
     id="apartment"
@@ -47,12 +49,20 @@ view ApartmentScreen(id: Text, edit tab: Tab = :choices) at "/apartments/{id}" i
   }
 }
 
-view Banner(plan: Plan) {
+view Banner(plan: Plan, is_counselor: Bool) {
+  var is_editing = false
   live open_count = plan.decisions.count(decision => decision.standing.stage is :open)
   live ordered_count = plan.decisions.count(decision => decision.standing.stage is :ordered)
 
   <div class="banner">
-    <hgroup><h1>{plan.details.name}</h1><p>{plan.details.residents}</p></hgroup>
+    <div class="row">
+      <hgroup><h1>{plan.details.name}</h1><p>{plan.details.residents}</p></hgroup>
+      if is_counselor {
+        <button class="ghost icon" aria-label="Edit apartment" on.click={@is_editing = true}>
+          <Icon name={icons.pencil}/>
+        </button>
+      }
+    </div>
     <dl>
       <div>
         <dt>"Moving day"</dt>
@@ -73,6 +83,9 @@ view Banner(plan: Plan) {
       </div>
     </dl>
   </div>
+  if @is_editing {
+    <ApartmentEditor id={plan.id} details={plan.details} on.close={@is_editing = false}/>
+  }
 }
 
 view LateAlert(plan: Plan) {

@@ -1,30 +1,55 @@
-// The first screen, which lists the apartments that the user may see.
+// The first screen. A counselor gets every apartment, and a resident is taken to their own.
 import locale
+import router
 import ../../src/account
-import ../../src/apartments
-import ./apartment_forms { NewApartmentForm }
+import ../../src/board { Overview }
+import ../../src/village
+import ./board_table { Board }
 import ./layout { Shell }
 
 view HomeScreen() at "/" in Shell {
   live is_counselor = await Server.account.is_counselor()
-  live overviews = await Server.apartments.list()
-  var is_adding = false
+  live overviews = await Server.board.list()
+  live today = await Server.village.today()
+  live settings = await Server.village.get()
 
-  <header>
-    <h1>"Apartments"</h1>
-    if @is_counselor {
-      <button class="primary" on.click={@is_adding = true}>"Add an apartment"</button>
+  if @is_counselor {
+    <Board overviews={@overviews} today={@today}/>
+    if @settings == village.Village {} {
+      <p class="alert">
+        <span>
+          "Deadlines end at midnight UTC until an admin "
+          <a href="/village">"sets the village's time zone"</a> "."
+        </span>
+      </p>
     }
-  </header>
+  } else {
+    <OwnApartments overviews={@overviews}/>
+  }
+}
+
+// A relative may be helping with more than one.
+view OwnApartments(overviews: List<Overview>) {
+  task open_the_only_one {
+    run while overviews.size == 1
+
+    router.replace("/apartments/{overviews[0].id}")
+  }
+
+  <h1>"Welcome"</h1>
+  if overviews.is_empty() {
+    <p class="empty">
+      "Your apartment will appear here once your move-in counselor adds you to it. Tell them the email address that you signed in with."
+    </p>
+  }
   <ul class="list">
-    for overview in @overviews {
+    for overview in overviews {
       <li>
-        <p>
-          <a href="/apartments/{overview.id}">{overview.details.name}</a>
-          ": {locale.date(overview.moving_day)}"
-        </p>
+        <div>
+          <a href="/apartments/{overview.id}">{overview.name}</a><small>{overview.residents}</small>
+        </div>
+        {locale.date(overview.moving_day, :long)}
       </li>
     }
   </ul>
-  if @is_adding { <NewApartmentForm on.close={@is_adding = false}/> }
 }

@@ -1,4 +1,5 @@
 // The small pieces that an option or a category is drawn with.
+import time { Date }
 import ../../src/category { Stage }
 import ../../src/decisions { Standing }
 import ../../src/option { Option }
@@ -26,4 +27,11 @@ pub view Swatch(option: Option, ...span) {
     style.background-color="rgb({@rgb >> 16} {(@rgb >> 8) & 255} {@rgb & 255})"
     ...
   ></span>
+}
+
+pub view DueDate(day: Date, today: Date) {
+  <div class="two-lines">
+    {wording.short_date(day, today)}
+    <small class.soon={wording.is_soon(day, today)}>{wording.how_soon(day, today)}</small>
+  </div>
 }

@@ -1,0 +1,44 @@
+// A line for each apartment, to show a counselor which ones need attention.
+import fields
+import time { Date }
+import server/backend { Now, User }
+import ./access { Pass }
+import ./plans { Plan }
+import ./state { State }
+
+pub data Overview {
+  key id: Text,
+  name: Text,
+  residents: Text,
+  moving_day: Date,
+  next_deadline: Date?,
+  to_choose: Int,
+  to_order: Int,
+  ordered: Int,
+  late: Int,
+  has_household: Bool,
+}
+
+pub Overview is fields.Fields
+
+// The apartments that the user may see, with the first to move in first.
+export query list(user: User, db: State, now: Now) -> List<Overview> {
+  access.passes(db, user).map(pass => Overview(db, pass, now)).sorted_by(it => it.moving_day)
+}
+
+fn Overview.new(db: State, pass: Pass, now: Moment) -> Overview {
+  plan = Plan(db, pass, now)
+  standings = plan.decisions.map(decision => decision.standing)
+  Overview {
+    id: plan.id,
+    name: plan.details.name,
+    residents: plan.details.residents,
+    moving_day: plan.moving_day,
+    next_deadline: plan.deadlines.first_where(it => it.kind is not :last_day_to_switch)?.day,
+    to_choose: standings.count(it => it.stage is :open),
+    to_order: standings.count(it => it.stage is :chosen | :defaulted),
+    ordered: standings.count(it => it.stage is :ordered),
+    late: standings.count(it => it.is_late),
+    has_household: not pass.household(db).is_empty(),
+  }
+}

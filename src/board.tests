@@ -1,0 +1,38 @@
+import test_tabs { css }
+import server/scenarios { wait }
+import ./account { joined }
+import ./helpers { add_apartment, empty_home, furnished_home }
+import ./main { play }
+import ./option { Option }
+
+with scenarios, test_tabs
+
+test "the board counts what each apartment needs, and hides past moves until they're asked for" {
+  play(() => {
+    home = furnished_home()
+    home.add_category("Taps", [Option { name: "Chrome", lead_days: 5 }])
+    home.add_category("Blinds", [Option { name: "Linen", lead_days: 3 }])
+    home.choose("Paint", "Warm white")
+    home.choose("Taps", "Chrome")
+    home.order("Taps")
+    _ = add_apartment(home.cora, "Birch 3", "Sam Lee", "2027-03-06")
+    _ = add_apartment(home.cora, "Cedar 7", "Ida Marsh", "2027-03-05")
+    wait(24h * 5)  // The standard carpet is now a day overdue.
+
+    tab = home.cora.open_tab("/")
+    expect tab.texts(css("tbody tr")) == [
+      "Birch 3 Sam Lee Not invited yet Mar 6 today None 0 0 0 0",
+      "Willow 12 Ruth Okafor Apr 30 in 55 days Apr 20 in 45 days 1 2 1 1 late",
+    ]
+    tab.click("Include past moves")
+    expect tab.texts(css(".row-link")) == ["Cedar 7", "Birch 3", "Willow 12"]
+  })
+}
+
+test "a resident lands on their apartment, and a newcomer is told to wait" {
+  play(() => {
+    home = empty_home()
+    expect home.ruth.open_tab("/").address() == "/apartments/{home.id}"
+    expect joined("mal").open_tab("/").has_text(css("main"), "Your apartment will appear here")
+  })
+}
