@@ -9,6 +9,7 @@
   --font-heading: "Iowan Old Style", Charter, Georgia, "DejaVu Serif", serif;
 }
 
+h2 { font-family: var(--font-heading) }
 .short-form { max-width: 32rem }
 
 .sign-in { width: 100%; max-width: 24rem; margin-inline: auto }

@@ -9,10 +9,12 @@ import ./apartment_forms { ApartmentEditor }
 import ./choices_panel { ChoicesPanel }
 import ./household_panel { HouseholdPanel }
 import ./layout { Shell }
+import ./timeline_panel { TimelinePanel }
 import ./wording
 
 table Tab   | label: Str  | is_for_residents: Bool {
   choices   | "Choices"   | true
+  timeline  | "Timeline"  | true
   household | "Household" | true
 }
 
@@ -42,6 +44,7 @@ view ApartmentScreen(id: Text, edit tab: Tab = :choices) at "/apartments/{id}" i
         "The counselor hasn't listed any options yet."
       </p>
       :choices => <ChoicesPanel plan={@plan} is_counselor={@is_counselor}/>
+      :timeline => <TimelinePanel plan={@plan}/>
     }
   </tabs.Panel>
   if not (@is_counselor or @settings.phone.is_blank()) {

@@ -26,7 +26,7 @@
 }
 
 .offer h3 { margin-top: 0.5rem; font-size: 1.15rem }
-.offer p { font-size: 0.95rem }
+.offer p { margin: 0; font-size: 0.95rem }
 .picked { border-color: var(--ring); box-shadow: 0 0 0 2px var(--ring); background: var(--selected) }
 .closed { border-style: dashed; background: var(--muted); color: var(--muted-foreground) }
 .closed :global(.swatch) { opacity: 0.45 }
@@ -43,4 +43,12 @@
 
 .verdict { display: grid; gap: 0.4rem; margin-top: auto; padding-top: 0.6rem }
 .verdict strong { display: flex; align-items: center; justify-content: center; gap: 0.4rem; min-height: 2.75rem; color: var(--primary-text) }
-.verdict button { min-height: 2.75rem; border-color: var(--ring); color: var(--primary-text) }
+.verdict button { min-height: 2.75rem; border: 1.5px solid var(--ring); background: none; color: var(--primary-text); font-weight: 600 }
+.verdict button:hover { background: var(--selected) }
+
+.choices { display: grid; gap: 2rem; align-items: start }
+
+@media (width >= 62rem) {
+  .choices { grid-template-columns: 20rem 1fr }
+  .choices :global(.coming-up) { position: sticky; top: 5.5rem; max-height: calc(100dvh - 6.5rem); overflow: auto }
+}

@@ -4,14 +4,18 @@ import icons { Icon }
 import ../../src/choices
 import ../../src/decisions { Decision, Offer }
 import ../../src/plans { Plan }
+import ./coming_up { ComingUp }
 import ./parts { StatusBadge, Swatch }
 import ./wording { how_soon, short_date }
 
 pub view ChoicesPanel(plan: Plan, is_counselor: Bool) {
-  <div class="categories">
-    for decision in plan.decisions {
-      <CategoryChoices plan={plan} decision={decision} is_counselor={is_counselor}/>
-    }
+  <div class="choices">
+    <ComingUp plan={plan}/>
+    <div class="categories">
+      for decision in plan.decisions {
+        <CategoryChoices plan={plan} decision={decision} is_counselor={is_counselor}/>
+      }
+    </div>
   </div>
 }
 
