@@ -23,3 +23,9 @@ fieldset[name=code] { display: contents }
 .two-lines { display: grid; justify-items: start }
 :where(.two-lines) small { color: var(--muted-foreground) }
 .soon { color: var(--warning); font-weight: 600 }
+.overdue { color: var(--destructive); font-weight: 600 }
+.with-swatch { display: flex; align-items: center; gap: 0.75rem }
+
+@media print {
+  main button:not(th *), [role=tablist] { display: none }
+}

@@ -9,12 +9,14 @@ import ./apartment_forms { ApartmentEditor }
 import ./choices_panel { ChoicesPanel }
 import ./household_panel { HouseholdPanel }
 import ./layout { Shell }
+import ./summary_panel { SummaryPanel }
 import ./timeline_panel { TimelinePanel }
 import ./wording
 
 table Tab   | label: Str  | is_for_residents: Bool {
   choices   | "Choices"   | true
   timeline  | "Timeline"  | true
+  summary   | "Summary"   | true
   household | "Household" | true
 }
 
@@ -45,6 +47,7 @@ view ApartmentScreen(id: Text, edit tab: Tab = :choices) at "/apartments/{id}" i
       </p>
       :choices => <ChoicesPanel plan={@plan} is_counselor={@is_counselor}/>
       :timeline => <TimelinePanel plan={@plan}/>
+      :summary => <SummaryPanel plan={@plan} is_counselor={@is_counselor}/>
     }
   </tabs.Panel>
   if not (@is_counselor or @settings.phone.is_blank()) {

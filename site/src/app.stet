@@ -6,6 +6,7 @@ import ./account_screen
 import ./apartment_screen
 import ./home_screen
 import ./layout { Plain }
+import ./orders_screen
 import ./people_screen
 import ./reset_screens
 import ./sign_in { SignInForm }

@@ -48,6 +48,7 @@ pub view Board(overviews: List<Overview>, today: Date) {
       }
     }
   </data_table.Table>
+  if @table.page_count > 1 { <data_table.Footer table={@table}/> }
   if @is_adding {
     <NewApartmentForm others={overviews} on.close={@is_adding = false}/>
   }

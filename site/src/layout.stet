@@ -54,6 +54,9 @@ pub view Shell(children: view()) in Layout {
           if @is_counselor { "Apartments" } else { "My apartment" }
         </a>
         if @is_counselor {
+          <a href="/orders" aria-current={if @section == "orders" { "page" }}>
+            <Icon name={icons.truck}/>"Orders"
+          </a>
           <a href="/people" aria-current={if @section == "people" { "page" }}>
             <Icon name={icons.users}/>"People"
           </a>

@@ -1,0 +1,154 @@
+// What's selected in each category, for one apartment or for the whole village.
+import calls
+import fields
+import time { Date }
+import extra/data_table { Column, column }
+import widgets/dialog
+import widgets/toasts
+import ../../src/decisions { Decision }
+import ../../src/option { Money }
+import ../../src/orders { Line }
+import ./parts { DueDate, StatusBadge, Swatch }
+import ./wording { short_date }
+
+// The parts of a line that the table sorts and searches by.
+data Row {
+  id: Text,
+  apartment: Text,
+  category: Text,
+  option: Text,
+  cost: Money,
+  status: Text,
+  order_by: Date?,
+  ready: Date?,
+}
+
+Row is fields.Fields
+
+fn Row.new(line: Line) -> Row {
+  Decision { id, name, standing, selected, ready_day, .. } = line.decision
+  is_ordered = standing.stage is :ordered
+  Row {
+    id,
+    apartment: line.apartment,
+    category: name,
+    option: selected.option.name,
+    cost: selected.option.extra_cost,
+    status: wording.status(standing.stage, standing.is_late),
+    order_by: if is_ordered { none } else { selected.last_day },
+    ready: if is_ordered { ready_day } else { none },
+  }
+}
+
+fn columns_for(names_apartments: Bool, has_buttons: Bool) -> List<Column> {
+  var columns: List<Column> = [
+    column("option", "Option", cell_class: "wrap", also_shows: ["category"]),
+    if names_apartments { column("apartment", "Apartment") } else { column("cost", "Cost") },
+    column("status", "Status"),
+    column("order_by", "Order by"),
+    column("ready", "Ready by"),
+  ]
+  if has_buttons { columns.push(data_table.actions_column("Order", width: 170)) }
+  columns
+}
+
+pub view OrderTable(
+  lines: List<Line>,
+  label: Str,
+  empty: Str,
+  today: Date,
+  currency: Text,
+  is_counselor: Bool,
+  names_apartments: Bool = false,
+) {
+  live rows = lines.map(line => Row(line))
+  live decisions = Map.of(lines, line => (line.decision.id, line.decision))
+  live columns = columns_for(names_apartments, has_buttons: is_counselor)
+  live table = data_table.table(@rows, row => row.id, @columns)
+
+  <data_table.Table table={@table} label={label} empty={empty}>
+    view cell(row, field) {
+      decision = @decisions.get(row.id) else return
+      match field {
+        "option" => <OptionCell decision={decision}/>
+        "apartment" => <a href="/apartments/{decision.standing.apartment_id}?tab=summary">
+          {row.apartment}
+        </a>
+        "cost" => "{wording.price(row.cost, currency)}"
+        "status" => <StatusBadge standing={decision.standing}/>
+        "order_by" => <OrderByCell decision={decision} today={today}/>
+        "ready" => <ReadyCell decision={decision} today={today}/>
+        else => <OrderButton key={decision.id} decision={decision} apartment={row.apartment}/>
+      }
+    }
+  </data_table.Table>
+  if @table.page_count > 1 {
+    <data_table.Footer table={@table} label="Pages of {label}"/>
+  }
+}
+
+view OptionCell(decision: Decision) {
+  <div class="with-swatch">
+    <Swatch option={decision.selected.option}/>
+    <div class="two-lines">{decision.selected.option.name}<small>{decision.name}</small></div>
+  </div>
+}
+
+view OrderByCell(decision: Decision, today: Date) {
+  if decision.standing.ordered_on is some(day) {
+    <span class="muted">"Placed {short_date(day, today)}"</span>
+  } else {
+    <DueDate day={decision.selected.last_day} today={today}/>
+  }
+}
+
+view ReadyCell(decision: Decision, today: Date) {
+  <div class="two-lines">
+    if decision.standing.stage is :ordered {
+      {short_date(decision.ready_day, today)}
+    } else {
+      <span class="muted">"Not ordered"</span>
+    }
+    if decision.days_late > 0 {
+      <small class="overdue">"{wording.days(decision.days_late)} late"</small>
+    }
+  </div>
+}
+
+view OrderButton(decision: Decision, apartment: Text) {
+  live deciding = calls.deciding_on(decision.standing)
+  live what = "{decision.selected.option.name} for {apartment}"
+
+  fn place_order() {
+    done = "{@what} is marked as ordered."
+    warning = "It will be ready {wording.days(decision.days_late)} after moving day."
+    if decision.days_late == 0
+        or await dialog.confirm("Order {@what}?", detail: warning, accept: "Order it anyway") {
+      await Server.orders.place(@deciding.seen)
+      toasts.show(done, kind: :success)
+    }
+  }
+
+  fn cancel_order() {
+    detail = "The household will be able to choose again. Remember to tell the supplier."
+    if await dialog.confirm(
+      "Cancel {@what}?",
+      detail: detail,
+      accept: "Cancel the order",
+      decline: "Keep it",
+      is_destructive: true,
+    ) {
+      await Server.orders.cancel(@deciding.seen)
+    }
+  }
+
+  if decision.standing.stage is :ordered {
+    <button class="ghost" aria-label="Cancel order: {@what}" on.click={await cancel_order()}>
+      "Cancel order"
+    </button>
+  } else if decision.standing.stage is not :open {
+    <button aria-label="Mark ordered: {@what}" on.click={await place_order()}>
+      "Mark ordered"
+    </button>
+  }
+}

@@ -1,0 +1,79 @@
+import test_tabs { css }
+import server/scenarios { becomes_true, wait }
+import ./helpers { furnished_home }
+import ./main { play }
+
+with scenarios, test_tabs
+
+test "a counselor works through the orders, the most urgent first" {
+  play(() => {
+    home = furnished_home()
+    home.choose("Paint", "Sky blue")
+    tab = home.cora.open_tab("/orders")
+    expect tab.texts(css("[aria-label='To order'] tbody tr")) == [
+      "Oatmeal loop Carpet Willow 12 Still to choose Mar 5 in 4 days Not ordered",
+      "Sky blue Paint Willow 12 Chosen Apr 9 in 39 days Not ordered Mark ordered",
+    ]
+
+    tab.click("Mark ordered: Sky blue for Willow 12")
+    expect tab.texts(css("[aria-label='On its way'] tbody tr"))
+      == ["Sky blue Paint Willow 12 Ordered Placed Mar 1 Mar 22 Cancel order"]
+
+    tab.click("Cancel order: Sky blue for Willow 12")
+    tab.click("Cancel the order")
+    expect home.outcome("Paint") == "Sky blue: chosen"
+  })
+}
+
+test "an overdue standard is ordered only after a warning" {
+  play(() => {
+    home = furnished_home()
+    wait(24h * 6)
+    tab = home.counselors_tab("summary")
+    tab.click("Mark ordered: Oatmeal loop for Willow 12")
+    expect tab.is_visible("It will be ready 2 days after moving day.")
+    tab.click("Order it anyway")
+    expect home.residents_tab("summary").texts(css("tbody tr")) == [
+      "Oatmeal loop Carpet Included Ordered, late Placed Mar 7 May 2 2 days late",
+      "Warm white Paint Included Still to choose Apr 23 in 47 days Not ordered",
+    ]
+  })
+}
+
+test "a counselor is stopped once if the resident has just switched" {
+  play(() => {
+    home = furnished_home()
+    home.choose("Carpet", "Sage wool")
+    tab = home.cora.open_tab("/orders")
+    home.choose("Carpet", "Quick vinyl")
+    expect becomes_true(15s, () => tab.is_visible("Mark ordered: Quick vinyl for Willow 12"))
+    tab.click("Mark ordered: Quick vinyl for Willow 12")
+    expect tab.has_text(css("body"), "has changed since")
+    expect home.outcome("Carpet") == "Quick vinyl: chosen"
+  })
+}
+
+test "an order goes through without a complaint, whatever the network does" {
+  play(() => {
+    home = furnished_home()
+    home.choose("Paint", "Sky blue")
+    tab = home.counselors_tab("summary")
+    tab.set_network(each(:lost_request(1), :lost_reply(1), :repeat(5s)))
+    tab.click("Mark ordered: Sky blue for Willow 12")
+    wait(45s)
+    expect home.outcome("Paint") == "Sky blue: ordered"
+    expect not tab.has_text(css("body"), "already been ordered")
+  })
+}
+
+test "the book leaves out a distant standard, and an order that has arrived" {
+  play(() => {
+    home = furnished_home()
+    home.choose("Carpet", "Quick vinyl")
+    home.order("Carpet")
+    wait(24h * 10)
+    expect home.cora.send(Server.orders.book()).on_its_way.size == 1
+    wait(24h)
+    expect home.cora.send(Server.orders.book()) == Book { to_order: [], on_its_way: [] }
+  })
+}
