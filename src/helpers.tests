@@ -9,6 +9,7 @@ import ./catalog
 import ./choices
 import ./decisions { Decision, Offer, Standing }
 import ./households
+import ./moving_date
 import ./option { Option }
 import ./orders
 import ./people { invited }
@@ -91,6 +92,12 @@ pub fn Home.edit_option(self, category: Str, option: Str, edited: fn(Option) -> 
   offer = @offer(category, option)
   change = Edit.of(offer.option, edited(offer.option))
   _ = @cora.send(Server.catalog.edit_option(@id, @decision(category).id, offer.id, change))
+}
+
+// Previews a date, and returns the call that would change to it.
+pub fn Home.moving_to(self, moving_day: Str) -> ExportCall<()> {
+  preview = @cora.send(Server.moving_date.preview(@id, day(moving_day)))
+  Server.moving_date.change(Seen.of(preview))
 }
 
 pub fn Home.residents_tab(self, tab: Str = "choices") -> BrowserTab {

@@ -8,6 +8,7 @@ import ./board
 import ./catalog
 import ./choices
 import ./households
+import ./moving_date
 import ./orders
 import ./people
 import ./plans
@@ -30,6 +31,7 @@ pub fn add(edit router: backend.Router) {
   catalog.add_routes(edit router)
   choices.add_routes(edit router)
   households.add_routes(edit router)
+  moving_date.add_routes(edit router)
   orders.add_routes(edit router)
   people.add_routes(edit router)
   plans.add_routes(edit router)

@@ -9,15 +9,17 @@ import ./apartment_forms { ApartmentEditor }
 import ./choices_panel { ChoicesPanel }
 import ./household_panel { HouseholdPanel }
 import ./layout { Shell }
+import ./moving_date_panel { MovingDatePanel }
 import ./summary_panel { SummaryPanel }
 import ./timeline_panel { TimelinePanel }
 import ./wording
 
-table Tab   | label: Str  | is_for_residents: Bool {
-  choices   | "Choices"   | true
-  timeline  | "Timeline"  | true
-  summary   | "Summary"   | true
-  household | "Household" | true
+table Tab     | label: Str    | is_for_residents: Bool {
+  choices     | "Choices"     | true
+  timeline    | "Timeline"    | true
+  summary     | "Summary"     | true
+  moving_date | "Moving date" | false
+  household   | "Household"   | true
 }
 
 view ApartmentScreen(id: Text, edit tab: Tab = :choices) at "/apartments/{id}" in Shell {
@@ -41,6 +43,7 @@ view ApartmentScreen(id: Text, edit tab: Tab = :choices) at "/apartments/{id}" i
   </tabs.Tabs>
   <tabs.Panel id="apartment">
     match @shown {
+      :moving_date => <MovingDatePanel plan={@plan}/>
       :household => <HouseholdPanel apartment_id={id} is_counselor={@is_counselor}/>
       _ if @plan.decisions.is_empty() => <p class="empty">
         "The counselor hasn't listed any options yet."

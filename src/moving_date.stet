@@ -1,0 +1,52 @@
+// Trying another moving date, and changing to it.
+import calls { Seen }
+import time { Date }
+import server/backend { Now, Staff, Tx }
+import ./access { Pass }
+import ./calendar { Countdown }
+import ./effects { Effect }
+import ./option { Option }
+import ./state { Apartment, State }
+
+// `days_late` is 0 unless the option is the one that's selected.
+pub data Impact { effect: Effect, category: Text, option: Option, days_late: Int }
+
+pub data Preview { apartment_id: Text, old_day: Date, new_day: Date, impacts: List<Impact> }
+
+fn Preview.new(db: State, pass: Pass, now: Moment, new_day: Date) -> Preview {
+  current = pass.countdown(db, now)
+  calendar.check_moving_day(new_day, current.today)
+  proposed = Countdown { ..current, moving_day: new_day }
+
+  var impacts = List<Impact>()
+  for _, category in pass.categories(db) {
+    for id, option in category.options {
+      effect = effects.on_option(category, id, current, proposed) else continue
+      days_late = if id == category.selected_id() { category.days_late(proposed) } else { 0 }
+      impacts.push(Impact { effect, category: category.name, option, days_late })
+    }
+  }
+
+  Preview { apartment_id: pass.apartment_id(), old_day: current.moving_day, new_day, impacts }
+}
+
+export query preview(
+  counselor: Staff,
+  db: State,
+  now: Now,
+  apartment_id: Text,
+  moving_day: Date,
+) -> Preview {
+  Preview(db, access.counselor_pass(db, counselor, apartment_id), now, moving_day)
+}
+
+// Only the date is saved. Whether something is late is worked out from it whenever it's shown.
+// allow(mass-assignment): The preview's options are only compared, and never saved.
+export mutation change(counselor: Staff, edit db: State, edit tx: Tx, seen: Seen<Preview>) {
+  Preview { apartment_id, old_day, new_day, .. } = seen.value
+  pass = access.counselor_pass(db, counselor, apartment_id)
+  seen.check_unchanged(Preview(db, pass, tx.now, new_day))
+  if new_day == old_day { fail calls.invalid("That's already the moving date.") }
+
+  db.put_apartment(apartment_id, Apartment { ..pass.apartment(db), moving_day: new_day })
+}
