@@ -11,6 +11,7 @@
 
 h2 { font-family: var(--font-heading) }
 .short-form { max-width: 32rem }
+.field-pair { display: grid; grid-template-columns: 1fr 1fr; gap: 1rem; align-items: end }
 
 .sign-in { width: 100%; max-width: 24rem; margin-inline: auto }
 .signed-out { visibility: hidden }

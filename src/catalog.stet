@@ -1,8 +1,9 @@
 // The counselor's list of what can be chosen for an apartment.
-import calls { Edit }
-import server/backend { Staff, Tx }
+import calls { Edit, Seen }
+import server/backend { Now, Staff, Tx }
 import ./access
 import ./category { Category, CategoryName }
+import ./decisions { Standing }
 import ./option { Option }
 import ./state { State }
 
@@ -71,4 +72,35 @@ export mutation edit_option(
   category.put_option(option_id, edited)
   db.put_category(pass.key(category_id), category)
   edited
+}
+
+export mutation make_standard(
+  counselor: Staff,
+  edit db: State,
+  now: Now,
+  seen: Seen<Standing>,
+  option_id: Text,
+) {
+  pass = access.counselor_pass(db, counselor, seen.value.apartment_id)
+  decisions.change(edit db, pass, now, seen, (category, _) => category.make_standard(option_id))
+}
+
+export mutation remove_option(
+  counselor: Staff,
+  edit db: State,
+  now: Now,
+  seen: Seen<Standing>,
+  option_id: Text,
+) {
+  pass = access.counselor_pass(db, counselor, seen.value.apartment_id)
+  decisions.change(edit db, pass, now, seen, (category, _) => category.remove_option(option_id))
+}
+
+export mutation remove_category(counselor: Staff, edit db: State, now: Now, seen: Seen<Standing>) {
+  Standing { apartment_id, category_id, .. } = seen.value
+  pass = access.counselor_pass(db, counselor, apartment_id)
+  category = pass.category(db, category_id)
+  category.check_not_spoken_for()
+  seen.check_unchanged(Standing(pass, category_id, category, pass.countdown(db, now)))
+  db.categories.remove(pass.key(category_id))
 }

@@ -125,7 +125,7 @@ pub fn Category.is_on_its_way(self, today: Date) -> Bool {
 // ## Listing options
 
 // Whether someone is counting on the selected option, because it's been chosen or ordered.
-pub fn Category.is_spoken_for(self) -> Bool { @choice is not none or @ordered_on is not none }
+fn Category.is_spoken_for(self) -> Bool { @choice is not none or @ordered_on is not none }
 
 // Adds an option, or edits one. A lead time can always change, since suppliers' do.
 pub fn Category.put_option(edit self, id: Str, take option: Option) {
@@ -136,4 +136,26 @@ pub fn Category.put_option(edit self, id: Str, take option: Option) {
   }
 
   @options[id] = option
+}
+
+pub fn Category.make_standard(edit self, id: Str) {
+  @check_not_ordered()
+  _ = @option(id)
+  @standard_id = id
+}
+
+pub fn Category.check_not_spoken_for(self) {
+  if @is_spoken_for() {
+    fail calls.invalid("{@selected().name} has been chosen or ordered, so it can't be removed.")
+  }
+}
+
+pub fn Category.remove_option(edit self, id: Str) {
+  _ = @option(id)
+  if id == @standard_id {
+    fail calls.invalid("Make another option the standard first.")
+  }
+
+  if id == @selected_id() { @check_not_spoken_for() }
+  @options.retain((other_id, _) => other_id != id)
 }

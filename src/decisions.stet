@@ -71,7 +71,7 @@ fn Offer.new(category: Category, id: Str, countdown: Countdown) -> Offer {
   }
 }
 
-fn Standing.new(
+pub fn Standing.new(
   pass: Pass,
   category_id: Str,
   category: Category,

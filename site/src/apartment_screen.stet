@@ -10,6 +10,7 @@ import ./choices_panel { ChoicesPanel }
 import ./household_panel { HouseholdPanel }
 import ./layout { Shell }
 import ./moving_date_panel { MovingDatePanel }
+import ./options_panel { OptionsPanel }
 import ./summary_panel { SummaryPanel }
 import ./timeline_panel { TimelinePanel }
 import ./wording
@@ -18,6 +19,7 @@ table Tab     | label: Str    | is_for_residents: Bool {
   choices     | "Choices"     | true
   timeline    | "Timeline"    | true
   summary     | "Summary"     | true
+  options     | "Options"     | false
   moving_date | "Moving date" | false
   household   | "Household"   | true
 }
@@ -43,6 +45,7 @@ view ApartmentScreen(id: Text, edit tab: Tab = :choices) at "/apartments/{id}" i
   </tabs.Tabs>
   <tabs.Panel id="apartment">
     match @shown {
+      :options => <OptionsPanel plan={@plan}/>
       :moving_date => <MovingDatePanel plan={@plan}/>
       :household => <HouseholdPanel apartment_id={id} is_counselor={@is_counselor}/>
       _ if @plan.decisions.is_empty() => <p class="empty">
