@@ -5,7 +5,7 @@ import server/private_rows { Private, Reader }
 import ./calendar { Countdown }
 import ./category { Category }
 import ./roles { Role }
-import ./state { Apartment, State }
+import ./state { Apartment, Event, State }
 
 // The right to read one apartment's rows. Only this module can make one.
 pub check Pass { reader: Reader }
@@ -66,6 +66,10 @@ pub fn Pass.category(self, db: State, id: Str) -> Category {
 // By id.
 pub fn Pass.categories(self, db: State) -> Map<Text, Category> {
   Map.of(db.categories.all().under(@apartment_id()).to_list(), ((key, row)) => (key.1, @open(row)))
+}
+
+pub fn Pass.latest_events(self, db: State, limit: Size) -> List<Event> {
+  db.history.all().under(@apartment_id()).reversed().limit(limit).values().map(row => @open(row))
 }
 
 fn Pass.open<T: Copy + Owned>(self, stored: Private<T>) -> T {

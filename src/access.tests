@@ -40,7 +40,7 @@ test "only staff can tell what a member's email address is" with scenarios {
 const only_for_counselors = """
   /_calls/* except /_calls/account/* /_calls/reset/* /_calls/session /_calls/sign_out
   /_calls/village/get /_calls/village/today /_calls/households/list
-  /_calls/board/list /_calls/plans/get /_calls/choices/*
+  /_calls/board/list /_calls/plans/get /_calls/choices/* /_calls/history/list
   """
 
 const only_for_admins = """

@@ -73,5 +73,6 @@ export mutation remove(
 
   db.apartments.remove(id)
   _ = db.categories.remove_range(:under(id))
+  _ = db.history.remove_range(:under(id))
   _ = db.households.remove_range(:under(id))
 }

@@ -4,6 +4,7 @@ import server/backend { Now, Staff, Tx }
 import ./access
 import ./category { Category, CategoryName }
 import ./decisions { Standing }
+import ./history
 import ./option { Option }
 import ./state { State }
 
@@ -61,6 +62,7 @@ export mutation add_option(
 export mutation edit_option(
   counselor: Staff,
   edit db: State,
+  edit tx: Tx,
   apartment_id: Text,
   category_id: Text,
   option_id: Text,
@@ -68,21 +70,36 @@ export mutation edit_option(
 ) -> Option {
   pass = access.counselor_pass(db, counselor, apartment_id)
   var category = pass.category(db, category_id)
-  edited = change.over(category.option(option_id))
+  saved = category.option(option_id)
+  edited = change.over(saved)
   category.put_option(option_id, edited)
   db.put_category(pass.key(category_id), category)
+  if edited.lead_days != saved.lead_days {
+    days = "from {saved.lead_days} to {edited.lead_days}"
+    history.record(edit db, edit tx, pass, "changed the days that {edited.name} takes {days}")
+  }
+
   edited
 }
 
 export mutation make_standard(
   counselor: Staff,
   edit db: State,
-  now: Now,
+  edit tx: Tx,
   seen: Seen<Standing>,
   option_id: Text,
 ) {
   pass = access.counselor_pass(db, counselor, seen.value.apartment_id)
-  decisions.change(edit db, pass, now, seen, (category, _) => category.make_standard(option_id))
+  saved = decisions.change(edit db, pass, tx.now, seen, (category, _) => {
+    category.make_standard(option_id)
+  })
+
+  history.record(
+    edit db,
+    edit tx,
+    pass,
+    "made {saved.standard().name} the standard for {saved.name}",
+  )
 }
 
 export mutation remove_option(

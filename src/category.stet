@@ -28,6 +28,9 @@ pub fn Category.selected_id(self) -> Text {
 
 pub fn Category.selected(self) -> Option { @options.get(@selected_id()) else never }
 
+// As in "Sage wool for Carpet".
+pub fn Category.selection_in_words(self) -> Text { "{@selected().name} for {@name}" }
+
 pub fn Category.standard(self) -> Option { @options.get(@standard_id) else never }
 
 pub fn Category.option(self, id: Str) -> Option {

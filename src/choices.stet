@@ -3,6 +3,7 @@ import calls { Seen }
 import server/backend { Tx, User }
 import ./access
 import ./decisions { Standing }
+import ./history
 import ./state { State }
 
 export mutation choose(
@@ -13,19 +14,23 @@ export mutation choose(
   option_id: Text,
 ) {
   pass = access.pass(db, user, seen.value.apartment_id)
-  decisions.change(edit db, pass, tx.now, seen, (category, countdown) => {
+  saved = decisions.change(edit db, pass, tx.now, seen, (category, countdown) => {
     category.choose(option_id, user.id, countdown)
   })
+
+  history.record(edit db, edit tx, pass, "chose {saved.selection_in_words()}")
 }
 
 // Leaves the category to its standard. Once that no longer fits, this would be a way of choosing
 // something late, so it's then up to a counselor.
 export mutation withdraw(user: User, edit db: State, edit tx: Tx, seen: Seen<Standing>) {
   pass = access.pass(db, user, seen.value.apartment_id)
-  decisions.change(edit db, pass, tx.now, seen, (category, countdown) => {
+  saved = decisions.change(edit db, pass, tx.now, seen, (category, countdown) => {
     category.withdraw_choice()
     if not (countdown.has_time_for(category.standard().lead_days) or access.is_counselor(user)) {
       fail calls.invalid("It's too late to go back to the standard. Please talk to your counselor.")
     }
   })
+
+  history.record(edit db, edit tx, pass, "undid the choice for {saved.name}")
 }

@@ -97,11 +97,12 @@ pub fn change(
   now: Moment,
   seen: Seen<Standing>,
   make_edit: fn(edit Category, Countdown) fails CallError,
-) {
+) -> ignorable Category {
   id = seen.value.category_id
   (saved, countdown) = (pass.category(db, id), pass.countdown(db, now))
   var edited = copy saved
   make_edit(edit edited, countdown)
   seen.check_unchanged(Standing(pass, id, saved, countdown))
   db.put_category(pass.key(id), edited)
+  edited
 }

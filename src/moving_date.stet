@@ -5,6 +5,7 @@ import server/backend { Now, Staff, Tx }
 import ./access { Pass }
 import ./calendar { Countdown }
 import ./effects { Effect }
+import ./history
 import ./option { Option }
 import ./state { Apartment, State }
 
@@ -49,4 +50,6 @@ export mutation change(counselor: Staff, edit db: State, edit tx: Tx, seen: Seen
   if new_day == old_day { fail calls.invalid("That's already the moving date.") }
 
   db.put_apartment(apartment_id, Apartment { ..pass.apartment(db), moving_day: new_day })
+  dates = "from {calendar.in_words(old_day)} to {calendar.in_words(new_day)}"
+  history.record(edit db, edit tx, pass, "changed moving day {dates}")
 }

@@ -4,6 +4,7 @@ import time { Date }
 import server/backend { Now, Staff, Tx, User }
 import ./access
 import ./decisions { Decision, Standing }
+import ./history
 import ./state { State }
 
 pub data Line { apartment: Text, decision: Decision }
@@ -41,12 +42,16 @@ fn is_to_order(decision: Decision, today: Date) -> Bool {
 
 export mutation place(counselor: Staff, edit db: State, edit tx: Tx, seen: Seen<Standing>) {
   pass = access.counselor_pass(db, counselor, seen.value.apartment_id)
-  decisions.change(edit db, pass, tx.now, seen, (category, countdown) => {
+  saved = decisions.change(edit db, pass, tx.now, seen, (category, countdown) => {
     category.order(countdown)
   })
+
+  history.record(edit db, edit tx, pass, "ordered {saved.selection_in_words()}")
 }
 
 export mutation cancel(counselor: Staff, edit db: State, edit tx: Tx, seen: Seen<Standing>) {
   pass = access.counselor_pass(db, counselor, seen.value.apartment_id)
-  decisions.change(edit db, pass, tx.now, seen, (category, _) => { category.cancel_order() })
+  saved =
+    decisions.change(edit db, pass, tx.now, seen, (category, _) => { category.cancel_order() })
+  history.record(edit db, edit tx, pass, "canceled the order of {saved.selection_in_words()}")
 }

@@ -7,6 +7,7 @@ import ./apartments
 import ./board
 import ./catalog
 import ./choices
+import ./history
 import ./households
 import ./moving_date
 import ./orders
@@ -30,6 +31,7 @@ pub fn add(edit router: backend.Router) {
   board.add_routes(edit router)
   catalog.add_routes(edit router)
   choices.add_routes(edit router)
+  history.add_routes(edit router)
   households.add_routes(edit router)
   moving_date.add_routes(edit router)
   orders.add_routes(edit router)

@@ -36,6 +36,14 @@ pub fn moving_days_are_ahead(before: State, after: State, tx: Tx) -> Bool {
   )
 }
 
+// An apartment's history goes only when the apartment does.
+pub fn history_stands(before: State, after: State) -> Bool {
+  after.history.all_changes(
+    before.history,
+    (key, old_row, _) => old_row is none or not after.apartments.has(key.0),
+  )
+}
+
 // ## Categories
 // `all_changes` gives each row that changed. It's none before it's added, and after it's removed.
 

@@ -4,7 +4,7 @@ import server/saved_state
 import ./category { Choice, carpet }
 import ./helpers { day }
 import ./option { Option }
-import ./state { Apartment }
+import ./state { Apartment, Event }
 
 fn willow(moving_day: Str = "2027-04-30") -> Apartment {
   Apartment { name: "Willow 12", residents: "Ruth", moving_day: day(moving_day) }
@@ -23,6 +23,10 @@ fn ordered(category: Category, on: Str = "2027-03-01") -> Category {
   Category { ..category, ordered_on: day(on) }
 }
 
+fn event(action: Str) -> Private<Event> {
+  Private("willow", Event { at: Moment.epoch(), user_id: "ruth", action })
+}
+
 // Ruth moves in 60 days, and her neighbor in 30, which is just what the standard carpet takes.
 fn sample_state() -> State {
   var sample = State {}
@@ -31,6 +35,7 @@ fn sample_state() -> State {
   sample.put_category(open_key, carpet())
   sample.put_category(chosen_key, chosen("wool"))
   sample.put_category(ordered_key, ordered(chosen("wool")))
+  sample.history.put(("willow", "1"), event("chose Sage wool"))
   sample.put_apartment("aspen", willow("2027-03-31"))
   sample.put_category(neighbors_key, carpet())
   sample
@@ -126,4 +131,11 @@ test "a new moving date alters no choice or order" {
   })
 
   expect broken == "a new moving date alters no choice or order"
+}
+
+test "the history is never rewritten" {
+  rule = "the history is never rewritten"
+  expect broken_by(:admin, db => db.history.put(("willow", "2"), event("chose Nylon"))) is none
+  expect broken_by(:admin, db => db.history.put(("willow", "1"), event("chose Nylon"))) == rule
+  expect broken_by(:admin, db => db.history.remove(("willow", "1"))) == rule
 }

@@ -23,6 +23,8 @@ pub type ResidentNames = Text
 
 pub data Apartment { name: ApartmentName, residents: ResidentNames, moving_day: Date }
 
+pub data Event { at: Moment, user_id: Text, action: Text }
+
 // A private row's owner is its apartment's id, and access.stet says who may look inside.
 pub type State {
   pub village: Village = Village {},
@@ -31,6 +33,9 @@ pub type State {
 
   // By apartment id and category id.
   pub categories: store.Table<(Text, Text), Private<Category>> = store.Table(),
+
+  // By apartment id, and then in the order that they happened.
+  pub history: store.Table<(Text, Text), Private<Event>> = store.Table(),
 
   // When each person was added to a household, by apartment id and user id.
   pub households: store.Table<(Text, Text), Moment> = store.Table(),
@@ -60,7 +65,7 @@ pub State is saved_state.Stored {
   // has the prover show that no mutation or job ever breaks that rule.
   fn rules(before: State, after: State, edit tx: saved_state.Tx) {
     // A new table won't compile until it's listed here, as a reminder to give it a rule.
-    State { village: _, names: _, apartments: _, categories: _, households: _ } = after
+    State { village: _, names: _, apartments: _, categories: _, history: _, households: _ } = after
 
     kept_names = tx.keeps_rule(
       "only a counselor sets someone else's name",
@@ -116,6 +121,10 @@ pub State is saved_state.Stored {
       rules.new_dates_leave_categories(before, after),
     )
     proved require kept_categories
+
+    kept_history =
+      tx.keeps_rule("the history is never rewritten", rules.history_stands(before, after))
+    proved require kept_history
   }
 }
 

@@ -7,6 +7,7 @@ import ../../src/plans { Plan }
 import ../../src/village
 import ./apartment_forms { ApartmentEditor }
 import ./choices_panel { ChoicesPanel }
+import ./history_panel { HistoryPanel }
 import ./household_panel { HouseholdPanel }
 import ./layout { Shell }
 import ./moving_date_panel { MovingDatePanel }
@@ -22,6 +23,7 @@ table Tab     | label: Str    | is_for_residents: Bool {
   options     | "Options"     | false
   moving_date | "Moving date" | false
   household   | "Household"   | true
+  history     | "History"     | true
 }
 
 view ApartmentScreen(id: Text, edit tab: Tab = :choices) at "/apartments/{id}" in Shell {
@@ -48,6 +50,7 @@ view ApartmentScreen(id: Text, edit tab: Tab = :choices) at "/apartments/{id}" i
       :options => <OptionsPanel plan={@plan}/>
       :moving_date => <MovingDatePanel plan={@plan}/>
       :household => <HouseholdPanel apartment_id={id} is_counselor={@is_counselor}/>
+      :history => <HistoryPanel apartment_id={id}/>
       _ if @plan.decisions.is_empty() => <p class="empty">
         "The counselor hasn't listed any options yet."
       </p>

@@ -1,0 +1,37 @@
+import test_tabs { css }
+import server/scenarios { wait }
+import ./catalog
+import ./choices
+import ./helpers { furnished_home }
+import ./main { play }
+import ./option { Option }
+import ./orders
+
+with scenarios, test_tabs
+
+test "the history says who did what, and leaves out what was refused" {
+  play(() => {
+    home = furnished_home()
+    home.choose("Paint", "Sky blue")
+    expect home.choose("Carpet", "Hand-tufted") fails _
+    wait(24h)
+    home.order("Paint")
+    home.edit_option("Paint", "Sky blue", it => Option { ..it, lead_days: 25 })
+    home.cora.send(home.moving_to("2027-05-07"))
+    home.cora.send(Server.orders.cancel(home.seen("Paint")))
+    home.ruth.send(Server.choices.withdraw(home.seen("Paint")))
+    home.cora.send(
+      Server.catalog.make_standard(home.seen("Paint"), home.offer("Paint", "Sky blue").id)
+    )
+
+    expect home.residents_tab("history").texts(css(".history li")) == [
+      "cora made Sky blue the standard for Paint. Mar 2, 2027",
+      "ruth undid the choice for Paint. Mar 2, 2027",
+      "cora canceled the order of Sky blue for Paint. Mar 2, 2027",
+      "cora changed moving day from April 30, 2027 to May 7, 2027. Mar 2, 2027",
+      "cora changed the days that Sky blue takes from 21 to 25. Mar 2, 2027",
+      "cora ordered Sky blue for Paint. Mar 2, 2027",
+      "ruth chose Sky blue for Paint. Mar 1, 2027",
+    ]
+  })
+}
