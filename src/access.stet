@@ -30,6 +30,15 @@ pub fn pass(db: State, user: User, apartment_id: Str) -> Pass {
   Pass { reader: private_rows.read_as(apartment_id) }
 }
 
+// For writing an email to someone, who isn't there to be signed in.
+pub fn household_pass(db: State, user_id: Str, apartment_id: Str) -> Pass? {
+  claim (result is not none) == db.households.has((apartment_id, user_id))
+  claim if result is some(given) { given.reader.owner == apartment_id }
+
+  if not db.households.has((apartment_id, user_id)) { return none }
+  Pass { reader: private_rows.read_as(apartment_id) }
+}
+
 pub fn counselor_pass(db: State, counselor: Staff, apartment_id: Str) -> Pass {
   pass(db, User.of_staff(counselor), apartment_id)
 }

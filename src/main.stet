@@ -18,7 +18,7 @@ import ./routes
 import ./state { database }
 
 // Only the rules, and the holder of a Pass, can look inside an apartment's rows.
-claim never uses private_rows.read_as except [access.pass, state.State.rules]
+claim never uses private_rows.read_as except [access.pass, access.household_pass, state.State.rules]
 
 fn main() {
   system.private_file_modes()  // so that this machine's other users can't read what it saves

@@ -7,6 +7,7 @@ import ./calendar { Countdown }
 import ./effects { Effect }
 import ./history
 import ./option { Option }
+import ./reminders
 import ./state { Apartment, State }
 
 // `days_late` is 0 unless the option is the one that's selected.
@@ -52,4 +53,5 @@ export mutation change(counselor: Staff, edit db: State, edit tx: Tx, seen: Seen
   db.put_apartment(apartment_id, Apartment { ..pass.apartment(db), moving_day: new_day })
   dates = "from {calendar.in_words(old_day)} to {calendar.in_words(new_day)}"
   history.record(edit db, edit tx, pass, "changed moving day {dates}")
+  reminders.announce_new_date(db, edit tx, pass)
 }

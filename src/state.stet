@@ -28,6 +28,7 @@ pub data Event { at: Moment, user_id: Text, action: Text }
 // A private row's owner is its apartment's id, and access.stet says who may look inside.
 pub type State {
   pub village: Village = Village {},
+  pub reminded_week: Date? = none,  // the Monday of the last weekly reminders
   pub names: store.Table<Text, UserName> = store.Table(),  // by user id
   pub apartments: store.Table<Text, Private<Apartment>> = store.Table(),
 
@@ -65,7 +66,15 @@ pub State is saved_state.Stored {
   // has the prover show that no mutation or job ever breaks that rule.
   fn rules(before: State, after: State, edit tx: saved_state.Tx) {
     // A new table won't compile until it's listed here, as a reminder to give it a rule.
-    State { village: _, names: _, apartments: _, categories: _, history: _, households: _ } = after
+    State {
+      village: _,
+      reminded_week: _,
+      names: _,
+      apartments: _,
+      categories: _,
+      history: _,
+      households: _,
+    } = after
 
     kept_names = tx.keeps_rule(
       "only a counselor sets someone else's name",

@@ -3,6 +3,7 @@ import calls { Edit }
 import json { Json }
 import time { Date }
 import tzdata
+import zone { LocalTime }
 import server/backend { Now, Staff, User }
 import ./roles
 import ./state { State }
@@ -26,10 +27,11 @@ pub data Village {
 // Every user may see all of the settings.
 pub Village is Json
 
-pub fn Village.date_at(self, moment: Moment) -> Date {
-  zone = tzdata.load(@time_zone) else panic("only a known time zone is saved")
-  zone.to_local(moment).date
+pub fn Village.local_time(self, moment: Moment) -> LocalTime {
+  (tzdata.load(@time_zone) else panic("only a known time zone is saved")).to_local(moment)
 }
+
+pub fn Village.date_at(self, moment: Moment) -> Date { @local_time(moment).date }
 
 export query get(_: User, db: State) -> Village { db.village }
 

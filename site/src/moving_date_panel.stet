@@ -93,7 +93,7 @@ view Consequences(preview: Preview, is_stale: Bool) {
     >
       "Change to {locale.date(preview.new_day, :long)}"
     </button>
-    <p class="muted">"Every choice and order is kept."</p>
+    <p class="muted">"Every choice and order is kept, and the household is emailed."</p>
   </div>
 }
 

@@ -1,0 +1,77 @@
+// Emails each household once a week while a deadline is near, and when their moving date changes.
+import error
+import json { Json }
+import smtp
+import server/backend { Tx }
+import server/jobs
+import server/mail
+import ./access { Pass }
+import ./letters { Letter, Occasion }
+import ./mail_settings
+import ./plans { Plan }
+import ./state { database, State }
+
+data Reminder { apartment_id: Text, user_id: Text, occasion: Occasion }
+
+Reminder is Json { is_saved = true }
+
+data Reminders {}
+
+Reminders is jobs.Queue {
+  name = "reminders"
+  Value = Reminder
+}
+
+pub fn add_jobs(edit router: backend.Router) {
+  // This looks each hour, since the village's time zone can change while the server runs.
+  router.background(() => jobs.every(database, "weekly reminders", 1h, queue_weekly))
+  router.background(() => Reminders {}.run_calls(database, :one_peer, job => deliver(job.value)))
+}
+
+pub fn announce_new_date(db: State, edit tx: Tx, pass: Pass) {
+  for user_id in pass.household(db) {
+    Reminders {}.add(edit tx, user_id, Reminder {
+      apartment_id: pass.apartment_id(),
+      user_id,
+      occasion: :new_date,
+    })
+  }
+}
+
+// They go out on Monday morning, or later in the week if the server was down then.
+fn queue_weekly(edit db: State, edit tx: Tx) {
+  local = db.village.local_time(tx.now)
+  if local.time.hour < 9 or db.reminded_week == local.date.monday() { return }
+
+  db.reminded_week = local.date.monday()
+  for (apartment_id, user_id) in db.households.all().keys() {
+    Reminders {}.add(edit tx, user_id, Reminder { apartment_id, user_id, occasion: :weekly })
+  }
+}
+
+// Everything is looked up afresh, so that nobody gets old news, or any once they've been removed.
+fn deliver(reminder: Reminder) {
+  db = database.state()
+  pass = access.household_pass(db, reminder.user_id, reminder.apartment_id) else return
+  member = database.members().get(reminder.user_id) else return
+
+  // Until an invitation is accepted, the address may be a typo for a stranger's.
+  if member.disabled or member.invited { return }
+
+  plan = Plan(db, pass, Clock.now()) catch _ { panic("a household goes when its apartment does") }
+  if letters.write(plan, reminder.occasion) is some(letter) { send(member.name, letter, plan.id) }
+}
+
+fn send(to: Str, letter: Letter, apartment_id: Str) {
+  address = smtp.Address.parse_international(to) else fail jobs.give_up(error.other("bad address"))
+  mailer = mail_settings.mailer()
+  link: Href = "{mail_settings.site_url()}/apartments/{apartment_id}"
+  message = smtp.Mail {
+    sender: smtp.Mailbox { name: "", address: mailer.sender },
+    to: [smtp.Mailbox { name: "", address }],
+    subject: letter.subject,
+    text: "{letter.text}\n\nSee your choices at {link}\n",
+  }
+
+  with mail.Transport = mailer.relay { jobs.require_sent(mail.try_send("", message)) }
+}

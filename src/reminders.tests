@@ -1,0 +1,73 @@
+import server/scenarios { Checkpoint, checkpoint, kill, last_as_reply, start, wait }
+import ./helpers { furnished_home }
+import ./households
+import ./main { play }
+import ./people
+
+with scenarios
+
+fn mail_count(since: Checkpoint, name: Str) -> Int {
+  since.outgoing_calls("MAIL {name}@example.com").size
+}
+
+fn ruths_last_mail(since: Checkpoint) -> List<Text> {
+  body = last_as_reply(since.outgoing_calls("MAIL ruth@example.com")).body
+  body.lines().filter(line => not line.is_blank()).map(line => Text(line))
+}
+
+test "a household is reminded of the near deadlines once a week, even across a restart" {
+  play(() => {
+    (home, since) = (furnished_home(), checkpoint())
+    wait(2h)
+    expect ruths_last_mail(since) == [
+      "Moving day is April 30, 2027.",
+      "Carpet: the last day to choose Sage wool is March 3, 2027.",
+      "Carpet: unless you choose, the standard, Oatmeal loop, applies on March 5, 2027.",
+      "See your choices at https://app.example/apartments/{home.id}",
+    ]
+
+    kill()
+    start([])
+    wait(24h * 6 + 20h)
+    expect mail_count(since, "ruth") == 1
+    wait(3h)
+    expect ruths_last_mail(since)[1]
+      == "Carpet: Oatmeal loop hasn't been ordered, and can no longer be ready in time."
+  })
+}
+
+test "there's no reminder when nothing needs deciding soon" {
+  play(() => {
+    (home, since) = (furnished_home(), checkpoint())
+    home.choose("Carpet", "Quick vinyl")
+    wait(2h)
+    expect mail_count(since, "ruth") == 0
+  })
+}
+
+test "a new date is announced, with what it makes late" {
+  play(() => {
+    (home, since) = (furnished_home(), checkpoint())
+    home.choose("Carpet", "Sage wool")
+    home.order("Carpet")
+    home.cora.send(home.moving_to("2027-04-20"))
+    wait(1m)
+    expect ruths_last_mail(since)[..2] == [
+      "Moving day is April 20, 2027.",
+      "Carpet: Sage wool is still on order, but won't be ready until April 28, 2027.",
+    ]
+  })
+}
+
+test "nothing is sent to an address that's only been invited, or to a disabled account" {
+  play(() => {
+    home = furnished_home()
+    ruth_id = home.cora.send(Server.households.list(home.id))[0].id
+    home.cora.send(Server.people.set_disabled(ruth_id, true))
+    home.cora.send(Server.households.add(home.id, "Dana", "dana@example.com"))
+    wait(1m)
+    since = checkpoint()
+    wait(2h)
+    expect mail_count(since, "ruth") == 0 and mail_count(since, "dana") == 0
+  })
+}
