@@ -2,10 +2,11 @@
 import calls { Edit, Seen }
 import time { Date }
 import server/backend { Staff, Tx }
+import server/private_rows
 import ./access
 import ./calendar
 import ./category { Category }
-import ./state { Apartment, State }
+import ./state { Apartment, Categories, State }
 import ./typical_list
 
 pub data Details { name: state.ApartmentName, residents: state.ResidentNames }
@@ -30,11 +31,25 @@ export mutation add(
   categories = first_categories(db, counselor, first_options)
   id = tx.new_id()
   db.add_apartment(id, Apartment { name: details.name, residents: details.residents, moving_day })
+  spec earlier = db.categories
   for category in categories {
+    invariant only_undecided_added(earlier, db.categories)
+
     db.add_category((id, tx.new_id()), Category { ..category, choice: none, ordered_on: none })
   }
 
   id
+}
+
+spec fn only_undecided_added(earlier: Categories, later: Categories) -> Bool {
+  every key: (Text, Text) {
+    identical(later.row(key), earlier.row(key))
+      or (earlier.row(key) is none
+        and later.row(key) is some(row)
+        and row.read(private_rows.read_as(row.owner)) is some(added)
+        and added.choice is none
+        and added.ordered_on is none)
+  }
 }
 
 fn first_categories(db: State, counselor: Staff, first_options: FirstOptions) -> List<Category> {

@@ -16,6 +16,8 @@ pub data Impact { effect: Effect, category: Text, option: Option, days_late: Int
 pub data Preview { apartment_id: Text, old_day: Date, new_day: Date, impacts: List<Impact> }
 
 fn Preview.new(db: State, pass: Pass, now: Moment, new_day: Date) -> Preview {
+  claim if succeeds { new_day >= db.village.date_at(now) }
+
   current = pass.countdown(db, now)
   calendar.check_moving_day(new_day, current.today)
   proposed = Countdown { ..current, moving_day: new_day }

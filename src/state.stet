@@ -25,6 +25,8 @@ pub data Apartment { name: ApartmentName, residents: ResidentNames, moving_day: 
 
 pub data Event { at: Moment, user_id: Text, action: Text }
 
+pub type Categories = store.Table<(Text, Text), Private<Category>>
+
 // A private row's owner is its apartment's id, and access.stet says who may look inside.
 pub type State {
   pub village: Village = Village {},
@@ -33,7 +35,7 @@ pub type State {
   pub apartments: store.Table<Text, Private<Apartment>> = store.Table(),
 
   // By apartment id and category id.
-  pub categories: store.Table<(Text, Text), Private<Category>> = store.Table(),
+  pub categories: Categories = store.Table(),
 
   // By apartment id, and then in the order that they happened.
   pub history: store.Table<(Text, Text), Private<Event>> = store.Table(),
