@@ -3,13 +3,14 @@ import server/access_test { Customer }
 import server/scenarios { anonymous }
 import server/two_worlds
 import ./account { joined, signed_in }
-import ./helpers { Home, add_apartment }
+import ./catalog
+import ./helpers { Home, add_apartment, furnished_home }
 import ./households
 import ./main { play }
 import ./option { Option }
-import ./people { invited }
-import ./village { Village }
 import ./orders
+import ./people { id_of, invited }
+import ./village { Village }
 
 // This fails if a user can see or change what's another's, or use what's only for counselors. It
 // finds each export by itself.
@@ -23,16 +24,34 @@ test "each route keeps users apart" with scenarios {
 
 // This plays a scene twice, changing only a secret, and fails if any route then sends an outsider
 // something different.
-test "only staff can tell what a member's email address is" with scenarios {
+test "only a counselor can tell what a resident's email address is" with scenarios {
   set_time_limit(5m)
   two_worlds.run(play, worlds => {
-    (admin, (bo, _)) = (signed_in("admin"), invited("bo"))
+    (admin, home) = (signed_in("admin"), furnished_home())
     _ = worlds.secretly_either(
       owner: admin,
-      outsiders: [bo, anonymous()],
+      outsiders: [copy home.ruth, anonymous()],
       () => admin.post_call(Server.people.invite("Ann", "ann@example.com", :resident)),
       () => admin.post_call(Server.people.invite("Ann", "amy@example.com", :resident)),
     )
+  })
+}
+
+test "a neighbor can't tell what a resident has chosen" with scenarios {
+  set_time_limit(5m)
+  two_worlds.run(play, worlds => {
+    (home, sam) = (furnished_home(), joined("sam"))
+    next_door = add_apartment(home.cora, "Willow 13", "Sam Lee", "2027-05-14")
+    home.cora.send(Server.households.add(next_door, "sam", "sam@example.com"))
+
+    (wool, vinyl) = (home.choosing("Carpet", "Sage wool"), home.choosing("Carpet", "Quick vinyl"))
+    _ = worlds.secretly_either(
+      owner: home.ruth,
+      outsiders: [copy sam],
+      () => home.ruth.post_call(wool),
+      () => home.ruth.post_call(vinyl),
+    )
+    expect sam.send(wool) fails e and e.kind is :not_found
   })
 }
 
@@ -57,19 +76,14 @@ fn set_up_users(name: Str) -> Customer {
     (invited("clerk-{name}", :counselor), invited("left-{name}", :counselor))
   village = admin.send(Server.village.get())
   _ = admin.send(Server.village.update(Edit.of(village, Village { ..village, phone: "555 0100" })))
-  id = add_apartment(clerk, "{name} 1", name, "2027-04-30")
-  clerk.send(Server.households.add(id, name, "{name}@example.com"))
-  home = Home { id, cora: clerk, ruth: user }
-  carpet = "{name} carpet"
-  home.add_category(carpet, ["loop", "wool"].map(kind => Option {
-    name: "{name} {kind}",
-    lead_days: 30,
-  }))
+  clerk.send(Server.people.invite("typo-{name}", "typo-{name}@example.com", :resident))
+  clerk.send(Server.people.withdraw(id_of(clerk, "typo-{name}")))
 
-  home.edit_option(carpet, "{name} wool", it => Option { ..it, texture: :fabric })
-  home.choose(carpet, "{name} wool")
-  home.order(carpet)
-  clerk.send(Server.orders.cancel(home.seen(carpet)))
+  home = Home { id: add_apartment(leaver, "{name} 1", name, "2027-04-30"), cora: clerk, ruth: user }
+  clerk.send(Server.households.add(home.id, name, "{name}@example.com"))
+  list_options(home, name)
+  decide(home, name)
+
   Customer {
     people: [user],
     staff: [copy admin, copy clerk],  // They may see every user's data.
@@ -77,4 +91,23 @@ fn set_up_users(name: Str) -> Customer {
     refused: [(signed_out, "/_calls/account/my_name"), (clerk, only_for_admins)],
     leavers: [(leaver, admin.new_call(Server.people.set_disabled(leaver_id, true)))],
   }
+}
+
+fn list_options(home: Home, name: Str) {
+  options = ["loop", "wool", "sisal"].map(kind => Option { name: "{name} {kind}", lead_days: 30 })
+  for room in ["hall", "den", "porch"] { home.add_category("{name} {room}", options) }
+
+  den = "{name} den"
+  home.edit_option(den, "{name} wool", it => Option { ..it, texture: :fabric })
+  home.cora.send(Server.catalog.make_standard(home.seen(den), home.offer(den, "{name} wool").id))
+  home.cora.send(Server.catalog.remove_option(home.seen(den), home.offer(den, "{name} loop").id))
+  home.cora.send(Server.catalog.remove_category(home.seen("{name} porch")))
+}
+
+fn decide(home: Home, name: Str) {
+  hall = "{name} hall"
+  home.choose(hall, "{name} wool")
+  home.order(hall)
+  home.cora.send(Server.orders.cancel(home.seen(hall)))
+  home.cora.send(home.moving_to("2027-05-14"))
 }
