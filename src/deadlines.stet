@@ -12,6 +12,7 @@ pub data Deadline {
   category: Text,
   option_id: Text,
   option: Text,
+  may_close_early: Bool,  // because the standard can be ordered before this day
 }
 
 // The deadlines from today on, with the nearest first.
@@ -29,6 +30,7 @@ fn of_decision(decision: Decision) -> List<Deadline> {
       category: decision.name,
       option_id: offer.id,
       option: offer.option.name,
+      may_close_early: kind is :last_day_to_choose and offer.last_day > decision.standard.last_day,
     })
   })
 }

@@ -28,7 +28,7 @@ test "what's coming up follows the choices and the orders" with test_tabs {
       "Mar 3 Sage wool Carpet 2 days left to choose",
       "Mar 5 Oatmeal loop Carpet Applies by default in 4 days",
       "Apr 9 Sky blue Paint 39 days left to choose",
-      "Apr 20 Quick vinyl Carpet 50 days left to choose",
+      "Apr 20 Quick vinyl Carpet 50 days left, unless the standard is ordered first",
       "Apr 23 Warm white Paint Applies by default in 53 days",
     ]
 

@@ -18,7 +18,7 @@ test "a resident sees each option's price and last day, and when the standard ap
       "Sky blue $180.00 extra · takes 21 days Last day Apr 9, in 39 days Choose",
     ]
     expect tab.texts(css(".explanation")) == [
-      "If nothing is chosen, the standard, Oatmeal loop, applies on Mar 5.",
+      "If nothing is chosen, the standard, Oatmeal loop, applies on Mar 5. Once that's ordered, the quicker options close too.",
       "If nothing is chosen, the standard, Warm white, applies on Apr 23.",
     ]
   })

@@ -46,6 +46,8 @@ fn deadline_line(deadline: Deadline) -> Text {
   Deadline { category, option, day, .. } = deadline
   if deadline.kind is :standard_applies {
     "{category}: unless you choose, the standard, {option}, applies on {in_words(day)}."
+  } else if deadline.may_close_early {
+    "{category}: you can choose {option} until {in_words(day)}, unless the standard is ordered first."
   } else {
     "{category}: the last day to choose {option} is {in_words(day)}."
   }

@@ -2,6 +2,7 @@ import server/scenarios { Checkpoint, checkpoint, kill, last_as_reply, start, wa
 import ./helpers { furnished_home }
 import ./households
 import ./main { play }
+import ./option { Option }
 import ./people
 
 with scenarios
@@ -42,6 +43,19 @@ test "there's no reminder when nothing needs deciding soon" {
     home.choose("Carpet", "Quick vinyl")
     wait(2h)
     expect mail_count(since, "ruth") == 0
+  })
+}
+
+test "a reminder looks two weeks ahead, and warns that a quick option may close early" {
+  play(() => {
+    (home, since) = (furnished_home(), checkpoint())
+    home.edit_option("Carpet", "Quick vinyl", it => Option { ..it, lead_days: 46 })
+    home.edit_option("Paint", "Sky blue", it => Option { ..it, lead_days: 45 })
+    wait(2h)
+    expect ruths_last_mail(since)[3..] == [
+      "Carpet: you can choose Quick vinyl until March 15, 2027, unless the standard is ordered first.",
+      "See your choices at https://app.example/apartments/{home.id}",
+    ]
   })
 }
 

@@ -12,6 +12,8 @@ fn notice(deadline: Deadline, today: Date) -> Text {
   time_left = if days_left == 0 { "Last day" } else { "{wording.days(days_left)} left" }
   match deadline.kind {
     :standard_applies => "Applies by default {wording.how_soon(deadline.day, today)}"
+    :last_day_to_choose if deadline.may_close_early =>
+      "{time_left}, unless the standard is ordered first"
     :last_day_to_choose => "{time_left} to choose"
     :last_day_to_switch => "{time_left} to switch"
   }
