@@ -10,9 +10,15 @@
 }
 
 h2 { font-family: var(--font-heading) }
+.alert { max-width: none }
+.list small { white-space: normal }
+[role=tablist] { flex-wrap: wrap; row-gap: 0 }
+.form-dialog { width: 32rem }
 .short-form { max-width: 32rem }
 .field-pair { display: grid; grid-template-columns: 1fr 1fr; gap: 1rem; align-items: end }
 
+.welcome { display: grid; gap: 0.75rem; justify-items: center; margin-block: 2rem; text-align: center }
+.welcome svg { width: 3rem; height: 3rem; color: var(--primary-text) }
 .sign-in { width: 100%; max-width: 24rem; margin-inline: auto }
 .signed-out { visibility: hidden }
 .sign-in-again { width: 26rem; border: 0; background: none; box-shadow: none }

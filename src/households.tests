@@ -17,6 +17,8 @@ test "a counselor invites a relative, who sees the apartment until they're remov
     office.type("Their email", "dana@example.com")
     office.click("Add to the household")
     expect office.texts(css(".household p")).sorted() == ["Dana", "ruth"]
+    expect office.texts(css(".household small")).sorted()
+      == ["dana@example.com · hasn't accepted yet", "ruth@example.com"]
 
     anonymous().send(Server.reset.set_password(mailed_code("dana", since), "a-password"))
     dana = signed_in("dana")

@@ -11,7 +11,8 @@ test "the village's time zone decides what day it is" with test_tabs {
     tab = signed_in("admin").open_tab("/village")
     expect tab.is_visible("Today is Monday, March 1, 2027 in the village.")
     tab.type("Village name", "Kona Gardens")
-    tab.type("Time zone, in which each last day ends at midnight", "Pacific/Honolulu")
+    tab.type("Time zone, in which each last day ends at midnight", "honol")
+    tab.click("Pacific/Honolulu")
     tab.click("Save settings")
     expect tab.is_visible("Today is Sunday, February 28, 2027 in the village.")
     expect tab.is_visible("Kona Gardens")

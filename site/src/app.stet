@@ -1,6 +1,7 @@
 // The page. Each screen is a view with an address. To add one, write it in a file of its own and
 // import that file here.
 import calls { CallError }
+import icons { Icon }
 import site
 import ./account_screen
 import ./apartment_screen
@@ -20,6 +21,13 @@ const config = site.Config {}
 view ErrorPage(error: CallError) at else in Plain {
   // If a session has just ended, the layout is already offering a sign-in.
   if error.kind is :signed_out and not Server.session_ended {
+    <div class="welcome">
+      <Icon name={icons.swatch_book}/>
+      <h1>"Finishes Before Moving Day"</h1>
+      <p class="muted">
+        "Choose the carpets, paint and fittings for your new home, at your own pace."
+      </p>
+    </div>
     <SignInForm/>
   } else {
     <h1>{error.message}</h1>

@@ -2,6 +2,7 @@
 import avatar { Avatar }
 import widgets/dialog
 import ../../src/households { Housemate }
+import ../../src/people
 import ./layout { Field }
 
 pub view HouseholdPanel(apartment_id: Text, is_counselor: Bool) {
@@ -19,7 +20,7 @@ pub view HouseholdPanel(apartment_id: Text, is_counselor: Bool) {
             <HousemateRow
               apartment_id={apartment_id}
               housemate={housemate}
-              may_remove={is_counselor}
+              is_counselor={is_counselor}
             />
           }
         </ul>
@@ -34,7 +35,7 @@ pub view HouseholdPanel(apartment_id: Text, is_counselor: Bool) {
   </div>
 }
 
-view HousemateRow(apartment_id: Text, housemate: Housemate, may_remove: Bool) {
+view HousemateRow(apartment_id: Text, housemate: Housemate, is_counselor: Bool) {
   fn remove() {
     detail = "They'll no longer see this apartment. The choices that they made will stay."
     if await dialog.confirm(
@@ -49,13 +50,28 @@ view HousemateRow(apartment_id: Text, housemate: Housemate, may_remove: Bool) {
 
   <li>
     <Avatar name={housemate.name}/>
-    <p>{housemate.name}</p>
-    if may_remove {
+    <div>
+      <p>{housemate.name}</p> if is_counselor { <AccountLine user_id={housemate.id}/> }
+    </div>
+    if is_counselor {
       <button class="ghost" aria-label="Remove {housemate.name}" on.click={await remove()}>
         "Remove"
       </button>
     }
   </li>
+}
+
+// Lets a counselor spot a mistyped address, or an invitation that went unanswered.
+view AccountLine(user_id: Text) {
+  live everyone = Server.people.list()
+
+  person = @everyone?.first_where(it => it.id == user_id) else return
+
+  <small>
+    {person.email}
+    if person.is_invited { " · hasn't accepted yet" }
+    if person.is_disabled { " · disabled" }
+  </small>
 }
 
 view NewcomerForm(apartment_id: Text) {

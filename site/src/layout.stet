@@ -82,7 +82,7 @@ pub view Field(label: Str, ...input) {<div><label>{label} <input .../></label></
 
 // A dialog for a form. A stray click outside doesn't close it.
 pub view FormDialog(title: Str, on.close, children: view()) {
-  <dialog.AlertDialog aria-label={title} on.close={on.close()}>
+  <dialog.AlertDialog class="form-dialog" aria-label={title} on.close={on.close()}>
     <h2>{title}</h2>
     children()
   </dialog.AlertDialog>

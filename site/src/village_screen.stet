@@ -1,6 +1,8 @@
 // The village's settings, which an admin changes.
 import editing { Draft }
 import locale
+import text_search
+import widgets/combobox
 import widgets/toasts
 import ../../src/account
 import ../../src/village
@@ -29,12 +31,7 @@ view VillageScreen() at "/village" in Shell {
   >
     <Field label="Village name" value={edit @draft.name} required/>
     <Field label="Phone number for residents' questions" type="tel" value={edit @draft.phone}/>
-    <label>
-      "Time zone, in which each last day ends at midnight"
-      <select value={edit @draft.time_zone}>
-        for name in @time_zones { <option value={name}>{name.replace("_", " ")}</option> }
-      </select>
-    </label>
+    <TimeZoneField zone={edit @draft.time_zone} names={@time_zones}/>
     <Field label="Currency" value={edit @draft.currency} required/>
     if @is_admin {
       <button class="primary">"Save settings"</button>
@@ -42,4 +39,23 @@ view VillageScreen() at "/village" in Shell {
       <p class="muted">"Only an admin can change these."</p>
     }
   </form>
+}
+
+view TimeZoneField(edit zone: Draft<Text>, names: List<Text>) {
+  live typed = @zone.text().replace(" ", "_")
+  live matches = names.filter(name => text_search.contains(name, @typed))
+
+  <div class="stack" style.gap="0.4rem">
+    <label for="time-zone">"Time zone, in which each last day ends at midnight"</label>
+    <combobox.Combobox
+      id="time-zone"
+      form-part={edit @zone}
+      text={@zone.text()}
+      options={@matches[..min(@matches.size, 50)]}
+      on.input={@zone.set(value)}
+      on.pick={@zone.set(value)}
+    >
+      view row(name) { {name} }
+    </combobox.Combobox>
+  </div>
 }
