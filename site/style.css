@@ -18,6 +18,7 @@ h2 { font-family: var(--font-heading) }
 .field-pair { display: grid; grid-template-columns: 1fr 1fr; gap: 1rem; align-items: end }
 
 .welcome { display: grid; gap: 0.75rem; justify-items: center; margin-block: 2rem; text-align: center }
+.welcome > * { margin: 0 }
 .welcome svg { width: 3rem; height: 3rem; color: var(--primary-text) }
 .sign-in { width: 100%; max-width: 24rem; margin-inline: auto }
 .signed-out { visibility: hidden }
@@ -35,4 +36,10 @@ fieldset[name=code] { display: contents }
 
 @media print {
   main button:not(th *), [role=tablist] { display: none }
+}
+
+@media (width < 40rem) {
+  .options li { flex-wrap: wrap }
+  .options li > div { flex-basis: calc(100% - 7rem) }
+  .options .badge { order: 1 }
 }

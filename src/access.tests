@@ -11,6 +11,7 @@ import ./option { Option }
 import ./orders
 import ./people { id_of, invited }
 import ./village { Village }
+import ./choices
 
 // This fails if a user can see or change what's another's, or use what's only for counselors. It
 // finds each export by itself.
@@ -34,6 +35,14 @@ test "only a counselor can tell what a resident's email address is" with scenari
       () => admin.post_call(Server.people.invite("Ann", "ann@example.com", :resident)),
       () => admin.post_call(Server.people.invite("Ann", "amy@example.com", :resident)),
     )
+
+    // The test can't make up arguments for these.
+    home.choose("Paint", "Sky blue")
+    home.ruth.send(Server.choices.withdraw(home.seen("Paint")))
+    posing = Home { ..home, cora: home.ruth }
+    expect posing.edit_option("Paint", "Sky blue", it => Option { ..it, lead_days: 1 }) fails e
+      and e.kind is :forbidden
+    expect posing.moving_to("2027-06-01") fails e and e.kind is :forbidden
   })
 }
 

@@ -31,7 +31,11 @@ pub fn ready_day(lead_days: LeadDays, ordered_on: Date) -> Date {
 pub data Countdown { today: Date, moving_day: Date }
 
 // This is negative once moving day has passed.
-pub fn Countdown.days_left(self) -> Int { time.days_between(@today, @moving_day) }
+pub fn Countdown.days_left(self) -> Int {
+  claim @today.day_number() + result == @moving_day.day_number()
+
+  time.days_between(@today, @moving_day)
+}
 
 pub fn Countdown.has_time_for(self, lead_days: LeadDays) -> Bool {
   fits(lead_days, @today, @moving_day)

@@ -26,12 +26,20 @@ pub fn Category.selected_id(self) -> Text {
   @choice?.option_id else @standard_id
 }
 
-pub fn Category.selected(self) -> Option { @options.get(@selected_id()) else never }
+pub fn Category.selected(self) -> Option {
+  claim @options.get(@selected_id()) == result
+
+  @options.get(@selected_id()) else never
+}
 
 // As in "Sage wool for Carpet".
 pub fn Category.selection_in_words(self) -> Text { "{@selected().name} for {@name}" }
 
-pub fn Category.standard(self) -> Option { @options.get(@standard_id) else never }
+pub fn Category.standard(self) -> Option {
+  claim @options.get(@standard_id) == result
+
+  @options.get(@standard_id) else never
+}
 
 pub fn Category.option(self, id: Str) -> Option {
   @options.get(id) else fail calls.not_found("That option is no longer offered.")

@@ -78,3 +78,19 @@ test "an apartment with no options says so" {
     expect empty_home().residents_tab().is_visible("The counselor hasn't listed any options yet.")
   })
 }
+
+test "after moving day, nothing can be chosen, and what wasn't ordered is overdue" {
+  play(() => {
+    home = furnished_home()
+    home.cora.send(home.moving_to("2027-03-01"))
+    wait(48h)
+    tab = home.residents_tab()
+    expect tab.is_visible("Monday, 2 days ago") and tab.is_visible("There are no more deadlines.")
+    expect tab.count(css(".offer button")) == 0
+    expect tab.is_visible(
+      "The standard, Warm white, applies. If it's ordered today, it will be ready 9 days after moving day."
+    )
+    tab.click("Timeline")
+    expect tab.is_visible("Moving day has passed.")
+  })
+}

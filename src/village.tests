@@ -1,4 +1,4 @@
-import test_tabs
+import test_tabs { css }
 import server/scenarios
 import ./account { signed_in }
 import ./main { play }
@@ -12,6 +12,9 @@ test "the village's time zone decides what day it is" with test_tabs {
     expect tab.is_visible("Today is Monday, March 1, 2027 in the village.")
     tab.type("Village name", "Kona Gardens")
     tab.type("Time zone, in which each last day ends at midnight", "honol")
+    tab.press("enter")
+    expect tab.has_text(css("form"), "Choose a time zone from the list.")
+    tab.type("Time zone, in which each last day ends at midnight", "honolu")
     tab.click("Pacific/Honolulu")
     tab.click("Save settings")
     expect tab.is_visible("Today is Sunday, February 28, 2027 in the village.")
