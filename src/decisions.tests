@@ -17,6 +17,8 @@ test "a resident sees each option's price and last day, and when the standard ap
       "Standard Warm white Included · takes 7 days Last day Apr 23, in 53 days Choose",
       "Sky blue $180.00 extra · takes 21 days Last day Apr 9, in 39 days Choose",
     ]
+    expect tab.texts(css(".offer .soon"))
+      == ["Last day Mar 5, in 4 days", "Last day Mar 3, in 2 days"]
     expect tab.texts(css(".explanation")) == [
       "If nothing is chosen, the standard, Oatmeal loop, applies on Mar 5. Once that's ordered, the quicker options close too.",
       "If nothing is chosen, the standard, Warm white, applies on Apr 23.",

@@ -1,7 +1,9 @@
 import test_tabs { css }
 import server/scenarios { becomes_true, wait }
-import ./helpers { furnished_home }
+import ./helpers { Home, add_apartment, furnished_home }
+import ./households
 import ./main { play }
+import ./option { Option }
 
 with scenarios, test_tabs
 
@@ -75,5 +77,24 @@ test "the book leaves out a distant standard, and an order that has arrived" {
     expect home.cora.send(Server.orders.book()).on_its_way.size == 1
     wait(24h)
     expect home.cora.send(Server.orders.book()) == Book { to_order: [], on_its_way: [] }
+  })
+}
+
+test "orders are sorted by their dates, with late ones ahead of the rest" {
+  play(() => {
+    home = furnished_home()
+    other = Home { ..home, id: add_apartment(home.cora, "Birch 3", "Sam Lee", "2027-03-31") }
+    home.cora.send(Server.households.add(other.id, "ruth", "ruth@example.com"))
+    other.add_category("Taps", [Option { name: "Brass", lead_days: 40 }])
+    home.choose("Carpet", "Sage wool")
+    home.choose("Paint", "Sky blue")
+    to_order = home.cora.send(Server.orders.book()).to_order
+    expect to_order.map(line => line.decision.name) == ["Taps", "Carpet", "Paint"]
+
+    home.order("Carpet")
+    home.order("Paint")
+    other.order("Taps")
+    on_its_way = home.cora.send(Server.orders.book()).on_its_way
+    expect on_its_way.map(line => line.decision.name) == ["Taps", "Paint", "Carpet"]
   })
 }
