@@ -7,6 +7,7 @@ The brief is silent on these. Each has the answer that the app gives today.
 - **What happens to a choice that was made in time, but stops fitting before it's ordered?** It's kept and flagged, and is never swapped for the standard behind the resident's back. The resident can choose something that fits, or the counselor can order it late or fall back to the standard.
 - **Do weekends and holidays count?** Yes. Lead times are calendar days, so a counselor should allow for days off in them.
 - **Is an option that's ready on moving day itself in time?** Yes.
+- **Can an order be backdated?** No. It counts from the day that it's marked, so mark it on the day that it's placed.
 
 ## Rules that always hold
 
@@ -28,4 +29,14 @@ The brief is silent on these. Each has the answer that the app gives today.
 
 ## Other rules
 - An option's last day is moving day less its lead time, and lasts until midnight in the village's time zone.
-- An order is ready on the day it was marked as ordered plus its lead time.
+- An order is ready on the day it was marked as ordered plus its lead time. A counselor can still edit that lead time, as for a supplier's delay.
+- Canceling an order keeps the resident's choice. Ordering again counts from that day.
+- A resident can undo a choice only while the standard still fits. A counselor can until it's ordered.
+- Choosing, ordering, removing and changing the date are refused if what they depend on has changed since the screen showed it.
+- A lead time is 0 to 730 days, and a moving date is less than five years away.
+- The extra cost adds up what's chosen, and the standard wherever nothing is.
+- A copy of another apartment's options has none of its choices or orders, and doesn't follow later edits.
+- An apartment can be removed only when no order is on its way. Its choices, past orders and history go with it.
+- On Mondays at about 9:00, a household is emailed if something is late, or a category with no choice has a deadline within 14 days. That stops after moving day. They're also emailed when the date changes.
+- Someone who is disabled, or hasn't accepted their invitation, gets neither email.
+- The history shows an apartment's latest 200 entries.
