@@ -3,6 +3,7 @@ import calls { Edit }
 import tasks
 import server/scenarios { anonymous, kill, start, wait }
 import ./account { joined, signed_in }
+import ./catalog
 import ./helpers { furnished_home }
 import ./main { play }
 import ./option { Option }
@@ -11,6 +12,9 @@ import ./plans
 import ./orders
 
 with scenarios
+
+// The ways in which an option can run out of time.
+type Setback = earlier_move | slower_supplier | time_passing
 
 test "an option is refused once its last day has passed, even for a counselor" {
   play(() => {
@@ -66,6 +70,57 @@ test "an old screen can't undo someone else's choice, or agree to a price that i
     home.edit_option("Paint", "Sky blue", it => Option { ..it, extra_cost: 1800 })
     expect home.ruth.send(old_carpet) fails e and e.code == "changed_elsewhere"
     expect home.ruth.send(old_paint) fails e and e.code == "changed_elsewhere"
+  })
+}
+
+test "an old screen can't order something that has become later than it showed" {
+  play(() => {
+    home = furnished_home()
+    home.choose("Carpet", "Sage wool")
+    home.cora.send(home.moving_to("2027-04-27"))
+    expect home.outcome("Carpet") == "Sage wool: chosen, 1 late"
+    ordering = Server.orders.place(home.seen("Carpet"))
+
+    match each(Setback.all) {
+      :earlier_move => home.cora.send(home.moving_to("2027-03-20"))
+      :slower_supplier =>
+        home.edit_option("Carpet", "Sage wool", it => Option { ..it, lead_days: 96 })
+      :time_passing => wait(24h)
+    }
+
+    expect home.cora.send(ordering) fails e and e.code == "changed_elsewhere"
+    expect home.order("Carpet") succeeds
+  })
+}
+
+test "an old screen can't fall back to a standard, or set one, that has slipped out of reach" {
+  play(() => {
+    home = furnished_home()
+    home.choose("Carpet", "Quick vinyl")
+    (seen, wool) = (home.seen("Carpet"), home.offer("Carpet", "Sage wool"))
+
+    match each(Setback.all) {
+      :earlier_move => home.cora.send(home.moving_to("2027-03-20"))
+      :slower_supplier => for name in ["Oatmeal loop", "Sage wool"] {
+        home.edit_option("Carpet", name, it => Option { ..it, lead_days: 96 })
+      }
+      :time_passing => wait(24h * 5)
+    }
+
+    for call in [Server.choices.withdraw(seen), Server.catalog.make_standard(seen, wool.id)] {
+      expect home.cora.send(call) fails e and e.code == "changed_elsewhere"
+    }
+  })
+}
+
+test "a screen still works after a change that makes no difference to the decision" {
+  play(() => {
+    home = furnished_home()
+    choosing = home.choosing("Carpet", "Sage wool")
+    home.edit_option("Carpet", "Sage wool", it => Option { ..it, texture: :fabric })
+    home.choose("Paint", "Sky blue")
+    wait(24h)
+    expect home.ruth.send(choosing) succeeds
   })
 }
 

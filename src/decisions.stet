@@ -16,6 +16,9 @@ pub data Offer {
   is_standard: Bool,
 }
 
+// What someone relies on when they pick an option, or fall back to it.
+pub data Terms { option_id: Text, name: Text, extra_cost: Money, last_day: Date, is_in_reach: Bool }
+
 // All that choosing, ordering or removing something depends on. The page sends this back, and the
 // mutation refuses if any of it has changed since the person saw it.
 pub data Standing {
@@ -26,7 +29,8 @@ pub data Standing {
   standard_id: Text,
   ordered_on: Date?,
   is_late: Bool,
-  terms: List<(Text, Money)>,
+  days_late: Int,
+  terms: List<Terms>,
 }
 
 pub data Decision {
@@ -39,7 +43,6 @@ pub data Decision {
   chosen_by: Text?,
   chosen_on: Date?,
   ready_day: Date,
-  days_late: Int,
 }
 
 // Each of an apartment's categories, in the order that they were added.
@@ -56,7 +59,6 @@ pub fn all(db: State, pass: Pass, countdown: Countdown) -> List<Decision> {
     chosen_by: category.choice.map(choice => account.name_of(db, choice.user_id)),
     chosen_on: category.choice?.made_on,
     ready_day: category.ready_day(countdown.today),
-    days_late: category.days_late(countdown),
   })
 }
 
@@ -77,6 +79,7 @@ pub fn Standing.new(
   category: Category,
   countdown: Countdown,
 ) -> Standing {
+  days_late = category.days_late(countdown)
   Standing {
     apartment_id: pass.apartment_id(),
     category_id,
@@ -84,8 +87,15 @@ pub fn Standing.new(
     selected_id: category.selected_id(),
     standard_id: category.standard_id,
     ordered_on: category.ordered_on,
-    is_late: category.days_late(countdown) > 0,
-    terms: category.options.map((_, option) => option.terms()),
+    is_late: days_late > 0,
+    days_late,
+    terms: category.options.map((option_id, option) => Terms {
+      option_id,
+      name: option.name,
+      extra_cost: option.extra_cost,
+      last_day: calendar.last_day(option.lead_days, countdown.moving_day),
+      is_in_reach: countdown.has_time_for(option.lead_days),
+    }),
   }
 }
 

@@ -75,8 +75,8 @@ pub fn Home.seen(self, category: Str) -> Seen<Standing> { Seen.of(@decision(cate
 
 // What's selected, as in "Sage wool: ordered", or "Sage wool: ordered, 3 late".
 pub fn Home.outcome(self, category: Str) -> Text {
-  Decision { selected, standing, days_late, .. } = @decision(category)
-  lateness = if days_late > 0 { ", {days_late} late" } else { "" }
+  Decision { selected, standing, .. } = @decision(category)
+  lateness = if standing.days_late > 0 { ", {standing.days_late} late" } else { "" }
   "{selected.option.name}: {standing.stage.name}{lateness}"
 }
 

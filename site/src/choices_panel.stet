@@ -54,7 +54,7 @@ fn explanation(decision: Decision, plan: Plan) -> Text {
   name = decision.selected.option.name
   last_day = short_date(decision.selected.last_day, plan.today)
   ready_day = short_date(decision.ready_day, plan.today)
-  lateness = "{wording.days(decision.days_late)} after moving day"
+  lateness = "{wording.days(decision.standing.days_late)} after moving day"
   chose = "{decision.chosen_by else ""} chose {name} on {short_date(decision.chosen_on else plan.today, plan.today)}"
 
   match (decision.standing.stage, decision.standing.is_late) {

@@ -109,8 +109,8 @@ view ReadyCell(decision: Decision, today: Date) {
     } else {
       <span class="muted">"Not ordered"</span>
     }
-    if decision.days_late > 0 {
-      <small class="overdue">"{wording.days(decision.days_late)} late"</small>
+    if decision.standing.days_late > 0 {
+      <small class="overdue">"{wording.days(decision.standing.days_late)} late"</small>
     }
   </div>
 }
@@ -121,8 +121,8 @@ view OrderButton(decision: Decision, apartment: Text) {
 
   fn place_order() {
     done = "{@what} is marked as ordered."
-    warning = "It will be ready {wording.days(decision.days_late)} after moving day."
-    if decision.days_late == 0
+    warning = "It will be ready {wording.days(decision.standing.days_late)} after moving day."
+    if decision.standing.days_late == 0
         or await dialog.confirm("Order {@what}?", detail: warning, accept: "Order it anyway") {
       await Server.orders.place(@deciding.seen)
       toasts.show(done, kind: :success)

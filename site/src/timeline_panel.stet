@@ -79,7 +79,7 @@ view OrderLine(plan: Plan, decision: Decision) {
     </div>
     <p>
       "Ready {short_date(decision.ready_day, plan.today)}"
-      if decision.standing.is_late { ", {wording.days(decision.days_late)} late" }
+      if decision.standing.is_late { ", {wording.days(decision.standing.days_late)} late" }
     </p>
   </div>
 }
