@@ -20,6 +20,9 @@ The brief is silent on these. Each has the answer that the app gives today.
 ### Choices and orders
 - Every category has exactly one standard option.
 - An option can be chosen only while its lead time still fits before moving day.
+- A resident can undo a choice only while the standard still fits. A counselor can until it's ordered.
+- A choice changes only when someone chooses or undoes it, and says who made it and when. No edit of the options, order or cancellation clears or switches it.
+- A new category, even a copy of another apartment's, has no choice or order.
 - Nothing is ordered for a resident who hasn't chosen, until the day that the standard applies.
 - Once an option is ordered, nobody can replace it, however old their screen is. A counselor has to cancel the order first.
 - A change of moving date never removes or alters a choice or an order. An order that will be ready after the new date is flagged as late.
@@ -31,11 +34,10 @@ The brief is silent on these. Each has the answer that the app gives today.
 - An option's last day is moving day less its lead time, and lasts until midnight in the village's time zone.
 - An order is ready on the day it was marked as ordered plus its lead time. A counselor can still edit that lead time, as for a supplier's delay.
 - Canceling an order keeps the resident's choice. Ordering again counts from that day.
-- A resident can undo a choice only while the standard still fits. A counselor can until it's ordered.
 - Choosing, ordering, removing and changing the date are refused if what they depend on has changed since the screen showed it. For a category, that's what's selected, its stage, its order, how many days late it is, the standard, and each option's name, price, last day and whether it's in reach.
 - A lead time is 0 to 730 days, and a moving date is less than five years away.
 - The extra cost adds up what's chosen, and the standard wherever nothing is.
-- A copy of another apartment's options has none of its choices or orders, and doesn't follow later edits.
+- A copy of another apartment's options doesn't follow later edits.
 - An apartment can be removed only when no order is on its way. Its choices, past orders and history go with it.
 - On Mondays at about 9:00, a household is emailed if something is late, or a category with no choice has a deadline within 14 days. That stops after moving day. They're also emailed when the date changes.
 - Someone who is disabled, or hasn't accepted their invitation, gets neither email.

@@ -15,7 +15,7 @@ export mutation choose(
 ) {
   pass = access.pass(db, user, seen.value.apartment_id)
   saved = decisions.change(edit db, pass, tx.now, seen, (category, countdown) => {
-    category.choose(option_id, user.id, countdown)
+    category.choose(option_id, tx.user_id, countdown)
   })
 
   history.record(edit db, edit tx, pass, "chose {saved.selection_in_words()}")

@@ -64,12 +64,35 @@ fn differ_only_in_choice(was: Category, now: Category) -> Bool {
   Category { ..was, choice: none } == Category { ..now, choice: none }
 }
 
+pub fn categories_start_undecided(before: State, after: State) -> Bool {
+  after.categories.all_changes(before.categories, (_, old_row, new_row) => {
+    now = opened(new_row else return true)
+    old_row is not none or (now.choice is none and now.ordered_on is none)
+  })
+}
+
+// So an edit of the options, an order or a cancellation can't clear or switch a choice in passing.
+pub fn choices_change_alone(before: State, after: State) -> Bool {
+  after.categories.all_changes(before.categories, (_, old_row, new_row) => {
+    (was, now) = (opened(old_row else return true), opened(new_row else return true))
+    now.choice == was.choice or differ_only_in_choice(was, now)
+  })
+}
+
+pub fn choices_are_signed(before: State, after: State, tx: Tx) -> Bool {
+  after.categories.all_changes(before.categories, (_, old_row, new_row) => {
+    choice = opened(new_row else return true).choice else return true
+    if old_row is some(was) and opened(was).choice == choice { return true }
+    choice.user_id == tx.user_id and choice.made_on == after.village.date_at(tx.now)
+  })
+}
+
+// Undoing a choice selects the standard, so that has to fit too, unless a counselor undoes it.
 pub fn choices_fit(before: State, after: State, tx: Tx) -> Bool {
   after.categories.all_changes(before.categories, (key, old_row, new_row) => {
     now = opened(new_row else return true)
-    if now.choice is none or (old_row is some(was) and opened(was).choice == now.choice) {
-      return true
-    }
+    if old_row is some(was) and opened(was).choice == now.choice { return true }
+    if now.choice is none and is_counselor(tx) { return true }
 
     countdown = countdown_for(after, key.0, tx) else return false
     countdown.has_time_for(now.selected().lead_days)

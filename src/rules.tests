@@ -41,11 +41,11 @@ fn sample_state() -> State {
   sample
 }
 
-// Returns the rule that Ruth would break by making this edit on March 1, if she had this role.
-fn broken_by(role: Role, make_edit: fn(edit State)) -> Text? {
+// Returns the rule that Ruth would break by making this edit, if she had this role.
+fn broken_by(role: Role, make_edit: fn(edit State), on: Str = "2027-03-01") -> Text? {
   before = sample_state()
   var after = copy before
-  var tx = saved_state.fake_tx("ruth", day("2027-03-01").start_of_day(), role.rank())
+  var tx = saved_state.fake_tx("ruth", day(on).start_of_day(), role.rank())
   make_edit(edit after)
   saved_state.run_rules(before, after, edit tx)
   tx.broken_rule.map(rule => "{rule.text()}")
@@ -92,6 +92,55 @@ test "an option is chosen only while it fits" {
   rule = "an option is chosen only while it fits"
   expect broken_by(:counselor, db => db.put_category(neighbors_key, chosen("loop"))) is none
   expect broken_by(:counselor, db => db.put_category(neighbors_key, chosen("wool"))) == rule
+}
+
+test "a resident undoes a choice only while the standard fits" {
+  expect broken_by(:resident, db => db.put_category(chosen_key, carpet()), on: "2027-03-31") is none
+  expect broken_by(:counselor, db => db.put_category(chosen_key, carpet()), on: "2027-04-01")
+    is none
+  expect broken_by(:resident, db => db.put_category(chosen_key, carpet()), on: "2027-04-01")
+    == "an option is chosen only while it fits"
+}
+
+test "a new category has no choice or order" {
+  key: (Text, Text) = ("aspen", "new")
+  expect broken_by(:counselor, db => db.put_category(key, carpet())) is none
+  for copied in [chosen("vinyl"), ordered(carpet())] {
+    expect broken_by(:counselor, db => db.put_category(key, copied))
+      == "a new category has no choice or order"
+  }
+}
+
+test "no other edit clears or switches a choice" {
+  var edited = chosen("wool")
+  match each("add", "describe", "remove", "rename") {
+    "add" => edited.options["sisal"] = Option { name: "Sisal", lead_days: 5 }
+    "describe" => edited.options["wool"] = Option { ..edited.selected(), description: "Soft" }
+    "remove" => edited.options.retain((id, _) => id != "vinyl")
+    else => edited.name = "Floors"
+  }
+
+  expect broken_by(:counselor, db => db.put_category(chosen_key, edited)) is none
+  edited.choice = each(none, chosen("loop").choice)
+  expect broken_by(:counselor, db => db.put_category(chosen_key, edited))
+    == "no other edit clears or switches a choice"
+}
+
+test "a choice that's overdue can't be swapped for the standard as that's ordered" {
+  swapped = ordered(carpet(), on: "2027-03-31")
+  expect broken_by(:counselor, db => db.put_category(chosen_key, swapped), on: "2027-03-31")
+    == "no other edit clears or switches a choice"
+}
+
+test "a choice says who really made it, and when" {
+  (user_id, made_on) = each(("sam", "2027-03-01"), ("ruth", "2027-02-28"))
+  forged = Category {
+    ..carpet(),
+    choice: Choice { option_id: "vinyl", user_id, made_on: day(made_on) },
+  }
+
+  expect broken_by(:counselor, db => db.put_category(open_key, forged))
+    == "a choice says who really made it, and when"
 }
 
 test "the standard isn't ordered before it applies" {

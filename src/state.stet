@@ -121,6 +121,24 @@ pub State is saved_state.Stored {
     kept_orders = tx.keeps_rule("an order is never replaced", rules.orders_stand(before, after))
     proved require kept_orders
 
+    kept_fresh_starts = tx.keeps_rule(
+      "a new category has no choice or order",
+      rules.categories_start_undecided(before, after),
+    )
+    proved require kept_fresh_starts
+
+    kept_wishes = tx.keeps_rule(
+      "no other edit clears or switches a choice",
+      rules.choices_change_alone(before, after),
+    )
+    proved require kept_wishes
+
+    kept_signatures = tx.keeps_rule(
+      "a choice says who really made it, and when",
+      rules.choices_are_signed(before, after, tx),
+    )
+    proved require kept_signatures
+
     kept_terms = tx.keeps_rule(
       "what's chosen or ordered keeps its name and price",
       rules.terms_stand(before, after),
