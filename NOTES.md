@@ -25,6 +25,8 @@ The brief is silent on these. Each has the answer that the app gives today.
 - A new category, even a copy of another apartment's, has no choice or order.
 - Nothing is ordered for a resident who hasn't chosen, until the day that the standard applies.
 - Once an option is ordered, nobody can replace it, however old their screen is. A counselor has to cancel the order first.
+- An order is dated the day that it's marked. No edit of the options places or cancels one.
+- An apartment can be removed only when no order is on its way. Its choices, past orders, household and history go with it.
 - A change of moving date never removes or alters a choice or an order. An order that will be ready after the new date is flagged as late.
 - An option that's chosen or ordered can't be removed, renamed or given another price.
 - A moving date is never set in the past.
@@ -38,7 +40,6 @@ The brief is silent on these. Each has the answer that the app gives today.
 - A lead time is 0 to 730 days, and a moving date is less than five years away.
 - The extra cost adds up what's chosen, and the standard wherever nothing is.
 - A copy of another apartment's options doesn't follow later edits.
-- An apartment can be removed only when no order is on its way. Its choices, past orders and history go with it.
 - On Mondays at about 9:00, a household is emailed if something is late, or a category with no choice has a deadline within 14 days. That stops after moving day. They're also emailed when the date changes.
 - Someone who is disabled, or hasn't accepted their invitation, gets neither email.
 - The history shows an apartment's latest 200 entries.

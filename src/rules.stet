@@ -111,6 +111,30 @@ pub fn orders_wait_for_residents(before: State, after: State, tx: Tx) -> Bool {
   })
 }
 
+// How late an order is rests on this date.
+pub fn orders_are_dated_today(before: State, after: State, tx: Tx) -> Bool {
+  after.categories.all_changes(before.categories, (_, old_row, new_row) => {
+    day = opened(new_row else return true).ordered_on else return true
+    (old_row is some(was) and opened(was).ordered_on == day) or day == after.village.date_at(tx.now)
+  })
+}
+
+pub fn orders_change_alone(before: State, after: State) -> Bool {
+  after.categories.all_changes(before.categories, (_, old_row, new_row) => {
+    (was, now) = (opened(old_row else return true), opened(new_row else return true))
+    now.ordered_on == was.ordered_on or now == Category { ..was, ordered_on: now.ordered_on }
+  })
+}
+
+pub fn awaited_orders_stay(before: State, after: State, tx: Tx) -> Bool {
+  after.categories.all_changes(before.categories, (_, old_row, new_row) => {
+    if new_row is not none { return true }
+    was = opened(old_row else return true)
+    day = was.ordered_on else return true
+    day.day_number() + was.selected().lead_days < after.village.date_at(tx.now).day_number()
+  })
+}
+
 // An order may be canceled, and goes when its apartment does.
 pub fn orders_stand(before: State, after: State) -> Bool {
   after.categories.all_changes(before.categories, (key, old_row, new_row) => {

@@ -41,6 +41,13 @@ fn sample_state() -> State {
   sample
 }
 
+fn remove_willow(edit db: State) {
+  db.apartments.remove("willow")
+  _ = db.categories.remove_range(:under("willow"))
+  _ = db.history.remove_range(:under("willow"))
+  _ = db.households.remove_range(:under("willow"))
+}
+
 // Returns the rule that Ruth would break by making this edit, if she had this role.
 fn broken_by(role: Role, make_edit: fn(edit State), on: Str = "2027-03-01") -> Text? {
   before = sample_state()
@@ -160,6 +167,33 @@ test "an order is never replaced" {
   ] {
     expect broken_by(:counselor, db => db.put_category(ordered_key, replaced)) == rule
   }
+}
+
+test "a new order is dated today" {
+  today = ordered(chosen("wool"), on: "2027-03-10")
+  expect broken_by(:counselor, db => db.put_category(chosen_key, today), on: "2027-03-10") is none
+  misdated = ordered(chosen("wool"), on: each("2027-03-01", "2027-03-09", "2027-03-11"))
+  expect broken_by(:counselor, db => db.put_category(chosen_key, misdated), on: "2027-03-10")
+    == "a new order is dated today"
+}
+
+test "no other edit places or cancels an order" {
+  rule = "no other edit places or cancels an order"
+  var delayed = chosen("wool")
+  delayed.options["wool"] = Option { ..delayed.selected(), lead_days: 90 }
+  expect broken_by(
+    :counselor,
+    db => db.put_category(ordered_key, ordered(delayed)),
+    on: "2027-03-10",
+  ) is none
+  expect broken_by(:counselor, db => db.put_category(ordered_key, delayed)) == rule
+  expect broken_by(:counselor, db => db.put_category(chosen_key, ordered(delayed))) == rule
+}
+
+test "an order that's on its way isn't removed" {
+  expect broken_by(:counselor, remove_willow, on: "2027-04-21") is none
+  expect broken_by(:counselor, remove_willow, on: "2027-04-20")
+    == "an order that's on its way isn't removed"
 }
 
 test "what's chosen or ordered keeps its name and price" {

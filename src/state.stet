@@ -139,6 +139,22 @@ pub State is saved_state.Stored {
     )
     proved require kept_signatures
 
+    kept_order_dates =
+      tx.keeps_rule("a new order is dated today", rules.orders_are_dated_today(before, after, tx))
+    proved require kept_order_dates
+
+    kept_intents = tx.keeps_rule(
+      "no other edit places or cancels an order",
+      rules.orders_change_alone(before, after),
+    )
+    proved require kept_intents
+
+    kept_deliveries = tx.keeps_rule(
+      "an order that's on its way isn't removed",
+      rules.awaited_orders_stay(before, after, tx),
+    )
+    proved require kept_deliveries
+
     kept_terms = tx.keeps_rule(
       "what's chosen or ordered keeps its name and price",
       rules.terms_stand(before, after),
@@ -155,6 +171,12 @@ pub State is saved_state.Stored {
       tx.keeps_rule("the history is never rewritten", rules.history_stands(before, after))
     proved require kept_history
   }
+}
+
+// A claim can look at any row, since it never runs.
+pub spec fn State.saved_category(self, apartment_id: Text, id: Text) -> Category? {
+  row = try @categories.row((apartment_id, id))
+  row.read(private_rows.read_as(row.owner))
 }
 
 pub fn State.put_apartment(edit self, id: Str, take apartment: Apartment) {
