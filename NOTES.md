@@ -30,7 +30,8 @@ The brief is silent on these. Each has the answer that the app gives today.
 - A change of moving date never removes or alters a choice or an order. An order that will be ready after the new date is flagged as late.
 - An option that's chosen or ordered can't be removed, renamed or given another price.
 - A moving date is never set in the past.
-- An apartment's history is never rewritten.
+- Choosing, undoing a choice, ordering, canceling, setting another standard and changing the date each add an entry to the apartment's history, which says what was done.
+- An entry names whoever made the change, and when. An apartment's history is never rewritten.
 
 ## Other rules
 - An option's last day is moving day less its lead time, and lasts until midnight in the village's time zone.

@@ -17,6 +17,7 @@ pub data Preview { apartment_id: Text, old_day: Date, new_day: Date, impacts: Li
 
 fn Preview.new(db: State, pass: Pass, now: Moment, new_day: Date) -> Preview {
   claim if succeeds { new_day >= db.village.date_at(now) }
+  claim if succeeds { db.saved_moving_day(pass.apartment_id()) == result.old_day }
 
   current = pass.countdown(db, now)
   calendar.check_moving_day(new_day, current.today)

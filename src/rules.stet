@@ -4,7 +4,7 @@ import server/saved_state { Tx }
 import ./calendar { Countdown }
 import ./category { Category }
 import ./roles { Role }
-import ./state { State }
+import ./state { Event, State }
 
 // A rule looks inside every apartment's rows. The claim in main.stet keeps queries from doing so.
 fn opened<T>(stored: Private<T>) -> read T {
@@ -33,14 +33,6 @@ pub fn moving_days_are_ahead(before: State, after: State, tx: Tx) -> Bool {
     before.apartments,
     row => opened(row).moving_day,
     day => day >= today,
-  )
-}
-
-// An apartment's history goes only when the apartment does.
-pub fn history_stands(before: State, after: State) -> Bool {
-  after.history.all_changes(
-    before.history,
-    (key, old_row, _) => old_row is none or not after.apartments.has(key.0),
   )
 }
 
@@ -161,5 +153,62 @@ pub fn new_dates_leave_categories(before: State, after: State) -> Bool {
     (some(was), some(now)) =
       (before.apartments.get(key.0), after.apartments.get(key.0)) else return true
     opened(now).moving_day == opened(was).moving_day
+  })
+}
+
+// ## History
+
+// An apartment's history goes only when the apartment does.
+pub fn history_stands(before: State, after: State) -> Bool {
+  after.history.all_changes(
+    before.history,
+    (key, old_row, _) => old_row is none or not after.apartments.has(key.0),
+  )
+}
+
+pub fn entries_are_signed(before: State, after: State, tx: Tx) -> Bool {
+  after.history.all_changes(before.history, (_, _, new_row) => {
+    event = opened(new_row else return true)
+    event.user_id == tx.user_id and event.at == tx.now
+  })
+}
+
+// Whether this change adds an entry with these words to the apartment's history.
+fn is_recorded(before: State, after: State, tx: Tx, apartment_id: Str, action: Str) -> Bool {
+  entry = Private(apartment_id, Event { at: tx.now, user_id: tx.user_id, action })
+  not after.history.all_changes(
+    before.history,
+    (key, _, row) => key.0 != apartment_id or row != entry,
+  )
+}
+
+pub fn decisions_are_recorded(before: State, after: State, tx: Tx) -> Bool {
+  after.categories.all_changes(before.categories, (key, old_row, new_row) => {
+    (was, now) = (opened(old_row else return true), opened(new_row else return true))
+    is_recorded(before, after, tx, key.0, decision_in_words(was, now) else return true)
+  })
+}
+
+// A choice or an order changes alone, so there's at most one decision to record. The words come
+// from the saved rows, so that an entry can't name one option when another was saved.
+fn decision_in_words(was: Category, now: Category) -> Text? {
+  selection = "{now.selected().name} for {now.name}"
+  if now.choice != was.choice {
+    if now.choice is none { "undid the choice for {now.name}" } else { "chose {selection}" }
+  } else if now.ordered_on != was.ordered_on {
+    if now.ordered_on is none { "canceled the order of {selection}" } else { "ordered {selection}" }
+  } else if now.standard_id != was.standard_id {
+    "made {now.standard().name} the standard for {now.name}"
+  } else {
+    none
+  }
+}
+
+pub fn new_dates_are_recorded(before: State, after: State, tx: Tx) -> Bool {
+  after.apartments.all_changes(before.apartments, (id, old_row, new_row) => {
+    old_day = opened(old_row else return true).moving_day
+    new_day = opened(new_row else return true).moving_day
+    dates = "from {calendar.in_words(old_day)} to {calendar.in_words(new_day)}"
+    new_day == old_day or is_recorded(before, after, tx, id, "changed moving day {dates}")
   })
 }

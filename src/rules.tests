@@ -23,8 +23,13 @@ fn ordered(category: Category, on: Str = "2027-03-01") -> Category {
   Category { ..category, ordered_on: day(on) }
 }
 
-fn event(action: Str) -> Private<Event> {
-  Private("willow", Event { at: Moment.epoch(), user_id: "ruth", action })
+fn event(
+  action: Str,
+  user_id: Str = "ruth",
+  on: Str = "2027-03-01",
+  owner: Str = "willow",
+) -> Private<Event> {
+  Private(owner, Event { at: day(on).start_of_day(), user_id, action })
 }
 
 // Ruth moves in 60 days, and her neighbor in 30, which is just what the standard carpet takes.
@@ -48,12 +53,23 @@ fn remove_willow(edit db: State) {
   _ = db.households.remove_range(:under("willow"))
 }
 
-// Returns the rule that Ruth would break by making this edit, if she had this role.
-fn broken_by(role: Role, make_edit: fn(edit State), on: Str = "2027-03-01") -> Text? {
+// Returns the rule that Ruth would break by making this edit, if she had this role. She also adds
+// `entry` to the history of the apartment `under`.
+fn broken_by(
+  role: Role,
+  make_edit: fn(edit State),
+  on: Str = "2027-03-01",
+  entry: Str? = none,
+  under: Str = "willow",
+) -> Text? {
   before = sample_state()
   var after = copy before
   var tx = saved_state.fake_tx("ruth", day(on).start_of_day(), role.rank())
   make_edit(edit after)
+  if entry is some(action) {
+    after.history.put((under, "2"), event(action, on: on, owner: under))
+  }
+
   saved_state.run_rules(before, after, edit tx)
   tx.broken_rule.map(rule => "{rule.text()}")
 }
@@ -67,7 +83,11 @@ test "only a counselor sets someone else's name" {
 
 test "only a counselor changes an apartment or its household" {
   rule = "only a counselor changes an apartment or its household"
-  expect broken_by(:counselor, db => db.put_apartment("willow", willow("2027-06-01"))) is none
+  expect broken_by(
+    :counselor,
+    db => db.put_apartment("willow", willow("2027-06-01")),
+    entry: "changed moving day from April 30, 2027 to June 1, 2027",
+  ) is none
   expect broken_by(:resident, db => db.put_apartment("willow", willow("2027-06-01"))) == rule
   expect broken_by(:resident, db => db.put_apartment("birch", willow())) == rule
   expect broken_by(:resident, db => db.households.put(("willow", "sam"), Moment.epoch())) == rule
@@ -81,14 +101,22 @@ test "only an admin changes the settings" {
 
 test "a moving date is never set in the past" {
   id = each("willow", "birch")
-  expect broken_by(:counselor, db => db.put_apartment(id, willow("2027-03-01"))) is none
+  expect broken_by(
+    :counselor,
+    db => db.put_apartment(id, willow("2027-03-01")),
+    entry: "changed moving day from April 30, 2027 to March 1, 2027",
+  ) is none
   expect broken_by(:counselor, db => db.put_apartment(id, willow("2027-02-28")))
     == "a moving date is never set in the past"
 }
 
 test "a resident only chooses, and only at home" {
   rule = "a resident only chooses, and only at home"
-  expect broken_by(:resident, db => db.put_category(open_key, chosen("vinyl"))) is none
+  expect broken_by(
+    :resident,
+    db => db.put_category(open_key, chosen("vinyl")),
+    entry: "chose Quick vinyl for Carpet",
+  ) is none
   expect broken_by(:resident, db => db.put_category(neighbors_key, chosen("vinyl"))) == rule
   expect broken_by(:resident, db => db.put_category(chosen_key, ordered(chosen("wool")))) == rule
   expect broken_by(:resident, db => db.put_category(ordered_key, chosen("wool"))) == rule
@@ -97,14 +125,28 @@ test "a resident only chooses, and only at home" {
 
 test "an option is chosen only while it fits" {
   rule = "an option is chosen only while it fits"
-  expect broken_by(:counselor, db => db.put_category(neighbors_key, chosen("loop"))) is none
+  expect broken_by(
+    :counselor,
+    db => db.put_category(neighbors_key, chosen("loop")),
+    entry: "chose Oatmeal loop for Carpet",
+    under: "aspen",
+  ) is none
   expect broken_by(:counselor, db => db.put_category(neighbors_key, chosen("wool"))) == rule
 }
 
 test "a resident undoes a choice only while the standard fits" {
-  expect broken_by(:resident, db => db.put_category(chosen_key, carpet()), on: "2027-03-31") is none
-  expect broken_by(:counselor, db => db.put_category(chosen_key, carpet()), on: "2027-04-01")
-    is none
+  expect broken_by(
+    :resident,
+    db => db.put_category(chosen_key, carpet()),
+    on: "2027-03-31",
+    entry: "undid the choice for Carpet",
+  ) is none
+  expect broken_by(
+    :counselor,
+    db => db.put_category(chosen_key, carpet()),
+    on: "2027-04-01",
+    entry: "undid the choice for Carpet",
+  ) is none
   expect broken_by(:resident, db => db.put_category(chosen_key, carpet()), on: "2027-04-01")
     == "an option is chosen only while it fits"
 }
@@ -152,13 +194,22 @@ test "a choice says who really made it, and when" {
 
 test "the standard isn't ordered before it applies" {
   rule = "the standard isn't ordered before it applies"
-  expect broken_by(:counselor, db => db.put_category(neighbors_key, ordered(carpet()))) is none
+  expect broken_by(
+    :counselor,
+    db => db.put_category(neighbors_key, ordered(carpet())),
+    entry: "ordered Oatmeal loop for Carpet",
+    under: "aspen",
+  ) is none
   expect broken_by(:counselor, db => db.put_category(open_key, ordered(carpet()))) == rule
 }
 
 test "an order is never replaced" {
   rule = "an order is never replaced"
-  expect broken_by(:counselor, db => db.put_category(ordered_key, chosen("wool"))) is none
+  expect broken_by(
+    :counselor,
+    db => db.put_category(ordered_key, chosen("wool")),
+    entry: "canceled the order of Sage wool for Carpet",
+  ) is none
   expect broken_by(:counselor, db => db.categories.remove(ordered_key)) == rule
   for replaced in [
     ordered(chosen("vinyl")),
@@ -171,7 +222,12 @@ test "an order is never replaced" {
 
 test "a new order is dated today" {
   today = ordered(chosen("wool"), on: "2027-03-10")
-  expect broken_by(:counselor, db => db.put_category(chosen_key, today), on: "2027-03-10") is none
+  expect broken_by(
+    :counselor,
+    db => db.put_category(chosen_key, today),
+    on: "2027-03-10",
+    entry: "ordered Sage wool for Carpet",
+  ) is none
   misdated = ordered(chosen("wool"), on: each("2027-03-01", "2027-03-09", "2027-03-11"))
   expect broken_by(:counselor, db => db.put_category(chosen_key, misdated), on: "2027-03-10")
     == "a new order is dated today"
@@ -221,4 +277,37 @@ test "the history is never rewritten" {
   expect broken_by(:admin, db => db.history.put(("willow", "2"), event("chose Nylon"))) is none
   expect broken_by(:admin, db => db.history.put(("willow", "1"), event("chose Nylon"))) == rule
   expect broken_by(:admin, db => db.history.remove(("willow", "1"))) == rule
+}
+
+test "an entry in the history says who really acted, and when" {
+  forged = each(event("chose Nylon", user_id: "sam"), event("chose Nylon", on: "2027-02-28"))
+  expect broken_by(:admin, db => db.history.put(("willow", "2"), forged))
+    == "an entry in the history says who really acted, and when"
+}
+
+test "each choice, order and new standard is in the history" {
+  rule = "each choice, order and new standard is in the history"
+  (key, category, action) = each(
+    (open_key, chosen("vinyl"), "chose Quick vinyl for Carpet"),
+    (chosen_key, chosen("vinyl"), "chose Quick vinyl for Carpet"),
+    (chosen_key, carpet(), "undid the choice for Carpet"),
+    (chosen_key, ordered(chosen("wool")), "ordered Sage wool for Carpet"),
+    (ordered_key, chosen("wool"), "canceled the order of Sage wool for Carpet"),
+    (
+      open_key,
+      Category { ..carpet(), standard_id: "vinyl" },
+      "made Quick vinyl the standard for Carpet",
+    ),
+  )
+  expect broken_by(:admin, db => db.put_category(key, category), entry: action) is none
+  expect broken_by(:admin, db => db.put_category(key, category)) == rule
+  expect broken_by(:admin, db => db.put_category(key, category), entry: "chose Nylon") == rule
+  expect broken_by(:admin, db => db.put_category(key, category), entry: action, under: "aspen")
+    == rule
+}
+
+test "each new moving date is in the history" {
+  entry: Str? = each(none, "changed moving day from April 30, 2027 to June 2, 2027")
+  expect broken_by(:admin, db => db.put_apartment("willow", willow("2027-06-01")), entry: entry)
+    == "each new moving date is in the history"
 }

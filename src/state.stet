@@ -170,6 +170,24 @@ pub State is saved_state.Stored {
     kept_history =
       tx.keeps_rule("the history is never rewritten", rules.history_stands(before, after))
     proved require kept_history
+
+    kept_authors = tx.keeps_rule(
+      "an entry in the history says who really acted, and when",
+      rules.entries_are_signed(before, after, tx),
+    )
+    proved require kept_authors
+
+    kept_records = tx.keeps_rule(
+      "each choice, order and new standard is in the history",
+      rules.decisions_are_recorded(before, after, tx),
+    )
+    proved require kept_records
+
+    kept_date_records = tx.keeps_rule(
+      "each new moving date is in the history",
+      rules.new_dates_are_recorded(before, after, tx),
+    )
+    proved require kept_date_records
   }
 }
 
@@ -177,6 +195,11 @@ pub State is saved_state.Stored {
 pub spec fn State.saved_category(self, apartment_id: Text, id: Text) -> Category? {
   row = try @categories.row((apartment_id, id))
   row.read(private_rows.read_as(row.owner))
+}
+
+pub spec fn State.saved_moving_day(self, apartment_id: Text) -> Date? {
+  row = try @apartments.row(apartment_id)
+  row.read(private_rows.read_as(row.owner))?.moving_day
 }
 
 pub fn State.put_apartment(edit self, id: Str, take apartment: Apartment) {
