@@ -212,3 +212,36 @@ pub fn new_dates_are_recorded(before: State, after: State, tx: Tx) -> Bool {
     new_day == old_day or is_recorded(before, after, tx, id, "changed moving day {dates}")
   })
 }
+
+// ## How the tables agree
+// A release also tests these on all the rows that it starts with.
+
+// A row's owner decides who can read it.
+pub fn rows_are_filed_rightly(before: State, after: State) -> Bool {
+  after.apartments.all_changes(before.apartments, (id, _, row) => is_filed_under(after, id, row))
+    and after.categories.all_changes(
+      before.categories,
+      (key, _, row) => is_filed_under(after, key.0, row),
+    )
+    and after.history.all_changes(
+      before.history,
+      (key, _, row) => is_filed_under(after, key.0, row),
+    )
+    and after.households.all_changes(
+      before.households,
+      (key, _, row) => row is none or after.apartments.has(key.0),
+    )
+}
+
+fn is_filed_under<T>(db: State, apartment_id: Str, row: Private<T>?) -> Bool {
+  (row else return true).owner == apartment_id and db.apartments.has(apartment_id)
+}
+
+pub fn removals_leave_nothing(before: State, after: State) -> Bool {
+  after.apartments.all_changes(before.apartments, (id, _, row) => {
+    if row is not none { return true }
+    after.categories.count_under(id) == 0
+      and after.history.count_under(id) == 0
+      and after.households.count_under(id) == 0
+  })
+}

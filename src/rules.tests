@@ -311,3 +311,24 @@ test "each new moving date is in the history" {
   expect broken_by(:admin, db => db.put_apartment("willow", willow("2027-06-01")), entry: entry)
     == "each new moving date is in the history"
 }
+
+test "a row belongs to the apartment that it's filed under" {
+  rule = "a row belongs to the apartment that it's filed under"
+  expect broken_by(:admin, db => db.apartments.put("birch", Private("aspen", willow()))) == rule
+  expect broken_by(:admin, db => db.categories.put(open_key, Private("aspen", carpet()))) == rule
+  expect broken_by(:admin, db => db.history.put(("aspen", "2"), event("chose Nylon"))) == rule
+  expect broken_by(:admin, db => db.put_category(("birch", "open"), carpet())) == rule
+  expect broken_by(:admin, db => db.households.put(("birch", "sam"), Moment.epoch())) == rule
+}
+
+test "an apartment's rows go when it does" {
+  left_behind = each("category", "entry", "housemate")
+  broken = broken_by(:admin, db => {
+    db.apartments.remove("willow")
+    if left_behind != "category" { _ = db.categories.remove_range(:under("willow")) }
+    if left_behind != "entry" { _ = db.history.remove_range(:under("willow")) }
+    if left_behind != "housemate" { _ = db.households.remove_range(:under("willow")) }
+  }, on: "2027-05-01")
+
+  expect broken == "an apartment's rows go when it does"
+}

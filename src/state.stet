@@ -189,6 +189,20 @@ pub State is saved_state.Stored {
     )
     proved require kept_date_records
   }
+
+  fn invariants(before: State, after: State, edit checks: saved_state.Checks) {
+    kept_owners = checks.keeps_rule(
+      "a row belongs to the apartment that it's filed under",
+      rules.rows_are_filed_rightly(before, after),
+    )
+    proved require kept_owners
+
+    kept_removals = checks.keeps_rule(
+      "an apartment's rows go when it does",
+      rules.removals_leave_nothing(before, after),
+    )
+    proved require kept_removals
+  }
 }
 
 // A claim can look at any row, since it never runs.
