@@ -74,13 +74,23 @@ pub fn Pass.category(self, db: State, id: Str) -> Category {
 
 // By id.
 pub fn Pass.categories(self, db: State) -> Map<Text, Category> {
-  claim every id, category in result { identical(db.saved_category(@apartment_id(), id), some(category)) }
-  claim every id: Text { if db.categories.row((@apartment_id(), id)) is not none { result.has(id) } }
+  claim every id, category in result {
+    identical(db.saved_category(@apartment_id(), id), some(category))
+  }
+
+  claim every id: Text {
+    if db.categories.row((@apartment_id(), id)) is not none { result.has(id) }
+  }
 
   rows = db.categories.all().under(@apartment_id()).to_list()
   prove every (key, _) in rows { key.0 == @apartment_id() }
   prove every (key, row) in rows { identical(db.categories.row(key), some(row)) }
-  prove every id: Text { if db.categories.row((@apartment_id(), id)) is not none { any row in rows { row.0.1 == id } } }
+  prove every id: Text {
+    if db.categories.row((@apartment_id(), id)) is not none {
+      any row in rows { row.0.1 == id }
+    }
+  }
+
   Map.of(rows, ((key, row)) => (key.1, @open(row)))
 }
 

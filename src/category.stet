@@ -2,6 +2,7 @@
 import calls
 import time { Date }
 import ./calendar { Countdown }
+import ./expected
 import ./option { Option }
 
 pub type CategoryName = Text
@@ -66,6 +67,7 @@ pub fn Category.ready_day(self, today: Date) -> Date {
 pub fn Category.days_late(self, countdown: Countdown) -> Int {
   claim (result == 0)
     == calendar.fits(@selected().lead_days, @ordered_on else countdown.today, countdown.moving_day)
+  claim result == expected.days_late(self, countdown)
 
   max(0, time.days_between(countdown.moving_day, @ready_day(countdown.today)))
 }

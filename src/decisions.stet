@@ -5,6 +5,7 @@ import ./access { Pass }
 import ./account
 import ./calendar { Countdown }
 import ./category { Category, CategoryName, Stage }
+import ./expected
 import ./option { Money, Option }
 import ./state { State }
 
@@ -47,7 +48,24 @@ pub data Decision {
 
 // Each of an apartment's categories, in the order that they were added.
 pub fn all(db: State, pass: Pass, countdown: Countdown) -> List<Decision> {
-  pass.categories(db).map((id, category) => Decision {
+  claim expected.are_all_decisions(result, db, pass.apartment_id(), countdown)
+
+  pass.categories(db).map((id, category) => Decision(db, pass, id, category, countdown))
+}
+
+fn Decision.new(
+  db: State,
+  pass: Pass,
+  id: Str,
+  category: Category,
+  countdown: Countdown,
+) -> Decision {
+  claim result.id == id
+    and result.standing.category_id == id
+    and result.standing.apartment_id == pass.apartment_id()
+  claim expected.is_true_decision(result, category, countdown)
+
+  Decision {
     id,
     name: category.name,
     standing: Standing(pass, id, category, countdown),
@@ -59,10 +77,12 @@ pub fn all(db: State, pass: Pass, countdown: Countdown) -> List<Decision> {
     chosen_by: category.choice.map(choice => account.name_of(db, choice.user_id)),
     chosen_on: category.choice?.made_on,
     ready_day: category.ready_day(countdown.today),
-  })
+  }
 }
 
 fn Offer.new(category: Category, id: Str, countdown: Countdown) -> Offer {
+  claim result.id == id and expected.is_true_offer(result, category, countdown)
+
   option = category.options.get(id) else panic("that's one of the category's ids")
   Offer {
     id,
@@ -79,6 +99,9 @@ pub fn Standing.new(
   category: Category,
   countdown: Countdown,
 ) -> Standing {
+  claim result.apartment_id == pass.apartment_id() and result.category_id == category_id
+  claim expected.is_true_standing(result, category, countdown)
+
   days_late = category.days_late(countdown)
   Standing {
     apartment_id: pass.apartment_id(),

@@ -5,6 +5,7 @@ import ./access { Pass }
 import ./apartments { Details }
 import ./deadlines { Deadline }
 import ./decisions { Decision }
+import ./expected
 import ./option { Money }
 import ./state { State }
 
@@ -20,6 +21,10 @@ pub data Plan {
 }
 
 pub fn Plan.new(db: State, pass: Pass, now: Moment) -> Plan {
+  claim if succeeds {
+    result.id == pass.apartment_id() and expected.is_true_plan(result, db, now)
+  }
+
   (apartment, countdown) = (pass.apartment(db), pass.countdown(db, now))
   all_decisions = decisions.all(db, pass, countdown)
   Plan {
@@ -35,5 +40,10 @@ pub fn Plan.new(db: State, pass: Pass, now: Moment) -> Plan {
 }
 
 export query get(user: User, db: State, now: Now, apartment_id: Text) -> Plan {
+  claim succeeds == expected.may_see(db, user, apartment_id)
+  claim if succeeds {
+    result.id == apartment_id and expected.is_true_plan(result, db, now)
+  }
+
   Plan(db, access.pass(db, user, apartment_id), now)
 }

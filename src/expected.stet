@@ -1,0 +1,132 @@
+// What the replies have to say about the saved data. Only claims use this.
+//
+// It counts in plain day numbers, and mustn't call the code that it judges, or one slip would
+// change both. All that they share is `Village.date_at`, which says what day it is.
+import server/backend { User }
+import ./calendar { Countdown }
+import ./category { Category, Stage }
+import ./decisions { Decision, Offer, Standing }
+import ./plans { Plan }
+import ./roles { Role }
+import ./state { State }
+
+pub spec fn may_see(db: State, user: User, apartment_id: Text) -> Bool {
+  db.apartments.has(apartment_id)
+    and (user.role >= Role.counselor.rank() or db.households.has((apartment_id, user.id)))
+}
+
+pub spec fn countdown(db: State, apartment_id: Text, now: Moment) -> Countdown? {
+  Countdown { today: db.village.date_at(now), moving_day: try db.saved_moving_day(apartment_id) }
+}
+
+// ## One category
+
+pub spec fn selected_id(category: Category) -> Text {
+  category.choice?.option_id else category.standard_id
+}
+
+spec fn lead_days(category: Category, option_id: Text) -> Int {
+  category.options.get(option_id)?.lead_days else 0
+}
+
+spec fn last_day(category: Category, option_id: Text, dates: Countdown) -> Int {
+  dates.moving_day.day_number() - lead_days(category, option_id)
+}
+
+pub spec fn is_in_reach(category: Category, option_id: Text, dates: Countdown) -> Bool {
+  category.options.has(option_id)
+    and dates.today.day_number() <= last_day(category, option_id, dates)
+}
+
+spec fn ready_day(category: Category, dates: Countdown) -> Int {
+  (category.ordered_on else dates.today).day_number() + lead_days(category, selected_id(category))
+}
+
+pub spec fn days_late(category: Category, dates: Countdown) -> Int {
+  max(0, ready_day(category, dates) - dates.moving_day.day_number())
+}
+
+pub spec fn stage(category: Category, dates: Countdown) -> Stage {
+  if category.ordered_on is not none { return :ordered }
+  if category.choice is not none { return :chosen }
+  if dates.today.day_number() < last_day(category, category.standard_id, dates) {
+    :open
+  } else {
+    :defaulted
+  }
+}
+
+pub spec fn is_true_offer(offer: Offer, category: Category, dates: Countdown) -> Bool {
+  category.options.get(offer.id) == offer.option
+    and offer.last_day.day_number() == last_day(category, offer.id, dates)
+    and offer.is_in_reach == is_in_reach(category, offer.id, dates)
+    and offer.is_standard == (offer.id == category.standard_id)
+}
+
+pub spec fn is_true_standing(standing: Standing, category: Category, dates: Countdown) -> Bool {
+  standing.stage == stage(category, dates)
+    and standing.selected_id == selected_id(category)
+    and standing.standard_id == category.standard_id
+    and standing.ordered_on == category.ordered_on
+    and standing.is_late == (ready_day(category, dates) > dates.moving_day.day_number())
+    and standing.days_late == days_late(category, dates)
+    and standing.terms.size == category.options.size
+    and every i, entry in category.options.entry_list() {
+      terms = standing.terms[i]
+      terms.option_id == entry.key
+        and terms.name == entry.value.name
+        and terms.extra_cost == entry.value.extra_cost
+        and terms.last_day.day_number() == dates.moving_day.day_number() - entry.value.lead_days
+        and terms.is_in_reach == (dates.today.day_number() <= terms.last_day.day_number())
+    }
+}
+
+pub spec fn is_true_decision(decision: Decision, category: Category, dates: Countdown) -> Bool {
+  decision.name == category.name
+    and is_true_standing(decision.standing, category, dates)
+    and decision.ready_day.day_number() == ready_day(category, dates)
+    and decision.selected.id == selected_id(category)
+    and is_true_offer(decision.selected, category, dates)
+    and decision.standard.id == category.standard_id
+    and is_true_offer(decision.standard, category, dates)
+    and (every offer in decision.offers { is_true_offer(offer, category, dates) })
+    and every id, _ in category.options {
+      any offer in decision.offers { offer.id == id }
+    }
+}
+
+// ## One apartment
+
+// Whether it's true of the saved category that it names.
+pub spec fn is_saved_decision(
+  decision: Decision,
+  db: State,
+  apartment_id: Text,
+  dates: Countdown,
+) -> Bool {
+  decision.standing.apartment_id == apartment_id
+    and decision.standing.category_id == decision.id
+    and db.saved_category(apartment_id, decision.id) is some(category)
+    and is_true_decision(decision, category, dates)
+}
+
+pub spec fn are_all_decisions(
+  shown: [Decision],
+  db: State,
+  apartment_id: Text,
+  dates: Countdown,
+) -> Bool {
+  (every decision in shown { is_saved_decision(decision, db, apartment_id, dates) })
+    and every id: Text {
+      if db.categories.row((apartment_id, id)) is not none {
+        any decision in shown { decision.id == id }
+      }
+    }
+}
+
+pub spec fn is_true_plan(plan: Plan, db: State, now: Moment) -> Bool {
+  countdown(db, plan.id, now) is some(dates)
+    and plan.today == dates.today
+    and plan.moving_day == dates.moving_day
+    and are_all_decisions(plan.decisions, db, plan.id, dates)
+}
