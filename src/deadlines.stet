@@ -2,6 +2,7 @@
 import time { Date }
 import ./category { Stage }
 import ./decisions { Decision }
+import ./expected
 
 pub type DeadlineKind = standard_applies | last_day_to_choose | last_day_to_switch
 
@@ -17,10 +18,20 @@ pub data Deadline {
 
 // The deadlines from today on, with the nearest first.
 pub fn upcoming(decisions: [Decision]) -> List<Deadline> {
+  claim expected.are_all_deadlines(result, decisions)
+
   decisions.flat_map(of_decision).sorted_by(deadline => (deadline.day, Int(deadline.kind)))
 }
 
 fn of_decision(decision: Decision) -> List<Deadline> {
+  claim every it in result {
+    any offer in decision.offers { expected.deadline(decision, offer) == it }
+  }
+
+  claim every offer in decision.offers {
+    if expected.deadline(decision, offer) is some(it) { result.has(it) }
+  }
+
   decision.offers.filter(offer => offer.is_in_reach).filter_map(offer => {
     kind = try kind_for(decision.standing.stage, is_selected: offer.id == decision.selected.id)
     some(Deadline {

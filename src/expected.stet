@@ -5,6 +5,7 @@
 import server/backend { User }
 import ./calendar { Countdown }
 import ./category { Category, Stage }
+import ./deadlines { Deadline, DeadlineKind }
 import ./decisions { Decision, Offer, Standing }
 import ./plans { Plan }
 import ./roles { Role }
@@ -124,9 +125,53 @@ pub spec fn are_all_decisions(
     }
 }
 
+// An option has a deadline to show if the resident can still pick it, or is about to get it by
+// default.
+pub spec fn deadline(decision: Decision, offer: Offer) -> Deadline? {
+  stage = decision.standing.stage
+  is_selected = offer.id == decision.selected.id
+  if stage is :ordered or not offer.is_in_reach or (is_selected and stage is not :open) {
+    return none
+  }
+
+  kind: DeadlineKind = if is_selected {
+    :standard_applies
+  } else if stage is :chosen {
+    :last_day_to_switch
+  } else {
+    :last_day_to_choose
+  }
+
+  Deadline {
+    day: offer.last_day,
+    kind,
+    category_id: decision.id,
+    category: decision.name,
+    option_id: offer.id,
+    option: offer.option.name,
+    may_close_early: kind is :last_day_to_choose and decision.standard.last_day < offer.last_day,
+  }
+}
+
+pub spec fn are_all_deadlines(shown: [Deadline], decisions: [Decision]) -> Bool {
+  (every it in shown {
+    any decision in decisions {
+      any offer in decision.offers { deadline(decision, offer) == it }
+    }
+  })
+    and (every decision in decisions {
+      every offer in decision.offers {
+        if deadline(decision, offer) is some(it) { shown.has(it) }
+      }
+    })
+    and every i in 1..shown.size { shown[i - 1].day <= shown[i].day }
+}
+
 pub spec fn is_true_plan(plan: Plan, db: State, now: Moment) -> Bool {
   countdown(db, plan.id, now) is some(dates)
     and plan.today == dates.today
     and plan.moving_day == dates.moving_day
     and are_all_decisions(plan.decisions, db, plan.id, dates)
+    and are_all_deadlines(plan.deadlines, plan.decisions)
+    and plan.extra_cost.units == plan.decisions.sum(it => it.selected.option.extra_cost.units)
 }
