@@ -1,6 +1,7 @@
 // What another moving date would do to each option.
 import ./calendar { Countdown }
 import ./category { Category }
+import ./expected
 
 // These run from the worst news to the best.
 pub type Effect =
@@ -19,6 +20,8 @@ pub fn on_option(
   current: Countdown,
   proposed: Countdown,
 ) -> Effect? {
+  claim result == expected.effect(category, option_id, current, proposed)
+
   // An order is reported as late exactly when it would be ready after the new date.
   claim (result is some(:order_late))
     == (category.ordered_on is some(day)

@@ -1,12 +1,15 @@
 // What the replies have to say about the saved data. Only claims use this.
 //
 // It counts in plain day numbers, and mustn't call the code that it judges, or one slip would
-// change both. All that they share is `Village.date_at`, which says what day it is.
+// change both. All that they share is each role's rank, and `Village.date_at`, which says what day it is.
+import time { Date }
 import server/backend { User }
 import ./calendar { Countdown }
 import ./category { Category, Stage }
 import ./deadlines { Deadline, DeadlineKind }
 import ./decisions { Decision, Offer, Standing }
+import ./effects { Effect }
+import ./moving_date { Impact, Preview }
 import ./plans { Plan }
 import ./roles { Role }
 import ./state { State }
@@ -174,4 +177,96 @@ pub spec fn is_true_plan(plan: Plan, db: State, now: Moment) -> Bool {
     and are_all_decisions(plan.decisions, db, plan.id, dates)
     and are_all_deadlines(plan.deadlines, plan.decisions)
     and plan.extra_cost.units == plan.decisions.sum(it => it.selected.option.extra_cost.units)
+}
+
+// ## Another moving date
+
+pub spec fn can_move(db: State, apartment_id: Text, new_day: Date, now: Moment) -> Bool {
+  today = db.village.date_at(now)
+  db.apartments.has(apartment_id) and today <= new_day and today.months_until(new_day) < 5 * 12
+}
+
+pub spec fn effect(
+  category: Category,
+  option_id: Text,
+  current: Countdown,
+  proposed: Countdown,
+) -> Effect? {
+  if option_id != selected_id(category) {
+    could_have = is_in_reach(category, option_id, current)
+    if category.ordered_on is not none or could_have == is_in_reach(category, option_id, proposed) {
+      return none
+    }
+
+    return if could_have { :ruled_out } else { :back_in_reach }
+  }
+
+  if days_late(category, proposed) > 0 {
+    if category.ordered_on is not none { return :order_late }
+    return if category.choice is not none { :choice_late } else { :standard_late }
+  }
+
+  if days_late(category, current) > 0 { return :back_in_time }
+  if stage(category, current) is :open and stage(category, proposed) is :defaulted {
+    return :standard_applies
+  }
+
+  none
+}
+
+pub spec fn is_true_impact(
+  impact: Impact,
+  category: Category,
+  option_id: Text,
+  current: Countdown,
+  proposed: Countdown,
+) -> Bool {
+  opaque
+
+  impact.category == category.name
+    and category.options.get(option_id) == impact.option
+    and effect(category, option_id, current, proposed) == impact.effect
+    and impact.days_late
+      == if option_id == selected_id(category) { days_late(category, proposed) } else { 0 }
+}
+
+pub spec fn is_impact_on(
+  impact: Impact,
+  category: Category,
+  current: Countdown,
+  proposed: Countdown,
+) -> Bool {
+  opaque
+
+  any id, _ in category.options { is_true_impact(impact, category, id, current, proposed) }
+}
+
+pub spec fn has_all_impacts_on(
+  shown: [Impact],
+  category: Category,
+  current: Countdown,
+  proposed: Countdown,
+) -> Bool {
+  every id, _ in category.options {
+    if effect(category, id, current, proposed) is not none {
+      any impact in shown { is_true_impact(impact, category, id, current, proposed) }
+    }
+  }
+}
+
+pub spec fn is_true_preview(preview: Preview, db: State, now: Moment) -> Bool {
+  current = countdown(db, preview.apartment_id, now) else return false
+  proposed = Countdown { ..current, moving_day: preview.new_day }
+  preview.old_day == current.moving_day
+    and (every impact in preview.impacts {
+      any id: Text {
+        db.saved_category(preview.apartment_id, id) is some(category)
+          and is_impact_on(impact, category, current, proposed)
+      }
+    })
+    and every id: Text {
+      if db.saved_category(preview.apartment_id, id) is some(category) {
+        has_all_impacts_on(preview.impacts, category, current, proposed)
+      }
+    }
 }

@@ -1,10 +1,12 @@
 // Trying another moving date, and changing to it.
 import calls { Seen }
 import time { Date }
-import server/backend { Now, Staff, Tx }
+import server/backend { Now, Staff, Tx, User }
 import ./access { Pass }
 import ./calendar { Countdown }
+import ./category { Category }
 import ./effects { Effect }
+import ./expected
 import ./history
 import ./option { Option }
 import ./reminders
@@ -16,23 +18,48 @@ pub data Impact { effect: Effect, category: Text, option: Option, days_late: Int
 pub data Preview { apartment_id: Text, old_day: Date, new_day: Date, impacts: List<Impact> }
 
 fn Preview.new(db: State, pass: Pass, now: Moment, new_day: Date) -> Preview {
-  claim if succeeds { new_day >= db.village.date_at(now) }
-  claim if succeeds { db.saved_moving_day(pass.apartment_id()) == result.old_day }
+  claim succeeds == expected.can_move(db, pass.apartment_id(), new_day, now)
+  claim if succeeds {
+    result.apartment_id == pass.apartment_id() and result.new_day == new_day
+  }
+
+  claim if succeeds { expected.is_true_preview(result, db, now) }
 
   current = pass.countdown(db, now)
   calendar.check_moving_day(new_day, current.today)
   proposed = Countdown { ..current, moving_day: new_day }
+  impacts = all_impacts(pass.categories(db), current, proposed)
+  Preview { apartment_id: pass.apartment_id(), old_day: current.moving_day, new_day, impacts }
+}
 
-  var impacts = List<Impact>()
-  for _, category in pass.categories(db) {
-    for id, option in category.options {
-      effect = effects.on_option(category, id, current, proposed) else continue
-      days_late = if id == category.selected_id() { category.days_late(proposed) } else { 0 }
-      impacts.push(Impact { effect, category: category.name, option, days_late })
-    }
+fn all_impacts(
+  categories: Map<Text, Category>,
+  current: Countdown,
+  proposed: Countdown,
+) -> List<Impact> {
+  claim every impact in result {
+    any _, category in categories { expected.is_impact_on(impact, category, current, proposed) }
   }
 
-  Preview { apartment_id: pass.apartment_id(), old_day: current.moving_day, new_day, impacts }
+  claim every _, category in categories {
+    expected.has_all_impacts_on(result, category, current, proposed)
+  }
+
+  categories.values().flat_map(category => impacts_on(category, current, proposed))
+}
+
+fn impacts_on(category: Category, current: Countdown, proposed: Countdown) -> List<Impact> {
+  claim every impact in result { expected.is_impact_on(impact, category, current, proposed) }
+  claim expected.has_all_impacts_on(result, category, current, proposed)
+
+  var impacts = List<Impact>()
+  for id, option in category.options {
+    effect = effects.on_option(category, id, current, proposed) else continue
+    days_late = if id == category.selected_id() { category.days_late(proposed) } else { 0 }
+    impacts.push(Impact { effect, category: category.name, option, days_late })
+  }
+
+  impacts
 }
 
 export query preview(
@@ -42,6 +69,15 @@ export query preview(
   apartment_id: Text,
   moving_day: Date,
 ) -> Preview {
+  claim succeeds
+    == (expected.may_see(db, User.of_staff(counselor), apartment_id)
+      and expected.can_move(db, apartment_id, moving_day, now))
+  claim if succeeds {
+    result.apartment_id == apartment_id and result.new_day == moving_day
+  }
+
+  claim if succeeds { expected.is_true_preview(result, db, now) }
+
   Preview(db, access.counselor_pass(db, counselor, apartment_id), now, moving_day)
 }
 
