@@ -4,6 +4,7 @@ import server/backend { Staff, User }
 import server/private_rows { Private, Reader }
 import ./calendar { Countdown }
 import ./category { Category }
+import ./expected
 import ./roles { Role }
 import ./state { Apartment, Event, State }
 
@@ -45,6 +46,18 @@ pub fn counselor_pass(db: State, counselor: Staff, apartment_id: Str) -> Pass {
 
 // A pass for each apartment that the user may see.
 pub fn passes(db: State, user: User) -> List<Pass> {
+  claim if succeeds {
+    every given in result { expected.may_see(db, user, given.apartment_id()) }
+  }
+
+  claim if succeeds {
+    every id: Text {
+      if expected.may_see(db, user, id) {
+        any given in result { given.apartment_id() == id }
+      }
+    }
+  }
+
   db.apartments.all().keys().filter(id => may_see(db, user, id)).map(id => pass(db, user, id))
 }
 

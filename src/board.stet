@@ -3,6 +3,7 @@ import fields
 import time { Date }
 import server/backend { Now, User }
 import ./access { Pass }
+import ./expected
 import ./plans { Plan }
 import ./state { State }
 
@@ -23,10 +24,28 @@ pub Overview is fields.Fields
 
 // The apartments that the user may see, with the first to move in first.
 export query list(user: User, db: State, now: Now) -> List<Overview> {
+  claim if succeeds {
+    every it in result {
+      expected.may_see(db, user, it.id) and expected.is_true_overview(it, db, now)
+    }
+  }
+
+  claim if succeeds {
+    every id: Text {
+      if expected.may_see(db, user, id) {
+        any it in result { it.id == id }
+      }
+    }
+  }
+
   access.passes(db, user).map(pass => Overview(db, pass, now)).sorted_by(it => it.moving_day)
 }
 
 fn Overview.new(db: State, pass: Pass, now: Moment) -> Overview {
+  claim if succeeds {
+    result.id == pass.apartment_id() and expected.is_true_overview(result, db, now)
+  }
+
   plan = Plan(db, pass, now)
   standings = plan.decisions.map(decision => decision.standing)
   Overview {

@@ -1,15 +1,18 @@
 // What the replies have to say about the saved data. Only claims use this.
 //
 // It counts in plain day numbers, and mustn't call the code that it judges, or one slip would
-// change both. All that they share is each role's rank, and `Village.date_at`, which says what day it is.
+// change both. All that they share is each role's rank, and `Village.date_at`, which says what day
+// it is.
 import time { Date }
 import server/backend { User }
+import ./board { Overview }
 import ./calendar { Countdown }
 import ./category { Category, Stage }
 import ./deadlines { Deadline, DeadlineKind }
 import ./decisions { Decision, Offer, Standing }
 import ./effects { Effect }
 import ./moving_date { Impact, Preview }
+import ./orders { Book, Line }
 import ./plans { Plan }
 import ./roles { Role }
 import ./state { State }
@@ -86,6 +89,8 @@ pub spec fn is_true_standing(standing: Standing, category: Category, dates: Coun
 }
 
 pub spec fn is_true_decision(decision: Decision, category: Category, dates: Countdown) -> Bool {
+  opaque
+
   decision.name == category.name
     and is_true_standing(decision.standing, category, dates)
     and decision.ready_day.day_number() == ready_day(category, dates)
@@ -93,6 +98,7 @@ pub spec fn is_true_decision(decision: Decision, category: Category, dates: Coun
     and is_true_offer(decision.selected, category, dates)
     and decision.standard.id == category.standard_id
     and is_true_offer(decision.standard, category, dates)
+    and decision.offers.size == category.options.size
     and (every offer in decision.offers { is_true_offer(offer, category, dates) })
     and every id, _ in category.options {
       any offer in decision.offers { offer.id == id }
@@ -120,7 +126,8 @@ pub spec fn are_all_decisions(
   apartment_id: Text,
   dates: Countdown,
 ) -> Bool {
-  (every decision in shown { is_saved_decision(decision, db, apartment_id, dates) })
+  shown.all_distinct(decision => decision.id)
+    and (every decision in shown { is_saved_decision(decision, db, apartment_id, dates) })
     and every id: Text {
       if db.categories.row((apartment_id, id)) is not none {
         any decision in shown { decision.id == id }
@@ -171,12 +178,75 @@ pub spec fn are_all_deadlines(shown: [Deadline], decisions: [Decision]) -> Bool 
 }
 
 pub spec fn is_true_plan(plan: Plan, db: State, now: Moment) -> Bool {
+  opaque
+
   countdown(db, plan.id, now) is some(dates)
     and plan.today == dates.today
     and plan.moving_day == dates.moving_day
     and are_all_decisions(plan.decisions, db, plan.id, dates)
     and are_all_deadlines(plan.deadlines, plan.decisions)
     and plan.extra_cost.units == plan.decisions.sum(it => it.selected.option.extra_cost.units)
+}
+
+// ## The whole village
+
+pub spec fn is_true_overview(overview: Overview, db: State, now: Moment) -> Bool {
+  any plan: Plan { is_true_plan(plan, db, now) and sums_up(overview, plan) }
+}
+
+pub spec fn sums_up(overview: Overview, plan: Plan) -> Bool {
+  overview.id == plan.id
+    and overview.moving_day == plan.moving_day
+    and overview.to_choose == plan.decisions.count(it => it.standing.stage is :open)
+    and overview.to_order == plan.decisions.count(it => it.standing.stage is :chosen | :defaulted)
+    and overview.ordered == plan.decisions.count(it => it.standing.stage is :ordered)
+    and overview.late == plan.decisions.count(it => it.standing.is_late)
+}
+
+pub spec fn is_true_line(line: Line, db: State, now: Moment) -> Bool {
+  opaque
+
+  apartment_id = line.decision.standing.apartment_id
+  countdown(db, apartment_id, now) is some(dates)
+    and is_saved_decision(line.decision, db, apartment_id, dates)
+}
+
+pub spec fn has_line(lines: [Line], apartment_id: Text, id: Text) -> Bool {
+  any line in lines {
+    line.decision.standing.apartment_id == apartment_id and line.decision.id == id
+  }
+}
+
+// A standard is due a week before it applies.
+pub spec fn is_due(db: State, apartment_id: Text, id: Text, now: Moment) -> Bool {
+  opaque
+
+  dates = countdown(db, apartment_id, now) else return false
+  category = db.saved_category(apartment_id, id) else return false
+  category.ordered_on is none
+    and (category.choice is not none
+      or last_day(category, category.standard_id, dates) <= dates.today.day_number() + 7)
+}
+
+pub spec fn is_awaited(db: State, apartment_id: Text, id: Text, now: Moment) -> Bool {
+  opaque
+
+  dates = countdown(db, apartment_id, now) else return false
+  category = db.saved_category(apartment_id, id) else return false
+  category.ordered_on is not none and ready_day(category, dates) >= dates.today.day_number()
+}
+
+pub spec fn is_true_book(book: Book, db: State, user: User, now: Moment) -> Bool {
+  (every line in book.to_order { is_true_line(line, db, now) })
+    and (every line in book.on_its_way { is_true_line(line, db, now) })
+    and every apartment_id: Text {
+      every id: Text {
+        if may_see(db, user, apartment_id) and db.categories.has((apartment_id, id)) {
+          has_line(book.to_order, apartment_id, id) == is_due(db, apartment_id, id, now)
+            and has_line(book.on_its_way, apartment_id, id) == is_awaited(db, apartment_id, id, now)
+        }
+      }
+    }
 }
 
 // ## Another moving date

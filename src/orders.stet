@@ -2,8 +2,9 @@
 import calls { Seen }
 import time { Date }
 import server/backend { Now, Staff, Tx, User }
-import ./access
+import ./access { Pass }
 import ./decisions { Decision, Standing }
+import ./expected
 import ./history
 import ./state { State }
 
@@ -13,22 +14,100 @@ pub data Line { apartment: Text, decision: Decision }
 pub data Book { to_order: List<Line>, on_its_way: List<Line> }
 
 export query book(counselor: Staff, db: State, now: Now) -> Book {
-  today = db.village.date_at(now)
-  var book = Book { to_order: [], on_its_way: [] }
-  for pass in access.passes(db, User.of_staff(counselor)) {
-    apartment = pass.apartment(db).name
-    for decision in decisions.all(db, pass, pass.countdown(db, now)) {
-      if is_to_order(decision, today) {
-        book.to_order.push(Line { apartment, decision })
-      } else if decision.standing.stage is :ordered and decision.ready_day >= today {
-        book.on_its_way.push(Line { apartment, decision })
+  claim if succeeds {
+    expected.is_true_book(result, db, User.of_staff(counselor), now)
+  }
+
+  (lines, today) = (all_lines(db, User.of_staff(counselor), now), db.village.date_at(now))
+  prove every line in lines {
+    is_to_order(line.decision, today)
+      == expected.is_due(db, line.decision.standing.apartment_id, line.decision.id, now)
+  }
+
+  prove every line in lines {
+    is_on_its_way(line.decision, today)
+      == expected.is_awaited(db, line.decision.standing.apartment_id, line.decision.id, now)
+  }
+
+  Book(lines, today)
+}
+
+fn all_lines(db: State, user: User, now: Moment) -> List<Line> {
+  claim if succeeds {
+    every line in result { expected.is_true_line(line, db, now) }
+  }
+
+  claim if succeeds {
+    every apartment_id: Text {
+      every id: Text {
+        if expected.may_see(db, user, apartment_id) and db.categories.has((apartment_id, id)) {
+          expected.has_line(result, apartment_id, id)
+        }
       }
+    }
+  }
+
+  passes = access.passes(db, user)
+  var lines = List<Line>()
+  for done, pass in passes {
+    invariant every line in lines { expected.is_true_line(line, db, now) }
+    invariant every earlier in passes[..done] {
+      every id: Text {
+        if db.categories.has((earlier.apartment_id(), id)) {
+          expected.has_line(lines, earlier.apartment_id(), id)
+        }
+      }
+    }
+
+    lines.append(lines_for(db, pass, now))
+  }
+
+  lines
+}
+
+fn lines_for(db: State, pass: Pass, now: Moment) -> List<Line> {
+  claim if succeeds {
+    every line in result { expected.is_true_line(line, db, now) }
+  }
+
+  claim if succeeds {
+    every id: Text {
+      if db.categories.has((pass.apartment_id(), id)) {
+        expected.has_line(result, pass.apartment_id(), id)
+      }
+    }
+  }
+
+  apartment = pass.apartment(db).name
+  decisions.all(db, pass, pass.countdown(db, now)).map(decision => Line { apartment, decision })
+}
+
+fn Book.new(take lines: List<Line>, today: Date) -> Book {
+  claim is_permutation(
+    result.to_order,
+    (old lines).filter(line => is_to_order(line.decision, today)),
+  )
+  claim is_permutation(
+    result.on_its_way,
+    (old lines).filter(line => is_on_its_way(line.decision, today)),
+  )
+
+  var book = Book { to_order: [], on_its_way: [] }
+  for line in take lines {
+    if is_to_order(line.decision, today) {
+      book.to_order.push(line)
+    } else if is_on_its_way(line.decision, today) {
+      book.on_its_way.push(line)
     }
   }
 
   book.to_order.sort_by(line => line.decision.selected.last_day)
   book.on_its_way.sort_by(line => (not line.decision.standing.is_late, line.decision.ready_day))
   book
+}
+
+fn is_on_its_way(decision: Decision, today: Date) -> Bool {
+  decision.standing.stage is :ordered and decision.ready_day >= today
 }
 
 // A standard has to be ordered on the very day that it applies, so it's listed a week ahead.
