@@ -1,9 +1,10 @@
 // The counselor's list of what can be chosen for an apartment.
 import calls { Edit, Seen }
-import server/backend { Now, Staff, Tx }
+import server/backend { Now, Staff, Tx, User }
 import ./access
 import ./category { Category, CategoryName }
 import ./decisions { Standing }
+import ./expected
 import ./history
 import ./option { Option }
 import ./state { State }
@@ -89,6 +90,10 @@ export mutation make_standard(
   seen: Seen<Standing>,
   option_id: Text,
 ) {
+  claim if succeeds {
+    expected.is_up_to_date(seen.value, old db, User.of_staff(counselor), tx.now)
+  }
+
   pass = access.counselor_pass(db, counselor, seen.value.apartment_id)
   saved = decisions.change(edit db, pass, tx.now, seen, (category, _) => {
     category.make_standard(option_id)
@@ -109,11 +114,19 @@ export mutation remove_option(
   seen: Seen<Standing>,
   option_id: Text,
 ) {
+  claim if succeeds {
+    expected.is_up_to_date(seen.value, old db, User.of_staff(counselor), now)
+  }
+
   pass = access.counselor_pass(db, counselor, seen.value.apartment_id)
   decisions.change(edit db, pass, now, seen, (category, _) => category.remove_option(option_id))
 }
 
 export mutation remove_category(counselor: Staff, edit db: State, now: Now, seen: Seen<Standing>) {
+  claim if succeeds {
+    expected.is_up_to_date(seen.value, old db, User.of_staff(counselor), now)
+  }
+
   Standing { apartment_id, category_id, .. } = seen.value
   pass = access.counselor_pass(db, counselor, apartment_id)
   category = pass.category(db, category_id)

@@ -3,6 +3,7 @@ import calls { Seen }
 import server/backend { Tx, User }
 import ./access
 import ./decisions { Standing }
+import ./expected
 import ./history
 import ./state { State }
 
@@ -13,6 +14,14 @@ export mutation choose(
   seen: Seen<Standing>,
   option_id: Text,
 ) {
+  claim succeeds
+    == (expected.is_up_to_date(seen.value, old db, user, tx.now)
+      and seen.value.ordered_on is none
+      and seen.value.terms.any(it => it.option_id == option_id and it.is_in_reach))
+  claim if succeeds {
+    expected.category_of(db, seen.value) is some(kept) and kept.choice?.option_id == option_id
+  }
+
   pass = access.pass(db, user, seen.value.apartment_id)
   saved = decisions.change(edit db, pass, tx.now, seen, (category, countdown) => {
     category.choose(option_id, tx.user_id, countdown)
@@ -24,6 +33,15 @@ export mutation choose(
 // Leaves the category to its standard. Once that no longer fits, this would be a way of choosing
 // something late, so it's then up to a counselor.
 export mutation withdraw(user: User, edit db: State, edit tx: Tx, seen: Seen<Standing>) {
+  claim succeeds
+    == (expected.is_up_to_date(seen.value, old db, user, tx.now)
+      and seen.value.stage is :chosen
+      and (access.is_counselor(user)
+        or seen.value.terms.any(it => it.option_id == seen.value.standard_id and it.is_in_reach)))
+  claim if succeeds {
+    expected.category_of(db, seen.value) is some(kept) and kept.choice is none
+  }
+
   pass = access.pass(db, user, seen.value.apartment_id)
   saved = decisions.change(edit db, pass, tx.now, seen, (category, countdown) => {
     category.withdraw_choice()

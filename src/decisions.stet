@@ -102,6 +102,13 @@ pub fn Standing.new(
   claim result.apartment_id == pass.apartment_id() and result.category_id == category_id
   claim expected.is_true_standing(result, category, countdown)
 
+  // So a screen that's still true isn't refused.
+  claim every shown: Standing {
+    if shown.apartment_id == result.apartment_id and shown.category_id == category_id {
+      (shown == result) == expected.is_true_standing(shown, category, countdown)
+    }
+  }
+
   days_late = category.days_late(countdown)
   Standing {
     apartment_id: pass.apartment_id(),

@@ -188,6 +188,20 @@ pub spec fn is_true_plan(plan: Plan, db: State, now: Moment) -> Bool {
     and plan.extra_cost.units == plan.decisions.sum(it => it.selected.option.extra_cost.units)
 }
 
+// ## A screen that's sent back
+
+pub spec fn category_of(db: State, shown: Standing) -> Category? {
+  db.saved_category(shown.apartment_id, shown.category_id)
+}
+
+// Whether the user may see the category, and all that their screen said of it is still true.
+pub spec fn is_up_to_date(shown: Standing, db: State, user: User, now: Moment) -> Bool {
+  may_see(db, user, shown.apartment_id)
+    and countdown(db, shown.apartment_id, now) is some(dates)
+    and category_of(db, shown) is some(category)
+    and is_true_standing(shown, category, dates)
+}
+
 // ## The whole village
 
 pub spec fn is_true_overview(overview: Overview, db: State, now: Moment) -> Bool {

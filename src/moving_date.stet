@@ -84,6 +84,11 @@ export query preview(
 // Only the date is saved. Whether something is late is worked out from it whenever it's shown.
 // allow(mass-assignment): The preview's options are only compared, and never saved.
 export mutation change(counselor: Staff, edit db: State, edit tx: Tx, seen: Seen<Preview>) {
+  claim if succeeds { expected.is_true_preview(seen.value, old db, tx.now) }
+  claim if succeeds {
+    db.saved_moving_day(seen.value.apartment_id) == seen.value.new_day
+  }
+
   Preview { apartment_id, old_day, new_day, .. } = seen.value
   pass = access.counselor_pass(db, counselor, apartment_id)
   seen.check_unchanged(Preview(db, pass, tx.now, new_day))

@@ -120,6 +120,19 @@ fn is_to_order(decision: Decision, today: Date) -> Bool {
 }
 
 export mutation place(counselor: Staff, edit db: State, edit tx: Tx, seen: Seen<Standing>) {
+  claim succeeds
+    == (expected.is_up_to_date(seen.value, old db, User.of_staff(counselor), tx.now)
+      and (seen.value.stage is :chosen | :defaulted))
+
+  // Nobody orders something other than what they saw, or later than they were warned.
+  claim if succeeds {
+    expected.category_of(db, seen.value) is some(kept)
+      and expected.countdown(db, seen.value.apartment_id, tx.now) is some(dates)
+      and kept.ordered_on == dates.today
+      and expected.selected_id(kept) == seen.value.selected_id
+      and expected.days_late(kept, dates) == seen.value.days_late
+  }
+
   pass = access.counselor_pass(db, counselor, seen.value.apartment_id)
   saved = decisions.change(edit db, pass, tx.now, seen, (category, countdown) => {
     category.order(countdown)
@@ -129,6 +142,13 @@ export mutation place(counselor: Staff, edit db: State, edit tx: Tx, seen: Seen<
 }
 
 export mutation cancel(counselor: Staff, edit db: State, edit tx: Tx, seen: Seen<Standing>) {
+  claim succeeds
+    == (expected.is_up_to_date(seen.value, old db, User.of_staff(counselor), tx.now)
+      and seen.value.stage is :ordered)
+  claim if succeeds {
+    expected.category_of(db, seen.value) is some(kept) and kept.ordered_on is none
+  }
+
   pass = access.counselor_pass(db, counselor, seen.value.apartment_id)
   saved =
     decisions.change(edit db, pass, tx.now, seen, (category, _) => { category.cancel_order() })

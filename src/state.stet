@@ -229,5 +229,7 @@ pub fn State.add_category(edit self, key: (Text, Text), take category: Category)
 }
 
 pub fn State.put_category(edit self, key: (Text, Text), take category: Category) {
+  claim identical(@saved_category(key.0, key.1), some(old category))
+
   @categories.put(key, Private(key.0, category))
 }
