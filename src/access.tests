@@ -1,6 +1,6 @@
 import calls { Edit }
 import server/access_test { Customer }
-import server/scenarios { anonymous }
+import server/scenarios { TestClient, anonymous }
 import server/two_worlds
 import ./account { joined, signed_in }
 import ./catalog
@@ -47,13 +47,18 @@ test "only a counselor can tell what a resident's email address is" with scenari
   })
 }
 
+fn neighbor_of(home: Home) -> TestClient {
+  sam = joined("sam")
+  next_door = add_apartment(home.cora, "Willow 13", "Sam Lee", "2027-05-14")
+  home.cora.send(Server.households.add(next_door, "sam", "sam@example.com"))
+  sam
+}
+
 test "a neighbor can't tell what a resident has chosen" with scenarios {
   set_time_limit(5m)
   two_worlds.run(play, worlds => {
-    (home, sam) = (furnished_home(), joined("sam"))
-    next_door = add_apartment(home.cora, "Willow 13", "Sam Lee", "2027-05-14")
-    home.cora.send(Server.households.add(next_door, "sam", "sam@example.com"))
-
+    home = furnished_home()
+    sam = neighbor_of(home)
     (wool, vinyl) = (home.choosing("Carpet", "Sage wool"), home.choosing("Carpet", "Quick vinyl"))
     _ = worlds.secretly_either(
       owner: home.ruth,
@@ -62,6 +67,30 @@ test "a neighbor can't tell what a resident has chosen" with scenarios {
       () => home.ruth.post_call(vinyl),
     )
     expect sam.send(wool) fails e and e.kind is :not_found
+  })
+}
+
+test "someone who has left a household can't tell when it moves, or that its order is late"
+    with scenarios {
+  set_time_limit(5m)
+  two_worlds.run(play, worlds => {
+    home = furnished_home()
+    sam = neighbor_of(home)
+    home.cora.send(Server.households.add(home.id, "sam", "sam@example.com"))
+    home.choose("Carpet", "Sage wool")
+    home.order("Carpet")
+    kept_screen = home.choosing("Paint", "Sky blue")
+    home.cora.send(Server.households.remove(home.id, id_of(home.cora, "sam")))
+
+    (sooner, later) = (home.moving_to("2027-03-20"), home.moving_to("2027-06-01"))
+    _ = worlds.secretly_either(
+      owner: home.ruth,
+      outsiders: [copy sam],
+      () => home.cora.post_call(sooner),
+      () => home.cora.post_call(later),
+    )
+    expect sam.send(kept_screen) fails e and e.kind is :not_found
+    expect Home { ..home, cora: sam }.moving_to("2027-04-30") fails e and e.kind is :forbidden
   })
 }
 

@@ -14,11 +14,16 @@ import server/private_rows
 import server/saved_state
 import ./access
 import ./people
+import ./privacy
+import ./reminders
 import ./routes
 import ./state { database }
 
 // Only the rules, and the holder of a Pass, can look inside an apartment's rows.
 claim never uses private_rows.read_as except [access.pass, access.household_pass, state.State.rules]
+
+// This pass goes by a bare user id, so an export could get it by naming someone else.
+claim never uses access.household_pass except [reminders.deliver]
 
 fn main() {
   system.private_file_modes()  // so that this machine's other users can't read what it saves
