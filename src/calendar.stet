@@ -38,6 +38,9 @@ pub fn Countdown.days_left(self) -> Int {
 }
 
 pub fn Countdown.has_time_for(self, lead_days: LeadDays) -> Bool {
+  // The rules and the mutations both call this, so they'd agree on a mistake in it.
+  claim result == (@today.day_number() + lead_days <= @moving_day.day_number())
+
   fits(lead_days, @today, @moving_day)
 }
 

@@ -5,6 +5,7 @@ import server/scenarios { anonymous, kill, start, wait }
 import ./account { joined, signed_in }
 import ./catalog
 import ./helpers { furnished_home }
+import ./history
 import ./main { play }
 import ./option { Option }
 import ./village { Village }
@@ -177,6 +178,25 @@ test "if a resident switches just as the counselor orders, exactly one of them s
   })
 }
 
+test "of a choice and two new dates that would rule it out, exactly one succeeds" {
+  play(() => {
+    home = furnished_home()
+    racers = [
+      (copy home.ruth, home.choosing("Carpet", "Sage wool")),
+      (copy home.cora, home.moving_to("2027-04-27")),
+      (signed_in("admin"), home.moving_to("2027-03-20")),
+    ]
+    won = simulate(
+      only: [],
+      () => tasks.map_index(3, i => racers[i].0.post_call(racers[i].1).status() == 200),
+    )
+    expect won.count(it => it) == 1
+    outcomes = ["Sage wool: chosen", "Oatmeal loop: open", "Oatmeal loop: defaulted, 37 late"]
+    expect outcomes.find(home.outcome("Carpet")) == won.find(true)
+    expect home.ruth.send(Server.history.list(home.id)).size == 1
+  })
+}
+
 test "an order is saved once and lasts, even if the server crashes or its disk fails" {
   play(() => {
     home = furnished_home()
@@ -188,5 +208,7 @@ test "an order is saved once and lasts, even if the server crashes or its disk f
     kill()
     start([])
     expect home.outcome("Carpet") == "Sage wool: ordered"
+    expect home.ruth.send(Server.history.list(home.id)).map(entry => entry.action)
+      == ["ordered Sage wool for Carpet", "chose Sage wool for Carpet"]
   })
 }

@@ -35,3 +35,17 @@ test "the history says who did what, and leaves out what was refused" {
     ]
   })
 }
+
+test "the history shows the latest 200 entries" {
+  play(() => {
+    home = furnished_home()
+    for days in 22..=222 {
+      home.edit_option("Paint", "Sky blue", it => Option { ..it, lead_days: days })
+    }
+
+    entries = home.ruth.send(Server.history.list(home.id))
+    expect entries.size == 200
+    expect entries[0].action.ends_with("from 221 to 222")
+      and entries[199].action.ends_with("from 22 to 23")
+  })
+}

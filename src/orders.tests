@@ -42,6 +42,23 @@ test "an overdue standard is ordered only after a warning" {
   })
 }
 
+test "a warning that was left open doesn't cover an order that has become later" {
+  play(() => {
+    home = furnished_home()
+    home.choose("Carpet", "Sage wool")
+    home.cora.send(home.moving_to("2027-04-27"))
+    tab = home.cora.open_tab("/orders")
+    tab.click("Mark ordered: Sage wool for Willow 12")
+    expect tab.is_visible("It will be ready 1 day after moving day.")
+
+    home.cora.send(home.moving_to("2027-03-20"))
+    wait(each(0s, 30s))  // The page behind the warning may or may not have caught up.
+    tab.click("Order it anyway")
+    expect tab.has_text(css("body"), "has changed since")
+    expect home.outcome("Carpet") == "Sage wool: chosen, 39 late"
+  })
+}
+
 test "a counselor is stopped once if the resident has just switched" {
   play(() => {
     home = furnished_home()

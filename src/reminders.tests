@@ -1,9 +1,10 @@
 import server/scenarios { Checkpoint, checkpoint, kill, last_as_reply, start, wait }
-import ./helpers { furnished_home }
+import ./account { joined }
+import ./helpers { add_apartment, furnished_home }
 import ./households
 import ./main { play }
 import ./option { Option }
-import ./people
+import ./people { id_of }
 
 with scenarios
 
@@ -83,5 +84,31 @@ test "nothing is sent to an address that's only been invited, or to a disabled a
     since = checkpoint()
     wait(2h)
     expect mail_count(since, "ruth") == 0 and mail_count(since, "dana") == 0
+  })
+}
+
+test "reminders stop after moving day, though something is still late" {
+  play(() => {
+    home = furnished_home()
+    home.cora.send(home.moving_to(each("2027-03-07", "2027-03-08")))
+    wait(2h)
+    since = checkpoint()
+    wait(24h * 7)  // It's now Monday, March 8.
+    expect mail_count(since, "ruth") == if home.plan().moving_day.day == 8 { 1 } else { 0 }
+  })
+}
+
+test "neither a neighbor nor someone who has left the household gets its emails" {
+  play(() => {
+    (home, _, _) = (furnished_home(), joined("sam"), joined("dana"))
+    next_door = add_apartment(home.cora, "Willow 13", "Sam Lee", "2027-05-14")
+    home.cora.send(Server.households.add(next_door, "sam", "sam@example.com"))
+    home.cora.send(Server.households.add(home.id, "dana", "dana@example.com"))
+    home.cora.send(Server.households.remove(home.id, id_of(home.cora, "dana")))
+
+    since = checkpoint()
+    home.cora.send(home.moving_to("2027-04-20"))
+    wait(2h)
+    expect ["ruth", "sam", "dana"].map(name => mail_count(since, name)) == [2, 0, 0]
   })
 }

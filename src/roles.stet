@@ -11,6 +11,9 @@ pub table Role.rank(self) -> Int {
   :admin     => 5
 }
 
+// The rules and the code both go by these ranks, and anyone who joins gets 0.
+claim 0 == Role.resident.rank() and 0 < Role.counselor.rank() < Role.admin.rank()
+
 pub fn with_rank(rank: Int) -> Role {
   Role.all.filter(role => role.rank() <= rank).max_by(role => role.rank()) else :resident
 }

@@ -6,6 +6,26 @@ import ./people { invited }
 
 with scenarios
 
+// Every proof about time takes this date as given.
+fn date_in(time_zone: Str, moment: Str) -> Text {
+  "{Village { time_zone }.date_at(time.parse(moment) else panic("that isn't a time"))}"
+}
+
+test date_in {
+  "UTC", "2027-12-31T23:59:59.999Z"            => "2027-12-31"
+  "UTC", "2028-01-01T00:00:00Z"                => "2028-01-01"
+  "Asia/Kolkata", "2028-02-28T18:29:59Z"       => "2028-02-28"
+  "Asia/Kolkata", "2028-02-28T18:30:00Z"       => "2028-02-29"
+  "Pacific/Kiritimati", "2027-03-01T10:00:00Z" => "2027-03-02"
+  "Pacific/Pago_Pago", "2027-03-01T10:00:00Z"  => "2027-02-28"
+
+  // The clocks change on these days, which have 23 hours and 25.
+  "America/Chicago", "2027-03-15T04:59:59Z"    => "2027-03-14"
+  "America/Chicago", "2027-03-15T05:00:00Z"    => "2027-03-15"
+  "America/Chicago", "2027-11-08T05:59:59Z"    => "2027-11-07"
+  "America/Chicago", "2027-11-08T06:00:00Z"    => "2027-11-08"
+}
+
 test "the village's time zone decides what day it is" with test_tabs {
   play(() => {
     tab = signed_in("admin").open_tab("/village")
