@@ -5,6 +5,7 @@ The brief is silent on these. Each has the answer that the app gives today.
 
 - **On which day does the standard option apply?** On its own last day, since a day later it couldn't be ready in time. That leaves the counselor one day to order it on time. Until they do, the resident can still choose anything that fits.
 - **What happens to a choice that was made in time, but stops fitting before it's ordered?** It's kept and flagged, and is never swapped for the standard behind the resident's back. The resident can choose something that fits, or the counselor can order it late or fall back to the standard.
+- **May a counselor make an option the standard when it no longer fits?** Yes. With nothing chosen, it then applies at once, and is flagged as late.
 - **Do weekends and holidays count?** Yes. Lead times are calendar days, so a counselor should allow for days off in them.
 - **Is an option that's ready on moving day itself in time?** Yes.
 - **Can an order be backdated?** No. It counts from the day that it's marked, so mark it on the day that it's placed.

@@ -17,25 +17,44 @@ An admin invites counselors under People, and can demote or disable any other ad
 ## What's proved, and what's tested
 Run `stet prove --thorough` and `stet test --thorough --scripts`.
 
-Proved for every mutation and job, and checked again on each save (src/rules.stet, and the type in src/category.stet):
-- Each category has one standard option.
-- A choice is saved only while its lead time fits before moving day.
+### Proved of what's saved
+These hold for every mutation and job, including any that's added later, and are checked again on each save (src/rules.stet, and the type in src/category.stet). No change may skip their proof.
+- Each category has one standard option, and starts with no choice or order.
+- A choice is saved only while its lead time fits before moving day. A resident can undo one only while the standard fits.
+- A choice says who really made it, and on which day. No edit of the options, order or cancellation clears or switches it. A counselor can still undo it on purpose, and the history then says so.
 - With nothing chosen, the standard isn't ordered before the day that it applies.
-- An ordered option isn't replaced while its order stands, and a new moving date alters no choice or order.
-- An option that's chosen or ordered keeps its name and price, and goes only when its apartment does.
+- A new order is dated today. Its option and date don't change while it stands, and no edit of the options places or cancels one.
+- A new moving date alters no choice or order, and is never in the past.
+- An option that's chosen or ordered keeps its name and price, and goes only when its apartment does. An apartment isn't removed while an order is on its way, and leaves no options, history or household behind.
 - A resident changes nothing about an apartment's options but the choice, and only in their own household. Only counselors change apartments and households, and only admins the settings.
-- A moving date is never set in the past, and no entry in an apartment's history is changed while the apartment is there.
+- Each choice, undo, order, cancellation, new standard and new moving date adds an entry to the history that says so. Every entry has the real person and time, and none is changed while the apartment is there.
 
-Proved of the function that decides. Passing it the right values, and showing its answer, are only tested:
-- An option that fits can always be chosen, unless its category has been ordered.
-- An option's last day is the last on which it fits, and something is late exactly when it would be ready after moving day.
-- A preview flags each order that would be late, and each option that can be chosen now and then couldn't be.
-- The pass that's needed to read an apartment's details, options or history goes only to counselors and its household.
+### Proved of what the server answers
+These are claims on today's queries and mutations themselves, so a new one needs its own. src/expected.stet says what each reply has to hold.
+- **An apartment's plan** has each of its categories and options. The stage, the late flag, the number of days late, the ready day, each last day, what's in reach and the extra cost are right for the saved data. It has every coming deadline and no false one, with the nearest first.
+- **A preview** has every option that the new date would rule out, leave late, apply by default or bring back, and no other, with the right number of days late. A counselor gets one for any date from today to under five years ahead, and for no other.
+- **The board** has just the apartments that the person may see, with the right counts of what's to choose, to order, ordered and late. **The list of orders** has just what's due and what's on its way, with the same figures as the plans.
+- **An old screen is refused.** Choosing, undoing, ordering, canceling, setting the standard, and removing an option or a category succeed only if what the screen said of that category is still true (NOTES.md lists what counts). So an order is of the option that was shown, and exactly as late as was shown. A date is changed only if its preview is still true.
+- **An up-to-date screen is obeyed.** A choice, undo, order or cancellation that the rules allow is accepted, and does what was asked.
+- **A stranger learns nothing.** Asking for another household's plan, history or people, or choosing or undoing for it, always gets the same refusal, whether or not the apartment exists (src/privacy.stet).
 
-Only tested: working out today's date in the village's time zone, which all the rules about time rely on; refusing an out-of-date screen; that a resident can't fall back to a standard that no longer fits; that no reply gives away a neighbor's choice; totals, lists, emails and every screen; and races, lost replies and restarts.
+The compiler also checks that only the rules can look inside an apartment's details, options or history without a pass, and it's proved that a pass goes only to counselors and the household.
+
+### Where the proofs stop
+They take today's date as `Village.date_at` gives it. They trust Stet's store, and its sign-in to say who is calling and in which role. They say nothing of a call that panics, or of the page, which has to show a reply and send back what it showed. The rules about changes don't look back at rows that an earlier release saved.
+
+### Only tested
+- Working out today's date in the village's time zone, which all the rules about time rely on.
+- That a counselor's valid change to the options, an apartment, its household or its moving date is accepted, and that the board and the list of orders answer at all.
+- That residents are refused the counselors' queries, and that no other reply or email gives away a neighbor's choice or moving date.
+- The order of options, of the board and of the list of orders; the board's next deadline; and that no deadline, or line of a preview or a list, comes twice.
+- Listing the history and the household, the entry for a new lead time, and that there's no entry for something that didn't happen.
+- Accounts, emails and every screen; and races, lost replies and restarts.
+
+Only checked at run time: that a form doesn't save over someone else's edit, and that an apartment hasn't been renamed since the screen that removes it was drawn.
 
 ## Reading the code
-Start with src/calendar.stet and src/category.stet, which have the deadlines. src/state.stet is what's saved, and src/access.stet says who may see it. The page starts in site/src/app.stet.
+Start with src/calendar.stet and src/category.stet, which have the deadlines. src/state.stet is what's saved, src/access.stet says who may see it, and src/expected.stet what they're told. The page starts in site/src/app.stet.
 
 The page uses Stet's look, data table, tabs, dialogs, menus, toasts, combobox and icons. It leaves out extra/sortable, since categories stay in the order that they were added, and uploads, since an option has a drawn swatch and no photo. The timeline is drawn by hand, as there's no part for charts.
 
