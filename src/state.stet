@@ -225,6 +225,10 @@ pub fn State.add_apartment(edit self, id: Str, take apartment: Apartment) {
 }
 
 pub fn State.add_category(edit self, key: (Text, Text), take category: Category) {
+  claim @categories.differs_only_at(old @categories, key) and (old @categories).row(key) is none
+  claim @categories.row(key)?.owner == key.0
+  claim identical(@saved_category(key.0, key.1), some(old category))
+
   @categories.insert(key, Private(key.0, category))
 }
 
