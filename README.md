@@ -48,6 +48,7 @@ They take today's date as `Village.date_at` gives it. They trust Stet's store, a
 - That a counselor's valid change to the options, an apartment, its household or its moving date is accepted, and that the board and the list of orders answer at all.
 - That residents are refused the counselors' queries, and that no other reply or email gives away a neighbor's choice or moving date.
 - The order of options, of the board and of the list of orders; the board's next deadline; and that no deadline, or line of a preview or a list, comes twice.
+- The names of apartments and people in a reply, and the day that it gives for a choice.
 - Listing the history and the household, the entry for a new lead time, and that there's no entry for something that didn't happen.
 - Accounts, emails and every screen; and races, lost replies and restarts.
 

@@ -69,3 +69,18 @@ test "an apartment can be removed only when no order is on its way" {
     expect home.plan() fails e and e.kind is :not_found
   })
 }
+
+test "an old screen can't rename or remove an apartment that's now someone else's" {
+  play(() => {
+    home = furnished_home()
+    shown = home.plan().details
+    relet = Details { ..shown, residents: "Sam Lee" }
+    _ = home.cora.send(Server.apartments.rename(home.id, Edit.of(shown, relet)))
+
+    renaming = Server.apartments.rename(home.id, Edit.of(shown, Details { ..shown, name: "12A" }))
+    expect home.cora.send(renaming) fails e and e.code == "changed_elsewhere"
+    expect home.cora.send(Server.apartments.remove(home.id, Seen.of(shown))) fails e
+      and e.code == "changed_elsewhere"
+    expect home.plan().details == relet
+  })
+}
