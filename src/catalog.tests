@@ -86,6 +86,16 @@ test "a new standard can't replace one that was ordered, and a supplier's delay 
   })
 }
 
+test "an option that's out of reach can't be had by making it the standard" {
+  play(() => {
+    home = furnished_home()
+    tab = home.counselors_tab("options")
+    click_each(tab, ["More for Hand-tufted", "Make it the standard"])
+    expect home.outcome("Carpet") == "Oatmeal loop: open"
+    expect tab.has_text(css("body"), "Hand-tufted can't be ready by moving day.")
+  })
+}
+
 test "a resident isn't offered the counselor's tabs, even by their address" {
   play(() => {
     tab = furnished_home().residents_tab(each("options", "moving_date"))
