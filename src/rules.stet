@@ -91,6 +91,18 @@ pub fn choices_fit(before: State, after: State, tx: Tx) -> Bool {
   })
 }
 
+// The standard is what a resident gets without choosing, so a new one has to fit as a choice does.
+// One that's late already may be replaced by any that's no slower, since perhaps nothing fits.
+pub fn new_standards_fit(before: State, after: State, tx: Tx) -> Bool {
+  after.categories.all_changes(before.categories, (key, old_row, new_row) => {
+    (was, now) = (opened(old_row else return true), opened(new_row else return true))
+    if now.standard_id == was.standard_id { return true }
+
+    countdown = countdown_for(after, key.0, tx) else return false
+    now.standard().lead_days <= max(countdown.days_left(), was.standard().lead_days)
+  })
+}
+
 pub fn orders_wait_for_residents(before: State, after: State, tx: Tx) -> Bool {
   after.categories.all_changes(before.categories, (key, old_row, new_row) => {
     now = opened(new_row else return true)

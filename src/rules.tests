@@ -151,6 +151,30 @@ test "a resident undoes a choice only while the standard fits" {
     == "an option is chosen only while it fits"
 }
 
+test "a new standard fits, or is no later than the old one" {
+  (wool, vinyl) =
+    (Category { ..carpet(), standard_id: "wool" }, Category { ..carpet(), standard_id: "vinyl" })
+  entry = "made Sage wool the standard for Carpet"
+  expect broken_by(
+    :counselor,
+    db => db.put_category(open_key, wool),
+    on: "2027-03-11",
+    entry: entry,
+  ) is none
+  expect broken_by(
+    :counselor,
+    db => db.put_category(open_key, wool),
+    on: each("2027-03-12", "2027-04-25"),
+    entry: entry,
+  ) == "a new standard fits, or is no later than the old one"
+  expect broken_by(
+    :counselor,
+    db => db.put_category(open_key, vinyl),
+    on: "2027-04-25",
+    entry: "made Quick vinyl the standard for Carpet",
+  ) is none
+}
+
 test "a new category has no choice or order" {
   key: (Text, Text) = ("aspen", "new")
   expect broken_by(:counselor, db => db.put_category(key, carpet())) is none

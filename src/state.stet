@@ -112,6 +112,12 @@ pub State is saved_state.Stored {
       tx.keeps_rule("an option is chosen only while it fits", rules.choices_fit(before, after, tx))
     proved require kept_choices
 
+    kept_standards = tx.keeps_rule(
+      "a new standard fits, or is no later than the old one",
+      rules.new_standards_fit(before, after, tx),
+    )
+    proved require kept_standards
+
     kept_pace = tx.keeps_rule(
       "the standard isn't ordered before it applies",
       rules.orders_wait_for_residents(before, after, tx),
