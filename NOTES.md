@@ -5,7 +5,7 @@ The brief is silent on these. Each has the answer that the app gives today.
 
 - **On which day does the standard option apply?** On its own last day, since a day later it couldn't be ready in time. That leaves the counselor one day to order it on time. Until they do, the resident can still choose anything that fits.
 - **What happens to a choice that was made in time, but stops fitting before it's ordered?** It's kept and flagged, and is never swapped for the standard behind the resident's back. The resident can choose something that fits, or the counselor can order it late or fall back to the standard.
-- **May a counselor make an option the standard when it no longer fits?** Yes. With nothing chosen, it then applies at once, and is flagged as late.
+- **May a counselor make an option the standard when it no longer fits?** Only if it's no slower than the standard that it replaces. They can still leave a resident with a late standard by lengthening its lead time, by adding a category too late, or by undoing a choice. Each is flagged afterward, and none asks first.
 - **Do weekends and holidays count?** Yes. Lead times are calendar days, so a counselor should allow for days off in them.
 - **Is an option that's ready on moving day itself in time?** Yes.
 - **Can an order be backdated?** No. It counts from the day that it's marked, so mark it on the day that it's placed.
@@ -21,6 +21,7 @@ The brief is silent on these. Each has the answer that the app gives today.
 ### Choices and orders
 - Every category has exactly one standard option.
 - An option can be chosen only while its lead time still fits before moving day.
+- A new standard has to fit too, or be no slower than the one that it replaces.
 - A resident can undo a choice only while the standard still fits. A counselor can until it's ordered.
 - A choice changes only when someone chooses or undoes it, and says who made it and when. No edit of the options, order or cancellation clears or switches it.
 - A new category, even a copy of another apartment's, has no choice or order.

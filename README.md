@@ -21,6 +21,7 @@ Run `stet prove --thorough` and `stet test --thorough --scripts`.
 These hold for every mutation and job, including any that's added later, and are checked again on each save (src/rules.stet, and the type in src/category.stet). No change may skip their proof.
 - Each category has one standard option, and starts with no choice or order.
 - A choice is saved only while its lead time fits before moving day. A resident can undo one only while the standard fits.
+- A category's standard is switched only to an option that fits, or that's no slower than the old one.
 - A choice says who really made it, and on which day. No edit of the options, order or cancellation clears or switches it. A counselor can still undo it on purpose, and the history then says so.
 - With nothing chosen, the standard isn't ordered before the day that it applies.
 - A new order is dated today. Its option and date don't change while it stands, and no edit of the options places or cancels one.

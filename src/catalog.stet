@@ -95,8 +95,8 @@ export mutation make_standard(
   }
 
   pass = access.counselor_pass(db, counselor, seen.value.apartment_id)
-  saved = decisions.change(edit db, pass, tx.now, seen, (category, _) => {
-    category.make_standard(option_id)
+  saved = decisions.change(edit db, pass, tx.now, seen, (category, countdown) => {
+    category.make_standard(option_id, countdown)
   })
 
   history.record(

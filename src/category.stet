@@ -82,6 +82,14 @@ pub fn Category.check_not_ordered(self) {
   }
 }
 
+fn check_in_reach(option: Option, countdown: Countdown) {
+  Option { name, lead_days, .. } = option
+  if not countdown.has_time_for(lead_days) {
+    last_day = calendar.in_words(calendar.last_day(lead_days, countdown.moving_day))
+    fail calls.invalid("{name} can't be ready by moving day. The last day for it was {last_day}.")
+  }
+}
+
 pub fn Category.choose(edit self, option_id: Str, user_id: Str, countdown: Countdown) {
   claim succeeds
     == (old @ordered_on is none
@@ -93,12 +101,7 @@ pub fn Category.choose(edit self, option_id: Str, user_id: Str, countdown: Count
   claim if succeeds { @days_late(countdown) == 0 }
 
   @check_not_ordered()
-  Option { name, lead_days, .. } = @option(option_id)
-  if not countdown.has_time_for(lead_days) {
-    last_day = calendar.in_words(calendar.last_day(lead_days, countdown.moving_day))
-    fail calls.invalid("{name} can't be ready by moving day. The last day for it was {last_day}.")
-  }
-
+  check_in_reach(@option(option_id), countdown)
   @choice = Choice { option_id, user_id, made_on: countdown.today }
 }
 
@@ -151,9 +154,11 @@ pub fn Category.put_option(edit self, id: Str, take option: Option) {
   @options[id] = option
 }
 
-pub fn Category.make_standard(edit self, id: Str) {
+// When nothing fits, a late standard can still give way to one that's no slower.
+pub fn Category.make_standard(edit self, id: Str, countdown: Countdown) {
   @check_not_ordered()
-  _ = @option(id)
+  wanted = @option(id)
+  if wanted.lead_days > @standard().lead_days { check_in_reach(wanted, countdown) }
   @standard_id = id
 }
 

@@ -57,3 +57,12 @@ test "an order is late only if moving day comes before it's ready" {
   expect category.days_late(on("2027-04-01", moving_day: "2027-04-21")) == 0
   expect category.days_late(on("2027-04-01", moving_day: "2027-04-20")) == 1
 }
+
+test "a slower standard has to fit, but a late one can give way to one that's less late" {
+  var category = carpet()
+  expect category.make_standard("wool", on("2027-03-12")) fails e
+    and e.message.starts_with("Sage wool can't be ready by moving day.")
+  category.make_standard("wool", on("2027-03-11"))
+  category.make_standard("loop", on("2027-04-25"))
+  expect category.days_late(on("2027-04-25")) == 25
+}

@@ -98,7 +98,10 @@ test "an old screen can't fall back to a standard, or set one, that has slipped 
   play(() => {
     home = furnished_home()
     home.choose("Carpet", "Quick vinyl")
-    (seen, wool) = (home.seen("Carpet"), home.offer("Carpet", "Sage wool"))
+    home.cora.send(
+      Server.catalog.make_standard(home.seen("Carpet"), home.offer("Carpet", "Sage wool").id)
+    )
+    (seen, quicker) = (home.seen("Carpet"), home.offer("Carpet", "Oatmeal loop"))
 
     match each(Setback.all) {
       :earlier_move => home.cora.send(home.moving_to("2027-03-20"))
@@ -108,7 +111,7 @@ test "an old screen can't fall back to a standard, or set one, that has slipped 
       :time_passing => wait(24h * 5)
     }
 
-    for call in [Server.choices.withdraw(seen), Server.catalog.make_standard(seen, wool.id)] {
+    for call in [Server.choices.withdraw(seen), Server.catalog.make_standard(seen, quicker.id)] {
       expect home.cora.send(call) fails e and e.code == "changed_elsewhere"
     }
   })
