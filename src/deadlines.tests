@@ -2,6 +2,7 @@ import test_tabs { css }
 import server/scenarios
 import ./helpers { furnished_home }
 import ./main { play }
+import ./option { Option }
 
 with scenarios
 
@@ -36,6 +37,24 @@ test "what's coming up follows the choices and the orders" with test_tabs {
     home.order("Carpet")
     tab.click("Choose Sky blue")
     expect tab.texts(css(".coming-up li")) == ["Apr 23 Warm white Paint 53 days left to switch"]
+  })
+}
+
+test "the page warns of each option that an order could close before its last day is over"
+    with test_tabs {
+  play(() => {
+    home = furnished_home()
+    home.choose("Carpet", "Sage wool")
+    home.edit_option("Paint", "Sky blue", it => Option { ..it, lead_days: 7 })
+    tab = home.residents_tab()
+    expect tab.texts(css(".coming-up li")) == [
+      "Mar 5 Oatmeal loop Carpet 4 days left to switch, unless your choice is ordered first",
+      "Apr 20 Quick vinyl Carpet 50 days left to switch, unless your choice is ordered first",
+      "Apr 23 Warm white Paint Applies by default in 53 days",
+      "Apr 23 Sky blue Paint 53 days left, unless the standard is ordered first",
+    ]
+    expect tab.texts(css(".explanation"))[1]
+      .ends_with("Once that's ordered, the other options close too.")
   })
 }
 

@@ -60,6 +60,20 @@ test "a reminder looks two weeks ahead, and warns that a quick option may close 
   })
 }
 
+test "a reminder warns that an option which takes as long as the standard may close early" {
+  play(() => {
+    (home, since) = (furnished_home(), checkpoint())
+    home.edit_option("Carpet", "Sage wool", it => Option { ..it, lead_days: 56 })
+    wait(2h)
+    expect ruths_last_mail(since)[2]
+      == "Carpet: you can choose Sage wool until March 5, 2027, unless the standard is ordered first."
+
+    wait(24h * 4)  // It's now the morning of March 5.
+    home.order("Carpet")
+    expect home.choose("Carpet", "Sage wool") fails e and e.message.contains("already been ordered")
+  })
+}
+
 test "a new date is announced, with what it makes late" {
   play(() => {
     (home, since) = (furnished_home(), checkpoint())
