@@ -177,6 +177,20 @@ pub spec fn are_all_deadlines(shown: [Deadline], decisions: [Decision]) -> Bool 
     and every i in 1..shown.size { shown[i - 1].day <= shown[i].day }
 }
 
+// A resident who is given a last day with no warning has all of that day, since until it's over the
+// counselor has nothing that they could order.
+pub spec fn keeps_promises(plan: Plan, db: State) -> Bool {
+  every it in plan.deadlines {
+    if not (it.may_close_early or it.kind is :standard_applies) {
+      db.saved_category(plan.id, it.category_id) is some(category) and every day: Date {
+        if day <= it.day {
+          stage(category, Countdown { today: day, moving_day: plan.moving_day }) is :open
+        }
+      }
+    }
+  }
+}
+
 pub spec fn is_true_plan(plan: Plan, db: State, now: Moment) -> Bool {
   opaque
 
