@@ -36,7 +36,7 @@ test "a copy has its own deadlines, and none of the other household's choices or
     tab.click("Add apartment")
     tab.click("Choices")
     expect tab.texts(css(".explanation")) == [
-      "If nothing is chosen, the standard, Oatmeal loop, applies on Mar 15. Once that's ordered, the quicker options close too.",
+      "If nothing is chosen, the standard, Oatmeal loop, applies on Mar 15. Once that's ordered, the other options close too.",
       "If nothing is chosen, the standard, Warm white, applies on May 3.",
     ]
   })

@@ -13,7 +13,7 @@ pub data Deadline {
   category: Text,
   option_id: Text,
   option: Text,
-  may_close_early: Bool,  // because the standard can be ordered before this day
+  may_close_early: Bool,  // because something else can be ordered before this day is over
 }
 
 // The deadlines from today on, with the nearest first.
@@ -41,7 +41,11 @@ fn of_decision(decision: Decision) -> List<Deadline> {
       category: decision.name,
       option_id: offer.id,
       option: offer.option.name,
-      may_close_early: kind is :last_day_to_choose and offer.last_day > decision.standard.last_day,
+      may_close_early: match kind {
+        :standard_applies => false
+        :last_day_to_choose => offer.last_day >= decision.standard.last_day
+        :last_day_to_switch => true
+      },
     })
   })
 }

@@ -36,7 +36,8 @@ test "what's coming up follows the choices and the orders" with test_tabs {
     home.choose("Carpet", "Sage wool")
     home.order("Carpet")
     tab.click("Choose Sky blue")
-    expect tab.texts(css(".coming-up li")) == ["Apr 23 Warm white Paint 53 days left to switch"]
+    expect tab.texts(css(".coming-up li"))
+      == ["Apr 23 Warm white Paint 53 days left to switch, unless your choice is ordered first"]
   })
 }
 

@@ -20,7 +20,7 @@ test "a resident sees each option's price and last day, and when the standard ap
     expect tab.texts(css(".offer .soon"))
       == ["Last day Mar 5, in 4 days", "Last day Mar 3, in 2 days"]
     expect tab.texts(css(".explanation")) == [
-      "If nothing is chosen, the standard, Oatmeal loop, applies on Mar 5. Once that's ordered, the quicker options close too.",
+      "If nothing is chosen, the standard, Oatmeal loop, applies on Mar 5. Once that's ordered, the other options close too.",
       "If nothing is chosen, the standard, Warm white, applies on Apr 23.",
     ]
   })

@@ -159,7 +159,8 @@ pub spec fn deadline(decision: Decision, offer: Offer) -> Deadline? {
     category: decision.name,
     option_id: offer.id,
     option: offer.option.name,
-    may_close_early: kind is :last_day_to_choose and decision.standard.last_day < offer.last_day,
+    may_close_early: not is_selected
+      and (stage is :chosen or decision.standard.last_day <= offer.last_day),
   }
 }
 
@@ -182,12 +183,17 @@ pub spec fn are_all_deadlines(shown: [Deadline], decisions: [Decision]) -> Bool 
 pub spec fn keeps_promises(plan: Plan, db: State) -> Bool {
   every it in plan.deadlines {
     if not (it.may_close_early or it.kind is :standard_applies) {
-      db.saved_category(plan.id, it.category_id) is some(category) and every day: Date {
-        if day <= it.day {
-          stage(category, Countdown { today: day, moving_day: plan.moving_day }) is :open
-        }
-      }
+      db.saved_category(plan.id, it.category_id) is some(category)
+        and is_open_through(it.day, category, plan.moving_day)
     }
+  }
+}
+
+spec fn is_open_through(last: Date, category: Category, moving_day: Date) -> Bool {
+  opaque
+
+  every today: Date {
+    if today <= last { stage(category, Countdown { today, moving_day }) is :open }
   }
 }
 
@@ -200,6 +206,24 @@ pub spec fn is_true_plan(plan: Plan, db: State, now: Moment) -> Bool {
     and are_all_decisions(plan.decisions, db, plan.id, dates)
     and are_all_deadlines(plan.deadlines, plan.decisions)
     and plan.extra_cost.units == plan.decisions.sum(it => it.selected.option.extra_cost.units)
+}
+
+pub proof fn true_plans_keep_promises(plan: Plan, db: State, now: Moment) {
+  require is_true_plan(plan, db, now)
+  claim keeps_promises(plan, db)
+
+  dates = Countdown { today: plan.today, moving_day: plan.moving_day }
+  prove are_all_decisions(plan.decisions, db, plan.id, dates)
+  prove are_all_deadlines(plan.deadlines, plan.decisions)
+  prove every decision in plan.decisions {
+    every offer in decision.offers {
+      if deadline(decision, offer) is some(it)
+          and not (it.may_close_early or it.kind is :standard_applies) {
+        db.saved_category(plan.id, it.category_id) is some(category)
+          and is_open_through(it.day, category, plan.moving_day)
+      }
+    }
+  }
 }
 
 // ## A screen that's sent back

@@ -47,5 +47,7 @@ export query get(user: User, db: State, now: Now, apartment_id: Text) -> Plan {
 
   claim if succeeds { expected.keeps_promises(result, db) }
 
-  Plan(db, access.pass(db, user, apartment_id), now)
+  plan = Plan(db, access.pass(db, user, apartment_id), now)
+  proof expected.true_plans_keep_promises(plan, db, now)
+  plan
 }

@@ -58,7 +58,7 @@ fn explanation(decision: Decision, plan: Plan) -> Text {
   chose = "{decision.chosen_by else ""} chose {name} on {short_date(decision.chosen_on else plan.today, plan.today)}"
 
   match (decision.standing.stage, decision.standing.is_late) {
-    (:open, _) if decision.offers.any(offer => offer.last_day > decision.standard.last_day) => "If nothing is chosen, the standard, {name}, applies on {last_day}. Once that's ordered, the quicker options close too."
+    (:open, _) if plan.deadlines.any(it => it.category_id == decision.id and it.may_close_early) => "If nothing is chosen, the standard, {name}, applies on {last_day}. Once that's ordered, the other options close too."
     (:open, _) => "If nothing is chosen, the standard, {name}, applies on {last_day}."
     (:defaulted, false) => "The standard, {name}, applies from today. Until it's ordered, you can still choose anything that's in reach."
     (:defaulted, true) =>

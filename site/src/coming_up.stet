@@ -15,7 +15,7 @@ fn notice(deadline: Deadline, today: Date) -> Text {
     :last_day_to_choose if deadline.may_close_early =>
       "{time_left}, unless the standard is ordered first"
     :last_day_to_choose => "{time_left} to choose"
-    :last_day_to_switch => "{time_left} to switch"
+    :last_day_to_switch => "{time_left} to switch, unless your choice is ordered first"
   }
 }
 
