@@ -88,6 +88,22 @@ test "a new date is announced, with what it makes late" {
   })
 }
 
+test "a household is told when a new date makes the standard apply today" {
+  play(() => {
+    (home, since) = (furnished_home(), checkpoint())
+    home.cora.send(home.moving_to("2027-04-26"))
+    told: List<Text> = [
+      "Moving day is April 26, 2027.",
+      "Carpet: unless you choose, the standard, Oatmeal loop, applies on March 1, 2027.",
+    ]
+    wait(1m)
+    expect ruths_last_mail(since)[..2] == told
+
+    wait(2h)  // It's a Monday, so the weekly reminder follows.
+    expect mail_count(since, "ruth") == 2 and ruths_last_mail(since)[..2] == told
+  })
+}
+
 test "nothing is sent to an address that's only been invited, or to a disabled account" {
   play(() => {
     home = furnished_home()
