@@ -197,6 +197,23 @@ spec fn is_open_through(last: Date, category: Category, moving_day: Date) -> Boo
   }
 }
 
+// Nobody gets a standard without notice. It's among the deadlines until its own day is over.
+pub spec fn announces_standards(plan: Plan, db: State) -> Bool {
+  dates = Countdown { today: plan.today, moving_day: plan.moving_day }
+  every id: Text {
+    if db.saved_category(plan.id, id) is some(category)
+        and category.choice is none
+        and category.ordered_on is none
+        and is_in_reach(category, category.standard_id, dates) {
+      any it in plan.deadlines {
+        it.category_id == id
+          and it.kind is :standard_applies
+          and it.day.day_number() == last_day(category, category.standard_id, dates)
+      }
+    }
+  }
+}
+
 pub spec fn is_true_plan(plan: Plan, db: State, now: Moment) -> Bool {
   opaque
 
@@ -208,9 +225,10 @@ pub spec fn is_true_plan(plan: Plan, db: State, now: Moment) -> Bool {
     and plan.extra_cost.units == plan.decisions.sum(it => it.selected.option.extra_cost.units)
 }
 
-pub proof fn true_plans_keep_promises(plan: Plan, db: State, now: Moment) {
+pub proof fn true_plans_give_fair_notice(plan: Plan, db: State, now: Moment) {
   require is_true_plan(plan, db, now)
   claim keeps_promises(plan, db)
+  claim announces_standards(plan, db)
 
   dates = Countdown { today: plan.today, moving_day: plan.moving_day }
   prove are_all_decisions(plan.decisions, db, plan.id, dates)

@@ -46,8 +46,9 @@ export query get(user: User, db: State, now: Now, apartment_id: Text) -> Plan {
   }
 
   claim if succeeds { expected.keeps_promises(result, db) }
+  claim if succeeds { expected.announces_standards(result, db) }
 
   plan = Plan(db, access.pass(db, user, apartment_id), now)
-  proof expected.true_plans_keep_promises(plan, db, now)
+  proof expected.true_plans_give_fair_notice(plan, db, now)
   plan
 }
