@@ -53,6 +53,8 @@ test "an option slips away, and a screen that's left open sees the standard appl
     wait(15m)  // This passes midnight.
     expect tab.texts(css(".category .badge")) == ["Standard applies", "Still to choose"]
     expect tab.is_visible("Choose Quick vinyl") and tab.is_visible("1 of 2")
+    expect tab.texts(css(".coming-up li"))[0]
+      == "Mar 5 Oatmeal loop Carpet Applies by default today"
   })
 }
 

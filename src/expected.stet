@@ -140,7 +140,7 @@ pub spec fn are_all_decisions(
 pub spec fn deadline(decision: Decision, offer: Offer) -> Deadline? {
   stage = decision.standing.stage
   is_selected = offer.id == decision.selected.id
-  if stage is :ordered or not offer.is_in_reach or (is_selected and stage is not :open) {
+  if stage is :ordered or not offer.is_in_reach or (is_selected and stage is :chosen) {
     return none
   }
 
