@@ -84,3 +84,15 @@ test "an old screen can't rename or remove an apartment that's now someone else'
     expect home.plan().details == relet
   })
 }
+
+test "a question that was left open doesn't remove an apartment in which someone has since chosen" {
+  play(() => {
+    home = furnished_home()
+    tab = home.counselors_tab("choices")
+    for button in ["Edit apartment", "Remove this apartment"] { tab.click(button) }
+    home.choose("Paint", "Sky blue")
+    tab.click("Remove")
+    expect tab.has_text(css("body"), "has changed since")
+    expect home.outcome("Paint") == "Sky blue: chosen"
+  })
+}

@@ -74,6 +74,20 @@ test "an old screen can't undo someone else's choice, or agree to a price that i
   })
 }
 
+test "an old screen can't choose for a category that has become another" {
+  play(() => {
+    home = furnished_home()
+    choosing = home.choosing("Carpet", "Sage wool")
+    renaming = Server.catalog.rename_category(
+      home.id,
+      home.decision("Carpet").id,
+      Edit.of("Carpet", "Porch"),
+    )
+    _ = home.cora.send(renaming)
+    expect home.ruth.send(choosing) fails e and e.code == "changed_elsewhere"
+  })
+}
+
 test "an old screen can't order something that has become later than it showed" {
   play(() => {
     home = furnished_home()
