@@ -1,0 +1,90 @@
+// The claims prove that what a screen sends back is still true. These tests check that it sends
+// back enough, by changing each thing that it showed.
+import calls { Edit }
+import test_tabs { css }
+import server/scenarios { wait }
+import ./apartments { Details }
+import ./catalog
+import ./choices
+import ./helpers { Home, furnished_home }
+import ./main { play }
+import ./option { Option }
+
+with scenarios, test_tabs
+
+// Each of these shows in the Paint category.
+type Update =
+  | chosen
+  | renamed
+  | option_added
+  | option_removed
+  | option_renamed
+  | new_price
+  | new_lead_time
+  | new_standard
+  | new_date
+
+fn update_paint(home: Home, update: Update) {
+  (paint, blue) = (home.decision("Paint"), home.offer("Paint", "Sky blue"))
+  match update {
+    :chosen => home.choose("Paint", "Sky blue")
+    :renamed => _ =
+      home.cora.send(Server.catalog.rename_category(home.id, paint.id, Edit.of("Paint", "Trim")))
+    :option_added => _ = home.cora.send(Server.catalog.add_option(home.id, paint.id, Option {
+      name: "Moss",
+      lead_days: 7,
+    }))
+    :option_removed => home.cora.send(Server.catalog.remove_option(home.seen("Paint"), blue.id))
+    :option_renamed => home.edit_option("Paint", "Sky blue", it => Option { ..it, name: "Navy" })
+    :new_price => home.edit_option("Paint", "Sky blue", it => Option { ..it, extra_cost: 181 })
+    :new_lead_time => home.edit_option("Paint", "Sky blue", it => Option { ..it, lead_days: 22 })
+    :new_standard => home.cora.send(Server.catalog.make_standard(home.seen("Paint"), blue.id))
+    :new_date => home.cora.send(home.moving_to("2027-05-01"))
+  }
+}
+
+test "nothing is chosen from a screen on which the category has changed in any way that counts" {
+  set_time_limit(2m)
+  play(() => {
+    home = furnished_home()
+    choosing = home.choosing("Paint", "Warm white")
+    update_paint(home, each(Update.all))
+    expect home.ruth.send(choosing) fails e and e.code == "changed_elsewhere"
+  })
+}
+
+// Checks that an apartment's removal is stopped by a change that's made while it's being confirmed.
+fn expect_one_stop(change: fn(Home)) {
+  home = furnished_home()
+  tab = home.counselors_tab("choices")
+  for button in ["Edit apartment", "Remove this apartment"] { tab.click(button) }
+  change(home)
+  wait(each(0s, 30s))  // The page behind the question may or may not have caught up.
+  tab.click("Remove")
+  expect home.plan() succeeds
+  expect tab.has_text(css("body"), "has changed since")
+
+  wait(5s)
+  for button in ["Remove this apartment", "Remove"] { tab.click(button) }
+  expect home.plan() fails e and e.kind is :not_found
+}
+
+test "removing an apartment is stopped once if any of its categories has changed" {
+  set_time_limit(2m)
+  play(() => expect_one_stop(home => update_paint(home, each(Update.all))))
+}
+
+test "removing an apartment is stopped once if it has other residents or other categories" {
+  set_time_limit(2m)
+  play(() => expect_one_stop(home => {
+    shown = home.plan().details
+    match each("relet", "add", "remove") {
+      "relet" => _ = home.cora.send(Server.apartments.rename(home.id, Edit.of(shown, Details {
+        ..shown,
+        residents: "Sam Lee",
+      })))
+      "add" => home.add_category("Taps", [Option { name: "Chrome", lead_days: 5 }])
+      else => home.cora.send(Server.catalog.remove_category(home.seen("Paint")))
+    }
+  }))
+}
