@@ -40,7 +40,7 @@ The brief is silent on these. Each has the answer that the app gives today.
 - An order closes a category's other options, even before their last days are over. The list of what's coming up and the emails warn of that wherever it could happen.
 - An order is ready on the day it was marked as ordered plus its lead time. A counselor can still edit that lead time, as for a supplier's delay.
 - Canceling an order keeps the resident's choice. Ordering again counts from that day.
-- Choosing, ordering, removing and changing the date are refused if what they depend on has changed since the screen showed it. For a category, that's what's selected, its stage, its order, how many days late it is, the standard, and each option's name, price, last day and whether it's in reach.
+- Choosing, ordering, removing and changing the date are refused if what they depend on has changed since the screen showed it. For a category, that's its name, what's selected, its stage, its order, how many days late it is, the standard, and each option's name, price, last day and whether it's in reach. For removing an apartment, it's the name, who is moving in, the moving day and every category, but not the household's accounts.
 - A lead time is 0 to 730 days, and a moving date is less than five years away.
 - The extra cost adds up what's chosen, and the standard wherever nothing is.
 - A copy of another apartment's options doesn't follow later edits.

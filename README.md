@@ -35,7 +35,7 @@ These are claims on today's queries and mutations themselves, so a new one needs
 - **An apartment's plan** has each of its categories and options. The stage, the late flag, the number of days late, the ready day, each last day, what's in reach and the extra cost are right for the saved data. It has every coming deadline and no false one, with the nearest first. With nothing chosen or ordered, the standard is among them until its own day is over. A last day to choose or switch is marked if an order could cut it short, as the saved data stands.
 - **A preview** has every option that the new date would rule out, leave late, apply by default or bring back, and no other, with the right number of days late. A counselor gets one for any date from today to under five years ahead, and for no other.
 - **The board** has just the apartments that the person may see, with the right counts of what's to choose, to order, ordered and late. **The list of orders** has just what's due and what's on its way, with the same figures as the plans.
-- **An old screen is refused.** Choosing, undoing, ordering, canceling, setting the standard, and removing an option or a category succeed only if what the screen said of that category is still true (NOTES.md lists what counts). So an order is of the option that was shown, and exactly as late as was shown. A date is changed only if its preview is still true.
+- **An old screen is refused.** Choosing, undoing, ordering, canceling, setting the standard, and removing an option or a category succeed only if what the screen said of that category is still true (NOTES.md lists what counts). So an order is of the option that was shown, and exactly as late as was shown. A date is changed only if its preview is still true, and an apartment is removed only if the screen had its moving day and each of its categories as they are.
 - **An up-to-date screen is obeyed.** A choice, undo, order or cancellation that the rules allow is accepted, and does what was asked.
 - **A stranger learns nothing.** Asking for another household's plan, history or people, or choosing or undoing for it, always gets the same refusal, whether or not the apartment exists (src/privacy.stet).
 

@@ -123,6 +123,9 @@ fn set_up_users(name: Str) -> Customer {
   list_options(home, name)
   decide(home, name)
 
+  spare = add_apartment(clerk, "{name} 2", name, "2027-04-30")
+  clerk.send(Home { id: spare, cora: clerk, ruth: clerk }.removing())
+
   Customer {
     people: [user],
     staff: [copy admin, copy clerk],  // They may see every user's data.

@@ -3,9 +3,11 @@ import calls { Edit, Seen }
 import time { Date }
 import server/backend { Staff, Tx }
 import server/private_rows
-import ./access
+import ./access { Pass }
 import ./calendar
 import ./category { Category }
+import ./decisions { Standing }
+import ./expected
 import ./state { Apartment, Categories, State }
 import ./typical_list
 
@@ -74,15 +76,33 @@ export mutation rename(
   details
 }
 
+// What a counselor agrees to lose when they remove an apartment.
+pub data Contents { details: Details, moving_day: Date, standings: List<Standing> }
+
+fn Contents.new(db: State, pass: Pass, now: Moment) -> Contents {
+  claim if succeeds {
+    expected.is_all_there_is(result, db, pass.apartment_id(), now)
+  }
+
+  countdown = pass.countdown(db, now)
+  Contents {
+    details: Details(pass.apartment(db)),
+    moving_day: countdown.moving_day,
+    standings: decisions.all(db, pass, countdown).map(decision => decision.standing),
+  }
+}
+
 export mutation remove(
   counselor: Staff,
   edit db: State,
   edit tx: Tx,
   id: Text,
-  seen: Seen<Details>,
+  seen: Seen<Contents>,
 ) {
+  claim if succeeds { expected.is_all_there_is(seen.value, old db, id, tx.now) }
+
   pass = access.counselor_pass(db, counselor, id)
-  seen.check_unchanged(Details(pass.apartment(db)))
+  seen.check_unchanged(Contents(db, pass, tx.now))
   today = db.village.date_at(tx.now)
   if pass.categories(db).any((_, category) => category.is_on_its_way(today)) {
     fail calls.invalid("This apartment has orders on their way. Cancel those before you remove it.")

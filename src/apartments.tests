@@ -59,8 +59,7 @@ test "an apartment can be removed only when no order is on its way" {
     home.choose("Paint", "Warm white")
     home.order("Paint")
     wait(24h * 7)
-    removing = Server.apartments.remove(home.id, Seen.of(home.plan().details))
-    expect home.cora.send(removing) fails e and e.message.contains("has orders on their way")
+    expect home.cora.send(home.removing()) fails e and e.message.contains("has orders on their way")
 
     wait(24h)
     tab = home.counselors_tab("choices")
@@ -73,14 +72,13 @@ test "an apartment can be removed only when no order is on its way" {
 test "an old screen can't rename or remove an apartment that's now someone else's" {
   play(() => {
     home = furnished_home()
-    shown = home.plan().details
+    (shown, removing) = (home.plan().details, home.removing())
     relet = Details { ..shown, residents: "Sam Lee" }
     _ = home.cora.send(Server.apartments.rename(home.id, Edit.of(shown, relet)))
 
     renaming = Server.apartments.rename(home.id, Edit.of(shown, Details { ..shown, name: "12A" }))
     expect home.cora.send(renaming) fails e and e.code == "changed_elsewhere"
-    expect home.cora.send(Server.apartments.remove(home.id, Seen.of(shown))) fails e
-      and e.code == "changed_elsewhere"
+    expect home.cora.send(removing) fails e and e.code == "changed_elsewhere"
     expect home.plan().details == relet
   })
 }

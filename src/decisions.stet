@@ -25,6 +25,7 @@ pub data Terms { option_id: Text, name: Text, extra_cost: Money, last_day: Date,
 pub data Standing {
   apartment_id: Text,
   category_id: Text,
+  category_name: Text,
   stage: Stage,
   selected_id: Text,
   standard_id: Text,
@@ -113,6 +114,7 @@ pub fn Standing.new(
   Standing {
     apartment_id: pass.apartment_id(),
     category_id,
+    category_name: category.name,
     stage: category.stage(countdown),
     selected_id: category.selected_id(),
     standard_id: category.standard_id,

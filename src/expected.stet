@@ -5,6 +5,7 @@
 // it is.
 import time { Date }
 import server/backend { User }
+import ./apartments { Contents }
 import ./board { Overview }
 import ./calendar { Countdown }
 import ./category { Category, Stage }
@@ -71,7 +72,8 @@ pub spec fn is_true_offer(offer: Offer, category: Category, dates: Countdown) ->
 }
 
 pub spec fn is_true_standing(standing: Standing, category: Category, dates: Countdown) -> Bool {
-  standing.stage == stage(category, dates)
+  standing.category_name == category.name
+    and standing.stage == stage(category, dates)
     and standing.selected_id == selected_id(category)
     and standing.standard_id == category.standard_id
     and standing.ordered_on == category.ordered_on
@@ -256,6 +258,18 @@ pub spec fn is_up_to_date(shown: Standing, db: State, user: User, now: Moment) -
     and countdown(db, shown.apartment_id, now) is some(dates)
     and category_of(db, shown) is some(category)
     and is_true_standing(shown, category, dates)
+}
+
+// Whether the screen had the apartment's moving day, and each of its categories as it is now.
+pub spec fn is_all_there_is(shown: Contents, db: State, apartment_id: Text, now: Moment) -> Bool {
+  dates = countdown(db, apartment_id, now) else return false
+  shown.moving_day == dates.moving_day and every id: Text {
+    if db.saved_category(apartment_id, id) is some(category) {
+      any it in shown.standings {
+        it.category_id == id and is_true_standing(it, category, dates)
+      }
+    }
+  }
 }
 
 // ## The whole village

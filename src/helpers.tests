@@ -4,7 +4,7 @@ import test_tabs { BrowserTab }
 import time { Date }
 import server/scenarios { TestClient }
 import ./account { joined }
-import ./apartments { Details }
+import ./apartments { Contents, Details }
 import ./catalog
 import ./choices
 import ./decisions { Decision, Offer, Standing }
@@ -98,6 +98,13 @@ pub fn Home.edit_option(self, category: Str, option: Str, edited: fn(Option) -> 
 pub fn Home.moving_to(self, moving_day: Str) -> ExportCall<()> {
   preview = @cora.send(Server.moving_date.preview(@id, day(moving_day)))
   Server.moving_date.change(Seen.of(preview))
+}
+
+// The call that a screen which was drawn now would make to remove the apartment.
+pub fn Home.removing(self) -> ExportCall<()> {
+  Plan { details, moving_day, decisions, .. } = @plan()
+  standings = decisions.map(decision => decision.standing)
+  Server.apartments.remove(@id, Seen.of(Contents { details, moving_day, standings }))
 }
 
 pub fn Home.residents_tab(self, tab: Str = "choices") -> BrowserTab {

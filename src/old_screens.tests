@@ -5,7 +5,6 @@ import test_tabs { css }
 import server/scenarios { wait }
 import ./apartments { Details }
 import ./catalog
-import ./choices
 import ./helpers { Home, furnished_home }
 import ./main { play }
 import ./option { Option }
@@ -87,4 +86,16 @@ test "removing an apartment is stopped once if it has other residents or other c
       else => home.cora.send(Server.catalog.remove_category(home.seen("Paint")))
     }
   }))
+}
+
+test "a counselor's own change doesn't stop them from removing an apartment" {
+  play(() => {
+    home = furnished_home()
+    tab = home.counselors_tab("choices")
+    for button in ["Choose Sky blue", "Edit apartment", "Remove this apartment", "Remove"] {
+      tab.click(button)
+    }
+
+    expect home.plan() fails e and e.kind is :not_found
+  })
 }

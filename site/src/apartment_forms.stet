@@ -1,8 +1,6 @@
 // The counselor's forms for an apartment.
-import calls
 import editing { Draft }
 import router
-import widgets/dialog
 import ../../src/apartments { Details }
 import ../../src/board { Overview }
 import ./layout { Field, FormButtons, FormDialog }
@@ -45,22 +43,8 @@ pub view NewApartmentForm(others: List<Overview>, on.close) {
   </FormDialog>
 }
 
-pub view ApartmentEditor(id: Text, details: Details, on.close) {
+pub view ApartmentEditor(id: Text, details: Details, on.close, on.remove) {
   var draft = Draft.of(details)
-  live deciding = calls.deciding_on(details)
-
-  fn remove() {
-    detail = "Its options, choices and history will be gone for good."
-    if await dialog.confirm(
-      "Remove {details.name}?",
-      detail: detail,
-      accept: "Remove",
-      is_destructive: true,
-    ) {
-      await Server.apartments.remove(id, @deciding.seen)
-      router.replace("/")
-    }
-  }
 
   <FormDialog title="Apartment details" on.close={on.close()}>
     <form
@@ -74,7 +58,7 @@ pub view ApartmentEditor(id: Text, details: Details, on.close) {
       <Field label="Apartment name" value={edit @draft.name} required/>
       <Field label="Who is moving in" value={edit @draft.residents} required/>
       <p>
-        <button type="button" class="link danger" on.click={await remove()}>
+        <button type="button" class="link danger" on.click={await on.remove()}>
           "Remove this apartment"
         </button>
       </p>

@@ -1,8 +1,12 @@
 // One apartment: its moving day, and a tab for each thing that there is to see or do.
+import calls
 import icons { Icon }
 import locale
+import router
+import widgets/dialog
 import widgets/tabs
 import ../../src/account
+import ../../src/apartments { Contents }
 import ../../src/plans { Plan }
 import ../../src/village
 import ./apartment_forms { ApartmentEditor }
@@ -68,6 +72,24 @@ view Banner(plan: Plan, is_counselor: Bool) {
   var is_editing = false
   live open_count = plan.decisions.count(decision => decision.standing.stage is :open)
   live ordered_count = plan.decisions.count(decision => decision.standing.stage is :ordered)
+  live deciding = calls.deciding_on(Contents {
+    details: plan.details,
+    moving_day: plan.moving_day,
+    standings: plan.decisions.map(decision => decision.standing),
+  })
+
+  fn remove() {
+    detail = "Its options, choices and history will be gone for good."
+    if await dialog.confirm(
+      "Remove {plan.details.name}?",
+      detail: detail,
+      accept: "Remove",
+      is_destructive: true,
+    ) {
+      await Server.apartments.remove(plan.id, @deciding.seen)
+      router.replace("/")
+    }
+  }
 
   <div class="banner">
     <div class="row">
@@ -99,7 +121,12 @@ view Banner(plan: Plan, is_counselor: Bool) {
     </dl>
   </div>
   if @is_editing {
-    <ApartmentEditor id={plan.id} details={plan.details} on.close={@is_editing = false}/>
+    <ApartmentEditor
+      id={plan.id}
+      details={plan.details}
+      on.close={@is_editing = false}
+      on.remove={await remove()}
+    />
   }
 }
 
