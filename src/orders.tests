@@ -1,6 +1,6 @@
 import test_tabs { css }
 import server/scenarios { becomes_true, wait }
-import ./helpers { Home, add_apartment, furnished_home }
+import ./helpers { Home, add_apartment, empty_home, furnished_home }
 import ./households
 import ./main { play }
 import ./option { Option }
@@ -39,6 +39,18 @@ test "an overdue standard is ordered only after a warning" {
       "Oatmeal loop Carpet Included Ordered, late Placed Mar 7 May 2 2 days late",
       "Warm white Paint Included Still to choose Apr 23 in 47 days Not ordered",
     ]
+  })
+}
+
+test "the summary to print has every category, however many there are" {
+  play(() => {
+    (home, count) = (empty_home(), each(26, 120))
+    for number in 1..=count {
+      home.add_category("Room {number}", [Option { name: "White", lead_days: 7 }])
+    }
+
+    expect home.residents_tab("summary").texts(css("tbody .with-swatch small"))
+      == List.filled_by(count, i => "Room {i + 1}")
   })
 }
 
