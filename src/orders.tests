@@ -127,3 +127,17 @@ test "orders are sorted by their dates, with late ones ahead of the rest" {
     expect on_its_way.map(line => line.decision.name) == ["Taps", "Paint", "Carpet"]
   })
 }
+
+test "a long list of orders comes in pages" {
+  play(() => {
+    home = empty_home()
+    for number in 1..=26 {
+      home.add_category("Room {number}", [Option { name: "White", lead_days: 60 }])
+    }
+
+    tab = home.cora.open_tab("/orders")
+    expect tab.count(css("[aria-label='To order'] tbody tr")) == 25
+    tab.click("Next page")
+    expect tab.texts(css("[aria-label='To order'] .with-swatch small")) == ["Room 26"]
+  })
+}

@@ -2,7 +2,7 @@
 import calls
 import fields
 import time { Date }
-import extra/data_table { Column, column }
+import extra/data_table { Column, PageSize, Query, column }
 import widgets/dialog
 import widgets/toasts
 import ../../src/decisions { Decision }
@@ -60,11 +60,13 @@ pub view OrderTable(
   currency: Text,
   is_counselor: Bool,
   names_apartments: Bool = false,
+  page_size: PageSize = 25,
 ) {
+  var query = Query { page_size }
   live rows = lines.map(line => Row(line))
   live decisions = Map.of(lines, line => (line.decision.id, line.decision))
   live columns = columns_for(names_apartments, has_buttons: is_counselor)
-  live table = data_table.table(@rows, row => row.id, @columns)
+  live table = data_table.table(@rows, row => row.id, @columns, @query, on.query: @query = value)
 
   <data_table.Table table={@table} label={label} empty={empty}>
     view cell(row, field) {

@@ -5,6 +5,9 @@ import ../../src/orders { Line }
 import ../../src/plans { Plan }
 import ./order_table { OrderTable }
 
+// Only the rows that are drawn get printed. A table that isn't paged draws just those in view.
+const all_on_one_page = 1_000_000
+
 pub view SummaryPanel(plan: Plan, is_counselor: Bool) {
   live lines = plan.decisions.map(decision => Line { apartment: plan.details.name, decision })
 
@@ -22,6 +25,7 @@ pub view SummaryPanel(plan: Plan, is_counselor: Bool) {
       today={plan.today}
       currency={plan.currency}
       is_counselor={is_counselor}
+      page_size={all_on_one_page}
     />
   </div>
 }
