@@ -1,10 +1,12 @@
+import calls { Edit }
 import server/scenarios { Checkpoint, checkpoint, kill, last_as_reply, start, wait }
-import ./account { joined }
+import ./account { joined, signed_in }
 import ./helpers { add_apartment, furnished_home }
 import ./households
 import ./main { play }
 import ./option { Option }
 import ./people { id_of }
+import ./village { Village }
 
 with scenarios
 
@@ -35,6 +37,25 @@ test "a household is reminded of the near deadlines once a week, even across a r
     wait(3h)
     expect ruths_last_mail(since)[1]
       == "Carpet: Oatmeal loop hasn't been ordered, and can no longer be ready in time."
+  })
+}
+
+fn set_time_zone(time_zone: Str) {
+  admin = signed_in("admin")
+  saved = admin.send(Server.village.get())
+  _ = admin.send(Server.village.update(Edit.of(saved, Village { ..saved, time_zone })))
+}
+
+test "a reminder isn't repeated when a corrected time zone turns Monday back into Sunday" {
+  play(() => {
+    _ = furnished_home()
+    wait(24h * 6 + 12h)  // It's now Monday morning in Auckland, and Sunday afternoon in Chicago.
+    since = checkpoint()
+    set_time_zone("Pacific/Auckland")
+    wait(2h)
+    set_time_zone("America/Chicago")
+    wait(24h)
+    expect mail_count(since, "ruth") == 1
   })
 }
 
