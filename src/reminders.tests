@@ -59,6 +59,20 @@ test "a reminder isn't repeated when a corrected time zone turns Monday back int
   })
 }
 
+test "there's one reminder a week, however the time zone changes around Monday" {
+  set_time_limit(2m)
+  play(() => {
+    _ = furnished_home()
+    set_time_zone(each("Pacific/Kiritimati", "UTC", "Pacific/Pago_Pago"))
+    wait(24h * 6)  // It's now 09:00 on Sunday in UTC.
+    since = checkpoint()
+    wait(each(6h, 12h, 25h, 38h))
+    set_time_zone(each("Pacific/Kiritimati", "Pacific/Pago_Pago"))
+    wait(48h)
+    expect mail_count(since, "ruth") == 1
+  })
+}
+
 test "there's no reminder when nothing needs deciding soon" {
   play(() => {
     (home, since) = (furnished_home(), checkpoint())
