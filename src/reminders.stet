@@ -2,6 +2,7 @@
 import error
 import json { Json }
 import smtp
+import time
 import server/backend { Tx }
 import server/jobs
 import server/mail
@@ -41,9 +42,14 @@ pub fn announce_new_date(db: State, edit tx: Tx, pass: Pass) {
 // They go out on Monday morning, or later in the week if the server was down then.
 fn queue_weekly(edit db: State, edit tx: Tx) {
   local = db.village.local_time(tx.now)
-  if local.time.hour < 9 or db.reminded_week == local.date.monday() { return }
+  monday = local.date.monday()
 
-  db.reminded_week = local.date.monday()
+  // Another time zone can turn a Monday that's done back into Sunday. A week that's further ahead
+  // than that came from a wrong clock, and mustn't hold up the reminders.
+  is_done = db.reminded_week is some(last) and 0 <= time.days_between(monday, last) <= 7
+  if local.time.hour < 9 or is_done { return }
+
+  db.reminded_week = monday
   for (apartment_id, user_id) in db.households.all().keys() {
     Reminders {}.add(edit tx, user_id, Reminder { apartment_id, user_id, occasion: :weekly })
   }
