@@ -4,7 +4,7 @@ import ./account { joined, mailed_code, signed_in }
 import ./helpers { empty_home }
 import ./main { play }
 import ./reset
-import ./people
+import ./people { id_of }
 import ./board
 
 with scenarios
@@ -57,5 +57,20 @@ test "someone whose invitation is withdrawn leaves the household" {
     dana = household.first_where(it => it.name == "Dana") else panic("she was just added")
     home.cora.send(Server.people.withdraw(dana.id))
     expect home.cora.send(Server.households.list(home.id)).map(it => it.name) == ["ruth"]
+  })
+}
+
+test "a counselor is told to enable a disabled account, whether or not its invitation was accepted" {
+  play(() => {
+    home = empty_home()
+    home.cora.send(Server.households.add(home.id, "dana", "dana@example.com"))
+    name = each("ruth", "dana")
+    home.cora.send(Server.people.set_disabled(id_of(home.cora, name), true))
+    adding = Server.households.add(home.id, name, "{name}@example.com")
+    expect home.cora.send(adding) fails e
+      and e.message == "Their account is disabled. Enable it under People first."
+
+    home.cora.send(Server.people.set_disabled(id_of(home.cora, name), false))
+    expect home.cora.send(adding) succeeds
   })
 }
