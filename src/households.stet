@@ -37,12 +37,12 @@ Newcomer is backend.Change {
 }
 
 fn Newcomer.find_or_invite(self, counselor: Staff, edit db: State, edit tx: Tx) -> Text {
-  if tx.members.by_name(@email) is some(member) and not member.invited {
+  if tx.members.by_name(@email) is some(member) {
     if member.disabled {
       fail calls.invalid("Their account is disabled. Enable it under People first.", field: "email")
     }
 
-    return member.id
+    if not member.invited { return member.id }
   }
 
   invitee = password_reset.invite(edit tx, @email, members.as_staff(counselor), database)
