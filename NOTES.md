@@ -8,7 +8,11 @@ The brief is silent on these. Each has the answer that the app gives today.
 - **May a counselor make an option the standard when it no longer fits?** Only if it's no slower than the standard that it replaces. They can still leave a resident with a late standard by lengthening its lead time, by adding a category too late, or by undoing a choice. Each is flagged afterward, and none asks first.
 - **Do weekends and holidays count?** Yes. Lead times are calendar days, so a counselor should allow for days off in them.
 - **Is an option that's ready on moving day itself in time?** Yes.
-- **Can an order be backdated?** No. It counts from the day that it's marked, so mark it on the day that it's placed.
+- **Can an order be backdated?** No. It counts from the day that it's marked, so mark it on the day that it's placed. A standard that applies on a Saturday, and is marked on Monday, is therefore flagged as two days late.
+- **What's fixed once an option is chosen or ordered?** Only its name and the figure of its price. A counselor can still rename its category, or edit its description and swatch, and an admin who changes the currency relabels every price. None of those is in the history, and only the category's name stops an old screen.
+- **May a standard cost extra?** Yes, and a resident who chooses nothing then owes it. No email is sent when a standard, its price or its lead time changes.
+- **Is the day to order a choice a deadline on the board?** No. "Next deadline" is the household's, so it says "None" once all is chosen, even if something has to be ordered tomorrow. The list of orders has those days.
+- **Is there a limit on how often a household changes its mind?** No. Each choice adds to the history, even if it's the same again. So a script run by someone in a household could push the rest out of the 200 entries that are shown, and in time fill the server's memory.
 
 ## Rules that always hold
 

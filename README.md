@@ -21,12 +21,12 @@ Run `stet prove --thorough` and `stet test --thorough --scripts`.
 These hold for every mutation and job, including any that's added later, and are checked again on each save (src/rules.stet, and the type in src/category.stet). No change may skip their proof.
 - Each category has one standard option, and starts with no choice or order.
 - A choice is saved only while its lead time fits before moving day. A resident can undo one only while the standard fits.
-- A category's standard is switched only to an option that fits, or that's no slower than the old one.
+- A category's standard is switched only to an option that fits, or that's no slower than the old one. A standard can still become late in other ways, which NOTES.md lists.
 - A choice says who really made it, and on which day. No edit of the options, order or cancellation clears or switches it. A counselor can still undo it on purpose, and the history then says so.
 - With nothing chosen, the standard isn't ordered before the day that it applies.
 - A new order is dated today. Its option and date don't change while it stands, and no edit of the options places or cancels one.
 - A new moving date alters no choice or order, and is never in the past.
-- An option that's chosen or ordered keeps its name and price, and goes only when its apartment does. An apartment isn't removed while an order is on its way, and leaves no options, history or household behind.
+- An option that's chosen or ordered keeps its name and the figure of its price, though not the currency, and goes only when its apartment does. An apartment isn't removed while an order is on its way, and leaves no options, history or household behind.
 - A resident changes nothing about an apartment's options but the choice, and only in their own household. Only counselors change apartments and households, and only admins the settings.
 - Each choice, undo, order, cancellation, new standard and new moving date adds an entry to the history that says so. Every entry has the real person and time, and none is changed while the apartment is there.
 
@@ -49,8 +49,9 @@ They take today's date as `Village.date_at` gives it. They trust Stet's store, a
 - That a counselor's valid change to the options, an apartment, its household or its moving date is accepted, and that the board and the list of orders answer at all.
 - That residents are refused the counselors' queries, and that no other reply or email gives away a neighbor's choice or moving date.
 - The order of options, of the board and of the list of orders; the board's next deadline; and that no deadline, or line of a preview or a list, comes twice.
-- The names of apartments and people in a reply, and the day that it gives for a choice.
-- Listing the history and the household, the entry for a new lead time, and that there's no entry for something that didn't happen.
+- That a screen sends back all that a decision depends on (src/old_screens.tests).
+- The names of apartments and people in a reply, its currency, and the day that it gives for a choice.
+- Listing the history and the household, the entry for a new lead time, and that there's no entry for a call that was refused.
 - Accounts, emails and every screen; and races, lost replies and restarts.
 
 Only checked at run time: that a form doesn't save over someone else's edit, and that an apartment hasn't been renamed since the screen that removes it was drawn.
