@@ -103,13 +103,24 @@ export mutation remove(
 
   pass = access.counselor_pass(db, counselor, id)
   seen.check_unchanged(Contents(db, pass, tx.now))
-  today = db.village.date_at(tx.now)
-  if pass.categories(db).any((_, category) => category.is_on_its_way(today)) {
-    fail calls.invalid("This apartment has orders on their way. Cancel those before you remove it.")
-  }
-
+  check_nothing_awaited(db, pass, db.village.date_at(tx.now))
   db.apartments.remove(id)
   _ = db.categories.remove_range(:under(id))
   _ = db.history.remove_range(:under(id))
   _ = db.households.remove_range(:under(id))
+}
+
+fn check_nothing_awaited(db: State, pass: Pass, today: Date) {
+  claim if succeeds {
+    every id: Text {
+      if db.saved_category(pass.apartment_id(), id) is some(category)
+          and category.ordered_on is some(day) {
+        day.day_number() + category.selected().lead_days < today.day_number()
+      }
+    }
+  }
+
+  if pass.categories(db).any((_, category) => category.is_on_its_way(today)) {
+    fail calls.invalid("This apartment has orders on their way. Cancel those before you remove it.")
+  }
 }
