@@ -97,7 +97,6 @@ pub fn Pass.categories(self, db: State) -> Map<Text, Category> {
 
   rows = db.categories.all().under(@apartment_id()).to_list()
   prove every (key, _) in rows { key.0 == @apartment_id() }
-  prove every (key, row) in rows { identical(db.categories.row(key), some(row)) }
   prove every id: Text {
     if db.categories.row((@apartment_id(), id)) is not none {
       any row in rows { row.0.1 == id }

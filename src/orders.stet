@@ -50,6 +50,7 @@ fn all_lines(db: State, user: User, now: Moment) -> List<Line> {
   passes = access.passes(db, user)
   var lines = List<Line>()
   for done, pass in passes {
+    // The lines so far are true, and cover each apartment that's done.
     invariant every line in lines { expected.is_true_line(line, db, now) }
     invariant every earlier in passes[..done] {
       every id: Text {
