@@ -3,15 +3,9 @@
 ## Open questions
 The brief is silent on these. Each has the answer that the app gives today.
 
-- **On which day does the standard option apply?** On its own last day, since a day later it couldn't be ready in time. That leaves the counselor one day to order it on time. Until they do, the resident can still choose anything that fits.
-- **What happens to a choice that was made in time, but stops fitting before it's ordered?** It's kept and flagged, and is never swapped for the standard behind the resident's back. The resident can choose something that fits, or the counselor can order it late or fall back to the standard.
-- **May a counselor make an option the standard when it no longer fits?** Only if it's no slower than the standard that it replaces. They can still leave a resident with a late standard by lengthening its lead time, by adding a category too late, or by undoing a choice. Each is flagged afterward, and none asks first.
-- **Do weekends and holidays count?** Yes. Lead times are calendar days, so a counselor should allow for days off in them.
-- **Is an option that's ready on moving day itself in time?** Yes.
 - **Can an order be backdated?** No. It counts from the day that it's marked, so mark it on the day that it's placed. A standard that applies on a Saturday, and is marked on Monday, is therefore flagged as two days late.
 - **What's fixed once an option is chosen or ordered?** Only its name and the figure of its price. A counselor can still rename its category, or edit its description and swatch, and an admin who changes the currency relabels every price. None of those is in the history, and only the category's name stops an old screen.
 - **May a standard cost extra?** Yes, and a resident who chooses nothing then owes it. No email is sent when a standard, its price or its lead time changes.
-- **Is the day to order a choice a deadline on the board?** No. "Next deadline" is the household's, so it says "None" once all is chosen, even if something has to be ordered tomorrow. The list of orders has those days.
 - **Is there a limit on how often a household changes its mind?** No. Each choice adds to the history, even if it's the same again. So a script run by someone in a household could push the rest out of the 200 entries that are shown, and in time fill the server's memory.
 
 ## Rules that always hold
@@ -24,7 +18,9 @@ The brief is silent on these. Each has the answer that the app gives today.
 
 ### Choices and orders
 - Every category has exactly one standard option.
-- An option can be chosen only while its lead time still fits before moving day.
+- An option can be chosen only while its lead time still fits before moving day. Lead times are calendar days, and ready on moving day itself is in time.
+- With nothing chosen, the standard applies on its own last day. Until it's ordered, the resident can still choose anything that fits.
+- A choice that stops fitting before it's ordered is kept and flagged, and is never swapped for the standard.
 - A new standard has to fit too, or be no slower than the one that it replaces.
 - A resident can undo a choice only while the standard still fits. A counselor can until it's ordered.
 - A choice changes only when someone chooses or undoes it, and says who made it and when. No edit of the options, order or cancellation clears or switches it.
@@ -47,7 +43,10 @@ The brief is silent on these. Each has the answer that the app gives today.
 - Choosing, ordering, removing and changing the date are refused if what they depend on has changed since the screen showed it. For a category, that's its name, what's selected, its stage, its order, how many days late it is, the standard, and each option's name, price, last day and whether it's in reach. For removing an apartment, it's the name, who is moving in, the moving day and every category, but not the household's accounts.
 - A lead time is 0 to 730 days, and a moving date is less than five years away.
 - The extra cost adds up what's chosen, and the standard wherever nothing is.
+- The currency is only a label, which an admin may correct. That converts no price.
 - A copy of another apartment's options doesn't follow later edits.
 - On Mondays at about 9:00, a household is emailed if something is late, or a category with no choice has a deadline within 14 days. That stops after moving day. They're also emailed when the date changes.
-- Someone who is disabled, or hasn't accepted their invitation, gets neither email.
+- A household is emailed at once when a counselor lengthens a standard's lead time, sets another standard, adds a category or undoes a choice, if that category is left with no choice or order, and its standard's day is past or at most 14 days away. The email names the standard, and gives its day or says that it's late. It's never sent after moving day, and the counselor isn't asked to confirm.
+- Someone who is disabled, or hasn't accepted their invitation, gets none of these emails.
+- The board's "Next deadline" is the earliest, from today on, of the last days to choose, the days that standards apply, and the last day to order each choice that isn't ordered yet. A last day to switch doesn't count.
 - The history shows an apartment's latest 200 entries.
