@@ -1,5 +1,5 @@
 import test_tabs { BrowserTab, css }
-import server/scenarios
+import server/scenarios { wait }
 import ./helpers { empty_home, furnished_home }
 import ./main { play }
 
@@ -93,6 +93,44 @@ test "an option that's out of reach can't be had by making it the standard" {
     click_each(tab, ["More for Hand-tufted", "Make it the standard"])
     expect home.outcome("Carpet") == "Oatmeal loop: open"
     expect tab.has_text(css("body"), "Hand-tufted can't be ready by moving day.")
+  })
+}
+
+test "a standard can't be given a price, even on the day that it's ordered" {
+  play(() => {
+    home = furnished_home()
+    wait(24h * 4)
+    standard = "Oatmeal loop"
+    expect home.edit_option("Carpet", standard, it => Option { ..it, extra_cost: 5000 }) fails e
+      and e.message
+        == "A standard is included in the price of the apartment, so it can't cost extra."
+    home.order("Carpet")
+    expect home.outcome("Carpet") == "Oatmeal loop: ordered" and home.plan().extra_cost == 0
+  })
+}
+
+test "a new category's standard can't cost extra" {
+  play(() => {
+    home = empty_home()
+    tab = home.counselors_tab("options")
+    tab.click("Add a category")
+    tab.type("Category name", "Blinds")
+    fill_in_option(tab, "Linen", "14")
+    tab.type("Extra cost", "0.01")
+    tab.click("Add category")
+    expect home.plan().decisions.is_empty()
+    expect tab.has_text(css("dialog"), "A standard is included in the price of the apartment")
+  })
+}
+
+test "an option can be made the standard only once it costs nothing" {
+  play(() => {
+    home = furnished_home()
+    expect home.make_standard("Carpet", "Quick vinyl") fails e
+      and e.message.starts_with("A standard is included in the price of the apartment")
+    home.edit_option("Carpet", "Quick vinyl", it => Option { ..it, extra_cost: 0 })
+    home.make_standard("Carpet", "Quick vinyl")
+    expect home.outcome("Carpet") == "Quick vinyl: open" and home.plan().extra_cost == 0
   })
 }
 

@@ -88,6 +88,10 @@ pub fn Home.choose(self, category: Str, option: Str) { @ruth.send(@choosing(cate
 
 pub fn Home.order(self, category: Str) { @cora.send(Server.orders.place(@seen(category))) }
 
+pub fn Home.make_standard(self, category: Str, option: Str) {
+  @cora.send(Server.catalog.make_standard(@seen(category), @offer(category, option).id))
+}
+
 pub fn Home.edit_option(self, category: Str, option: Str, edited: fn(Option) -> Option) {
   offer = @offer(category, option)
   change = Edit.of(offer.option, edited(offer.option))
