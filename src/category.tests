@@ -1,13 +1,20 @@
 import ./helpers { day }
+import ./option { ExtraCost }
 
 // For a move on April 30, the last days are March 11 for wool, March 31 for loop and April 20 for
-// vinyl.
+// vinyl and cork. Only cork costs extra.
 pub fn carpet() -> Category {
   var options = Map<Text, Option>()
   options["loop"] = Option { name: "Oatmeal loop", lead_days: 30 }
-  options["wool"] = Option { name: "Sage wool", lead_days: 50, extra_cost: 900 }
-  options["vinyl"] = Option { name: "Quick vinyl", lead_days: 10, extra_cost: 120.50 }
+  options["wool"] = Option { name: "Sage wool", lead_days: 50 }
+  options["vinyl"] = Option { name: "Quick vinyl", lead_days: 10 }
+  options["cork"] = Option { name: "Cork", lead_days: 10, extra_cost: 120.50 }
   Category { name: "Carpet", options, standard_id: "loop" }
+}
+
+pub fn priced(take category: Category, option_id: Str, extra_cost: ExtraCost) -> Category {
+  category.options[option_id] = Option { ..category.option(option_id), extra_cost }
+  category
 }
 
 fn on(today: Str, moving_day: Str = "2027-04-30") -> Countdown {

@@ -103,6 +103,26 @@ pub fn new_standards_fit(before: State, after: State, tx: Tx) -> Bool {
   })
 }
 
+// What's owed is the price of whatever is selected, and nothing before the category is there.
+pub fn not_choosing_costs_no_more(before: State, after: State) -> Bool {
+  after.categories.all_changes(before.categories, (_, old_row, new_row) => {
+    now = opened(new_row else return true)
+    owed = now.selected().extra_cost
+    was = opened(old_row else return owed == 0)
+    was.choice is not none or now.choice is not none or owed <= was.selected().extra_cost
+  })
+}
+
+// An earlier release may have saved a standard with a price, which can then only come down.
+pub fn standards_are_included(before: State, after: State) -> Bool {
+  after.categories.all_changes(before.categories, (_, old_row, new_row) => {
+    now = opened(new_row else return true)
+    if now.standard().extra_cost == 0 { return true }
+    was = opened(old_row else return false)
+    now.standard_id == was.standard_id and now.standard().extra_cost <= was.standard().extra_cost
+  })
+}
+
 pub fn orders_wait_for_residents(before: State, after: State, tx: Tx) -> Bool {
   after.categories.all_changes(before.categories, (key, old_row, new_row) => {
     now = opened(new_row else return true)

@@ -1,7 +1,7 @@
 // These tests break each rule on purpose. The mutations never do, so nothing else would notice if
 // one were weakened.
 import server/saved_state
-import ./category { Choice, carpet }
+import ./category { Choice, carpet, priced }
 import ./helpers { day }
 import ./option { Option }
 import ./state { Apartment, Event }
@@ -13,6 +13,7 @@ fn willow(moving_day: Str = "2027-04-30") -> Apartment {
 const open_key: (Text, Text) = ("willow", "open")
 const chosen_key: (Text, Text) = ("willow", "chosen")
 const ordered_key: (Text, Text) = ("willow", "ordered")
+const priced_key: (Text, Text) = ("willow", "priced")
 const neighbors_key: (Text, Text) = ("aspen", "open")
 
 fn chosen(option_id: Str) -> Category {
@@ -40,6 +41,7 @@ fn sample_state() -> State {
   sample.put_category(open_key, carpet())
   sample.put_category(chosen_key, chosen("wool"))
   sample.put_category(ordered_key, ordered(chosen("wool")))
+  sample.put_category(priced_key, priced(carpet(), "loop", 500))  // from an earlier release
   sample.history.put(("willow", "1"), event("chose Sage wool"))
   sample.put_apartment("aspen", willow("2027-03-31"))
   sample.put_category(neighbors_key, carpet())
@@ -173,6 +175,28 @@ test "a new standard fits, or is no later than the old one" {
     on: "2027-04-25",
     entry: "made Quick vinyl the standard for Carpet",
   ) is none
+}
+
+test "a household never owes more where nothing is chosen" {
+  (key, dearer) = each(
+    (open_key, priced(carpet(), "loop", 0.01)),
+    (open_key, Category { ..carpet(), standard_id: "cork" }),
+    (priced_key, priced(carpet(), "loop", 500.01)),
+    ((Text("willow"), Text("new")), priced(carpet(), "loop", 0.01)),
+  )
+  expect broken_by(:counselor, db => db.put_category(key, dearer))
+    == "a household never owes more where nothing is chosen"
+}
+
+test "a new standard costs nothing, and a standard's price never rises" {
+  rule = "a new standard costs nothing, and a standard's price never rises"
+  lowered = priced(carpet(), "loop", 499.99)
+  expect broken_by(:counselor, db => db.put_category(priced_key, lowered)) is none
+  expect broken_by(:counselor, db => db.put_category(chosen_key, priced(chosen("wool"), "loop", 1)))
+    == rule
+
+  cheaper = Category { ..lowered, standard_id: "cork" }
+  expect broken_by(:counselor, db => db.put_category(priced_key, cheaper)) == rule
 }
 
 test "a new category has no choice or order" {

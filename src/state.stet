@@ -118,6 +118,18 @@ pub State is saved_state.Stored {
     )
     proved require kept_standards
 
+    kept_bills = tx.keeps_rule(
+      "a household never owes more where nothing is chosen",
+      rules.not_choosing_costs_no_more(before, after),
+    )
+    proved require kept_bills
+
+    kept_standard_prices = tx.keeps_rule(
+      "a new standard costs nothing, and a standard's price never rises",
+      rules.standards_are_included(before, after),
+    )
+    proved require kept_standard_prices
+
     kept_pace = tx.keeps_rule(
       "the standard isn't ordered before it applies",
       rules.orders_wait_for_residents(before, after, tx),
