@@ -5,7 +5,7 @@ The brief is silent on these. Each has the answer that the app gives today.
 
 - **Can an order be backdated?** No. It counts from the day that it's marked, so mark it on the day that it's placed. A standard that applies on a Saturday, and is marked on Monday, is therefore flagged as two days late.
 - **What's fixed once an option is chosen or ordered?** Only its name and the figure of its price. A counselor can still rename its category, or edit its description and swatch, and an admin who changes the currency relabels every price. None of those is in the history, and only the category's name stops an old screen.
-- **May a standard cost extra?** Yes, and a resident who chooses nothing then owes it. No email is sent when a standard, its price or its lead time changes.
+- **May a choice be undone when an earlier release saved the standard with a higher price?** Yes, and the household then owes that price, which their screen shows. The history has the undo. Refusing it would break the rule that a counselor can undo a choice until it's ordered. To rule this out, lower those standards to nothing.
 - **Is there a limit on how often a household changes its mind?** No. Each choice adds to the history, even if it's the same again. So a script run by someone in a household could push the rest out of the 200 entries that are shown, and in time fill the server's memory.
 
 ## Rules that always hold
@@ -21,6 +21,8 @@ The brief is silent on these. Each has the answer that the app gives today.
 - An option can be chosen only while its lead time still fits before moving day. Lead times are calendar days, and ready on moving day itself is in time.
 - With nothing chosen, the standard applies on its own last day. Until it's ordered, the resident can still choose anything that fits.
 - A choice that stops fitting before it's ordered is kept and flagged, and is never swapped for the standard.
+- A standard is included in the price of the apartment. A new one can't cost extra, and a standard's price is never raised. One that was already saved with a price keeps it until it's lowered, and costs nothing in a copy.
+- No change makes a household owe more for a category in which nothing is chosen. Undoing a choice goes back to the standard's price as it stands.
 - A new standard has to fit too, or be no slower than the one that it replaces.
 - A resident can undo a choice only while the standard still fits. A counselor can until it's ordered.
 - A choice changes only when someone chooses or undoes it, and says who made it and when. No edit of the options, order or cancellation clears or switches it.

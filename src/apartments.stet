@@ -35,15 +35,15 @@ export mutation add(
   db.add_apartment(id, Apartment { name: details.name, residents: details.residents, moving_day })
   spec earlier = db.categories
   for category in categories {
-    invariant only_undecided_added(id, earlier, db.categories)
+    invariant only_fresh_added(id, earlier, db.categories)
 
-    db.add_category((id, tx.new_id()), Category { ..category, choice: none, ordered_on: none })
+    db.add_category((id, tx.new_id()), category.fresh_copy())
   }
 
   id
 }
 
-spec fn only_undecided_added(apartment_id: Text, earlier: Categories, later: Categories) -> Bool {
+spec fn only_fresh_added(apartment_id: Text, earlier: Categories, later: Categories) -> Bool {
   every key: (Text, Text) {
     identical(later.row(key), earlier.row(key))
       or (earlier.row(key) is none
@@ -52,7 +52,8 @@ spec fn only_undecided_added(apartment_id: Text, earlier: Categories, later: Cat
         and row.owner == apartment_id
         and row.read(private_rows.read_as(row.owner)) is some(added)
         and added.choice is none
-        and added.ordered_on is none)
+        and added.ordered_on is none
+        and added.standard().extra_cost == 0)
   }
 }
 

@@ -9,7 +9,7 @@ import ./history
 import ./option { Option }
 import ./state { State }
 
-// A category begins with its standard option, so it's never without one. Returns its id.
+// Returns the category's id.
 // allow(mass-assignment): A counselor writes all of an option.
 export mutation add_category(
   counselor: Staff,
@@ -21,9 +21,7 @@ export mutation add_category(
 ) -> Text {
   pass = access.counselor_pass(db, counselor, apartment_id)
   (id, standard_id) = (tx.new_id(), tx.new_id())
-  var options = Map<Text, Option>()
-  options[standard_id] = standard
-  db.add_category(pass.key(id), Category { name: category_name, options, standard_id })
+  db.add_category(pass.key(id), Category(category_name, standard_id, standard))
   id
 }
 

@@ -28,8 +28,17 @@ test "a counselor lists options, and marks one as the standard" {
     fill_in_option(tab, "Motorized", "40")
     tab.type("Extra cost", "649.99")
     click_each(tab, ["Add option", "More for Motorized", "Make it the standard"])
+    expect tab.has_text(css("body"), "A standard is included in the price of the apartment")
     expect tab.texts(css(".options li")) == [
-      "Motorized $649.99 extra · takes 40 days · last day Mar 21 Standard",
+      "Linen Included · takes 14 days · last day Apr 16 Standard",
+      "Motorized $649.99 extra · takes 40 days · last day Mar 21",
+    ]
+
+    click_each(tab, ["More for Motorized", "Edit"])
+    tab.type("Extra cost", "0")
+    click_each(tab, ["Save", "More for Motorized", "Make it the standard"])
+    expect tab.texts(css(".options li")) == [
+      "Motorized Included · takes 40 days · last day Mar 21 Standard",
       "Linen Included · takes 14 days · last day Apr 16",
     ]
   })
@@ -128,7 +137,7 @@ test "an option can be made the standard only once it costs nothing" {
     home = furnished_home()
     expect home.make_standard("Carpet", "Quick vinyl") fails e
       and e.message.starts_with("A standard is included in the price of the apartment")
-    home.edit_option("Carpet", "Quick vinyl", it => Option { ..it, extra_cost: 0 })
+    home.make_free("Carpet", "Quick vinyl")
     home.make_standard("Carpet", "Quick vinyl")
     expect home.outcome("Carpet") == "Quick vinyl: open" and home.plan().extra_cost == 0
   })

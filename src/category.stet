@@ -143,6 +143,25 @@ pub fn Category.is_on_its_way(self, today: Date) -> Bool {
 // Whether someone is counting on the selected option, because it's been chosen or ordered.
 fn Category.is_spoken_for(self) -> Bool { @choice is not none or @ordered_on is not none }
 
+fn priced_standard() -> calls.CallError {
+  calls.invalid("A standard is included in the price of the apartment, so it can't cost extra.")
+}
+
+// A category begins with its standard option, so it's never without one.
+pub fn Category.new(name: CategoryName, standard_id: Str, take standard: Option) -> Category {
+  if standard.extra_cost > 0 { fail priced_standard() }
+  var options = Map<Text, Option>()
+  options[standard_id] = standard
+  Category { name, options, standard_id }
+}
+
+// For another apartment. A price that an earlier release let the standard have isn't passed on.
+pub fn Category.fresh_copy(self) -> Category {
+  var options = @options
+  options[@standard_id] = Option { ..@standard(), extra_cost: 0 }
+  Category { ..self, options, choice: none, ordered_on: none }
+}
+
 // Adds an option, or edits one. A lead time can always change, since suppliers' do.
 pub fn Category.put_option(edit self, id: Str, take option: Option) {
   if @is_spoken_for() and id == @selected_id() and option.terms() != @selected().terms() {
@@ -151,6 +170,7 @@ pub fn Category.put_option(edit self, id: Str, take option: Option) {
     )
   }
 
+  if id == @standard_id and option.extra_cost > @standard().extra_cost { fail priced_standard() }
   @options[id] = option
 }
 
@@ -159,6 +179,7 @@ pub fn Category.make_standard(edit self, id: Str, countdown: Countdown) {
   @check_not_ordered()
   wanted = @option(id)
   if wanted.lead_days > @standard().lead_days { check_in_reach(wanted, countdown) }
+  if id != @standard_id and wanted.extra_cost > 0 { fail priced_standard() }
   @standard_id = id
 }
 

@@ -73,3 +73,22 @@ test "a slower standard has to fit, but a late one can give way to one that's le
   category.make_standard("loop", on("2027-04-25"))
   expect category.days_late(on("2027-04-25")) == 25
 }
+
+test "a standard that was saved with a price keeps it until it's lowered" {
+  var category = priced(carpet(), "loop", 500)
+  category.put_option("loop", Option { ..category.standard(), lead_days: 31 })
+  category.make_standard("loop", on("2027-03-01"))
+  category.choose("vinyl", "ruth", on("2027-03-01"))
+  category.withdraw_choice()
+  expect category.selected().extra_cost == 500
+
+  category.put_option("loop", Option { ..category.standard(), extra_cost: 300 })
+  expect category.put_option("loop", Option { ..category.standard(), extra_cost: 300.01 }) fails _
+  expect category.make_standard("cork", on("2027-03-01")) fails _
+  expect category.selected().extra_cost == 300
+}
+
+test "a standard that was saved with a price costs nothing in a copy" {
+  copied = priced(carpet(), "loop", 500).fresh_copy()
+  expect copied == carpet() and copied.options.keys() == carpet().options.keys()
+}

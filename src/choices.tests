@@ -112,9 +112,8 @@ test "an old screen can't fall back to a standard, or set one, that has slipped 
   play(() => {
     home = furnished_home()
     home.choose("Carpet", "Quick vinyl")
-    home.cora.send(
-      Server.catalog.make_standard(home.seen("Carpet"), home.offer("Carpet", "Sage wool").id)
-    )
+    home.make_free("Carpet", "Sage wool")
+    home.make_standard("Carpet", "Sage wool")
     (seen, quicker) = (home.seen("Carpet"), home.offer("Carpet", "Oatmeal loop"))
 
     match each(Setback.all) {

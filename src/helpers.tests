@@ -98,6 +98,11 @@ pub fn Home.edit_option(self, category: Str, option: Str, edited: fn(Option) -> 
   _ = @cora.send(Server.catalog.edit_option(@id, @decision(category).id, offer.id, change))
 }
 
+// So that it can be made the standard.
+pub fn Home.make_free(self, category: Str, option: Str) {
+  @edit_option(category, option, it => Option { ..it, extra_cost: 0 })
+}
+
 // Previews a date, and returns the call that would change to it.
 pub fn Home.moving_to(self, moving_day: Str) -> ExportCall<()> {
   preview = @cora.send(Server.moving_date.preview(@id, day(moving_day)))

@@ -1,6 +1,5 @@
 import test_tabs { css }
 import server/scenarios { wait }
-import ./catalog
 import ./choices
 import ./helpers { furnished_home }
 import ./main { play }
@@ -20,9 +19,8 @@ test "the history says who did what, and leaves out what was refused" {
     home.cora.send(home.moving_to("2027-05-07"))
     home.cora.send(Server.orders.cancel(home.seen("Paint")))
     home.ruth.send(Server.choices.withdraw(home.seen("Paint")))
-    home.cora.send(
-      Server.catalog.make_standard(home.seen("Paint"), home.offer("Paint", "Sky blue").id)
-    )
+    home.make_free("Paint", "Sky blue")
+    home.make_standard("Paint", "Sky blue")
 
     expect home.residents_tab("history").texts(css(".history li")) == [
       "cora made Sky blue the standard for Paint. Mar 2, 2027",

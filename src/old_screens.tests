@@ -37,7 +37,7 @@ fn update_paint(home: Home, update: Update) {
     :option_renamed => home.edit_option("Paint", "Sky blue", it => Option { ..it, name: "Navy" })
     :new_price => home.edit_option("Paint", "Sky blue", it => Option { ..it, extra_cost: 181 })
     :new_lead_time => home.edit_option("Paint", "Sky blue", it => Option { ..it, lead_days: 22 })
-    :new_standard => home.cora.send(Server.catalog.make_standard(home.seen("Paint"), blue.id))
+    :new_standard => home.make_standard("Paint", "Sky blue")
     :new_date => home.cora.send(home.moving_to("2027-05-01"))
   }
 }
@@ -46,6 +46,7 @@ test "nothing is chosen from a screen on which the category has changed in any w
   set_time_limit(2m)
   play(() => {
     home = furnished_home()
+    home.make_free("Paint", "Sky blue")
     choosing = home.choosing("Paint", "Warm white")
     update_paint(home, each(Update.all))
     expect home.ruth.send(choosing) fails e and e.code == "changed_elsewhere"
@@ -55,6 +56,7 @@ test "nothing is chosen from a screen on which the category has changed in any w
 // Checks that an apartment's removal is stopped by a change that's made while it's being confirmed.
 fn expect_one_stop(change: fn(Home)) {
   home = furnished_home()
+  home.make_free("Paint", "Sky blue")
   tab = home.counselors_tab("choices")
   for button in ["Edit apartment", "Remove this apartment"] { tab.click(button) }
   change(home)
