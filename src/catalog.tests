@@ -81,6 +81,27 @@ test "neither the standard nor what's chosen can be removed, and a chosen price 
   })
 }
 
+test "a chosen carpet keeps its description and swatch, before it's ordered and after" {
+  play(() => {
+    home = furnished_home()
+    home.choose("Carpet", "Sage wool")
+    if each(false, true) { home.order("Carpet") }
+    wool = home.offer("Carpet", "Sage wool").option
+    for other in [
+      Option { ..wool, description: "Nylon" },
+      Option { ..wool, color: "#ff0000" },
+      Option { ..wool, texture: :tile },
+    ] {
+      expect home.edit_option("Carpet", "Sage wool", _ => other) fails e
+        and e.message == "Sage wool has been chosen or ordered, so only its lead time can change."
+    }
+
+    home.edit_option("Carpet", "Sage wool", it => Option { ..it, lead_days: 59 })
+    home.edit_option("Carpet", "Quick vinyl", it => Option { ..it, color: "#ff0000" })
+    expect home.decision("Carpet").selected.option == Option { ..wool, lead_days: 59 }
+  })
+}
+
 test "a new standard can't replace one that was ordered, and a supplier's delay is flagged" {
   play(() => {
     home = furnished_home()

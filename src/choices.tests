@@ -74,6 +74,17 @@ test "an old screen can't undo someone else's choice, or agree to a price that i
   })
 }
 
+test "an old screen can't choose a carpet whose color has changed" {
+  play(() => {
+    home = furnished_home()
+    choosing = home.choosing("Carpet", "Sage wool")
+    home.edit_option("Carpet", "Sage wool", it => Option { ..it, color: "#ff0000" })
+    expect home.ruth.send(choosing) fails e and e.code == "changed_elsewhere"
+    home.choose("Carpet", "Sage wool")
+    expect home.outcome("Carpet") == "Sage wool: chosen"
+  })
+}
+
 test "an old screen can't choose for a category that has become another" {
   play(() => {
     home = furnished_home()

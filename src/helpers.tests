@@ -88,6 +88,11 @@ pub fn Home.choose(self, category: Str, option: Str) { @ruth.send(@choosing(cate
 
 pub fn Home.order(self, category: Str) { @cora.send(Server.orders.place(@seen(category))) }
 
+pub fn Home.rename(self, category: Str, name: Str) {
+  id = @decision(category).id
+  _ = @cora.send(Server.catalog.rename_category(@id, id, Edit.of(category, name)))
+}
+
 pub fn Home.make_standard(self, category: Str, option: Str) {
   @cora.send(Server.catalog.make_standard(@seen(category), @offer(category, option).id))
 }

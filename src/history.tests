@@ -34,6 +34,20 @@ test "the history says who did what, and leaves out what was refused" {
   })
 }
 
+test "the history gives both names of a category that's renamed after a choice or an order" {
+  play(() => {
+    home = furnished_home()
+    wait(24h * 4)
+    if each(false, true) { home.order("Carpet") } else { home.choose("Carpet", "Quick vinyl") }
+    home.rename("Carpet", "Bedroom carpet")
+    home.rename("Bedroom carpet", "Bedroom carpet")
+    home.rename("Paint", "Walls")
+
+    lines = home.residents_tab("history").texts(css(".history li"))
+    expect lines.size == 2 and lines[0] == "cora renamed Carpet to Bedroom carpet. Mar 5, 2027"
+  })
+}
+
 test "the history shows the latest 200 entries" {
   play(() => {
     home = furnished_home()
