@@ -20,6 +20,9 @@ type Update =
   | option_renamed
   | new_price
   | new_lead_time
+  | new_description
+  | new_color
+  | new_texture
   | new_standard
   | new_date
 
@@ -27,8 +30,7 @@ fn update_paint(home: Home, update: Update) {
   (paint, blue) = (home.decision("Paint"), home.offer("Paint", "Sky blue"))
   match update {
     :chosen => home.choose("Paint", "Sky blue")
-    :renamed => _ =
-      home.cora.send(Server.catalog.rename_category(home.id, paint.id, Edit.of("Paint", "Trim")))
+    :renamed => home.rename("Paint", "Trim")
     :option_added => _ = home.cora.send(Server.catalog.add_option(home.id, paint.id, Option {
       name: "Moss",
       lead_days: 7,
@@ -37,6 +39,10 @@ fn update_paint(home: Home, update: Update) {
     :option_renamed => home.edit_option("Paint", "Sky blue", it => Option { ..it, name: "Navy" })
     :new_price => home.edit_option("Paint", "Sky blue", it => Option { ..it, extra_cost: 181 })
     :new_lead_time => home.edit_option("Paint", "Sky blue", it => Option { ..it, lead_days: 22 })
+    :new_description =>
+      home.edit_option("Paint", "Sky blue", it => Option { ..it, description: "Gloss" })
+    :new_color => home.edit_option("Paint", "Sky blue", it => Option { ..it, color: "#ff0000" })
+    :new_texture => home.edit_option("Paint", "Sky blue", it => Option { ..it, texture: :tile })
     :new_standard => home.make_standard("Paint", "Sky blue")
     :new_date => home.cora.send(home.moving_to("2027-05-01"))
   }

@@ -3,6 +3,7 @@ import server/private_rows { Private }
 import server/saved_state { Tx }
 import ./calendar { Countdown }
 import ./category { Category }
+import ./option { Option }
 import ./roles { Role }
 import ./state { Event, State }
 
@@ -170,13 +171,14 @@ pub fn orders_stand(before: State, after: State) -> Bool {
   })
 }
 
+// This names the one field that may change, so it also covers any that an option gains later.
 pub fn terms_stand(before: State, after: State) -> Bool {
   after.categories.all_changes(before.categories, (key, old_row, new_row) => {
     was = opened(old_row else return true)
     if was.choice is none and was.ordered_on is none { return true }
     now = opened(new_row else return not after.apartments.has(key.0))
     kept = now.options.get(was.selected_id()) else return false
-    kept.name == was.selected().name and kept.extra_cost == was.selected().extra_cost
+    kept == Option { ..was.selected(), lead_days: kept.lead_days }
   })
 }
 
@@ -234,6 +236,15 @@ fn decision_in_words(was: Category, now: Category) -> Text? {
   } else {
     none
   }
+}
+
+// Earlier entries have the old name, and the household has to be able to follow it.
+pub fn new_names_are_recorded(before: State, after: State, tx: Tx) -> Bool {
+  after.categories.all_changes(before.categories, (key, old_row, new_row) => {
+    (was, now) = (opened(old_row else return true), opened(new_row else return true))
+    if now.name == was.name or (was.choice is none and was.ordered_on is none) { return true }
+    is_recorded(before, after, tx, key.0, "renamed {was.name} to {now.name}")
+  })
 }
 
 pub fn new_dates_are_recorded(before: State, after: State, tx: Tx) -> Bool {

@@ -212,12 +212,13 @@ test "no other edit clears or switches a choice" {
   var edited = chosen("wool")
   match each("add", "describe", "remove", "rename") {
     "add" => edited.options["sisal"] = Option { name: "Sisal", lead_days: 5 }
-    "describe" => edited.options["wool"] = Option { ..edited.selected(), description: "Soft" }
+    "describe" => edited.options["loop"] = Option { ..edited.standard(), description: "Soft" }
     "remove" => edited.options.retain((id, _) => id != "vinyl")
     else => edited.name = "Floors"
   }
 
-  expect broken_by(:counselor, db => db.put_category(chosen_key, edited)) is none
+  entry: Str? = if edited.name == "Floors" { "renamed Carpet to Floors" } else { none }
+  expect broken_by(:counselor, db => db.put_category(chosen_key, edited), entry: entry) is none
   edited.choice = each(none, chosen("loop").choice)
   expect broken_by(:counselor, db => db.put_category(chosen_key, edited))
     == "no other edit clears or switches a choice"
@@ -300,15 +301,21 @@ test "an order that's on its way isn't removed" {
     == "an order that's on its way isn't removed"
 }
 
-test "what's chosen or ordered keeps its name and price" {
-  rule = "what's chosen or ordered keeps its name and price"
+test "what's chosen or ordered changes only in its lead time" {
+  rule = "what's chosen or ordered changes only in its lead time"
   expect broken_by(:counselor, db => db.categories.remove(chosen_key)) == rule
 
   var edited = chosen("wool")
   wool = edited.selected()
-  edited.options["wool"] =
-    each(Option { ..wool, name: "Nylon" }, Option { ..wool, extra_cost: 901 })
+  edited.options["wool"] = each(
+    Option { ..wool, name: "Nylon" },
+    Option { ..wool, extra_cost: 901 },
+    Option { ..wool, description: "Nylon" },
+    Option { ..wool, color: "#ff0000" },
+    Option { ..wool, texture: :tile },
+  )
   expect broken_by(:counselor, db => db.put_category(chosen_key, edited)) == rule
+  expect broken_by(:counselor, db => db.put_category(ordered_key, ordered(edited))) == rule
 }
 
 test "a new moving date alters no choice or order" {
@@ -352,6 +359,16 @@ test "each choice, order and new standard is in the history" {
   expect broken_by(:admin, db => db.put_category(key, category), entry: "chose Nylon") == rule
   expect broken_by(:admin, db => db.put_category(key, category), entry: action, under: "aspen")
     == rule
+}
+
+test "a new name for a category with a choice or an order is in the history" {
+  undecided = Category { ..carpet(), name: "Floors" }
+  expect broken_by(:admin, db => db.put_category(open_key, undecided)) is none
+
+  renamed = Category { ..chosen("wool"), name: "Floors" }
+  entry: Str? = each(none, "renamed Paint to Floors")
+  expect broken_by(:admin, db => db.put_category(chosen_key, renamed), entry: entry)
+    == "a new name for a category with a choice or an order is in the history"
 }
 
 test "each new moving date is in the history" {

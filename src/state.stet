@@ -174,7 +174,7 @@ pub State is saved_state.Stored {
     proved require kept_deliveries
 
     kept_terms = tx.keeps_rule(
-      "what's chosen or ordered keeps its name and price",
+      "what's chosen or ordered changes only in its lead time",
       rules.terms_stand(before, after),
     )
     proved require kept_terms
@@ -200,6 +200,12 @@ pub State is saved_state.Stored {
       rules.decisions_are_recorded(before, after, tx),
     )
     proved require kept_records
+
+    kept_name_records = tx.keeps_rule(
+      "a new name for a category with a choice or an order is in the history",
+      rules.new_names_are_recorded(before, after, tx),
+    )
+    proved require kept_name_records
 
     kept_date_records = tx.keeps_rule(
       "each new moving date is in the history",
