@@ -4,7 +4,6 @@
 The brief is silent on these. Each has the answer that the app gives today.
 
 - **Can an order be backdated?** No. It counts from the day that it's marked, so mark it on the day that it's placed. A standard that applies on a Saturday, and is marked on Monday, is therefore flagged as two days late.
-- **What's fixed once an option is chosen or ordered?** Only its name and the figure of its price. A counselor can still rename its category, or edit its description and swatch, and an admin who changes the currency relabels every price. None of those is in the history, and only the category's name stops an old screen.
 - **May a choice be undone when an earlier release saved the standard with a higher price?** Yes, and the household then owes that price, which their screen shows. The history has the undo. Refusing it would break the rule that a counselor can undo a choice until it's ordered. To rule this out, lower those standards to nothing.
 - **Is there a limit on how often a household changes its mind?** No. Each choice adds to the history, even if it's the same again. So a script run by someone in a household could push the rest out of the 200 entries that are shown, and in time fill the server's memory.
 
@@ -32,9 +31,9 @@ The brief is silent on these. Each has the answer that the app gives today.
 - An order is dated the day that it's marked. No edit of the options places or cancels one.
 - An apartment can be removed only when no order is on its way. Its choices, past orders, household and history go with it.
 - A change of moving date never removes or alters a choice or an order. An order that will be ready after the new date is flagged as late.
-- An option that's chosen or ordered can't be removed, renamed or given another price.
+- An option that's chosen or ordered can't be removed, and stays what the household saw, apart from its lead time. Its name, price, description, color and texture are fixed.
 - A moving date is never set in the past.
-- Choosing, undoing a choice, ordering, canceling, setting another standard and changing the date each add an entry to the apartment's history, which says what was done.
+- Choosing, undoing a choice, ordering, canceling, setting another standard and changing the date each add an entry to the apartment's history, which says what was done. So does renaming a category that has a choice or an order, and that entry gives both names.
 - An entry names whoever made the change, and when. An apartment's history is never rewritten.
 
 ## Other rules
@@ -42,7 +41,7 @@ The brief is silent on these. Each has the answer that the app gives today.
 - An order closes a category's other options, even before their last days are over. The list of what's coming up and the emails warn of that wherever it could happen.
 - An order is ready on the day it was marked as ordered plus its lead time. A counselor can still edit that lead time, as for a supplier's delay.
 - Canceling an order keeps the resident's choice. Ordering again counts from that day.
-- Choosing, ordering, removing and changing the date are refused if what they depend on has changed since the screen showed it. For a category, that's its name, what's selected, its stage, its order, how many days late it is, the standard, and each option's name, price, last day and whether it's in reach. For removing an apartment, it's the name, who is moving in, the moving day and every category, but not the household's accounts.
+- Choosing, ordering, removing and changing the date are refused if what they depend on has changed since the screen showed it. For a category, that's its name, what's selected, its stage, its order, how many days late it is, the standard, and each option's name, price, description, swatch, last day and whether it's in reach. For removing an apartment, it's the name, who is moving in, the moving day and every category, but not the household's accounts.
 - A lead time is 0 to 730 days, and a moving date is less than five years away.
 - The extra cost adds up what's chosen, and the standard wherever nothing is.
 - The currency is only a label, which an admin may correct. That converts no price.

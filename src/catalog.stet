@@ -28,14 +28,20 @@ export mutation add_category(
 export mutation rename_category(
   counselor: Staff,
   edit db: State,
+  edit tx: Tx,
   apartment_id: Text,
   category_id: Text,
   name: Edit<CategoryName>,
 ) -> CategoryName {
   pass = access.counselor_pass(db, counselor, apartment_id)
   var category = pass.category(db, category_id)
-  category.name = name.over(category.name)
+  old_name = category.name
+  category.name = name.over(old_name)
   db.put_category(pass.key(category_id), category)
+  if category.name != old_name and category.is_spoken_for() {
+    history.record(edit db, edit tx, pass, "renamed {old_name} to {category.name}")
+  }
+
   category.name
 }
 

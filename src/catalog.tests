@@ -77,7 +77,7 @@ test "neither the standard nor what's chosen can be removed, and a chosen price 
     }
 
     expect home.edit_option("Paint", "Sky blue", it => Option { ..it, extra_cost: 181 }) fails e
-      and e.message.ends_with("its name and price can't change.")
+      and e.message.ends_with("only its lead time can change.")
   })
 }
 

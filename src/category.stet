@@ -141,7 +141,7 @@ pub fn Category.is_on_its_way(self, today: Date) -> Bool {
 // ## Listing options
 
 // Whether someone is counting on the selected option, because it's been chosen or ordered.
-fn Category.is_spoken_for(self) -> Bool { @choice is not none or @ordered_on is not none }
+pub fn Category.is_spoken_for(self) -> Bool { @choice is not none or @ordered_on is not none }
 
 fn priced_standard() -> calls.CallError {
   calls.invalid("A standard is included in the price of the apartment, so it can't cost extra.")
@@ -166,7 +166,7 @@ pub fn Category.fresh_copy(self) -> Category {
 pub fn Category.put_option(edit self, id: Str, take option: Option) {
   if @is_spoken_for() and id == @selected_id() and option.terms() != @selected().terms() {
     fail calls.invalid(
-      "{@selected().name} has been chosen or ordered, so its name and price can't change."
+      "{@selected().name} has been chosen or ordered, so only its lead time can change."
     )
   }
 

@@ -145,7 +145,7 @@ test "a screen still works after a change that makes no difference to the decisi
   play(() => {
     home = furnished_home()
     choosing = home.choosing("Carpet", "Sage wool")
-    home.edit_option("Carpet", "Sage wool", it => Option { ..it, texture: :fabric })
+    home.edit_option("Paint", "Sky blue", it => Option { ..it, texture: :fabric })
     home.choose("Paint", "Sky blue")
     wait(24h)
     expect home.ruth.send(choosing) succeeds

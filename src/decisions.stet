@@ -6,7 +6,7 @@ import ./account
 import ./calendar { Countdown }
 import ./category { Category, CategoryName, Stage }
 import ./expected
-import ./option { Money, Option }
+import ./option { Money, Option, Texture }
 import ./state { State }
 
 pub data Offer {
@@ -18,7 +18,16 @@ pub data Offer {
 }
 
 // What someone relies on when they pick an option, or fall back to it.
-pub data Terms { option_id: Text, name: Text, extra_cost: Money, last_day: Date, is_in_reach: Bool }
+pub data Terms {
+  option_id: Text,
+  name: Text,
+  extra_cost: Money,
+  description: Text,
+  color: Text,
+  texture: Texture,
+  last_day: Date,
+  is_in_reach: Bool,
+}
 
 // All that choosing, ordering or removing something depends on. The page sends this back, and the
 // mutation refuses if any of it has changed since the person saw it.
@@ -125,6 +134,9 @@ pub fn Standing.new(
       option_id,
       name: option.name,
       extra_cost: option.extra_cost,
+      description: option.description,
+      color: option.color,
+      texture: option.texture,
       last_day: calendar.last_day(option.lead_days, countdown.moving_day),
       is_in_reach: countdown.has_time_for(option.lead_days),
     }),

@@ -85,6 +85,9 @@ pub spec fn is_true_standing(standing: Standing, category: Category, dates: Coun
       terms.option_id == entry.key
         and terms.name == entry.value.name
         and terms.extra_cost == entry.value.extra_cost
+        and terms.description == entry.value.description
+        and terms.color == entry.value.color
+        and terms.texture == entry.value.texture
         and terms.last_day.day_number() == dates.moving_day.day_number() - entry.value.lead_days
         and terms.is_in_reach == (dates.today.day_number() <= terms.last_day.day_number())
     }

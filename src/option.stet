@@ -29,5 +29,5 @@ pub data Option {
 // A counselor writes all of an option, and the household sees all of it.
 pub Option is Json
 
-// What a resident agrees to when they choose it.
-pub fn Option.terms(self) -> (Text, Money) { (@name, @extra_cost) }
+// What a resident agrees to when they choose it, which is everything but its lead time.
+pub fn Option.terms(self) -> Option { Option { ..self, lead_days: 0 } }
