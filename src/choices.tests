@@ -5,7 +5,6 @@ import server/scenarios { anonymous, kill, start, wait }
 import ./account { joined, signed_in }
 import ./catalog
 import ./helpers { furnished_home }
-import ./history
 import ./main { play }
 import ./option { Option }
 import ./village { Village }
@@ -220,7 +219,7 @@ test "of a choice and two new dates that would rule it out, exactly one succeeds
     expect won.count(it => it) == 1
     outcomes = ["Sage wool: chosen", "Oatmeal loop: open", "Oatmeal loop: defaulted, 37 late"]
     expect outcomes.find(home.outcome("Carpet")) == won.find(true)
-    expect home.ruth.send(Server.history.list(home.id)).size == 1
+    expect home.actions().size == 1
   })
 }
 
@@ -235,7 +234,6 @@ test "an order is saved once and lasts, even if the server crashes or its disk f
     kill()
     start([])
     expect home.outcome("Carpet") == "Sage wool: ordered"
-    expect home.ruth.send(Server.history.list(home.id)).map(entry => entry.action)
-      == ["ordered Sage wool for Carpet", "chose Sage wool for Carpet"]
+    expect home.actions() == ["ordered Sage wool for Carpet", "chose Sage wool for Carpet"]
   })
 }

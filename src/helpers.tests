@@ -8,6 +8,7 @@ import ./apartments { Contents, Details }
 import ./catalog
 import ./choices
 import ./decisions { Decision, Offer, Standing }
+import ./history
 import ./households
 import ./moving_date
 import ./option { Option }
@@ -78,6 +79,11 @@ pub fn Home.outcome(self, category: Str) -> Text {
   Decision { selected, standing, .. } = @decision(category)
   lateness = if standing.days_late > 0 { ", {standing.days_late} late" } else { "" }
   "{selected.option.name}: {standing.stage.name}{lateness}"
+}
+
+// What the latest entries in the history say, with the newest first.
+pub fn Home.actions(self) -> List<Text> {
+  @ruth.send(Server.history.list(@id)).map(entry => entry.action)
 }
 
 pub fn Home.choosing(self, category: Str, option: Str) -> ExportCall<()> {

@@ -48,6 +48,45 @@ test "the history gives both names of a category that's renamed after a choice o
   })
 }
 
+test "choosing what's already chosen changes nothing, and adds no entry" {
+  play(() => {
+    home = furnished_home()
+    home.choose("Carpet", "Sage wool")
+    home.order("Carpet")
+    for _ in 0..200 { home.choose("Paint", "Sky blue") }
+    expect home.actions().size == 3
+
+    wait(24h)
+    paint = home.decision("Paint")
+    home.cora.send(home.choosing("Paint", "Sky blue"))
+    expect home.decision("Paint") == paint and home.actions().size == 3
+  })
+}
+
+test "marking the standard that's already marked adds no entry" {
+  play(() => {
+    home = furnished_home()
+    home.make_free("Carpet", "Quick vinyl")
+    for _ in 0..2 { home.make_standard("Carpet", "Quick vinyl") }
+    expect home.actions() == ["made Quick vinyl the standard for Carpet"]
+  })
+}
+
+test "a repeat is still refused from an old screen, once it's too late, and after an order" {
+  play(() => {
+    home = furnished_home()
+    from_before = home.choosing("Carpet", "Sage wool")
+    home.ruth.send(from_before)
+    expect home.ruth.send(from_before) fails e and e.code == "changed_elsewhere"
+    wait(24h * 3)
+    expect home.choose("Carpet", "Sage wool") fails e and e.message.contains("can't be ready")
+    home.order("Carpet")
+    expect home.choose("Carpet", "Sage wool") fails e and e.message.contains("already been ordered")
+    expect home.make_standard("Carpet", "Oatmeal loop") fails e
+      and e.message.contains("already been ordered")
+  })
+}
+
 test "the history shows the latest 200 entries" {
   play(() => {
     home = furnished_home()
