@@ -80,6 +80,13 @@ pub fn choices_are_signed(before: State, after: State, tx: Tx) -> Bool {
   })
 }
 
+pub fn repeats_leave_choices(before: State, after: State) -> Bool {
+  after.categories.all_changes(before.categories, (_, old_row, new_row) => {
+    (was, now) = (opened(old_row else return true), opened(new_row else return true))
+    now.choice?.option_id != was.choice?.option_id or now.choice == was.choice
+  })
+}
+
 // Undoing a choice selects the standard, so that has to fit too, unless a counselor undoes it.
 pub fn choices_fit(before: State, after: State, tx: Tx) -> Bool {
   after.categories.all_changes(before.categories, (key, old_row, new_row) => {
@@ -204,6 +211,14 @@ pub fn entries_are_signed(before: State, after: State, tx: Tx) -> Bool {
   after.history.all_changes(before.history, (_, _, new_row) => {
     event = opened(new_row else return true)
     event.user_id == tx.user_id and event.at == tx.now
+  })
+}
+
+pub fn entries_record_changes(before: State, after: State) -> Bool {
+  after.history.all_changes(before.history, (key, _, new_row) => {
+    new_row is none
+      or not after.categories.all_changes(before.categories, (changed, _, _) => changed.0 != key.0)
+      or not after.apartments.all_changes(before.apartments, (changed, _, _) => changed != key.0)
   })
 }
 

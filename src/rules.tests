@@ -107,6 +107,7 @@ test "a moving date is never set in the past" {
     :counselor,
     db => db.put_apartment(id, willow("2027-03-01")),
     entry: "changed moving day from April 30, 2027 to March 1, 2027",
+    under: id,
   ) is none
   expect broken_by(:counselor, db => db.put_apartment(id, willow("2027-02-28")))
     == "a moving date is never set in the past"
@@ -241,6 +242,16 @@ test "a choice says who really made it, and when" {
     == "a choice says who really made it, and when"
 }
 
+test "choosing what's already chosen changes nothing" {
+  again = Category {
+    ..carpet(),
+    choice: Choice { option_id: "wool", user_id: "ruth", made_on: day("2027-03-02") },
+  }
+
+  expect broken_by(:resident, db => db.put_category(chosen_key, again), on: "2027-03-02")
+    == "choosing what's already chosen changes nothing"
+}
+
 test "the standard isn't ordered before it applies" {
   rule = "the standard isn't ordered before it applies"
   expect broken_by(
@@ -329,7 +340,11 @@ test "a new moving date alters no choice or order" {
 
 test "the history is never rewritten" {
   rule = "the history is never rewritten"
-  expect broken_by(:admin, db => db.history.put(("willow", "2"), event("chose Nylon"))) is none
+  expect broken_by(
+    :admin,
+    db => db.put_category(open_key, chosen("vinyl")),
+    entry: "chose Quick vinyl for Carpet",
+  ) is none
   expect broken_by(:admin, db => db.history.put(("willow", "1"), event("chose Nylon"))) == rule
   expect broken_by(:admin, db => db.history.remove(("willow", "1"))) == rule
 }
@@ -377,11 +392,22 @@ test "each new moving date is in the history" {
     == "each new moving date is in the history"
 }
 
+test "an entry is added only when something has changed" {
+  rule = "an entry is added only when something has changed"
+  entry = "chose Sage wool for Carpet"
+  expect broken_by(:admin, db => db.put_category(chosen_key, chosen("wool")), entry: entry) == rule
+  expect broken_by(:admin, db => db.categories.remove(neighbors_key), entry: entry) == rule
+}
+
 test "a row belongs to the apartment that it's filed under" {
   rule = "a row belongs to the apartment that it's filed under"
   expect broken_by(:admin, db => db.apartments.put("birch", Private("aspen", willow()))) == rule
   expect broken_by(:admin, db => db.categories.put(open_key, Private("aspen", carpet()))) == rule
-  expect broken_by(:admin, db => db.history.put(("aspen", "2"), event("chose Nylon"))) == rule
+  expect broken_by(:admin, db => {
+    db.categories.remove(neighbors_key)
+    db.history.put(("aspen", "2"), event("removed Carpet"))
+  }) == rule
+
   expect broken_by(:admin, db => db.put_category(("birch", "open"), carpet())) == rule
   expect broken_by(:admin, db => db.households.put(("birch", "sam"), Moment.epoch())) == rule
 }

@@ -157,6 +157,12 @@ pub State is saved_state.Stored {
     )
     proved require kept_signatures
 
+    kept_repeats = tx.keeps_rule(
+      "choosing what's already chosen changes nothing",
+      rules.repeats_leave_choices(before, after),
+    )
+    proved require kept_repeats
+
     kept_order_dates =
       tx.keeps_rule("a new order is dated today", rules.orders_are_dated_today(before, after, tx))
     proved require kept_order_dates
@@ -212,6 +218,12 @@ pub State is saved_state.Stored {
       rules.new_dates_are_recorded(before, after, tx),
     )
     proved require kept_date_records
+
+    kept_brevity = tx.keeps_rule(
+      "an entry is added only when something has changed",
+      rules.entries_record_changes(before, after),
+    )
+    proved require kept_brevity
   }
 
   fn invariants(before: State, after: State, edit checks: saved_state.Checks) {
