@@ -5,7 +5,7 @@ The brief is silent on these. Each has the answer that the app gives today.
 
 - **Can an order be backdated?** No. It counts from the day that it's marked, so mark it on the day that it's placed. A standard that applies on a Saturday, and is marked on Monday, is therefore flagged as two days late.
 - **May a choice be undone when an earlier release saved the standard with a higher price?** Yes, and the household then owes that price, which their screen shows. The history has the undo. Refusing it would break the rule that a counselor can undo a choice until it's ordered. To rule this out, lower those standards to nothing.
-- **Is there a limit on how often a household changes its mind?** No. Each choice adds to the history, even if it's the same again. So a script run by someone in a household could push the rest out of the 200 entries that are shown, and in time fill the server's memory.
+- **Is there a limit on how often a household changes its mind?** No. Each new choice adds to the history. So a script run by someone in a household could push the rest out of the 200 entries that are shown, and in time fill the server's memory.
 
 ## Rules that always hold
 
@@ -34,6 +34,7 @@ The brief is silent on these. Each has the answer that the app gives today.
 - An option that's chosen or ordered can't be removed, and stays what the household saw, apart from its lead time. Its name, price, description, color and texture are fixed.
 - A moving date is never set in the past.
 - Choosing, undoing a choice, ordering, canceling, setting another standard and changing the date each add an entry to the apartment's history, which says what was done. So does renaming a category that has a choice or an order, and that entry gives both names.
+- Choosing what's already chosen, or marking the standard that's already marked, changes nothing and adds no entry. It's refused wherever a first such call would be, as after an order or from an old screen.
 - An entry names whoever made the change, and when. An apartment's history is never rewritten.
 
 ## Other rules

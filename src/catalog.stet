@@ -98,17 +98,19 @@ export mutation make_standard(
     expected.is_up_to_date(seen.value, old db, User.of_staff(counselor), tx.now)
   }
 
+  claim if expected.category_of(old db, seen.value)?.standard_id == option_id {
+    identical(db.history, old db.history)
+  }
+
   pass = access.counselor_pass(db, counselor, seen.value.apartment_id)
   saved = decisions.change(edit db, pass, tx.now, seen, (category, countdown) => {
     category.make_standard(option_id, countdown)
   })
 
-  history.record(
-    edit db,
-    edit tx,
-    pass,
-    "made {saved.standard().name} the standard for {saved.name}",
-  )
+  if option_id != seen.value.standard_id {
+    action = "made {saved.standard().name} the standard for {saved.name}"
+    history.record(edit db, edit tx, pass, action)
+  }
 }
 
 export mutation remove_option(

@@ -102,6 +102,7 @@ pub fn Category.choose(edit self, option_id: Str, user_id: Str, countdown: Count
 
   @check_not_ordered()
   check_in_reach(@option(option_id), countdown)
+  if @choice?.option_id == option_id { return }
   @choice = Choice { option_id, user_id, made_on: countdown.today }
 }
 

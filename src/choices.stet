@@ -22,12 +22,19 @@ export mutation choose(
     expected.category_of(db, seen.value) is some(kept) and kept.choice?.option_id == option_id
   }
 
+  claim if expected.category_of(old db, seen.value)?.choice?.option_id == option_id {
+    identical(db.history, old db.history)
+  }
+
   pass = access.pass(db, user, seen.value.apartment_id)
+  earlier_choice = pass.category(db, seen.value.category_id).choice
   saved = decisions.change(edit db, pass, tx.now, seen, (category, countdown) => {
     category.choose(option_id, tx.user_id, countdown)
   })
 
-  history.record(edit db, edit tx, pass, "chose {saved.selection_in_words()}")
+  if saved.choice != earlier_choice {
+    history.record(edit db, edit tx, pass, "chose {saved.selection_in_words()}")
+  }
 }
 
 // Leaves the category to its standard. Once that no longer fits, this would be a way of choosing

@@ -219,11 +219,12 @@ pub State is saved_state.Stored {
     )
     proved require kept_date_records
 
-    kept_brevity = tx.keeps_rule(
+    // The prover can't show that some row changed, so the two mutations that accept a repeat have
+    // claims of their own.
+    tx.guard_rule(
       "an entry is added only when something has changed",
       rules.entries_record_changes(before, after),
     )
-    proved require kept_brevity
   }
 
   fn invariants(before: State, after: State, edit checks: saved_state.Checks) {
