@@ -1,4 +1,4 @@
-import test_tabs { css }
+import test_tabs { BrowserTab, css }
 import server/scenarios { wait }
 import ./choices
 import ./helpers { furnished_home }
@@ -84,6 +84,30 @@ test "a repeat is still refused from an old screen, once it's too late, and afte
     expect home.choose("Carpet", "Sage wool") fails e and e.message.contains("already been ordered")
     expect home.make_standard("Carpet", "Oatmeal loop") fails e
       and e.message.contains("already been ordered")
+  })
+}
+
+// Asks for older entries for as long as there are any, and returns all that are then listed.
+fn whole_history(tab: BrowserTab) -> List<Text> {
+  while tab.is_visible("Show older entries") { tab.click("Show older entries") }
+  tab.texts(css(".history li p"))
+}
+
+test "a household can reach its first choice behind 250 later ones" {
+  set_time_limit(2m)
+  play(() => {
+    home = furnished_home()
+    home.choose("Carpet", "Sage wool")
+    home.order("Carpet")
+    home.choose("Paint", "Sky blue")
+    for _ in 0..125 {
+      for paint in ["Warm white", "Sky blue"] { home.cora.send(home.choosing("Paint", paint)) }
+    }
+
+    lines = whole_history(home.residents_tab("history"))
+    expect lines.size == 253
+    expect lines[251..]
+      == ["cora ordered Sage wool for Carpet.", "ruth chose Sage wool for Carpet."]
   })
 }
 
