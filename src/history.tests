@@ -1,10 +1,12 @@
+import calls { Edit }
 import test_tabs { BrowserTab, css }
 import server/scenarios { wait }
 import ./choices
-import ./helpers { furnished_home }
+import ./helpers { Home, furnished_home }
 import ./main { play }
 import ./option { Option }
 import ./orders
+import ./catalog
 
 with scenarios, test_tabs
 
@@ -108,6 +110,47 @@ test "a household can reach its first choice behind 250 later ones" {
     expect lines.size == 253
     expect lines[251..]
       == ["cora ordered Sage wool for Carpet.", "ruth chose Sage wool for Carpet."]
+  })
+}
+
+// Adds entries that all differ, and returns what they say, with the newest first.
+fn add_entries(home: Home, count: Int) -> List<Text> {
+  (paint, blue) = (home.decision("Paint"), home.offer("Paint", "Sky blue"))
+  var lines = List<Text>()
+  for days in blue.option.lead_days..blue.option.lead_days + count {
+    change = Edit.of(
+      Option { ..blue.option, lead_days: days },
+      Option { ..blue.option, lead_days: days + 1 },
+    )
+    _ = home.cora.send(Server.catalog.edit_option(home.id, paint.id, blue.id, change))
+    lines.push("cora changed the days that Sky blue takes from {days} to {days + 1}.")
+  }
+
+  lines.reversed()
+}
+
+test "a household can read each entry once, with the newest first, however many there are" {
+  set_time_limit(2m)
+  play(() => {
+    home = furnished_home()
+    lines = add_entries(home, each(0, 1, 200, 201, 400, 401))
+    expect whole_history(home.residents_tab("history")) == lines
+  })
+}
+
+test "no entry is skipped or repeated when more are added while the history is open" {
+  set_time_limit(2m)
+  play(() => {
+    home = furnished_home()
+    earlier = add_entries(home, 201)
+    tab = home.residents_tab("history")
+    expect whole_history(tab) == earlier
+
+    tab.set_network(:offline)  // So that they all arrive at once.
+    later = add_entries(home, each(1, 199, 200, 201))
+    tab.set_network(:ok)
+    wait(3m)
+    expect whole_history(tab) == later + earlier
   })
 }
 
