@@ -5,7 +5,7 @@ The brief is silent on these. Each has the answer that the app gives today.
 
 - **Can an order be backdated?** No. It counts from the day that it's marked, so mark it on the day that it's placed. A standard that applies on a Saturday, and is marked on Monday, is therefore flagged as two days late.
 - **May a choice be undone when an earlier release saved the standard with a higher price?** Yes, and the household then owes that price, which their screen shows. The history has the undo. Refusing it would break the rule that a counselor can undo a choice until it's ordered. To rule this out, lower those standards to nothing.
-- **Is there a limit on how often a household changes its mind?** No. Each new choice adds to the history. So a script run by someone in a household could push the rest out of the 200 entries that are shown, and in time fill the server's memory.
+- **Is there a limit on how often a household changes its mind?** No. Each new choice adds to the history. So a script run by someone in a household could in time fill the server's memory.
 
 ## Rules that always hold
 
@@ -36,6 +36,7 @@ The brief is silent on these. Each has the answer that the app gives today.
 - Choosing, undoing a choice, ordering, canceling, setting another standard and changing the date each add an entry to the apartment's history, which says what was done. So does renaming a category that has a choice or an order, and that entry gives both names.
 - Choosing what's already chosen, or marking the standard that's already marked, changes nothing and adds no entry. It's refused wherever a first such call would be, as after an order or from an old screen.
 - An entry names whoever made the change, and when. An apartment's history is never rewritten.
+- Every entry in an apartment's history can be read by its household, newest first.
 
 ## Other rules
 - An option's last day is moving day less its lead time, and lasts until midnight in the village's time zone.
@@ -51,4 +52,4 @@ The brief is silent on these. Each has the answer that the app gives today.
 - A household is emailed at once when a counselor lengthens a standard's lead time, sets another standard, adds a category or undoes a choice, if that category is left with no choice or order, and its standard's day is past or at most 14 days away. The email names the standard, and gives its day or says that it's late. It's never sent after moving day, and the counselor isn't asked to confirm.
 - Someone who is disabled, or hasn't accepted their invitation, gets none of these emails.
 - The board's "Next deadline" is the earliest, from today on, of the last days to choose, the days that standards apply, and the last day to order each choice that isn't ordered yet. A last day to switch doesn't count.
-- The history shows an apartment's latest 200 entries.
+- The history begins with an apartment's latest 200 entries, and shows 200 older ones at each request.

@@ -106,8 +106,23 @@ pub fn Pass.categories(self, db: State) -> Map<Text, Category> {
   Map.of(rows, ((key, row)) => (key.1, @open(row)))
 }
 
-pub fn Pass.latest_events(self, db: State, limit: Size) -> List<Event> {
-  db.history.all().under(@apartment_id()).reversed().limit(limit).values().map(row => @open(row))
+// Each comes with its id, and ids sort in the order that things happened.
+pub fn Pass.latest_events(self, db: State, before: Text?, limit: Size) -> List<(Text, Event)> {
+  claim every (id, event) in result { identical(db.saved_event(@apartment_id(), id), some(event)) }
+  claim every (id, _) in result { expected.is_before(id, before) }
+  claim every i in 1..result.size { result[i].0 < result[i - 1].0 }
+  claim every id: Text {
+    if db.history.row((@apartment_id(), id)) is not none and expected.is_before(id, before) {
+      (any it in result { it.0 == id })
+        or (result.size == limit and every it in result { id < it.0 })
+    }
+  }
+
+  var walk = db.history.all().under(@apartment_id())
+  if before is some(id) { walk = walk.before(@key(id)) }
+  rows = walk.reversed().limit(limit).to_list()
+  prove every (key, _) in rows { key.0 == @apartment_id() }
+  rows.map(((key, row)) => (key.1, @open(row)))
 }
 
 fn Pass.open<T: Copy + Owned>(self, stored: Private<T>) -> T {

@@ -12,6 +12,7 @@ import ./category { Category, Stage }
 import ./deadlines { Deadline, DeadlineKind }
 import ./decisions { Decision, Offer, Standing }
 import ./effects { Effect }
+import ./history { Page }
 import ./moving_date { Impact, Preview }
 import ./orders { Book, Line }
 import ./plans { Plan }
@@ -247,6 +248,28 @@ pub proof fn true_plans_give_fair_notice(plan: Plan, db: State, now: Moment) {
       }
     }
   }
+}
+
+// ## The history
+
+// A page skips nothing, and goes further back than `before`. So someone who keeps asking for what's
+// before the last entry that they have gets every entry.
+pub spec fn is_true_page(page: Page, db: State, apartment_id: Text, before: Text?) -> Bool {
+  Page { entries, has_older } = page
+  (every entry in entries {
+    db.saved_event(apartment_id, entry.id)?.action == entry.action and is_before(entry.id, before)
+  })
+    and (every i in 1..entries.size { entries[i].id < entries[i - 1].id })
+    and every id: Text {
+      if db.history.row((apartment_id, id)) is not none and is_before(id, before) {
+        (any entry in entries { entry.id == id })
+          or (has_older and entries.last() is some(oldest) and id < oldest.id)
+      }
+    }
+}
+
+pub spec fn is_before(id: Text, before: Text?) -> Bool {
+  if before is some(later) { id < later } else { true }
 }
 
 // ## A screen that's sent back

@@ -83,7 +83,7 @@ pub fn Home.outcome(self, category: Str) -> Text {
 
 // What the latest entries in the history say, with the newest first.
 pub fn Home.actions(self) -> List<Text> {
-  @ruth.send(Server.history.list(@id)).map(entry => entry.action)
+  @ruth.send(Server.history.list(@id, none)).entries.map(entry => entry.action)
 }
 
 pub fn Home.choosing(self, category: Str, option: Str) -> ExportCall<()> {

@@ -154,15 +154,15 @@ test "no entry is skipped or repeated when more are added while the history is o
   })
 }
 
-test "the history shows the latest 200 entries" {
+test "the history begins with the latest 200 entries" {
   play(() => {
     home = furnished_home()
     for days in 22..=222 {
       home.edit_option("Paint", "Sky blue", it => Option { ..it, lead_days: days })
     }
 
-    entries = home.ruth.send(Server.history.list(home.id))
-    expect entries.size == 200
+    Page { entries, has_older } = home.ruth.send(Server.history.list(home.id, none))
+    expect entries.size == 200 and has_older
     expect entries[0].action.ends_with("from 221 to 222")
       and entries[199].action.ends_with("from 22 to 23")
   })

@@ -10,7 +10,7 @@ import ./plans
 import ./state { State }
 
 // Each export that names an apartment, and that a resident may call. Add a case for each new one.
-pub type Request = plan | history | household | choose(option_id: Text) | withdraw
+pub type Request = plan | history(before: Text?) | household | choose(option_id: Text) | withdraw
 
 // The refusal is always the same, whatever is saved, and whether or not the apartment exists. So a
 // guess at what a neighbor's screen shows can't be confirmed either.
@@ -29,7 +29,7 @@ pub fn strangers_learn_nothing(
   {
     match request {
       :plan => _ = plans.get(user, db, now, apartment_id)
-      :history => _ = history.list(user, db, apartment_id)
+      :history(before) => _ = history.list(user, db, apartment_id, before)
       :household => _ = households.list(user, db, apartment_id)
       :choose(option_id) => choices.choose(user, edit db, edit tx, guess, option_id)
       :withdraw => choices.withdraw(user, edit db, edit tx, guess)

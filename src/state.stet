@@ -248,6 +248,11 @@ pub spec fn State.saved_category(self, apartment_id: Text, id: Text) -> Category
   row.read(private_rows.read_as(row.owner))
 }
 
+pub spec fn State.saved_event(self, apartment_id: Text, id: Text) -> Event? {
+  row = try @history.row((apartment_id, id))
+  row.read(private_rows.read_as(row.owner))
+}
+
 pub spec fn State.saved_moving_day(self, apartment_id: Text) -> Date? {
   row = try @apartments.row(apartment_id)
   row.read(private_rows.read_as(row.owner))?.moving_day
