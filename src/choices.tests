@@ -1,10 +1,11 @@
 // These call the server directly, as anyone could.
 import calls { Edit }
 import tasks
-import server/scenarios { anonymous, kill, start, wait }
+import server/scenarios { TestClient, anonymous, kill, start, wait }
 import ./account { joined, signed_in }
 import ./catalog
-import ./helpers { furnished_home }
+import ./helpers { Home, furnished_home }
+import ./households
 import ./main { play }
 import ./option { Option }
 import ./village { Village }
@@ -160,6 +161,42 @@ test "only a counselor can fall back to a standard that no longer fits" {
     expect home.ruth.send(withdrawing) fails e and e.message.starts_with("It's too late to go back")
     home.cora.send(withdrawing)
     expect home.outcome("Carpet") == "Oatmeal loop: defaulted, 1 late"
+  })
+}
+
+// Ruth switches between the two paints, and ends on Warm white if the count is even.
+fn switch_paint(home: Home, count: Int) {
+  for made in 0..count {
+    home.choose("Paint", if made % 2 == 0 { "Sky blue" } else { "Warm white" })
+  }
+}
+
+fn add_daughter(home: Home) -> TestClient {
+  dana = joined("dana")
+  home.cora.send(Server.households.add(home.id, "dana", "dana@example.com"))
+  dana
+}
+
+const over_the_limit =
+  "You've made 100 changes today, which is the most for one day. Please call your counselor."
+
+test "a resident's 101st choice or undo of the day is refused, and nobody else's is" {
+  play(() => {
+    home = furnished_home()
+    dana = add_daughter(home)
+    switch_paint(home, 100)
+    (plan, actions) = (home.plan(), home.actions())
+    for call in [home.choosing("Paint", "Sky blue"), Server.choices.withdraw(home.seen("Paint"))] {
+      expect home.ruth.send(call) fails e and e.message == over_the_limit
+    }
+
+    home.choose("Paint", "Warm white")  // A repeat is still accepted.
+    expect home.plan() == plan and home.actions() == actions
+
+    dana.send(home.choosing("Paint", "Sky blue"))
+    home.cora.send(home.choosing("Paint", "Warm white"))
+    wait(24h)
+    expect home.choose("Paint", "Sky blue") succeeds
   })
 }
 
