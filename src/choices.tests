@@ -4,10 +4,11 @@ import tasks
 import server/scenarios { TestClient, anonymous, kill, start, wait }
 import ./account { joined, signed_in }
 import ./catalog
-import ./helpers { Home, furnished_home }
+import ./helpers { Home, add_apartment, furnished_home }
 import ./households
 import ./main { play }
 import ./option { Option }
+import ./people { id_of }
 import ./village { Village }
 import ./plans
 import ./orders
@@ -197,6 +198,89 @@ test "a resident's 101st choice or undo of the day is refused, and nobody else's
     home.cora.send(home.choosing("Paint", "Warm white"))
     wait(24h)
     expect home.choose("Paint", "Sky blue") succeeds
+  })
+}
+
+// None of these uses up one of Ruth's choices for the day, or gives one back.
+type Interlude =
+  | refusal
+  | old_screen
+  | repeat
+  | daughters_choice
+  | counselors_choice
+  | choice_next_door
+  | rejoining
+  | restart
+  | last_hour
+
+fn pass_the_time(home: Home, interlude: Interlude) {
+  match interlude {
+    :refusal => expect home.choose("Carpet", "Hand-tufted") fails _
+    :old_screen => {
+      choosing = home.choosing("Carpet", "Sage wool")
+      home.rename("Carpet", "Floors")
+      expect home.ruth.send(choosing) fails _
+    }
+    :repeat => home.choose("Paint", "Warm white")
+    :daughters_choice => add_daughter(home).send(home.choosing("Carpet", "Sage wool"))
+    :counselors_choice => home.cora.send(home.choosing("Carpet", "Sage wool"))
+    :choice_next_door => {
+      next_door = Home { ..home, id: add_apartment(home.cora, "Willow 13", "Sam", "2027-05-14") }
+      home.cora.send(Server.households.add(next_door.id, "ruth", "ruth@example.com"))
+      next_door.add_category("Taps", [Option { name: "Chrome", lead_days: 5 }])
+      next_door.choose("Taps", "Chrome")
+    }
+    :rejoining => {
+      home.cora.send(Server.households.remove(home.id, id_of(home.cora, "ruth")))
+      home.cora.send(Server.households.add(home.id, "ruth", "ruth@example.com"))
+    }
+    :restart => {
+      kill()
+      start([])
+    }
+    :last_hour => wait(14h)
+  }
+}
+
+test "a resident has exactly 100 choices and undos in a day, whatever else happens in it" {
+  set_time_limit(2m)
+  play(() => {
+    home = furnished_home()
+    switch_paint(home, 98)
+    pass_the_time(home, each(Interlude.all))
+    home.ruth.send(Server.choices.withdraw(home.seen("Paint")))
+    home.choose("Paint", "Warm white")
+    expect home.choose("Paint", "Sky blue") fails e and e.message == over_the_limit
+  })
+}
+
+test "a resident's count starts again at the village's midnight" {
+  play(() => {
+    home = furnished_home()
+    wait(16h)  // It's now March 2 in UTC, and 19:00 on March 1 in Chicago.
+    switch_paint(home, 100)
+    in_chicago = Edit.of(Village {}, Village { time_zone: "America/Chicago" })
+    _ = signed_in("admin").send(Server.village.update(in_chicago))
+    wait(4h + 30m)
+    expect home.choose("Paint", "Sky blue") fails e and e.message == over_the_limit
+
+    wait(1h)
+    switch_paint(home, 100)
+    expect home.choose("Paint", "Sky blue") fails e and e.message == over_the_limit
+  })
+}
+
+test "of two choices that race for a resident's last of the day, exactly one succeeds" {
+  set_time_limit(2m)
+  play(() => {
+    home = furnished_home()
+    switch_paint(home, 99)
+    racers = [home.choosing("Carpet", "Sage wool"), Server.choices.withdraw(home.seen("Paint"))]
+    won = simulate(
+      only: [],
+      () => tasks.map_index(2, i => home.ruth.post_call(racers[i]).status() == 200),
+    )
+    expect won[0] != won[1] and home.actions().size == 100
   })
 }
 
