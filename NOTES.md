@@ -5,7 +5,6 @@ The brief is silent on these. Each has the answer that the app gives today.
 
 - **Can an order be backdated?** No. It counts from the day that it's marked, so mark it on the day that it's placed. A standard that applies on a Saturday, and is marked on Monday, is therefore flagged as two days late.
 - **May a choice be undone when an earlier release saved the standard with a higher price?** Yes, and the household then owes that price, which their screen shows. The history has the undo. Refusing it would break the rule that a counselor can undo a choice until it's ordered. To rule this out, lower those standards to nothing.
-- **Is there a limit on how often a household changes its mind?** No. Each new choice adds to the history. So a script run by someone in a household could in time fill the server's memory.
 
 ## Rules that always hold
 
@@ -25,6 +24,7 @@ The brief is silent on these. Each has the answer that the app gives today.
 - A new standard has to fit too, or be no slower than the one that it replaces.
 - A resident can undo a choice only while the standard still fits. A counselor can until it's ordered.
 - A choice changes only when someone chooses or undoes it, and says who made it and when. No edit of the options, order or cancellation clears or switches it.
+- A resident may make 100 choices and undos for an apartment in one of the village's days. Further ones are refused, with advice to call the counselor. Refused calls and repeats don't count, and counselors and the rest of the household aren't affected.
 - A new category, even a copy of another apartment's, has no choice or order.
 - Nothing is ordered for a resident who hasn't chosen, until the day that the standard applies.
 - Once an option is ordered, nobody can replace it, however old their screen is. A counselor has to cancel the order first.

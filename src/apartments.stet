@@ -109,6 +109,7 @@ export mutation remove(
   _ = db.categories.remove_range(:under(id))
   _ = db.history.remove_range(:under(id))
   _ = db.households.remove_range(:under(id))
+  _ = db.tallies.remove_range(:under(id))
 }
 
 fn check_nothing_awaited(db: State, pass: Pass, today: Date) {

@@ -1,11 +1,11 @@
 // Choosing an option. Anyone in the household may, and so may a counselor on their behalf.
 import calls { Seen }
 import server/backend { Tx, User }
-import ./access
+import ./access { Pass }
 import ./decisions { Standing }
 import ./expected
 import ./history
-import ./state { State }
+import ./state { State, Tally }
 
 export mutation choose(
   user: User,
@@ -14,16 +14,18 @@ export mutation choose(
   seen: Seen<Standing>,
   option_id: Text,
 ) {
+  spec is_repeat = expected.category_of(old db, seen.value)?.choice?.option_id == option_id
   claim succeeds
     == (expected.is_up_to_date(seen.value, old db, user, tx.now)
       and seen.value.ordered_on is none
-      and seen.value.terms.any(it => it.option_id == option_id and it.is_in_reach))
+      and seen.value.terms.any(it => it.option_id == option_id and it.is_in_reach)
+      and (is_repeat or expected.has_choices_left(old db, user, seen.value.apartment_id, tx.now)))
   claim if succeeds {
     expected.category_of(db, seen.value) is some(kept) and kept.choice?.option_id == option_id
   }
 
-  claim if expected.category_of(old db, seen.value)?.choice?.option_id == option_id {
-    identical(db.history, old db.history)
+  claim if is_repeat {
+    identical(db.history, old db.history) and identical(db.tallies, old db.tallies)
   }
 
   pass = access.pass(db, user, seen.value.apartment_id)
@@ -33,6 +35,7 @@ export mutation choose(
   })
 
   if saved.choice != earlier_choice {
+    add_to_tally(edit db, user, pass, tx.now)
     history.record(edit db, edit tx, pass, "chose {saved.selection_in_words()}")
   }
 }
@@ -43,6 +46,7 @@ export mutation withdraw(user: User, edit db: State, edit tx: Tx, seen: Seen<Sta
   claim succeeds
     == (expected.is_up_to_date(seen.value, old db, user, tx.now)
       and seen.value.stage is :chosen
+      and expected.has_choices_left(old db, user, seen.value.apartment_id, tx.now)
       and (access.is_counselor(user)
         or seen.value.terms.any(it => it.option_id == seen.value.standard_id and it.is_in_reach)))
   claim if succeeds {
@@ -57,5 +61,28 @@ export mutation withdraw(user: User, edit db: State, edit tx: Tx, seen: Seen<Sta
     }
   })
 
+  add_to_tally(edit db, user, pass, tx.now)
   history.record(edit db, edit tx, pass, "undid the choice for {saved.name}")
+}
+
+const most_per_day = 100
+
+// Counts a resident's choice or undo, or refuses it if they've had all of today's.
+fn add_to_tally(edit db: State, user: User, pass: Pass, now: Moment) {
+  claim succeeds == expected.has_choices_left(old db, user, pass.apartment_id(), now)
+
+  if access.is_counselor(user) { return }
+
+  count = match db.tallies.get(pass.key(user.id)) {
+    some(tally) if db.village.date_at(tally.latest) == db.village.date_at(now) => tally.count
+    else => 0
+  }
+
+  if count >= most_per_day {
+    fail calls.invalid(
+      "You've made {most_per_day} changes today, which is the most for one day. Please call your counselor."
+    )
+  }
+
+  db.tallies.put(pass.key(user.id), Tally { latest: now, count: count + 1 })
 }

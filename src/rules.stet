@@ -87,6 +87,28 @@ pub fn repeats_leave_choices(before: State, after: State) -> Bool {
   })
 }
 
+fn tally_today(db: State, key: (Text, Text), tx: Tx) -> Int {
+  tally = db.tallies.get(key) else return 0
+  if db.village.date_at(tally.latest) == db.village.date_at(tx.now) { tally.count } else { 0 }
+}
+
+// This goes by the history, since that's what the limit protects.
+pub fn residents_keep_to_the_limit(before: State, after: State, tx: Tx) -> Bool {
+  is_counselor(tx) or after.history.all_changes(before.history, (key, _, _) => {
+    own: (Text, Text) = (key.0, tx.user_id)
+    tally_today(before, own, tx) < tally_today(after, own, tx) <= 100
+  })
+}
+
+pub fn tallies_only_count_up(before: State, after: State, tx: Tx) -> Bool {
+  after.tallies.all_changes(before.tallies, (key, _, new_row) => {
+    tally = new_row else return not after.apartments.has(key.0)
+    key.1 == tx.user_id
+      and tally.latest == tx.now
+      and tally.count - 1 == tally_today(before, key, tx)
+  })
+}
+
 // Undoing a choice selects the standard, so that has to fit too, unless a counselor undoes it.
 pub fn choices_fit(before: State, after: State, tx: Tx) -> Bool {
   after.categories.all_changes(before.categories, (key, old_row, new_row) => {
@@ -289,6 +311,10 @@ pub fn rows_are_filed_rightly(before: State, after: State) -> Bool {
       before.households,
       (key, _, row) => row is none or after.apartments.has(key.0),
     )
+    and after.tallies.all_changes(
+      before.tallies,
+      (key, _, row) => row is none or after.apartments.has(key.0),
+    )
 }
 
 fn is_filed_under<T>(db: State, apartment_id: Str, row: Private<T>?) -> Bool {
@@ -301,5 +327,6 @@ pub fn removals_leave_nothing(before: State, after: State) -> Bool {
     after.categories.count_under(id) == 0
       and after.history.count_under(id) == 0
       and after.households.count_under(id) == 0
+      and after.tallies.count_under(id) == 0
   })
 }

@@ -4,7 +4,7 @@ import server/saved_state
 import ./category { Choice, carpet, priced }
 import ./helpers { day }
 import ./option { Option }
-import ./state { Apartment, Event }
+import ./state { Apartment, Event, Tally }
 
 fn willow(moving_day: Str = "2027-04-30") -> Apartment {
   Apartment { name: "Willow 12", residents: "Ruth", moving_day: day(moving_day) }
@@ -14,6 +14,7 @@ const open_key: (Text, Text) = ("willow", "open")
 const chosen_key: (Text, Text) = ("willow", "chosen")
 const ordered_key: (Text, Text) = ("willow", "ordered")
 const priced_key: (Text, Text) = ("willow", "priced")
+const ruths_key: (Text, Text) = ("willow", "ruth")
 const neighbors_key: (Text, Text) = ("aspen", "open")
 
 fn chosen(option_id: Str) -> Category {
@@ -33,6 +34,10 @@ fn event(
   Private(owner, Event { at: day(on).start_of_day(), user_id, action })
 }
 
+fn tally(count: Int, on: Str = "2027-03-01") -> Tally {
+  Tally { latest: day(on).start_of_day(), count }
+}
+
 // Ruth moves in 60 days, and her neighbor in 30, which is just what the standard carpet takes.
 fn sample_state() -> State {
   var sample = State {}
@@ -43,6 +48,7 @@ fn sample_state() -> State {
   sample.put_category(ordered_key, ordered(chosen("wool")))
   sample.put_category(priced_key, priced(carpet(), "loop", 500))  // from an earlier release
   sample.history.put(("willow", "1"), event("chose Sage wool"))
+  sample.tallies.put(ruths_key, tally(99))
   sample.put_apartment("aspen", willow("2027-03-31"))
   sample.put_category(neighbors_key, carpet())
   sample
@@ -53,6 +59,7 @@ fn remove_willow(edit db: State) {
   _ = db.categories.remove_range(:under("willow"))
   _ = db.history.remove_range(:under("willow"))
   _ = db.households.remove_range(:under("willow"))
+  _ = db.tallies.remove_range(:under("willow"))
 }
 
 // Returns the rule that Ruth would break by making this edit, if she had this role. She also adds
@@ -115,11 +122,11 @@ test "a moving date is never set in the past" {
 
 test "a resident only chooses, and only at home" {
   rule = "a resident only chooses, and only at home"
-  expect broken_by(
-    :resident,
-    db => db.put_category(open_key, chosen("vinyl")),
-    entry: "chose Quick vinyl for Carpet",
-  ) is none
+  expect broken_by(:resident, db => {
+    db.put_category(open_key, chosen("vinyl"))
+    db.tallies.put(ruths_key, tally(100))
+  }, entry: "chose Quick vinyl for Carpet") is none
+
   expect broken_by(:resident, db => db.put_category(neighbors_key, chosen("vinyl"))) == rule
   expect broken_by(:resident, db => db.put_category(chosen_key, ordered(chosen("wool")))) == rule
   expect broken_by(:resident, db => db.put_category(ordered_key, chosen("wool"))) == rule
@@ -140,7 +147,10 @@ test "an option is chosen only while it fits" {
 test "a resident undoes a choice only while the standard fits" {
   expect broken_by(
     :resident,
-    db => db.put_category(chosen_key, carpet()),
+    db => {
+      db.put_category(chosen_key, carpet())
+      db.tallies.put(ruths_key, tally(1, on: "2027-03-31"))
+    },
     on: "2027-03-31",
     entry: "undid the choice for Carpet",
   ) is none
@@ -250,6 +260,23 @@ test "choosing what's already chosen changes nothing" {
 
   expect broken_by(:resident, db => db.put_category(chosen_key, again), on: "2027-03-02")
     == "choosing what's already chosen changes nothing"
+}
+
+test "a resident makes at most 100 choices and undos a day" {
+  broken = broken_by(:resident, db => {
+    db.put_category(open_key, chosen("vinyl"))
+    db.tallies.put(ruths_key, tally(each(99, 101)))
+  }, entry: "chose Quick vinyl for Carpet")
+
+  expect broken == "a resident makes at most 100 choices and undos a day"
+}
+
+test "only a resident's own change adds to their tally, and none lowers it" {
+  rule = "only a resident's own change adds to their tally, and none lowers it"
+  expect broken_by(:admin, db => db.tallies.put(ruths_key, tally(1))) == rule
+  expect broken_by(:admin, db => db.tallies.put(ruths_key, tally(100, on: "2027-02-28"))) == rule
+  expect broken_by(:admin, db => db.tallies.put(("willow", "dana"), tally(1))) == rule
+  expect broken_by(:admin, db => db.tallies.remove(ruths_key)) == rule
 }
 
 test "the standard isn't ordered before it applies" {
@@ -410,15 +437,17 @@ test "a row belongs to the apartment that it's filed under" {
 
   expect broken_by(:admin, db => db.put_category(("birch", "open"), carpet())) == rule
   expect broken_by(:admin, db => db.households.put(("birch", "sam"), Moment.epoch())) == rule
+  expect broken_by(:admin, db => db.tallies.put(("birch", "ruth"), tally(1))) == rule
 }
 
 test "an apartment's rows go when it does" {
-  left_behind = each("category", "entry", "housemate")
+  left_behind = each("category", "entry", "housemate", "tally")
   broken = broken_by(:admin, db => {
     db.apartments.remove("willow")
     if left_behind != "category" { _ = db.categories.remove_range(:under("willow")) }
     if left_behind != "entry" { _ = db.history.remove_range(:under("willow")) }
     if left_behind != "housemate" { _ = db.households.remove_range(:under("willow")) }
+    if left_behind != "tally" { _ = db.tallies.remove_range(:under("willow")) }
   }, on: "2027-05-01")
 
   expect broken == "an apartment's rows go when it does"

@@ -25,6 +25,9 @@ pub data Apartment { name: ApartmentName, residents: ResidentNames, moving_day: 
 
 pub data Event { at: Moment, user_id: Text, action: Text }
 
+// How many choices and undos a resident made on the day of their latest.
+pub data Tally { latest: Moment, count: Int }
+
 pub type Categories = store.Table<(Text, Text), Private<Category>>
 
 // A private row's owner is its apartment's id, and access.stet says who may look inside.
@@ -42,6 +45,9 @@ pub type State {
 
   // When each person was added to a household, by apartment id and user id.
   pub households: store.Table<(Text, Text), Moment> = store.Table(),
+
+  // By apartment id and user id. One stays if its resident leaves the household.
+  pub tallies: store.Table<(Text, Text), Tally> = store.Table(),
 }
 
 pub State is store.Tables
@@ -76,6 +82,7 @@ pub State is saved_state.Stored {
       categories: _,
       history: _,
       households: _,
+      tallies: _,
     } = after
 
     kept_names = tx.keeps_rule(
@@ -162,6 +169,18 @@ pub State is saved_state.Stored {
       rules.repeats_leave_choices(before, after),
     )
     proved require kept_repeats
+
+    kept_limit = tx.keeps_rule(
+      "a resident makes at most 100 choices and undos a day",
+      rules.residents_keep_to_the_limit(before, after, tx),
+    )
+    proved require kept_limit
+
+    kept_tallies = tx.keeps_rule(
+      "only a resident's own change adds to their tally, and none lowers it",
+      rules.tallies_only_count_up(before, after, tx),
+    )
+    proved require kept_tallies
 
     kept_order_dates =
       tx.keeps_rule("a new order is dated today", rules.orders_are_dated_today(before, after, tx))
