@@ -7,6 +7,7 @@ import ./decisions { Standing }
 import ./expected
 import ./history
 import ./option { Option }
+import ./reminders
 import ./state { State }
 
 // Returns the category's id.
@@ -22,6 +23,7 @@ export mutation add_category(
   pass = access.counselor_pass(db, counselor, apartment_id)
   (id, standard_id) = (tx.new_id(), tx.new_id())
   db.add_category(pass.key(id), Category(category_name, standard_id, standard))
+  reminders.announce_standard(db, edit tx, pass, id)
   id
 }
 
@@ -84,6 +86,10 @@ export mutation edit_option(
     history.record(edit db, edit tx, pass, "changed the days that {edited.name} takes {days}")
   }
 
+  if option_id == category.standard_id and edited.lead_days > saved.lead_days {
+    reminders.announce_standard(db, edit tx, pass, category_id)
+  }
+
   edited
 }
 
@@ -110,6 +116,7 @@ export mutation make_standard(
   if option_id != seen.value.standard_id {
     action = "made {saved.standard().name} the standard for {saved.name}"
     history.record(edit db, edit tx, pass, action)
+    reminders.announce_standard(db, edit tx, pass, seen.value.category_id)
   }
 }
 

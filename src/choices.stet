@@ -5,6 +5,7 @@ import ./access { Pass }
 import ./decisions { Standing }
 import ./expected
 import ./history
+import ./reminders
 import ./state { State, Tally }
 
 export mutation choose(
@@ -63,6 +64,9 @@ export mutation withdraw(user: User, edit db: State, edit tx: Tx, seen: Seen<Sta
 
   add_to_tally(edit db, user, pass, tx.now)
   history.record(edit db, edit tx, pass, "undid the choice for {saved.name}")
+  if access.is_counselor(user) {
+    reminders.announce_standard(db, edit tx, pass, seen.value.category_id)
+  }
 }
 
 const most_per_day = 100

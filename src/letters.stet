@@ -1,12 +1,13 @@
 // What the emails to a household say.
 import json { Json }
-import time
-import ./calendar { in_words }
+import time { Date }
+import ./calendar { Countdown, in_words }
+import ./category { Stage }
 import ./deadlines { Deadline }
 import ./decisions { Decision }
 import ./plans { Plan }
 
-pub type Occasion = weekly | new_date
+pub type Occasion = weekly | new_date | changed_standard(category_id: Text)
 
 pub Occasion is Json
 
@@ -17,20 +18,49 @@ const days_ahead = 14
 
 // Returns none if there's nothing to tell them.
 pub fn write(plan: Plan, occasion: Occasion) -> Letter? {
+  (subject, news) = match occasion {
+    :weekly => ("Coming up for {plan.details.name}", whole_apartment(plan))
+    :new_date => ("A new moving date for {plan.details.name}", whole_apartment(plan))
+    :changed_standard(id) =>
+      ("Please check your choices for {plan.details.name}", one_standard(plan, id))
+  }
+
+  if news.is_empty() and occasion is not :new_date { return none }
+  paragraphs = ["Moving day is {in_words(plan.moving_day)}."] + news
+  Letter { subject, text: paragraphs.join("\n\n") }
+}
+
+fn whole_apartment(plan: Plan) -> List<Text> {
   near = plan.deadlines.filter(
     it => it.kind is not :last_day_to_switch and time.days_between(plan.today, it.day) <= days_ahead
   )
   late = plan.decisions.filter(it => it.standing.is_late and plan.today <= plan.moving_day)
-  if occasion is :weekly and near.is_empty() and late.is_empty() { return none }
+  late.map(late_line) + near.map(deadline_line)
+}
 
-  paragraphs =
-    ["Moving day is {in_words(plan.moving_day)}."] + late.map(late_line) + near.map(deadline_line)
-  subject = match occasion {
-    :weekly => "Coming up for {plan.details.name}"
-    :new_date => "A new moving date for {plan.details.name}"
+// Whether a household should hear at once about a standard that applies on this day.
+pub fn is_pressing(stage: Stage, applies_on: Date, countdown: Countdown) -> Bool {
+  (stage is :open | :defaulted)
+    and time.days_between(countdown.today, applies_on) <= days_ahead
+    and countdown.days_left() >= 0
+}
+
+fn one_standard(plan: Plan, category_id: Str) -> List<Text> {
+  Decision { name, standing, standard, .. } =
+    plan.decisions.first_where(it => it.id == category_id) else return []
+  countdown = Countdown { today: plan.today, moving_day: plan.moving_day }
+  if not is_pressing(standing.stage, standard.last_day, countdown) { return [] }
+
+  option = standard.option.name
+  if standing.is_late {
+    ["{name}: nothing has been chosen, and the standard, {option}, can't be ready in time."]
+  } else {
+    [standard_line(name, option, standard.last_day)]
   }
+}
 
-  Letter { subject, text: paragraphs.join("\n\n") }
+fn standard_line(category: Str, option: Str, day: Date) -> Text {
+  "{category}: unless you choose, the standard, {option}, applies on {in_words(day)}."
 }
 
 fn late_line(decision: Decision) -> Text {
@@ -45,7 +75,7 @@ fn late_line(decision: Decision) -> Text {
 fn deadline_line(deadline: Deadline) -> Text {
   Deadline { category, option, day, .. } = deadline
   if deadline.kind is :standard_applies {
-    "{category}: unless you choose, the standard, {option}, applies on {in_words(day)}."
+    standard_line(category, option, day)
   } else if deadline.may_close_early {
     "{category}: you can choose {option} until {in_words(day)}, unless the standard is ordered first."
   } else {

@@ -1,4 +1,5 @@
-// Emails each household once a week while a deadline is near, and when their moving date changes.
+// Emails each household once a week while a deadline is near, when their moving date changes, and
+// when a counselor's change leaves them little time before a standard applies.
 import error
 import json { Json }
 import smtp
@@ -7,6 +8,7 @@ import server/backend { Tx }
 import server/jobs
 import server/mail
 import ./access { Pass }
+import ./calendar
 import ./letters { Letter, Occasion }
 import ./mail_settings
 import ./plans { Plan }
@@ -29,13 +31,19 @@ pub fn add_jobs(edit router: backend.Router) {
   router.background(() => Reminders {}.run_calls(database, :one_peer, job => deliver(job.value)))
 }
 
-pub fn announce_new_date(db: State, edit tx: Tx, pass: Pass) {
+pub fn announce(db: State, edit tx: Tx, pass: Pass, occasion: Occasion) {
+  apartment_id = pass.apartment_id()
   for user_id in pass.household(db) {
-    Reminders {}.add(edit tx, user_id, Reminder {
-      apartment_id: pass.apartment_id(),
-      user_id,
-      occasion: :new_date,
-    })
+    Reminders {}.add(edit tx, user_id, Reminder { apartment_id, user_id, occasion })
+  }
+}
+
+// Call this after saving a counselor's change that may have brought a standard's day forward.
+pub fn announce_standard(db: State, edit tx: Tx, pass: Pass, category_id: Str) {
+  (category, countdown) = (pass.category(db, category_id), pass.countdown(db, tx.now))
+  applies_on = calendar.last_day(category.standard().lead_days, countdown.moving_day)
+  if letters.is_pressing(category.stage(countdown), applies_on, countdown) {
+    announce(db, edit tx, pass, :changed_standard(category_id))
   }
 }
 

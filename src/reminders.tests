@@ -1,7 +1,9 @@
 import calls { Edit }
-import server/scenarios { Checkpoint, checkpoint, kill, last_as_reply, start, wait }
+import server/scenarios { Checkpoint, checkpoint, kill, last_as_reply, set_peer, start, wait }
 import ./account { joined, signed_in }
-import ./helpers { add_apartment, furnished_home }
+import ./catalog
+import ./choices
+import ./helpers { Home, add_apartment, furnished_home }
 import ./households
 import ./main { play }
 import ./option { Option }
@@ -175,5 +177,157 @@ test "neither a neighbor nor someone who has left the household gets its emails"
     home.cora.send(home.moving_to("2027-04-20"))
     wait(2h)
     expect ["ruth", "sam", "dana"].map(name => mail_count(since, name)) == [2, 0, 0]
+  })
+}
+
+// ## A standard's day that comes forward
+
+// Monday morning's emails are out.
+fn quiet_home() -> Home {
+  home = furnished_home()
+  wait(2h)
+  home
+}
+
+// What Ruth is emailed within a minute of a change, between the moving day and the link.
+fn news_of(change: fn()) -> List<Text> {
+  wait(1m)
+  since = checkpoint()
+  change()
+  wait(1m)
+  if mail_count(since, "ruth") == 0 { return [] }
+
+  expect mail_count(since, "ruth") == 1
+  lines = ruths_last_mail(since)
+  lines[1..lines.size - 1]
+}
+
+fn set_lead_time(home: Home, option: Str, lead_days: Int) {
+  home.edit_option("Paint", option, it => Option { ..it, lead_days })
+}
+
+const on_march_15 = "Paint: unless you choose, the standard, Warm white, applies on March 15, 2027."
+
+const too_late =
+  "Paint: nothing has been chosen, and the standard, Warm white, can't be ready in time."
+
+test "a household hears at once when a longer lead time brings a standard within 14 days" {
+  play(() => {
+    home = quiet_home()
+    expect news_of(() => set_lead_time(home, "Warm white", 45)).is_empty()
+    expect news_of(() => set_lead_time(home, "Warm white", 46)) == [on_march_15]
+    expect news_of(() => set_lead_time(home, "Warm white", 70)) == [too_late]
+  })
+}
+
+test "a household that has chosen hears nothing of the standard's lead time" {
+  play(() => {
+    home = quiet_home()
+    home.choose("Paint", "Sky blue")
+    for days in [45, 46, 70] {
+      expect news_of(() => set_lead_time(home, "Warm white", days)).is_empty()
+    }
+  })
+}
+
+type Cause = longer_lead_time | another_standard | new_category | undone_choice
+
+test "each of a counselor's four changes is announced just when the standard's day is near or past" {
+  set_time_limit(2m)
+  play(() => {
+    home = quiet_home()
+    (days, told): (Int, List<Text>) = each(
+      (45, []),
+      (46, [on_march_15]),
+      (60, ["Paint: unless you choose, the standard, Warm white, applies on March 1, 2027."]),
+      (61, [too_late]),
+    )
+    expect told == match each(Cause.all) {
+      :longer_lead_time => news_of(() => set_lead_time(home, "Warm white", days))
+      :another_standard => {
+        home.make_free("Paint", "Sky blue")
+        home.make_standard("Paint", "Sky blue")
+        for option in ["Sky blue", "Warm white"] { set_lead_time(home, option, days) }
+        news_of(() => home.make_standard("Paint", "Warm white"))
+      }
+      :new_category => {
+        home.rename("Paint", "Trim")
+        news_of(() => home.add_category("Paint", [Option { name: "Warm white", lead_days: days }]))
+      }
+      :undone_choice => {
+        home.choose("Paint", "Sky blue")
+        set_lead_time(home, "Warm white", days)
+        news_of(() => home.cora.send(Server.choices.withdraw(home.seen("Paint"))))
+      }
+    }
+  })
+}
+
+test "no other change to a standard that's near is announced" {
+  play(() => {
+    home = quiet_home()
+    set_lead_time(home, "Warm white", 61)
+    expect news_of(() => {
+      set_lead_time(home, "Warm white", 60)
+      set_lead_time(home, "Sky blue", 59)
+      home.edit_option("Paint", "Warm white", it => Option { ..it, description: "Matte" })
+      home.make_standard("Paint", "Warm white")
+      home.choose("Paint", "Sky blue")
+      home.ruth.send(Server.choices.withdraw(home.seen("Paint")))
+      home.order("Paint")
+      set_lead_time(home, "Warm white", 70)
+    }).is_empty()
+  })
+}
+
+test "a late standard is announced on moving day, and not after" {
+  play(() => {
+    home = quiet_home()
+    home.cora.send(home.moving_to("2027-03-02"))
+    wait(24h)
+    expect news_of(() => set_lead_time(home, "Warm white", 8)) == [too_late]
+    wait(24h)
+    expect news_of(() => set_lead_time(home, "Warm white", 9)).is_empty()
+  })
+}
+
+test "a standard is announced to the same people as the other emails" {
+  play(() => {
+    (home, _, _, _) = (quiet_home(), joined("sam"), joined("dana"), joined("ida"))
+    for name in ["dana", "ida", "typo"] {
+      home.cora.send(Server.households.add(home.id, name, "{name}@example.com"))
+    }
+
+    home.cora.send(Server.people.set_disabled(id_of(home.cora, "ida"), true))
+    wait(1m)
+    since = checkpoint()
+    set_lead_time(home, "Warm white", 46)
+    wait(1m)
+    expect ["ruth", "dana", "sam", "ida", "typo", "cora"].map(name => mail_count(since, name))
+      == [1, 1, 0, 0, 0, 0]
+  })
+}
+
+test "news of a standard that's held up by the mail relay is sent only if it's still true" {
+  play(() => {
+    home = quiet_home()
+    home.cora.send(home.moving_to("2027-03-22"))
+    wait(1m)
+    set_peer("smtp", :down)
+    set_lead_time(home, "Warm white", 21)
+    meanwhile = each("nothing", "choice", "removal", "moving day")
+    match meanwhile {
+      "choice" => home.choose("Paint", "Sky blue")
+      "removal" => home.cora.send(Server.catalog.remove_category(home.seen("Paint")))
+      "moving day" => home.cora.send(home.moving_to("2027-03-01"))
+      else => {}
+    }
+
+    wait(24h)
+    since = checkpoint()
+    set_peer("smtp", :ok)
+    wait(1h)
+    told = since.outgoing_calls("MAIL ruth@example.com").count(mail => mail.contains(too_late))
+    expect told == if meanwhile == "nothing" { 1 } else { 0 }
   })
 }
