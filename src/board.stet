@@ -53,11 +53,22 @@ fn Overview.new(db: State, pass: Pass, now: Moment) -> Overview {
     name: plan.details.name,
     residents: plan.details.residents,
     moving_day: plan.moving_day,
-    next_deadline: plan.deadlines.first_where(it => it.kind is not :last_day_to_switch)?.day,
+    next_deadline: next_deadline(plan),
     to_choose: standings.count(it => it.stage is :open),
     to_order: standings.count(it => it.stage is :chosen | :defaulted),
     ordered: standings.count(it => it.stage is :ordered),
     late: standings.count(it => it.is_late),
     has_household: not pass.household(db).is_empty(),
   }
+}
+
+// The household's next deadline, or the counselor's own for ordering a choice if that's sooner.
+fn next_deadline(plan: Plan) -> Date? {
+  claim expected.is_next_deadline(result, plan)
+
+  to_choose = plan.deadlines.filter(it => it.kind is not :last_day_to_switch).map(it => it.day)
+  to_order = plan.decisions
+    .filter(it => it.standing.stage is :chosen and it.selected.last_day >= plan.today)
+    .map(it => it.selected.last_day)
+  (to_choose + to_order).min()
 }

@@ -1,7 +1,7 @@
 import test_tabs { css }
 import server/scenarios { wait }
 import ./account { joined }
-import ./helpers { add_apartment, empty_home, furnished_home }
+import ./helpers { Home, add_apartment, empty_home, furnished_home }
 import ./main { play }
 import ./option { Option }
 
@@ -26,6 +26,32 @@ test "the board counts what each apartment needs, and hides past moves until the
     ]
     tab.click("Include past moves")
     expect tab.texts(css(".row-link")) == ["Cedar 7", "Birch 3", "Willow 12"]
+  })
+}
+
+fn next_deadline_shown(home: Home) -> Text { home.cora.open_tab("/").texts(css("tbody tr > *"))[2] }
+
+test "the next deadline counts the last day to order each choice" {
+  play(() => {
+    home = furnished_home()
+    home.choose("Carpet", "Sage wool")
+    home.choose("Paint", "Sky blue")
+    expect next_deadline_shown(home) == "Mar 3 in 2 days"
+    home.order("Carpet")
+    expect next_deadline_shown(home) == "Apr 9 in 39 days"
+    home.order("Paint")
+    expect next_deadline_shown(home) == "None"
+  })
+}
+
+test "a last day to order counts until it's over, and then gives way to the household's" {
+  play(() => {
+    home = furnished_home()
+    home.choose("Carpet", "Sage wool")
+    wait(24h * 2)
+    expect next_deadline_shown(home) == "Mar 3 today"
+    wait(24h)
+    expect next_deadline_shown(home) == "Apr 9 in 36 days"
   })
 }
 

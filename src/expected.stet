@@ -314,10 +314,27 @@ pub spec fn is_true_overview(overview: Overview, db: State, now: Moment) -> Bool
 pub spec fn sums_up(overview: Overview, plan: Plan) -> Bool {
   overview.id == plan.id
     and overview.moving_day == plan.moving_day
+    and is_next_deadline(overview.next_deadline, plan)
     and overview.to_choose == plan.decisions.count(it => it.standing.stage is :open)
     and overview.to_order == plan.decisions.count(it => it.standing.stage is :chosen | :defaulted)
     and overview.ordered == plan.decisions.count(it => it.standing.stage is :ordered)
     and overview.late == plan.decisions.count(it => it.standing.is_late)
+}
+
+// Whether something has to be chosen or ordered by this day, or a standard applies on it.
+spec fn is_deadline(day: Date, plan: Plan) -> Bool {
+  (any it in plan.deadlines { it.day == day and it.kind is not :last_day_to_switch })
+    or any it in plan.decisions {
+      it.standing.stage is :chosen and it.selected.last_day == day and plan.today <= day
+    }
+}
+
+pub spec fn is_next_deadline(shown: Date?, plan: Plan) -> Bool {
+  opaque
+
+  (if shown is some(next) { is_deadline(next, plan) }) and every day: Date {
+    if is_deadline(day, plan) { shown is some(next) and next <= day }
+  }
 }
 
 pub spec fn is_true_line(line: Line, db: State, now: Moment) -> Bool {
