@@ -42,6 +42,7 @@ test "only a counselor can tell what a resident's email address is" with scenari
     posing = Home { ..home, cora: home.ruth }
     expect posing.edit_option("Paint", "Sky blue", it => Option { ..it, lead_days: 1 }) fails e
       and e.kind is :forbidden
+    expect posing.make_standard("Paint", "Warm white") fails e and e.kind is :forbidden
     expect posing.order("Paint") fails e and e.kind is :forbidden
     expect posing.moving_to("2027-06-01") fails e and e.kind is :forbidden
   })
