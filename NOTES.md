@@ -1,7 +1,7 @@
 # Notes
 
 ## Open questions
-The brief is silent on these. Each has the answer that the app gives today.
+The owner hasn't settled these. Each has the answer that the app gives today.
 
 - **Can an order be backdated?** No. It counts from the day that it's marked, so mark it on the day that it's placed. A standard that applies on a Saturday, and is marked on Monday, is therefore flagged as two days late.
 - **May a choice be undone when an earlier release saved the standard with a higher price?** Yes, and the household then owes that price, which their screen shows. The history has the undo. Refusing it would break the rule that a counselor can undo a choice until it's ordered. To rule this out, lower those standards to nothing.
@@ -50,6 +50,8 @@ The brief is silent on these. Each has the answer that the app gives today.
 - A copy of another apartment's options doesn't follow later edits.
 - On Mondays at about 9:00, a household is emailed if something is late, or a category with no choice has a deadline within 14 days. That stops after moving day. They're also emailed when the date changes.
 - A household is emailed at once when a counselor lengthens a standard's lead time, sets another standard, adds a category or undoes a choice, if that category is left with no choice or order, and its standard's day is past or at most 14 days away. The email names the standard, and gives its day or says that it's late. It's never sent after moving day, and the counselor isn't asked to confirm.
+- An email says what's true when it's sent. So one about a standard that was held up is dropped if it no longer applies, as when the household has since chosen.
 - Someone who is disabled, or hasn't accepted their invitation, gets none of these emails.
 - The board's "Next deadline" is the earliest, from today on, of the last days to choose, the days that standards apply, and the last day to order each choice that isn't ordered yet. A last day to switch doesn't count.
+- A corrected time zone doesn't start a resident's count again. It belongs to whichever day their latest choice or undo now falls on.
 - The history begins with an apartment's latest 200 entries, and shows 200 older ones at each request.

@@ -2,10 +2,10 @@
 
 A web app in which new residents of a retirement village choose their carpets, paint and fittings. Each option's deadline is counted back from their own moving day.
 
-- **Residents,** and relatives who help them, choose at their own pace. They see what slips out of reach next and when each standard applies, and get an email when a deadline is near.
+- **Residents,** and relatives who help them, choose at their own pace. They see what slips out of reach next and when each standard applies, and get an email when a deadline is near, or a counselor brings a standard's day close.
 - **Counselors** list each apartment's options, work through what's to be ordered, and preview what another moving date would rule out before they change it.
 
-NOTES.md has the rules, and the questions that the brief left open.
+NOTES.md has the rules, and the questions that are still open.
 
 ## Starting it
     ADMIN_EMAIL=you@example.com ADMIN_PASSWORD=a-long-password stet run --watch
@@ -21,22 +21,25 @@ Run `stet prove --thorough` and `stet test --thorough --scripts`.
 These hold for every mutation and job, including any that's added later, and are checked again on each save (src/rules.stet, and the type in src/category.stet). No change may skip their proof.
 - Each category has one standard option, and starts with no choice or order.
 - A choice is saved only while its lead time fits before moving day. A resident can undo one only while the standard fits.
-- A category's standard is switched only to an option that fits, or that's no slower than the old one. A standard can still become late in other ways, which NOTES.md lists.
-- A choice says who really made it, and on which day. No edit of the options, order or cancellation clears or switches it. A counselor can still undo it on purpose, and the history then says so.
+- A category's standard is switched only to an option that fits, or that's no slower than the old one. A standard can still become late in other ways, such as a longer lead time.
+- A new standard costs nothing, and no standard's price is raised. So while nothing is chosen in a category, what's owed for it never rises. Undoing a choice can still go back to a standard that an earlier release saved with a price.
+- A choice says who really made it, and on which day. No edit of the options, order or cancellation clears or switches it, and choosing the same again leaves it as it is. A counselor can still undo it on purpose, and the history then says so.
+- Each time that a resident changes an apartment's choices, their tally for the day goes up by one, and never past 100. Nobody else adds to it, and nothing lowers it that day.
 - With nothing chosen, the standard isn't ordered before the day that it applies.
 - A new order is dated today. Its option and date don't change while it stands, and no edit of the options places or cancels one.
 - A new moving date alters no choice or order, and is never in the past.
-- An option that's chosen or ordered keeps its name and the figure of its price, though not the currency, and goes only when its apartment does. An apartment isn't removed while an order is on its way, and leaves no options, history or household behind.
+- An option that's chosen or ordered changes in nothing but its lead time, though an admin can relabel the currency, and goes only when its apartment does. An apartment isn't removed while an order is on its way, and leaves no options, history or household behind.
 - A resident changes nothing about an apartment's options but the choice, and only in their own household. Only counselors change apartments and households, and only admins the settings.
-- Each choice, undo, order, cancellation, new standard and new moving date adds an entry to the history that says so. Every entry has the real person and time, and none is changed while the apartment is there.
+- Each choice, undo, order, cancellation, new standard and new moving date adds an entry to the history that says so, as does a new name for a category with a choice or an order. Every entry has the real person and time, and none is changed while the apartment is there.
 
 ### Proved of what the server answers
 These are claims on today's queries and mutations themselves, so a new one needs its own. src/expected.stet says what each reply has to hold.
 - **An apartment's plan** has each of its categories and options. The stage, the late flag, the number of days late, the ready day, each last day, what's in reach and the extra cost are right for the saved data. It has every coming deadline and no false one, with the nearest first. With nothing chosen or ordered, the standard is among them until its own day is over. A last day to choose or switch is marked if an order could cut it short, as the saved data stands.
 - **A preview** has every option that the new date would rule out, leave late, apply by default or bring back, and no other, with the right number of days late. A counselor gets one for any date from today to under five years ahead, and for no other.
-- **The board** has just the apartments that the person may see, with the right counts of what's to choose, to order, ordered and late. **The list of orders** has just what's due and what's on its way, with the same figures as the plans.
+- **The board** has just the apartments that the person may see, with the right counts of what's to choose, to order, ordered and late, and the right next deadline. **The list of orders** has just what's due and what's on its way, with the same figures as the plans.
+- **The history** always answers the household and counselors. Each reply has that apartment's entries in their own words, skips none, and says so if there are older ones. So asking again from the last one reaches them all. They're in the order of their ids, and that this is the newest first is only tested.
 - **An old screen is refused.** Choosing, undoing, ordering, canceling, setting the standard, and removing an option or a category succeed only if what the screen said of that category is still true (NOTES.md lists what counts). So an order is of the option that was shown, and exactly as late as was shown. A date is changed only if its preview is still true, and an apartment is removed only if the screen had its moving day and each of its categories as they are.
-- **An up-to-date screen is obeyed.** A choice, undo, order or cancellation that the rules allow is accepted, and does what was asked.
+- **An up-to-date screen is obeyed.** A choice, undo, order or cancellation that the rules allow is accepted, and does what was asked. Repeating a choice or a standard adds no entry, and a repeated choice is accepted even at the day's limit.
 - **A stranger learns nothing.** Asking for another household's plan, history or people, or choosing or undoing for it, always gets the same refusal, whether or not the apartment exists (src/privacy.stet).
 
 The compiler also checks that only the rules can look inside an apartment's details, options or history without a pass, and it's proved that a pass goes only to counselors and the household.
@@ -48,13 +51,14 @@ They take today's date as `Village.date_at` gives it. They trust Stet's store, a
 - Working out today's date in the village's time zone, which all the rules about time rely on.
 - That a counselor's valid change to the options, an apartment, its household or its moving date is accepted, and that the board and the list of orders answer at all.
 - That residents are refused the counselors' queries, and that no other reply or email gives away a neighbor's choice or moving date.
-- The order of options, of the board and of the list of orders; the board's next deadline; and that no deadline, or line of a preview or a list, comes twice.
+- The order of options, of the board and of the list of orders; and that no deadline, or line of a preview or a list, comes twice.
 - That a screen sends back all that a decision depends on (src/old_screens.tests).
-- The names of apartments and people in a reply, its currency, and the day that it gives for a choice.
-- Listing the history and the household, the entry for a new lead time, and that there's no entry for a call that was refused.
-- Accounts, emails and every screen; and races, lost replies and restarts.
+- The names of apartments and people in a reply, its currency, and the day that it gives for a choice or an entry.
+- That a standard which was saved with a price keeps it until it's lowered.
+- Listing the household, the entry for a new lead time, and that there's no entry for a call that was refused.
+- Accounts, every screen, and the emails, including when one is sent about a standard; and races, lost replies and restarts.
 
-Only checked at run time: that a form doesn't save over someone else's edit, and that an apartment hasn't been renamed since the screen that removes it was drawn.
+Only checked at run time: that an entry is added to the history only when something about its apartment changes, that a form doesn't save over someone else's edit, and that an apartment hasn't been renamed since the screen that removes it was drawn.
 
 ## Reading the code
 Start with src/calendar.stet and src/category.stet, which have the deadlines. src/state.stet is what's saved, src/access.stet says who may see it, and src/expected.stet what they're told. The page starts in site/src/app.stet.
