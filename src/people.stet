@@ -72,7 +72,13 @@ Invitation is backend.Change {
 export mutation withdraw(staff: Staff, edit db: State, edit tx: Tx, id: Text) {
   members.withdraw_invitation(edit tx, id, members.as_staff(staff), database)
   db.names.remove(id)
+  spec earlier = db.households
   for key in db.households.all().keys() {
+    // Nobody joins a household here.
+    invariant every other: (Text, Text) {
+      db.households.row(other) is none or db.households.row(other) == earlier.row(other)
+    }
+
     if key.1 == id { db.households.remove(key) }
   }
 }
