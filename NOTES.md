@@ -3,14 +3,13 @@
 ## Open questions
 The owner hasn't settled these. Each has the answer that the app gives today.
 
-- **Can an order be backdated?** No. It counts from the day that it's marked, so mark it on the day that it's placed. A standard that applies on a Saturday, and is marked on Monday, is therefore flagged as two days late.
 - **May a choice be undone when an earlier release saved the standard with a higher price?** Yes, and the household then owes that price, which their screen shows. The history has the undo. Refusing it would break the rule that a counselor can undo a choice until it's ordered. To rule this out, lower those standards to nothing.
 
 ## Rules that always hold
 
 ### Who may see and do what
 - A **resident** sees only the apartments whose household they're in, and chooses only for those. A household can have several people, such as a couple and their daughter.
-- A **counselor** sees every apartment. Only a counselor lists options, marks the standard, sets a moving date, changes a household, and marks or cancels an order. They can also record a choice for a resident.
+- A **counselor** sees every apartment. Only a counselor lists options, marks the standard, sets a moving date, changes a household, marks or cancels an order, changes its promised day, and marks it as installed or undoes that. They can also record a choice for a resident.
 - An **admin** is a counselor who also gives out roles. Only an admin changes the village's settings.
 - Anyone else who has an account sees no apartment.
 
@@ -28,30 +27,41 @@ The owner hasn't settled these. Each has the answer that the app gives today.
 - A new category, even a copy of another apartment's, has no choice or order.
 - Nothing is ordered for a resident who hasn't chosen, until the day that the standard applies.
 - Once an option is ordered, nobody can replace it, however old their screen is. A counselor has to cancel the order first.
-- An order is dated the day that it's marked. No edit of the options places or cancels one.
-- An apartment can be removed only when no order is on its way. Its choices, past orders, household and history go with it.
+- An order is dated today, or up to 7 days back. It's never backdated to before its choice or, with nothing chosen, its standard's day.
+- No edit of the options places, cancels, promises or installs an order.
+- A promised day is from today to 730 days ahead when it's given. While an order has one, that's its ready day, whatever the lead time. Canceling the order drops it.
+- Every order stays on the Orders screen until a counselor marks it as installed or cancels it.
+- No screen or email gives a day that has passed as when an order will be ready.
+- Nothing shows as installed unless a counselor marked it, on a day from the order's own to today. Its option, order day, promise and installed day then change only if a counselor undoes the mark, which puts the order back with its promise.
+- An installed order is never flagged, counted, previewed or emailed as late.
+- An apartment can be removed only when all its orders are installed or canceled. Its choices, past orders, household and history go with it.
 - A change of moving date never removes or alters a choice or an order. An order that will be ready after the new date is flagged as late.
 - An option that's chosen or ordered can't be removed, and stays what the household saw, apart from its lead time. Its name, price, description, color and texture are fixed.
 - A moving date is never set in the past.
-- Choosing, undoing a choice, ordering, canceling, setting another standard and changing the date each add an entry to the apartment's history, which says what was done. So does renaming a category that has a choice or an order, and that entry gives both names.
-- Choosing what's already chosen, or marking the standard that's already marked, changes nothing and adds no entry. It's refused wherever a first such call would be, as after an order or from an old screen.
+- Choosing, undoing a choice, ordering, canceling, changing a promise, installing, undoing that, setting another standard and changing the date each add an entry to the apartment's history, which says what was done. One about placing, promising or installing gives the day that it's about. So does renaming a category that has a choice or an order, and that entry gives both names.
+- Choosing what's already chosen, marking the standard that's already marked, or repeating a promise changes nothing and adds no entry. It's refused wherever a first such call would be, as from an old screen.
 - An entry names whoever made the change, and when. An apartment's history is never rewritten.
 - Every entry in an apartment's history can be read by its household, newest first.
 
 ## Other rules
 - An option's last day is moving day less its lead time, and lasts until midnight in the village's time zone.
 - An order closes a category's other options, even before their last days are over. The list of what's coming up and the emails warn of that wherever it could happen.
-- An order is ready on the day it was marked as ordered plus its lead time. A counselor can still edit that lead time, as for a supplier's delay.
-- Canceling an order keeps the resident's choice. Ordering again counts from that day.
-- Choosing, ordering, removing and changing the date are refused if what they depend on has changed since the screen showed it. For a category, that's its name, what's selected, its stage, its order, how many days late it is, the standard, and each option's name, price, description, swatch, last day and whether it's in reach. For removing an apartment, it's the name, who is moving in, the moving day and every category, but not the household's accounts.
+- An order with no promise is ready on the day it was placed plus its lead time. A counselor can still edit that lead time, as for a supplier's delay.
+- After its ready day, an order that isn't installed is past due. For lateness it then counts as ready today.
+- Among the orders on their way, those that are past due come first, by their ready days. Late ones are next, and then the rest.
+- An order can always be dated today, even if a corrected time zone has left its choice dated tomorrow.
+- Canceling an order keeps the resident's choice. Ordering again counts from the new order's day.
+- Choosing, ordering, promising, installing, undoing any of those, removing and changing the date are refused if what they depend on has changed since the screen showed it. For a category, that's its name, what's selected, its stage, its order with any promised or installed day, how many days late it is, the standard, and each option's name, price, description, swatch, last day and whether it's in reach. For removing an apartment, it's the name, who is moving in, the moving day and every category, but not the household's accounts.
 - A lead time is 0 to 730 days, and a moving date is less than five years away.
 - The extra cost adds up what's chosen, and the standard wherever nothing is.
 - The currency is only a label, which an admin may correct. That converts no price.
 - A copy of another apartment's options doesn't follow later edits.
 - On Mondays at about 9:00, a household is emailed if something is late, or a category with no choice has a deadline within 14 days. That stops after moving day. They're also emailed when the date changes.
-- A household is emailed at once when a counselor lengthens a standard's lead time, sets another standard, adds a category or undoes a choice, if that category is left with no choice or order, and its standard's day is past or at most 14 days away. The email names the standard, and gives its day or says that it's late. It's never sent after moving day, and the counselor isn't asked to confirm.
-- An email says what's true when it's sent. So one about a standard that was held up is dropped if it no longer applies, as when the household has since chosen.
+- A household is emailed at once when a counselor lengthens a standard's lead time, sets another standard, adds a category, undoes a choice or cancels an order, if that category is left with no choice or order, and its standard's day is past or at most 14 days away. The email names the standard, and gives its day or says that it's late. It's never sent after moving day, and the counselor isn't asked to confirm.
+- A household is emailed at once when a promise, a lead time or an undone installation changes how many days late an order is. The email says when it's now expected, or that it's past due, and whether that's in time. It's never sent after moving day.
+- An email says what's true when it's sent. So one that was held up is dropped if it no longer applies, as when the household has since chosen, or the order has been installed or canceled.
 - Someone who is disabled, or hasn't accepted their invitation, gets none of these emails.
+- The board counts installed orders apart from "Ordered", and keeps a past move while it has an order that isn't installed.
 - The board's "Next deadline" is the earliest, from today on, of the last days to choose, the days that standards apply, and the last day to order each choice that isn't ordered yet. A last day to switch doesn't count.
 - A corrected time zone doesn't start a resident's count again. It belongs to whichever day their latest choice or undo now falls on.
 - The history begins with an apartment's latest 200 entries, and shows 200 older ones at each request.
