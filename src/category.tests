@@ -32,10 +32,10 @@ test "an option can be chosen on its last day, and not after" {
 
 test "the standard applies on its last day, when it can still be ordered in time" {
   var category = carpet()
-  expect category.order(on("2027-03-30")) fails e
+  expect category.order(day("2027-03-30"), on("2027-03-30")) fails e
     and e.message == "Nothing has been chosen, and the standard doesn't apply until March 31, 2027."
   expect category.stage(on("2027-03-31")) is :defaulted
-  category.order(on("2027-03-31"))
+  category.order(day("2027-03-31"), on("2027-03-31"))
   expect category.days_late(on("2027-04-15")) == 0
 }
 
@@ -44,7 +44,7 @@ test "a quicker option can be chosen after the standard applies, until that's or
   category.choose("vinyl", "ruth", on("2027-04-05"))
 
   category = carpet()
-  category.order(on("2027-03-31"))
+  category.order(day("2027-03-31"), on("2027-03-31"))
   expect category.choose("vinyl", "ruth", on("2027-04-05")) fails e
     and e.message.starts_with("Oatmeal loop has already been ordered.")
 }
@@ -59,10 +59,17 @@ test "a choice that isn't ordered in time is kept, and gets later each day" {
 test "an order is late only if moving day comes before it's ready" {
   var category = carpet()
   category.choose("wool", "ruth", on("2027-03-01"))
-  category.order(on("2027-03-02"))
+  category.order(day("2027-03-02"), on("2027-03-02"))
   expect category.ready_day(day("2027-04-01")) == day("2027-04-21")
   expect category.days_late(on("2027-04-01", moving_day: "2027-04-21")) == 0
   expect category.days_late(on("2027-04-01", moving_day: "2027-04-20")) == 1
+}
+
+test "an order can be dated today, though a corrected time zone has left its choice dated tomorrow" {
+  var category = carpet()
+  category.choose("wool", "ruth", on("2027-03-02"))
+  expect category.order(day(each("2027-02-28", "2027-03-02")), on("2027-03-01")) fails _
+  expect category.order(day("2027-03-01"), on("2027-03-01")) succeeds
 }
 
 test "a slower standard has to fit, but a late one can give way to one that's less late" {

@@ -106,7 +106,7 @@ test "an old screen can't order something that has become later than it showed" 
     home.choose("Carpet", "Sage wool")
     home.cora.send(home.moving_to("2027-04-27"))
     expect home.outcome("Carpet") == "Sage wool: chosen, 1 late"
-    ordering = Server.orders.place(home.seen("Carpet"))
+    ordering = home.ordering("Carpet")
 
     match each(Setback.all) {
       :earlier_move => home.cora.send(home.moving_to("2027-03-20"))
@@ -299,7 +299,7 @@ test "only a counselor places or cancels an order, and not before there's someth
     expect home.order("Paint") fails e
       and e.message.ends_with("doesn't apply until April 23, 2027.")
     home.choose("Paint", "Sky blue")
-    expect home.ruth.send(Server.orders.place(home.seen("Paint"))) fails e and e.kind is :forbidden
+    expect home.ruth.send(home.ordering("Paint")) fails e and e.kind is :forbidden
     home.order("Paint")
     expect home.ruth.send(Server.orders.cancel(home.seen("Paint"))) fails e and e.kind is :forbidden
     home.cora.send(Server.orders.cancel(home.seen("Paint")))
@@ -313,7 +313,7 @@ test "if a resident switches just as the counselor orders, exactly one of them s
     home.choose("Carpet", "Sage wool")
     racers = [
       (copy home.ruth, home.choosing("Carpet", "Quick vinyl")),
-      (copy home.cora, Server.orders.place(home.seen("Carpet"))),
+      (copy home.cora, home.ordering("Carpet")),
     ]
     won = simulate(
       only: [],
@@ -349,12 +349,13 @@ test "an order is saved once and lasts, even if the server crashes or its disk f
     home = furnished_home()
     home.choose("Carpet", "Sage wool")
     (same_call, ordering) =
-      (home.cora.with_header("idempotency-key", "k1"), Server.orders.place(home.seen("Carpet")))
+      (home.cora.with_header("idempotency-key", "k1"), home.ordering("Carpet"))
     _ = simulate(() => same_call.post_call(ordering))
     same_call.send(ordering)
     kill()
     start([])
     expect home.outcome("Carpet") == "Sage wool: ordered"
-    expect home.actions() == ["ordered Sage wool for Carpet", "chose Sage wool for Carpet"]
+    expect home.actions()
+      == ["ordered Sage wool for Carpet on March 1, 2027", "chose Sage wool for Carpet"]
   })
 }

@@ -65,6 +65,17 @@ pub spec fn stage(category: Category, dates: Countdown) -> Stage {
   }
 }
 
+pub spec fn can_date_order(category: Category, day: Date, dates: Countdown) -> Bool {
+  (given, today) = (day.day_number(), dates.today.day_number())
+  first = if category.choice is some(choice) {
+    choice.made_on.day_number()
+  } else {
+    last_day(category, category.standard_id, dates)
+  }
+
+  given == today or max(first, today - 7) <= given < today
+}
+
 pub spec fn is_true_offer(offer: Offer, category: Category, dates: Countdown) -> Bool {
   category.options.get(offer.id) == offer.option
     and offer.last_day.day_number() == last_day(category, offer.id, dates)

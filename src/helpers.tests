@@ -92,7 +92,12 @@ pub fn Home.choosing(self, category: Str, option: Str) -> ExportCall<()> {
 
 pub fn Home.choose(self, category: Str, option: Str) { @ruth.send(@choosing(category, option)) }
 
-pub fn Home.order(self, category: Str) { @cora.send(Server.orders.place(@seen(category))) }
+// The order is dated today, unless it's given a day.
+pub fn Home.ordering(self, category: Str, on: Str? = none) -> ExportCall<()> {
+  Server.orders.place(@seen(category), on.map(text => day(text)) else @plan().today)
+}
+
+pub fn Home.order(self, category: Str, on: Str? = none) { @cora.send(@ordering(category, on: on)) }
 
 pub fn Home.rename(self, category: Str, name: Str) {
   id = @decision(category).id

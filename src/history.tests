@@ -30,7 +30,7 @@ test "the history says who did what, and leaves out what was refused" {
       "cora canceled the order of Sky blue for Paint. Mar 2, 2027",
       "cora changed moving day from April 30, 2027 to May 7, 2027. Mar 2, 2027",
       "cora changed the days that Sky blue takes from 21 to 25. Mar 2, 2027",
-      "cora ordered Sky blue for Paint. Mar 2, 2027",
+      "cora ordered Sky blue for Paint on March 2, 2027. Mar 2, 2027",
       "ruth chose Sky blue for Paint. Mar 1, 2027",
     ]
   })
@@ -109,7 +109,7 @@ test "a household can reach its first choice behind 250 later ones" {
     lines = whole_history(home.residents_tab("history"))
     expect lines.size == 253
     expect lines[251..]
-      == ["cora ordered Sage wool for Carpet.", "ruth chose Sage wool for Carpet."]
+      == ["cora ordered Sage wool for Carpet on March 1, 2027.", "ruth chose Sage wool for Carpet."]
   })
 }
 

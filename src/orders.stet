@@ -2,7 +2,9 @@
 import calls { Seen }
 import time { Date }
 import server/backend { Now, Staff, Tx, User }
+import ../share/lateness
 import ./access { Pass }
+import ./calendar { in_words }
 import ./decisions { Decision, Standing }
 import ./expected
 import ./history
@@ -120,26 +122,41 @@ fn is_to_order(decision: Decision, today: Date) -> Bool {
   }
 }
 
-export mutation place(counselor: Staff, edit db: State, edit tx: Tx, seen: Seen<Standing>) {
+export mutation place(
+  counselor: Staff,
+  edit db: State,
+  edit tx: Tx,
+  seen: Seen<Standing>,
+  day: Date,
+) {
   claim succeeds
     == (expected.is_up_to_date(seen.value, old db, User.of_staff(counselor), tx.now)
-      and (seen.value.stage is :chosen | :defaulted))
+      and (seen.value.stage is :chosen | :defaulted)
+      and expected.category_of(old db, seen.value) is some(was)
+      and expected.countdown(old db, seen.value.apartment_id, tx.now) is some(dates)
+      and expected.can_date_order(was, day, dates))
 
   // Nobody orders something other than what they saw, or later than they were warned.
   claim if succeeds {
     expected.category_of(db, seen.value) is some(kept)
       and expected.countdown(db, seen.value.apartment_id, tx.now) is some(dates)
-      and kept.ordered_on == dates.today
+      and kept.ordered_on == day
       and expected.selected_id(kept) == seen.value.selected_id
-      and expected.days_late(kept, dates) == seen.value.days_late
+      and expected.days_late(kept, dates) <= seen.value.days_late
+      and (day != dates.today or expected.days_late(kept, dates) == seen.value.days_late)
+      and every it in seen.value.terms {
+        if it.option_id == seen.value.selected_id {
+          expected.days_late(kept, dates) == lateness.if_ordered(day, it.last_day)
+        }
+      }
   }
 
   pass = access.counselor_pass(db, counselor, seen.value.apartment_id)
   saved = decisions.change(edit db, pass, tx.now, seen, (category, countdown) => {
-    category.order(countdown)
+    category.order(day, countdown)
   })
 
-  history.record(edit db, edit tx, pass, "ordered {saved.selection_in_words()}")
+  history.record(edit db, edit tx, pass, "ordered {saved.selection_in_words()} on {in_words(day)}")
 }
 
 export mutation cancel(counselor: Staff, edit db: State, edit tx: Tx, seen: Seen<Standing>) {

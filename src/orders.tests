@@ -1,6 +1,6 @@
 import test_tabs { css }
 import server/scenarios { becomes_true, wait }
-import ./helpers { Home, add_apartment, empty_home, furnished_home }
+import ./helpers { Home, add_apartment, day, empty_home, furnished_home }
 import ./households
 import ./main { play }
 import ./option { Option }
@@ -18,6 +18,7 @@ test "a counselor works through the orders, the most urgent first" {
     ]
 
     tab.click("Mark ordered: Sky blue for Willow 12")
+    tab.click("Mark as ordered")
     expect tab.texts(css("[aria-label='On its way'] tbody tr"))
       == ["Sky blue Paint Willow 12 Ordered Placed Mar 1 Mar 22 Cancel order"]
 
@@ -79,6 +80,7 @@ test "a counselor is stopped once if the resident has just switched" {
     home.choose("Carpet", "Quick vinyl")
     expect becomes_true(15s, () => tab.is_visible("Mark ordered: Quick vinyl for Willow 12"))
     tab.click("Mark ordered: Quick vinyl for Willow 12")
+    tab.click("Mark as ordered")
     expect tab.has_text(css("body"), "has changed since")
     expect home.outcome("Carpet") == "Quick vinyl: chosen"
   })
@@ -89,8 +91,9 @@ test "an order goes through without a complaint, whatever the network does" {
     home = furnished_home()
     home.choose("Paint", "Sky blue")
     tab = home.counselors_tab("summary")
-    tab.set_network(each(:lost_request(1), :lost_reply(1), :repeat(5s)))
     tab.click("Mark ordered: Sky blue for Willow 12")
+    tab.set_network(each(:lost_request(1), :lost_reply(1), :repeat(5s)))
+    tab.click("Mark as ordered")
     wait(45s)
     expect home.outcome("Paint") == "Sky blue: ordered"
     expect not tab.has_text(css("body"), "already been ordered")
@@ -139,5 +142,53 @@ test "a long list of orders comes in pages" {
     expect tab.count(css("[aria-label='To order'] tbody tr")) == 25
     tab.click("Next page")
     expect tab.texts(css("[aria-label='To order'] .with-swatch small")) == ["Room 26"]
+  })
+}
+
+// ## The day it was placed
+
+test "an order that's marked the morning after its last day can be dated that day" {
+  play(() => {
+    home = furnished_home()
+    home.choose("Carpet", "Sage wool")
+    wait(24h * 3)
+    tab = home.cora.open_tab("/orders")
+    tab.click("Mark ordered: Sage wool for Willow 12")
+    expect tab.value("Placed on") == "2027-03-04"
+    expect tab.is_visible("It will be ready 1 day after moving day.")
+
+    tab.type("Placed on", "2027-02-28")
+    tab.click("Mark as ordered")
+    expect tab.is_visible("The order can't be dated before the choice was made, on March 1, 2027.")
+    tab.type("Placed on", "2027-03-05")
+    tab.click("Order it anyway")
+    expect tab.is_visible("Date the order today, or up to 7 days back.")
+
+    tab.type("Placed on", "2027-03-03")
+    expect not tab.has_text(css("dialog"), "after moving day")
+    tab.click("Mark as ordered")
+    expect home.outcome("Carpet") == "Sage wool: ordered"
+    expect home.decision("Carpet").ready_day == day("2027-04-30")
+    expect home.residents_tab("history").texts(css(".history li")) == [
+      "cora ordered Sage wool for Carpet on March 3, 2027. Mar 4, 2027",
+      "ruth chose Sage wool for Carpet. Mar 1, 2027",
+    ]
+  })
+}
+
+test "a standard's order can be dated back to its own day, and by no more than a week" {
+  play(() => {
+    home = furnished_home()
+    wait(24h * 7)
+    expect home.order("Carpet", on: "2027-03-04") fails e
+      and e.message == "The order can't be dated before the standard applied, on March 5, 2027."
+    home.order("Carpet", on: "2027-03-05")
+    expect home.outcome("Carpet") == "Oatmeal loop: ordered"
+
+    wait(24h * 5)
+    home.cora.send(Server.orders.cancel(home.seen("Carpet")))
+    expect home.order("Carpet", on: "2027-03-05") fails e and e.message.contains("7 days back")
+    home.order("Carpet", on: "2027-03-06")
+    expect home.outcome("Carpet") == "Oatmeal loop: ordered, 1 late"
   })
 }

@@ -1,4 +1,5 @@
 // The rules that every change to the saved data has to follow. State.rules names and enforces each.
+import time
 import server/private_rows { Private }
 import server/saved_state { Tx }
 import ./calendar { Countdown }
@@ -166,10 +167,20 @@ pub fn orders_wait_for_residents(before: State, after: State, tx: Tx) -> Bool {
 }
 
 // How late an order is rests on this date.
-pub fn orders_are_dated_today(before: State, after: State, tx: Tx) -> Bool {
-  after.categories.all_changes(before.categories, (_, old_row, new_row) => {
-    day = opened(new_row else return true).ordered_on else return true
-    (old_row is some(was) and opened(was).ordered_on == day) or day == after.village.date_at(tx.now)
+pub fn orders_are_dated_fairly(before: State, after: State, tx: Tx) -> Bool {
+  after.categories.all_changes(before.categories, (key, old_row, new_row) => {
+    now = opened(new_row else return true)
+    day = now.ordered_on else return true
+    if old_row is some(was) and opened(was).ordered_on == day { return true }
+
+    Countdown { today, moving_day } = countdown_for(after, key.0, tx) else return false
+    was_settled = if now.choice is some(choice) {
+      choice.made_on <= day
+    } else {
+      time.days_between(day, moving_day) <= now.standard().lead_days
+    }
+
+    day == today or (was_settled and 0 < time.days_between(day, today) <= 7)
   })
 }
 
@@ -267,7 +278,8 @@ fn decision_in_words(was: Category, now: Category) -> Text? {
   if now.choice != was.choice {
     if now.choice is none { "undid the choice for {now.name}" } else { "chose {selection}" }
   } else if now.ordered_on != was.ordered_on {
-    if now.ordered_on is none { "canceled the order of {selection}" } else { "ordered {selection}" }
+    day = now.ordered_on else return "canceled the order of {selection}"
+    "ordered {selection} on {calendar.in_words(day)}"
   } else if now.standard_id != was.standard_id {
     "made {now.standard().name} the standard for {now.name}"
   } else {

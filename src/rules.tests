@@ -284,7 +284,7 @@ test "the standard isn't ordered before it applies" {
   expect broken_by(
     :counselor,
     db => db.put_category(neighbors_key, ordered(carpet())),
-    entry: "ordered Oatmeal loop for Carpet",
+    entry: "ordered Oatmeal loop for Carpet on March 1, 2027",
     under: "aspen",
   ) is none
   expect broken_by(:counselor, db => db.put_category(open_key, ordered(carpet()))) == rule
@@ -307,17 +307,27 @@ test "an order is never replaced" {
   }
 }
 
-test "a new order is dated today" {
-  today = ordered(chosen("wool"), on: "2027-03-10")
+test "an order is backdated at most 7 days, and not to before its choice or its standard's day" {
+  rule = "an order is backdated at most 7 days, and not to before its choice or its standard's day"
+
+  // The wool was chosen on March 1, and the standard applies on March 31.
+  (key, category, today, allowed, refused) = each(
+    (chosen_key, chosen("wool"), "2027-03-10", "2027-03-10", "2027-03-11"),
+    (chosen_key, chosen("wool"), "2027-03-10", "2027-03-03", "2027-03-02"),
+    (chosen_key, chosen("wool"), "2027-03-04", "2027-03-01", "2027-02-28"),
+    (open_key, carpet(), "2027-04-02", "2027-03-31", "2027-03-30"),
+  )
   expect broken_by(
     :counselor,
-    db => db.put_category(chosen_key, today),
-    on: "2027-03-10",
-    entry: "ordered Sage wool for Carpet",
+    db => db.put_category(key, ordered(category, on: allowed)),
+    on: today,
+    entry: "ordered {category.selection_in_words()} on {calendar.in_words(day(allowed))}",
   ) is none
-  misdated = ordered(chosen("wool"), on: each("2027-03-01", "2027-03-09", "2027-03-11"))
-  expect broken_by(:counselor, db => db.put_category(chosen_key, misdated), on: "2027-03-10")
-    == "a new order is dated today"
+  expect broken_by(
+    :counselor,
+    db => db.put_category(key, ordered(category, on: refused)),
+    on: today,
+  ) == rule
 }
 
 test "no other edit places or cancels an order" {
@@ -388,7 +398,7 @@ test "each choice, order and new standard is in the history" {
     (open_key, chosen("vinyl"), "chose Quick vinyl for Carpet"),
     (chosen_key, chosen("vinyl"), "chose Quick vinyl for Carpet"),
     (chosen_key, carpet(), "undid the choice for Carpet"),
-    (chosen_key, ordered(chosen("wool")), "ordered Sage wool for Carpet"),
+    (chosen_key, ordered(chosen("wool")), "ordered Sage wool for Carpet on March 1, 2027"),
     (ordered_key, chosen("wool"), "canceled the order of Sage wool for Carpet"),
     (
       open_key,

@@ -182,8 +182,10 @@ pub State is saved_state.Stored {
     )
     proved require kept_tallies
 
-    kept_order_dates =
-      tx.keeps_rule("a new order is dated today", rules.orders_are_dated_today(before, after, tx))
+    kept_order_dates = tx.keeps_rule(
+      "an order is backdated at most 7 days, and not to before its choice or its standard's day",
+      rules.orders_are_dated_fairly(before, after, tx),
+    )
     proved require kept_order_dates
 
     kept_intents = tx.keeps_rule(

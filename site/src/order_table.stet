@@ -8,6 +8,7 @@ import widgets/toasts
 import ../../src/decisions { Decision }
 import ../../src/option { Money }
 import ../../src/orders { Line }
+import ./order_forms { PlacingForm }
 import ./parts { DueDate, StatusBadge, Swatch }
 import ./wording { short_date }
 
@@ -80,7 +81,12 @@ pub view OrderTable(
         "status" => <StatusBadge standing={decision.standing}/>
         "order_by" => <OrderByCell decision={decision} today={today}/>
         "ready" => <ReadyCell decision={decision} today={today}/>
-        else => <OrderButton key={decision.id} decision={decision} apartment={row.apartment}/>
+        else => <OrderButton
+          key={decision.id}
+          decision={decision}
+          apartment={row.apartment}
+          today={today}
+        />
       }
     }
   </data_table.Table>
@@ -117,18 +123,16 @@ view ReadyCell(decision: Decision, today: Date) {
   </div>
 }
 
-view OrderButton(decision: Decision, apartment: Text) {
+view OrderButton(decision: Decision, apartment: Text, today: Date) {
+  var is_placing = false
   live deciding = calls.deciding_on(decision.standing)
   live what = "{decision.selected.option.name} for {apartment}"
 
-  fn place_order() {
+  fn place_order(day: Date) {
     done = "{@what} is marked as ordered."
-    warning = "It will be ready {wording.days(decision.standing.days_late)} after moving day."
-    if decision.standing.days_late == 0
-        or await dialog.confirm("Order {@what}?", detail: warning, accept: "Order it anyway") {
-      await Server.orders.place(@deciding.seen)
-      toasts.show(done, kind: :success)
-    }
+    await Server.orders.place(@deciding.seen, day)
+    @is_placing = false
+    toasts.show(done, kind: :success)
   }
 
   fn cancel_order() {
@@ -149,8 +153,15 @@ view OrderButton(decision: Decision, apartment: Text) {
       "Cancel order"
     </button>
   } else if decision.standing.stage is not :open {
-    <button aria-label="Mark ordered: {@what}" on.click={await place_order()}>
-      "Mark ordered"
-    </button>
+    <button aria-label="Mark ordered: {@what}" on.click={@is_placing = true}>"Mark ordered"</button>
+  }
+  if @is_placing {
+    <PlacingForm
+      what={@what}
+      offer={decision.selected}
+      today={today}
+      on.save={await place_order(value)}
+      on.close={@is_placing = false}
+    />
   }
 }
