@@ -20,7 +20,7 @@ test "a counselor works through the orders, the most urgent first" {
     tab.click("Mark ordered: Sky blue for Willow 12")
     tab.click("Mark as ordered")
     expect tab.texts(css("[aria-label='On its way'] tbody tr"))
-      == ["Sky blue Paint Willow 12 Ordered Placed Mar 1 Mar 22 Cancel order"]
+      == ["Sky blue Paint Willow 12 Ordered Mar 1 Mar 22 Cancel order"]
 
     tab.click("Cancel order: Sky blue for Willow 12")
     tab.click("Cancel the order")
@@ -37,9 +37,24 @@ test "an overdue standard is ordered only after a warning" {
     expect tab.is_visible("It will be ready 2 days after moving day.")
     tab.click("Order it anyway")
     expect home.residents_tab("summary").texts(css("tbody tr")) == [
-      "Oatmeal loop Carpet Included Ordered, late Placed Mar 7 May 2 2 days late",
+      "Oatmeal loop Carpet Included Ordered, late Mar 7 May 2 2 days late",
       "Warm white Paint Included Still to choose Apr 23 in 47 days Not ordered",
     ]
+  })
+}
+
+test "the day that an order was placed has a heading of its own" {
+  play(() => {
+    home = furnished_home()
+    home.choose("Paint", "Sky blue")
+    home.order("Paint")
+    summary = home.residents_tab("summary")
+    expect summary.texts(css("thead th"))[3..] == ["Order by", "Placed", "Ready by"]
+    expect summary.texts(css("tbody tr:last-child > *"))[3..] == ["", "Mar 1", "Mar 22"]
+
+    book = home.cora.open_tab("/orders")
+    expect book.texts(css("[aria-label='To order'] thead th"))[3..5] == ["Order by", "Ready by"]
+    expect book.texts(css("[aria-label='On its way'] thead th"))[3..5] == ["Placed", "Ready by"]
   })
 }
 

@@ -21,6 +21,7 @@ data Row {
   cost: Money,
   status: Text,
   order_by: Date?,
+  placed: Date?,
   ready: Date?,
 }
 
@@ -37,18 +38,20 @@ fn Row.new(line: Line) -> Row {
     cost: selected.option.extra_cost,
     status: wording.status(standing.stage, standing.is_late),
     order_by: if is_ordered { none } else { selected.last_day },
+    placed: standing.ordered_on,
     ready: if is_ordered { ready_day } else { none },
   }
 }
 
-fn columns_for(names_apartments: Bool, has_buttons: Bool) -> List<Column> {
+fn columns_for(rows: [Row], names_apartments: Bool, has_buttons: Bool) -> List<Column> {
   var columns: List<Column> = [
     column("option", "Option", cell_class: "wrap", also_shows: ["category"]),
     if names_apartments { column("apartment", "Apartment") } else { column("cost", "Cost") },
     column("status", "Status"),
-    column("order_by", "Order by"),
-    column("ready", "Ready by"),
   ]
+  if rows.any(row => row.order_by is not none) { columns.push(column("order_by", "Order by")) }
+  if rows.any(row => row.placed is not none) { columns.push(column("placed", "Placed")) }
+  columns.push(column("ready", "Ready by"))
   if has_buttons { columns.push(data_table.actions_column("Order", width: 170)) }
   columns
 }
@@ -66,7 +69,7 @@ pub view OrderTable(
   var query = Query { page_size }
   live rows = lines.map(line => Row(line))
   live decisions = Map.of(lines, line => (line.decision.id, line.decision))
-  live columns = columns_for(names_apartments, has_buttons: is_counselor)
+  live columns = columns_for(@rows, names_apartments, has_buttons: is_counselor)
   live table = data_table.table(@rows, row => row.id, @columns, @query, on.query: @query = value)
 
   <data_table.Table table={@table} label={label} empty={empty}>
@@ -79,7 +82,8 @@ pub view OrderTable(
         </a>
         "cost" => "{wording.price(row.cost, currency)}"
         "status" => <StatusBadge standing={decision.standing}/>
-        "order_by" => <OrderByCell decision={decision} today={today}/>
+        "order_by" => if row.order_by is some(day) { <DueDate day={day} today={today}/> }
+        "placed" => if row.placed is some(day) { {short_date(day, today)} }
         "ready" => <ReadyCell decision={decision} today={today}/>
         else => <OrderButton
           key={decision.id}
@@ -100,14 +104,6 @@ view OptionCell(decision: Decision) {
     <Swatch option={decision.selected.option}/>
     <div class="two-lines">{decision.selected.option.name}<small>{decision.name}</small></div>
   </div>
-}
-
-view OrderByCell(decision: Decision, today: Date) {
-  if decision.standing.ordered_on is some(day) {
-    <span class="muted">"Placed {short_date(day, today)}"</span>
-  } else {
-    <DueDate day={decision.selected.last_day} today={today}/>
-  }
 }
 
 view ReadyCell(decision: Decision, today: Date) {
