@@ -44,6 +44,7 @@ test "only a counselor can tell what a resident's email address is" with scenari
       and e.kind is :forbidden
     expect posing.make_standard("Paint", "Warm white") fails e and e.kind is :forbidden
     expect posing.order("Paint") fails e and e.kind is :forbidden
+    expect posing.promise("Paint", "2027-04-01") fails e and e.kind is :forbidden
     expect posing.moving_to("2027-06-01") fails e and e.kind is :forbidden
   })
 }
@@ -151,6 +152,7 @@ fn decide(home: Home, name: Str) {
   hall = "{name} hall"
   home.choose(hall, "{name} wool")
   home.order(hall)
+  home.promise(hall, "2027-04-20")
   home.cora.send(Server.orders.cancel(home.seen(hall)))
   home.cora.send(home.moving_to("2027-05-14"))
 }

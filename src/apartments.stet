@@ -117,7 +117,7 @@ fn check_nothing_awaited(db: State, pass: Pass, today: Date) {
     every id: Text {
       if db.saved_category(pass.apartment_id(), id) is some(category)
           and category.ordered_on is some(day) {
-        day.day_number() + category.selected().lead_days < today.day_number()
+        (category.promised_for?.day_number() else (day.day_number() + category.selected().lead_days)) < today.day_number()
       }
     }
   }

@@ -16,7 +16,9 @@ pub data Category {
   standard_id: Text,
   choice: Choice? = none,
   ordered_on: Date? = none,  // when the selected option was ordered
+  promised_for: Date? = none,  // the supplier's day for that order
 } where options.has(standard_id) and options.has(choice?.option_id else standard_id)
+  and (promised_for is none or ordered_on is not none)
 
 pub type Stage = open | defaulted | chosen | ordered
 
@@ -60,13 +62,16 @@ pub fn Category.stage(self, countdown: Countdown) -> Stage {
 
 // When the selected option will be ready, supposing that it's ordered today if it hasn't been.
 pub fn Category.ready_day(self, today: Date) -> Date {
-  calendar.ready_day(@selected().lead_days, @ordered_on else today)
+  @promised_for else calendar.ready_day(@selected().lead_days, @ordered_on else today)
 }
 
 // How long after moving day that is, or 0 if it's in time.
 pub fn Category.days_late(self, countdown: Countdown) -> Int {
-  claim (result == 0)
-    == calendar.fits(@selected().lead_days, @ordered_on else countdown.today, countdown.moving_day)
+  claim if @promised_for is none {
+    (result == 0)
+      == calendar.fits(@selected().lead_days, @ordered_on else countdown.today, countdown.moving_day)
+  }
+
   claim result == expected.days_late(self, countdown)
 
   max(0, time.days_between(countdown.moving_day, @ready_day(countdown.today)))
@@ -149,7 +154,20 @@ pub fn Category.order(edit self, day: Date, countdown: Countdown) {
 
 pub fn Category.cancel_order(edit self) {
   if @ordered_on is none { fail calls.invalid("There's no order to cancel.") }
+  @promised_for = none
   @ordered_on = none
+}
+
+const most_days_promised = 730
+
+// With no day, this clears the promise.
+pub fn Category.promise(edit self, day: Date?, today: Date) {
+  if @ordered_on is none { fail calls.invalid("Nothing has been ordered.") }
+  if day is some(promised) and not (0 <= time.days_between(today, promised) <= most_days_promised) {
+    fail wrong_day("Choose a day from today to {most_days_promised} days ahead.")
+  }
+
+  @promised_for = day
 }
 
 pub fn Category.is_on_its_way(self, today: Date) -> Bool {
@@ -177,7 +195,7 @@ pub fn Category.new(name: CategoryName, standard_id: Str, take standard: Option)
 pub fn Category.fresh_copy(self) -> Category {
   var options = @options
   options[@standard_id] = Option { ..@standard(), extra_cost: 0 }
-  Category { ..self, options, choice: none, ordered_on: none }
+  Category { ..self, options, choice: none, ordered_on: none, promised_for: none }
 }
 
 // Adds an option, or edits one. A lead time can always change, since suppliers' do.

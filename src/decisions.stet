@@ -39,6 +39,7 @@ pub data Standing {
   selected_id: Text,
   standard_id: Text,
   ordered_on: Date?,
+  promised_for: Date?,
   is_late: Bool,
   days_late: Int,
   terms: List<Terms>,
@@ -128,6 +129,7 @@ pub fn Standing.new(
     selected_id: category.selected_id(),
     standard_id: category.standard_id,
     ordered_on: category.ordered_on,
+    promised_for: category.promised_for,
     is_late: days_late > 0,
     days_late,
     terms: category.options.map((option_id, option) => Terms {

@@ -26,7 +26,7 @@ pub fn on_option(
   claim (result is some(:order_late))
     == (category.ordered_on is some(day)
       and option_id == category.selected_id()
-      and day.day_number() + category.selected().lead_days > proposed.moving_day.day_number())
+      and (category.promised_for?.day_number() else (day.day_number() + category.selected().lead_days)) > proposed.moving_day.day_number())
 
   // Nothing that can be chosen now is lost without a warning.
   claim if category.ordered_on is none

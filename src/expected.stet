@@ -48,6 +48,7 @@ pub spec fn is_in_reach(category: Category, option_id: Text, dates: Countdown) -
 }
 
 spec fn ready_day(category: Category, dates: Countdown) -> Int {
+  if category.promised_for is some(day) { return day.day_number() }
   (category.ordered_on else dates.today).day_number() + lead_days(category, selected_id(category))
 }
 
@@ -76,6 +77,11 @@ pub spec fn can_date_order(category: Category, day: Date, dates: Countdown) -> B
   given == today or max(first, today - 7) <= given < today
 }
 
+pub spec fn can_promise(day: Date?, today: Date) -> Bool {
+  promised = day else return true
+  today.day_number() <= promised.day_number() <= today.day_number() + 730
+}
+
 pub spec fn is_true_offer(offer: Offer, category: Category, dates: Countdown) -> Bool {
   category.options.get(offer.id) == offer.option
     and offer.last_day.day_number() == last_day(category, offer.id, dates)
@@ -89,6 +95,7 @@ pub spec fn is_true_standing(standing: Standing, category: Category, dates: Coun
     and standing.selected_id == selected_id(category)
     and standing.standard_id == category.standard_id
     and standing.ordered_on == category.ordered_on
+    and standing.promised_for == category.promised_for
     and standing.is_late == (ready_day(category, dates) > dates.moving_day.day_number())
     and standing.days_late == days_late(category, dates)
     and standing.terms.size == category.options.size

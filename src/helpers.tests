@@ -52,6 +52,14 @@ pub fn furnished_home() -> Home {
   home
 }
 
+// Sky blue is chosen and ordered today, so it's ready on March 22.
+pub fn home_awaiting_paint() -> Home {
+  home = furnished_home()
+  home.choose("Paint", "Sky blue")
+  home.order("Paint")
+  home
+}
+
 // The first option is the standard.
 pub fn Home.add_category(self, name: Str, options: [Option]) {
   category_id = @cora.send(Server.catalog.add_category(@id, name, options[0]))
@@ -98,6 +106,14 @@ pub fn Home.ordering(self, category: Str, on: Str? = none) -> ExportCall<()> {
 }
 
 pub fn Home.order(self, category: Str, on: Str? = none) { @cora.send(@ordering(category, on: on)) }
+
+pub fn Home.cancel(self, category: Str) { @cora.send(Server.orders.cancel(@seen(category))) }
+
+pub fn Home.promising(self, category: Str, promised: Str?) -> ExportCall<()> {
+  Server.orders.promise(@seen(category), promised.map(text => day(text)))
+}
+
+pub fn Home.promise(self, category: Str, promised: Str?) { @cora.send(@promising(category, promised)) }
 
 pub fn Home.rename(self, category: Str, name: Str) {
   id = @decision(category).id

@@ -164,11 +164,49 @@ export mutation cancel(counselor: Staff, edit db: State, edit tx: Tx, seen: Seen
     == (expected.is_up_to_date(seen.value, old db, User.of_staff(counselor), tx.now)
       and seen.value.stage is :ordered)
   claim if succeeds {
-    expected.category_of(db, seen.value) is some(kept) and kept.ordered_on is none
+    expected.category_of(db, seen.value) is some(kept)
+      and kept.ordered_on is none
+      and kept.promised_for is none
   }
 
   pass = access.counselor_pass(db, counselor, seen.value.apartment_id)
   saved =
     decisions.change(edit db, pass, tx.now, seen, (category, _) => { category.cancel_order() })
   history.record(edit db, edit tx, pass, "canceled the order of {saved.selection_in_words()}")
+}
+
+// Sets the day that the supplier has promised, or clears it if there's none.
+export mutation promise(
+  counselor: Staff,
+  edit db: State,
+  edit tx: Tx,
+  seen: Seen<Standing>,
+  day: Date?,
+) {
+  claim succeeds
+    == (expected.is_up_to_date(seen.value, old db, User.of_staff(counselor), tx.now)
+      and seen.value.stage is :ordered
+      and expected.can_promise(day, (old db).village.date_at(tx.now)))
+  claim if succeeds {
+    expected.category_of(db, seen.value) is some(kept) and kept.promised_for == day
+  }
+
+  claim if expected.category_of(old db, seen.value) is some(was) and was.promised_for == day {
+    identical(db.history, old db.history)
+  }
+
+  pass = access.counselor_pass(db, counselor, seen.value.apartment_id)
+  saved = decisions.change(edit db, pass, tx.now, seen, (category, countdown) => {
+    category.promise(day, countdown.today)
+  })
+
+  selection = saved.selection_in_words()
+  action = match (seen.value.promised_for, day) {
+    (earlier, some(promised)) if earlier != day =>
+      "noted that {selection} is promised for {in_words(promised)}"
+    (some(earlier), none) => "cleared the promise of {in_words(earlier)} for {selection}"
+    else => return
+  }
+
+  history.record(edit db, edit tx, pass, action)
 }

@@ -1,8 +1,9 @@
 import test_tabs { css }
 import server/scenarios { becomes_true, wait }
-import ./helpers { Home, add_apartment, day, empty_home, furnished_home }
+import ./helpers { Home, add_apartment, day, empty_home, furnished_home, home_awaiting_paint }
 import ./households
 import ./main { play }
+import ./moving_date
 import ./option { Option }
 
 with scenarios, test_tabs
@@ -20,10 +21,12 @@ test "a counselor works through the orders, the most urgent first" {
     tab.click("Mark ordered: Sky blue for Willow 12")
     tab.click("Mark as ordered")
     expect tab.texts(css("[aria-label='On its way'] tbody tr"))
-      == ["Sky blue Paint Willow 12 Ordered Mar 1 Mar 22 Cancel order"]
+      == ["Sky blue Paint Willow 12 Ordered Mar 1 Mar 22"]
 
-    tab.click("Cancel order: Sky blue for Willow 12")
-    tab.click("Cancel the order")
+    for button in ["More for Sky blue for Willow 12", "Cancel order", "Cancel the order"] {
+      tab.click(button)
+    }
+
     expect home.outcome("Paint") == "Sky blue: chosen"
   })
 }
@@ -201,9 +204,82 @@ test "a standard's order can be dated back to its own day, and by no more than a
     expect home.outcome("Carpet") == "Oatmeal loop: ordered"
 
     wait(24h * 5)
-    home.cora.send(Server.orders.cancel(home.seen("Carpet")))
+    home.cancel("Carpet")
     expect home.order("Carpet", on: "2027-03-05") fails e and e.message.contains("7 days back")
     home.order("Carpet", on: "2027-03-06")
     expect home.outcome("Carpet") == "Oatmeal loop: ordered, 1 late"
+  })
+}
+
+// ## The supplier's promise
+
+test "a counselor sets, changes and clears a promise, which outranks the lead time" {
+  play(() => {
+    home = home_awaiting_paint()
+    tab = home.cora.open_tab(each("/orders", "/apartments/{home.id}?tab=summary"))
+    for button in ["More for Sky blue for Willow 12", "Supplier's promise"] { tab.click(button) }
+    tab.type("Promised for", "2027-02-28")
+    tab.click("Save")
+    expect tab.is_visible("Choose a day from today to 730 days ahead.")
+    tab.type("Promised for", "2027-04-30")
+    tab.click("Save")
+    expect tab.texts(css("tbody tr")).last()?.ends_with("Ordered Mar 1 Apr 30 as promised") == true
+
+    for button in ["More for Sky blue for Willow 12", "Supplier's promise"] { tab.click(button) }
+    expect tab.value("Promised for") == "2027-04-30"
+    tab.type("Promised for", "2027-05-03")
+    tab.click("Save")
+    home.promise("Paint", "2027-05-03")
+    home.edit_option("Paint", "Sky blue", it => Option { ..it, lead_days: 30 })
+    expect home.residents_tab().texts(css(".explanation"))[1]
+      == "Sky blue has been ordered, to be ready by May 3. That's 3 days after moving day, and the order still stands."
+
+    tab.reload()
+    for button in ["More for Sky blue for Willow 12", "Supplier's promise", "Clear the promise"] {
+      tab.click(button)
+    }
+
+    home.promise("Paint", none)
+    expect tab.texts(css("tbody tr")).last()?.ends_with("Ordered Mar 1 Mar 31") == true
+    expect home.actions()[..5] == [
+      "cleared the promise of May 3, 2027 for Sky blue for Paint",
+      "changed the days that Sky blue takes from 21 to 30",
+      "noted that Sky blue for Paint is promised for May 3, 2027",
+      "noted that Sky blue for Paint is promised for April 30, 2027",
+      "ordered Sky blue for Paint on March 1, 2027",
+    ]
+  })
+}
+
+test "only an order has a promise, which is from today to 730 days ahead" {
+  play(() => {
+    home = home_awaiting_paint()
+    expect home.promise("Carpet", "2027-04-01") fails e and e.message == "Nothing has been ordered."
+    expect home.promise("Paint", "2029-03-01") fails e and e.kind is :invalid
+    for promised in ["2027-03-01", "2029-02-28"] {
+      home.promise("Paint", promised)
+      expect home.decision("Paint").ready_day == day(promised)
+    }
+  })
+}
+
+test "a promise outlasts a change of date, and goes when its order is canceled" {
+  play(() => {
+    home = home_awaiting_paint()
+    home.promise("Paint", "2027-04-20")
+    preview = home.cora.send(Server.moving_date.preview(home.id, day("2027-04-15")))
+    expect preview.impacts
+        .filter(it => it.category == "Paint")
+        .map(it => (it.effect.name, it.days_late))
+      == [("order_late", 5)]
+
+    home.cora.send(home.moving_to("2027-04-15"))
+    expect home.outcome("Paint") == "Sky blue: ordered, 5 late"
+    expect home.decision("Paint").standing.promised_for == day("2027-04-20")
+
+    home.cancel("Paint")
+    home.order("Paint")
+    expect home.decision("Paint").standing.promised_for is none
+    expect home.decision("Paint").ready_day == day("2027-03-22")
   })
 }

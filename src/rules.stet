@@ -187,7 +187,20 @@ pub fn orders_are_dated_fairly(before: State, after: State, tx: Tx) -> Bool {
 pub fn orders_change_alone(before: State, after: State) -> Bool {
   after.categories.all_changes(before.categories, (_, old_row, new_row) => {
     (was, now) = (opened(old_row else return true), opened(new_row else return true))
-    now.ordered_on == was.ordered_on or now == Category { ..was, ordered_on: now.ordered_on }
+    if now.ordered_on != was.ordered_on {
+      return now == Category { ..was, ordered_on: now.ordered_on, promised_for: none }
+    }
+
+    now.promised_for == was.promised_for
+      or now == Category { ..was, promised_for: now.promised_for }
+  })
+}
+
+pub fn promises_are_ahead(before: State, after: State, tx: Tx) -> Bool {
+  after.categories.all_changes(before.categories, (_, old_row, new_row) => {
+    day = opened(new_row else return true).promised_for else return true
+    (old_row is some(was) and opened(was).promised_for == day)
+      or 0 <= time.days_between(after.village.date_at(tx.now), day) <= 730
   })
 }
 
@@ -196,7 +209,8 @@ pub fn awaited_orders_stay(before: State, after: State, tx: Tx) -> Bool {
     if new_row is not none { return true }
     was = opened(old_row else return true)
     day = was.ordered_on else return true
-    day.day_number() + was.selected().lead_days < after.village.date_at(tx.now).day_number()
+    (was.promised_for?.day_number() else (day.day_number() + was.selected().lead_days))
+      < after.village.date_at(tx.now).day_number()
   })
 }
 
@@ -280,6 +294,10 @@ fn decision_in_words(was: Category, now: Category) -> Text? {
   } else if now.ordered_on != was.ordered_on {
     day = now.ordered_on else return "canceled the order of {selection}"
     "ordered {selection} on {calendar.in_words(day)}"
+  } else if now.promised_for is some(day) and was.promised_for != day {
+    "noted that {selection} is promised for {calendar.in_words(day)}"
+  } else if was.promised_for is some(day) and now.promised_for is none {
+    "cleared the promise of {calendar.in_words(day)} for {selection}"
   } else if now.standard_id != was.standard_id {
     "made {now.standard().name} the standard for {now.name}"
   } else {

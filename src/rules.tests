@@ -13,6 +13,7 @@ fn willow(moving_day: Str = "2027-04-30") -> Apartment {
 const open_key: (Text, Text) = ("willow", "open")
 const chosen_key: (Text, Text) = ("willow", "chosen")
 const ordered_key: (Text, Text) = ("willow", "ordered")
+const promised_key: (Text, Text) = ("willow", "promised")
 const priced_key: (Text, Text) = ("willow", "priced")
 const ruths_key: (Text, Text) = ("willow", "ruth")
 const neighbors_key: (Text, Text) = ("aspen", "open")
@@ -23,6 +24,10 @@ fn chosen(option_id: Str) -> Category {
 
 fn ordered(category: Category, on: Str = "2027-03-01") -> Category {
   Category { ..category, ordered_on: day(on) }
+}
+
+fn promised(category: Category, promised_for: Str = "2027-04-10") -> Category {
+  Category { ..ordered(category), promised_for: day(promised_for) }
 }
 
 fn event(
@@ -46,6 +51,7 @@ fn sample_state() -> State {
   sample.put_category(open_key, carpet())
   sample.put_category(chosen_key, chosen("wool"))
   sample.put_category(ordered_key, ordered(chosen("wool")))
+  sample.put_category(promised_key, promised(chosen("wool")))
   sample.put_category(priced_key, priced(carpet(), "loop", 500))  // from an earlier release
   sample.history.put(("willow", "1"), event("chose Sage wool"))
   sample.tallies.put(ruths_key, tally(99))
@@ -130,6 +136,7 @@ test "a resident only chooses, and only at home" {
   expect broken_by(:resident, db => db.put_category(neighbors_key, chosen("vinyl"))) == rule
   expect broken_by(:resident, db => db.put_category(chosen_key, ordered(chosen("wool")))) == rule
   expect broken_by(:resident, db => db.put_category(ordered_key, chosen("wool"))) == rule
+  expect broken_by(:resident, db => db.put_category(ordered_key, promised(chosen("wool")))) == rule
   expect broken_by(:resident, db => db.categories.remove(open_key)) == rule
 }
 
@@ -330,8 +337,21 @@ test "an order is backdated at most 7 days, and not to before its choice or its 
   ) == rule
 }
 
-test "no other edit places or cancels an order" {
-  rule = "no other edit places or cancels an order"
+test "a new promise is from today to 730 days ahead" {
+  (allowed, refused) = each(("2027-03-01", "2027-02-28"), ("2029-02-28", "2029-03-01"))
+  expect broken_by(
+    :counselor,
+    db => db.put_category(ordered_key, promised(chosen("wool"), allowed)),
+    entry: "noted that Sage wool for Carpet is promised for {calendar.in_words(day(allowed))}",
+  ) is none
+  expect broken_by(
+    :counselor,
+    db => db.put_category(ordered_key, promised(chosen("wool"), refused)),
+  ) == "a new promise is from today to 730 days ahead"
+}
+
+test "no other edit changes an order" {
+  rule = "no other edit changes an order"
   var delayed = chosen("wool")
   delayed.options["wool"] = Option { ..delayed.selected(), lead_days: 90 }
   expect broken_by(
@@ -341,6 +361,9 @@ test "no other edit places or cancels an order" {
   ) is none
   expect broken_by(:counselor, db => db.put_category(ordered_key, delayed)) == rule
   expect broken_by(:counselor, db => db.put_category(chosen_key, ordered(delayed))) == rule
+  expect broken_by(:counselor, db => db.put_category(ordered_key, promised(delayed))) == rule
+  expect broken_by(:counselor, db => db.put_category(promised_key, ordered(delayed))) == rule
+  expect broken_by(:counselor, db => db.put_category(chosen_key, promised(chosen("wool")))) == rule
 }
 
 test "an order that's on its way isn't removed" {
@@ -400,6 +423,17 @@ test "each choice, order and new standard is in the history" {
     (chosen_key, carpet(), "undid the choice for Carpet"),
     (chosen_key, ordered(chosen("wool")), "ordered Sage wool for Carpet on March 1, 2027"),
     (ordered_key, chosen("wool"), "canceled the order of Sage wool for Carpet"),
+    (promised_key, chosen("wool"), "canceled the order of Sage wool for Carpet"),
+    (
+      ordered_key,
+      promised(chosen("wool")),
+      "noted that Sage wool for Carpet is promised for April 10, 2027",
+    ),
+    (
+      promised_key,
+      ordered(chosen("wool")),
+      "cleared the promise of April 10, 2027 for Sage wool for Carpet",
+    ),
     (
       open_key,
       Category { ..carpet(), standard_id: "vinyl" },

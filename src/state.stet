@@ -188,8 +188,14 @@ pub State is saved_state.Stored {
     )
     proved require kept_order_dates
 
+    kept_promises = tx.keeps_rule(
+      "a new promise is from today to 730 days ahead",
+      rules.promises_are_ahead(before, after, tx),
+    )
+    proved require kept_promises
+
     kept_intents = tx.keeps_rule(
-      "no other edit places or cancels an order",
+      "no other edit changes an order",
       rules.orders_change_alone(before, after),
     )
     proved require kept_intents
@@ -240,7 +246,7 @@ pub State is saved_state.Stored {
     )
     proved require kept_date_records
 
-    // The prover can't show that some row changed, so the two mutations that accept a repeat have
+    // The prover can't show that some row changed, so the mutations that accept a repeat have
     // claims of their own.
     tx.guard_rule(
       "an entry is added only when something has changed",

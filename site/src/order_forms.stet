@@ -24,3 +24,20 @@ pub view PlacingForm(what: Str, offer: Offer, today: Date, on.save: Date, on.clo
     </form>
   </FormDialog>
 }
+
+pub view PromiseForm(what: Str, promised_for: Date?, on.save: Date?, on.close) {
+  var day = promised_for
+
+  <FormDialog title="Promise for {what}" on.close={on.close()}>
+    <form data-never-store="" on.submit={await on.save(@day)}>
+      <p>"While there's a promise, it's the day that the order is ready, whatever the lead time."</p>
+      <Field label="Promised for" name="day" type="date" value={edit @day} required/>
+      if promised_for is not none {
+        <p>
+          <button type="button" class="link" on.click={await on.save(none)}>"Clear the promise"</button>
+        </p>
+      }
+      <FormButtons submit="Save" on.cancel={on.close()}/>
+    </form>
+  </FormDialog>
+}

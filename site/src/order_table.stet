@@ -1,14 +1,11 @@
 // What's selected in each category, for one apartment or for the whole village.
-import calls
 import fields
 import time { Date }
 import extra/data_table { Column, PageSize, Query, column }
-import widgets/dialog
-import widgets/toasts
 import ../../src/decisions { Decision }
 import ../../src/option { Money }
 import ../../src/orders { Line }
-import ./order_forms { PlacingForm }
+import ./order_buttons { OrderButtons }
 import ./parts { DueDate, StatusBadge, Swatch }
 import ./wording { short_date }
 
@@ -85,7 +82,7 @@ pub view OrderTable(
         "order_by" => if row.order_by is some(day) { <DueDate day={day} today={today}/> }
         "placed" => if row.placed is some(day) { {short_date(day, today)} }
         "ready" => <ReadyCell decision={decision} today={today}/>
-        else => <OrderButton
+        else => <OrderButtons
           key={decision.id}
           decision={decision}
           apartment={row.apartment}
@@ -110,6 +107,7 @@ view ReadyCell(decision: Decision, today: Date) {
   <div class="two-lines">
     if decision.standing.stage is :ordered {
       {short_date(decision.ready_day, today)}
+      if decision.standing.promised_for is not none { <small>"as promised"</small> }
     } else {
       <span class="muted">"Not ordered"</span>
     }
@@ -117,47 +115,4 @@ view ReadyCell(decision: Decision, today: Date) {
       <small class="overdue">"{wording.days(decision.standing.days_late)} late"</small>
     }
   </div>
-}
-
-view OrderButton(decision: Decision, apartment: Text, today: Date) {
-  var is_placing = false
-  live deciding = calls.deciding_on(decision.standing)
-  live what = "{decision.selected.option.name} for {apartment}"
-
-  fn place_order(day: Date) {
-    done = "{@what} is marked as ordered."
-    await Server.orders.place(@deciding.seen, day)
-    @is_placing = false
-    toasts.show(done, kind: :success)
-  }
-
-  fn cancel_order() {
-    detail = "The household will be able to choose again. Remember to tell the supplier."
-    if await dialog.confirm(
-      "Cancel {@what}?",
-      detail: detail,
-      accept: "Cancel the order",
-      decline: "Keep it",
-      is_destructive: true,
-    ) {
-      await Server.orders.cancel(@deciding.seen)
-    }
-  }
-
-  if decision.standing.stage is :ordered {
-    <button class="ghost" aria-label="Cancel order: {@what}" on.click={await cancel_order()}>
-      "Cancel order"
-    </button>
-  } else if decision.standing.stage is not :open {
-    <button aria-label="Mark ordered: {@what}" on.click={@is_placing = true}>"Mark ordered"</button>
-  }
-  if @is_placing {
-    <PlacingForm
-      what={@what}
-      offer={decision.selected}
-      today={today}
-      on.save={await place_order(value)}
-      on.close={@is_placing = false}
-    />
-  }
 }
