@@ -45,6 +45,8 @@ test "only a counselor can tell what a resident's email address is" with scenari
     expect posing.make_standard("Paint", "Warm white") fails e and e.kind is :forbidden
     expect posing.order("Paint") fails e and e.kind is :forbidden
     expect posing.promise("Paint", "2027-04-01") fails e and e.kind is :forbidden
+    expect posing.install("Paint", "2027-03-01") fails e and e.kind is :forbidden
+    expect posing.undo_installation("Paint") fails e and e.kind is :forbidden
     expect posing.moving_to("2027-06-01") fails e and e.kind is :forbidden
   })
 }
@@ -153,6 +155,8 @@ fn decide(home: Home, name: Str) {
   home.choose(hall, "{name} wool")
   home.order(hall)
   home.promise(hall, "2027-04-20")
+  home.install(hall, "2027-03-01")
+  home.undo_installation(hall)
   home.cora.send(Server.orders.cancel(home.seen(hall)))
   home.cora.send(home.moving_to("2027-05-14"))
 }

@@ -116,8 +116,11 @@ fn check_nothing_awaited(db: State, pass: Pass, today: Date) {
   claim if succeeds {
     every id: Text {
       if db.saved_category(pass.apartment_id(), id) is some(category)
-          and category.ordered_on is some(day) {
-        (category.promised_for?.day_number() else (day.day_number() + category.selected().lead_days)) < today.day_number()
+          and category.ordered_on is some(day)
+          and category.installed_on is none {
+        (category.promised_for?.day_number()
+            else (day.day_number() + category.selected().lead_days))
+          < today.day_number()
       }
     }
   }

@@ -15,7 +15,8 @@ pub data Overview {
   next_deadline: Date?,
   to_choose: Int,
   to_order: Int,
-  ordered: Int,
+  ordered: Int,  // and not yet installed
+  installed: Int,
   late: Int,
   has_household: Bool,
 }
@@ -57,6 +58,7 @@ fn Overview.new(db: State, pass: Pass, now: Moment) -> Overview {
     to_choose: standings.count(it => it.stage is :open),
     to_order: standings.count(it => it.stage is :chosen | :defaulted),
     ordered: standings.count(it => it.stage is :ordered),
+    installed: standings.count(it => it.stage is :installed),
     late: standings.count(it => it.is_late),
     has_household: not pass.household(db).is_empty(),
   }

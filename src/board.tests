@@ -21,8 +21,8 @@ test "the board counts what each apartment needs, and hides past moves until the
 
     tab = home.cora.open_tab("/")
     expect tab.texts(css("tbody tr")) == [
-      "Birch 3 Sam Lee Not invited yet Mar 6 today None 0 0 0 0",
-      "Willow 12 Ruth Okafor Apr 30 in 55 days Apr 20 in 45 days 1 2 1 1 late",
+      "Birch 3 Sam Lee Not invited yet Mar 6 today None 0 0 0 0 0",
+      "Willow 12 Ruth Okafor Apr 30 in 55 days Apr 20 in 45 days 1 2 1 0 1 late",
     ]
     tab.click("Include past moves")
     expect tab.texts(css(".row-link")) == ["Cedar 7", "Birch 3", "Willow 12"]

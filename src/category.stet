@@ -15,12 +15,17 @@ pub data Category {
   options: Map<Text, Option>,  // by id
   standard_id: Text,
   choice: Choice? = none,
-  ordered_on: Date? = none,  // when the selected option was ordered
+  ordered_on: Date? = none,    // when the selected option was ordered
   promised_for: Date? = none,  // the supplier's day for that order
-} where options.has(standard_id) and options.has(choice?.option_id else standard_id)
-  and (promised_for is none or ordered_on is not none)
+  installed_on: Date? = none,
+}
+  where options.has(standard_id)
+    and options.has(choice?.option_id else standard_id)
+    and (promised_for is none or ordered_on is not none)
+    and (installed_on is none
+      or (ordered_on is some(placed) and installed_on is some(done) and placed <= done))
 
-pub type Stage = open | defaulted | chosen | ordered
+pub type Stage = open | defaulted | chosen | ordered | installed
 
 // The option that the resident gets if nothing else happens.
 pub fn Category.selected_id(self) -> Text {
@@ -50,36 +55,50 @@ pub fn Category.option(self, id: Str) -> Option {
 
 // The standard applies on its own last day, since a day later it couldn't be ready in time.
 pub fn Category.stage(self, countdown: Countdown) -> Stage {
-  claim (result is :ordered) == (@ordered_on is not none)
+  claim (result is :installed) == (@installed_on is not none)
+  claim (result is :ordered) == (@ordered_on is not none and @installed_on is none)
   claim (result is :chosen) == (@ordered_on is none and @choice is not none)
   claim (result is :open)
     == (@ordered_on is none and @choice is none and countdown.days_left() > @standard().lead_days)
 
+  if @installed_on is not none { return :installed }
   if @ordered_on is not none { return :ordered }
   if @choice is not none { return :chosen }
   if countdown.days_left() <= @standard().lead_days { :defaulted } else { :open }
 }
 
-// When the selected option will be ready, supposing that it's ordered today if it hasn't been.
+// When the selected option is ready, supposing that it's ordered today if it hasn't been.
 pub fn Category.ready_day(self, today: Date) -> Date {
+  if @installed_on is some(day) { return day }
   @promised_for else calendar.ready_day(@selected().lead_days, @ordered_on else today)
 }
 
-// How long after moving day that is, or 0 if it's in time.
+// How long after moving day that is, or 0 if it's in time or installed.
 pub fn Category.days_late(self, countdown: Countdown) -> Int {
-  claim if @promised_for is none {
-    (result == 0)
-      == calendar.fits(@selected().lead_days, @ordered_on else countdown.today, countdown.moving_day)
+  claim if @promised_for is none and @installed_on is none {
+    (result == 0) == calendar.fits(
+      @selected().lead_days,
+      @ordered_on else countdown.today,
+      countdown.moving_day,
+    )
   }
 
   claim result == expected.days_late(self, countdown)
 
+  if @installed_on is not none { return 0 }
   max(0, time.days_between(countdown.moving_day, @ready_day(countdown.today)))
 }
 
 // ## Choosing
 
+fn Category.check_not_installed(self) {
+  if @installed_on is not none {
+    fail calls.invalid("{@selected().name} has already been installed.")
+  }
+}
+
 pub fn Category.check_not_ordered(self) {
+  @check_not_installed()
   if @ordered_on is not none {
     fail calls.invalid(
       "{@selected().name} has already been ordered. That can't change unless a counselor cancels the order."
@@ -153,6 +172,7 @@ pub fn Category.order(edit self, day: Date, countdown: Countdown) {
 }
 
 pub fn Category.cancel_order(edit self) {
+  @check_not_installed()
   if @ordered_on is none { fail calls.invalid("There's no order to cancel.") }
   @promised_for = none
   @ordered_on = none
@@ -160,9 +180,12 @@ pub fn Category.cancel_order(edit self) {
 
 const most_days_promised = 730
 
+fn nothing_ordered() -> calls.CallError { calls.invalid("Nothing has been ordered.") }
+
 // With no day, this clears the promise.
 pub fn Category.promise(edit self, day: Date?, today: Date) {
-  if @ordered_on is none { fail calls.invalid("Nothing has been ordered.") }
+  @check_not_installed()
+  if @ordered_on is none { fail nothing_ordered() }
   if day is some(promised) and not (0 <= time.days_between(today, promised) <= most_days_promised) {
     fail wrong_day("Choose a day from today to {most_days_promised} days ahead.")
   }
@@ -170,8 +193,24 @@ pub fn Category.promise(edit self, day: Date?, today: Date) {
   @promised_for = day
 }
 
+// The promise is kept, in case this is undone.
+pub fn Category.install(edit self, day: Date, today: Date) {
+  @check_not_installed()
+  placed = @ordered_on else fail nothing_ordered()
+  if not (placed <= day <= today) {
+    fail wrong_day("Choose a day from the order's own, {calendar.in_words(placed)}, to today.")
+  }
+
+  @installed_on = day
+}
+
+pub fn Category.undo_installation(edit self) {
+  if @installed_on is none { fail calls.invalid("Nothing has been marked as installed.") }
+  @installed_on = none
+}
+
 pub fn Category.is_on_its_way(self, today: Date) -> Bool {
-  @ordered_on is not none and @ready_day(today) >= today
+  @ordered_on is not none and @installed_on is none and @ready_day(today) >= today
 }
 
 // ## Listing options
@@ -195,7 +234,14 @@ pub fn Category.new(name: CategoryName, standard_id: Str, take standard: Option)
 pub fn Category.fresh_copy(self) -> Category {
   var options = @options
   options[@standard_id] = Option { ..@standard(), extra_cost: 0 }
-  Category { ..self, options, choice: none, ordered_on: none, promised_for: none }
+  Category {
+    ..self,
+    options,
+    choice: none,
+    ordered_on: none,
+    promised_for: none,
+    installed_on: none,
+  }
 }
 
 // Adds an option, or edits one. A lead time can always change, since suppliers' do.

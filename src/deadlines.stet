@@ -53,9 +53,9 @@ fn of_decision(decision: Decision) -> List<Deadline> {
 // What an option's last day means to the resident. It means nothing if they have chosen it, or if
 // an order has settled the category.
 table kind_for(stage: Stage, is_selected: Bool) -> DeadlineKind? {
-  :ordered | _     => none
-  :chosen  | true  => none
-  _        | true  => :standard_applies
-  :chosen  | false => :last_day_to_switch
-  _        | false => :last_day_to_choose
+  :ordered or :installed | _     => none
+  :chosen                | true  => none
+  _                      | true  => :standard_applies
+  :chosen                | false => :last_day_to_switch
+  _                      | false => :last_day_to_choose
 }

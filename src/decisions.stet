@@ -40,6 +40,7 @@ pub data Standing {
   standard_id: Text,
   ordered_on: Date?,
   promised_for: Date?,
+  installed_on: Date?,
   is_late: Bool,
   days_late: Int,
   terms: List<Terms>,
@@ -130,6 +131,7 @@ pub fn Standing.new(
     standard_id: category.standard_id,
     ordered_on: category.ordered_on,
     promised_for: category.promised_for,
+    installed_on: category.installed_on,
     is_late: days_late > 0,
     days_late,
     terms: category.options.map((option_id, option) => Terms {

@@ -25,8 +25,14 @@ pub fn on_option(
   // An order is reported as late exactly when it would be ready after the new date.
   claim (result is some(:order_late))
     == (category.ordered_on is some(day)
+      and category.installed_on is none
       and option_id == category.selected_id()
-      and (category.promised_for?.day_number() else (day.day_number() + category.selected().lead_days)) > proposed.moving_day.day_number())
+      and (category.promised_for?.day_number()
+          else (day.day_number() + category.selected().lead_days))
+        > proposed.moving_day.day_number())
+
+  // No date makes a difference to what's installed.
+  claim if category.installed_on is not none { result is none }
 
   // Nothing that can be chosen now is lost without a warning.
   claim if category.ordered_on is none
@@ -53,7 +59,7 @@ fn on_selected(category: Category, current: Countdown, proposed: Countdown) -> E
   stage = category.stage(proposed)
   if category.days_late(proposed) > 0 {
     return match stage {
-      :ordered => :order_late
+      :ordered | :installed => :order_late
       :chosen => :choice_late
       :open | :defaulted => :standard_late
     }

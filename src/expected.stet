@@ -48,15 +48,18 @@ pub spec fn is_in_reach(category: Category, option_id: Text, dates: Countdown) -
 }
 
 spec fn ready_day(category: Category, dates: Countdown) -> Int {
+  if category.installed_on is some(day) { return day.day_number() }
   if category.promised_for is some(day) { return day.day_number() }
   (category.ordered_on else dates.today).day_number() + lead_days(category, selected_id(category))
 }
 
 pub spec fn days_late(category: Category, dates: Countdown) -> Int {
+  if category.installed_on is not none { return 0 }
   max(0, ready_day(category, dates) - dates.moving_day.day_number())
 }
 
 pub spec fn stage(category: Category, dates: Countdown) -> Stage {
+  if category.installed_on is not none { return :installed }
   if category.ordered_on is not none { return :ordered }
   if category.choice is not none { return :chosen }
   if dates.today.day_number() < last_day(category, category.standard_id, dates) {
@@ -96,7 +99,8 @@ pub spec fn is_true_standing(standing: Standing, category: Category, dates: Coun
     and standing.standard_id == category.standard_id
     and standing.ordered_on == category.ordered_on
     and standing.promised_for == category.promised_for
-    and standing.is_late == (ready_day(category, dates) > dates.moving_day.day_number())
+    and standing.installed_on == category.installed_on
+    and standing.is_late == (days_late(category, dates) > 0)
     and standing.days_late == days_late(category, dates)
     and standing.terms.size == category.options.size
     and every i, entry in category.options.entry_list() {
@@ -164,7 +168,9 @@ pub spec fn are_all_decisions(
 pub spec fn deadline(decision: Decision, offer: Offer) -> Deadline? {
   stage = decision.standing.stage
   is_selected = offer.id == decision.selected.id
-  if stage is :ordered or not offer.is_in_reach or (is_selected and stage is :chosen) {
+  if (stage is :ordered | :installed)
+      or not offer.is_in_reach
+      or (is_selected and stage is :chosen) {
     return none
   }
 
@@ -336,6 +342,7 @@ pub spec fn sums_up(overview: Overview, plan: Plan) -> Bool {
     and overview.to_choose == plan.decisions.count(it => it.standing.stage is :open)
     and overview.to_order == plan.decisions.count(it => it.standing.stage is :chosen | :defaulted)
     and overview.ordered == plan.decisions.count(it => it.standing.stage is :ordered)
+    and overview.installed == plan.decisions.count(it => it.standing.stage is :installed)
     and overview.late == plan.decisions.count(it => it.standing.is_late)
 }
 
@@ -385,7 +392,9 @@ pub spec fn is_awaited(db: State, apartment_id: Text, id: Text, now: Moment) -> 
 
   dates = countdown(db, apartment_id, now) else return false
   category = db.saved_category(apartment_id, id) else return false
-  category.ordered_on is not none and ready_day(category, dates) >= dates.today.day_number()
+  category.ordered_on is not none
+    and category.installed_on is none
+    and ready_day(category, dates) >= dates.today.day_number()
 }
 
 pub spec fn is_true_book(book: Book, db: State, user: User, now: Moment) -> Bool {

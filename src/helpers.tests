@@ -113,7 +113,19 @@ pub fn Home.promising(self, category: Str, promised: Str?) -> ExportCall<()> {
   Server.orders.promise(@seen(category), promised.map(text => day(text)))
 }
 
-pub fn Home.promise(self, category: Str, promised: Str?) { @cora.send(@promising(category, promised)) }
+pub fn Home.promise(self, category: Str, promised: Str?) {
+  @cora.send(@promising(category, promised))
+}
+
+pub fn Home.installing(self, category: Str, on: Str) -> ExportCall<()> {
+  Server.orders.install(@seen(category), day(on))
+}
+
+pub fn Home.install(self, category: Str, on: Str) { @cora.send(@installing(category, on)) }
+
+pub fn Home.undo_installation(self, category: Str) {
+  @cora.send(Server.orders.undo_installation(@seen(category)))
+}
 
 pub fn Home.rename(self, category: Str, name: Str) {
   id = @decision(category).id

@@ -118,7 +118,7 @@ fn is_to_order(decision: Decision, today: Date) -> Bool {
   match decision.standing.stage {
     :open => time.days_between(today, decision.standard.last_day) <= 7
     :chosen | :defaulted => true
-    :ordered => false
+    :ordered | :installed => false
   }
 }
 
@@ -208,5 +208,54 @@ export mutation promise(
     else => return
   }
 
+  history.record(edit db, edit tx, pass, action)
+}
+
+export mutation install(
+  counselor: Staff,
+  edit db: State,
+  edit tx: Tx,
+  seen: Seen<Standing>,
+  day: Date,
+) {
+  claim succeeds
+    == (expected.is_up_to_date(seen.value, old db, User.of_staff(counselor), tx.now)
+      and seen.value.stage is :ordered
+      and seen.value.ordered_on is some(placed)
+      and placed <= day <= (old db).village.date_at(tx.now))
+  claim if succeeds {
+    expected.category_of(db, seen.value) is some(kept) and kept.installed_on == day
+  }
+
+  pass = access.counselor_pass(db, counselor, seen.value.apartment_id)
+  saved = decisions.change(edit db, pass, tx.now, seen, (category, countdown) => {
+    category.install(day, countdown.today)
+  })
+
+  action = "marked {saved.selection_in_words()} as installed on {in_words(day)}"
+  history.record(edit db, edit tx, pass, action)
+}
+
+export mutation undo_installation(
+  counselor: Staff,
+  edit db: State,
+  edit tx: Tx,
+  seen: Seen<Standing>,
+) {
+  claim succeeds
+    == (expected.is_up_to_date(seen.value, old db, User.of_staff(counselor), tx.now)
+      and seen.value.stage is :installed)
+  claim if succeeds {
+    expected.category_of(db, seen.value) is some(kept)
+      and kept.installed_on is none
+      and kept.ordered_on == seen.value.ordered_on
+      and kept.promised_for == seen.value.promised_for
+  }
+
+  pass = access.counselor_pass(db, counselor, seen.value.apartment_id)
+  saved =
+    decisions.change(edit db, pass, tx.now, seen, (category, _) => { category.undo_installation() })
+  day = seen.value.installed_on else panic("the screen was up to date")
+  action = "undid the mark that {saved.selection_in_words()} was installed on {in_words(day)}"
   history.record(edit db, edit tx, pass, action)
 }

@@ -1,5 +1,8 @@
+import calls { ExportCall }
+import tasks
 import test_tabs { css }
 import server/scenarios { becomes_true, wait }
+import ./account { signed_in }
 import ./helpers { Home, add_apartment, day, empty_home, furnished_home, home_awaiting_paint }
 import ./households
 import ./main { play }
@@ -21,7 +24,7 @@ test "a counselor works through the orders, the most urgent first" {
     tab.click("Mark ordered: Sky blue for Willow 12")
     tab.click("Mark as ordered")
     expect tab.texts(css("[aria-label='On its way'] tbody tr"))
-      == ["Sky blue Paint Willow 12 Ordered Mar 1 Mar 22"]
+      == ["Sky blue Paint Willow 12 Ordered Mar 1 Mar 22 Mark installed"]
 
     for button in ["More for Sky blue for Willow 12", "Cancel order", "Cancel the order"] {
       tab.click(button)
@@ -52,12 +55,12 @@ test "the day that an order was placed has a heading of its own" {
     home.choose("Paint", "Sky blue")
     home.order("Paint")
     summary = home.residents_tab("summary")
-    expect summary.texts(css("thead th"))[3..] == ["Order by", "Placed", "Ready by"]
+    expect summary.texts(css("thead th"))[3..] == ["Order by", "Placed", "Ready"]
     expect summary.texts(css("tbody tr:last-child > *"))[3..] == ["", "Mar 1", "Mar 22"]
 
     book = home.cora.open_tab("/orders")
-    expect book.texts(css("[aria-label='To order'] thead th"))[3..5] == ["Order by", "Ready by"]
-    expect book.texts(css("[aria-label='On its way'] thead th"))[3..5] == ["Placed", "Ready by"]
+    expect book.texts(css("[aria-label='To order'] thead th"))[3..5] == ["Order by", "Ready"]
+    expect book.texts(css("[aria-label='On its way'] thead th"))[3..5] == ["Placed", "Ready"]
   })
 }
 
@@ -223,7 +226,10 @@ test "a counselor sets, changes and clears a promise, which outranks the lead ti
     expect tab.is_visible("Choose a day from today to 730 days ahead.")
     tab.type("Promised for", "2027-04-30")
     tab.click("Save")
-    expect tab.texts(css("tbody tr")).last()?.ends_with("Ordered Mar 1 Apr 30 as promised") == true
+    expect tab.texts(css("tbody tr"))
+        .last()
+        ?.ends_with("Ordered Mar 1 Apr 30 as promised Mark installed")
+      == true
 
     for button in ["More for Sky blue for Willow 12", "Supplier's promise"] { tab.click(button) }
     expect tab.value("Promised for") == "2027-04-30"
@@ -240,7 +246,8 @@ test "a counselor sets, changes and clears a promise, which outranks the lead ti
     }
 
     home.promise("Paint", none)
-    expect tab.texts(css("tbody tr")).last()?.ends_with("Ordered Mar 1 Mar 31") == true
+    expect tab.texts(css("tbody tr")).last()?.ends_with("Ordered Mar 1 Mar 31 Mark installed")
+      == true
     expect home.actions()[..5] == [
       "cleared the promise of May 3, 2027 for Sky blue for Paint",
       "changed the days that Sky blue takes from 21 to 30",
@@ -281,5 +288,151 @@ test "a promise outlasts a change of date, and goes when its order is canceled" 
     home.order("Paint")
     expect home.decision("Paint").standing.promised_for is none
     expect home.decision("Paint").ready_day == day("2027-03-22")
+  })
+}
+
+// ## Installed
+
+test "an order is marked as installed, and the household's screens give the day" {
+  play(() => {
+    home = home_awaiting_paint()
+    wait(24h * 9)
+    tab = home.cora.open_tab("/orders")
+    tab.click("Mark installed: Sky blue for Willow 12")
+    expect tab.value("Installed on") == "2027-03-10"
+    tab.type("Installed on", each("2027-02-28", "2027-03-11"))
+    tab.click("Mark as installed")
+    expect tab.is_visible("Choose a day from the order's own, March 1, 2027, to today.")
+    tab.type("Installed on", "2027-03-09")
+    tab.click("Mark as installed")
+    expect tab.is_visible("Nothing is on its way.")
+    tab.visit("/")
+    expect tab.texts(css("thead th"))[5..7] == ["Ordered", "Installed"]
+    expect tab.texts(css("tbody tr > *"))[5..7] == ["0", "1"]
+
+    ruths = home.residents_tab()
+    expect ruths.texts(css("[aria-label=Paint] .badge")) == ["Installed"]
+    expect ruths.texts(css("[aria-label=Paint] .verdict")) == ["Not ordered", "Installed Mar 9"]
+    expect ruths.is_visible("Sky blue was installed on Mar 9.")
+    expect ruths.is_visible("0 ordered, 1 installed")
+    ruths.click("Timeline")
+    expect ruths.texts(css(".line")).last() == "Sky blue Installed Mar 9"
+    ruths.click("Summary")
+    expect ruths.texts(css("tbody tr"))[1]
+      == "Sky blue Paint $180.00 extra Installed Mar 1 Installed Mar 9"
+    ruths.click("History")
+    expect ruths.texts(css(".history li"))[0]
+      == "cora marked Sky blue for Paint as installed on March 9, 2027. Mar 10, 2027"
+  })
+}
+
+test "an installed order is settled and never late, until the mark is undone" {
+  play(() => {
+    home = home_awaiting_paint()
+    wait(24h * 9)
+    home.install("Paint", "2027-03-09")
+    for step in [
+      Server.orders.cancel(home.seen("Paint")),
+      home.promising("Paint", "2027-04-01"),
+      home.promising("Paint", none),
+      home.choosing("Paint", "Warm white"),
+      home.ordering("Paint"),
+      home.installing("Paint", "2027-03-10"),
+    ] {
+      expect home.cora.send(step) fails e and e.message == "Sky blue has already been installed."
+    }
+
+    preview = home.cora.send(Server.moving_date.preview(home.id, day("2027-03-15")))
+    expect preview.impacts.all(it => it.category == "Carpet")
+    home.edit_option("Paint", "Sky blue", it => Option { ..it, lead_days: 90 })
+    expect home.outcome("Paint") == "Sky blue: installed"
+
+    home.counselors_tab("summary").click("Undo installed: Sky blue for Willow 12")
+    expect home.outcome("Paint") == "Sky blue: ordered, 30 late"
+    expect home.decision("Paint").ready_day == day("2027-05-30")
+    expect home.actions()[0]
+      == "undid the mark that Sky blue for Paint was installed on March 9, 2027"
+  })
+}
+
+test "only an order is installed, and undoing that brings back its promise" {
+  play(() => {
+    home = home_awaiting_paint()
+    expect home.install("Carpet", "2027-03-01") fails e and e.message == "Nothing has been ordered."
+    expect home.undo_installation("Paint") fails e and e.kind is :invalid
+    home.promise("Paint", "2027-05-03")
+    before = home.plan()
+    home.install("Paint", "2027-03-01")
+    expect home.outcome("Paint") == "Sky blue: installed"
+    home.undo_installation("Paint")
+    expect home.plan() == before
+  })
+}
+
+test "no step is taken from a screen with another promise, or by a resident" {
+  play(() => {
+    (home, other) = (home_awaiting_paint(), signed_in("admin"))
+    earlier = steps_with_paint(home)
+    home.promise("Paint", "2027-04-20")
+    for step in earlier {
+      expect other.send(step) fails e and e.code == "changed_elsewhere"
+    }
+
+    for step in steps_with_paint(home) {
+      expect home.ruth.send(step) fails e and e.kind is :forbidden
+    }
+
+    expect home.decision("Paint").ready_day == day("2027-04-20")
+  })
+}
+
+fn steps_with_paint(home: Home) -> List<ExportCall<()>> {
+  [
+    Server.orders.cancel(home.seen("Paint")),
+    home.promising("Paint", "2027-04-25"),
+    home.installing("Paint", "2027-03-01"),
+  ]
+}
+
+test "a mark isn't undone from a screen with another installation" {
+  play(() => {
+    home = home_awaiting_paint()
+    wait(24h)
+    home.install("Paint", "2027-03-01")
+    undoing = Server.orders.undo_installation(home.seen("Paint"))
+    home.cora.send(undoing)
+    home.install("Paint", "2027-03-02")
+    expect home.cora.send(undoing) fails e and e.code == "changed_elsewhere"
+  })
+}
+
+test "a form that was left open doesn't overwrite another counselor's promise" {
+  play(() => {
+    home = home_awaiting_paint()
+    tab = home.cora.open_tab("/orders")
+    for button in ["More for Sky blue for Willow 12", "Supplier's promise"] { tab.click(button) }
+    tab.type("Promised for", "2027-04-25")
+    signed_in("admin").send(home.promising("Paint", "2027-04-20"))
+    wait(each(0s, 30s))  // The page behind the form may or may not have caught up.
+    tab.click("Save")
+    expect tab.has_text(css("body"), "has changed since")
+    expect home.decision("Paint").ready_day == day("2027-04-20")
+  })
+}
+
+test "of a cancellation, a promise and an installation at once, exactly one succeeds" {
+  play(() => {
+    home = home_awaiting_paint()
+    (counselors, steps) =
+      ([copy home.cora, signed_in("admin"), copy home.cora], steps_with_paint(home))
+    won = simulate(
+      only: [],
+      () => tasks.map_index(3, i => counselors[i].post_call(steps[i]).status() == 200),
+    )
+    expect won.count(it => it) == 1
+    outcomes = ["Sky blue: chosen", "Sky blue: ordered", "Sky blue: installed"]
+    expect outcomes.find(home.outcome("Paint")) == won.find(true)
+    expect (home.decision("Paint").standing.promised_for is not none) == won[1]
+    expect home.actions().size == 3
   })
 }

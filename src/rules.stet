@@ -184,15 +184,18 @@ pub fn orders_are_dated_fairly(before: State, after: State, tx: Tx) -> Bool {
   })
 }
 
+// Placing, canceling, promising and installing are each a change of their own.
 pub fn orders_change_alone(before: State, after: State) -> Bool {
   after.categories.all_changes(before.categories, (_, old_row, new_row) => {
     (was, now) = (opened(old_row else return true), opened(new_row else return true))
     if now.ordered_on != was.ordered_on {
-      return now == Category { ..was, ordered_on: now.ordered_on, promised_for: none }
+      now == Category { ..was, ordered_on: now.ordered_on, promised_for: none, installed_on: none }
+    } else if now.promised_for != was.promised_for {
+      now == Category { ..was, promised_for: now.promised_for }
+    } else {
+      now.installed_on == was.installed_on
+        or now == Category { ..was, installed_on: now.installed_on }
     }
-
-    now.promised_for == was.promised_for
-      or now == Category { ..was, promised_for: now.promised_for }
   })
 }
 
@@ -204,11 +207,36 @@ pub fn promises_are_ahead(before: State, after: State, tx: Tx) -> Bool {
   })
 }
 
+pub fn counselors_mark_installations(before: State, after: State, tx: Tx) -> Bool {
+  after.categories.all_changes(before.categories, (_, old_row, new_row) => {
+    day = opened(new_row else return true).installed_on else return true
+    was = opened(old_row else return false)
+    if was.installed_on == day { return true }
+
+    placed = was.ordered_on else return false
+    is_counselor(tx) and placed <= day <= after.village.date_at(tx.now)
+  })
+}
+
+// Nothing about an installed order changes, except that a counselor may undo the mark.
+pub fn installations_stand(before: State, after: State, tx: Tx) -> Bool {
+  after.categories.all_changes(before.categories, (key, old_row, new_row) => {
+    was = opened(old_row else return true)
+    if was.installed_on is none { return true }
+    now = opened(new_row else return not after.apartments.has(key.0))
+    now.selected_id() == was.selected_id()
+      and now.ordered_on == was.ordered_on
+      and now.promised_for == was.promised_for
+      and (now.installed_on == was.installed_on or (now.installed_on is none and is_counselor(tx)))
+  })
+}
+
 pub fn awaited_orders_stay(before: State, after: State, tx: Tx) -> Bool {
   after.categories.all_changes(before.categories, (_, old_row, new_row) => {
     if new_row is not none { return true }
     was = opened(old_row else return true)
     day = was.ordered_on else return true
+    if was.installed_on is not none { return true }
     (was.promised_for?.day_number() else (day.day_number() + was.selected().lead_days))
       < after.village.date_at(tx.now).day_number()
   })
@@ -298,6 +326,10 @@ fn decision_in_words(was: Category, now: Category) -> Text? {
     "noted that {selection} is promised for {calendar.in_words(day)}"
   } else if was.promised_for is some(day) and now.promised_for is none {
     "cleared the promise of {calendar.in_words(day)} for {selection}"
+  } else if now.installed_on is some(day) and was.installed_on != day {
+    "marked {selection} as installed on {calendar.in_words(day)}"
+  } else if was.installed_on is some(day) and now.installed_on is none {
+    "undid the mark that {selection} was installed on {calendar.in_words(day)}"
   } else if now.standard_id != was.standard_id {
     "made {now.standard().name} the standard for {now.name}"
   } else {

@@ -14,6 +14,7 @@ const open_key: (Text, Text) = ("willow", "open")
 const chosen_key: (Text, Text) = ("willow", "chosen")
 const ordered_key: (Text, Text) = ("willow", "ordered")
 const promised_key: (Text, Text) = ("willow", "promised")
+const installed_key: (Text, Text) = ("willow", "installed")
 const priced_key: (Text, Text) = ("willow", "priced")
 const ruths_key: (Text, Text) = ("willow", "ruth")
 const neighbors_key: (Text, Text) = ("aspen", "open")
@@ -28,6 +29,10 @@ fn ordered(category: Category, on: Str = "2027-03-01") -> Category {
 
 fn promised(category: Category, promised_for: Str = "2027-04-10") -> Category {
   Category { ..ordered(category), promised_for: day(promised_for) }
+}
+
+fn installed(category: Category, on: Str = "2027-03-01") -> Category {
+  Category { ..category, installed_on: day(on) }
 }
 
 fn event(
@@ -52,6 +57,7 @@ fn sample_state() -> State {
   sample.put_category(chosen_key, chosen("wool"))
   sample.put_category(ordered_key, ordered(chosen("wool")))
   sample.put_category(promised_key, promised(chosen("wool")))
+  sample.put_category(installed_key, installed(promised(chosen("wool"))))
   sample.put_category(priced_key, priced(carpet(), "loop", 500))  // from an earlier release
   sample.history.put(("willow", "1"), event("chose Sage wool"))
   sample.tallies.put(ruths_key, tally(99))
@@ -137,6 +143,8 @@ test "a resident only chooses, and only at home" {
   expect broken_by(:resident, db => db.put_category(chosen_key, ordered(chosen("wool")))) == rule
   expect broken_by(:resident, db => db.put_category(ordered_key, chosen("wool"))) == rule
   expect broken_by(:resident, db => db.put_category(ordered_key, promised(chosen("wool")))) == rule
+  expect broken_by(:resident, db => db.put_category(installed_key, promised(chosen("wool"))))
+    == rule
   expect broken_by(:resident, db => db.categories.remove(open_key)) == rule
 }
 
@@ -350,6 +358,25 @@ test "a new promise is from today to 730 days ahead" {
   ) == "a new promise is from today to 730 days ahead"
 }
 
+test "a counselor marks an order as installed, on a day from its own to today" {
+  (key, on) = each((ordered_key, "2027-03-02"), (chosen_key, "2027-03-01"))
+  expect broken_by(
+    :counselor,
+    db => db.put_category(key, installed(ordered(chosen("wool")), on: on)),
+  ) == "a counselor marks an order as installed, on a day from its own to today"
+}
+
+test "an installed order changes only when a counselor undoes the mark" {
+  changed = each(
+    chosen("wool"),
+    ordered(chosen("wool")),
+    installed(promised(chosen("wool"), "2027-04-11")),
+    installed(promised(chosen("wool")), on: "2027-03-02"),
+  )
+  expect broken_by(:counselor, db => db.put_category(installed_key, changed), on: "2027-03-02")
+    == "an installed order changes only when a counselor undoes the mark"
+}
+
 test "no other edit changes an order" {
   rule = "no other edit changes an order"
   var delayed = chosen("wool")
@@ -363,6 +390,9 @@ test "no other edit changes an order" {
   expect broken_by(:counselor, db => db.put_category(chosen_key, ordered(delayed))) == rule
   expect broken_by(:counselor, db => db.put_category(ordered_key, promised(delayed))) == rule
   expect broken_by(:counselor, db => db.put_category(promised_key, ordered(delayed))) == rule
+  expect broken_by(:counselor, db => db.put_category(ordered_key, installed(ordered(delayed))))
+    == rule
+  expect broken_by(:counselor, db => db.put_category(installed_key, promised(delayed))) == rule
   expect broken_by(:counselor, db => db.put_category(chosen_key, promised(chosen("wool")))) == rule
 }
 
@@ -423,6 +453,16 @@ test "each choice, order and new standard is in the history" {
     (chosen_key, carpet(), "undid the choice for Carpet"),
     (chosen_key, ordered(chosen("wool")), "ordered Sage wool for Carpet on March 1, 2027"),
     (ordered_key, chosen("wool"), "canceled the order of Sage wool for Carpet"),
+    (
+      promised_key,
+      installed(promised(chosen("wool"))),
+      "marked Sage wool for Carpet as installed on March 1, 2027",
+    ),
+    (
+      installed_key,
+      promised(chosen("wool")),
+      "undid the mark that Sage wool for Carpet was installed on March 1, 2027",
+    ),
     (promised_key, chosen("wool"), "canceled the order of Sage wool for Carpet"),
     (
       ordered_key,

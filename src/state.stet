@@ -194,10 +194,20 @@ pub State is saved_state.Stored {
     )
     proved require kept_promises
 
-    kept_intents = tx.keeps_rule(
-      "no other edit changes an order",
-      rules.orders_change_alone(before, after),
+    kept_marks = tx.keeps_rule(
+      "a counselor marks an order as installed, on a day from its own to today",
+      rules.counselors_mark_installations(before, after, tx),
     )
+    proved require kept_marks
+
+    kept_installations = tx.keeps_rule(
+      "an installed order changes only when a counselor undoes the mark",
+      rules.installations_stand(before, after, tx),
+    )
+    proved require kept_installations
+
+    kept_intents =
+      tx.keeps_rule("no other edit changes an order", rules.orders_change_alone(before, after))
     proved require kept_intents
 
     kept_deliveries = tx.keeps_rule(

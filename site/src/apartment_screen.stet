@@ -72,6 +72,7 @@ view Banner(plan: Plan, is_counselor: Bool) {
   var is_editing = false
   live open_count = plan.decisions.count(decision => decision.standing.stage is :open)
   live ordered_count = plan.decisions.count(decision => decision.standing.stage is :ordered)
+  live installed_count = plan.decisions.count(decision => decision.standing.stage is :installed)
   live deciding = calls.deciding_on(Contents {
     details: plan.details,
     moving_day: plan.moving_day,
@@ -111,7 +112,9 @@ view Banner(plan: Plan, is_counselor: Bool) {
       <div>
         <dt>"Still to choose"</dt>
         <dd>"{@open_count} of {plan.decisions.size}"</dd>
-        <dd>"{@ordered_count} ordered"</dd>
+        <dd>
+          "{@ordered_count} ordered" if @installed_count > 0 { ", {@installed_count} installed" }
+        </dd>
       </div>
       <div>
         <dt>"Extra cost"</dt>

@@ -16,6 +16,7 @@ pub view Board(overviews: List<Overview>, today: Date) {
     column("to_choose", "To choose"),
     column("to_order", "To order"),
     column("ordered", "Ordered"),
+    column("installed", "Installed"),
     column("late", "Late"),
   ]
   live table = data_table.table(@rows, row => row.id, @columns, default_sort: "moving_day")

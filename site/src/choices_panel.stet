@@ -67,13 +67,15 @@ fn explanation(decision: Decision, plan: Plan) -> Text {
     (:chosen, true) => "{chose}, but it would now be ready {lateness}. Choose something that's in reach, or ask your counselor to order it anyway."
     (:ordered, false) => "{name} has been ordered, to be ready by {ready_day}."
     (:ordered, true) => "{name} has been ordered, to be ready by {ready_day}. That's {lateness}, and the order still stands."
+    (:installed, _) => "{name} was installed on {ready_day}."
   }
 }
 
 view OfferCard(plan: Plan, decision: Decision, offer: Offer, on.choose) {
   live stage = decision.standing.stage
-  live is_picked = offer.id == decision.selected.id and (@stage is :chosen | :ordered)
-  live is_closed = not @is_picked and (@stage is :ordered or not offer.is_in_reach)
+  live is_ordered = decision.standing.ordered_on is not none
+  live is_picked = offer.id == decision.selected.id and (@stage is :chosen or @is_ordered)
+  live is_closed = not @is_picked and (@is_ordered or not offer.is_in_reach)
 
   <li class="offer" class.picked={@is_picked} class.closed={@is_closed} tabindex="-1">
     <Swatch option={offer.option}/>
@@ -86,9 +88,14 @@ view OfferCard(plan: Plan, decision: Decision, offer: Offer, on.choose) {
     <div class="verdict">
       if @is_picked {
         <strong>
-          <Icon name={icons.circle_check}/>if @stage is :ordered { "Ordered" } else { "Chosen" }
+          <Icon name={icons.circle_check}/>
+          match decision.standing.installed_on {
+            some(day) => "Installed {short_date(day, plan.today)}"
+            none if @is_ordered => "Ordered"
+            none => "Chosen"
+          }
         </strong>
-      } else if @stage is :ordered {
+      } else if @is_ordered {
         <p>"Not ordered"</p>
       } else if not offer.is_in_reach {
         <p>"Out of reach after {short_date(offer.last_day, plan.today)}"</p>

@@ -7,9 +7,9 @@ import widgets/menus { Menu, MenuItem }
 import widgets/toasts
 import ../../src/decisions { Decision }
 import ../../src/orders
-import ./order_forms { PlacingForm, PromiseForm }
+import ./order_forms { InstallingForm, PlacingForm, PromiseForm }
 
-type Step = placing | promising
+type Step = placing | promising | installing
 
 pub view OrderButtons(decision: Decision, apartment: Text, today: Date) {
   var step: Step? = none
@@ -26,6 +26,13 @@ pub view OrderButtons(decision: Decision, apartment: Text, today: Date) {
   fn promise(day: Date?) {
     await Server.orders.promise(@deciding.seen, day)
     @step = none
+  }
+
+  fn install(day: Date) {
+    done = "{@what} is marked as installed."
+    await Server.orders.install(@deciding.seen, day)
+    @step = none
+    toasts.show(done, kind: :success)
   }
 
   action cancel_order() {
@@ -48,15 +55,44 @@ pub view OrderButtons(decision: Decision, apartment: Text, today: Date) {
     :chosen | :defaulted => <button aria-label="Mark ordered: {@what}" on.click={@step = :placing}>
       "Mark ordered"
     </button>
-    :ordered => <Menu class="ghost icon" aria-label="More for {@what}">
-      view label() { <Icon name={icons.ellipsis}/> }
-      <MenuItem on.click={@step = :promising}>"Supplier's promise"</MenuItem>
-      <MenuItem on.click={cancel_order()}>"Cancel order"</MenuItem>
-    </Menu>
+    :ordered => <div class="row steps">
+      <button aria-label="Mark installed: {@what}" on.click={@step = :installing}>
+        "Mark installed"
+      </button>
+      <Menu class="ghost icon" aria-label="More for {@what}">
+        view label() { <Icon name={icons.ellipsis}/> }
+        <MenuItem on.click={@step = :promising}>"Supplier's promise"</MenuItem>
+        <MenuItem on.click={cancel_order()}>"Cancel order"</MenuItem>
+      </Menu>
+    </div>
+    :installed => <button
+      class="ghost"
+      aria-label="Undo installed: {@what}"
+      on.click={await Server.orders.undo_installation(@deciding.seen)}
+    >
+      "Undo installed"
+    </button>
   }
   match @step {
     none => {}
-    some(:placing) => <PlacingForm what={@what} offer={decision.selected} today={today} on.save={await place_order(value)} on.close={@step = none}/>
-    some(:promising) => <PromiseForm what={@what} promised_for={decision.standing.promised_for} on.save={await promise(value)} on.close={@step = none}/>
+    some(:placing) => <PlacingForm
+      what={@what}
+      offer={decision.selected}
+      today={today}
+      on.save={await place_order(value)}
+      on.close={@step = none}
+    />
+    some(:promising) => <PromiseForm
+      what={@what}
+      promised_for={decision.standing.promised_for}
+      on.save={await promise(value)}
+      on.close={@step = none}
+    />
+    some(:installing) => <InstallingForm
+      what={@what}
+      today={today}
+      on.save={await install(value)}
+      on.close={@step = none}
+    />
   }
 }

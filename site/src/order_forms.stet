@@ -30,14 +30,29 @@ pub view PromiseForm(what: Str, promised_for: Date?, on.save: Date?, on.close) {
 
   <FormDialog title="Promise for {what}" on.close={on.close()}>
     <form data-never-store="" on.submit={await on.save(@day)}>
-      <p>"While there's a promise, it's the day that the order is ready, whatever the lead time."</p>
+      <p>
+        "While there's a promise, it's the day that the order is ready, whatever the lead time."
+      </p>
       <Field label="Promised for" name="day" type="date" value={edit @day} required/>
       if promised_for is not none {
         <p>
-          <button type="button" class="link" on.click={await on.save(none)}>"Clear the promise"</button>
+          <button type="button" class="link" on.click={await on.save(none)}>
+            "Clear the promise"
+          </button>
         </p>
       }
       <FormButtons submit="Save" on.cancel={on.close()}/>
+    </form>
+  </FormDialog>
+}
+
+pub view InstallingForm(what: Str, today: Date, on.save: Date, on.close) {
+  var day: Date? = today
+
+  <FormDialog title="Installation of {what}" on.close={on.close()}>
+    <form data-never-store="" on.submit={if @day is some(day) { await on.save(day) }}>
+      <Field label="Installed on" name="day" type="date" value={edit @day} required/>
+      <FormButtons submit="Mark as installed" on.cancel={on.close()}/>
     </form>
   </FormDialog>
 }

@@ -26,7 +26,7 @@ Row is fields.Fields
 
 fn Row.new(line: Line) -> Row {
   Decision { id, name, standing, selected, ready_day, .. } = line.decision
-  is_ordered = standing.stage is :ordered
+  is_ordered = standing.ordered_on is not none
   Row {
     id,
     apartment: line.apartment,
@@ -48,8 +48,8 @@ fn columns_for(rows: [Row], names_apartments: Bool, has_buttons: Bool) -> List<C
   ]
   if rows.any(row => row.order_by is not none) { columns.push(column("order_by", "Order by")) }
   if rows.any(row => row.placed is not none) { columns.push(column("placed", "Placed")) }
-  columns.push(column("ready", "Ready by"))
-  if has_buttons { columns.push(data_table.actions_column("Order", width: 170)) }
+  columns.push(column("ready", "Ready"))
+  if has_buttons { columns.push(data_table.actions_column("Order", width: 220)) }
   columns
 }
 
@@ -105,7 +105,9 @@ view OptionCell(decision: Decision) {
 
 view ReadyCell(decision: Decision, today: Date) {
   <div class="two-lines">
-    if decision.standing.stage is :ordered {
+    if decision.standing.installed_on is some(day) {
+      "Installed {short_date(day, today)}"
+    } else if decision.standing.stage is :ordered {
       {short_date(decision.ready_day, today)}
       if decision.standing.promised_for is not none { <small>"as promised"</small> }
     } else {

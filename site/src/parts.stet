@@ -6,11 +6,11 @@ import ../../src/option { Option }
 import ./wording
 
 table tone(stage: Stage, is_late: Bool) -> Literal {
-  _          | true => "danger"
-  :open      | _    => ""
-  :defaulted | _    => "warning"
-  :chosen    | _    => "hue-1"
-  :ordered   | _    => "success"
+  _                      | true => "danger"
+  :open                  | _    => ""
+  :defaulted             | _    => "warning"
+  :chosen                | _    => "hue-1"
+  :ordered or :installed | _    => "success"
 }
 
 pub view StatusBadge(standing: Standing) {

@@ -1,6 +1,6 @@
 // A bar for each option, from this morning to the end of moving day.
 import time { Date }
-import ../../src/decisions { Decision, Offer }
+import ../../src/decisions { Decision, Offer, Standing }
 import ../../src/plans { Plan }
 import ./parts { Swatch }
 import ./wording { short_date }
@@ -8,6 +8,15 @@ import ./wording { short_date }
 pub view TimelinePanel(plan: Plan) {
   if plan.moving_day < plan.today {
     <p class="empty">"Moving day has passed."</p>
+    <div class="timeline">
+      for decision in plan.decisions if decision.standing.ordered_on is not none {
+        <h2>{decision.name}</h2>
+        <div class="line selected">
+          <OptionName offer={decision.selected}/>
+          <p>{progress(decision, plan.today)}</p>
+        </div>
+      }
+    </div>
   } else {
     <div class="timeline">
       <div class="legend">
@@ -18,7 +27,7 @@ pub view TimelinePanel(plan: Plan) {
       <Axis plan={plan}/>
       for decision in plan.decisions {
         <h2>{decision.name}</h2>
-        if decision.standing.stage is :ordered {
+        if decision.standing.ordered_on is not none {
           <OrderLine plan={plan} decision={decision}/>
         } else {
           for offer in decision.offers {
@@ -71,17 +80,24 @@ view OrderLine(plan: Plan, decision: Decision) {
   <div class="line selected">
     <OptionName offer={decision.selected}/>
     <div class="track bare" title={decision.selected.option.name}>
-      <div
-        class="bar ordered"
-        class.late={decision.standing.is_late}
-        style.width="{percent_at_end_of(decision.ready_day, plan)}%"
-      ></div>
+      if decision.standing.stage is :ordered {
+        <div
+          class="bar ordered"
+          class.late={decision.standing.is_late}
+          style.width="{percent_at_end_of(decision.ready_day, plan)}%"
+        ></div>
+      }
     </div>
-    <p>
-      "Ready {short_date(decision.ready_day, plan.today)}"
-      if decision.standing.is_late { ", {wording.days(decision.standing.days_late)} late" }
-    </p>
+    <p>{progress(decision, plan.today)}</p>
   </div>
+}
+
+// Says how far an order has got.
+fn progress(decision: Decision, today: Date) -> Text {
+  Standing { stage, is_late, days_late, .. } = decision.standing
+  day = short_date(decision.ready_day, today)
+  if stage is :installed { return "Installed {day}" }
+  if is_late { "Ready {day}, {wording.days(days_late)} late" } else { "Ready {day}" }
 }
 
 view OptionName(offer: Offer) {

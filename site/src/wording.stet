@@ -36,4 +36,5 @@ pub table status(stage: Stage, is_late: Bool) -> Str {
   :chosen    | true  => "No longer fits"
   :ordered   | false => "Ordered"
   :ordered   | true  => "Ordered, late"
+  :installed | _     => "Installed"
 }
