@@ -104,7 +104,7 @@ export mutation remove(
 
   pass = access.counselor_pass(db, counselor, id)
   seen.check_unchanged(Contents(db, pass, tx.now))
-  check_nothing_awaited(db, pass, db.village.date_at(tx.now))
+  check_nothing_awaited(db, pass)
   db.apartments.remove(id)
   _ = db.categories.remove_range(:under(id))
   _ = db.history.remove_range(:under(id))
@@ -112,20 +112,18 @@ export mutation remove(
   _ = db.tallies.remove_range(:under(id))
 }
 
-fn check_nothing_awaited(db: State, pass: Pass, today: Date) {
+fn check_nothing_awaited(db: State, pass: Pass) {
   claim if succeeds {
     every id: Text {
-      if db.saved_category(pass.apartment_id(), id) is some(category)
-          and category.ordered_on is some(day)
-          and category.installed_on is none {
-        (category.promised_for?.day_number()
-            else (day.day_number() + category.selected().lead_days))
-          < today.day_number()
+      if db.saved_category(pass.apartment_id(), id) is some(category) {
+        category.ordered_on is none or category.installed_on is not none
       }
     }
   }
 
-  if pass.categories(db).any((_, category) => category.is_on_its_way(today)) {
-    fail calls.invalid("This apartment has orders on their way. Cancel those before you remove it.")
+  if pass.categories(db).any((_, category) => category.is_on_its_way()) {
+    fail calls.invalid(
+      "This apartment has orders on their way. Mark those as installed, or cancel them, before you remove it."
+    )
   }
 }

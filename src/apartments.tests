@@ -58,10 +58,10 @@ test "an apartment can be removed only when no order is on its way" {
     home = furnished_home()
     home.choose("Paint", "Warm white")
     home.order("Paint")
-    wait(24h * 7)
+    wait(24h * each(7, 8))  // It's ready today, or past due.
     expect home.cora.send(home.removing()) fails e and e.message.contains("has orders on their way")
 
-    wait(24h)
+    if each(true, false) { home.install("Paint", "2027-03-08") } else { home.cancel("Paint") }
     tab = home.counselors_tab("choices")
     for button in ["Edit apartment", "Remove this apartment", "Remove"] { tab.click(button) }
     expect tab.address() == "/"

@@ -1,7 +1,7 @@
 import test_tabs { css }
 import server/scenarios { wait }
 import ./account { joined }
-import ./helpers { Home, add_apartment, empty_home, furnished_home }
+import ./helpers { Home, add_apartment, empty_home, furnished_home, home_awaiting_paint }
 import ./main { play }
 import ./option { Option }
 
@@ -26,6 +26,28 @@ test "the board counts what each apartment needs, and hides past moves until the
     ]
     tab.click("Include past moves")
     expect tab.texts(css(".row-link")) == ["Cedar 7", "Birch 3", "Willow 12"]
+  })
+}
+
+test "a past move stays on the board, and can't be removed, until its order is installed" {
+  play(() => {
+    var home = home_awaiting_paint()
+    home.wait_until("2027-05-02")
+    expect home.cora.open_tab("/").texts(css("tbody tr"))
+      == ["Willow 12 Ruth Okafor Apr 30 2 days ago None 0 1 1 0 2 late"]
+    expect home.cora.send(home.removing()) fails e and e.message.contains("has orders on their way")
+
+    home.install("Paint", "2027-05-01")
+    tab = home.cora.open_tab("/")
+    expect tab.count(css(".row-link")) == 0
+    tab.click("Include past moves")  // The carpet was never ordered, so that's still late.
+    expect tab.texts(css("tbody tr"))
+      == ["Willow 12 Ruth Okafor Apr 30 2 days ago None 0 1 0 1 1 late"]
+
+    timeline = home.residents_tab("timeline")
+    expect timeline.texts(css(".line")) == ["Sky blue Installed May 1"]
+    expect timeline.is_visible("Late for moving day: Oatmeal loop (Carpet).")
+    expect home.cora.send(home.removing()) succeeds
   })
 }
 

@@ -73,20 +73,35 @@ pub fn Category.ready_day(self, today: Date) -> Date {
   @promised_for else calendar.ready_day(@selected().lead_days, @ordered_on else today)
 }
 
-// How long after moving day that is, or 0 if it's in time or installed.
+pub fn Category.is_on_its_way(self) -> Bool { @ordered_on is not none and @installed_on is none }
+
+pub fn Category.is_past_due(self, today: Date) -> Bool {
+  @is_on_its_way() and @ready_day(today) < today
+}
+
+// How long after moving day it's ready, or 0 if it's in time or installed. An order that's past due
+// counts as ready today.
 pub fn Category.days_late(self, countdown: Countdown) -> Int {
   claim if @promised_for is none and @installed_on is none {
-    (result == 0) == calendar.fits(
-      @selected().lead_days,
-      @ordered_on else countdown.today,
-      countdown.moving_day,
-    )
+    (result == 0)
+      == (countdown.days_left() >= 0
+        and calendar.fits(
+          @selected().lead_days,
+          @ordered_on else countdown.today,
+          countdown.moving_day,
+        ))
   }
 
   claim result == expected.days_late(self, countdown)
 
   if @installed_on is not none { return 0 }
-  max(0, time.days_between(countdown.moving_day, @ready_day(countdown.today)))
+  ready_day = if @is_past_due(countdown.today) {
+    countdown.today
+  } else {
+    @ready_day(countdown.today)
+  }
+
+  max(0, time.days_between(countdown.moving_day, ready_day))
 }
 
 // ## Choosing
@@ -207,10 +222,6 @@ pub fn Category.install(edit self, day: Date, today: Date) {
 pub fn Category.undo_installation(edit self) {
   if @installed_on is none { fail calls.invalid("Nothing has been marked as installed.") }
   @installed_on = none
-}
-
-pub fn Category.is_on_its_way(self, today: Date) -> Bool {
-  @ordered_on is not none and @installed_on is none and @ready_day(today) >= today
 }
 
 // ## Listing options

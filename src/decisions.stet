@@ -55,7 +55,8 @@ pub data Decision {
   standard: Offer,
   chosen_by: Text?,
   chosen_on: Date?,
-  ready_day: Date,
+  ready_day: Date,  // which has passed if it's past due, and may have if it's installed
+  is_past_due: Bool,
 }
 
 // Each of an apartment's categories, in the order that they were added.
@@ -89,6 +90,7 @@ fn Decision.new(
     chosen_by: category.choice.map(choice => account.name_of(db, choice.user_id)),
     chosen_on: category.choice?.made_on,
     ready_day: category.ready_day(countdown.today),
+    is_past_due: category.is_past_due(countdown.today),
   }
 }
 

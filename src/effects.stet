@@ -27,7 +27,7 @@ pub fn on_option(
     == (category.ordered_on is some(day)
       and category.installed_on is none
       and option_id == category.selected_id()
-      and (category.promised_for?.day_number()
+      and max(proposed.today.day_number(), category.promised_for?.day_number()
           else (day.day_number() + category.selected().lead_days))
         > proposed.moving_day.day_number())
 

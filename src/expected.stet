@@ -55,7 +55,7 @@ spec fn ready_day(category: Category, dates: Countdown) -> Int {
 
 pub spec fn days_late(category: Category, dates: Countdown) -> Int {
   if category.installed_on is not none { return 0 }
-  max(0, ready_day(category, dates) - dates.moving_day.day_number())
+  max(0, max(ready_day(category, dates), dates.today.day_number()) - dates.moving_day.day_number())
 }
 
 pub spec fn stage(category: Category, dates: Countdown) -> Stage {
@@ -122,6 +122,7 @@ pub spec fn is_true_decision(decision: Decision, category: Category, dates: Coun
   decision.name == category.name
     and is_true_standing(decision.standing, category, dates)
     and decision.ready_day.day_number() == ready_day(category, dates)
+    and decision.is_past_due == (stage(category, dates) is :ordered and ready_day(category, dates) < dates.today.day_number())
     and decision.selected.id == selected_id(category)
     and is_true_offer(decision.selected, category, dates)
     and decision.standard.id == category.standard_id
@@ -387,14 +388,12 @@ pub spec fn is_due(db: State, apartment_id: Text, id: Text, now: Moment) -> Bool
       or last_day(category, category.standard_id, dates) <= dates.today.day_number() + 7)
 }
 
-pub spec fn is_awaited(db: State, apartment_id: Text, id: Text, now: Moment) -> Bool {
+// An order stays until it's installed or canceled, whatever the date.
+pub spec fn is_awaited(db: State, apartment_id: Text, id: Text) -> Bool {
   opaque
 
-  dates = countdown(db, apartment_id, now) else return false
   category = db.saved_category(apartment_id, id) else return false
-  category.ordered_on is not none
-    and category.installed_on is none
-    and ready_day(category, dates) >= dates.today.day_number()
+  category.ordered_on is not none and category.installed_on is none
 }
 
 pub spec fn is_true_book(book: Book, db: State, user: User, now: Moment) -> Bool {
@@ -404,7 +403,7 @@ pub spec fn is_true_book(book: Book, db: State, user: User, now: Moment) -> Bool
       every id: Text {
         if may_see(db, user, apartment_id) and db.categories.has((apartment_id, id)) {
           has_line(book.to_order, apartment_id, id) == is_due(db, apartment_id, id, now)
-            and has_line(book.on_its_way, apartment_id, id) == is_awaited(db, apartment_id, id, now)
+            and has_line(book.on_its_way, apartment_id, id) == is_awaited(db, apartment_id, id)
         }
       }
     }

@@ -2,8 +2,8 @@
 import calls { Edit, ExportCall, Seen }
 import test_tabs { BrowserTab }
 import time { Date }
-import server/scenarios { TestClient }
-import ./account { joined }
+import server/scenarios { TestClient, wait }
+import ./account { joined, signed_in }
 import ./apartments { Contents, Details }
 import ./catalog
 import ./choices
@@ -69,6 +69,12 @@ pub fn Home.add_category(self, name: Str, options: [Option]) {
 }
 
 pub fn Home.plan(self) -> Plan { @ruth.send(Server.plans.get(@id)) }
+
+// Both of them sign in again, since a session lasts only 30 days.
+pub fn Home.wait_until(edit self, text: Str) {
+  wait(24h * time.days_between(@plan().today, day(text)))
+  (@cora, @ruth) = (signed_in("cora"), signed_in("ruth"))
+}
 
 pub fn Home.decision(self, category: Str) -> Decision {
   @plan().decisions.first_where(it => it.name == category) else panic("there's no such category")

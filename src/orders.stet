@@ -27,8 +27,8 @@ export query book(counselor: Staff, db: State, now: Now) -> Book {
   }
 
   prove every line in lines {
-    is_on_its_way(line.decision, today)
-      == expected.is_awaited(db, line.decision.standing.apartment_id, line.decision.id, now)
+    is_on_its_way(line.decision)
+      == expected.is_awaited(db, line.decision.standing.apartment_id, line.decision.id)
   }
 
   Book(lines, today)
@@ -90,27 +90,26 @@ fn Book.new(take lines: List<Line>, today: Date) -> Book {
     result.to_order,
     (old lines).filter(line => is_to_order(line.decision, today)),
   )
-  claim is_permutation(
-    result.on_its_way,
-    (old lines).filter(line => is_on_its_way(line.decision, today)),
-  )
+  claim is_permutation(result.on_its_way, (old lines).filter(line => is_on_its_way(line.decision)))
 
   var book = Book { to_order: [], on_its_way: [] }
   for line in take lines {
     if is_to_order(line.decision, today) {
       book.to_order.push(line)
-    } else if is_on_its_way(line.decision, today) {
+    } else if is_on_its_way(line.decision) {
       book.on_its_way.push(line)
     }
   }
 
   book.to_order.sort_by(line => line.decision.selected.last_day)
-  book.on_its_way.sort_by(line => (not line.decision.standing.is_late, line.decision.ready_day))
+  book.on_its_way.sort_by(line => (urgency(line.decision), line.decision.ready_day))
   book
 }
 
-fn is_on_its_way(decision: Decision, today: Date) -> Bool {
-  decision.standing.stage is :ordered and decision.ready_day >= today
+fn is_on_its_way(decision: Decision) -> Bool { decision.standing.stage is :ordered }
+
+fn urgency(decision: Decision) -> Int {
+  if decision.is_past_due { 0 } else if decision.standing.is_late { 1 } else { 2 }
 }
 
 // A standard has to be ordered on the very day that it applies, so it's listed a week ahead.
@@ -146,7 +145,8 @@ export mutation place(
       and (day != dates.today or expected.days_late(kept, dates) == seen.value.days_late)
       and every it in seen.value.terms {
         if it.option_id == seen.value.selected_id {
-          expected.days_late(kept, dates) == lateness.if_ordered(day, it.last_day)
+          expected.days_late(kept, dates)
+            == lateness.if_ordered(day, it.last_day, kept.selected().lead_days, dates.today)
         }
       }
   }

@@ -121,14 +121,14 @@ test "an order goes through without a complaint, whatever the network does" {
   })
 }
 
-test "the book leaves out a distant standard, and an order that has arrived" {
+test "the book leaves out a distant standard, and an order that's installed" {
   play(() => {
     home = furnished_home()
     home.choose("Carpet", "Quick vinyl")
     home.order("Carpet")
-    wait(24h * 10)
+    wait(24h * 11)
     expect home.cora.send(Server.orders.book()).on_its_way.size == 1
-    wait(24h)
+    home.install("Carpet", "2027-03-11")
     expect home.cora.send(Server.orders.book()) == Book { to_order: [], on_its_way: [] }
   })
 }
@@ -434,5 +434,93 @@ test "of a cancellation, a promise and an installation at once, exactly one succ
     expect outcomes.find(home.outcome("Paint")) == won.find(true)
     expect (home.decision("Paint").standing.promised_for is not none) == won[1]
     expect home.actions().size == 3
+  })
+}
+
+// ## Past due
+
+fn on_its_way(home: Home) -> List<Text> {
+  tab = home.cora.open_tab("/orders")
+  rows = tab.texts(css("[aria-label='On its way'] tbody tr"))
+  tab.close()  // It would go on refreshing through the weeks that follow.
+  rows
+}
+
+test "an order is past due after its ready day, and late after moving day" {
+  play(() => {
+    var home = home_awaiting_paint()
+    home.choose("Carpet", "Sage wool")
+    home.order("Carpet")
+    home.promise("Carpet", "2027-05-05")
+    wool =
+      "Sage wool Carpet Willow 12 Ordered, late Mar 1 May 5 as promised 5 days late Mark installed"
+    home.wait_until("2027-03-22")
+    expect on_its_way(home)
+      == [wool, "Sky blue Paint Willow 12 Ordered Mar 1 Mar 22 Mark installed"]
+    for today in ["2027-03-23", "2027-04-30"] {
+      home.wait_until(today)
+      expect on_its_way(home)
+        == ["Sky blue Paint Willow 12 Past due Mar 1 Was due Mar 22 Mark installed", wool]
+    }
+
+    home.wait_until("2027-05-02")
+    expect on_its_way(home) == [
+      "Sky blue Paint Willow 12 Past due, late Mar 1 Was due Mar 22 2 days late Mark installed",
+      wool,
+    ]
+  })
+}
+
+test "the household is told that an order is past due, and never that it will be ready on a past day" {
+  play(() => {
+    var home = home_awaiting_paint()
+    (today, status, sentence, lateness) = each(
+      ("2027-03-23", "Past due", "It isn't installed yet.", ""),
+      (
+        "2027-05-01",
+        "Past due, late",
+        "It isn't installed yet, 1 day after moving day.",
+        ", 1 day late",
+      ),
+    )
+    home.wait_until(today)
+    tab = home.residents_tab()
+    expect tab.texts(css("[aria-label=Paint] .badge")) == [status]
+    expect tab.is_visible("Sky blue has been ordered, and was due on Mar 22. {sentence}")
+    tab.click("Timeline")
+    expect tab.texts(css(".line")).last() == "Sky blue Past due, was due Mar 22{lateness}"
+    tab.click("Summary")
+    expect tab.texts(css("tbody tr"))[1].contains("{status} Mar 1 Was due Mar 22")
+  })
+}
+
+test "of the orders that are past due, the one that was due first comes first" {
+  play(() => {
+    var home = furnished_home()
+    home.choose("Carpet", "Sage wool")
+    home.order("Carpet")
+    home.promise("Carpet", "2027-03-10")
+    wait(24h)
+    home.choose("Paint", "Warm white")
+    home.order("Paint")
+    home.wait_until("2027-03-11")
+    book = home.cora.send(Server.orders.book())
+    expect book.on_its_way.map(line => (line.decision.name, line.decision.is_past_due))
+      == [("Paint", true), ("Carpet", true)]
+  })
+}
+
+test "the warning counts an order that's past due as soon as it's placed as ready today" {
+  play(() => {
+    var home = empty_home()
+    home.add_category("Taps", [Option { name: "Chrome", lead_days: 1 }])
+    home.cora.send(home.moving_to("2027-03-02"))
+    home.wait_until("2027-03-05")
+    tab = home.cora.open_tab("/orders")
+    tab.click("Mark ordered: Chrome for Willow 12")
+    tab.type("Placed on", "2027-03-01")
+    expect tab.is_visible("It will be ready 3 days after moving day.")
+    tab.click("Order it anyway")
+    expect home.outcome("Taps") == "Chrome: ordered, 3 late"
   })
 }

@@ -231,14 +231,11 @@ pub fn installations_stand(before: State, after: State, tx: Tx) -> Bool {
   })
 }
 
-pub fn awaited_orders_stay(before: State, after: State, tx: Tx) -> Bool {
+pub fn awaited_orders_stay(before: State, after: State) -> Bool {
   after.categories.all_changes(before.categories, (_, old_row, new_row) => {
     if new_row is not none { return true }
     was = opened(old_row else return true)
-    day = was.ordered_on else return true
-    if was.installed_on is not none { return true }
-    (was.promised_for?.day_number() else (day.day_number() + was.selected().lead_days))
-      < after.village.date_at(tx.now).day_number()
+    was.ordered_on is none or was.installed_on is not none
   })
 }
 

@@ -66,6 +66,15 @@ fn sample_state() -> State {
   sample
 }
 
+fn all_installed() -> State {
+  var sample = sample_state()
+  for key in [ordered_key, promised_key] {
+    sample.put_category(key, installed(ordered(chosen("wool"))))
+  }
+
+  sample
+}
+
 fn remove_willow(edit db: State) {
   db.apartments.remove("willow")
   _ = db.categories.remove_range(:under("willow"))
@@ -82,8 +91,8 @@ fn broken_by(
   on: Str = "2027-03-01",
   entry: Str? = none,
   under: Str = "willow",
+  before: State = sample_state(),
 ) -> Text? {
-  before = sample_state()
   var after = copy before
   var tx = saved_state.fake_tx("ruth", day(on).start_of_day(), role.rank())
   make_edit(edit after)
@@ -397,9 +406,9 @@ test "no other edit changes an order" {
 }
 
 test "an order that's on its way isn't removed" {
-  expect broken_by(:counselor, remove_willow, on: "2027-04-21") is none
-  expect broken_by(:counselor, remove_willow, on: "2027-04-20")
+  expect broken_by(:counselor, remove_willow, on: each("2027-04-20", "2028-01-01"))
     == "an order that's on its way isn't removed"
+  expect broken_by(:counselor, remove_willow, before: all_installed()) is none
 }
 
 test "what's chosen or ordered changes only in its lead time" {
@@ -532,7 +541,7 @@ test "an apartment's rows go when it does" {
     if left_behind != "entry" { _ = db.history.remove_range(:under("willow")) }
     if left_behind != "housemate" { _ = db.households.remove_range(:under("willow")) }
     if left_behind != "tally" { _ = db.tallies.remove_range(:under("willow")) }
-  }, on: "2027-05-01")
+  }, before: all_installed())
 
   expect broken == "an apartment's rows go when it does"
 }

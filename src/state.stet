@@ -212,7 +212,7 @@ pub State is saved_state.Stored {
 
     kept_deliveries = tx.keeps_rule(
       "an order that's on its way isn't removed",
-      rules.awaited_orders_stay(before, after, tx),
+      rules.awaited_orders_stay(before, after),
     )
     proved require kept_deliveries
 

@@ -8,7 +8,7 @@ import ./parts { DueDate }
 pub view Board(overviews: List<Overview>, today: Date) {
   var is_adding = false
   var shows_past = false
-  live rows = overviews.filter(overview => @shows_past or overview.moving_day >= today)
+  live rows = overviews.filter(it => @shows_past or it.moving_day >= today or it.ordered > 0)
   live columns = [
     column("name", "Apartment", cell_class: "wrap", also_shows: ["residents"]),
     column("moving_day", "Moving day"),

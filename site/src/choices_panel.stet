@@ -23,7 +23,7 @@ view CategoryChoices(plan: Plan, decision: Decision, is_counselor: Bool) {
   live deciding = calls.deciding_on(decision.standing)
 
   <div class="category stack" id="category-{decision.id}" role="group" aria-label={decision.name}>
-    <div class="row"><h2>{decision.name}</h2><StatusBadge standing={decision.standing}/></div>
+    <div class="row"><h2>{decision.name}</h2><StatusBadge decision={decision}/></div>
     <p class="explanation" role="status">{explanation(decision, plan)}</p>
     <ul class="offers">
       for offer in decision.offers {
@@ -65,6 +65,8 @@ fn explanation(decision: Decision, plan: Plan) -> Text {
       "The standard, {name}, applies. If it's ordered today, it will be ready {lateness}."
     (:chosen, false) => "{chose}. You can change your mind until it's ordered."
     (:chosen, true) => "{chose}, but it would now be ready {lateness}. Choose something that's in reach, or ask your counselor to order it anyway."
+    (:ordered, false) if decision.is_past_due => "{name} has been ordered, and was due on {ready_day}. It isn't installed yet."
+    (:ordered, true) if decision.is_past_due => "{name} has been ordered, and was due on {ready_day}. It isn't installed yet, {lateness}."
     (:ordered, false) => "{name} has been ordered, to be ready by {ready_day}."
     (:ordered, true) => "{name} has been ordered, to be ready by {ready_day}. That's {lateness}, and the order still stands."
     (:installed, _) => "{name} was installed on {ready_day}."

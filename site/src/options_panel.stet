@@ -96,7 +96,7 @@ view OptionRow(plan: Plan, decision: Decision, offer: Offer) {
     </div>
     if offer.is_standard { <span class="badge">"Standard"</span> }
     if offer.id == decision.selected.id and decision.standing.stage is not :open {
-      <StatusBadge standing={decision.standing}/>
+      <StatusBadge decision={decision}/>
     }
     <Menu class="ghost icon" aria-label="More for {@option.name}">
       view label() { <Icon name={icons.ellipsis}/> }

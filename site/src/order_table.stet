@@ -33,7 +33,7 @@ fn Row.new(line: Line) -> Row {
     category: name,
     option: selected.option.name,
     cost: selected.option.extra_cost,
-    status: wording.status(standing.stage, standing.is_late),
+    status: wording.status(line.decision),
     order_by: if is_ordered { none } else { selected.last_day },
     placed: standing.ordered_on,
     ready: if is_ordered { ready_day } else { none },
@@ -78,7 +78,7 @@ pub view OrderTable(
           {row.apartment}
         </a>
         "cost" => "{wording.price(row.cost, currency)}"
-        "status" => <StatusBadge standing={decision.standing}/>
+        "status" => <StatusBadge decision={decision}/>
         "order_by" => if row.order_by is some(day) { <DueDate day={day} today={today}/> }
         "placed" => if row.placed is some(day) { {short_date(day, today)} }
         "ready" => <ReadyCell decision={decision} today={today}/>
@@ -107,6 +107,8 @@ view ReadyCell(decision: Decision, today: Date) {
   <div class="two-lines">
     if decision.standing.installed_on is some(day) {
       "Installed {short_date(day, today)}"
+    } else if decision.is_past_due {
+      "Was due {short_date(decision.ready_day, today)}"
     } else if decision.standing.stage is :ordered {
       {short_date(decision.ready_day, today)}
       if decision.standing.promised_for is not none { <small>"as promised"</small> }

@@ -1,21 +1,22 @@
 // The small pieces that an option or a category is drawn with.
 import time { Date }
 import ../../src/category { Stage }
-import ../../src/decisions { Standing }
+import ../../src/decisions { Decision }
 import ../../src/option { Option }
 import ./wording
 
-table tone(stage: Stage, is_late: Bool) -> Literal {
-  _                      | true => "danger"
-  :open                  | _    => ""
-  :defaulted             | _    => "warning"
-  :chosen                | _    => "hue-1"
-  :ordered or :installed | _    => "success"
+table tone(stage: Stage, is_past_due: Bool, is_late: Bool) -> Literal {
+  _                      | _ | true => "danger"
+  _                      | true | _ => "warning"
+  :open                  | _ | _    => ""
+  :defaulted             | _ | _    => "warning"
+  :chosen                | _ | _    => "hue-1"
+  :ordered or :installed | _ | _    => "success"
 }
 
-pub view StatusBadge(standing: Standing) {
-  <span class="badge {tone(standing.stage, standing.is_late)}">
-    {wording.status(standing.stage, standing.is_late)}
+pub view StatusBadge(decision: Decision) {
+  <span class="badge {tone(decision.standing.stage, decision.is_past_due, decision.standing.is_late)}">
+    {wording.status(decision)}
   </span>
 }
 

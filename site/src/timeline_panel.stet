@@ -97,7 +97,8 @@ fn progress(decision: Decision, today: Date) -> Text {
   Standing { stage, is_late, days_late, .. } = decision.standing
   day = short_date(decision.ready_day, today)
   if stage is :installed { return "Installed {day}" }
-  if is_late { "Ready {day}, {wording.days(days_late)} late" } else { "Ready {day}" }
+  due = if decision.is_past_due { "Past due, was due {day}" } else { "Ready {day}" }
+  if is_late { "{due}, {wording.days(days_late)} late" } else { due }
 }
 
 view OptionName(offer: Offer) {

@@ -2,6 +2,7 @@
 import locale
 import time { Date }
 import ../../src/category { Stage }
+import ../../src/decisions { Decision }
 import ../../src/option { Money }
 
 // Leaves out the year if it's this one.
@@ -28,13 +29,19 @@ pub fn price(extra_cost: Money, currency: Str) -> Text {
   if extra_cost == 0 { "Included" } else { "{locale.money(extra_cost, currency)} extra" }
 }
 
-pub table status(stage: Stage, is_late: Bool) -> Str {
-  :open      | _     => "Still to choose"
-  :defaulted | false => "Standard applies"
-  :defaulted | true  => "Standard, overdue"
-  :chosen    | false => "Chosen"
-  :chosen    | true  => "No longer fits"
-  :ordered   | false => "Ordered"
-  :ordered   | true  => "Ordered, late"
-  :installed | _     => "Installed"
+pub fn status(decision: Decision) -> Str {
+  status_of(decision.standing.stage, decision.is_past_due, decision.standing.is_late)
+}
+
+table status_of(stage: Stage, is_past_due: Bool, is_late: Bool) -> Str {
+  :open      | _ | _     => "Still to choose"
+  :defaulted | _ | false => "Standard applies"
+  :defaulted | _ | true  => "Standard, overdue"
+  :chosen    | _ | false => "Chosen"
+  :chosen    | _ | true  => "No longer fits"
+  :ordered   | false | false => "Ordered"
+  :ordered   | false | true  => "Ordered, late"
+  :ordered   | true | false => "Past due"
+  :ordered   | true | true  => "Past due, late"
+  :installed | _ | _     => "Installed"
 }
