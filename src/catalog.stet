@@ -79,11 +79,13 @@ export mutation edit_option(
   var category = pass.category(db, category_id)
   saved = category.option(option_id)
   edited = change.over(saved)
+  days_late = category.days_late(pass.countdown(db, tx.now))
   category.put_option(option_id, edited)
   db.put_category(pass.key(category_id), category)
   if edited.lead_days != saved.lead_days {
     days = "from {saved.lead_days} to {edited.lead_days}"
     history.record(edit db, edit tx, pass, "changed the days that {edited.name} takes {days}")
+    reminders.announce_order(db, edit tx, pass, category_id, days_late)
   }
 
   if option_id == category.standard_id and edited.lead_days > saved.lead_days {

@@ -7,7 +7,7 @@ import ./deadlines { Deadline }
 import ./decisions { Decision }
 import ./plans { Plan }
 
-pub type Occasion = weekly | new_date | changed_standard(category_id: Text)
+pub type Occasion = weekly | new_date | changed_standard(category_id: Text) | changed_order(category_id: Text)
 
 pub Occasion is Json
 
@@ -23,6 +23,7 @@ pub fn write(plan: Plan, occasion: Occasion) -> Letter? {
     :new_date => ("A new moving date for {plan.details.name}", whole_apartment(plan))
     :changed_standard(id) =>
       ("Please check your choices for {plan.details.name}", one_standard(plan, id))
+    :changed_order(id) => ("News of an order for {plan.details.name}", one_order(plan, id))
   }
 
   if news.is_empty() and occasion is not :new_date { return none }
@@ -57,6 +58,16 @@ fn one_standard(plan: Plan, category_id: Str) -> List<Text> {
   } else {
     [standard_line(name, option, standard.last_day)]
   }
+}
+
+fn one_order(plan: Plan, category_id: Str) -> List<Text> {
+  Decision { name, standing, selected, ready_day, is_past_due, .. } =
+    plan.decisions.first_where(it => it.id == category_id) else return []
+  if standing.stage is not :ordered or plan.today > plan.moving_day { return [] }
+
+  news = if is_past_due { "is past due, and is expected any day now" } else { "is now expected on {in_words(ready_day)}" }
+  verdict = if standing.is_late { "{standing.days_late.with_noun("day", "days")} after" } else { "in time for" }
+  ["{name}: {selected.option.name} {news}. That's {verdict} moving day."]
 }
 
 fn standard_line(category: Str, option: Str, day: Date) -> Text {

@@ -8,6 +8,7 @@ import ./calendar { in_words }
 import ./decisions { Decision, Standing }
 import ./expected
 import ./history
+import ./reminders
 import ./state { State }
 
 pub data Line { apartment: Text, decision: Decision }
@@ -173,6 +174,7 @@ export mutation cancel(counselor: Staff, edit db: State, edit tx: Tx, seen: Seen
   saved =
     decisions.change(edit db, pass, tx.now, seen, (category, _) => { category.cancel_order() })
   history.record(edit db, edit tx, pass, "canceled the order of {saved.selection_in_words()}")
+  reminders.announce_standard(db, edit tx, pass, seen.value.category_id)
 }
 
 // Sets the day that the supplier has promised, or clears it if there's none.
@@ -209,6 +211,7 @@ export mutation promise(
   }
 
   history.record(edit db, edit tx, pass, action)
+  reminders.announce_order(db, edit tx, pass, seen.value.category_id, seen.value.days_late)
 }
 
 export mutation install(
@@ -258,4 +261,5 @@ export mutation undo_installation(
   day = seen.value.installed_on else panic("the screen was up to date")
   action = "undid the mark that {saved.selection_in_words()} was installed on {in_words(day)}"
   history.record(edit db, edit tx, pass, action)
+  reminders.announce_order(db, edit tx, pass, seen.value.category_id, seen.value.days_late)
 }

@@ -1,5 +1,6 @@
 // Emails each household once a week while a deadline is near, when their moving date changes, and
-// when a counselor's change leaves them little time before a standard applies.
+// when a counselor's change leaves them little time before a standard applies, or alters how late
+// an order is.
 import error
 import json { Json }
 import smtp
@@ -44,6 +45,16 @@ pub fn announce_standard(db: State, edit tx: Tx, pass: Pass, category_id: Str) {
   applies_on = calendar.last_day(category.standard().lead_days, countdown.moving_day)
   if letters.is_pressing(category.stage(countdown), applies_on, countdown) {
     announce(db, edit tx, pass, :changed_standard(category_id))
+  }
+}
+
+// Call this after saving a change to a promise, a lead time or an installation.
+pub fn announce_order(db: State, edit tx: Tx, pass: Pass, category_id: Str, days_late_before: Int) {
+  (category, countdown) = (pass.category(db, category_id), pass.countdown(db, tx.now))
+  if category.is_on_its_way()
+      and category.days_late(countdown) != days_late_before
+      and countdown.days_left() >= 0 {
+    announce(db, edit tx, pass, :changed_order(category_id))
   }
 }
 

@@ -3,7 +3,7 @@ import server/scenarios { Checkpoint, checkpoint, kill, last_as_reply, set_peer,
 import ./account { joined, signed_in }
 import ./catalog
 import ./choices
-import ./helpers { Home, add_apartment, furnished_home }
+import ./helpers { Home, add_apartment, furnished_home, home_awaiting_paint }
 import ./households
 import ./main { play }
 import ./option { Option }
@@ -230,9 +230,9 @@ test "a household that has chosen hears nothing of the standard's lead time" {
   })
 }
 
-type Cause = longer_lead_time | another_standard | new_category | undone_choice
+type Cause = longer_lead_time | another_standard | new_category | undone_choice | canceled_order
 
-test "each of a counselor's four changes is announced just when the standard's day is near or past" {
+test "each of a counselor's five changes is announced just when the standard's day is near or past" {
   set_time_limit(2m)
   play(() => {
     home = quiet_home()
@@ -259,6 +259,12 @@ test "each of a counselor's four changes is announced just when the standard's d
         set_lead_time(home, "Warm white", days)
         news_of(() => home.cora.send(Server.choices.withdraw(home.seen("Paint"))))
       }
+      :canceled_order => {
+        set_lead_time(home, "Warm white", 60)
+        home.order("Paint")
+        set_lead_time(home, "Warm white", days)
+        news_of(() => home.cancel("Paint"))
+      }
     }
   })
 }
@@ -275,8 +281,10 @@ test "no other change to a standard that's near is announced" {
       home.choose("Paint", "Sky blue")
       home.ruth.send(Server.choices.withdraw(home.seen("Paint")))
       home.order("Paint")
-      set_lead_time(home, "Warm white", 70)
     }).is_empty()
+
+    expect news_of(() => set_lead_time(home, "Warm white", 70))
+      == ["Paint: Warm white is now expected on May 10, 2027. That's 10 days after moving day."]
   })
 }
 
@@ -328,6 +336,123 @@ test "news of a standard that's held up by the mail relay is sent only if it's s
     set_peer("smtp", :ok)
     wait(1h)
     told = since.outgoing_calls("MAIL ruth@example.com").count(mail => mail.contains(too_late))
+    expect told == if meanwhile == "nothing" { 1 } else { 0 }
+  })
+}
+
+test "canceling the order of an overdue standard is announced, unless it was chosen" {
+  play(() => {
+    var home = quiet_home()
+    is_chosen = each(false, true)
+    if is_chosen { home.choose("Carpet", "Oatmeal loop") }
+    home.wait_until("2027-03-08")
+    home.order("Carpet", on: "2027-03-05")
+    home.wait_until("2027-03-13")
+    told: List<Text> = if is_chosen {
+      []
+    } else {
+      ["Carpet: nothing has been chosen, and the standard, Oatmeal loop, can't be ready in time."]
+    }
+
+    expect news_of(() => home.cancel("Carpet")) == told
+  })
+}
+
+// ## An order whose lateness changes
+
+fn quiet_home_awaiting_paint() -> Home {
+  home = home_awaiting_paint()
+  wait(2h)
+  home
+}
+
+const on_may_3 = "Paint: Sky blue is now expected on May 3, 2027. That's 3 days after moving day."
+
+test "a household hears of a promise just when it changes how late the order is" {
+  play(() => {
+    home = quiet_home_awaiting_paint()
+    expect news_of(() => home.promise("Paint", "2027-04-30")).is_empty()
+    expect news_of(() => home.promise("Paint", "2027-05-03")) == [on_may_3]
+    expect news_of(() => home.promise("Paint", "2027-05-03")).is_empty()
+    expect news_of(() => set_lead_time(home, "Sky blue", 30)).is_empty()
+    expect news_of(() => home.promise("Paint", none))
+      == ["Paint: Sky blue is now expected on March 31, 2027. That's in time for moving day."]
+  })
+}
+
+test "a household hears of a lead time just when it changes how late an order is" {
+  play(() => {
+    home = quiet_home_awaiting_paint()
+    expect news_of(() => set_lead_time(home, "Sky blue", 60)).is_empty()
+    expect news_of(() => set_lead_time(home, "Sky blue", 63)) == [on_may_3]
+    expect news_of(() => set_lead_time(home, "Warm white", 90)).is_empty()
+    expect news_of(() => set_lead_time(home, "Sky blue", 61))
+      == ["Paint: Sky blue is now expected on May 1, 2027. That's 1 day after moving day."]
+    expect news_of(() => {
+      home.cancel("Paint")
+      set_lead_time(home, "Sky blue", 70)
+    }).is_empty()
+  })
+}
+
+test "a household hears nothing of an installed order, until undoing the mark makes it late" {
+  play(() => {
+    var home = quiet_home_awaiting_paint()
+    home.wait_until("2027-03-10")
+    expect news_of(() => {
+      home.install("Paint", "2027-03-09")
+      home.undo_installation("Paint")
+      home.install("Paint", "2027-03-09")
+      set_lead_time(home, "Sky blue", 90)
+    }).is_empty()
+
+    expect not news_of(() => home.cora.send(home.moving_to("2027-04-29")))
+      .any(it => it.contains("Sky blue"))
+    home.cora.send(home.moving_to("2027-04-30"))
+    expect news_of(() => home.undo_installation("Paint"))
+      == ["Paint: Sky blue is now expected on May 30, 2027. That's 30 days after moving day."]
+  })
+}
+
+test "an email about an order that's past due doesn't give the day that has passed" {
+  play(() => {
+    var home = quiet_home_awaiting_paint()
+    home.promise("Paint", "2027-05-03")
+    home.wait_until("2027-03-23")
+    expect news_of(() => home.promise("Paint", none)) == [
+      "Paint: Sky blue is past due, and is expected any day now. That's in time for moving day.",
+    ]
+  })
+}
+
+test "a later order is announced on moving day, and not after" {
+  play(() => {
+    var home = quiet_home_awaiting_paint()
+    home.wait_until("2027-04-30")
+    expect news_of(() => home.promise("Paint", "2027-05-03")) == [on_may_3]
+    wait(24h)
+    expect news_of(() => home.promise("Paint", "2027-05-04")).is_empty()
+  })
+}
+
+test "news of an order that's held up by the mail relay is sent only if it's still on its way" {
+  play(() => {
+    home = quiet_home_awaiting_paint()
+    set_peer("smtp", :down)
+    home.promise("Paint", "2027-05-03")
+    meanwhile = each("nothing", "installation", "cancellation", "moving day")
+    match meanwhile {
+      "installation" => home.install("Paint", "2027-03-01")
+      "cancellation" => home.cancel("Paint")
+      "moving day" => home.cora.send(home.moving_to("2027-03-01"))
+      else => {}
+    }
+
+    wait(24h)
+    since = checkpoint()
+    set_peer("smtp", :ok)
+    wait(1h)
+    told = since.outgoing_calls("MAIL ruth@example.com").count(mail => mail.contains("Sky blue"))
     expect told == if meanwhile == "nothing" { 1 } else { 0 }
   })
 }
