@@ -13,7 +13,7 @@ h2 { font-family: var(--font-heading) }
 .alert { max-width: none }
 .list small { white-space: normal }
 [role=tablist] { flex-wrap: wrap; row-gap: 0 }
-.form-dialog { width: 32rem }
+.form-dialog { width: 32rem; text-align: start; white-space: normal }
 .short-form { max-width: 32rem }
 .field-pair { display: grid; grid-template-columns: 1fr 1fr; gap: 1rem; align-items: end }
 

@@ -64,6 +64,19 @@ test "the day that an order was placed has a heading of its own" {
   })
 }
 
+test "the summary keeps its rows when the column that it's sorted by goes" {
+  play(() => {
+    home = home_awaiting_paint()
+    tab = home.counselors_tab("summary")
+    tab.click("Placed")
+    for button in ["More for Sky blue for Willow 12", "Cancel order", "Cancel the order"] {
+      tab.click(button)
+    }
+
+    expect tab.texts(css("tbody .badge")) == ["Still to choose", "Chosen"]
+  })
+}
+
 test "the summary to print has every category, however many there are" {
   play(() => {
     (home, count) = (empty_home(), each(26, 120))

@@ -29,7 +29,7 @@ pub view PromiseForm(what: Str, promised_for: Date?, on.save: Date?, on.close) {
   var day = promised_for
 
   <FormDialog title="Promise for {what}" on.close={on.close()}>
-    <form data-never-store="" on.submit={await on.save(@day)}>
+    <form data-never-store="" on.submit={if @day is not none { await on.save(@day) }}>
       <p>
         "While there's a promise, it's the day that the order is ready, whatever the lead time."
       </p>
