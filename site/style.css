@@ -39,6 +39,19 @@ fieldset[name=code] { display: contents }
 }
 
 @media (width < 40rem) {
+  /* A resident's tabs fit on one line. A counselor's scroll, and a shadow shows that there are more. */
+  [role=tablist] {
+    flex-wrap: nowrap;
+    justify-content: space-between;
+    column-gap: 0.7rem;
+    overflow-x: auto;
+    background:
+      linear-gradient(to left, var(--background) 50%, #0000) right / 3rem 100% no-repeat local,
+      linear-gradient(to left, #8888, #0000) right / 1.25rem 100% no-repeat;
+  }
+
+  [role=tab] { font-size: 0.9rem }
+  [role=tab][aria-selected=true] { scroll-initial-target: nearest }
   .options li { flex-wrap: wrap }
   .options li > div { flex-basis: calc(100% - 7rem) }
   .options .badge { order: 1 }
