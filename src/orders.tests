@@ -1,7 +1,7 @@
 import calls { ExportCall }
 import tasks
 import test_tabs { css }
-import server/scenarios { becomes_true, wait }
+import server/scenarios { becomes_true, kill, start, wait, write_file }
 import ./account { signed_in }
 import ./helpers { Home, add_apartment, day, empty_home, furnished_home, home_awaiting_paint }
 import ./households
@@ -535,5 +535,32 @@ test "the warning counts an order that's past due as soon as it's placed as read
     expect tab.is_visible("It will be ready 3 days after moving day.")
     tab.click("Order it anyway")
     expect home.outcome("Taps") == "Chrome: ordered, 3 late"
+  })
+}
+
+// ## Data from before promises and installations
+
+// That release saved these files, after `home_awaiting_paint`. The first has lost some padding.
+const saved_log: [u8] = embed "../test/before_installing/state.0"
+const spare_log: [u8] = embed "../test/before_installing/state.1"
+const saved_repeats: [u8] = embed "../test/before_installing/state.repeats"
+
+test "an order from an earlier release is past due, and can be marked as installed" {
+  play(() => {
+    kill()
+    write_file("data/state.0", saved_log)
+    write_file("data/state.1", spare_log)
+    write_file("data/state.repeats", saved_repeats)
+    wait(24h * 24)
+    start([])
+
+    tab = signed_in("cora").open_tab("/orders")
+    expect tab.texts(css("[aria-label='On its way'] tbody tr"))
+      == ["Sky blue Paint Willow 12 Past due Mar 1 Was due Mar 22 Mark installed"]
+    tab.click("Mark installed: Sky blue for Willow 12")
+    expect tab.value("Installed on") == "2027-03-25"
+    tab.type("Installed on", "2027-03-22")
+    tab.click("Mark as installed")
+    expect signed_in("ruth").open_tab("/").is_visible("Sky blue was installed on Mar 22.")
   })
 }
