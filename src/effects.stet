@@ -27,9 +27,10 @@ pub fn on_option(
     == (category.ordered_on is some(day)
       and category.installed_on is none
       and option_id == category.selected_id()
-      and max(proposed.today.day_number(), category.promised_for?.day_number()
-          else (day.day_number() + category.selected().lead_days))
-        > proposed.moving_day.day_number())
+      and max(
+        proposed.today.day_number(),
+        category.promised_for?.day_number() else (day.day_number() + category.selected().lead_days),
+      ) > proposed.moving_day.day_number())
 
   // No date makes a difference to what's installed.
   claim if category.installed_on is not none { result is none }

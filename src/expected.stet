@@ -122,7 +122,9 @@ pub spec fn is_true_decision(decision: Decision, category: Category, dates: Coun
   decision.name == category.name
     and is_true_standing(decision.standing, category, dates)
     and decision.ready_day.day_number() == ready_day(category, dates)
-    and decision.is_past_due == (stage(category, dates) is :ordered and ready_day(category, dates) < dates.today.day_number())
+    and decision.is_past_due
+      == (stage(category, dates) is :ordered
+        and ready_day(category, dates) < dates.today.day_number())
     and decision.selected.id == selected_id(category)
     and is_true_offer(decision.selected, category, dates)
     and decision.standard.id == category.standard_id

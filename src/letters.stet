@@ -7,7 +7,11 @@ import ./deadlines { Deadline }
 import ./decisions { Decision }
 import ./plans { Plan }
 
-pub type Occasion = weekly | new_date | changed_standard(category_id: Text) | changed_order(category_id: Text)
+pub type Occasion =
+  | weekly
+  | new_date
+  | changed_standard(category_id: Text)
+  | changed_order(category_id: Text)
 
 pub Occasion is Json
 
@@ -65,8 +69,18 @@ fn one_order(plan: Plan, category_id: Str) -> List<Text> {
     plan.decisions.first_where(it => it.id == category_id) else return []
   if standing.stage is not :ordered or plan.today > plan.moving_day { return [] }
 
-  news = if is_past_due { "is past due, and is expected any day now" } else { "is now expected on {in_words(ready_day)}" }
-  verdict = if standing.is_late { "{standing.days_late.with_noun("day", "days")} after" } else { "in time for" }
+  news = if is_past_due {
+    "is past due, and is expected any day now"
+  } else {
+    "is now expected on {in_words(ready_day)}"
+  }
+
+  verdict = if standing.is_late {
+    "{standing.days_late.with_noun("day", "days")} after"
+  } else {
+    "in time for"
+  }
+
   ["{name}: {selected.option.name} {news}. That's {verdict} moving day."]
 }
 

@@ -65,8 +65,10 @@ fn explanation(decision: Decision, plan: Plan) -> Text {
       "The standard, {name}, applies. If it's ordered today, it will be ready {lateness}."
     (:chosen, false) => "{chose}. You can change your mind until it's ordered."
     (:chosen, true) => "{chose}, but it would now be ready {lateness}. Choose something that's in reach, or ask your counselor to order it anyway."
-    (:ordered, false) if decision.is_past_due => "{name} has been ordered, and was due on {ready_day}. It isn't installed yet."
-    (:ordered, true) if decision.is_past_due => "{name} has been ordered, and was due on {ready_day}. It isn't installed yet, {lateness}."
+    (:ordered, false) if decision.is_past_due =>
+      "{name} has been ordered, and was due on {ready_day}. It isn't installed yet."
+    (:ordered, true) if decision.is_past_due =>
+      "{name} has been ordered, and was due on {ready_day}. It isn't installed yet, {lateness}."
     (:ordered, false) => "{name} has been ordered, to be ready by {ready_day}."
     (:ordered, true) => "{name} has been ordered, to be ready by {ready_day}. That's {lateness}, and the order still stands."
     (:installed, _) => "{name} was installed on {ready_day}."

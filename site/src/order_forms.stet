@@ -7,7 +7,8 @@ import ./wording
 
 pub view PlacingForm(what: Str, offer: Offer, today: Date, on.save: Date, on.close) {
   var day: Date? = today
-  live days_late = lateness.if_ordered(@day else today, offer.last_day, offer.option.lead_days, today)
+  live days_late =
+    lateness.if_ordered(@day else today, offer.last_day, offer.option.lead_days, today)
 
   <FormDialog title="Order {what}" on.close={on.close()}>
     <form data-never-store="" on.submit={if @day is some(day) { await on.save(day) }}>

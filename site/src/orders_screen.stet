@@ -12,7 +12,9 @@ view OrdersScreen() at "/orders" in Shell {
   <title>"Orders"</title>
   <hgroup>
     <h1>"Orders"</h1>
-    <p>"The most urgent come first. A standard is listed from a week before it applies, and an order until it's installed."</p>
+    <p>
+      "The most urgent come first. A standard is listed from a week before it applies, and an order until it's installed."
+    </p>
   </hgroup>
   <h2>"To order"</h2>
   <OrderTable

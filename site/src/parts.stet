@@ -6,12 +6,12 @@ import ../../src/option { Option }
 import ./wording
 
 table tone(stage: Stage, is_past_due: Bool, is_late: Bool) -> Literal {
-  _                      | _ | true => "danger"
-  _                      | true | _ => "warning"
-  :open                  | _ | _    => ""
-  :defaulted             | _ | _    => "warning"
-  :chosen                | _ | _    => "hue-1"
-  :ordered or :installed | _ | _    => "success"
+  _                      | _    | true => "danger"
+  _                      | true | _    => "warning"
+  :open                  | _    | _    => ""
+  :defaulted             | _    | _    => "warning"
+  :chosen                | _    | _    => "hue-1"
+  :ordered or :installed | _    | _    => "success"
 }
 
 pub view StatusBadge(decision: Decision) {

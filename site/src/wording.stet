@@ -34,14 +34,14 @@ pub fn status(decision: Decision) -> Str {
 }
 
 table status_of(stage: Stage, is_past_due: Bool, is_late: Bool) -> Str {
-  :open      | _ | _     => "Still to choose"
-  :defaulted | _ | false => "Standard applies"
-  :defaulted | _ | true  => "Standard, overdue"
-  :chosen    | _ | false => "Chosen"
-  :chosen    | _ | true  => "No longer fits"
+  :open      | _     | _     => "Still to choose"
+  :defaulted | _     | false => "Standard applies"
+  :defaulted | _     | true  => "Standard, overdue"
+  :chosen    | _     | false => "Chosen"
+  :chosen    | _     | true  => "No longer fits"
   :ordered   | false | false => "Ordered"
   :ordered   | false | true  => "Ordered, late"
-  :ordered   | true | false => "Past due"
-  :ordered   | true | true  => "Past due, late"
-  :installed | _ | _     => "Installed"
+  :ordered   | true  | false => "Past due"
+  :ordered   | true  | true  => "Past due, late"
+  :installed | _     | _     => "Installed"
 }
