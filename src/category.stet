@@ -161,29 +161,44 @@ pub fn Category.order(edit self, day: Date, countdown: Countdown) {
   claim succeeds
     == (((old self).stage(countdown) is :chosen | :defaulted)
       and expected.can_date_order(old self, day, countdown))
-  claim if succeeds { @ordered_on == day }
+  claim if succeeds {
+    identical(self, Category {
+      ..old self,
+      ordered_on: day,
+      promised_for: none,
+      installed_on: none,
+    })
+  }
+
   claim @selected_id() == (old self).selected_id()
 
   @check_not_ordered()
-  applies_on = calendar.last_day(@standard().lead_days, countdown.moving_day)
   if @stage(countdown) is :open {
+    applies_on = calendar.in_words(calendar.last_day(@standard().lead_days, countdown.moving_day))
     fail calls.invalid(
-      "Nothing has been chosen, and the standard doesn't apply until {calendar.in_words(applies_on)}."
+      "Nothing has been chosen, and the standard doesn't apply until {applies_on}."
     )
   }
 
-  if not (0 <= time.days_between(day, countdown.today) <= most_days_back) {
+  @check_order_day(day, countdown)
+  @ordered_on = day
+}
+
+fn Category.check_order_day(self, day: Date, countdown: Countdown) {
+  claim succeeds == expected.can_date_order(self, day, countdown)
+
+  // Today is always allowed, though a corrected time zone can leave a choice dated tomorrow.
+  days_back = time.days_between(day, countdown.today)
+  if days_back == 0 { return }
+  if not (0 < days_back <= most_days_back) {
     fail wrong_day("Date the order today, or up to {most_days_back} days back.")
   }
 
-  // Today is always allowed, though a corrected time zone can leave a choice dated tomorrow.
-  first_day = @choice?.made_on else applies_on
-  if day < first_day and day != countdown.today {
+  first_day = @choice?.made_on else calendar.last_day(@standard().lead_days, countdown.moving_day)
+  if time.days_between(first_day, day) < 0 {
     event = if @choice is none { "the standard applied" } else { "the choice was made" }
     fail wrong_day("The order can't be dated before {event}, on {calendar.in_words(first_day)}.")
   }
-
-  @ordered_on = day
 }
 
 pub fn Category.cancel_order(edit self) {

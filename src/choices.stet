@@ -35,6 +35,7 @@ export mutation choose(
     category.choose(option_id, tx.user_id, countdown)
   })
 
+  prove seen.value.terms.any(it => it.option_id == option_id and it.is_in_reach)
   if saved.choice != earlier_choice {
     add_to_tally(edit db, user, pass, tx.now)
     history.record(edit db, edit tx, pass, "chose {saved.selection_in_words()}")

@@ -8,9 +8,26 @@ import ./expected
 import ./state { Event, State }
 
 // `action` follows the person's name, as in "chose Sage wool for Carpet".
-pub fn record(edit db: State, edit tx: Tx, pass: Pass, action: Str) {
-  event = Event { at: tx.now, user_id: tx.user_id, action }
-  db.history.insert(pass.key(tx.new_id()), Private(pass.apartment_id(), event))
+// Returns the entry's key, which the proofs of the rules need.
+pub fn record(edit db: State, edit tx: Tx, pass: Pass, action: Str) -> ignorable (Text, Text) {
+  claim tx.user_id == old tx.user_id and tx.now == old tx.now
+  claim db.history.differs_only_at(old db.history, result) and (old db).history.row(result) is none
+  claim result.0 == pass.apartment_id()
+  claim identical(
+    db.history.row(result),
+    some(Private(result.0, Event { at: tx.now, user_id: tx.user_id, action })),
+  )
+
+  claim every key: (Text, Text) {
+    identical(db.history.row(key), (old db).history.row(key))
+      or (db.saved_event(key.0, key.1) is some(added)
+        and added.user_id == tx.user_id
+        and added.at == tx.now)
+  }
+
+  (key, event) = (pass.key(tx.new_id()), Event { at: tx.now, user_id: tx.user_id, action })
+  db.history.insert(key, Private(pass.apartment_id(), event))
+  key
 }
 
 pub data Entry { key id: Text, day: Date, person: Text, action: Text }

@@ -319,14 +319,20 @@ fn decision_in_words(was: Category, now: Category) -> Text? {
   } else if now.ordered_on != was.ordered_on {
     day = now.ordered_on else return "canceled the order of {selection}"
     "ordered {selection} on {calendar.in_words(day)}"
-  } else if now.promised_for is some(day) and was.promised_for != day {
-    "noted that {selection} is promised for {calendar.in_words(day)}"
-  } else if was.promised_for is some(day) and now.promised_for is none {
-    "cleared the promise of {calendar.in_words(day)} for {selection}"
-  } else if now.installed_on is some(day) and was.installed_on != day {
-    "marked {selection} as installed on {calendar.in_words(day)}"
-  } else if was.installed_on is some(day) and now.installed_on is none {
-    "undid the mark that {selection} was installed on {calendar.in_words(day)}"
+  } else if now.promised_for != was.promised_for {
+    day = calendar.in_words(now.promised_for else was.promised_for else never)
+    if now.promised_for is none {
+      "cleared the promise of {day} for {selection}"
+    } else {
+      "noted that {selection} is promised for {day}"
+    }
+  } else if now.installed_on != was.installed_on {
+    day = calendar.in_words(now.installed_on else was.installed_on else never)
+    if now.installed_on is none {
+      "undid the mark that {selection} was installed on {day}"
+    } else {
+      "marked {selection} as installed on {day}"
+    }
   } else if now.standard_id != was.standard_id {
     "made {now.standard().name} the standard for {now.name}"
   } else {
