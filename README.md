@@ -2,8 +2,8 @@
 
 A web app in which new residents of a retirement village choose their carpets, paint and fittings. Each option's deadline is counted back from their own moving day.
 
-- **Residents,** and relatives who help them, choose at their own pace. They see what slips out of reach next and when each standard applies, and get an email when a deadline is near, or a counselor brings a standard's day close.
-- **Counselors** list each apartment's options, work through what's to be ordered, and preview what another moving date would rule out before they change it.
+- **Residents,** and relatives who help them, choose at their own pace. They see what slips out of reach next and when each standard applies, and get an email when a deadline is near, a counselor brings a standard's day close, or an order's lateness changes.
+- **Counselors** list each apartment's options, follow each order from the day it's placed until it's installed, and preview what another moving date would rule out before they change it.
 
 NOTES.md has the rules, and the questions that are still open.
 
@@ -13,6 +13,9 @@ NOTES.md has the rules, and the questions that are still open.
 Sign in at http://127.0.0.1:8081, and set the time zone under Village. Then add an apartment, which can start from a typical list of finishes, and add its resident to the household. `stet run` prints the emails that it would send, and needs Node 22.15 or later.
 
 An admin invites counselors under People, and can demote or disable any other admin. Anyone can create an account, but sees no apartment until a counselor adds them to one.
+
+### With data from an earlier release
+Orders saved before this release have no promise and aren't installed. So any whose ready day has passed come back on the Orders screen as past due, are late once their moving day has passed too, and keep their apartments on the board until a counselor marks them as installed. Back up first, since an earlier release refuses the data that this one saves.
 
 ## What's proved, and what's tested
 Run `stet prove --thorough` and `stet test --thorough --scripts`.
@@ -26,20 +29,22 @@ These hold for every mutation and job, including any that's added later, and are
 - A choice says who really made it, and on which day. No edit of the options, order or cancellation clears or switches it, and choosing the same again leaves it as it is. A counselor can still undo it on purpose, and the history then says so.
 - Each time that a resident changes an apartment's choices, their tally for the day goes up by one, and never past 100. Nobody else adds to it, and nothing lowers it that day.
 - With nothing chosen, the standard isn't ordered before the day that it applies.
-- A new order is dated today. Its option and date don't change while it stands, and no edit of the options places or cancels one.
+- A new order is dated today, or up to 7 days back, and is never backdated to before its choice or, with no choice, its standard's day. Its option and date don't change while it stands, and no edit of the options places, cancels, promises or installs one.
+- Only an order has a promise, which is from today to 730 days ahead when it's given, and goes when the order is canceled.
+- Only a counselor marks an order as installed, on a day from the order's own to today. Its option, order day, promise and installed day then stay as they are until a counselor undoes the mark or removes the apartment. Undoing it changes nothing else about the order.
 - A new moving date alters no choice or order, and is never in the past.
-- An option that's chosen or ordered changes in nothing but its lead time, though an admin can relabel the currency, and goes only when its apartment does. An apartment isn't removed while an order is on its way, and leaves no options, history or household behind.
+- An option that's chosen or ordered changes in nothing but its lead time, though an admin can relabel the currency, and goes only when its apartment does. An apartment isn't removed while it has an order that isn't installed, and leaves no options, history or household behind.
 - A resident changes nothing about an apartment's options but the choice, and only in their own household. Only counselors change apartments and households, and only admins the settings.
-- Each choice, undo, order, cancellation, new standard and new moving date adds an entry to the history that says so, as does a new name for a category with a choice or an order. Every entry has the real person and time, and none is changed while the apartment is there.
+- Each choice, undo, order, cancellation, changed promise, installation, undone installation, new standard and new moving date adds an entry to the history that says so, as does a new name for a category with a choice or an order. One about placing, promising or installing gives that day. Every entry has the real person and time, and none is changed while the apartment is there.
 
 ### Proved of what the server answers
 These are claims on today's queries and mutations themselves, so a new one needs its own. src/expected.stet says what each reply has to hold.
-- **An apartment's plan** has each of its categories and options. The stage, the late flag, the number of days late, the ready day, each last day, what's in reach and the extra cost are right for the saved data. It has every coming deadline and no false one, with the nearest first. With nothing chosen or ordered, the standard is among them until its own day is over. A last day to choose or switch is marked if an order could cut it short, as the saved data stands.
-- **A preview** has every option that the new date would rule out, leave late, apply by default or bring back, and no other, with the right number of days late. A counselor gets one for any date from today to under five years ahead, and for no other.
-- **The board** has just the apartments that the person may see, with the right counts of what's to choose, to order, ordered and late, and the right next deadline. **The list of orders** has just what's due and what's on its way, with the same figures as the plans.
+- **An apartment's plan** has each of its categories and options. The stage, the late flag, the number of days late, the ready day, whether an order is past due, each last day, what's in reach and the extra cost are right for the saved data. So a promise outranks the lead time, an order that's past due counts as ready today, and one that's installed is never late. It has every coming deadline and no false one, with the nearest first. With nothing chosen or ordered, the standard is among them until its own day is over. A last day to choose or switch is marked if an order could cut it short, as the saved data stands.
+- **A preview** has every option that the new date would rule out, leave late, apply by default or bring back, and no other, with the right number of days late. It never has an installed one. A counselor gets one for any date from today to under five years ahead, and for no other.
+- **The board** has just the apartments that the person may see, with the right counts of what's to choose, to order, ordered, installed and late, and the right next deadline. **The list of orders** has just what's due, and every order that isn't installed or canceled, with the same figures as the plans.
 - **The history** always answers the household and counselors. Each reply has that apartment's entries in their own words, skips none, and says so if there are older ones. So asking again from the last one reaches them all. They're in the order of their ids, and that this is the newest first is only tested.
-- **An old screen is refused.** Choosing, undoing, ordering, canceling, setting the standard, and removing an option or a category succeed only if what the screen said of that category is still true (NOTES.md lists what counts). So an order is of the option that was shown, and exactly as late as was shown. A date is changed only if its preview is still true, and an apartment is removed only if the screen had its moving day and each of its categories as they are.
-- **An up-to-date screen is obeyed.** A choice, undo, order or cancellation that the rules allow is accepted, and does what was asked. Repeating a choice or a standard adds no entry, and a repeated choice is accepted even at the day's limit.
+- **An old screen is refused.** Choosing, ordering, promising, installing, undoing any of those, setting the standard, and removing an option or a category succeed only if what the screen said of that category is still true (NOTES.md lists what counts). So an order is of the option that was shown, and no later than was shown. Dated today it's exactly that late, and for any day it's as late as the page's formula for the warning says (share/lateness.stet). A date is changed only if its preview is still true, and an apartment is removed only if the screen had its moving day and each of its categories as they are.
+- **An up-to-date screen is obeyed.** A choice, order, promise or installation that the rules allow is accepted, as is undoing one, and does what was asked. Repeating a choice, a standard or a promise adds no entry, and a repeated choice is accepted even at the day's limit.
 - **A stranger learns nothing.** Asking for another household's plan, history or people, or choosing or undoing for it, always gets the same refusal, whether or not the apartment exists (src/privacy.stet).
 
 The compiler also checks that only the rules can look inside an apartment's details, options or history without a pass, and it's proved that a pass goes only to counselors and the household.
@@ -51,12 +56,14 @@ They take today's date as `Village.date_at` gives it. They trust Stet's store, a
 - Working out today's date in the village's time zone, which all the rules about time rely on.
 - That a counselor's valid change to the options, an apartment, its household or its moving date is accepted, and that the board and the list of orders answer at all.
 - That residents are refused the counselors' queries, and that no other reply or email gives away a neighbor's choice or moving date.
-- The order of options, of the board and of the list of orders; and that no deadline, or line of a preview or a list, comes twice.
+- That the page keeps a past move on the board, and never gives a day that has passed as when an order will be ready.
+- That the last release's data opens (test/before_installing has a sample).
+- The order of options, of the board and of the list of orders, with what's past due first; and that no deadline, or line of a preview or a list, comes twice.
 - That a screen sends back all that a decision depends on (src/old_screens.tests).
 - The names of apartments and people in a reply, its currency, and the day that it gives for a choice or an entry.
 - That a standard which was saved with a price keeps it until it's lowered.
 - Listing the household, the entry for a new lead time, and that there's no entry for a call that was refused.
-- Accounts, every screen, and the emails, including when one is sent about a standard; and races, lost replies and restarts.
+- Accounts, every screen, and the emails, including when one is sent about a standard or an order; and races, lost replies and restarts.
 
 Only checked at run time: that an entry is added to the history only when something about its apartment changes, that a form doesn't save over someone else's edit, and that an apartment hasn't been renamed since the screen that removes it was drawn.
 
