@@ -4,6 +4,8 @@
 The owner hasn't settled these. Each has the answer that the app gives today.
 
 - **May a choice be undone when an earlier release saved the standard with a higher price?** Yes, and the household then owes that price, which their screen shows. The history has the undo. Refusing it would break the rule that a counselor can undo a choice until it's ordered. To rule this out, lower those standards to nothing.
+- **Should "Take the standard for the rest" choose a standard that can no longer be ready in time?** No. The ticket says every category in which nothing is chosen, but an option can be chosen only while it fits. The confirmation names such a category as left out, and the counselor can still order its standard.
+- **What if that button would take a resident past 100 choices and undos in a day?** Each standard counts as one choice. If they don't all fit in the day's limit, none is chosen, and the resident is advised to call the counselor.
 
 ## Rules that always hold
 
@@ -24,6 +26,9 @@ The owner hasn't settled these. Each has the answer that the app gives today.
 - A resident can undo a choice only while the standard still fits. A counselor can until it's ordered.
 - A choice changes only when someone chooses or undoes it, and says who made it and when. No edit of the options, order or cancellation clears or switches it.
 - A resident may make 100 choices and undos for an apartment in one of the village's days. Further ones are refused, with advice to call the counselor. Refused calls and repeats don't count, and counselors and the rest of the household aren't affected.
+- "Take the standard for the rest" never replaces or alters a choice that someone has already made, however old the screen is.
+- It chooses only standards that its confirmation listed, and never adds to the extra cost.
+- Each standard that it takes is an ordinary choice by whoever pressed it, made that day, with an entry of its own in the history.
 - A new category, even a copy of another apartment's, has no choice or order.
 - Nothing is ordered for a resident who hasn't chosen, until the day that the standard applies.
 - Once an option is ordered, nobody can replace it, however old their screen is. A counselor has to cancel the order first.
@@ -49,9 +54,14 @@ The owner hasn't settled these. Each has the answer that the app gives today.
 - An order with no promise is ready on the day it was placed plus its lead time. A counselor can still edit that lead time, as for a supplier's delay.
 - After its ready day, an order that isn't installed is past due. For lateness it then counts as ready today.
 - Among the orders on their way, those that are past due come first, by their ready days. Late ones are next, and then the rest.
+- On the Orders screen, an empty list is one line, with no way to sort it.
+- The timeline draws a late order in red, and its key says so.
 - An order can always be dated today, even if a corrected time zone has left its choice dated tomorrow.
 - Canceling an order keeps the resident's choice. Ordering again counts from the new order's day.
 - Choosing, ordering, promising, installing, undoing any of those, removing and changing the date are refused if what they depend on has changed since the screen showed it. For a category, that's its name, what's selected, its stage, its order with any promised or installed day, how many days late it is, the standard, and each option's name, price, description, swatch, last day and whether it's in reach. For removing an apartment, it's the name, who is moving in, the moving day and every category, but not the household's accounts.
+- "Take the standard for the rest" is on the Choices tab, for the household and counselors. It lists each category that has no choice or order and whose standard still fits, and isn't shown when there's none. It sends no email.
+- Its confirmation stays as it was when it opened, and says that the counselor may then order right away. A standard that an earlier release saved with a price is listed with that price, which the extra cost already includes.
+- A listed category that has since been removed, or has changed in a way that would refuse a single choice, is left as it is. The others are still chosen. The screen says how many were, and names those that were left, as they were listed, until that notice is dismissed.
 - A lead time is 0 to 730 days, and a moving date is less than five years away.
 - The extra cost adds up what's chosen, and the standard wherever nothing is.
 - The currency is only a label, which an admin may correct. That converts no price.
