@@ -101,12 +101,14 @@ pub fn residents_keep_to_the_limit(before: State, after: State, tx: Tx) -> Bool 
   })
 }
 
+// A change that makes several choices adds one for each of their entries in the history.
 pub fn tallies_only_count_up(before: State, after: State, tx: Tx) -> Bool {
   after.tallies.all_changes(before.tallies, (key, _, new_row) => {
     tally = new_row else return not after.apartments.has(key.0)
+    entries = after.history.count_under(key.0) - before.history.count_under(key.0)
     key.1 == tx.user_id
       and tally.latest == tx.now
-      and tally.count - 1 == tally_today(before, key, tx)
+      and tally.count - max(1, entries) == tally_today(before, key, tx)
   })
 }
 

@@ -303,6 +303,26 @@ test "only a resident's own change adds to their tally, and none lowers it" {
   expect broken_by(:admin, db => db.tallies.remove(ruths_key)) == rule
 }
 
+test "a change that makes two choices adds exactly two to the tally" {
+  var before = sample_state()
+  before.tallies.put(ruths_key, tally(10))
+  count = each(11, 12, 13)
+  broken = broken_by(
+    :resident,
+    db => {
+      db.put_category(open_key, chosen("loop"))
+      db.put_category(chosen_key, chosen("vinyl"))
+      db.history.put(("willow", "3"), event("chose Quick vinyl for Carpet"))
+      db.tallies.put(ruths_key, tally(count))
+    },
+    entry: "chose Oatmeal loop for Carpet",
+    before: before,
+  )
+
+  rule = "only a resident's own change adds to their tally, and none lowers it"
+  expect if count == 12 { broken is none } else { broken == rule }
+}
+
 test "the standard isn't ordered before it applies" {
   rule = "the standard isn't ordered before it applies"
   expect broken_by(
