@@ -159,4 +159,5 @@ fn decide(home: Home, name: Str) {
   home.undo_installation(hall)
   home.cora.send(Server.orders.cancel(home.seen(hall)))
   home.cora.send(home.moving_to("2027-05-14"))
+  _ = home.ruth.send(home.taking_standards(["{name} den"]))
 }

@@ -2,6 +2,7 @@
 import calls { Seen }
 import server/backend { Tx, User }
 import ./access { Pass }
+import ./calendar { Countdown }
 import ./decisions { Standing }
 import ./expected
 import ./history
@@ -20,7 +21,8 @@ export mutation choose(
     == (expected.is_up_to_date(seen.value, old db, user, tx.now)
       and seen.value.ordered_on is none
       and seen.value.terms.any(it => it.option_id == option_id and it.is_in_reach)
-      and (is_repeat or expected.has_choices_left(old db, user, seen.value.apartment_id, tx.now)))
+      and (is_repeat
+        or expected.has_choices_left(old db, user, seen.value.apartment_id, tx.now, 1)))
   claim if succeeds {
     expected.category_of(db, seen.value) is some(kept) and kept.choice?.option_id == option_id
   }
@@ -37,7 +39,7 @@ export mutation choose(
 
   prove seen.value.terms.any(it => it.option_id == option_id and it.is_in_reach)
   if saved.choice != earlier_choice {
-    add_to_tally(edit db, user, pass, tx.now)
+    add_to_tally(edit db, user, pass, tx.now, 1)
     history.record(edit db, edit tx, pass, "chose {saved.selection_in_words()}")
   }
 }
@@ -48,7 +50,7 @@ export mutation withdraw(user: User, edit db: State, edit tx: Tx, seen: Seen<Sta
   claim succeeds
     == (expected.is_up_to_date(seen.value, old db, user, tx.now)
       and seen.value.stage is :chosen
-      and expected.has_choices_left(old db, user, seen.value.apartment_id, tx.now)
+      and expected.has_choices_left(old db, user, seen.value.apartment_id, tx.now, 1)
       and (access.is_counselor(user)
         or seen.value.terms.any(it => it.option_id == seen.value.standard_id and it.is_in_reach)))
   claim if succeeds {
@@ -63,18 +65,68 @@ export mutation withdraw(user: User, edit db: State, edit tx: Tx, seen: Seen<Sta
     }
   })
 
-  add_to_tally(edit db, user, pass, tx.now)
+  add_to_tally(edit db, user, pass, tx.now, 1)
   history.record(edit db, edit tx, pass, "undid the choice for {saved.name}")
   if access.is_counselor(user) {
     reminders.announce_standard(db, edit tx, pass, seen.value.category_id)
   }
 }
 
+// How many standards were chosen, and the names of the listed categories that were left alone.
+pub data Taken { chosen: Int, left: List<Text> }
+
+// Chooses the standard in each category that a confirmation listed, unless it has changed since.
+export mutation take_standards(
+  user: User,
+  edit db: State,
+  edit tx: Tx,
+  apartment_id: Text,
+  listed: List<Standing>,
+) -> Taken {
+  pass = access.pass(db, user, apartment_id)
+  countdown = pass.countdown(db, tx.now)
+  var chosen = 0, left = List<Text>()
+  for shown in listed {
+    if take_standard(edit db, edit tx, pass, shown, countdown) {
+      chosen += 1
+    } else {
+      left.push(shown.category_name)
+    }
+  }
+
+  if chosen > 0 { add_to_tally(edit db, user, pass, tx.now, chosen) }
+  Taken { chosen, left }
+}
+
+// Returns false if it leaves the category as it is.
+fn take_standard(
+  edit db: State,
+  edit tx: Tx,
+  pass: Pass,
+  shown: Standing,
+  countdown: Countdown,
+) -> Bool {
+  id = shown.category_id
+  if not db.categories.has(pass.key(id)) { return false }
+  var category = pass.category(db, id)
+  if shown != Standing(pass, id, category, countdown)
+      or category.is_spoken_for()
+      or not countdown.has_time_for(category.standard().lead_days) {
+    return false
+  }
+
+  category.choose(shown.standard_id, tx.user_id, countdown)
+  db.put_category(pass.key(id), category)
+  history.record(edit db, edit tx, pass, "chose {category.selection_in_words()}")
+  true
+}
+
 const most_per_day = 100
 
-// Counts a resident's choice or undo, or refuses it if they've had all of today's.
-fn add_to_tally(edit db: State, user: User, pass: Pass, now: Moment) {
-  claim succeeds == expected.has_choices_left(old db, user, pass.apartment_id(), now)
+// Counts a resident's choices or undo, or refuses them all if today's limit hasn't room for them.
+fn add_to_tally(edit db: State, user: User, pass: Pass, now: Moment, added: Int) {
+  require added > 0
+  claim succeeds == expected.has_choices_left(old db, user, pass.apartment_id(), now, added)
 
   if access.is_counselor(user) { return }
 
@@ -89,5 +141,11 @@ fn add_to_tally(edit db: State, user: User, pass: Pass, now: Moment) {
     )
   }
 
-  db.tallies.put(pass.key(user.id), Tally { latest: now, count: count + 1 })
+  if count + added > most_per_day {
+    fail calls.invalid(
+      "That would be over {most_per_day} changes today, which is the most for one day. Please call your counselor."
+    )
+  }
+
+  db.tallies.put(pass.key(user.id), Tally { latest: now, count: count + added })
 }

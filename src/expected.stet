@@ -313,11 +313,13 @@ pub spec fn is_up_to_date(shown: Standing, db: State, user: User, now: Moment) -
     and is_true_standing(shown, category, dates)
 }
 
-pub spec fn has_choices_left(db: State, user: User, apartment_id: Text, now: Moment) -> Bool {
-  tally = db.tallies.row((apartment_id, user.id)) else return true
-  user.role >= Role.counselor.rank()
-    or db.village.date_at(tally.latest) != db.village.date_at(now)
-    or tally.count < 100
+pub spec fn has_choices_left(db: State, user: User, apartment_id: Text, now: Moment, wanted: Int) -> Bool {
+  made_today = match db.tallies.row((apartment_id, user.id)) {
+    some(tally) if db.village.date_at(tally.latest) == db.village.date_at(now) => tally.count
+    else => 0
+  }
+
+  user.role >= Role.counselor.rank() or made_today + wanted <= 100
 }
 
 // Whether the screen had the apartment's moving day, and each of its categories as it is now.

@@ -6,7 +6,7 @@ import server/scenarios { TestClient, wait }
 import ./account { joined, signed_in }
 import ./apartments { Contents, Details }
 import ./catalog
-import ./choices
+import ./choices { Taken }
 import ./decisions { Decision, Offer, Standing }
 import ./history
 import ./households
@@ -105,6 +105,11 @@ pub fn Home.choosing(self, category: Str, option: Str) -> ExportCall<()> {
 }
 
 pub fn Home.choose(self, category: Str, option: Str) { @ruth.send(@choosing(category, option)) }
+
+// The call that a confirmation which listed these categories now would make.
+pub fn Home.taking_standards(self, categories: [Str]) -> ExportCall<Taken> {
+  Server.choices.take_standards(@id, categories.map(name => @decision(name).standing))
+}
 
 // The order is dated today, unless it's given a day.
 pub fn Home.ordering(self, category: Str, on: Str? = none) -> ExportCall<()> {

@@ -5,6 +5,7 @@ import test_tabs { css }
 import server/scenarios { wait }
 import ./apartments { Details }
 import ./catalog
+import ./choices { Taken }
 import ./helpers { Home, furnished_home }
 import ./main { play }
 import ./option { Option }
@@ -56,6 +57,19 @@ test "nothing is chosen from a screen on which the category has changed in any w
     choosing = home.choosing("Paint", "Warm white")
     update_paint(home, each(Update.all))
     expect home.ruth.send(choosing) fails e and e.code == "changed_elsewhere"
+  })
+}
+
+test "a standard isn't taken with the rest if its category has changed in any way that counts" {
+  set_time_limit(2m)
+  play(() => {
+    home = furnished_home()
+    home.make_free("Paint", "Sky blue")
+    taking = home.taking_standards(["Paint"])
+    update_paint(home, each(Update.all))
+    (plan, actions) = (home.plan(), home.actions())
+    expect home.ruth.send(taking) == Taken { chosen: 0, left: ["Paint"] }
+    expect home.plan() == plan and home.actions() == actions
   })
 }
 
