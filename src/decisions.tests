@@ -1,8 +1,12 @@
 // The resident's screen of choices.
-import test_tabs { css }
-import server/scenarios { becomes_true, wait }
-import ./helpers { empty_home, furnished_home }
+import test_tabs { BrowserTab, css }
+import server/scenarios { becomes_true, checkpoint, wait }
+import ./choices { add_daughter }
+import ./helpers { Home, day, empty_home, furnished_home }
 import ./main { play }
+import ./option { Option }
+import ./board
+import ./history
 
 with scenarios, test_tabs
 
@@ -96,5 +100,165 @@ test "after moving day, nothing can be chosen, and what wasn't ordered is overdu
     )
     tab.click("Timeline")
     expect tab.is_visible("Moving day has passed.")
+  })
+}
+
+// ## Taking the standard for the rest
+
+const take_the_rest = "Take the standard for the rest"
+const accept = "Choose these standards"
+
+fn listed(tab: BrowserTab) -> List<Text> { tab.texts(css("[aria-label='Standards to choose'] li")) }
+
+// Who made each category's choice, and when.
+fn choosers(home: Home) -> List<Text> {
+  home.plan().decisions
+    .map(it => if it.chosen_on is some(made) { "{it.chosen_by else ""} {made}" } else { "nobody" })
+}
+
+test "a resident declines to take the standards, and then takes them" {
+  play(() => {
+    home = furnished_home()
+    wait(2h)  // The weekly emails have now gone.
+    (since, plan, tab) = (checkpoint(), home.plan(), home.residents_tab())
+    tab.click(take_the_rest)
+    expect listed(tab) == ["Oatmeal loop Carpet Included", "Warm white Paint Included"]
+    expect tab.is_visible("The counselor may then order these right away.")
+    if each(true, false) { tab.click("Cancel") } else { tab.press("escape") }
+    expect listed(tab) == [] and home.plan() == plan and home.actions() == []
+
+    for button in [take_the_rest, accept] { tab.click(button) }
+    expect tab.is_visible("2 standards were chosen.")
+    expect choosers(home) == ["ruth 2027-03-01", "ruth 2027-03-01"]
+    expect home.actions() == ["chose Warm white for Paint", "chose Oatmeal loop for Carpet"]
+    expect tab.is_visible("$0.00") and listed(tab) == [] and not tab.is_visible(take_the_rest)
+    wait(2h)
+    expect since.outgoing_calls("MAIL").is_empty()
+  })
+}
+
+test "taking the rest keeps an upgrade, and the counselor can order the standard that day" {
+  play(() => {
+    var home = furnished_home()
+    home.choose("Carpet", "Sage wool")
+    home.wait_until("2027-03-02")
+    tab = home.residents_tab()
+    tab.click(take_the_rest)
+    expect listed(tab) == ["Warm white Paint Included"]
+    tab.click(accept)
+    expect tab.is_visible("1 standard was chosen.") and tab.is_visible("$900.00")
+    expect home.outcome("Carpet") == "Sage wool: chosen"
+    expect choosers(home) == ["ruth 2027-03-01", "ruth 2027-03-02"]
+
+    overview = home.cora.send(Server.board.list())[0]
+    expect (overview.to_choose, overview.to_order) == (0, 2)
+    home.order("Paint")
+    expect home.decision("Paint").ready_day == day("2027-03-09")
+  })
+}
+
+test "standards that a counselor took are hers, and each can be switched or undone by itself" {
+  play(() => {
+    home = furnished_home()
+    coras = home.counselors_tab("choices")
+    for button in [take_the_rest, accept] { coras.click(button) }
+    expect choosers(home) == ["cora 2027-03-01", "cora 2027-03-01"]
+    expect home.ruth.send(Server.history.list(home.id, none)).entries.map(it => it.person)
+      == ["cora", "cora"]
+
+    tab = if each(true, false) { home.residents_tab() } else { coras }
+    for button in ["Choose Sky blue", "Undo this choice of Carpet"] { tab.click(button) }
+    expect tab.texts(css(".category .badge")) == ["Still to choose", "Chosen"]
+    expect tab.has_text(css("[aria-label='Carpet']"), "Oatmeal loop, applies on Mar 5.")
+    expect home.outcome("Paint") == "Sky blue: chosen"
+    tab.click(take_the_rest)
+    expect listed(tab) == ["Oatmeal loop Carpet Included"]
+  })
+}
+
+test "a choice that's made while the confirmation is open is left as it is" {
+  play(() => {
+    home = furnished_home()
+    (dana, tab) = (add_daughter(home), home.residents_tab())
+    tab.click(take_the_rest)
+    dana.send(home.choosing("Paint", "Sky blue"))
+    wait(each(0s, 30s))  // The page behind the question may or may not have caught up.
+    expect listed(tab) == ["Oatmeal loop Carpet Included", "Warm white Paint Included"]
+    tab.click(accept)
+    wait(1m)
+    expect tab.is_visible(
+      "1 standard was chosen. Paint changed after the list was shown, and was left as it is."
+    )
+    expect home.outcome("Carpet") == "Oatmeal loop: chosen"
+    expect home.outcome("Paint") == "Sky blue: chosen"
+    expect choosers(home) == ["ruth 2027-03-01", "dana 2027-03-01"]
+  })
+}
+
+test "a standard or a category that the confirmation didn't list isn't chosen" {
+  play(() => {
+    home = furnished_home()
+    tab = home.residents_tab()
+    tab.click(take_the_rest)
+    home.make_free("Carpet", "Quick vinyl")
+    home.make_standard("Carpet", "Quick vinyl")
+    home.add_category("Blinds", [Option { name: "Linen roller", lead_days: 14 }])
+    wait(each(0s, 30s))
+    tab.click(accept)
+    expect tab.is_visible(
+      "1 standard was chosen. Carpet changed after the list was shown, and was left as it is."
+    )
+    expect choosers(home) == ["nobody", "ruth 2027-03-01", "nobody"]
+    tab.click(take_the_rest)
+    expect listed(tab) == ["Quick vinyl Carpet Included", "Linen roller Blinds Included"]
+  })
+}
+
+test "a confirmation outlasts its button, and then says that nothing was chosen" {
+  play(() => {
+    home = furnished_home()
+    tab = home.residents_tab()
+    tab.click(take_the_rest)
+    _ = home.cora.send(home.taking_standards(["Carpet", "Paint"]))
+    wait(30s)
+    tab.click(accept)
+    expect tab.is_visible(
+      "0 standards were chosen. Carpet and Paint changed after the list was shown, and were left as they are."
+    )
+    expect choosers(home) == ["cora 2027-03-01", "cora 2027-03-01"]
+  })
+}
+
+test "a standard is listed through its last day, and not once it's ordered or too late" {
+  play(() => {
+    var home = furnished_home()
+    home.wait_until("2027-03-05")
+    last_day = home.residents_tab()
+    last_day.click(take_the_rest)
+    expect listed(last_day) == ["Oatmeal loop Carpet Included", "Warm white Paint Included"]
+
+    is_ordered = each(true, false)
+    if is_ordered { home.order("Carpet") } else { home.wait_until("2027-03-06") }
+    tab = home.residents_tab()
+    tab.click(take_the_rest)
+    expect listed(tab) == ["Warm white Paint Included"]
+    expect is_ordered != tab.is_visible(
+      "This leaves out Carpet, where the standard can no longer be ready by moving day."
+    )
+    tab.click(accept)
+    expect choosers(home)[0] == "nobody" and not tab.is_visible(take_the_rest)
+  })
+}
+
+test "a resident is told how many standards were chosen, whatever the network does" {
+  play(() => {
+    home = furnished_home()
+    tab = home.residents_tab()
+    tab.click(take_the_rest)
+    tab.set_network(each(:lost_reply(1), :late_request(5s)))
+    tab.click(accept)
+    expect becomes_true(1m, () => tab.is_visible("2 standards were chosen."))
+    wait(30s)  // The late request has now arrived too.
+    expect home.actions().size == 2
   })
 }

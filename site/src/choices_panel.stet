@@ -6,12 +6,14 @@ import ../../src/decisions { Decision, Offer }
 import ../../src/plans { Plan }
 import ./coming_up { ComingUp }
 import ./parts { StatusBadge, Swatch }
+import ./take_standards { TakeStandards }
 import ./wording { how_soon, short_date }
 
 pub view ChoicesPanel(plan: Plan, is_counselor: Bool) {
   <div class="choices">
     <ComingUp plan={plan}/>
     <div class="categories">
+      <TakeStandards plan={plan}/>
       for decision in plan.decisions {
         <CategoryChoices plan={plan} decision={decision} is_counselor={is_counselor}/>
       }

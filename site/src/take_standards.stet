@@ -1,0 +1,84 @@
+// The button that chooses the standard wherever nothing is chosen, and its confirmation.
+import locale
+import widgets/toasts
+import ../../src/choices { Taken }
+import ../../src/decisions { Decision }
+import ../../src/plans { Plan }
+import ./layout { FormButtons, FormDialog }
+import ./parts { Swatch }
+import ./wording
+
+// This doesn't follow the plan, so what's confirmed is what was read.
+data Proposal { listed: List<Decision>, too_late: List<Text> }
+
+fn Proposal.new(plan: Plan) -> Proposal {
+  undecided = plan.decisions.filter(it => it.standing.stage is :open | :defaulted)
+  Proposal {
+    listed: undecided.filter(it => it.standard.is_in_reach),
+    too_late: undecided.filter(it => not it.standard.is_in_reach).map(it => Text(it.name)),
+  }
+}
+
+pub view TakeStandards(plan: Plan) {
+  var asked: Proposal? = none
+  live current = Proposal(plan)
+
+  fn confirm(listed: List<Decision>) {
+    taken = await Server.choices.take_standards(plan.id, listed.map(it => it.standing))
+    @asked = none
+    announce(taken)
+  }
+
+  if not @current.listed.is_empty() {
+    <button class="take-the-rest" on.click={@asked = @current}>"Take the standard for the rest"</button>
+  }
+  if @asked is some(proposal) {
+    <Confirmation
+      proposal={proposal}
+      currency={plan.currency}
+      on.accept={await confirm(proposal.listed)}
+      on.close={@asked = none}
+    />
+  }
+}
+
+view Confirmation(proposal: Proposal, currency: Str, on.accept, on.close) {
+  <FormDialog title="Take the standard for the rest?" on.close={on.close()}>
+    <form on.submit={await on.accept()}>
+      <ul class="list" aria-label="Standards to choose">
+        for decision in proposal.listed {
+          option = decision.standard.option
+          <li>
+            <Swatch option={option}/>
+            <div>{option.name}<small>{decision.name}</small></div>
+            {wording.price(option.extra_cost, currency)}
+          </li>
+        }
+      </ul>
+      if not proposal.too_late.is_empty() {
+        <p class="alert warning">
+          "This leaves out {locale.list(proposal.too_late)}, where the standard can no longer be ready by moving day."
+        </p>
+      }
+      <p>"The counselor may then order these right away."</p>
+      <FormButtons submit="Choose these standards" on.cancel={on.close()}/>
+    </form>
+  </FormDialog>
+}
+
+fn announce(taken: Taken) {
+  chosen = "{taken.chosen.with_noun("standard was", "standards were")} chosen."
+  if taken.left.is_empty() {
+    toasts.show(chosen, kind: :success)
+    return
+  }
+
+  left = if taken.left.size == 1 { "was left as it is" } else { "were left as they are" }
+
+  // There's still something to look at, so this stays until it's dismissed.
+  toasts.show(
+    "{chosen} {locale.list(taken.left)} changed after the list was shown, and {left}.",
+    kind: :warning,
+    duration: 0s,
+  )
+}
