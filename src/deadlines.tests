@@ -1,6 +1,6 @@
 import test_tabs { css }
 import server/scenarios
-import ./helpers { furnished_home }
+import ./helpers { furnished_home, home_awaiting_paint }
 import ./main { play }
 import ./option { Option }
 
@@ -81,5 +81,15 @@ test "each bar of the timeline ends on its option's last day" with test_tabs {
     ] {
       expect tab.attribute(css(".track[title='{option}'] .bar"), "style") == "width: {percent}%;"
     }
+  })
+}
+
+test "the timeline's key says what a red bar means" with test_tabs {
+  play(() => {
+    home = home_awaiting_paint()
+    home.promise("Paint", "2027-05-03")
+    tab = home.residents_tab("timeline")
+    expect tab.count(css(".track[title='Sky blue'] .late")) == 1
+    expect tab.texts(css(".legend span:has(.late)")) == ["On order, late for moving day"]
   })
 }

@@ -23,6 +23,7 @@ pub view TimelinePanel(plan: Plan) {
         <span><i class="bar"></i>"Time left to choose"</span>
         <span><i class="track"></i>"Time to obtain and install"</span>
         <span><i class="bar ordered"></i>"On order"</span>
+        <span><i class="bar late"></i>"On order, late for moving day"</span>
       </div>
       <Axis plan={plan}/>
       for decision in plan.decisions {
