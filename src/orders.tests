@@ -34,6 +34,33 @@ test "a counselor works through the orders, the most urgent first" {
   })
 }
 
+test "an empty list of orders is one line, with no way to sort it" {
+  play(() => {
+    home = furnished_home()
+    tab = home.cora.open_tab("/orders")
+    expect tab.texts(css("h2 + p")) == ["Nothing is on its way."]
+
+    home.choose("Paint", "Sky blue")
+    home.order("Paint")
+    home.promise("Paint", "2027-05-03")
+    wait(30s)
+    expect tab.texts(css("[aria-label='To order'] tbody tr"))
+      == ["Oatmeal loop Carpet Willow 12 Still to choose Mar 5 in 4 days Not ordered"]
+    expect tab.count(css("main table")) == 2
+
+    _ = home.ruth.send(home.taking_standards(["Carpet"]))
+    tab.reload()
+    for button in ["Mark ordered: Oatmeal loop for Willow 12", "Mark as ordered"] {
+      tab.click(button)
+    }
+
+    expect tab.is_visible("Oatmeal loop for Willow 12 is marked as ordered.")
+    expect tab.texts(css("h2, h2 + p, h2 + p + :not(h2)"))
+      == ["To order", "There's nothing to order.", "On its way"]
+    expect tab.count(css("main table")) == 1
+  })
+}
+
 test "an overdue standard is ordered only after a warning" {
   play(() => {
     home = furnished_home()

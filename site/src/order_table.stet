@@ -69,7 +69,13 @@ pub view OrderTable(
   live columns = columns_for(@rows, names_apartments, has_buttons: is_counselor)
   live table = data_table.table(@rows, row => row.id, @columns, @query, on.query: @query = value)
 
-  <data_table.Table table={@table} label={label} empty={empty}>
+  // An empty table would still draw its headings, and on a phone its controls for sorting.
+  if lines.is_empty() {
+    <p class="muted">{empty}</p>
+    return
+  }
+
+  <data_table.Table table={@table} label={label}>
     view cell(row, field) {
       decision = @decisions.get(row.id) else return
       match field {
