@@ -371,7 +371,7 @@ test "only the listed standards are taken, each once, and one that has gone does
 
     taking = home.taking_standards(["Taps", "Paint", "Carpet", "Paint"])
     home.cora.send(Server.catalog.remove_category(home.seen("Taps")))
-    expect home.ruth.send(taking) == Taken { chosen: 2, left: ["Taps", "Paint"] }
+    expect home.ruth.send(taking) == Taken { chosen: 2, left: ["Taps"] }
     expect home.actions() == ["chose Oatmeal loop for Carpet", "chose Warm white for Paint"]
     expect home.outcome("Blinds") == "Plain: open"
   })

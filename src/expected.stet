@@ -34,6 +34,12 @@ pub spec fn selected_id(category: Category) -> Text {
   category.choice?.option_id else category.standard_id
 }
 
+// In cents.
+pub spec fn owed(saved: Category?) -> Int {
+  category = saved else return 0
+  category.options.get(selected_id(category))?.extra_cost.units else 0
+}
+
 spec fn lead_days(category: Category, option_id: Text) -> Int {
   category.options.get(option_id)?.lead_days else 0
 }
@@ -295,6 +301,10 @@ pub spec fn is_true_page(page: Page, db: State, apartment_id: Text, before: Text
     }
 }
 
+pub spec fn entries_added(earlier: State, later: State, apartment_id: Text) -> Int {
+  later.history.count_in(:under(apartment_id)) - earlier.history.count_in(:under(apartment_id))
+}
+
 pub spec fn is_before(id: Text, before: Text?) -> Bool {
   if before is some(later) { id < later } else { true }
 }
@@ -313,13 +323,44 @@ pub spec fn is_up_to_date(shown: Standing, db: State, user: User, now: Moment) -
     and is_true_standing(shown, category, dates)
 }
 
-pub spec fn has_choices_left(db: State, user: User, apartment_id: Text, now: Moment, wanted: Int) -> Bool {
-  made_today = match db.tallies.row((apartment_id, user.id)) {
-    some(tally) if db.village.date_at(tally.latest) == db.village.date_at(now) => tally.count
-    else => 0
-  }
+pub spec fn made_today(db: State, user: User, apartment_id: Text, now: Moment) -> Int {
+  tally = db.tallies.row((apartment_id, user.id)) else return 0
+  if db.village.date_at(tally.latest) == db.village.date_at(now) { tally.count } else { 0 }
+}
 
-  user.role >= Role.counselor.rank() or made_today + wanted <= 100
+pub spec fn has_choices_left(
+  db: State,
+  user: User,
+  apartment_id: Text,
+  now: Moment,
+  wanted: Int,
+) -> Bool {
+  user.role >= Role.counselor.rank() or made_today(db, user, apartment_id, now) + wanted <= 100
+}
+
+pub spec fn is_left_to_standard(category: Category, dates: Countdown) -> Bool {
+  category.choice is none
+    and category.ordered_on is none
+    and is_in_reach(category, category.standard_id, dates)
+}
+
+// Whether a category that a confirmation listed is still as it was shown, and can get its standard.
+pub spec fn can_take(shown: Standing, db: State, apartment_id: Text, dates: Countdown) -> Bool {
+  opaque
+
+  shown.apartment_id == apartment_id
+    and category_of(db, shown) is some(category)
+    and is_true_standing(shown, category, dates)
+    and is_left_to_standard(category, dates)
+}
+
+pub spec fn names_left(
+  listed: [Standing],
+  db: State,
+  apartment_id: Text,
+  dates: Countdown,
+) -> [Text] {
+  listed.filter(it => not can_take(it, db, apartment_id, dates)).map(it => it.category_name)
 }
 
 // Whether the screen had the apartment's moving day, and each of its categories as it is now.

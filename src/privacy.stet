@@ -10,7 +10,13 @@ import ./plans
 import ./state { State }
 
 // Each export that names an apartment, and that a resident may call. Add a case for each new one.
-pub type Request = plan | history(before: Text?) | household | choose(option_id: Text) | withdraw | take_standards(listed: List<Standing>)
+pub type Request =
+  | plan
+  | history(before: Text?)
+  | household
+  | choose(option_id: Text)
+  | withdraw
+  | take_standards(listed: List<Standing>)
 
 // The refusal is always the same, whatever is saved, and whether or not the apartment exists. So a
 // guess at what a neighbor's screen shows can't be confirmed either.
@@ -33,7 +39,8 @@ pub fn strangers_learn_nothing(
       :household => _ = households.list(user, db, apartment_id)
       :choose(option_id) => choices.choose(user, edit db, edit tx, guess, option_id)
       :withdraw => choices.withdraw(user, edit db, edit tx, guess)
-      :take_standards(listed) => _ = choices.take_standards(user, edit db, edit tx, apartment_id, listed)
+      :take_standards(listed) =>
+        _ = choices.take_standards(user, edit db, edit tx, apartment_id, listed)
     }
   } catch refusal {
     return proof_only(

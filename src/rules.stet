@@ -312,6 +312,27 @@ pub fn decisions_are_recorded(before: State, after: State, tx: Tx) -> Bool {
   })
 }
 
+// What that rule asks of one category, for the proof of a change that makes several decisions.
+pub spec fn is_entered(
+  before: State,
+  after: State,
+  key: (Text, Text),
+  user_id: Text,
+  now: Moment,
+) -> Bool {
+  (some(old_row), some(new_row)) =
+    (before.categories.row(key), after.categories.row(key)) else return false
+  action = decision_in_words(opened(old_row), opened(new_row)) else return true
+  any entry: (Text, Text) {
+    entry.0 == key.0
+      and before.history.row(entry) is none
+      and identical(
+        after.history.row(entry),
+        some(Private(key.0, Event { at: now, user_id, action })),
+      )
+  }
+}
+
 // A choice or an order changes alone, so there's at most one decision to record. The words come
 // from the saved rows, so that an entry can't name one option when another was saved.
 fn decision_in_words(was: Category, now: Category) -> Text? {

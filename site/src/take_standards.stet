@@ -30,7 +30,9 @@ pub view TakeStandards(plan: Plan) {
   }
 
   if not @current.listed.is_empty() {
-    <button class="take-the-rest" on.click={@asked = @current}>"Take the standard for the rest"</button>
+    <button class="take-the-rest" on.click={@asked = @current}>
+      "Take the standard for the rest"
+    </button>
   }
   if @asked is some(proposal) {
     <Confirmation
