@@ -123,7 +123,7 @@ test "a resident declines to take the standards, and then takes them" {
     (since, plan, tab) = (checkpoint(), home.plan(), home.residents_tab())
     tab.click(take_the_rest)
     expect listed(tab) == ["Oatmeal loop Carpet Included", "Warm white Paint Included"]
-    expect tab.is_visible("The counselor may then order these right away.")
+    expect tab.is_focused(css("p", text: "The counselor may then order these right away."))
     if each(true, false) { tab.click("Cancel") } else { tab.press("escape") }
     expect listed(tab) == [] and home.plan() == plan and home.actions() == []
 

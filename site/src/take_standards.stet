@@ -47,6 +47,8 @@ pub view TakeStandards(plan: Plan) {
 view Confirmation(proposal: Proposal, currency: Str, on.accept, on.close) {
   <FormDialog title="Take the standard for the rest?" on.close={on.close()}>
     <form on.submit={await on.accept()}>
+      // With the focus on a button, a long list would open scrolled to its end.
+      <p tabindex="-1" autofocus>"The counselor may then order these right away."</p>
       <ul class="list" aria-label="Standards to choose">
         for decision in proposal.listed {
           option = decision.standard.option
@@ -62,7 +64,6 @@ view Confirmation(proposal: Proposal, currency: Str, on.accept, on.close) {
           "This leaves out {locale.list(proposal.too_late)}, where the standard can no longer be ready by moving day."
         </p>
       }
-      <p>"The counselor may then order these right away."</p>
       <FormButtons submit="Choose these standards" on.cancel={on.close()}/>
     </form>
   </FormDialog>
