@@ -2,7 +2,7 @@
 
 A web app in which new residents of a retirement village choose their carpets, paint and fittings. Each option's deadline is counted back from their own moving day.
 
-- **Residents,** and relatives who help them, choose at their own pace. They see what slips out of reach next and when each standard applies, and get an email when a deadline is near, a counselor brings a standard's day close, or an order's lateness changes.
+- **Residents,** and relatives who help them, choose at their own pace, and can take the standard for the rest in one step. They see what slips out of reach next and when each standard applies, and get an email when a deadline is near, a counselor brings a standard's day close, or an order's lateness changes.
 - **Counselors** list each apartment's options, follow each order from the day it's placed until it's installed, and preview what another moving date would rule out before they change it.
 
 NOTES.md has the rules, and the questions that are still open.
@@ -27,7 +27,7 @@ These hold for every mutation and job, including any that's added later, and are
 - A category's standard is switched only to an option that fits, or that's no slower than the old one. A standard can still become late in other ways, such as a longer lead time.
 - A new standard costs nothing, and no standard's price is raised. So while nothing is chosen in a category, what's owed for it never rises. Undoing a choice can still go back to a standard that an earlier release saved with a price.
 - A choice says who really made it, and on which day. No edit of the options, order or cancellation clears or switches it, and choosing the same again leaves it as it is. A counselor can still undo it on purpose, and the history then says so.
-- Each time that a resident changes an apartment's choices, their tally for the day goes up by one, and never past 100. Nobody else adds to it, and nothing lowers it that day.
+- Each time that a resident changes an apartment's choices, their tally for the day goes up by one for each entry that this adds to the history, and never past 100. Nobody else adds to it, and nothing lowers it that day.
 - With nothing chosen, the standard isn't ordered before the day that it applies.
 - A new order is dated today, or up to 7 days back, and is never backdated to before its choice or, with no choice, its standard's day. Its option and date don't change while it stands, and no edit of the options places, cancels, promises or installs one.
 - Only an order has a promise, which is from today to 730 days ahead when it's given, and goes when the order is canceled.
@@ -45,7 +45,8 @@ These are claims on today's queries and mutations themselves, so a new one needs
 - **The history** always answers the household and counselors. Each reply has that apartment's entries in their own words, skips none, and says so if there are older ones. So asking again from the last one reaches them all. They're in the order of their ids, and that this is the newest first is only tested.
 - **An old screen is refused.** Choosing, ordering, promising, installing, undoing any of those, setting the standard, and removing an option or a category succeed only if what the screen said of that category is still true (NOTES.md lists what counts). So an order is of the option that was shown, and no later than was shown. Dated today it's exactly that late, and for any day it's as late as the page's formula for the warning says (share/lateness.stet). A date is changed only if its preview is still true, and an apartment is removed only if the screen had its moving day and each of its categories as they are.
 - **An up-to-date screen is obeyed.** A choice, order, promise or installation that the rules allow is accepted, as is undoing one, and does what was asked. Repeating a choice, a standard or a promise adds no entry, and a repeated choice is accepted even at the day's limit.
-- **A stranger learns nothing.** Asking for another household's plan, history or people, or choosing or undoing for it, always gets the same refusal, whether or not the apartment exists (src/privacy.stet).
+- **Taking the standard for the rest** never replaces or alters a choice, and leaves what's owed for every category as it was, whatever the screen sends. It changes only categories that were listed and are still as they were shown. Each of those with no choice or order, and whose standard fits, gets that standard as the caller's choice of that day. The reply names the other listed ones, and its count is the number of entries that were added to the history. The household and counselors aren't refused while the day's limit has room for the whole list.
+- **A stranger learns nothing.** Asking for another household's plan, history or people, or choosing, undoing or taking the standards for it, always gets the same refusal, whether or not the apartment exists (src/privacy.stet).
 
 The compiler also checks that only the rules can look inside an apartment's details, options or history without a pass, and it's proved that a pass goes only to counselors and the household.
 
@@ -59,6 +60,7 @@ They take today's date as `Village.date_at` gives it. They trust Stet's store, a
 - That the page keeps a past move on the board, and never gives a day that has passed as when an order will be ready.
 - That the last release's data opens (test/before_installing has a sample).
 - The order of options, of the board and of the list of orders, with what's past due first; and that no deadline, or line of a preview or a list, comes twice.
+- Which categories "Take the standard for the rest" lists, and that its confirmation sends back just those. Also that it adds no second entry for a standard, sends no email, and saves nothing when it's refused.
 - That a screen sends back all that a decision depends on (src/old_screens.tests).
 - The names of apartments and people in a reply, its currency, and the day that it gives for a choice or an entry.
 - That a standard which was saved with a price keeps it until it's lowered.
