@@ -20,3 +20,23 @@ None of these breaks a written rule, but each could hurt someone. The worst come
 8. **Should the warning about the time zone stay until one is set?** An admin who saves only the village's name makes the board's "Deadlines end at midnight UTC" go away, though they still do.
 
 The three open questions in NOTES.md behave as it says. The first can cost money: where an earlier release saved a standard at $5,000, undoing a free choice leaves $5,000 owed. That was tried on the category's code, and not through a screen.
+
+## January 8, 2027, a second review, of ed5d3ea
+**No bug was found.** This one looked where the review above didn't.
+
+### What was tried
+- **Accounts and mail, on the built server with a local relay:** a counselor acting on an admin's or a counselor's invitation, a restart after the first admin was disabled or demoted, 1,300 accounts, control characters and a header in the names that emails give, full and unknown mailboxes among good ones, and a start with no mail settings.
+- **The saved data:** each file cut short, emptied, removed or changed by one bit, a linked folder, and a second server on the same folder. The server either had the test apartment's whole history or didn't start. With 40 categories of 50 options, taking the standards took about a second, and the date could still be changed and the apartment removed.
+- **In Chromium:** double clicks with real pauses, choosing by keyboard, the date slider, a preview on a slow network, copying an apartment that's moved or removed meanwhile, typing left in one apartment while another is opened, a demotion or an ended session under an open screen, far time zones, five currencies, widths from 320 to 1,280, and the counselor's summary on A4.
+- **In scenes:** an edit abandoned in one option before another with the same id is opened, an expired invitation, a relay that's down for days, midnight on the days that the clocks change, a tab left open for 11 days, and random presses from eight screens. One `wait` of six days or more with a tab open reports a loop of requests. The same time in waits of a day doesn't, so that looks like the simulator's doing.
+- **Not tried:** `stet deploy docker` and its backup, and what `--verify` adds to a release, since this copy of Stet lacks their tools. The release itself passed.
+
+### For the owner to decide
+None of these breaks a written rule. The worst comes first.
+
+1. **Should the board flag a household that no email can reach?** Dee is her household's only member, and misses the week in which her invitation works. She gets no reminders, and "Get a new link" sends nothing, though it tells her to ask for another invitation. The board's "Not invited yet" went when she was added, and nothing took its place. Only the Household tab and People show that she hasn't accepted, and neither says that the link has expired.
+2. **Should a slow second click on "Choose these standards" be able to choose an upgrade?** With the typical list, in a window of 1,280 by 800, that button is right over River granite's Choose. A second click after 0.45 s is dropped. One after 0.7 s replaces the standard with the granite, at $1,900, with no question. The screen shows it, and it can be undone until it's ordered, but many residents click slowly.
+3. **Should a counselor be told when an email is given up?** The relay is down for 80 hours, during which Cora changes the moving date. Her screen says that the household is emailed, but that email is never sent, even once the relay is back. After an outage of 48 hours it does go out.
+4. **Should names be told apart, and be correctable?** A relative joins under the counselor's name, "cora". The name that's typed when she's added to the household is ignored. She chooses a $2,600 countertop, and the history says "cora chose Carrara quartz", just as it does for the real Cora's choices. Once an account is in use nobody can change its name, so the first admin is always "Admin".
+5. **Should the timeline warn that an order closes the other options?** With a move in 60 days, it shows Quick vinyl's "Time left to choose" as 50 days. The standard applies in 4, and ordering that closes the vinyl. The Choices tab and the emails say so, but the timeline doesn't.
+6. **Should a form on the Orders screen outlast its row's place on the page?** Cora is typing a promise for the 25th order when a colleague places one that sorts above it. Her row moves to page 2, and the form closes unsaved, with a notice that quotes her date. A "Mark ordered" form that she hasn't typed in closes with no notice.
