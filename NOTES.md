@@ -1,11 +1,7 @@
 # Notes
 
 ## Open questions
-The owner hasn't settled these. Each has the answer that the app gives today.
-
-- **May a choice be undone when an earlier release saved the standard with a higher price?** Yes, and the household then owes that price, which their screen shows. The history has the undo. Refusing it would break the rule that a counselor can undo a choice until it's ordered. To rule this out, lower those standards to nothing.
-- **Should "Take the standard for the rest" choose a standard that can no longer be ready in time?** No. The ticket says every category in which nothing is chosen, but an option can be chosen only while it fits. The confirmation names such a category as left out, and the counselor can still order its standard.
-- **What if that button would take a resident past 100 choices and undos in a day?** Each standard counts as one choice. If they don't all fit in the day's limit, none is chosen, and the resident is advised to call the counselor.
+There are none.
 
 ## Rules that always hold
 
@@ -24,10 +20,13 @@ The owner hasn't settled these. Each has the answer that the app gives today.
 - No change makes a household owe more for a category in which nothing is chosen. Undoing a choice goes back to the standard's price as it stands.
 - A new standard has to fit too, or be no slower than the one that it replaces.
 - A resident can undo a choice only while the standard still fits. A counselor can until it's ordered.
+- That holds even where an earlier release saved the standard with a higher price than the choice's. The household then owes that price, which their screen shows, and the history has the undo.
 - A choice changes only when someone chooses or undoes it, and says who made it and when. No edit of the options, order or cancellation clears or switches it.
 - A resident may make 100 choices and undos for an apartment in one of the village's days. Further ones are refused, with advice to call the counselor. Refused calls and repeats don't count, and counselors and the rest of the household aren't affected.
 - "Take the standard for the rest" never replaces or alters a choice that someone has already made, however old the screen is.
 - It chooses only standards that its confirmation listed, and never adds to the extra cost.
+- It never chooses a standard that can no longer be ready in time. The confirmation names such a category as left out, and the counselor can still order its standard.
+- Each standard that it takes counts as one of a resident's 100 choices for the day. If they don't all fit in that limit, none is chosen, and the resident is advised to call the counselor.
 - Each standard that it takes is an ordinary choice by whoever pressed it, made that day, with an entry of its own in the history.
 - A new category, even a copy of another apartment's, has no choice or order.
 - Nothing is ordered for a resident who hasn't chosen, until the day that the standard applies.
