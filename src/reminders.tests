@@ -456,3 +456,132 @@ test "news of an order that's held up by the mail relay is sent only if it's sti
     expect told == if meanwhile == "nothing" { 1 } else { 0 }
   })
 }
+
+// ## A choice that stops fitting
+
+fn quiet_home_with_wool() -> Home {
+  home = quiet_home()
+  home.choose("Carpet", "Sage wool")
+  home
+}
+
+fn set_carpet_days(home: Home, option: Str, lead_days: Int) {
+  home.edit_option("Carpet", option, it => Option { ..it, lead_days })
+}
+
+fn late_by(choice: Str, days: Str) -> Text {
+  "{choice} hasn't been ordered, and can no longer be ready in time. If it were ordered today, it would be {days} late."
+}
+
+const can_switch = "You can switch until it's ordered. These can still be ready in time:"
+const oatmeal_loop = "- Oatmeal loop (included, until March 5, 2027)"
+const quick_vinyl = "- Quick vinyl ($120.50, until April 20, 2027)"
+
+const nothing_fits = "You can switch until it's ordered, but no other option can be ready in time. Please call your counselor."
+
+fn wool_is_late(days: Str) -> List<Text> {
+  [late_by("Carpet: Sage wool", days), can_switch, oatmeal_loop, quick_vinyl]
+}
+
+test "a household hears of a lead time just when it changes how late their choice is" {
+  play(() => {
+    home = quiet_home_with_wool()
+    expect news_of(() => set_carpet_days(home, "Sage wool", 60)).is_empty()
+    expect news_of(() => set_carpet_days(home, "Sage wool", 70)) == wool_is_late("10 days")
+    expect news_of(() => set_carpet_days(home, "Sage wool", 61)) == wool_is_late("1 day")
+    expect news_of(() => set_carpet_days(home, "Quick vinyl", 12)).is_empty()
+    expect news_of(() => set_carpet_days(home, "Sage wool", 58))
+      == ["Carpet: Sage wool is in time again for moving day."]
+  })
+}
+
+test "the options to switch to come soonest first, with their prices in the village's currency" {
+  play(() => {
+    home = quiet_home_with_wool()
+    _ = signed_in("admin")
+      .send(Server.village.update(Edit.of(Village {}, Village { currency: "GBP" })))
+    set_carpet_days(home, "Hand-tufted", 60)
+    expect news_of(() => set_carpet_days(home, "Sage wool", 70))[2..] == [
+      "- Hand-tufted (£2,500.00, until March 1, 2027)",
+      oatmeal_loop,
+      "- Quick vinyl (£120.50, until April 20, 2027)",
+    ]
+  })
+}
+
+test "Monday's email about a late choice offers just what still fits" {
+  play(() => {
+    home = quiet_home_with_wool()
+    set_carpet_days(home, "Sage wool", 70)
+    wait(24h * 6)
+    expect news_of(() => wait(24h))
+      == [late_by("Carpet: Sage wool", "17 days"), can_switch, quick_vinyl]
+  })
+}
+
+test "the email about a new date offers a switch from a late choice, or advises a call" {
+  play(() => {
+    home = quiet_home()
+    home.choose("Paint", "Sky blue")
+    carpet = "Carpet: Oatmeal loop hasn't been ordered, and can no longer be ready in time."
+    expect news_of(() => home.cora.send(home.moving_to("2027-03-10"))) == [
+      carpet,
+      late_by("Paint: Sky blue", "12 days"),
+      can_switch,
+      "- Warm white (included, until March 3, 2027)",
+    ]
+    expect news_of(() => home.cora.send(home.moving_to("2027-03-05")))
+      == [carpet, late_by("Paint: Sky blue", "17 days"), nothing_fits]
+  })
+}
+
+test "a later choice is announced on moving day, and not after" {
+  play(() => {
+    home = quiet_home_with_wool()
+    home.cora.send(home.moving_to("2027-03-02"))
+    wait(24h)
+    expect news_of(() => set_carpet_days(home, "Sage wool", 70))
+      == [late_by("Carpet: Sage wool", "70 days"), nothing_fits]
+    wait(24h)
+    expect news_of(() => set_carpet_days(home, "Sage wool", 71)).is_empty()
+  })
+}
+
+test "news of a choice that's held up by the mail relay is dropped if it no longer applies" {
+  play(() => {
+    home = quiet_home_with_wool()
+    set_peer("smtp", :down)
+    set_carpet_days(home, "Sage wool", 70)
+    meanwhile = each("nothing", "switch", "undo", "order", "moving day")
+    match meanwhile {
+      "switch" => home.choose("Carpet", "Oatmeal loop")
+      "undo" => home.ruth.send(Server.choices.withdraw(home.seen("Carpet")))
+      "order" => home.order("Carpet")
+      "moving day" => home.cora.send(home.moving_to("2027-03-01"))
+      else => {}
+    }
+
+    wait(if meanwhile == "moving day" { 24h } else { 1h })
+    since = checkpoint()
+    set_peer("smtp", :ok)
+    wait(1h)
+    mails = since.outgoing_calls("MAIL ruth@example.com")
+    expect mails.count(mail => mail.contains("can switch"))
+      == if meanwhile == "nothing" { 1 } else { 0 }
+    if meanwhile is "switch" | "undo" { expect mails.is_empty() }
+  })
+}
+
+test "news of a choice that's held up past an option's last day doesn't offer it" {
+  play(() => {
+    home = quiet_home_with_wool()
+    wait(24h * 4)  // It's now March 5.
+    set_peer("smtp", :down)
+    set_carpet_days(home, "Sage wool", 70)
+    wait(24h)
+    expect news_of(() => {
+      set_peer("smtp", :ok)
+      wait(1h)
+    }) == [late_by("Carpet: Sage wool", "15 days"), can_switch, quick_vinyl]
+  })
+}
