@@ -585,3 +585,62 @@ test "news of a choice that's held up past an option's last day doesn't offer it
     }) == [late_by("Carpet: Sage wool", "15 days"), can_switch, quick_vinyl]
   })
 }
+
+// ## An order that's canceled, or placed late
+
+test "a canceled order is announced just when it leaves the choice late" {
+  play(() => {
+    var home = quiet_home_with_wool()
+    home.order("Carpet")
+    (today, told): (Str, List<Text>) =
+      each(("2027-03-03", []), ("2027-03-04", wool_is_late("1 day")))
+    home.wait_until(today)
+    expect news_of(() => home.cancel("Carpet")) == told
+  })
+}
+
+test "the order of a choice is announced just when it's late as it's placed" {
+  play(() => {
+    var home = quiet_home_with_wool()
+    home.order("Carpet")
+    home.wait_until("2027-03-04")
+    home.cancel("Carpet")
+    wait(1h)
+    expect news_of(() => home.order("Carpet", on: "2027-03-03")).is_empty()
+    home.cancel("Carpet")
+    expect news_of(() => home.order("Carpet", on: "2027-03-04"))
+      == ["Carpet: Sage wool is now expected on May 1, 2027. That's 1 day after moving day."]
+  })
+}
+
+test "the order of a standard is announced just when it's late as it's placed" {
+  play(() => {
+    var home = quiet_home()
+    home.wait_until("2027-03-09")
+    (dated, told): (Str, List<Text>) = each(
+      ("2027-03-05", []),
+      (
+        "2027-03-09",
+        ["Carpet: Oatmeal loop is now expected on May 4, 2027. That's 4 days after moving day."],
+      ),
+    )
+    expect news_of(() => home.order("Carpet", on: dated)) == told
+  })
+}
+
+test "placing or canceling a late order is announced on moving day, and not after" {
+  play(() => {
+    var home = quiet_home_with_wool()
+    home.wait_until("2027-04-30")
+    expect news_of(() => home.order("Carpet"))
+      == ["Carpet: Sage wool is now expected on June 27, 2027. That's 58 days after moving day."]
+    expect news_of(() => home.cancel("Carpet"))
+      == [late_by("Carpet: Sage wool", "58 days"), nothing_fits]
+
+    home.wait_until("2027-05-01")
+    expect news_of(() => {
+      for category in ["Paint", "Carpet"] { home.order(category) }
+      home.cancel("Carpet")
+    }).is_empty()
+  })
+}
