@@ -39,6 +39,8 @@ pub fn announce(db: State, edit tx: Tx, pass: Pass, occasion: Occasion) {
   }
 }
 
+pub fn is_queued_for(tx: Tx, user_id: Str) -> Bool { Reminders {}.count_for(tx, user_id) > 0 }
+
 // Call this after saving a counselor's change that may have brought a standard's day forward.
 pub fn announce_standard(db: State, edit tx: Tx, pass: Pass, category_id: Str) {
   (category, countdown) = (pass.category(db, category_id), pass.countdown(db, tx.now))

@@ -12,6 +12,11 @@ import ./village { Village }
 
 with scenarios
 
+// For the tests of the rules.
+pub fn queue_email(edit tx: Tx, user_id: Str) {
+  Reminders {}.add(edit tx, user_id, Reminder { apartment_id: "willow", user_id, occasion: :weekly })
+}
+
 fn mail_count(since: Checkpoint, name: Str) -> Int {
   since.outgoing_calls("MAIL {name}@example.com").size
 }

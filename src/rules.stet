@@ -5,6 +5,7 @@ import server/saved_state { Tx }
 import ./calendar { Countdown }
 import ./category { Category }
 import ./option { Option }
+import ./reminders
 import ./roles { Role }
 import ./state { Event, State }
 
@@ -378,6 +379,31 @@ pub fn new_dates_are_recorded(before: State, after: State, tx: Tx) -> Bool {
     new_day = opened(new_row else return true).moving_day
     dates = "from {calendar.in_words(old_day)} to {calendar.in_words(new_day)}"
     new_day == old_day or is_recorded(before, after, tx, id, "changed moving day {dates}")
+  })
+}
+
+// ## Emails
+
+fn is_household_emailed(db: State, apartment_id: Str, tx: Tx) -> Bool {
+  db.households.all().under(apartment_id).keys().all(key => reminders.is_queued_for(tx, key.1))
+}
+
+// Placing an order that's late, or canceling one, is news even if the days late stay the same.
+pub fn lateness_is_announced(before: State, after: State, tx: Tx) -> Bool {
+  after.categories.all_changes(before.categories, (key, old_row, new_row) => {
+    (was, now) = (opened(old_row else return true), opened(new_row else return true))
+    countdown = countdown_for(after, key.0, tx) else return true
+    if (now.choice is none and now.ordered_on is none) or countdown.days_left() < 0 { return true }
+
+    known = if now.ordered_on == was.ordered_on { was.days_late(countdown) } else { 0 }
+    now.days_late(countdown) <= known or is_household_emailed(after, key.0, tx)
+  })
+}
+
+pub fn new_dates_are_announced(before: State, after: State, tx: Tx) -> Bool {
+  after.apartments.all_changes(before.apartments, (id, old_row, new_row) => {
+    (was, now) = (opened(old_row else return true), opened(new_row else return true))
+    now.moving_day == was.moving_day or is_household_emailed(after, id, tx)
   })
 }
 

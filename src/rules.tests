@@ -4,6 +4,7 @@ import server/saved_state
 import ./category { Choice, carpet, priced }
 import ./helpers { day }
 import ./option { Option }
+import ./reminders { queue_email }
 import ./state { Apartment, Event, Tally }
 
 fn willow(moving_day: Str = "2027-04-30") -> Apartment {
@@ -84,7 +85,7 @@ fn remove_willow(edit db: State) {
 }
 
 // Returns the rule that Ruth would break by making this edit, if she had this role. She also adds
-// `entry` to the history of the apartment `under`.
+// `entry` to the history of the apartment `under`, and queues an email for the user `emailed`.
 fn broken_by(
   role: Role,
   make_edit: fn(edit State),
@@ -92,10 +93,12 @@ fn broken_by(
   entry: Str? = none,
   under: Str = "willow",
   before: State = sample_state(),
+  emailed: Str = "ruth",
 ) -> Text? {
   var after = copy before
   var tx = saved_state.fake_tx("ruth", day(on).start_of_day(), role.rank())
   make_edit(edit after)
+  queue_email(edit tx, emailed)
   if entry is some(action) {
     after.history.put((under, "2"), event(action, on: on, owner: under))
   }
@@ -537,6 +540,51 @@ test "an entry is added only when something has changed" {
   entry = "chose Sage wool for Carpet"
   expect broken_by(:admin, db => db.put_category(chosen_key, chosen("wool")), entry: entry) == rule
   expect broken_by(:admin, db => db.categories.remove(neighbors_key), entry: entry) == rule
+}
+
+fn with_wool_taking(lead_days: Int, take category: Category) -> Category {
+  category.options["wool"] = Option { ..category.option("wool"), lead_days }
+  category
+}
+
+test "a household is emailed when a change makes a choice or an order late" {
+  (wool, on) = (chosen("wool"), "2027-04-25")
+  (key, category, entry): ((Text, Text), Category, Str?) = each(
+    (chosen_key, with_wool_taking(90, wool), none),
+    (ordered_key, with_wool_taking(61, ordered(wool)), none),
+    (chosen_key, ordered(wool, on: on), "ordered Sage wool for Carpet on April 25, 2027"),
+    (ordered_key, copy wool, "canceled the order of Sage wool for Carpet"),
+    (
+      ordered_key,
+      promised(wool, "2027-05-01"),
+      "noted that Sage wool for Carpet is promised for May 1, 2027",
+    ),
+  )
+  expect broken_by(:admin, db => db.put_category(key, category), on: on, entry: entry) is none
+  expect broken_by(
+    :admin,
+    db => db.put_category(key, category),
+    on: on,
+    entry: entry,
+    emailed: "sam",
+  ) == "a household is emailed when a change makes a choice or an order late"
+}
+
+test "no email is needed for a choice that's still in time, or after moving day" {
+  (days, on) = each((60, "2027-03-01"), (90, "2027-05-01"))
+  slower = with_wool_taking(days, chosen("wool"))
+  expect broken_by(:admin, db => db.put_category(chosen_key, slower), on: on, emailed: "sam")
+    is none
+}
+
+test "a household is emailed when their moving date changes" {
+  entry = "changed moving day from April 30, 2027 to March 2, 2027"
+  expect broken_by(
+    :admin,
+    db => db.put_apartment("willow", willow("2027-03-02")),
+    entry: entry,
+    emailed: "sam",
+  ) == "a household is emailed when their moving date changes"
 }
 
 test "a row belongs to the apartment that it's filed under" {

@@ -262,6 +262,16 @@ pub State is saved_state.Stored {
       "an entry is added only when something has changed",
       rules.entries_record_changes(before, after),
     )
+
+    // Nor can it see what's in the queue of emails.
+    tx.guard_rule(
+      "a household is emailed when a change makes a choice or an order late",
+      rules.lateness_is_announced(before, after, tx),
+    )
+    tx.guard_rule(
+      "a household is emailed when their moving date changes",
+      rules.new_dates_are_announced(before, after, tx),
+    )
   }
 
   fn invariants(before: State, after: State, edit checks: saved_state.Checks) {
