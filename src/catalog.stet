@@ -85,7 +85,7 @@ export mutation edit_option(
   if edited.lead_days != saved.lead_days {
     days = "from {saved.lead_days} to {edited.lead_days}"
     history.record(edit db, edit tx, pass, "changed the days that {edited.name} takes {days}")
-    reminders.announce_order(db, edit tx, pass, category_id, days_late)
+    reminders.announce_lateness(db, edit tx, pass, category_id, days_late)
   }
 
   if option_id == category.standard_id and edited.lead_days > saved.lead_days {

@@ -1,10 +1,13 @@
 // What the emails to a household say.
 import json { Json }
+import locale
+import messages { Intl }
 import time { Date }
 import ./calendar { Countdown, in_words }
 import ./category { Stage }
 import ./deadlines { Deadline }
-import ./decisions { Decision }
+import ./decisions { Decision, Offer }
+import ./option { Option }
 import ./plans { Plan }
 
 pub type Occasion =
@@ -12,6 +15,7 @@ pub type Occasion =
   | new_date
   | changed_standard(category_id: Text)
   | changed_order(category_id: Text)
+  | changed_choice(category_id: Text, option_id: Text)
 
 pub Occasion is Json
 
@@ -28,6 +32,8 @@ pub fn write(plan: Plan, occasion: Occasion) -> Letter? {
     :changed_standard(id) =>
       ("Please check your choices for {plan.details.name}", one_standard(plan, id))
     :changed_order(id) => ("News of an order for {plan.details.name}", one_order(plan, id))
+    :changed_choice(id, option_id) =>
+      ("News of a choice for {plan.details.name}", one_choice(plan, id, option_id))
   }
 
   if news.is_empty() and occasion is not :new_date { return none }
@@ -40,7 +46,7 @@ fn whole_apartment(plan: Plan) -> List<Text> {
     it => it.kind is not :last_day_to_switch and time.days_between(plan.today, it.day) <= days_ahead
   )
   late = plan.decisions.filter(it => it.standing.is_late and plan.today <= plan.moving_day)
-  late.map(late_line) + near.map(deadline_line)
+  late.map(it => late_news(it, plan.currency)) + near.map(deadline_line)
 }
 
 // Whether a household should hear at once about a standard that applies on this day.
@@ -84,17 +90,52 @@ fn one_order(plan: Plan, category_id: Str) -> List<Text> {
   ["{name}: {selected.option.name} {news}. That's {verdict} moving day."]
 }
 
+fn one_choice(plan: Plan, category_id: Str, option_id: Str) -> List<Text> {
+  decision = plan.decisions.first_where(it => it.id == category_id) else return []
+  Decision { name, standing, selected, .. } = decision
+  if standing.stage is not :chosen or selected.id != option_id or plan.today > plan.moving_day {
+    return []
+  }
+
+  if standing.is_late { return [late_news(decision, plan.currency)] }
+  ["{name}: {selected.option.name} is in time again for moving day."]
+}
+
 fn standard_line(category: Str, option: Str, day: Date) -> Text {
   "{category}: unless you choose, the standard, {option}, applies on {in_words(day)}."
 }
 
-fn late_line(decision: Decision) -> Text {
+fn late_news(decision: Decision, currency: Str) -> Text {
   what = "{decision.name}: {decision.selected.option.name}"
   if decision.standing.stage is :ordered {
-    "{what} is still on order, but won't be ready until {in_words(decision.ready_day)}."
-  } else {
-    "{what} hasn't been ordered, and can no longer be ready in time."
+    return "{what} is still on order, but won't be ready until {in_words(decision.ready_day)}."
   }
+
+  news = "{what} hasn't been ordered, and can no longer be ready in time."
+  if decision.standing.stage is not :chosen { return news }
+
+  days = decision.standing.days_late.with_noun("day", "days")
+  "{news} If it were ordered today, it would be {days} late.\n{ways_out(decision, currency)}"
+}
+
+fn ways_out(decision: Decision, currency: Str) -> Text {
+  lines = decision.offers.filter(it => it.is_in_reach).sorted_by(it => it.last_day).map(it => offer_line(it, currency))
+  if lines.is_empty() {
+    "You can switch until it's ordered, but no other option can be ready in time. Please call your counselor."
+  } else {
+    "You can switch until it's ordered. These can still be ready in time:\n{lines.join("\n")}"
+  }
+}
+
+fn offer_line(offer: Offer, currency: Str) -> Text {
+  Option { name, extra_cost, .. } = offer.option
+  price = if extra_cost == 0 {
+    "included"
+  } else {
+    with Intl = messages.English {} { locale.money(extra_cost, currency) }
+  }
+
+  "- {name} ({price}, until {in_words(offer.last_day)})"
 }
 
 fn deadline_line(deadline: Deadline) -> Text {

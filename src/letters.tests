@@ -4,7 +4,6 @@ import ./choices
 import ./decisions { Decision }
 import ./helpers { Home, empty_home }
 import ./main { play }
-import ./option { Option }
 
 with scenarios
 

@@ -211,7 +211,7 @@ export mutation promise(
   }
 
   history.record(edit db, edit tx, pass, action)
-  reminders.announce_order(db, edit tx, pass, seen.value.category_id, seen.value.days_late)
+  reminders.announce_lateness(db, edit tx, pass, seen.value.category_id, seen.value.days_late)
 }
 
 export mutation install(
@@ -261,5 +261,5 @@ export mutation undo_installation(
   day = seen.value.installed_on else panic("the screen was up to date")
   action = "undid the mark that {saved.selection_in_words()} was installed on {in_words(day)}"
   history.record(edit db, edit tx, pass, action)
-  reminders.announce_order(db, edit tx, pass, seen.value.category_id, seen.value.days_late)
+  reminders.announce_lateness(db, edit tx, pass, seen.value.category_id, seen.value.days_late)
 }

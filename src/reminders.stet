@@ -1,6 +1,6 @@
 // Emails each household once a week while a deadline is near, when their moving date changes, and
 // when a counselor's change leaves them little time before a standard applies, or alters how late
-// an order is.
+// a choice or an order is.
 import error
 import json { Json }
 import smtp
@@ -50,13 +50,20 @@ pub fn announce_standard(db: State, edit tx: Tx, pass: Pass, category_id: Str) {
   }
 }
 
-// Call this after saving a change to a promise, a lead time or an installation.
-pub fn announce_order(db: State, edit tx: Tx, pass: Pass, category_id: Str, days_late_before: Int) {
+// Call this after saving a change that may have altered how late a choice or an order is.
+pub fn announce_lateness(
+  db: State,
+  edit tx: Tx,
+  pass: Pass,
+  category_id: Str,
+  days_late_before: Int,
+) {
   (category, countdown) = (pass.category(db, category_id), pass.countdown(db, tx.now))
-  if category.is_on_its_way()
-      and category.days_late(countdown) != days_late_before
-      and countdown.days_left() >= 0 {
-    announce(db, edit tx, pass, :changed_order(category_id))
+  if category.days_late(countdown) == days_late_before or countdown.days_left() < 0 { return }
+  match category.stage(countdown) {
+    :chosen => announce(db, edit tx, pass, :changed_choice(category_id, category.selected_id()))
+    :ordered => announce(db, edit tx, pass, :changed_order(category_id))
+    :open | :defaulted | :installed => {}
   }
 }
 

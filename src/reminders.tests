@@ -14,7 +14,11 @@ with scenarios
 
 // For the tests of the rules.
 pub fn queue_email(edit tx: Tx, user_id: Str) {
-  Reminders {}.add(edit tx, user_id, Reminder { apartment_id: "willow", user_id, occasion: :weekly })
+  Reminders {}.add(edit tx, user_id, Reminder {
+    apartment_id: "willow",
+    user_id,
+    occasion: :weekly,
+  })
 }
 
 fn mail_count(since: Checkpoint, name: Str) -> Int {
@@ -393,10 +397,9 @@ test "a household hears of a lead time just when it changes how late an order is
     expect news_of(() => set_lead_time(home, "Warm white", 90)).is_empty()
     expect news_of(() => set_lead_time(home, "Sky blue", 61))
       == ["Paint: Sky blue is now expected on May 1, 2027. That's 1 day after moving day."]
-    expect news_of(() => {
-      home.cancel("Paint")
-      set_lead_time(home, "Sky blue", 70)
-    }).is_empty()
+    home.cancel("Paint")
+    expect news_of(() => set_lead_time(home, "Sky blue", 70))
+      == [late_by("Paint: Sky blue", "10 days"), nothing_fits]
   })
 }
 
