@@ -71,8 +71,8 @@ There are none.
 - A copy of another apartment's options doesn't follow later edits.
 - On Mondays at about 9:00, a household is emailed if something is late, or a category with no choice has a deadline within 14 days. That stops after moving day. They're also emailed when the date changes.
 - A household is emailed at once when a counselor lengthens a standard's lead time, sets another standard, adds a category, undoes a choice or cancels an order, if that category is left with no choice or order, and its standard's day is past or at most 14 days away. The email names the standard, and gives its day or says that it's late. It's never sent after moving day, and the counselor isn't asked to confirm.
-- A household is emailed at once when a promise, a lead time or an undone installation changes how many days late an order is. The email says when it's now expected, or that it's past due, and whether that's in time. It's never sent after moving day.
-- A household is emailed at once when a lead time changes how many days late a choice is that isn't ordered yet. The email names the choice, and says how late it would be if ordered today, or that it's in time again. It's never sent after moving day.
+- A household is emailed at once when a promise, a lead time or an undone installation changes how many days late an order is, and when the order of a choice or a standard is late as it's placed. The email says when it's now expected, or that it's past due, and whether that's in time. It's never sent after moving day.
+- A household is emailed at once when a lead time changes how many days late a choice is that isn't ordered yet, and when canceling an order leaves a choice late. The email names the choice, and says how late it would be if ordered today, or that it's in time again. It's never sent after moving day.
 - Every email that calls such a choice late, including Monday's and the one about a new date, says that they can switch until it's ordered. It lists the category's options that still fit, each with its price and last day, soonest first. If none fits, it advises calling the counselor.
 - An email says what's true when it's sent. So one that was held up is dropped if it no longer applies, as when the household has since chosen or switched, the choice has been ordered, or the order has been installed or canceled.
 - An email that the relay hasn't taken after three days is given up, and no screen says so.

@@ -119,7 +119,10 @@ fn late_news(decision: Decision, currency: Str) -> Text {
 }
 
 fn ways_out(decision: Decision, currency: Str) -> Text {
-  lines = decision.offers.filter(it => it.is_in_reach).sorted_by(it => it.last_day).map(it => offer_line(it, currency))
+  lines = decision.offers
+    .filter(it => it.is_in_reach)
+    .sorted_by(it => it.last_day)
+    .map(it => offer_line(it, currency))
   if lines.is_empty() {
     "You can switch until it's ordered, but no other option can be ready in time. Please call your counselor."
   } else {

@@ -158,6 +158,7 @@ export mutation place(
   })
 
   history.record(edit db, edit tx, pass, "ordered {saved.selection_in_words()} on {in_words(day)}")
+  reminders.announce_if_late(db, edit tx, pass, seen.value.category_id)
 }
 
 export mutation cancel(counselor: Staff, edit db: State, edit tx: Tx, seen: Seen<Standing>) {
@@ -175,6 +176,7 @@ export mutation cancel(counselor: Staff, edit db: State, edit tx: Tx, seen: Seen
     decisions.change(edit db, pass, tx.now, seen, (category, _) => { category.cancel_order() })
   history.record(edit db, edit tx, pass, "canceled the order of {saved.selection_in_words()}")
   reminders.announce_standard(db, edit tx, pass, seen.value.category_id)
+  reminders.announce_if_late(db, edit tx, pass, seen.value.category_id)
 }
 
 // Sets the day that the supplier has promised, or clears it if there's none.

@@ -67,6 +67,11 @@ pub fn announce_lateness(
   }
 }
 
+// Call this after placing or canceling an order, which is news however late things were before.
+pub fn announce_if_late(db: State, edit tx: Tx, pass: Pass, category_id: Str) {
+  announce_lateness(db, edit tx, pass, category_id, days_late_before: 0)
+}
+
 // They go out on Monday morning, or later in the week if the server was down then.
 fn queue_weekly(edit db: State, edit tx: Tx) {
   local = db.village.local_time(tx.now)

@@ -349,7 +349,7 @@ test "news of a standard that's held up by the mail relay is sent only if it's s
   })
 }
 
-test "canceling the order of an overdue standard is announced, unless it was chosen" {
+test "canceling the order of an overdue standard is announced, as a choice if it was one" {
   play(() => {
     var home = quiet_home()
     is_chosen = each(false, true)
@@ -358,7 +358,7 @@ test "canceling the order of an overdue standard is announced, unless it was cho
     home.order("Carpet", on: "2027-03-05")
     home.wait_until("2027-03-13")
     told: List<Text> = if is_chosen {
-      []
+      [late_by("Carpet: Oatmeal loop", "8 days"), can_switch, quick_vinyl]
     } else {
       ["Carpet: nothing has been chosen, and the standard, Oatmeal loop, can't be ready in time."]
     }
