@@ -1,12 +1,14 @@
 // The resident's screen of choices.
 import test_tabs { BrowserTab, css }
 import server/scenarios { becomes_true, checkpoint, wait }
+import ./apartments { Details }
 import ./choices { add_daughter }
 import ./helpers { Home, day, empty_home, furnished_home }
 import ./main { play }
 import ./option { Option }
 import ./board
 import ./history
+import ./households
 
 with scenarios, test_tabs
 
@@ -260,5 +262,59 @@ test "a resident is told how many standards were chosen, whatever the network do
     expect becomes_true(1m, () => tab.is_visible("2 standards were chosen."))
     wait(30s)  // The late request has now arrived too.
     expect home.actions().size == 2
+  })
+}
+
+// ## The pause after that confirmation
+
+fn typical_home() -> Home {
+  home = empty_home()
+  details = Details { name: "Willow 14", residents: "Ruth Okafor" }
+  id = home.cora.send(Server.apartments.add(details, day("2027-04-30"), :typical))
+  home.cora.send(Server.households.add(id, "ruth", "ruth@example.com"))
+  Home { ..home, id }
+}
+
+// Clicks wherever the pointer is.
+fn click_in_place(tab: BrowserTab) {
+  tab.pointer_down()
+  tab.pointer_up()
+}
+
+test "a slow double click on the confirmation doesn't choose the upgrade that's under it" {
+  play(() => {
+    home = typical_home()
+    tab = home.residents_tab()
+    tab.resize(1280, 800)
+    tab.click(take_the_rest)
+    tab.click(accept)
+    for pause in [700ms, 1200ms] {
+      wait(pause)
+      click_in_place(tab)
+    }
+
+    wait(1100ms)
+    expect home.plan().decisions
+        .count(it => it.standing.stage is :chosen and it.selected.is_standard)
+      == 6
+    expect home.plan().extra_cost == 0 and home.actions().size == 6
+
+    // This also shows that those clicks were on its button.
+    click_in_place(tab)
+    expect home.outcome("Kitchen countertops") == "River granite: chosen"
+  })
+}
+
+test "a click soon after the confirmation is declined chooses nothing" {
+  play(() => {
+    home = typical_home()
+    tab = home.residents_tab()
+    tab.resize(1280, 800)
+    for button in [take_the_rest, "Cancel"] { tab.click(button) }
+    wait(700ms)
+    tab.point_at("Choose River granite", 20.0, 20.0)
+    click_in_place(tab)
+    wait(5s)
+    expect home.actions() == []
   })
 }
