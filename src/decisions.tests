@@ -318,3 +318,74 @@ test "a click soon after the confirmation is declined chooses nothing" {
     expect home.actions() == []
   })
 }
+
+type Answer = accepted | canceled | escaped
+
+// Ruth has chosen a paint, so there's something to undo whatever her answer is.
+fn answered(home: Home, answer: Answer) -> BrowserTab {
+  home.choose("Paint", "Sky blue")
+  tab = if each(true, false) { home.residents_tab() } else { home.counselors_tab("choices") }
+  tab.click(take_the_rest)
+  match answer {
+    :accepted => tab.click(accept)
+    :canceled => tab.click("Cancel")
+    :escaped => tab.press("escape")
+  }
+
+  tab
+}
+
+// This goes by what's on the tab, so it covers a button that's added later. The list of deadlines
+// has one that only shows more of them.
+fn available_buttons(tab: BrowserTab) -> List<Text> {
+  tab.texts(css("[role=tabpanel] button:not(:disabled):not([aria-disabled=true])"))
+    .filter(label => not label.starts_with("Show all"))
+}
+
+test "every button that decides is unavailable for just 2 seconds, however the question closes" {
+  set_time_limit(2m)
+  play(() => {
+    home = furnished_home()
+    tab = answered(home, each(Answer.all))
+    expect available_buttons(tab) == []
+    match each("nothing", "another tab", "new category") {
+      "another tab" => for name in ["Summary", "Choices"] { tab.click(name) }
+      "new category" => home.add_category("Taps", [Option { name: "Chrome", lead_days: 5 }])
+      else => {}
+    }
+
+    wait(1900ms)
+    expect available_buttons(tab) == []
+    wait(200ms)
+    expect available_buttons(tab).has("Choose") and available_buttons(tab).has("Undo this choice")
+    expect tab.count(css("[role=tabpanel] :is(:disabled, [aria-disabled=true])")) == 0
+  })
+}
+
+test "a press that begins in those 2 seconds is dropped, even if it's held until they're over" {
+  set_time_limit(2m)
+  play(() => {
+    home = furnished_home()
+    tab = answered(home, :canceled)
+    (plan, actions) = (home.plan(), home.actions())
+    wait(1900ms)
+    tab.point_at(each("Choose Sage wool", "Undo this choice of Paint"), 20.0, 10.0)
+    tab.pointer_down()
+    wait(each(0s, 500ms))
+    tab.pointer_up()
+    wait(5s)
+    expect home.plan() == plan and home.actions() == actions
+  })
+}
+
+test "the question isn't asked again in those 2 seconds, and its button keeps the focus" {
+  play(() => {
+    tab = answered(furnished_home(), :escaped)
+    wait(1900ms)
+    tab.press("enter")
+    expect listed(tab) == []
+    wait(200ms)
+    tab.press("enter")
+    expect listed(tab) == ["Oatmeal loop Carpet Included"]
+  })
+}
