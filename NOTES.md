@@ -1,7 +1,9 @@
 # Notes
 
 ## Open questions
-There are none.
+The owner hasn't settled this. It has the answer that the app gives today.
+
+- **Should the 2-second pause follow other dialogs too?** No, only the confirmation of "Take the standard for the rest". A counselor's "Edit apartment" also opens over the Choices tab, and a slow second click on one of its buttons could land on a Choose.
 
 ## Rules that always hold
 
@@ -64,6 +66,7 @@ There are none.
 - Choosing, ordering, promising, installing, undoing any of those, removing and changing the date are refused if what they depend on has changed since the screen showed it. For a category, that's its name, what's selected, its stage, its order with any promised or installed day, how many days late it is, the standard, and each option's name, price, description, swatch, last day and whether it's in reach. For removing an apartment, it's the name, who is moving in, the moving day and every category, but not the household's accounts.
 - "Take the standard for the rest" is on the Choices tab, for the household and counselors. It lists each category that has no choice or order and whose standard still fits, and isn't shown when there's none. It sends no email.
 - Its confirmation stays as it was when it opened, and says that the counselor may then order right away. A standard that an earlier release saved with a price is listed with that price, which the extra cost already includes.
+- The 2 seconds after that confirmation closes also hold back the button that opens it. A press that begins in them is dropped even if it ends later.
 - A listed category that has since been removed, or has changed in a way that would refuse a single choice, is left as it is. The others are still chosen. The screen says how many were, and names those that were left, as they were listed, until that notice is dismissed.
 - A lead time is 0 to 730 days, and a moving date is less than five years away.
 - The extra cost adds up what's chosen, and the standard wherever nothing is.

@@ -5,6 +5,8 @@ A web app in which new residents of a retirement village choose their carpets, p
 - **Residents,** and relatives who help them, choose at their own pace, and can take the standard for the rest in one step. They see what slips out of reach next and when each standard applies, and get an email when a deadline is near, a counselor brings a standard's day close, or an order's lateness changes.
 - **Counselors** list each apartment's options, follow each order from the day it's placed until it's installed, and preview what another moving date would rule out before they change it.
 
+Many residents double click slowly. So for 2 seconds after the confirmation of "Take the standard for the rest" closes, whether it was accepted or declined, nothing on that Choices tab chooses or undoes. Those buttons look unavailable, and a press in that time is dropped.
+
 NOTES.md has the rules, and the questions that are still open.
 
 ## Starting it

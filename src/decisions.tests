@@ -129,6 +129,7 @@ test "a resident declines to take the standards, and then takes them" {
     if each(true, false) { tab.click("Cancel") } else { tab.press("escape") }
     expect listed(tab) == [] and home.plan() == plan and home.actions() == []
 
+    wait(2s)
     for button in [take_the_rest, accept] { tab.click(button) }
     expect tab.is_visible("2 standards were chosen.")
     expect choosers(home) == ["ruth 2027-03-01", "ruth 2027-03-01"]
@@ -211,6 +212,7 @@ test "a standard or a category that the confirmation didn't list isn't chosen" {
       "1 standard was chosen. Carpet changed after the list was shown, and was left as it is."
     )
     expect choosers(home) == ["nobody", "ruth 2027-03-01", "nobody"]
+    wait(2s)
     tab.click(take_the_rest)
     expect listed(tab) == ["Quick vinyl Carpet Included", "Linen roller Blinds Included"]
   })
@@ -275,6 +277,13 @@ fn typical_home() -> Home {
   Home { ..home, id }
 }
 
+// `point_at` refuses a button that's disabled, so this goes by where it is on the tab.
+fn point_over(tab: BrowserTab, button: Str) {
+  panel = css("[role=tabpanel]")
+  (inner, outer) = (tab.bounding_box(button), tab.bounding_box(panel))
+  tab.point_at(panel, inner.x - outer.x + 20.0, inner.y - outer.y + 10.0)
+}
+
 // Clicks wherever the pointer is.
 fn click_in_place(tab: BrowserTab) {
   tab.pointer_down()
@@ -312,19 +321,21 @@ test "a click soon after the confirmation is declined chooses nothing" {
     tab.resize(1280, 800)
     for button in [take_the_rest, "Cancel"] { tab.click(button) }
     wait(700ms)
-    tab.point_at("Choose River granite", 20.0, 20.0)
+    point_over(tab, "Choose River granite")
     click_in_place(tab)
     wait(5s)
     expect home.actions() == []
+    click_in_place(tab)
+    expect home.actions() == ["chose River granite for Kitchen countertops"]
   })
 }
 
 type Answer = accepted | canceled | escaped
 
 // Ruth has chosen a paint, so there's something to undo whatever her answer is.
-fn answered(home: Home, answer: Answer) -> BrowserTab {
+fn answered(home: Home, answer: Answer, by_counselor: Bool = false) -> BrowserTab {
   home.choose("Paint", "Sky blue")
-  tab = if each(true, false) { home.residents_tab() } else { home.counselors_tab("choices") }
+  tab = if by_counselor { home.counselors_tab("choices") } else { home.residents_tab() }
   tab.click(take_the_rest)
   match answer {
     :accepted => tab.click(accept)
@@ -346,7 +357,7 @@ test "every button that decides is unavailable for just 2 seconds, however the q
   set_time_limit(2m)
   play(() => {
     home = furnished_home()
-    tab = answered(home, each(Answer.all))
+    tab = answered(home, each(Answer.all), by_counselor: each(false, true))
     expect available_buttons(tab) == []
     match each("nothing", "another tab", "new category") {
       "another tab" => for name in ["Summary", "Choices"] { tab.click(name) }
@@ -367,14 +378,17 @@ test "a press that begins in those 2 seconds is dropped, even if it's held until
   play(() => {
     home = furnished_home()
     tab = answered(home, :canceled)
+    tab.resize(1280, 1400)
     (plan, actions) = (home.plan(), home.actions())
     wait(1900ms)
-    tab.point_at(each("Choose Sage wool", "Undo this choice of Paint"), 20.0, 10.0)
+    point_over(tab, each("Choose Sage wool", "Undo this choice of Paint"))
     tab.pointer_down()
     wait(each(0s, 500ms))
     tab.pointer_up()
     wait(5s)
     expect home.plan() == plan and home.actions() == actions
+    click_in_place(tab)
+    expect home.actions().size == actions.size + 1
   })
 }
 

@@ -46,6 +46,9 @@
 .verdict button { min-height: 2.75rem; border: 1.5px solid var(--ring); background: none; color: var(--primary-text); font-weight: 600 }
 .verdict button:hover { background: var(--selected) }
 
+/* Otherwise a press that began on a disabled button would count if it were held until the pause ended. */
+button:disabled { pointer-events: none }
+
 .choices { display: grid; gap: 2rem; align-items: start }
 
 @media (width >= 62rem) {

@@ -6,7 +6,7 @@ import ../../src/decisions { Decision, Offer }
 import ../../src/plans { Plan }
 import ./coming_up { ComingUp }
 import ./parts { StatusBadge, Swatch }
-import ./take_standards { TakeStandards }
+import ./take_standards { TakeStandards, is_paused }
 import ./wording { how_soon, short_date }
 
 pub view ChoicesPanel(plan: Plan, is_counselor: Bool) {
@@ -42,6 +42,7 @@ view CategoryChoices(plan: Plan, decision: Decision, is_counselor: Bool) {
         <button
           class="link"
           aria-label="Undo this choice of {decision.name}"
+          disabled={is_paused(plan)}
           on.click={await Server.choices.withdraw(@deciding.seen)}
         >
           "Undo this choice"
@@ -109,7 +110,7 @@ view OfferCard(plan: Plan, decision: Decision, offer: Offer, on.choose) {
         <p class.soon={wording.is_soon(offer.last_day, plan.today)}>
           "Last day {short_date(offer.last_day, plan.today)}, {how_soon(offer.last_day, plan.today)}"
         </p>
-        <button aria-label="Choose {offer.option.name}" on.click={await on.choose()}>
+        <button aria-label="Choose {offer.option.name}" disabled={is_paused(plan)} on.click={await on.choose()}>
           "Choose"
         </button>
       }

@@ -19,18 +19,39 @@ fn Proposal.new(plan: Plan) -> Proposal {
   }
 }
 
+// The apartment whose confirmation has just closed. It's kept here so as to outlast a change of tab.
+var paused: Text? = none
+
+// Many residents double click slowly, and the second click lands on whatever was underneath.
+action pause(apartment_id: Text) {
+  restart if running
+
+  @paused = apartment_id
+  await sleep(2s)
+  @paused = none
+}
+
+// Nothing on the Choices tab may choose or undo while this is true.
+pub fn is_paused(plan: Plan) -> Bool { @paused == plan.id }
+
 pub view TakeStandards(plan: Plan) {
   var asked: Proposal? = none
   live current = Proposal(plan)
 
+  fn close() {
+    @asked = none
+    pause(plan.id)
+  }
+
   fn confirm(listed: List<Decision>) {
     taken = await Server.choices.take_standards(plan.id, listed.map(it => it.standing))
-    @asked = none
+    close()
     announce(taken)
   }
 
   if not @current.listed.is_empty() {
-    <button class="take-the-rest" on.click={@asked = @current}>
+    // With `disabled`, this couldn't take the focus back from the confirmation.
+    <button class="take-the-rest" aria-disabled={is_paused(plan)} on.click={if not is_paused(plan) { @asked = @current }}>
       "Take the standard for the rest"
     </button>
   }
@@ -39,7 +60,7 @@ pub view TakeStandards(plan: Plan) {
       proposal={proposal}
       currency={plan.currency}
       on.accept={await confirm(proposal.listed)}
-      on.close={@asked = none}
+      on.close={close()}
     />
   }
 }
