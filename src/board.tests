@@ -1,9 +1,12 @@
 import test_tabs { css }
-import server/scenarios { wait }
-import ./account { joined }
+import server/scenarios { TestClient, anonymous, checkpoint, wait }
+import ./account { joined, mailed_code }
 import ./helpers { Home, add_apartment, empty_home, furnished_home, home_awaiting_paint }
+import ./households
 import ./main { play }
 import ./option { Option }
+import ./people { id_of }
+import ./reset
 
 with scenarios, test_tabs
 
@@ -82,5 +85,63 @@ test "a resident lands on their apartment, and a newcomer is told to wait" {
     home = empty_home()
     expect home.ruth.open_tab("/").address() == "/apartments/{home.id}"
     expect joined("mal").open_tab("/").has_text(css("main"), "Your apartment will appear here")
+  })
+}
+
+// ## Households that get no emails
+
+// Each apartment's name and residents, and any flag under them.
+fn name_cells(counselor: TestClient) -> List<Text> {
+  tab = counselor.open_tab("/")
+  cells = tab.texts(css("tbody tr > :first-child"))
+  tab.close()
+  cells
+}
+
+fn add_to(home: Home, name: Str) {
+  home.cora.send(Server.households.add(home.id, name, "{name}@example.com"))
+}
+
+const how_to_invite_again =
+  "An invitation lasts a week. To send a new one, add the person again with the same email address."
+
+test "the board flags a household for as long as nobody in it gets emails" {
+  play(() => {
+    willow = empty_home()
+    add_to(willow, "dana")
+    elm = Home { ..willow, id: add_apartment(willow.cora, "Elm 3", "Dee", "2027-05-14") }
+    expect name_cells(elm.cora) == ["Willow 12 Ruth Okafor", "Elm 3 Dee Not invited yet"]
+
+    flagged: List<Text> = ["Willow 12 Ruth Okafor", "Elm 3 Dee Nobody gets emails"]
+    unflagged: List<Text> = ["Willow 12 Ruth Okafor", "Elm 3 Dee"]
+    add_to(elm, "dee")
+    wait(24h * 9)  // It's now March 10.
+    expect name_cells(elm.cora) == flagged
+    office = elm.counselors_tab("household")
+    expect office.is_visible(how_to_invite_again)
+
+    since = checkpoint()
+    add_to(elm, "dee")
+    expect name_cells(elm.cora) == flagged
+    anonymous().send(Server.reset.set_password(mailed_code("dee", since), "a-password"))
+    expect name_cells(elm.cora) == unflagged
+    wait(30s)
+    expect not office.is_visible(how_to_invite_again)
+
+    elm.cora.send(Server.people.set_disabled(id_of(elm.cora, "dee"), true))
+    expect name_cells(elm.cora) == flagged
+    add_to(elm, "ruth")
+    expect name_cells(elm.cora) == unflagged
+  })
+}
+
+test "only a counselor is told how to invite someone again, and only in that person's household" {
+  play(() => {
+    willow = empty_home()
+    elm = Home { ..willow, id: add_apartment(willow.cora, "Elm 3", "Dee", "2027-05-14") }
+    add_to(willow, "dana")
+    expect willow.counselors_tab("household").is_visible(how_to_invite_again)
+    expect not willow.residents_tab("household").is_visible(how_to_invite_again)
+    expect not elm.counselors_tab("household").is_visible(how_to_invite_again)
   })
 }
