@@ -145,3 +145,42 @@ test "only a counselor is told how to invite someone again, and only in that per
     expect not elm.counselors_tab("household").is_visible(how_to_invite_again)
   })
 }
+
+type Housemate = absent | accepted | invited | disabled | invited_and_disabled | withdrawn | removed
+
+fn set_up(home: Home, name: Str, housemate: Housemate) {
+  if housemate is :absent { return }
+  if housemate is :accepted | :disabled | :removed { _ = joined(name) }
+  add_to(home, name)
+  id = id_of(home.cora, name)
+  match housemate {
+    :disabled | :invited_and_disabled => home.cora.send(Server.people.set_disabled(id, true))
+    :withdrawn => home.cora.send(Server.people.withdraw(id))
+    :removed => home.cora.send(Server.households.remove(home.id, id))
+    else => {}
+  }
+}
+
+// This goes by whether an email really arrives, so it holds whatever else may come to stop one.
+test "a household is flagged just when an email to it would reach nobody" {
+  set_time_limit(3m)
+  play(() => {
+    willow = empty_home()
+    elm = Home { ..willow, id: add_apartment(willow.cora, "Elm 3", "Dee", "2027-05-14") }
+    for name in ["dee", "dana"] { set_up(elm, name, each(Housemate.all)) }
+    wait(10s)
+
+    since = checkpoint()
+    elm.cora.send(elm.moving_to("2027-05-15"))
+    wait(10s)
+    flag = if not since.outgoing_calls("MAIL").is_empty() {
+      ""
+    } else if elm.cora.send(Server.households.list(elm.id)).is_empty() {
+      " Not invited yet"
+    } else {
+      " Nobody gets emails"
+    }
+
+    expect name_cells(elm.cora) == ["Willow 12 Ruth Okafor", "Elm 3 Dee{flag}"]
+  })
+}
