@@ -52,6 +52,7 @@ The owner hasn't settled this. It has the answer that the app gives today.
 ### Emails
 - Until moving day is over, a household is emailed whenever a counselor's change to their apartment makes a choice or an order late.
 - No email offers an option that can't be chosen when it's sent.
+- The board flags each household in which nobody gets emails.
 
 ## Other rules
 - An option's last day is moving day less its lead time, and lasts until midnight in the village's time zone.
@@ -80,6 +81,8 @@ The owner hasn't settled this. It has the answer that the app gives today.
 - An email says what's true when it's sent. So one that was held up is dropped if it no longer applies, as when the household has since chosen or switched, the choice has been ordered, or the order has been installed or canceled.
 - An email that the relay hasn't taken after three days is given up, and no screen says so.
 - Someone who is disabled, or hasn't accepted their invitation, gets none of these emails.
+- The board says "Nobody gets emails" for a household that has people, none of whom gets them, and "Not invited yet" for an empty one.
+- While someone in a household hasn't accepted, its Household tab tells a counselor that an invitation lasts a week, and that adding them again sends a new one.
 - The board counts installed orders apart from "Ordered", and keeps a past move while it has an order that isn't installed.
 - The board's "Next deadline" is the earliest, from today on, of the last days to choose, the days that standards apply, and the last day to order each choice that isn't ordered yet. A last day to switch doesn't count.
 - A corrected time zone doesn't start a resident's count again. It belongs to whichever day their latest choice or undo now falls on.

@@ -102,7 +102,8 @@ test "someone who has left a household can't tell when it moves, or that its ord
 const only_for_counselors = """
   /_calls/* except /_calls/account/* /_calls/reset/* /_calls/session /_calls/sign_out
   /_calls/village/get /_calls/village/today /_calls/households/list
-  /_calls/board/list /_calls/plans/get /_calls/choices/* /_calls/history/list
+  /_calls/board/list /_calls/board/unreached /_calls/plans/get
+  /_calls/choices/* /_calls/history/list
   """
 
 const only_for_admins = """

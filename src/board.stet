@@ -1,11 +1,12 @@
 // A line for each apartment, to show a counselor which ones need attention.
 import fields
 import time { Date }
-import server/backend { Now, User }
+import server/backend { Now, Request, User }
 import ./access { Pass }
 import ./expected
 import ./plans { Plan }
-import ./state { State }
+import ./reminders
+import ./state { database, State }
 
 pub data Overview {
   key id: Text,
@@ -73,4 +74,15 @@ fn next_deadline(plan: Plan) -> Date? {
     .filter(it => it.standing.stage is :chosen and it.selected.last_day >= plan.today)
     .map(it => it.selected.last_day)
   (to_choose + to_order).min()
+}
+
+// The ids of the user's apartments whose households have people, none of whom gets emails. This is
+// apart from `list`, since a query that takes `db` can't look at the accounts.
+export query unreached(user: User, request: Request) -> List<Text> {
+  accounts = database.members()
+  database.read(request, db => access.passes(db, user).filter_map(pass => {
+    household = pass.household(db)
+    is_reached = household.any(id => reminders.address_of(accounts, id) is not none)
+    if household.is_empty() or is_reached { none } else { some(Text(pass.apartment_id())) }
+  }))
 }

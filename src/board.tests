@@ -122,11 +122,12 @@ test "the board flags a household for as long as nobody in it gets emails" {
 
     since = checkpoint()
     add_to(elm, "dee")
-    expect name_cells(elm.cora) == flagged
+    board = elm.cora.open_tab("/")
+    expect board.is_visible("Nobody gets emails")
     anonymous().send(Server.reset.set_password(mailed_code("dee", since), "a-password"))
     expect name_cells(elm.cora) == unflagged
     wait(30s)
-    expect not office.is_visible(how_to_invite_again)
+    expect not office.is_visible(how_to_invite_again) and not board.is_visible("Nobody gets emails")
 
     elm.cora.send(Server.people.set_disabled(id_of(elm.cora, "dee"), true))
     expect name_cells(elm.cora) == flagged

@@ -8,6 +8,7 @@ import time
 import server/backend { Tx }
 import server/jobs
 import server/mail
+import server/members { Members }
 import ./access { Pass }
 import ./calendar
 import ./letters { Letter, Occasion }
@@ -88,17 +89,21 @@ fn queue_weekly(edit db: State, edit tx: Tx) {
   }
 }
 
+// Returns none for someone who gets no emails.
+pub fn address_of(accounts: Members, user_id: Str) -> Text? {
+  member = try accounts.get(user_id)
+
+  // Until an invitation is accepted, the address may be a typo for a stranger's.
+  if member.disabled or member.invited { none } else { member.name }
+}
+
 // Everything is looked up afresh, so that nobody gets old news, or any once they've been removed.
 fn deliver(reminder: Reminder) {
   db = database.state()
   pass = access.household_pass(db, reminder.user_id, reminder.apartment_id) else return
-  member = database.members().get(reminder.user_id) else return
-
-  // Until an invitation is accepted, the address may be a typo for a stranger's.
-  if member.disabled or member.invited { return }
-
+  address = address_of(database.members(), reminder.user_id) else return
   plan = Plan(db, pass, Clock.now()) catch _ { panic("a household goes when its apartment does") }
-  if letters.write(plan, reminder.occasion) is some(letter) { send(member.name, letter, plan.id) }
+  if letters.write(plan, reminder.occasion) is some(letter) { send(address, letter, plan.id) }
 }
 
 fn send(to: Str, letter: Letter, apartment_id: Str) {

@@ -5,7 +5,7 @@ import ../../src/board { Overview }
 import ./apartment_forms { NewApartmentForm }
 import ./parts { DueDate }
 
-pub view Board(overviews: List<Overview>, today: Date) {
+pub view Board(overviews: List<Overview>, unreached: List<Text>, today: Date) {
   var is_adding = false
   var shows_past = false
   live rows = overviews.filter(it => @shows_past or it.moving_day >= today or it.ordered > 0)
@@ -37,7 +37,7 @@ pub view Board(overviews: List<Overview>, today: Date) {
   >
     view cell(overview, field) {
       match field {
-        "name" => <NameCell overview={overview}/>
+        "name" => <NameCell overview={overview} is_unreached={unreached.has(overview.id)}/>
         "moving_day" => <DueDate day={overview.moving_day} today={today}/>
         "next_deadline" => if overview.next_deadline is some(day) {
           <DueDate day={day} today={today}/>
@@ -55,10 +55,11 @@ pub view Board(overviews: List<Overview>, today: Date) {
   }
 }
 
-view NameCell(overview: Overview) {
+view NameCell(overview: Overview, is_unreached: Bool) {
   <div class="two-lines">
     <a class="row-link" href="/apartments/{overview.id}">{overview.name}</a>
     <small>{overview.residents}</small>
     if not overview.has_household { <small class="soon">"Not invited yet"</small> }
+    if is_unreached { <small class="soon">"Nobody gets emails"</small> }
   </div>
 }

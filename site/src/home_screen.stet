@@ -10,11 +10,12 @@ import ./layout { Shell }
 view HomeScreen() at "/" in Shell {
   live is_counselor = await Server.account.is_counselor()
   live overviews = await Server.board.list()
+  live unreached = await Server.board.unreached()
   live today = await Server.village.today()
   live settings = await Server.village.get()
 
   if @is_counselor {
-    <Board overviews={@overviews} today={@today}/>
+    <Board overviews={@overviews} unreached={@unreached} today={@today}/>
     if @settings == village.Village {} {
       <p class="alert">
         <span>

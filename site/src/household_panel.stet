@@ -24,6 +24,7 @@ pub view HouseholdPanel(apartment_id: Text, is_counselor: Bool) {
             />
           }
         </ul>
+        if is_counselor { <InvitationHint housemates={housemates}/> }
       }
       if not is_counselor {
         <p class="muted">
@@ -72,6 +73,18 @@ view AccountLine(user_id: Text) {
     if person.is_invited { " · hasn't accepted yet" }
     if person.is_disabled { " · disabled" }
   </small>
+}
+
+view InvitationHint(housemates: List<Housemate>) {
+  live everyone = Server.people.list()
+
+  people = @everyone else return
+
+  if people.any(person => person.is_invited and housemates.any(it => it.id == person.id)) {
+    <p class="muted">
+      "An invitation lasts a week. To send a new one, add the person again with the same email address."
+    </p>
+  }
 }
 
 view NewcomerForm(apartment_id: Text) {
