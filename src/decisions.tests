@@ -2,6 +2,7 @@
 import test_tabs { BrowserTab, css }
 import server/scenarios { becomes_true, checkpoint, wait }
 import ./apartments { Details }
+import ./catalog
 import ./choices { add_daughter }
 import ./helpers { Home, day, empty_home, furnished_home }
 import ./main { play }
@@ -215,6 +216,22 @@ test "a standard or a category that the confirmation didn't list isn't chosen" {
     wait(2s)
     tab.click(take_the_rest)
     expect listed(tab) == ["Quick vinyl Carpet Included", "Linen roller Blinds Included"]
+  })
+}
+
+test "a category that's removed while the confirmation is open is named as it was listed" {
+  play(() => {
+    home = furnished_home()
+    tab = home.residents_tab()
+    tab.click(take_the_rest)
+    home.rename("Paint", "Trim")
+    home.cora.send(Server.catalog.remove_category(home.seen("Trim")))
+    wait(each(0s, 30s))
+    tab.click(accept)
+    expect tab.is_visible(
+      "1 standard was chosen. Paint changed after the list was shown, and was left as it is."
+    )
+    expect home.outcome("Carpet") == "Oatmeal loop: chosen"
   })
 }
 
