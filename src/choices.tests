@@ -1,7 +1,7 @@
 // These call the server directly, as anyone could.
-import calls { Edit }
+import calls { Edit, ExportCall }
 import tasks
-import server/scenarios { TestClient, anonymous, kill, start, wait }
+import server/scenarios { TestClient, anonymous, kill, start, stored_rows, wait }
 import ./account { joined, signed_in }
 import ./catalog
 import ./helpers { Home, add_apartment, furnished_home }
@@ -469,5 +469,45 @@ test "the standards are taken once and last, even if the server crashes or its d
     kill()
     start([])
     expect home.actions() == ["chose Warm white for Paint", "chose Oatmeal loop for Carpet"]
+  })
+}
+
+// ## What a call leaves on the disk
+
+// This counts the store's own tables too, which keep each mutation's reply or refusal for a while.
+fn bytes_saved_by<T: Owned>(caller: TestClient, call: ExportCall<T>) -> Int {
+  before = stored_rows().sum(row => row.key.size + row.value.size)
+  _ = caller.post_call(call)
+  stored_rows().sum(row => row.key.size + row.value.size) - before
+}
+
+type Copies = Int where 0 <= it <= 400
+
+test "a resident's call that chooses nothing saves under 1 KB, whatever it sends" (
+  drawn: Standing,
+  copies: Copies,
+) {
+  set_time_limit(3m)
+  play(() => {
+    home = furnished_home()
+    wait(5s)
+    (paint, long) = (home.decision("Paint"), "x".repeat(1000))
+    for shown in [
+      Standing { ..drawn, apartment_id: home.id },
+      Standing { ..drawn, apartment_id: home.id, category_id: paint.id, selected_id: long },
+      Standing { ..paint.standing, category_name: long },
+      Standing { ..paint.standing, category_id: long },
+      Standing { ..paint.standing, apartment_id: long },
+    ] {
+      taking = Server.choices.take_standards(shown.apartment_id, List.filled(copies, shown))
+      expect bytes_saved_by(home.ruth, taking) < 1000
+      for option_id in [copy long, copy paint.standard.id] {
+        expect bytes_saved_by(home.ruth, Server.choices.choose(Seen.of(shown), option_id)) < 1000
+      }
+
+      expect bytes_saved_by(home.ruth, Server.choices.withdraw(Seen.of(shown))) < 1000
+    }
+
+    expect home.actions() == []
   })
 }
