@@ -30,6 +30,7 @@ The owner hasn't settled this. It has the answer that the app gives today.
 - It never chooses a standard that can no longer be ready in time. The confirmation names such a category as left out, and the counselor can still order its standard.
 - Each standard that it takes counts as one of a resident's 100 choices for the day. If they don't all fit in that limit, none is chosen, and the resident is advised to call the counselor.
 - Each standard that it takes is an ordinary choice by whoever pressed it, made that day, with an entry of its own in the history.
+- Whatever they list, 2,000 requests to take the standards that choose nothing add under 10 MB to the disk.
 - A new category, even a copy of another apartment's, has no choice or order.
 - Nothing is ordered for a resident who hasn't chosen, until the day that the standard applies.
 - Once an option is ordered, nobody can replace it, however old their screen is. A counselor has to cancel the order first.

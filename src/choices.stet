@@ -75,17 +75,16 @@ export mutation withdraw(user: User, edit db: State, edit tx: Tx, seen: Seen<Sta
   }
 }
 
-// How many standards were chosen, and the names of the listed categories that were left alone.
-pub data Taken { chosen: Size, left: List<Text> }
-
 // Chooses the standard in each category that a confirmation listed, unless it has changed since.
+// Returns the ids of those that got it. The store keeps a reply for a day, so this one mustn't grow
+// with what was sent.
 export mutation take_standards(
   user: User,
   edit db: State,
   edit tx: Tx,
   apartment_id: Text,
   listed: List<Standing>,
-) -> Taken {
+) -> Set<Text> {
   claim if expected.may_see(old db, user, apartment_id)
       and expected.has_choices_left(old db, user, apartment_id, tx.now, listed.size) {
     succeeds
@@ -93,7 +92,11 @@ export mutation take_standards(
 
   claim if succeeds {
     expected.countdown(old db, apartment_id, tx.now) is some(dates)
-      and result.left == expected.names_left(listed, old db, apartment_id, dates)
+      and (every id: Text {
+        result.has(id) == any shown in listed {
+          shown.category_id == id and expected.can_take(shown, old db, apartment_id, dates)
+        }
+      })
       and every shown in listed {
         if expected.can_take(shown, old db, apartment_id, dates) {
           expected.category_of(db, shown)?.choice
@@ -103,7 +106,7 @@ export mutation take_standards(
   }
 
   claim if succeeds {
-    result.chosen == expected.entries_added(old db, db, apartment_id)
+    result.size == expected.entries_added(old db, db, apartment_id)
   }
 
   // A category changes only if it was listed just as it stood.
@@ -138,15 +141,15 @@ export mutation take_standards(
     only_entries_added(old db, db, apartment_id, tx.user_id, tx.now)
   }
 
-  claim if succeeds and result.chosen == 0 { identical(db.history, old db.history) }
+  claim if succeeds and result.size == 0 { identical(db.history, old db.history) }
   claim if succeeds {
-    is_tallied(old db, db, user, apartment_id, tx.now, result.chosen)
+    is_tallied(old db, db, user, apartment_id, tx.now, result.size)
   }
 
   pass = access.pass(db, user, apartment_id)
   countdown = pass.countdown(db, tx.now)
   prove expected.countdown(db, apartment_id, tx.now) == countdown
-  (ids, left) = sort_out(db, pass, listed, countdown)
+  ids = still_to_take(db, pass, listed, countdown)
   prove every id in ids {
     db.saved_category(apartment_id, id) is some(category)
       and expected.is_left_to_standard(category, countdown)
@@ -169,27 +172,20 @@ export mutation take_standards(
 
   choose_standards(edit db, edit tx, pass, ids, countdown)
   add_to_tally(edit db, user, pass, tx.now, ids.size)
-  Taken { chosen: ids.size, left }
+  ids
 }
 
-// Returns the ids of the listed categories that can get their standards, and the names of the rest.
-fn sort_out(
-  db: State,
-  pass: Pass,
-  listed: [Standing],
-  countdown: Countdown,
-) -> (Set<Text>, List<Text>) {
+// Returns the ids of the listed categories that can get their standards.
+fn still_to_take(db: State, pass: Pass, listed: [Standing], countdown: Countdown) -> Set<Text> {
   spec apartment_id = Text(pass.apartment_id())
-  claim succeeds and result.0.size <= listed.size
+  claim succeeds and result.size <= listed.size
   claim succeeds and every id: Text {
-    result.0.has(id) == any shown in listed {
+    result.has(id) == any shown in listed {
       shown.category_id == id and expected.can_take(shown, db, apartment_id, countdown)
     }
   }
 
-  claim succeeds and result.1 == expected.names_left(listed, db, apartment_id, countdown)
-
-  var ids = Set<Text>(), left = List<Text>()
+  var ids = Set<Text>()
   for done, shown in listed {
     invariant ids.size <= done
     invariant every id: Text {
@@ -198,16 +194,10 @@ fn sort_out(
       }
     }
 
-    invariant left == expected.names_left(listed[..done], db, apartment_id, countdown)
-
-    if can_take(db, pass, shown, countdown) {
-      ids.add(shown.category_id)
-    } else {
-      left.push(shown.category_name)
-    }
+    if can_take(db, pass, shown, countdown) { ids.add(shown.category_id) }
   }
 
-  (ids, left)
+  ids
 }
 
 fn can_take(db: State, pass: Pass, shown: Standing, countdown: Countdown) -> Bool {

@@ -371,7 +371,7 @@ test "only the listed standards are taken, each once, and one that has gone does
 
     taking = home.taking_standards(["Taps", "Paint", "Carpet", "Paint"])
     home.cora.send(Server.catalog.remove_category(home.seen("Taps")))
-    expect home.ruth.send(taking) == Taken { chosen: 2, left: ["Taps"] }
+    expect home.ruth.send(taking) == home.ids_of(["Carpet", "Paint"])
     expect home.actions() == ["chose Oatmeal loop for Carpet", "chose Warm white for Paint"]
     expect home.outcome("Blinds") == "Plain: open"
   })
@@ -394,8 +394,7 @@ test "a category that's chosen, ordered or too late is left alone, even if it's 
     }
 
     carpet = home.decision("Carpet")
-    expect home.ruth.send(home.taking_standards(["Carpet", "Paint"]))
-      == Taken { chosen: 1, left: ["Carpet"] }
+    expect home.ruth.send(home.taking_standards(["Carpet", "Paint"])) == home.ids_of(["Paint"])
     expect home.decision("Carpet") == carpet and home.outcome("Paint") == "Warm white: chosen"
   })
 }
@@ -408,7 +407,7 @@ test "standards aren't taken by a stranger, or for an apartment other than the o
     next_door = add_apartment(home.cora, "Willow 13", "Mal", "2027-04-30")
     home.cora.send(Server.households.add(next_door, "mal", "mal@example.com"))
     expect mal.send(Server.choices.take_standards(next_door, [home.decision("Paint").standing]))
-      == Taken { chosen: 0, left: ["Paint"] }
+      .is_empty()
     expect home.outcome("Paint") == "Warm white: open"
   })
 }
@@ -428,11 +427,11 @@ test "each standard counts toward a resident's limit, and none is taken unless t
     expect home.plan() == plan and home.actions() == actions
 
     // What's left alone doesn't count.
-    expect home.ruth.send(home.taking_standards(["Carpet", "Paint", "Taps"])).chosen == 2
-    expect home.ruth.send(home.taking_standards(["Carpet"])).chosen == 0
+    expect home.ruth.send(home.taking_standards(["Carpet", "Paint", "Taps"])).size == 2
+    expect home.ruth.send(home.taking_standards(["Carpet"])).size == 0
     expect home.choose("Paint", "Sky blue") fails e and e.message == over_the_limit
     expect home.ruth.send(home.taking_standards(["Blinds"])) fails e and e.message == over_the_limit
-    expect home.cora.send(home.taking_standards(["Blinds"])).chosen == 1
+    expect home.cora.send(home.taking_standards(["Blinds"])).size == 1
   })
 }
 
@@ -444,7 +443,7 @@ test "if two people take the standards as a third chooses, each category is chos
       ([copy home.ruth, copy home.cora], home.taking_standards(["Carpet", "Paint"]))
     made = simulate(only: [], () => tasks.map_index(3, i => {
       if i < 2 {
-        takers[i].send(taking).chosen
+        takers[i].send(taking).size
       } else if dana.post_call(blue).status() == 200 {
         1
       } else {
@@ -465,7 +464,7 @@ test "the standards are taken once and last, even if the server crashes or its d
     (same_call, taking) =
       (home.ruth.with_header("idempotency-key", "k1"), home.taking_standards(["Carpet", "Paint"]))
     _ = simulate(() => same_call.post_call(taking))
-    expect same_call.send(taking) == Taken { chosen: 2, left: [] }
+    expect same_call.send(taking) == home.ids_of(["Carpet", "Paint"])
     kill()
     start([])
     expect home.actions() == ["chose Warm white for Paint", "chose Oatmeal loop for Carpet"]

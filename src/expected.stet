@@ -354,15 +354,6 @@ pub spec fn can_take(shown: Standing, db: State, apartment_id: Text, dates: Coun
     and is_left_to_standard(category, dates)
 }
 
-pub spec fn names_left(
-  listed: [Standing],
-  db: State,
-  apartment_id: Text,
-  dates: Countdown,
-) -> [Text] {
-  listed.filter(it => not can_take(it, db, apartment_id, dates)).map(it => it.category_name)
-}
-
 // Whether the screen had the apartment's moving day, and each of its categories as it is now.
 pub spec fn is_all_there_is(shown: Contents, db: State, apartment_id: Text, now: Moment) -> Bool {
   dates = countdown(db, apartment_id, now) else return false

@@ -6,7 +6,7 @@ import server/scenarios { TestClient, wait }
 import ./account { joined, signed_in }
 import ./apartments { Contents, Details }
 import ./catalog
-import ./choices { Taken }
+import ./choices
 import ./decisions { Decision, Offer, Standing }
 import ./history
 import ./households
@@ -107,8 +107,12 @@ pub fn Home.choosing(self, category: Str, option: Str) -> ExportCall<()> {
 pub fn Home.choose(self, category: Str, option: Str) { @ruth.send(@choosing(category, option)) }
 
 // The call that a confirmation which listed these categories now would make.
-pub fn Home.taking_standards(self, categories: [Str]) -> ExportCall<Taken> {
+pub fn Home.taking_standards(self, categories: [Str]) -> ExportCall<Set<Text>> {
   Server.choices.take_standards(@id, categories.map(name => @decision(name).standing))
+}
+
+pub fn Home.ids_of(self, categories: [Str]) -> Set<Text> {
+  Set.of(categories.map(name => @decision(name).id))
 }
 
 // The order is dated today, unless it's given a day.

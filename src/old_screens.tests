@@ -5,7 +5,6 @@ import test_tabs { css }
 import server/scenarios { wait }
 import ./apartments { Details }
 import ./catalog
-import ./choices { Taken }
 import ./helpers { Home, furnished_home }
 import ./main { play }
 import ./option { Option }
@@ -68,7 +67,7 @@ test "a standard isn't taken with the rest if its category has changed in any wa
     taking = home.taking_standards(["Paint"])
     update_paint(home, each(Update.all))
     (plan, actions) = (home.plan(), home.actions())
-    expect home.ruth.send(taking) == Taken { chosen: 0, left: ["Paint"] }
+    expect home.ruth.send(taking).is_empty()
     expect home.plan() == plan and home.actions() == actions
   })
 }

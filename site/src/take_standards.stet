@@ -1,7 +1,7 @@
 // The button that chooses the standard wherever nothing is chosen, and its confirmation.
 import locale
 import widgets/toasts
-import ../../src/choices { Taken }
+import ../../src/choices
 import ../../src/decisions { Decision }
 import ../../src/plans { Plan }
 import ./layout { FormButtons, FormDialog }
@@ -46,7 +46,7 @@ pub view TakeStandards(plan: Plan) {
   fn confirm(listed: List<Decision>) {
     taken = await Server.choices.take_standards(plan.id, listed.map(it => it.standing))
     close()
-    announce(taken)
+    announce(taken.size, listed.filter(it => not taken.has(it.id)).map(it => Text(it.name)))
   }
 
   if not @current.listed.is_empty() {
@@ -90,18 +90,18 @@ view Confirmation(proposal: Proposal, currency: Str, on.accept, on.close) {
   </FormDialog>
 }
 
-fn announce(taken: Taken) {
-  chosen = "{taken.chosen.with_noun("standard was", "standards were")} chosen."
-  if taken.left.is_empty() {
+fn announce(count: Int, names_left: [Text]) {
+  chosen = "{count.with_noun("standard was", "standards were")} chosen."
+  if names_left.is_empty() {
     toasts.show(chosen, kind: :success)
     return
   }
 
-  left = if taken.left.size == 1 { "was left as it is" } else { "were left as they are" }
+  left = if names_left.size == 1 { "was left as it is" } else { "were left as they are" }
 
   // There's still something to look at, so this stays until it's dismissed.
   toasts.show(
-    "{chosen} {locale.list(taken.left)} changed after the list was shown, and {left}.",
+    "{chosen} {locale.list(names_left)} changed after the list was shown, and {left}.",
     kind: :warning,
     duration: 0s,
   )
