@@ -136,6 +136,16 @@ test "the board flags a household for as long as nobody in it gets emails" {
   })
 }
 
+test "a resident can't ask which of their neighbors get no emails" {
+  play(() => {
+    willow = empty_home()
+    elm = Home { ..willow, id: add_apartment(willow.cora, "Elm 3", "Dee", "2027-05-14") }
+    add_to(elm, "dee")
+    expect willow.cora.send(Server.board.unreached()) == [copy elm.id]
+    expect willow.ruth.send(Server.board.unreached()).is_empty()
+  })
+}
+
 test "only a counselor is told how to invite someone again, and only in that person's household" {
   play(() => {
     willow = empty_home()
