@@ -2,12 +2,12 @@
 
 A web app in which new residents of a retirement village choose their carpets, paint and fittings. Each option's deadline is counted back from their own moving day.
 
-- **Residents,** and relatives who help them, choose at their own pace, and can take the standard for the rest in one step. They see what slips out of reach next and when each standard applies, and get an email when a deadline is near, a counselor brings a standard's day close, or an order's lateness changes.
-- **Counselors** list each apartment's options, follow each order from the day it's placed until it's installed, and preview what another moving date would rule out before they change it.
+- **Residents,** and relatives who help them, choose at their own pace, and can take the standard for the rest in one step. They see what slips out of reach next and when each standard applies, and get an email when a deadline is near, a counselor brings a standard's day close, or a choice's or an order's lateness changes. An email about a late choice lists what they can still switch to.
+- **Counselors** list each apartment's options, follow each order from the day it's placed until it's installed, and preview what another moving date would rule out before they change it. Their board flags any household in which nobody gets emails.
 
 Many residents double click slowly. So for 2 seconds after the confirmation of "Take the standard for the rest" closes, whether it was accepted or declined, nothing on that Choices tab chooses or undoes. Those buttons look unavailable, and a press in that time is dropped.
 
-NOTES.md has the rules, and the questions that are still open.
+NOTES.md has the rules, and any question that's still open.
 
 ## Starting it
     ADMIN_EMAIL=you@example.com ADMIN_PASSWORD=a-long-password stet run --watch
@@ -17,7 +17,7 @@ Sign in at http://127.0.0.1:8081, and set the time zone under Village. Then add 
 An admin invites counselors under People, and can demote or disable any other admin. Anyone can create an account, but sees no apartment until a counselor adds them to one.
 
 ### With data from an earlier release
-Orders saved before this release have no promise and aren't installed. So any whose ready day has passed come back on the Orders screen as past due, are late once their moving day has passed too, and keep their apartments on the board until a counselor marks them as installed. Back up first, since an earlier release refuses the data that this one saves.
+Orders saved before the app followed deliveries have no promise and aren't installed. So any whose ready day has passed come back on the Orders screen as past due, are late once their moving day has passed too, and keep their apartments on the board until a counselor marks them as installed. Back up first, since an earlier release refuses the data that this one saves.
 
 ## What's proved, and what's tested
 Run `stet prove --thorough` and `stet test --thorough --scripts`.
@@ -77,7 +77,7 @@ These are proved of today's queries and mutations, so a new one needs its own cl
 **Taking the standard for the rest**
 - It never replaces or alters a choice, or changes what's owed, whatever the screen sends.
 - It changes only categories that were listed and are still as they were shown. Each of those gets its standard, as the caller's choice of that day, if it has no choice or order and the standard fits.
-- The reply names the listed categories that were left alone. Its count is the number of entries that it added to the history.
+- The reply has just the ids of those that got their standard, and as many as the entries that it added to the history. So it's empty if nothing was chosen, whatever was listed.
 - It's accepted from a counselor, and from a resident whose limit for the day has room for the whole list.
 
 **Privacy**
@@ -98,13 +98,18 @@ These are proved of today's queries and mutations, so a new one needs its own cl
 - That the page keeps a past move on the board, and never gives a day that has passed as when an order will be ready.
 - That the last release's data opens (test/before_installing has a sample), and that a standard which was saved with a price keeps it until it's lowered.
 - The order of options, of the board, of the list of orders and of the history; and that no deadline, or line of a preview or a list, comes twice.
-- Which categories "Take the standard for the rest" lists, and that its confirmation sends back just those. Also that it adds no second entry for a standard, sends no email, and saves nothing when it's refused.
+- Which categories "Take the standard for the rest" lists, that its confirmation sends back just those, and that the page names any that were left alone. Also that it adds no second entry for a standard, sends no email, and changes nothing when it's refused.
+- That a resident's call which chooses nothing saves under 1 KB. test/disk.py measures batches of them on the built server.
+- The 2-second pause after that confirmation. Some of its tests need Chromium.
+- That the board flags just the households that no email would reach, and that a resident can't ask which of their neighbors' those are.
+- That an email names what a change made late, offers only what can be chosen, and lists all of that for a late choice (src/letters.tests).
 - That a screen sends back all that a decision depends on (src/old_screens.tests).
 - The names of apartments and people in a reply, its currency, and the day that it gives for a choice or an entry.
 - Listing the household, the entry for a new lead time, and that there's no entry for a call that was refused.
 - Accounts, every screen, and the emails, including when one is sent; and races, lost replies and restarts.
 
 ### Only checked as it runs
+- A change of moving date, or a change that makes a choice or an order late before moving day is over, is saved only if an email is waiting for each person in the household. That it's the right email, and that it's sent, are only tested.
 - An entry is added to the history only when something about its apartment changes.
 - A form doesn't save over someone else's edit.
 - An apartment isn't removed from a screen that was drawn before it was renamed.

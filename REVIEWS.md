@@ -1,4 +1,5 @@
 # Reviews
+The owner has since answered every question below. The first review's 1, 2 and 6 and the second's 1 and 2 were faults, and are fixed. The rest keep the answers that the app gave.
 
 ## January 8, 2027, of cc2180a
 **No bug was found.**
