@@ -110,7 +110,11 @@ view OfferCard(plan: Plan, decision: Decision, offer: Offer, on.choose) {
         <p class.soon={wording.is_soon(offer.last_day, plan.today)}>
           "Last day {short_date(offer.last_day, plan.today)}, {how_soon(offer.last_day, plan.today)}"
         </p>
-        <button aria-label="Choose {offer.option.name}" disabled={is_paused(plan)} on.click={await on.choose()}>
+        <button
+          aria-label="Choose {offer.option.name}"
+          disabled={is_paused(plan)}
+          on.click={await on.choose()}
+        >
           "Choose"
         </button>
       }

@@ -19,7 +19,7 @@ fn Proposal.new(plan: Plan) -> Proposal {
   }
 }
 
-// The apartment whose confirmation has just closed. It's kept here so as to outlast a change of tab.
+// The apartment whose confirmation has just closed. It's here to outlast a change of tab.
 var paused: Text? = none
 
 // Many residents double click slowly, and the second click lands on whatever was underneath.
@@ -51,7 +51,11 @@ pub view TakeStandards(plan: Plan) {
 
   if not @current.listed.is_empty() {
     // With `disabled`, this couldn't take the focus back from the confirmation.
-    <button class="take-the-rest" aria-disabled={is_paused(plan)} on.click={if not is_paused(plan) { @asked = @current }}>
+    <button
+      class="take-the-rest"
+      aria-disabled={is_paused(plan)}
+      on.click={if not is_paused(plan) { @asked = @current }}
+    >
       "Take the standard for the rest"
     </button>
   }
