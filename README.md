@@ -99,7 +99,7 @@ These are proved of today's queries and mutations, so a new one needs its own cl
 - That the last release's data opens (test/before_installing has a sample), and that a standard which was saved with a price keeps it until it's lowered.
 - The order of options, of the board, of the list of orders and of the history; and that no deadline, or line of a preview or a list, comes twice.
 - Which categories "Take the standard for the rest" lists, that its confirmation sends back just those, and that the page names any that were left alone. Also that it adds no second entry for a standard, sends no email, and changes nothing when it's refused.
-- That a resident's call which chooses nothing saves under 1 KB. test/disk.py measures batches of them on the built server.
+- That a call to choose, undo or take the standards saves under 1 KB if it changes nothing. test/disk.py measures the disk on the built server.
 - The 2-second pause after that confirmation. Some of its tests need Chromium.
 - That the board flags just the households that no email would reach, and that a resident can't ask which of their neighbors' those are.
 - That an email names what a change made late, offers only what can be chosen, and lists all of that for a late choice (src/letters.tests).
