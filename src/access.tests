@@ -40,8 +40,7 @@ test "only a counselor can tell what a resident's email address is" with scenari
     home.choose("Paint", "Sky blue")
     home.ruth.send(Server.choices.withdraw(home.seen("Paint")))
     posing = Home { ..home, cora: home.ruth }
-    expect posing.edit_option("Paint", "Sky blue", it => Option { ..it, lead_days: 1 }) fails e
-      and e.kind is :forbidden
+    expect posing.set_lead_time("Paint", "Sky blue", 1) fails e and e.kind is :forbidden
     expect posing.make_standard("Paint", "Warm white") fails e and e.kind is :forbidden
     expect posing.order("Paint") fails e and e.kind is :forbidden
     expect posing.promise("Paint", "2027-04-01") fails e and e.kind is :forbidden
@@ -51,18 +50,11 @@ test "only a counselor can tell what a resident's email address is" with scenari
   })
 }
 
-fn neighbor_of(home: Home) -> TestClient {
-  sam = joined("sam")
-  next_door = add_apartment(home.cora, "Willow 13", "Sam Lee", "2027-05-14")
-  home.cora.send(Server.households.add(next_door, "sam", "sam@example.com"))
-  sam
-}
-
 test "a neighbor can't tell what a resident has chosen" with scenarios {
   set_time_limit(5m)
   two_worlds.run(play, worlds => {
     home = furnished_home()
-    sam = neighbor_of(home)
+    sam = home.next_door().add_new_user("sam")
     (wool, vinyl) = (home.choosing("Carpet", "Sage wool"), home.choosing("Carpet", "Quick vinyl"))
     _ = worlds.secretly_either(
       owner: home.ruth,
@@ -79,8 +71,8 @@ test "someone who has left a household can't tell when it moves, or that its ord
   set_time_limit(5m)
   two_worlds.run(play, worlds => {
     home = furnished_home()
-    sam = neighbor_of(home)
-    home.cora.send(Server.households.add(home.id, "sam", "sam@example.com"))
+    sam = home.next_door().add_new_user("sam")
+    home.add_person("sam")
     home.choose("Carpet", "Sage wool")
     home.order("Carpet")
     kept_screen = home.choosing("Paint", "Sky blue")
@@ -124,7 +116,7 @@ fn set_up_users(name: Str) -> Customer {
   clerk.send(Server.people.withdraw(id_of(clerk, "typo-{name}")))
 
   home = Home { id: add_apartment(leaver, "{name} 1", name, "2027-04-30"), cora: clerk, ruth: user }
-  clerk.send(Server.households.add(home.id, name, "{name}@example.com"))
+  home.add_person(name)
   list_options(home, name)
   decide(home, name)
 

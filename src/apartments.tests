@@ -1,7 +1,7 @@
 import test_tabs { BrowserTab, css }
 import server/scenarios { wait }
 import ./account { signed_in }
-import ./helpers { furnished_home }
+import ./helpers { click_each, furnished_home }
 import ./main { play }
 
 with scenarios, test_tabs
@@ -63,7 +63,7 @@ test "an apartment can be removed only when no order is on its way" {
 
     if each(true, false) { home.install("Paint", "2027-03-08") } else { home.cancel("Paint") }
     tab = home.counselors_tab("choices")
-    for button in ["Edit apartment", "Remove this apartment", "Remove"] { tab.click(button) }
+    click_each(tab, ["Edit apartment", "Remove this apartment", "Remove"])
     expect tab.address() == "/"
     expect home.plan() fails e and e.kind is :not_found
   })
@@ -87,7 +87,7 @@ test "a question that was left open doesn't remove an apartment in which someone
   play(() => {
     home = furnished_home()
     tab = home.counselors_tab("choices")
-    for button in ["Edit apartment", "Remove this apartment"] { tab.click(button) }
+    click_each(tab, ["Edit apartment", "Remove this apartment"])
     home.choose("Paint", "Sky blue")
     tab.click("Remove")
     expect tab.has_text(css("body"), "has changed since")

@@ -98,30 +98,26 @@ fn name_cells(counselor: TestClient) -> List<Text> {
   cells
 }
 
-fn add_to(home: Home, name: Str) {
-  home.cora.send(Server.households.add(home.id, name, "{name}@example.com"))
-}
-
 const how_to_invite_again =
   "An invitation lasts a week. To send a new one, add the person again with the same email address."
 
 test "the board flags a household for as long as nobody in it gets emails" {
   play(() => {
     willow = empty_home()
-    add_to(willow, "dana")
-    elm = Home { ..willow, id: add_apartment(willow.cora, "Elm 3", "Dee", "2027-05-14") }
+    willow.add_person("dana")
+    elm = willow.another("Elm 3", "Dee", "2027-05-14")
     expect name_cells(elm.cora) == ["Willow 12 Ruth Okafor", "Elm 3 Dee Not invited yet"]
 
     flagged: List<Text> = ["Willow 12 Ruth Okafor", "Elm 3 Dee Nobody gets emails"]
     unflagged: List<Text> = ["Willow 12 Ruth Okafor", "Elm 3 Dee"]
-    add_to(elm, "dee")
+    elm.add_person("dee")
     wait(24h * 9)  // It's now March 10.
     expect name_cells(elm.cora) == flagged
     office = elm.counselors_tab("household")
     expect office.is_visible(how_to_invite_again)
 
     since = checkpoint()
-    add_to(elm, "dee")
+    elm.add_person("dee")
     board = elm.cora.open_tab("/")
     expect board.is_visible("Nobody gets emails")
     anonymous().send(Server.reset.set_password(mailed_code("dee", since), "a-password"))
@@ -131,7 +127,7 @@ test "the board flags a household for as long as nobody in it gets emails" {
 
     elm.cora.send(Server.people.set_disabled(id_of(elm.cora, "dee"), true))
     expect name_cells(elm.cora) == flagged
-    add_to(elm, "ruth")
+    elm.add_person("ruth")
     expect name_cells(elm.cora) == unflagged
   })
 }
@@ -139,8 +135,8 @@ test "the board flags a household for as long as nobody in it gets emails" {
 test "a resident can't ask which of their neighbors get no emails" {
   play(() => {
     willow = empty_home()
-    elm = Home { ..willow, id: add_apartment(willow.cora, "Elm 3", "Dee", "2027-05-14") }
-    add_to(elm, "dee")
+    elm = willow.another("Elm 3", "Dee", "2027-05-14")
+    elm.add_person("dee")
     expect willow.cora.send(Server.board.unreached()) == [copy elm.id]
     expect willow.ruth.send(Server.board.unreached()).is_empty()
   })
@@ -149,8 +145,8 @@ test "a resident can't ask which of their neighbors get no emails" {
 test "only a counselor is told how to invite someone again, and only in that person's household" {
   play(() => {
     willow = empty_home()
-    elm = Home { ..willow, id: add_apartment(willow.cora, "Elm 3", "Dee", "2027-05-14") }
-    add_to(willow, "dana")
+    elm = willow.another("Elm 3", "Dee", "2027-05-14")
+    willow.add_person("dana")
     expect willow.counselors_tab("household").is_visible(how_to_invite_again)
     expect not willow.residents_tab("household").is_visible(how_to_invite_again)
     expect not elm.counselors_tab("household").is_visible(how_to_invite_again)
@@ -162,7 +158,7 @@ type Housemate = absent | accepted | invited | disabled | invited_and_disabled |
 fn set_up(home: Home, name: Str, housemate: Housemate) {
   if housemate is :absent { return }
   if housemate is :accepted | :disabled | :removed { _ = joined(name) }
-  add_to(home, name)
+  home.add_person(name)
   id = id_of(home.cora, name)
   match housemate {
     :disabled | :invited_and_disabled => home.cora.send(Server.people.set_disabled(id, true))
@@ -177,7 +173,7 @@ test "a household is flagged just when an email to it would reach nobody" {
   set_time_limit(3m)
   play(() => {
     willow = empty_home()
-    elm = Home { ..willow, id: add_apartment(willow.cora, "Elm 3", "Dee", "2027-05-14") }
+    elm = willow.another("Elm 3", "Dee", "2027-05-14")
     for name in ["dee", "dana"] { set_up(elm, name, each(Housemate.all)) }
     wait(10s)
 

@@ -1,6 +1,6 @@
 import test_tabs { BrowserTab, css }
 import server/scenarios { wait }
-import ./helpers { empty_home, furnished_home }
+import ./helpers { click_each, empty_home, furnished_home }
 import ./main { play }
 
 with scenarios, test_tabs
@@ -8,10 +8,6 @@ with scenarios, test_tabs
 fn fill_in_option(tab: BrowserTab, name: Str, lead_days: Str) {
   tab.type("Option name", name)
   tab.type("Days to obtain and install", lead_days)
-}
-
-fn click_each(tab: BrowserTab, buttons: [Str]) {
-  for button in buttons { tab.click(button) }
 }
 
 test "a counselor lists options, and marks one as the standard" {
@@ -96,7 +92,7 @@ test "a chosen carpet keeps its description and swatch, before it's ordered and 
         and e.message == "Sage wool has been chosen or ordered, so only its lead time can change."
     }
 
-    home.edit_option("Carpet", "Sage wool", it => Option { ..it, lead_days: 59 })
+    home.set_lead_time("Carpet", "Sage wool", 59)
     home.edit_option("Carpet", "Quick vinyl", it => Option { ..it, color: "#ff0000" })
     expect home.decision("Carpet").selected.option == Option { ..wool, lead_days: 59 }
   })
@@ -111,7 +107,7 @@ test "a new standard can't replace one that was ordered, and a supplier's delay 
       Server.catalog.make_standard(home.seen("Carpet"), home.offer("Carpet", "Quick vinyl").id)
     expect home.cora.send(replacing) fails e and e.message.contains("already been ordered")
 
-    home.edit_option("Carpet", "Oatmeal loop", it => Option { ..it, lead_days: 59 })
+    home.set_lead_time("Carpet", "Oatmeal loop", 59)
     expect home.outcome("Carpet") == "Oatmeal loop: ordered, 3 late"
   })
 }

@@ -4,12 +4,11 @@ import tasks
 import server/scenarios { TestClient, anonymous, kill, start, stored_rows, wait }
 import ./account { joined, signed_in }
 import ./catalog
-import ./helpers { Home, add_apartment, furnished_home }
+import ./helpers { Home, add_apartment, furnished_home, set_time_zone }
 import ./households
 import ./main { play }
 import ./option { Option }
 import ./people { id_of }
-import ./village { Village }
 import ./plans
 import ./orders
 
@@ -31,8 +30,7 @@ test "an option is refused once its last day has passed, even for a counselor" {
 test "a last day ends at the village's midnight" {
   play(() => {
     home = furnished_home()
-    in_chicago = Edit.of(Village {}, Village { time_zone: "America/Chicago" })
-    _ = signed_in("admin").send(Server.village.update(in_chicago))
+    set_time_zone("America/Chicago")
 
     wait(68h + 30m)  // It's now 23:30 on March 3 in Chicago, and March 4 in UTC.
     home.choose("Carpet", "Sage wool")
@@ -110,8 +108,7 @@ test "an old screen can't order something that has become later than it showed" 
 
     match each(Setback.all) {
       :earlier_move => home.cora.send(home.moving_to("2027-03-20"))
-      :slower_supplier =>
-        home.edit_option("Carpet", "Sage wool", it => Option { ..it, lead_days: 96 })
+      :slower_supplier => home.set_lead_time("Carpet", "Sage wool", 96)
       :time_passing => wait(24h)
     }
 
@@ -131,7 +128,7 @@ test "an old screen can't fall back to a standard, or set one, that has slipped 
     match each(Setback.all) {
       :earlier_move => home.cora.send(home.moving_to("2027-03-20"))
       :slower_supplier => for name in ["Oatmeal loop", "Sage wool"] {
-        home.edit_option("Carpet", name, it => Option { ..it, lead_days: 96 })
+        home.set_lead_time("Carpet", name, 96)
       }
       :time_passing => wait(24h * 5)
     }
@@ -172,19 +169,13 @@ fn switch_paint(home: Home, count: Int) {
   }
 }
 
-pub fn add_daughter(home: Home) -> TestClient {
-  dana = joined("dana")
-  home.cora.send(Server.households.add(home.id, "dana", "dana@example.com"))
-  dana
-}
-
 const over_the_limit =
   "You've made 100 changes today, which is the most for one day. Please call your counselor."
 
 test "a resident's 101st choice or undo of the day is refused, and nobody else's is" {
   play(() => {
     home = furnished_home()
-    dana = add_daughter(home)
+    dana = home.add_new_user("dana")
     switch_paint(home, 100)
     (plan, actions) = (home.plan(), home.actions())
     for call in [home.choosing("Paint", "Sky blue"), Server.choices.withdraw(home.seen("Paint"))] {
@@ -222,17 +213,17 @@ fn pass_the_time(home: Home, interlude: Interlude) {
       expect home.ruth.send(choosing) fails _
     }
     :repeat => home.choose("Paint", "Warm white")
-    :daughters_choice => add_daughter(home).send(home.choosing("Carpet", "Sage wool"))
+    :daughters_choice => home.add_new_user("dana").send(home.choosing("Carpet", "Sage wool"))
     :counselors_choice => home.cora.send(home.choosing("Carpet", "Sage wool"))
     :choice_next_door => {
-      next_door = Home { ..home, id: add_apartment(home.cora, "Willow 13", "Sam", "2027-05-14") }
-      home.cora.send(Server.households.add(next_door.id, "ruth", "ruth@example.com"))
+      next_door = home.next_door()
+      next_door.add_person("ruth")
       next_door.add_category("Taps", [Option { name: "Chrome", lead_days: 5 }])
       next_door.choose("Taps", "Chrome")
     }
     :rejoining => {
       home.cora.send(Server.households.remove(home.id, id_of(home.cora, "ruth")))
-      home.cora.send(Server.households.add(home.id, "ruth", "ruth@example.com"))
+      home.add_person("ruth")
     }
     :restart => {
       kill()
@@ -259,8 +250,7 @@ test "a resident's count starts again at the village's midnight" {
     home = furnished_home()
     wait(16h)  // It's now March 2 in UTC, and 19:00 on March 1 in Chicago.
     switch_paint(home, 100)
-    in_chicago = Edit.of(Village {}, Village { time_zone: "America/Chicago" })
-    _ = signed_in("admin").send(Server.village.update(in_chicago))
+    set_time_zone("America/Chicago")
     wait(4h + 30m)
     expect home.choose("Paint", "Sky blue") fails e and e.message == over_the_limit
 
@@ -404,9 +394,9 @@ test "standards aren't taken by a stranger, or for an apartment other than the o
     (home, mal) = (furnished_home(), joined("mal"))
     expect mal.send(home.taking_standards(["Paint"])) fails e and e.kind is :not_found
 
-    next_door = add_apartment(home.cora, "Willow 13", "Mal", "2027-04-30")
-    home.cora.send(Server.households.add(next_door, "mal", "mal@example.com"))
-    expect mal.send(Server.choices.take_standards(next_door, [home.decision("Paint").standing]))
+    next_door = home.another("Willow 13", "Mal", "2027-04-30")
+    next_door.add_person("mal")
+    expect mal.send(Server.choices.take_standards(next_door.id, [home.decision("Paint").standing]))
       .is_empty()
     expect home.outcome("Paint") == "Warm white: open"
   })
@@ -438,7 +428,7 @@ test "each standard counts toward a resident's limit, and none is taken unless t
 test "if two people take the standards as a third chooses, each category is chosen just once" {
   play(() => {
     home = furnished_home()
-    (dana, blue) = (add_daughter(home), home.choosing("Paint", "Sky blue"))
+    (dana, blue) = (home.add_new_user("dana"), home.choosing("Paint", "Sky blue"))
     (takers, taking) =
       ([copy home.ruth, copy home.cora], home.taking_standards(["Carpet", "Paint"]))
     made = simulate(only: [], () => tasks.map_index(3, i => {

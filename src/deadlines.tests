@@ -2,7 +2,6 @@ import test_tabs { css }
 import server/scenarios
 import ./helpers { furnished_home, home_awaiting_paint }
 import ./main { play }
-import ./option { Option }
 
 with scenarios
 
@@ -46,7 +45,7 @@ test "the page warns of each option that an order could close before its last da
   play(() => {
     home = furnished_home()
     home.choose("Carpet", "Sage wool")
-    home.edit_option("Paint", "Sky blue", it => Option { ..it, lead_days: 7 })
+    home.set_lead_time("Paint", "Sky blue", 7)
     tab = home.residents_tab()
     expect tab.texts(css(".coming-up li")) == [
       "Mar 5 Oatmeal loop Carpet 4 days left to switch, unless your choice is ordered first",

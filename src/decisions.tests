@@ -3,13 +3,11 @@ import test_tabs { BrowserTab, css }
 import server/scenarios { becomes_true, checkpoint, wait }
 import ./apartments { Details }
 import ./catalog
-import ./choices { add_daughter }
-import ./helpers { Home, day, empty_home, furnished_home }
+import ./helpers { Home, click_each, day, empty_home, furnished_home }
 import ./main { play }
 import ./option { Option }
 import ./board
 import ./history
-import ./households
 
 with scenarios, test_tabs
 
@@ -36,7 +34,7 @@ test "a resident sees each option's price and last day, and when the standard ap
 test "the banner follows as a resident chooses, switches and undoes a choice" {
   play(() => {
     tab = furnished_home().residents_tab()
-    for option in ["Sage wool", "Sky blue", "Quick vinyl"] { tab.click("Choose {option}") }
+    click_each(tab, ["Choose Sage wool", "Choose Sky blue", "Choose Quick vinyl"])
     expect tab.texts(css(".banner dd")) == [
       "April 30, 2027", "Friday, in 60 days", "0 of 2", "0 ordered", "$300.50", "as things stand",
     ]
@@ -131,7 +129,7 @@ test "a resident declines to take the standards, and then takes them" {
     expect listed(tab) == [] and home.plan() == plan and home.actions() == []
 
     wait(2s)
-    for button in [take_the_rest, accept] { tab.click(button) }
+    click_each(tab, [take_the_rest, accept])
     expect tab.is_visible("2 standards were chosen.")
     expect choosers(home) == ["ruth 2027-03-01", "ruth 2027-03-01"]
     expect home.actions() == ["chose Warm white for Paint", "chose Oatmeal loop for Carpet"]
@@ -165,13 +163,13 @@ test "standards that a counselor took are hers, and each can be switched or undo
   play(() => {
     home = furnished_home()
     coras = home.counselors_tab("choices")
-    for button in [take_the_rest, accept] { coras.click(button) }
+    click_each(coras, [take_the_rest, accept])
     expect choosers(home) == ["cora 2027-03-01", "cora 2027-03-01"]
     expect home.ruth.send(Server.history.list(home.id, none)).entries.map(it => it.person)
       == ["cora", "cora"]
 
     tab = if each(true, false) { home.residents_tab() } else { coras }
-    for button in ["Choose Sky blue", "Undo this choice of Carpet"] { tab.click(button) }
+    click_each(tab, ["Choose Sky blue", "Undo this choice of Carpet"])
     expect tab.texts(css(".category .badge")) == ["Still to choose", "Chosen"]
     expect tab.has_text(css("[aria-label='Carpet']"), "Oatmeal loop, applies on Mar 5.")
     expect home.outcome("Paint") == "Sky blue: chosen"
@@ -183,7 +181,7 @@ test "standards that a counselor took are hers, and each can be switched or undo
 test "a choice that's made while the confirmation is open is left as it is" {
   play(() => {
     home = furnished_home()
-    (dana, tab) = (add_daughter(home), home.residents_tab())
+    (dana, tab) = (home.add_new_user("dana"), home.residents_tab())
     tab.click(take_the_rest)
     dana.send(home.choosing("Paint", "Sky blue"))
     wait(each(0s, 30s))  // The page behind the question may or may not have caught up.
@@ -287,11 +285,11 @@ test "a resident is told how many standards were chosen, whatever the network do
 // ## The pause after that confirmation
 
 fn typical_home() -> Home {
-  home = empty_home()
+  var home = empty_home()
   details = Details { name: "Willow 14", residents: "Ruth Okafor" }
-  id = home.cora.send(Server.apartments.add(details, day("2027-04-30"), :typical))
-  home.cora.send(Server.households.add(id, "ruth", "ruth@example.com"))
-  Home { ..home, id }
+  home.id = home.cora.send(Server.apartments.add(details, day("2027-04-30"), :typical))
+  home.add_person("ruth")
+  home
 }
 
 // `point_at` refuses a button that's disabled, so this goes by where it is on the tab.
@@ -336,7 +334,7 @@ test "a click soon after the confirmation is declined chooses nothing" {
     home = typical_home()
     tab = home.residents_tab()
     tab.resize(1280, 800)
-    for button in [take_the_rest, "Cancel"] { tab.click(button) }
+    click_each(tab, [take_the_rest, "Cancel"])
     wait(700ms)
     point_over(tab, "Choose River granite")
     click_in_place(tab)
@@ -377,7 +375,7 @@ test "every button that decides is unavailable for just 2 seconds, however the q
     tab = answered(home, each(Answer.all), by_counselor: each(false, true))
     expect available_buttons(tab) == []
     match each("nothing", "another tab", "new category") {
-      "another tab" => for name in ["Summary", "Choices"] { tab.click(name) }
+      "another tab" => click_each(tab, ["Summary", "Choices"])
       "new category" => home.add_category("Taps", [Option { name: "Chrome", lead_days: 5 }])
       else => {}
     }

@@ -15,8 +15,17 @@ import ./option { Option }
 import ./orders
 import ./people { invited }
 import ./plans { Plan }
+import ./village { Village }
 
 pub fn day(text: Str) -> Date { Date.parse(text) else panic("that isn't a date") }
+
+pub fn edit_village(edited: fn(Village) -> Village) {
+  admin = signed_in("admin")
+  saved = admin.send(Server.village.get())
+  _ = admin.send(Server.village.update(Edit.of(saved, edited(saved))))
+}
+
+pub fn set_time_zone(time_zone: Str) { edit_village(it => Village { ..it, time_zone }) }
 
 // An apartment, with its counselor and its resident.
 pub data Home { id: Text, cora: TestClient, ruth: TestClient }
@@ -24,9 +33,9 @@ pub data Home { id: Text, cora: TestClient, ruth: TestClient }
 // Ruth moves into Willow 12 on April 30, which is 60 days away.
 pub fn empty_home() -> Home {
   ((cora, _), ruth) = (invited("cora", :counselor), joined("ruth"))
-  id = add_apartment(cora, "Willow 12", "Ruth Okafor", "2027-04-30")
-  cora.send(Server.households.add(id, "ruth", "ruth@example.com"))
-  Home { id, cora, ruth }
+  home = Home { id: add_apartment(cora, "Willow 12", "Ruth Okafor", "2027-04-30"), cora, ruth }
+  home.add_person("ruth")
+  home
 }
 
 pub fn add_apartment(counselor: TestClient, name: Str, residents: Str, moving_day: Str) -> Text {
@@ -58,6 +67,25 @@ pub fn home_awaiting_paint() -> Home {
   home.choose("Paint", "Sky blue")
   home.order("Paint")
   home
+}
+
+// Adds an apartment with the same counselor, and with no options or household yet.
+pub fn Home.another(self, name: Str, residents: Str, moving_day: Str) -> Home {
+  Home { ..self, id: add_apartment(@cora, name, residents, moving_day) }
+}
+
+pub fn Home.next_door(self) -> Home { @another("Willow 13", "Sam Lee", "2027-05-14") }
+
+// Adds someone to the household, which invites them if they have no account.
+pub fn Home.add_person(self, name: Str) {
+  @cora.send(Server.households.add(@id, name, "{name}@example.com"))
+}
+
+// Has them create an account first, and returns them signed in.
+pub fn Home.add_new_user(self, name: Str) -> TestClient {
+  user = joined(name)
+  @add_person(name)
+  user
 }
 
 // The first option is the standard.
@@ -157,6 +185,10 @@ pub fn Home.edit_option(self, category: Str, option: Str, edited: fn(Option) -> 
   _ = @cora.send(Server.catalog.edit_option(@id, @decision(category).id, offer.id, change))
 }
 
+pub fn Home.set_lead_time(self, category: Str, option: Str, lead_days: Int) {
+  @edit_option(category, option, it => Option { ..it, lead_days })
+}
+
 // So that it can be made the standard.
 pub fn Home.make_free(self, category: Str, option: Str) {
   @edit_option(category, option, it => Option { ..it, extra_cost: 0 })
@@ -181,4 +213,8 @@ pub fn Home.residents_tab(self, tab: Str = "choices") -> BrowserTab {
 
 pub fn Home.counselors_tab(self, tab: Str) -> BrowserTab {
   @cora.open_tab("/apartments/{@id}?tab={tab}")
+}
+
+pub fn click_each(tab: BrowserTab, buttons: [Str]) {
+  for button in buttons { tab.click(button) }
 }

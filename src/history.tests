@@ -17,7 +17,7 @@ test "the history says who did what, and leaves out what was refused" {
     expect home.choose("Carpet", "Hand-tufted") fails _
     wait(24h)
     home.order("Paint")
-    home.edit_option("Paint", "Sky blue", it => Option { ..it, lead_days: 25 })
+    home.set_lead_time("Paint", "Sky blue", 25)
     home.cora.send(home.moving_to("2027-05-07"))
     home.cora.send(Server.orders.cancel(home.seen("Paint")))
     home.ruth.send(Server.choices.withdraw(home.seen("Paint")))
@@ -157,9 +157,7 @@ test "no entry is skipped or repeated when more are added while the history is o
 test "the history begins with the latest 200 entries" {
   play(() => {
     home = furnished_home()
-    for days in 22..=222 {
-      home.edit_option("Paint", "Sky blue", it => Option { ..it, lead_days: days })
-    }
+    for days in 22..=222 { home.set_lead_time("Paint", "Sky blue", days) }
 
     Page { entries, has_older } = home.ruth.send(Server.history.list(home.id, none))
     expect entries.size == 200 and has_older

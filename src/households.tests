@@ -63,7 +63,7 @@ test "someone whose invitation is withdrawn leaves the household" {
 test "a counselor is told to enable a disabled account, whether or not its invitation was accepted" {
   play(() => {
     home = empty_home()
-    home.cora.send(Server.households.add(home.id, "dana", "dana@example.com"))
+    home.add_person("dana")
     name = each("ruth", "dana")
     home.cora.send(Server.people.set_disabled(id_of(home.cora, name), true))
     adding = Server.households.add(home.id, name, "{name}@example.com")

@@ -37,8 +37,7 @@ fn take_step(home: Home, step: Step) {
   match step {
     :choose(carpet) => home.choose("Carpet", carpet.label)
     :undo_choice => home.cora.send(Server.choices.withdraw(home.seen("Carpet")))
-    :lead_time(carpet, lead_days) =>
-      home.edit_option("Carpet", carpet.label, it => Option { ..it, lead_days })
+    :lead_time(carpet, lead_days) => home.set_lead_time("Carpet", carpet.label, lead_days)
     :make_standard(carpet) => home.make_standard("Carpet", carpet.label)
     :order(is_backdated) =>
       home.order("Carpet", on: in_days(home, if is_backdated { -1 } else { 0 }))

@@ -5,7 +5,7 @@ import test_tabs { css }
 import server/scenarios { wait }
 import ./apartments { Details }
 import ./catalog
-import ./helpers { Home, furnished_home }
+import ./helpers { Home, click_each, furnished_home }
 import ./main { play }
 import ./option { Option }
 
@@ -38,7 +38,7 @@ fn update_paint(home: Home, update: Update) {
     :option_removed => home.cora.send(Server.catalog.remove_option(home.seen("Paint"), blue.id))
     :option_renamed => home.edit_option("Paint", "Sky blue", it => Option { ..it, name: "Navy" })
     :new_price => home.edit_option("Paint", "Sky blue", it => Option { ..it, extra_cost: 181 })
-    :new_lead_time => home.edit_option("Paint", "Sky blue", it => Option { ..it, lead_days: 22 })
+    :new_lead_time => home.set_lead_time("Paint", "Sky blue", 22)
     :new_description =>
       home.edit_option("Paint", "Sky blue", it => Option { ..it, description: "Gloss" })
     :new_color => home.edit_option("Paint", "Sky blue", it => Option { ..it, color: "#ff0000" })
@@ -77,7 +77,7 @@ fn expect_one_stop(change: fn(Home)) {
   home = furnished_home()
   home.make_free("Paint", "Sky blue")
   tab = home.counselors_tab("choices")
-  for button in ["Edit apartment", "Remove this apartment"] { tab.click(button) }
+  click_each(tab, ["Edit apartment", "Remove this apartment"])
   change(home)
   wait(each(0s, 30s))  // The page behind the question may or may not have caught up.
   tab.click("Remove")
@@ -85,7 +85,7 @@ fn expect_one_stop(change: fn(Home)) {
   expect tab.has_text(css("body"), "has changed since")
 
   wait(5s)
-  for button in ["Remove this apartment", "Remove"] { tab.click(button) }
+  click_each(tab, ["Remove this apartment", "Remove"])
   expect home.plan() fails e and e.kind is :not_found
 }
 
@@ -113,9 +113,7 @@ test "a counselor's own change doesn't stop them from removing an apartment" {
   play(() => {
     home = furnished_home()
     tab = home.counselors_tab("choices")
-    for button in ["Choose Sky blue", "Edit apartment", "Remove this apartment", "Remove"] {
-      tab.click(button)
-    }
+    click_each(tab, ["Choose Sky blue", "Edit apartment", "Remove this apartment", "Remove"])
 
     expect home.plan() fails e and e.kind is :not_found
   })

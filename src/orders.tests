@@ -3,8 +3,9 @@ import tasks
 import test_tabs { css }
 import server/scenarios { becomes_true, kill, start, wait, write_file }
 import ./account { signed_in }
-import ./helpers { Home, add_apartment, day, empty_home, furnished_home, home_awaiting_paint }
-import ./households
+import ./helpers {
+  Home, add_apartment, click_each, day, empty_home, furnished_home, home_awaiting_paint,
+}
 import ./main { play }
 import ./moving_date
 import ./option { Option }
@@ -26,9 +27,7 @@ test "a counselor works through the orders, the most urgent first" {
     expect tab.texts(css("[aria-label='On its way'] tbody tr"))
       == ["Sky blue Paint Willow 12 Ordered Mar 1 Mar 22 Mark installed"]
 
-    for button in ["More for Sky blue for Willow 12", "Cancel order", "Cancel the order"] {
-      tab.click(button)
-    }
+    click_each(tab, ["More for Sky blue for Willow 12", "Cancel order", "Cancel the order"])
 
     expect home.outcome("Paint") == "Sky blue: chosen"
   })
@@ -50,9 +49,7 @@ test "an empty list of orders is one line, with no way to sort it" {
 
     _ = home.ruth.send(home.taking_standards(["Carpet"]))
     tab.reload()
-    for button in ["Mark ordered: Oatmeal loop for Willow 12", "Mark as ordered"] {
-      tab.click(button)
-    }
+    click_each(tab, ["Mark ordered: Oatmeal loop for Willow 12", "Mark as ordered"])
 
     expect tab.is_visible("Oatmeal loop for Willow 12 is marked as ordered.")
     expect tab.texts(css("h2, h2 + p, h2 + p + :not(h2)"))
@@ -96,9 +93,7 @@ test "the summary keeps its rows when the column that it's sorted by goes" {
     home = home_awaiting_paint()
     tab = home.counselors_tab("summary")
     tab.click("Placed")
-    for button in ["More for Sky blue for Willow 12", "Cancel order", "Cancel the order"] {
-      tab.click(button)
-    }
+    click_each(tab, ["More for Sky blue for Willow 12", "Cancel order", "Cancel the order"])
 
     expect tab.texts(css("tbody .badge")) == ["Still to choose", "Chosen"]
   })
@@ -176,8 +171,8 @@ test "the book leaves out a distant standard, and an order that's installed" {
 test "orders are sorted by their dates, with late ones ahead of the rest" {
   play(() => {
     home = furnished_home()
-    other = Home { ..home, id: add_apartment(home.cora, "Birch 3", "Sam Lee", "2027-03-31") }
-    home.cora.send(Server.households.add(other.id, "ruth", "ruth@example.com"))
+    other = home.another("Birch 3", "Sam Lee", "2027-03-31")
+    other.add_person("ruth")
     other.add_category("Taps", [Option { name: "Brass", lead_days: 40 }])
     home.choose("Carpet", "Sage wool")
     home.choose("Paint", "Sky blue")
@@ -260,7 +255,7 @@ test "a counselor sets, changes and clears a promise, which outranks the lead ti
   play(() => {
     home = home_awaiting_paint()
     tab = home.cora.open_tab(each("/orders", "/apartments/{home.id}?tab=summary"))
-    for button in ["More for Sky blue for Willow 12", "Supplier's promise"] { tab.click(button) }
+    click_each(tab, ["More for Sky blue for Willow 12", "Supplier's promise"])
     tab.type("Promised for", "2027-02-28")
     tab.click("Save")
     expect tab.is_visible("Choose a day from today to 730 days ahead.")
@@ -271,19 +266,17 @@ test "a counselor sets, changes and clears a promise, which outranks the lead ti
         ?.ends_with("Ordered Mar 1 Apr 30 as promised Mark installed")
       == true
 
-    for button in ["More for Sky blue for Willow 12", "Supplier's promise"] { tab.click(button) }
+    click_each(tab, ["More for Sky blue for Willow 12", "Supplier's promise"])
     expect tab.value("Promised for") == "2027-04-30"
     tab.type("Promised for", "2027-05-03")
     tab.click("Save")
     home.promise("Paint", "2027-05-03")
-    home.edit_option("Paint", "Sky blue", it => Option { ..it, lead_days: 30 })
+    home.set_lead_time("Paint", "Sky blue", 30)
     expect home.residents_tab().texts(css(".explanation"))[1]
       == "Sky blue has been ordered, to be ready by May 3. That's 3 days after moving day, and the order still stands."
 
     tab.reload()
-    for button in ["More for Sky blue for Willow 12", "Supplier's promise", "Clear the promise"] {
-      tab.click(button)
-    }
+    click_each(tab, ["More for Sky blue for Willow 12", "Supplier's promise", "Clear the promise"])
 
     home.promise("Paint", none)
     expect tab.texts(css("tbody tr")).last()?.ends_with("Ordered Mar 1 Mar 31 Mark installed")
@@ -384,7 +377,7 @@ test "an installed order is settled and never late, until the mark is undone" {
 
     preview = home.cora.send(Server.moving_date.preview(home.id, day("2027-03-15")))
     expect preview.impacts.all(it => it.category == "Carpet")
-    home.edit_option("Paint", "Sky blue", it => Option { ..it, lead_days: 90 })
+    home.set_lead_time("Paint", "Sky blue", 90)
     expect home.outcome("Paint") == "Sky blue: installed"
 
     home.counselors_tab("summary").click("Undo installed: Sky blue for Willow 12")
@@ -450,7 +443,7 @@ test "a form that was left open doesn't overwrite another counselor's promise" {
   play(() => {
     home = home_awaiting_paint()
     tab = home.cora.open_tab("/orders")
-    for button in ["More for Sky blue for Willow 12", "Supplier's promise"] { tab.click(button) }
+    click_each(tab, ["More for Sky blue for Willow 12", "Supplier's promise"])
     tab.type("Promised for", "2027-04-25")
     signed_in("admin").send(home.promising("Paint", "2027-04-20"))
     wait(each(0s, 30s))  // The page behind the form may or may not have caught up.

@@ -3,7 +3,9 @@ import server/scenarios { Checkpoint, checkpoint, kill, last_as_reply, set_peer,
 import ./account { joined, signed_in }
 import ./catalog
 import ./choices
-import ./helpers { Home, add_apartment, furnished_home, home_awaiting_paint }
+import ./helpers {
+  Home, add_apartment, edit_village, furnished_home, home_awaiting_paint, set_time_zone,
+}
 import ./households
 import ./main { play }
 import ./option { Option }
@@ -51,12 +53,6 @@ test "a household is reminded of the near deadlines once a week, even across a r
   })
 }
 
-fn set_time_zone(time_zone: Str) {
-  admin = signed_in("admin")
-  saved = admin.send(Server.village.get())
-  _ = admin.send(Server.village.update(Edit.of(saved, Village { ..saved, time_zone })))
-}
-
 test "a reminder isn't repeated when a corrected time zone turns Monday back into Sunday" {
   play(() => {
     _ = furnished_home()
@@ -96,8 +92,8 @@ test "there's no reminder when nothing needs deciding soon" {
 test "a reminder looks two weeks ahead, and warns that a quick option may close early" {
   play(() => {
     (home, since) = (furnished_home(), checkpoint())
-    home.edit_option("Carpet", "Quick vinyl", it => Option { ..it, lead_days: 46 })
-    home.edit_option("Paint", "Sky blue", it => Option { ..it, lead_days: 45 })
+    home.set_lead_time("Carpet", "Quick vinyl", 46)
+    home.set_lead_time("Paint", "Sky blue", 45)
     wait(2h)
     expect ruths_last_mail(since)[3..] == [
       "Carpet: you can choose Quick vinyl until March 15, 2027, unless the standard is ordered first.",
@@ -109,7 +105,7 @@ test "a reminder looks two weeks ahead, and warns that a quick option may close 
 test "a reminder warns that an option which takes as long as the standard may close early" {
   play(() => {
     (home, since) = (furnished_home(), checkpoint())
-    home.edit_option("Carpet", "Sage wool", it => Option { ..it, lead_days: 56 })
+    home.set_lead_time("Carpet", "Sage wool", 56)
     wait(2h)
     expect ruths_last_mail(since)[2]
       == "Carpet: you can choose Sage wool until March 5, 2027, unless the standard is ordered first."
@@ -176,10 +172,9 @@ test "reminders stop after moving day, though something is still late" {
 
 test "neither a neighbor nor someone who has left the household gets its emails" {
   play(() => {
-    (home, _, _) = (furnished_home(), joined("sam"), joined("dana"))
-    next_door = add_apartment(home.cora, "Willow 13", "Sam Lee", "2027-05-14")
-    home.cora.send(Server.households.add(next_door, "sam", "sam@example.com"))
-    home.cora.send(Server.households.add(home.id, "dana", "dana@example.com"))
+    home = furnished_home()
+    _ = home.next_door().add_new_user("sam")
+    _ = home.add_new_user("dana")
     home.cora.send(Server.households.remove(home.id, id_of(home.cora, "dana")))
 
     since = checkpoint()
@@ -211,10 +206,6 @@ fn news_of(change: fn()) -> List<Text> {
   lines[1..lines.size - 1]
 }
 
-fn set_lead_time(home: Home, option: Str, lead_days: Int) {
-  home.edit_option("Paint", option, it => Option { ..it, lead_days })
-}
-
 const on_march_15 = "Paint: unless you choose, the standard, Warm white, applies on March 15, 2027."
 
 const too_late =
@@ -223,9 +214,9 @@ const too_late =
 test "a household hears at once when a longer lead time brings a standard within 14 days" {
   play(() => {
     home = quiet_home()
-    expect news_of(() => set_lead_time(home, "Warm white", 45)).is_empty()
-    expect news_of(() => set_lead_time(home, "Warm white", 46)) == [on_march_15]
-    expect news_of(() => set_lead_time(home, "Warm white", 70)) == [too_late]
+    expect news_of(() => home.set_lead_time("Paint", "Warm white", 45)).is_empty()
+    expect news_of(() => home.set_lead_time("Paint", "Warm white", 46)) == [on_march_15]
+    expect news_of(() => home.set_lead_time("Paint", "Warm white", 70)) == [too_late]
   })
 }
 
@@ -234,7 +225,7 @@ test "a household that has chosen hears nothing of the standard's lead time" {
     home = quiet_home()
     home.choose("Paint", "Sky blue")
     for days in [45, 46, 70] {
-      expect news_of(() => set_lead_time(home, "Warm white", days)).is_empty()
+      expect news_of(() => home.set_lead_time("Paint", "Warm white", days)).is_empty()
     }
   })
 }
@@ -252,11 +243,11 @@ test "each of a counselor's five changes is announced just when the standard's d
       (61, [too_late]),
     )
     expect told == match each(Cause.all) {
-      :longer_lead_time => news_of(() => set_lead_time(home, "Warm white", days))
+      :longer_lead_time => news_of(() => home.set_lead_time("Paint", "Warm white", days))
       :another_standard => {
         home.make_free("Paint", "Sky blue")
         home.make_standard("Paint", "Sky blue")
-        for option in ["Sky blue", "Warm white"] { set_lead_time(home, option, days) }
+        for option in ["Sky blue", "Warm white"] { home.set_lead_time("Paint", option, days) }
         news_of(() => home.make_standard("Paint", "Warm white"))
       }
       :new_category => {
@@ -265,13 +256,13 @@ test "each of a counselor's five changes is announced just when the standard's d
       }
       :undone_choice => {
         home.choose("Paint", "Sky blue")
-        set_lead_time(home, "Warm white", days)
+        home.set_lead_time("Paint", "Warm white", days)
         news_of(() => home.cora.send(Server.choices.withdraw(home.seen("Paint"))))
       }
       :canceled_order => {
-        set_lead_time(home, "Warm white", 60)
+        home.set_lead_time("Paint", "Warm white", 60)
         home.order("Paint")
-        set_lead_time(home, "Warm white", days)
+        home.set_lead_time("Paint", "Warm white", days)
         news_of(() => home.cancel("Paint"))
       }
     }
@@ -281,10 +272,10 @@ test "each of a counselor's five changes is announced just when the standard's d
 test "no other change to a standard that's near is announced" {
   play(() => {
     home = quiet_home()
-    set_lead_time(home, "Warm white", 61)
+    home.set_lead_time("Paint", "Warm white", 61)
     expect news_of(() => {
-      set_lead_time(home, "Warm white", 60)
-      set_lead_time(home, "Sky blue", 59)
+      home.set_lead_time("Paint", "Warm white", 60)
+      home.set_lead_time("Paint", "Sky blue", 59)
       home.edit_option("Paint", "Warm white", it => Option { ..it, description: "Matte" })
       home.make_standard("Paint", "Warm white")
       home.choose("Paint", "Sky blue")
@@ -292,7 +283,7 @@ test "no other change to a standard that's near is announced" {
       home.order("Paint")
     }).is_empty()
 
-    expect news_of(() => set_lead_time(home, "Warm white", 70))
+    expect news_of(() => home.set_lead_time("Paint", "Warm white", 70))
       == ["Paint: Warm white is now expected on May 10, 2027. That's 10 days after moving day."]
   })
 }
@@ -302,23 +293,21 @@ test "a late standard is announced on moving day, and not after" {
     home = quiet_home()
     home.cora.send(home.moving_to("2027-03-02"))
     wait(24h)
-    expect news_of(() => set_lead_time(home, "Warm white", 8)) == [too_late]
+    expect news_of(() => home.set_lead_time("Paint", "Warm white", 8)) == [too_late]
     wait(24h)
-    expect news_of(() => set_lead_time(home, "Warm white", 9)).is_empty()
+    expect news_of(() => home.set_lead_time("Paint", "Warm white", 9)).is_empty()
   })
 }
 
 test "a standard is announced to the same people as the other emails" {
   play(() => {
     (home, _, _, _) = (quiet_home(), joined("sam"), joined("dana"), joined("ida"))
-    for name in ["dana", "ida", "typo"] {
-      home.cora.send(Server.households.add(home.id, name, "{name}@example.com"))
-    }
+    for name in ["dana", "ida", "typo"] { home.add_person(name) }
 
     home.cora.send(Server.people.set_disabled(id_of(home.cora, "ida"), true))
     wait(1m)
     since = checkpoint()
-    set_lead_time(home, "Warm white", 46)
+    home.set_lead_time("Paint", "Warm white", 46)
     wait(1m)
     expect ["ruth", "dana", "sam", "ida", "typo", "cora"].map(name => mail_count(since, name))
       == [1, 1, 0, 0, 0, 0]
@@ -331,7 +320,7 @@ test "news of a standard that's held up by the mail relay is sent only if it's s
     home.cora.send(home.moving_to("2027-03-22"))
     wait(1m)
     set_peer("smtp", :down)
-    set_lead_time(home, "Warm white", 21)
+    home.set_lead_time("Paint", "Warm white", 21)
     meanwhile = each("nothing", "choice", "removal", "moving day")
     match meanwhile {
       "choice" => home.choose("Paint", "Sky blue")
@@ -383,7 +372,7 @@ test "a household hears of a promise just when it changes how late the order is"
     expect news_of(() => home.promise("Paint", "2027-04-30")).is_empty()
     expect news_of(() => home.promise("Paint", "2027-05-03")) == [on_may_3]
     expect news_of(() => home.promise("Paint", "2027-05-03")).is_empty()
-    expect news_of(() => set_lead_time(home, "Sky blue", 30)).is_empty()
+    expect news_of(() => home.set_lead_time("Paint", "Sky blue", 30)).is_empty()
     expect news_of(() => home.promise("Paint", none))
       == ["Paint: Sky blue is now expected on March 31, 2027. That's in time for moving day."]
   })
@@ -392,13 +381,13 @@ test "a household hears of a promise just when it changes how late the order is"
 test "a household hears of a lead time just when it changes how late an order is" {
   play(() => {
     home = quiet_home_awaiting_paint()
-    expect news_of(() => set_lead_time(home, "Sky blue", 60)).is_empty()
-    expect news_of(() => set_lead_time(home, "Sky blue", 63)) == [on_may_3]
-    expect news_of(() => set_lead_time(home, "Warm white", 90)).is_empty()
-    expect news_of(() => set_lead_time(home, "Sky blue", 61))
+    expect news_of(() => home.set_lead_time("Paint", "Sky blue", 60)).is_empty()
+    expect news_of(() => home.set_lead_time("Paint", "Sky blue", 63)) == [on_may_3]
+    expect news_of(() => home.set_lead_time("Paint", "Warm white", 90)).is_empty()
+    expect news_of(() => home.set_lead_time("Paint", "Sky blue", 61))
       == ["Paint: Sky blue is now expected on May 1, 2027. That's 1 day after moving day."]
     home.cancel("Paint")
-    expect news_of(() => set_lead_time(home, "Sky blue", 70))
+    expect news_of(() => home.set_lead_time("Paint", "Sky blue", 70))
       == [late_by("Paint: Sky blue", "10 days"), nothing_fits]
   })
 }
@@ -411,7 +400,7 @@ test "a household hears nothing of an installed order, until undoing the mark ma
       home.install("Paint", "2027-03-09")
       home.undo_installation("Paint")
       home.install("Paint", "2027-03-09")
-      set_lead_time(home, "Sky blue", 90)
+      home.set_lead_time("Paint", "Sky blue", 90)
     }).is_empty()
 
     expect not news_of(() => home.cora.send(home.moving_to("2027-04-29")))
@@ -473,10 +462,6 @@ fn quiet_home_with_wool() -> Home {
   home
 }
 
-fn set_carpet_days(home: Home, option: Str, lead_days: Int) {
-  home.edit_option("Carpet", option, it => Option { ..it, lead_days })
-}
-
 fn late_by(choice: Str, days: Str) -> Text {
   "{choice} hasn't been ordered, and can no longer be ready in time. If it were ordered today, it would be {days} late."
 }
@@ -494,11 +479,11 @@ fn wool_is_late(days: Str) -> List<Text> {
 test "a household hears of a lead time just when it changes how late their choice is" {
   play(() => {
     home = quiet_home_with_wool()
-    expect news_of(() => set_carpet_days(home, "Sage wool", 60)).is_empty()
-    expect news_of(() => set_carpet_days(home, "Sage wool", 70)) == wool_is_late("10 days")
-    expect news_of(() => set_carpet_days(home, "Sage wool", 61)) == wool_is_late("1 day")
-    expect news_of(() => set_carpet_days(home, "Quick vinyl", 12)).is_empty()
-    expect news_of(() => set_carpet_days(home, "Sage wool", 58))
+    expect news_of(() => home.set_lead_time("Carpet", "Sage wool", 60)).is_empty()
+    expect news_of(() => home.set_lead_time("Carpet", "Sage wool", 70)) == wool_is_late("10 days")
+    expect news_of(() => home.set_lead_time("Carpet", "Sage wool", 61)) == wool_is_late("1 day")
+    expect news_of(() => home.set_lead_time("Carpet", "Quick vinyl", 12)).is_empty()
+    expect news_of(() => home.set_lead_time("Carpet", "Sage wool", 58))
       == ["Carpet: Sage wool is in time again for moving day."]
   })
 }
@@ -506,10 +491,9 @@ test "a household hears of a lead time just when it changes how late their choic
 test "the options to switch to come soonest first, with their prices in the village's currency" {
   play(() => {
     home = quiet_home_with_wool()
-    _ = signed_in("admin")
-      .send(Server.village.update(Edit.of(Village {}, Village { currency: "GBP" })))
-    set_carpet_days(home, "Hand-tufted", 60)
-    expect news_of(() => set_carpet_days(home, "Sage wool", 70))[2..] == [
+    edit_village(it => Village { ..it, currency: "GBP" })
+    home.set_lead_time("Carpet", "Hand-tufted", 60)
+    expect news_of(() => home.set_lead_time("Carpet", "Sage wool", 70))[2..] == [
       "- Hand-tufted (£2,500.00, until March 1, 2027)",
       oatmeal_loop,
       "- Quick vinyl (£120.50, until April 20, 2027)",
@@ -520,7 +504,7 @@ test "the options to switch to come soonest first, with their prices in the vill
 test "Monday's email about a late choice offers just what still fits" {
   play(() => {
     home = quiet_home_with_wool()
-    set_carpet_days(home, "Sage wool", 70)
+    home.set_lead_time("Carpet", "Sage wool", 70)
     wait(24h * 6)
     expect news_of(() => wait(24h))
       == [late_by("Carpet: Sage wool", "17 days"), can_switch, quick_vinyl]
@@ -548,10 +532,10 @@ test "a later choice is announced on moving day, and not after" {
     home = quiet_home_with_wool()
     home.cora.send(home.moving_to("2027-03-02"))
     wait(24h)
-    expect news_of(() => set_carpet_days(home, "Sage wool", 70))
+    expect news_of(() => home.set_lead_time("Carpet", "Sage wool", 70))
       == [late_by("Carpet: Sage wool", "70 days"), nothing_fits]
     wait(24h)
-    expect news_of(() => set_carpet_days(home, "Sage wool", 71)).is_empty()
+    expect news_of(() => home.set_lead_time("Carpet", "Sage wool", 71)).is_empty()
   })
 }
 
@@ -559,7 +543,7 @@ test "news of a choice that's held up by the mail relay is dropped if it no long
   play(() => {
     home = quiet_home_with_wool()
     set_peer("smtp", :down)
-    set_carpet_days(home, "Sage wool", 70)
+    home.set_lead_time("Carpet", "Sage wool", 70)
     meanwhile = each("nothing", "switch", "undo", "order", "moving day")
     match meanwhile {
       "switch" => home.choose("Carpet", "Oatmeal loop")
@@ -585,7 +569,7 @@ test "news of a choice that's held up past an option's last day doesn't offer it
     home = quiet_home_with_wool()
     wait(24h * 4)  // It's now March 5.
     set_peer("smtp", :down)
-    set_carpet_days(home, "Sage wool", 70)
+    home.set_lead_time("Carpet", "Sage wool", 70)
     wait(24h)
     expect news_of(() => {
       set_peer("smtp", :ok)
