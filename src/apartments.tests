@@ -68,29 +68,3 @@ test "an apartment can be removed only when no order is on its way" {
     expect home.plan() fails e and e.kind is :not_found
   })
 }
-
-test "an old screen can't rename or remove an apartment that's now someone else's" {
-  play(() => {
-    home = furnished_home()
-    (shown, removing) = (home.plan().details, home.removing())
-    relet = Details { ..shown, residents: "Sam Lee" }
-    _ = home.cora.send(Server.apartments.rename(home.id, Edit.of(shown, relet)))
-
-    renaming = Server.apartments.rename(home.id, Edit.of(shown, Details { ..shown, name: "12A" }))
-    expect home.cora.send(renaming) fails e and e.code == "changed_elsewhere"
-    expect home.cora.send(removing) fails e and e.code == "changed_elsewhere"
-    expect home.plan().details == relet
-  })
-}
-
-test "a question that was left open doesn't remove an apartment in which someone has since chosen" {
-  play(() => {
-    home = furnished_home()
-    tab = home.counselors_tab("choices")
-    click_each(tab, ["Edit apartment", "Remove this apartment"])
-    home.choose("Paint", "Sky blue")
-    tab.click("Remove")
-    expect tab.has_text(css("body"), "has changed since")
-    expect home.outcome("Paint") == "Sky blue: chosen"
-  })
-}

@@ -14,9 +14,6 @@ import ./orders
 
 with scenarios
 
-// The ways in which an option can run out of time.
-type Setback = earlier_move | slower_supplier | time_passing
-
 test "an option is refused once its last day has passed, even for a counselor" {
   play(() => {
     home = furnished_home()
@@ -39,114 +36,6 @@ test "a last day ends at the village's midnight" {
     wait(1h)
     expect home.ruth.send(from_last_night) fails e
       and e.message.contains("can't be ready by moving day")
-  })
-}
-
-test "an old screen can't replace or withdraw what has been ordered" {
-  play(() => {
-    home = furnished_home()
-    home.choose("Carpet", "Sage wool")
-    old_calls = [
-      home.choosing("Carpet", "Quick vinyl"),
-      Server.choices.withdraw(home.seen("Carpet")),
-    ]
-    home.order("Carpet")
-    for call in old_calls {
-      expect home.ruth.send(call) fails e
-        and e.message.starts_with("Sage wool has already been ordered.")
-    }
-
-    expect home.ruth.send(home.choosing("Carpet", "Quick vinyl")) fails e and e.kind is :invalid
-    expect home.outcome("Carpet") == "Sage wool: ordered"
-  })
-}
-
-test "an old screen can't undo someone else's choice, or agree to a price that it didn't show" {
-  play(() => {
-    home = furnished_home()
-    (old_carpet, old_paint) =
-      (home.choosing("Carpet", "Sage wool"), home.choosing("Paint", "Sky blue"))
-    home.cora.send(home.choosing("Carpet", "Quick vinyl"))
-    home.edit_option("Paint", "Sky blue", it => Option { ..it, extra_cost: 1800 })
-    expect home.ruth.send(old_carpet) fails e and e.code == "changed_elsewhere"
-    expect home.ruth.send(old_paint) fails e and e.code == "changed_elsewhere"
-  })
-}
-
-test "an old screen can't choose a carpet whose color has changed" {
-  play(() => {
-    home = furnished_home()
-    choosing = home.choosing("Carpet", "Sage wool")
-    home.edit_option("Carpet", "Sage wool", it => Option { ..it, color: "#ff0000" })
-    expect home.ruth.send(choosing) fails e and e.code == "changed_elsewhere"
-    home.choose("Carpet", "Sage wool")
-    expect home.outcome("Carpet") == "Sage wool: chosen"
-  })
-}
-
-test "an old screen can't choose for a category that has become another" {
-  play(() => {
-    home = furnished_home()
-    choosing = home.choosing("Carpet", "Sage wool")
-    renaming = Server.catalog.rename_category(
-      home.id,
-      home.decision("Carpet").id,
-      Edit.of("Carpet", "Porch"),
-    )
-    _ = home.cora.send(renaming)
-    expect home.ruth.send(choosing) fails e and e.code == "changed_elsewhere"
-  })
-}
-
-test "an old screen can't order something that has become later than it showed" {
-  play(() => {
-    home = furnished_home()
-    home.choose("Carpet", "Sage wool")
-    home.cora.send(home.moving_to("2027-04-27"))
-    expect home.outcome("Carpet") == "Sage wool: chosen, 1 late"
-    ordering = home.ordering("Carpet")
-
-    match each(Setback.all) {
-      :earlier_move => home.cora.send(home.moving_to("2027-03-20"))
-      :slower_supplier => home.set_lead_time("Carpet", "Sage wool", 96)
-      :time_passing => wait(24h)
-    }
-
-    expect home.cora.send(ordering) fails e and e.code == "changed_elsewhere"
-    expect home.order("Carpet") succeeds
-  })
-}
-
-test "an old screen can't fall back to a standard, or set one, that has slipped out of reach" {
-  play(() => {
-    home = furnished_home()
-    home.choose("Carpet", "Quick vinyl")
-    home.make_free("Carpet", "Sage wool")
-    home.make_standard("Carpet", "Sage wool")
-    (seen, quicker) = (home.seen("Carpet"), home.offer("Carpet", "Oatmeal loop"))
-
-    match each(Setback.all) {
-      :earlier_move => home.cora.send(home.moving_to("2027-03-20"))
-      :slower_supplier => for name in ["Oatmeal loop", "Sage wool"] {
-        home.set_lead_time("Carpet", name, 96)
-      }
-      :time_passing => wait(24h * 5)
-    }
-
-    for call in [Server.choices.withdraw(seen), Server.catalog.make_standard(seen, quicker.id)] {
-      expect home.cora.send(call) fails e and e.code == "changed_elsewhere"
-    }
-  })
-}
-
-test "a screen still works after a change that makes no difference to the decision" {
-  play(() => {
-    home = furnished_home()
-    choosing = home.choosing("Carpet", "Sage wool")
-    home.edit_option("Paint", "Sky blue", it => Option { ..it, texture: :fabric })
-    home.choose("Paint", "Sky blue")
-    wait(24h)
-    expect home.ruth.send(choosing) succeeds
   })
 }
 
@@ -280,73 +169,6 @@ test "a stranger can't see a plan or choose for it" {
     expect mal.send(Server.plans.get(home.id)) fails e and e.kind is :not_found
     expect mal.send(home.choosing("Paint", "Sky blue")) fails e and e.kind is :not_found
     expect anonymous().send(home.choosing("Paint", "Sky blue")) fails e and e.kind is :signed_out
-  })
-}
-
-test "only a counselor places or cancels an order, and not before there's something to order" {
-  play(() => {
-    home = furnished_home()
-    expect home.order("Paint") fails e
-      and e.message.ends_with("doesn't apply until April 23, 2027.")
-    home.choose("Paint", "Sky blue")
-    expect home.ruth.send(home.ordering("Paint")) fails e and e.kind is :forbidden
-    home.order("Paint")
-    expect home.ruth.send(Server.orders.cancel(home.seen("Paint"))) fails e and e.kind is :forbidden
-    home.cora.send(Server.orders.cancel(home.seen("Paint")))
-    expect home.outcome("Paint") == "Sky blue: chosen"
-  })
-}
-
-test "if a resident switches just as the counselor orders, exactly one of them succeeds" {
-  play(() => {
-    home = furnished_home()
-    home.choose("Carpet", "Sage wool")
-    racers = [
-      (copy home.ruth, home.choosing("Carpet", "Quick vinyl")),
-      (copy home.cora, home.ordering("Carpet")),
-    ]
-    won = simulate(
-      only: [],
-      () => tasks.map_index(2, i => racers[i].0.post_call(racers[i].1).status() == 200),
-    )
-    expect won[0] != won[1]
-    expect home.outcome("Carpet")
-      == if won[0] { "Quick vinyl: chosen" } else { "Sage wool: ordered" }
-  })
-}
-
-test "of a choice and two new dates that would rule it out, exactly one succeeds" {
-  play(() => {
-    home = furnished_home()
-    racers = [
-      (copy home.ruth, home.choosing("Carpet", "Sage wool")),
-      (copy home.cora, home.moving_to("2027-04-27")),
-      (signed_in("admin"), home.moving_to("2027-03-20")),
-    ]
-    won = simulate(
-      only: [],
-      () => tasks.map_index(3, i => racers[i].0.post_call(racers[i].1).status() == 200),
-    )
-    expect won.count(it => it) == 1
-    outcomes = ["Sage wool: chosen", "Oatmeal loop: open", "Oatmeal loop: defaulted, 37 late"]
-    expect outcomes.find(home.outcome("Carpet")) == won.find(true)
-    expect home.actions().size == 1
-  })
-}
-
-test "an order is saved once and lasts, even if the server crashes or its disk fails" {
-  play(() => {
-    home = furnished_home()
-    home.choose("Carpet", "Sage wool")
-    (same_call, ordering) =
-      (home.cora.with_header("idempotency-key", "k1"), home.ordering("Carpet"))
-    _ = simulate(() => same_call.post_call(ordering))
-    same_call.send(ordering)
-    kill()
-    start([])
-    expect home.outcome("Carpet") == "Sage wool: ordered"
-    expect home.actions()
-      == ["ordered Sage wool for Carpet on March 1, 2027", "chose Sage wool for Carpet"]
   })
 }
 

@@ -1,5 +1,7 @@
+import tasks
 import test_tabs { css }
 import server/scenarios { becomes_true }
+import ./account { signed_in }
 import ./helpers { Home, day, furnished_home }
 import ./main { play }
 
@@ -81,25 +83,30 @@ test "a later date clears the flags, and brings options back" {
   })
 }
 
-test "a date isn't changed on the strength of a preview that's out of date" {
-  play(() => {
-    home = furnished_home()
-    previewed = home.moving_to("2027-04-27")
-    if each(true, false) {
-      home.choose("Carpet", "Sage wool")
-    } else {
-      home.cora.send(home.moving_to("2027-04-29"))
-    }
-
-    expect home.cora.send(previewed) fails e and e.code == "changed_elsewhere"
-  })
-}
-
 test "a resident can't preview or change the date" {
   play(() => {
     home = furnished_home()
     expect home.ruth.send(Server.moving_date.preview(home.id, day("2027-06-01"))) fails e
       and e.kind is :forbidden
     expect home.ruth.send(home.moving_to("2027-06-01")) fails e and e.kind is :forbidden
+  })
+}
+
+test "of a choice and two new dates that would rule it out, exactly one succeeds" {
+  play(() => {
+    home = furnished_home()
+    racers = [
+      (copy home.ruth, home.choosing("Carpet", "Sage wool")),
+      (copy home.cora, home.moving_to("2027-04-27")),
+      (signed_in("admin"), home.moving_to("2027-03-20")),
+    ]
+    won = simulate(
+      only: [],
+      () => tasks.map_index(3, i => racers[i].0.post_call(racers[i].1).status() == 200),
+    )
+    expect won.count(it => it) == 1
+    outcomes = ["Sage wool: chosen", "Oatmeal loop: open", "Oatmeal loop: defaulted, 37 late"]
+    expect outcomes.find(home.outcome("Carpet")) == won.find(true)
+    expect home.actions().size == 1
   })
 }

@@ -111,37 +111,6 @@ test "the summary to print has every category, however many there are" {
   })
 }
 
-test "a warning that was left open doesn't cover an order that has become later" {
-  play(() => {
-    home = furnished_home()
-    home.choose("Carpet", "Sage wool")
-    home.cora.send(home.moving_to("2027-04-27"))
-    tab = home.cora.open_tab("/orders")
-    tab.click("Mark ordered: Sage wool for Willow 12")
-    expect tab.is_visible("It will be ready 1 day after moving day.")
-
-    home.cora.send(home.moving_to("2027-03-20"))
-    wait(each(0s, 30s))  // The page behind the warning may or may not have caught up.
-    tab.click("Order it anyway")
-    expect tab.has_text(css("body"), "has changed since")
-    expect home.outcome("Carpet") == "Sage wool: chosen, 39 late"
-  })
-}
-
-test "a counselor is stopped once if the resident has just switched" {
-  play(() => {
-    home = furnished_home()
-    home.choose("Carpet", "Sage wool")
-    tab = home.cora.open_tab("/orders")
-    home.choose("Carpet", "Quick vinyl")
-    expect becomes_true(15s, () => tab.is_visible("Mark ordered: Quick vinyl for Willow 12"))
-    tab.click("Mark ordered: Quick vinyl for Willow 12")
-    tab.click("Mark as ordered")
-    expect tab.has_text(css("body"), "has changed since")
-    expect home.outcome("Carpet") == "Quick vinyl: chosen"
-  })
-}
-
 test "an order goes through without a complaint, whatever the network does" {
   play(() => {
     home = furnished_home()
@@ -198,6 +167,54 @@ test "a long list of orders comes in pages" {
     expect tab.count(css("[aria-label='To order'] tbody tr")) == 25
     tab.click("Next page")
     expect tab.texts(css("[aria-label='To order'] .with-swatch small")) == ["Room 26"]
+  })
+}
+
+test "only a counselor places or cancels an order, and not before there's something to order" {
+  play(() => {
+    home = furnished_home()
+    expect home.order("Paint") fails e
+      and e.message.ends_with("doesn't apply until April 23, 2027.")
+    home.choose("Paint", "Sky blue")
+    expect home.ruth.send(home.ordering("Paint")) fails e and e.kind is :forbidden
+    home.order("Paint")
+    expect home.ruth.send(Server.orders.cancel(home.seen("Paint"))) fails e and e.kind is :forbidden
+    home.cora.send(Server.orders.cancel(home.seen("Paint")))
+    expect home.outcome("Paint") == "Sky blue: chosen"
+  })
+}
+
+test "if a resident switches just as the counselor orders, exactly one of them succeeds" {
+  play(() => {
+    home = furnished_home()
+    home.choose("Carpet", "Sage wool")
+    racers = [
+      (copy home.ruth, home.choosing("Carpet", "Quick vinyl")),
+      (copy home.cora, home.ordering("Carpet")),
+    ]
+    won = simulate(
+      only: [],
+      () => tasks.map_index(2, i => racers[i].0.post_call(racers[i].1).status() == 200),
+    )
+    expect won[0] != won[1]
+    expect home.outcome("Carpet")
+      == if won[0] { "Quick vinyl: chosen" } else { "Sage wool: ordered" }
+  })
+}
+
+test "an order is saved once and lasts, even if the server crashes or its disk fails" {
+  play(() => {
+    home = furnished_home()
+    home.choose("Carpet", "Sage wool")
+    (same_call, ordering) =
+      (home.cora.with_header("idempotency-key", "k1"), home.ordering("Carpet"))
+    _ = simulate(() => same_call.post_call(ordering))
+    same_call.send(ordering)
+    kill()
+    start([])
+    expect home.outcome("Carpet") == "Sage wool: ordered"
+    expect home.actions()
+      == ["ordered Sage wool for Carpet on March 1, 2027", "chose Sage wool for Carpet"]
   })
 }
 
@@ -402,55 +419,12 @@ test "only an order is installed, and undoing that brings back its promise" {
   })
 }
 
-test "no step is taken from a screen with another promise, or by a resident" {
-  play(() => {
-    (home, other) = (home_awaiting_paint(), signed_in("admin"))
-    earlier = steps_with_paint(home)
-    home.promise("Paint", "2027-04-20")
-    for step in earlier {
-      expect other.send(step) fails e and e.code == "changed_elsewhere"
-    }
-
-    for step in steps_with_paint(home) {
-      expect home.ruth.send(step) fails e and e.kind is :forbidden
-    }
-
-    expect home.decision("Paint").ready_day == day("2027-04-20")
-  })
-}
-
-fn steps_with_paint(home: Home) -> List<ExportCall<()>> {
+pub fn steps_with_paint(home: Home) -> List<ExportCall<()>> {
   [
     Server.orders.cancel(home.seen("Paint")),
     home.promising("Paint", "2027-04-25"),
     home.installing("Paint", "2027-03-01"),
   ]
-}
-
-test "a mark isn't undone from a screen with another installation" {
-  play(() => {
-    home = home_awaiting_paint()
-    wait(24h)
-    home.install("Paint", "2027-03-01")
-    undoing = Server.orders.undo_installation(home.seen("Paint"))
-    home.cora.send(undoing)
-    home.install("Paint", "2027-03-02")
-    expect home.cora.send(undoing) fails e and e.code == "changed_elsewhere"
-  })
-}
-
-test "a form that was left open doesn't overwrite another counselor's promise" {
-  play(() => {
-    home = home_awaiting_paint()
-    tab = home.cora.open_tab("/orders")
-    click_each(tab, ["More for Sky blue for Willow 12", "Supplier's promise"])
-    tab.type("Promised for", "2027-04-25")
-    signed_in("admin").send(home.promising("Paint", "2027-04-20"))
-    wait(each(0s, 30s))  // The page behind the form may or may not have caught up.
-    tab.click("Save")
-    expect tab.has_text(css("body"), "has changed since")
-    expect home.decision("Paint").ready_day == day("2027-04-20")
-  })
 }
 
 test "of a cancellation, a promise and an installation at once, exactly one succeeds" {

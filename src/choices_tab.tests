@@ -1,4 +1,4 @@
-// The resident's screen of choices.
+// The Choices tab, which site/src/choices_panel.stet and site/src/take_standards.stet draw.
 import test_tabs { BrowserTab, css }
 import server/scenarios { becomes_true, checkpoint, wait }
 import ./apartments { Details }
