@@ -1,16 +1,15 @@
 // These call the server directly, as anyone could.
-import calls { Edit, ExportCall }
+import calls { ExportCall }
 import tasks
 import server/scenarios { TestClient, anonymous, kill, start, stored_rows, wait }
-import ./account { joined, signed_in }
+import ./account { joined }
 import ./catalog
-import ./helpers { Home, add_apartment, furnished_home, set_time_zone }
+import ./helpers { Home, furnished_home, set_time_zone }
 import ./households
 import ./main { play }
 import ./option { Option }
 import ./people { id_of }
 import ./plans
-import ./orders
 
 with scenarios
 

@@ -2,7 +2,7 @@
 import calls { Edit, ExportCall, Seen }
 import test_tabs { BrowserTab }
 import time { Date }
-import server/scenarios { TestClient, wait }
+import server/scenarios { Checkpoint, TestClient, checkpoint, last_as_reply, wait }
 import ./account { joined, signed_in }
 import ./apartments { Contents, Details }
 import ./catalog
@@ -217,4 +217,47 @@ pub fn Home.counselors_tab(self, tab: Str) -> BrowserTab {
 
 pub fn click_each(tab: BrowserTab, buttons: [Str]) {
   for button in buttons { tab.click(button) }
+}
+
+// ## Emails
+
+// Monday morning's emails are out.
+pub fn quiet_home() -> Home {
+  home = furnished_home()
+  wait(2h)
+  home
+}
+
+pub fn quiet_home_awaiting_paint() -> Home {
+  home = home_awaiting_paint()
+  wait(2h)
+  home
+}
+
+pub fn quiet_home_with_wool() -> Home {
+  home = quiet_home()
+  home.choose("Carpet", "Sage wool")
+  home
+}
+
+pub fn mail_count(since: Checkpoint, name: Str) -> Int {
+  since.outgoing_calls("MAIL {name}@example.com").size
+}
+
+pub fn ruths_last_mail(since: Checkpoint) -> List<Text> {
+  body = last_as_reply(since.outgoing_calls("MAIL ruth@example.com")).body
+  body.lines().filter(line => not line.is_blank()).map(line => Text(line))
+}
+
+// What Ruth is emailed within a minute of a change, between the moving day and the link.
+pub fn news_of(change: fn()) -> List<Text> {
+  wait(1m)
+  since = checkpoint()
+  change()
+  wait(1m)
+  if mail_count(since, "ruth") == 0 { return [] }
+
+  expect mail_count(since, "ruth") == 1
+  lines = ruths_last_mail(since)
+  lines[1..lines.size - 1]
 }

@@ -1,11 +1,251 @@
-// Draws a run of changes to one category, and checks each email against what Ruth can then do.
-import server/scenarios { checkpoint, wait }
+// What each email says, and when there's nothing left to say.
+import server/scenarios { checkpoint, set_peer, wait }
+import ./catalog
 import ./choices
 import ./decisions { Decision }
-import ./helpers { Home, empty_home }
+import ./helpers {
+  Home, edit_village, empty_home, furnished_home, mail_count, news_of, quiet_home,
+  quiet_home_awaiting_paint, quiet_home_with_wool, ruths_last_mail,
+}
 import ./main { play }
+import ./village { Village }
 
 with scenarios
+
+// The tests of when an email is sent expect these lines too.
+pub const too_late =
+  "Paint: nothing has been chosen, and the standard, Warm white, can't be ready in time."
+
+pub fn late_by(choice: Str, days: Str) -> Text {
+  "{choice} hasn't been ordered, and can no longer be ready in time. If it were ordered today, it would be {days} late."
+}
+
+pub const can_switch = "You can switch until it's ordered. These can still be ready in time:"
+pub const oatmeal_loop = "- Oatmeal loop (included, until March 5, 2027)"
+pub const quick_vinyl = "- Quick vinyl ($120.50, until April 20, 2027)"
+
+pub const nothing_fits = "You can switch until it's ordered, but no other option can be ready in time. Please call your counselor."
+
+// ## Monday's reminder, and a new date
+
+test "there's no reminder when nothing needs deciding soon" {
+  play(() => {
+    (home, since) = (furnished_home(), checkpoint())
+    home.choose("Carpet", "Quick vinyl")
+    wait(2h)
+    expect mail_count(since, "ruth") == 0
+  })
+}
+
+test "a reminder looks two weeks ahead, and warns that a quick option may close early" {
+  play(() => {
+    (home, since) = (furnished_home(), checkpoint())
+    home.set_lead_time("Carpet", "Quick vinyl", 46)
+    home.set_lead_time("Paint", "Sky blue", 45)
+    wait(2h)
+    expect ruths_last_mail(since)[3..] == [
+      "Carpet: you can choose Quick vinyl until March 15, 2027, unless the standard is ordered first.",
+      "See your choices at https://app.example/apartments/{home.id}",
+    ]
+  })
+}
+
+test "a reminder warns that an option which takes as long as the standard may close early" {
+  play(() => {
+    (home, since) = (furnished_home(), checkpoint())
+    home.set_lead_time("Carpet", "Sage wool", 56)
+    wait(2h)
+    expect ruths_last_mail(since)[2]
+      == "Carpet: you can choose Sage wool until March 5, 2027, unless the standard is ordered first."
+
+    wait(24h * 4)  // It's now the morning of March 5.
+    home.order("Carpet")
+    expect home.choose("Carpet", "Sage wool") fails e and e.message.contains("already been ordered")
+  })
+}
+
+test "reminders stop after moving day, though something is still late" {
+  play(() => {
+    home = furnished_home()
+    home.cora.send(home.moving_to(each("2027-03-07", "2027-03-08")))
+    wait(2h)
+    since = checkpoint()
+    wait(24h * 7)  // It's now Monday, March 8.
+    expect mail_count(since, "ruth") == if home.plan().moving_day.day == 8 { 1 } else { 0 }
+  })
+}
+
+test "a new date is announced, with what it makes late" {
+  play(() => {
+    (home, since) = (furnished_home(), checkpoint())
+    home.choose("Carpet", "Sage wool")
+    home.order("Carpet")
+    home.cora.send(home.moving_to("2027-04-20"))
+    wait(1m)
+    expect ruths_last_mail(since)[..2] == [
+      "Moving day is April 20, 2027.",
+      "Carpet: Sage wool is still on order, but won't be ready until April 28, 2027.",
+    ]
+  })
+}
+
+test "a household is told when a new date makes the standard apply today" {
+  play(() => {
+    (home, since) = (furnished_home(), checkpoint())
+    home.cora.send(home.moving_to("2027-04-26"))
+    told: List<Text> = [
+      "Moving day is April 26, 2027.",
+      "Carpet: unless you choose, the standard, Oatmeal loop, applies on March 1, 2027.",
+    ]
+    wait(1m)
+    expect ruths_last_mail(since)[..2] == told
+
+    wait(2h)  // It's a Monday, so the weekly reminder follows.
+    expect mail_count(since, "ruth") == 2 and ruths_last_mail(since)[..2] == told
+  })
+}
+
+// ## What's late
+
+test "an email about an order that's past due doesn't give the day that has passed" {
+  play(() => {
+    var home = quiet_home_awaiting_paint()
+    home.promise("Paint", "2027-05-03")
+    home.wait_until("2027-03-23")
+    expect news_of(() => home.promise("Paint", none)) == [
+      "Paint: Sky blue is past due, and is expected any day now. That's in time for moving day.",
+    ]
+  })
+}
+
+test "the options to switch to come soonest first, with their prices in the village's currency" {
+  play(() => {
+    home = quiet_home_with_wool()
+    edit_village(it => Village { ..it, currency: "GBP" })
+    home.set_lead_time("Carpet", "Hand-tufted", 60)
+    expect news_of(() => home.set_lead_time("Carpet", "Sage wool", 70))[2..] == [
+      "- Hand-tufted (£2,500.00, until March 1, 2027)",
+      oatmeal_loop,
+      "- Quick vinyl (£120.50, until April 20, 2027)",
+    ]
+  })
+}
+
+test "Monday's email about a late choice offers just what still fits" {
+  play(() => {
+    home = quiet_home_with_wool()
+    home.set_lead_time("Carpet", "Sage wool", 70)
+    wait(24h * 6)
+    expect news_of(() => wait(24h))
+      == [late_by("Carpet: Sage wool", "17 days"), can_switch, quick_vinyl]
+  })
+}
+
+test "the email about a new date offers a switch from a late choice, or advises a call" {
+  play(() => {
+    home = quiet_home()
+    home.choose("Paint", "Sky blue")
+    carpet = "Carpet: Oatmeal loop hasn't been ordered, and can no longer be ready in time."
+    expect news_of(() => home.cora.send(home.moving_to("2027-03-10"))) == [
+      carpet,
+      late_by("Paint: Sky blue", "12 days"),
+      can_switch,
+      "- Warm white (included, until March 3, 2027)",
+    ]
+    expect news_of(() => home.cora.send(home.moving_to("2027-03-05")))
+      == [carpet, late_by("Paint: Sky blue", "17 days"), nothing_fits]
+  })
+}
+
+// ## News that's held up
+
+test "news of a standard that's held up by the mail relay is sent only if it's still true" {
+  play(() => {
+    home = quiet_home()
+    home.cora.send(home.moving_to("2027-03-22"))
+    wait(1m)
+    set_peer("smtp", :down)
+    home.set_lead_time("Paint", "Warm white", 21)
+    meanwhile = each("nothing", "choice", "removal", "moving day")
+    match meanwhile {
+      "choice" => home.choose("Paint", "Sky blue")
+      "removal" => home.cora.send(Server.catalog.remove_category(home.seen("Paint")))
+      "moving day" => home.cora.send(home.moving_to("2027-03-01"))
+      else => {}
+    }
+
+    wait(24h)
+    since = checkpoint()
+    set_peer("smtp", :ok)
+    wait(1h)
+    told = since.outgoing_calls("MAIL ruth@example.com").count(mail => mail.contains(too_late))
+    expect told == if meanwhile == "nothing" { 1 } else { 0 }
+  })
+}
+
+test "news of an order that's held up by the mail relay is sent only if it's still on its way" {
+  play(() => {
+    home = quiet_home_awaiting_paint()
+    set_peer("smtp", :down)
+    home.promise("Paint", "2027-05-03")
+    meanwhile = each("nothing", "installation", "cancellation", "moving day")
+    match meanwhile {
+      "installation" => home.install("Paint", "2027-03-01")
+      "cancellation" => home.cancel("Paint")
+      "moving day" => home.cora.send(home.moving_to("2027-03-01"))
+      else => {}
+    }
+
+    wait(24h)
+    since = checkpoint()
+    set_peer("smtp", :ok)
+    wait(1h)
+    told = since.outgoing_calls("MAIL ruth@example.com").count(mail => mail.contains("Sky blue"))
+    expect told == if meanwhile == "nothing" { 1 } else { 0 }
+  })
+}
+
+test "news of a choice that's held up by the mail relay is dropped if it no longer applies" {
+  play(() => {
+    home = quiet_home_with_wool()
+    set_peer("smtp", :down)
+    home.set_lead_time("Carpet", "Sage wool", 70)
+    meanwhile = each("nothing", "switch", "undo", "order", "moving day")
+    match meanwhile {
+      "switch" => home.choose("Carpet", "Oatmeal loop")
+      "undo" => home.ruth.send(Server.choices.withdraw(home.seen("Carpet")))
+      "order" => home.order("Carpet")
+      "moving day" => home.cora.send(home.moving_to("2027-03-01"))
+      else => {}
+    }
+
+    wait(if meanwhile == "moving day" { 24h } else { 1h })
+    since = checkpoint()
+    set_peer("smtp", :ok)
+    wait(1h)
+    mails = since.outgoing_calls("MAIL ruth@example.com")
+    expect mails.count(mail => mail.contains("can switch"))
+      == if meanwhile == "nothing" { 1 } else { 0 }
+    if meanwhile is "switch" | "undo" { expect mails.is_empty() }
+  })
+}
+
+test "news of a choice that's held up past an option's last day doesn't offer it" {
+  play(() => {
+    home = quiet_home_with_wool()
+    wait(24h * 4)  // It's now March 5.
+    set_peer("smtp", :down)
+    home.set_lead_time("Carpet", "Sage wool", 70)
+    wait(24h)
+    expect news_of(() => {
+      set_peer("smtp", :ok)
+      wait(1h)
+    }) == [late_by("Carpet: Sage wool", "15 days"), can_switch, quick_vinyl]
+  })
+}
+
+// ## Drawn runs of changes
+// Each email about one category is checked against what Ruth can then do.
 
 table Carpet | label: Str {
   loop_pile  | "Oatmeal loop"

@@ -1,11 +1,9 @@
 import calls { ExportCall }
 import tasks
 import test_tabs { css }
-import server/scenarios { becomes_true, kill, start, wait, write_file }
+import server/scenarios { kill, start, wait, write_file }
 import ./account { signed_in }
-import ./helpers {
-  Home, add_apartment, click_each, day, empty_home, furnished_home, home_awaiting_paint,
-}
+import ./helpers { Home, click_each, day, empty_home, furnished_home, home_awaiting_paint }
 import ./main { play }
 import ./moving_date
 import ./option { Option }

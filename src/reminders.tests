@@ -1,16 +1,17 @@
-import calls { Edit }
-import server/scenarios { Checkpoint, checkpoint, kill, last_as_reply, set_peer, start, wait }
-import ./account { joined, signed_in }
-import ./catalog
+// Who is emailed, and when. letters.tests has what the emails say.
+import calls
+import server/scenarios { checkpoint, kill, start, wait }
+import ./account { joined }
 import ./choices
 import ./helpers {
-  Home, add_apartment, edit_village, furnished_home, home_awaiting_paint, set_time_zone,
+  furnished_home, mail_count, news_of, quiet_home, quiet_home_awaiting_paint, quiet_home_with_wool,
+  ruths_last_mail, set_time_zone,
 }
 import ./households
+import ./letters { can_switch, late_by, nothing_fits, oatmeal_loop, quick_vinyl, too_late }
 import ./main { play }
 import ./option { Option }
 import ./people { id_of }
-import ./village { Village }
 
 with scenarios
 
@@ -21,15 +22,6 @@ pub fn queue_email(edit tx: Tx, user_id: Str) {
     user_id,
     occasion: :weekly,
   })
-}
-
-fn mail_count(since: Checkpoint, name: Str) -> Int {
-  since.outgoing_calls("MAIL {name}@example.com").size
-}
-
-fn ruths_last_mail(since: Checkpoint) -> List<Text> {
-  body = last_as_reply(since.outgoing_calls("MAIL ruth@example.com")).body
-  body.lines().filter(line => not line.is_blank()).map(line => Text(line))
 }
 
 test "a household is reminded of the near deadlines once a week, even across a restart" {
@@ -80,72 +72,6 @@ test "there's one reminder a week, however the time zone changes around Monday" 
   })
 }
 
-test "there's no reminder when nothing needs deciding soon" {
-  play(() => {
-    (home, since) = (furnished_home(), checkpoint())
-    home.choose("Carpet", "Quick vinyl")
-    wait(2h)
-    expect mail_count(since, "ruth") == 0
-  })
-}
-
-test "a reminder looks two weeks ahead, and warns that a quick option may close early" {
-  play(() => {
-    (home, since) = (furnished_home(), checkpoint())
-    home.set_lead_time("Carpet", "Quick vinyl", 46)
-    home.set_lead_time("Paint", "Sky blue", 45)
-    wait(2h)
-    expect ruths_last_mail(since)[3..] == [
-      "Carpet: you can choose Quick vinyl until March 15, 2027, unless the standard is ordered first.",
-      "See your choices at https://app.example/apartments/{home.id}",
-    ]
-  })
-}
-
-test "a reminder warns that an option which takes as long as the standard may close early" {
-  play(() => {
-    (home, since) = (furnished_home(), checkpoint())
-    home.set_lead_time("Carpet", "Sage wool", 56)
-    wait(2h)
-    expect ruths_last_mail(since)[2]
-      == "Carpet: you can choose Sage wool until March 5, 2027, unless the standard is ordered first."
-
-    wait(24h * 4)  // It's now the morning of March 5.
-    home.order("Carpet")
-    expect home.choose("Carpet", "Sage wool") fails e and e.message.contains("already been ordered")
-  })
-}
-
-test "a new date is announced, with what it makes late" {
-  play(() => {
-    (home, since) = (furnished_home(), checkpoint())
-    home.choose("Carpet", "Sage wool")
-    home.order("Carpet")
-    home.cora.send(home.moving_to("2027-04-20"))
-    wait(1m)
-    expect ruths_last_mail(since)[..2] == [
-      "Moving day is April 20, 2027.",
-      "Carpet: Sage wool is still on order, but won't be ready until April 28, 2027.",
-    ]
-  })
-}
-
-test "a household is told when a new date makes the standard apply today" {
-  play(() => {
-    (home, since) = (furnished_home(), checkpoint())
-    home.cora.send(home.moving_to("2027-04-26"))
-    told: List<Text> = [
-      "Moving day is April 26, 2027.",
-      "Carpet: unless you choose, the standard, Oatmeal loop, applies on March 1, 2027.",
-    ]
-    wait(1m)
-    expect ruths_last_mail(since)[..2] == told
-
-    wait(2h)  // It's a Monday, so the weekly reminder follows.
-    expect mail_count(since, "ruth") == 2 and ruths_last_mail(since)[..2] == told
-  })
-}
-
 test "nothing is sent to an address that's only been invited, or to a disabled account" {
   play(() => {
     home = furnished_home()
@@ -156,17 +82,6 @@ test "nothing is sent to an address that's only been invited, or to a disabled a
     since = checkpoint()
     wait(2h)
     expect mail_count(since, "ruth") == 0 and mail_count(since, "dana") == 0
-  })
-}
-
-test "reminders stop after moving day, though something is still late" {
-  play(() => {
-    home = furnished_home()
-    home.cora.send(home.moving_to(each("2027-03-07", "2027-03-08")))
-    wait(2h)
-    since = checkpoint()
-    wait(24h * 7)  // It's now Monday, March 8.
-    expect mail_count(since, "ruth") == if home.plan().moving_day.day == 8 { 1 } else { 0 }
   })
 }
 
@@ -186,30 +101,7 @@ test "neither a neighbor nor someone who has left the household gets its emails"
 
 // ## A standard's day that comes forward
 
-// Monday morning's emails are out.
-fn quiet_home() -> Home {
-  home = furnished_home()
-  wait(2h)
-  home
-}
-
-// What Ruth is emailed within a minute of a change, between the moving day and the link.
-fn news_of(change: fn()) -> List<Text> {
-  wait(1m)
-  since = checkpoint()
-  change()
-  wait(1m)
-  if mail_count(since, "ruth") == 0 { return [] }
-
-  expect mail_count(since, "ruth") == 1
-  lines = ruths_last_mail(since)
-  lines[1..lines.size - 1]
-}
-
 const on_march_15 = "Paint: unless you choose, the standard, Warm white, applies on March 15, 2027."
-
-const too_late =
-  "Paint: nothing has been chosen, and the standard, Warm white, can't be ready in time."
 
 test "a household hears at once when a longer lead time brings a standard within 14 days" {
   play(() => {
@@ -314,30 +206,6 @@ test "a standard is announced to the same people as the other emails" {
   })
 }
 
-test "news of a standard that's held up by the mail relay is sent only if it's still true" {
-  play(() => {
-    home = quiet_home()
-    home.cora.send(home.moving_to("2027-03-22"))
-    wait(1m)
-    set_peer("smtp", :down)
-    home.set_lead_time("Paint", "Warm white", 21)
-    meanwhile = each("nothing", "choice", "removal", "moving day")
-    match meanwhile {
-      "choice" => home.choose("Paint", "Sky blue")
-      "removal" => home.cora.send(Server.catalog.remove_category(home.seen("Paint")))
-      "moving day" => home.cora.send(home.moving_to("2027-03-01"))
-      else => {}
-    }
-
-    wait(24h)
-    since = checkpoint()
-    set_peer("smtp", :ok)
-    wait(1h)
-    told = since.outgoing_calls("MAIL ruth@example.com").count(mail => mail.contains(too_late))
-    expect told == if meanwhile == "nothing" { 1 } else { 0 }
-  })
-}
-
 test "canceling the order of an overdue standard is announced, as a choice if it was one" {
   play(() => {
     var home = quiet_home()
@@ -357,12 +225,6 @@ test "canceling the order of an overdue standard is announced, as a choice if it
 }
 
 // ## An order whose lateness changes
-
-fn quiet_home_awaiting_paint() -> Home {
-  home = home_awaiting_paint()
-  wait(2h)
-  home
-}
 
 const on_may_3 = "Paint: Sky blue is now expected on May 3, 2027. That's 3 days after moving day."
 
@@ -411,17 +273,6 @@ test "a household hears nothing of an installed order, until undoing the mark ma
   })
 }
 
-test "an email about an order that's past due doesn't give the day that has passed" {
-  play(() => {
-    var home = quiet_home_awaiting_paint()
-    home.promise("Paint", "2027-05-03")
-    home.wait_until("2027-03-23")
-    expect news_of(() => home.promise("Paint", none)) == [
-      "Paint: Sky blue is past due, and is expected any day now. That's in time for moving day.",
-    ]
-  })
-}
-
 test "a later order is announced on moving day, and not after" {
   play(() => {
     var home = quiet_home_awaiting_paint()
@@ -432,45 +283,7 @@ test "a later order is announced on moving day, and not after" {
   })
 }
 
-test "news of an order that's held up by the mail relay is sent only if it's still on its way" {
-  play(() => {
-    home = quiet_home_awaiting_paint()
-    set_peer("smtp", :down)
-    home.promise("Paint", "2027-05-03")
-    meanwhile = each("nothing", "installation", "cancellation", "moving day")
-    match meanwhile {
-      "installation" => home.install("Paint", "2027-03-01")
-      "cancellation" => home.cancel("Paint")
-      "moving day" => home.cora.send(home.moving_to("2027-03-01"))
-      else => {}
-    }
-
-    wait(24h)
-    since = checkpoint()
-    set_peer("smtp", :ok)
-    wait(1h)
-    told = since.outgoing_calls("MAIL ruth@example.com").count(mail => mail.contains("Sky blue"))
-    expect told == if meanwhile == "nothing" { 1 } else { 0 }
-  })
-}
-
 // ## A choice that stops fitting
-
-fn quiet_home_with_wool() -> Home {
-  home = quiet_home()
-  home.choose("Carpet", "Sage wool")
-  home
-}
-
-fn late_by(choice: Str, days: Str) -> Text {
-  "{choice} hasn't been ordered, and can no longer be ready in time. If it were ordered today, it would be {days} late."
-}
-
-const can_switch = "You can switch until it's ordered. These can still be ready in time:"
-const oatmeal_loop = "- Oatmeal loop (included, until March 5, 2027)"
-const quick_vinyl = "- Quick vinyl ($120.50, until April 20, 2027)"
-
-const nothing_fits = "You can switch until it's ordered, but no other option can be ready in time. Please call your counselor."
 
 fn wool_is_late(days: Str) -> List<Text> {
   [late_by("Carpet: Sage wool", days), can_switch, oatmeal_loop, quick_vinyl]
@@ -488,45 +301,6 @@ test "a household hears of a lead time just when it changes how late their choic
   })
 }
 
-test "the options to switch to come soonest first, with their prices in the village's currency" {
-  play(() => {
-    home = quiet_home_with_wool()
-    edit_village(it => Village { ..it, currency: "GBP" })
-    home.set_lead_time("Carpet", "Hand-tufted", 60)
-    expect news_of(() => home.set_lead_time("Carpet", "Sage wool", 70))[2..] == [
-      "- Hand-tufted (£2,500.00, until March 1, 2027)",
-      oatmeal_loop,
-      "- Quick vinyl (£120.50, until April 20, 2027)",
-    ]
-  })
-}
-
-test "Monday's email about a late choice offers just what still fits" {
-  play(() => {
-    home = quiet_home_with_wool()
-    home.set_lead_time("Carpet", "Sage wool", 70)
-    wait(24h * 6)
-    expect news_of(() => wait(24h))
-      == [late_by("Carpet: Sage wool", "17 days"), can_switch, quick_vinyl]
-  })
-}
-
-test "the email about a new date offers a switch from a late choice, or advises a call" {
-  play(() => {
-    home = quiet_home()
-    home.choose("Paint", "Sky blue")
-    carpet = "Carpet: Oatmeal loop hasn't been ordered, and can no longer be ready in time."
-    expect news_of(() => home.cora.send(home.moving_to("2027-03-10"))) == [
-      carpet,
-      late_by("Paint: Sky blue", "12 days"),
-      can_switch,
-      "- Warm white (included, until March 3, 2027)",
-    ]
-    expect news_of(() => home.cora.send(home.moving_to("2027-03-05")))
-      == [carpet, late_by("Paint: Sky blue", "17 days"), nothing_fits]
-  })
-}
-
 test "a later choice is announced on moving day, and not after" {
   play(() => {
     home = quiet_home_with_wool()
@@ -536,45 +310,6 @@ test "a later choice is announced on moving day, and not after" {
       == [late_by("Carpet: Sage wool", "70 days"), nothing_fits]
     wait(24h)
     expect news_of(() => home.set_lead_time("Carpet", "Sage wool", 71)).is_empty()
-  })
-}
-
-test "news of a choice that's held up by the mail relay is dropped if it no longer applies" {
-  play(() => {
-    home = quiet_home_with_wool()
-    set_peer("smtp", :down)
-    home.set_lead_time("Carpet", "Sage wool", 70)
-    meanwhile = each("nothing", "switch", "undo", "order", "moving day")
-    match meanwhile {
-      "switch" => home.choose("Carpet", "Oatmeal loop")
-      "undo" => home.ruth.send(Server.choices.withdraw(home.seen("Carpet")))
-      "order" => home.order("Carpet")
-      "moving day" => home.cora.send(home.moving_to("2027-03-01"))
-      else => {}
-    }
-
-    wait(if meanwhile == "moving day" { 24h } else { 1h })
-    since = checkpoint()
-    set_peer("smtp", :ok)
-    wait(1h)
-    mails = since.outgoing_calls("MAIL ruth@example.com")
-    expect mails.count(mail => mail.contains("can switch"))
-      == if meanwhile == "nothing" { 1 } else { 0 }
-    if meanwhile is "switch" | "undo" { expect mails.is_empty() }
-  })
-}
-
-test "news of a choice that's held up past an option's last day doesn't offer it" {
-  play(() => {
-    home = quiet_home_with_wool()
-    wait(24h * 4)  // It's now March 5.
-    set_peer("smtp", :down)
-    home.set_lead_time("Carpet", "Sage wool", 70)
-    wait(24h)
-    expect news_of(() => {
-      set_peer("smtp", :ok)
-      wait(1h)
-    }) == [late_by("Carpet: Sage wool", "15 days"), can_switch, quick_vinyl]
   })
 }
 
