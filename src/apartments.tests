@@ -1,8 +1,9 @@
 import test_tabs { BrowserTab, css }
 import server/scenarios { wait }
 import ./account { signed_in }
-import ./helpers { click_each, furnished_home }
+import ./helpers { Home, click_each, day, furnished_home }
 import ./main { play }
+import ./option { Option }
 
 with scenarios, test_tabs
 
@@ -39,6 +40,22 @@ test "a copy has its own deadlines, and none of the other household's choices or
       "If nothing is chosen, the standard, Oatmeal loop, applies on Mar 15. Once that's ordered, the other options close too.",
       "If nothing is chosen, the standard, Warm white, applies on May 3.",
     ]
+  })
+}
+
+test "a copy and its original don't follow each other's edits" {
+  play(() => {
+    willow = furnished_home()
+    details = Details { name: "Birch 3", residents: "Sam Lee" }
+    adding = Server.apartments.add(details, day("2027-05-10"), :copy_of(willow.id))
+    birch = Home { ..willow, id: willow.cora.send(adding) }
+    birch.add_person("ruth")
+
+    willow.set_lead_time("Carpet", "Sage wool", 70)
+    birch.edit_option("Paint", "Sky blue", it => Option { ..it, extra_cost: 200 })
+    wool = birch.offer("Carpet", "Sage wool")
+    expect wool.option.lead_days == 58 and wool.last_day == day("2027-03-13")
+    expect willow.offer("Paint", "Sky blue").option.extra_cost == 180
   })
 }
 

@@ -1,7 +1,9 @@
 import test_tabs { css }
 import server/scenarios { TestClient, anonymous, checkpoint, wait }
 import ./account { joined, mailed_code }
-import ./helpers { Home, add_apartment, empty_home, furnished_home, home_awaiting_paint }
+import ./helpers {
+  Home, add_apartment, click_each, empty_home, furnished_home, home_awaiting_paint,
+}
 import ./households
 import ./main { play }
 import ./option { Option }
@@ -85,6 +87,24 @@ test "a resident lands on their apartment, and a newcomer is told to wait" {
     home = empty_home()
     expect home.ruth.open_tab("/").address() == "/apartments/{home.id}"
     expect joined("mal").open_tab("/").has_text(css("main"), "Your apartment will appear here")
+  })
+}
+
+test "someone in two households picks between them, and her choice stays when she leaves one" {
+  play(() => {
+    willow = furnished_home()
+    birch = willow.another("Birch 3", "Sam Lee", "2027-03-31")
+    birch.add_person("ruth")
+    birch.add_category("Taps", [Option { name: "Chrome", lead_days: 5 }])
+    tab = willow.ruth.open_tab("/")
+    expect tab.texts(css("main li"))
+      == ["Birch 3 Sam Lee March 31, 2027", "Willow 12 Ruth Okafor April 30, 2027"]
+
+    click_each(tab, ["Birch 3", "Choose Chrome"])
+    birch.cora.send(Server.households.remove(birch.id, id_of(birch.cora, "ruth")))
+    expect willow.ruth.open_tab("/").address() == "/apartments/{willow.id}"
+    expect birch.counselors_tab("choices").texts(css(".explanation"))
+      == ["ruth chose Chrome on Mar 1. You can change your mind until it's ordered."]
   })
 }
 

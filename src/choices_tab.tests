@@ -63,6 +63,33 @@ test "an option slips away, and a screen that's left open sees the standard appl
   })
 }
 
+test "a standard applies from its own day, and is overdue the day after" {
+  play(() => {
+    var home = furnished_home()
+    home.wait_until("2027-03-05")
+    expect home.residents_tab().texts(css(".explanation"))[0]
+      == "The standard, Oatmeal loop, applies from today. Until it's ordered, you can still choose anything that's in reach."
+
+    home.wait_until("2027-03-06")
+    tab = home.residents_tab()
+    expect tab.texts(css(".category .badge"))[0] == "Standard, overdue"
+    tab.click("Timeline")
+    expect tab.texts(css(".line.selected"))[0] == "Oatmeal loop Standard, was due Mar 5"
+  })
+}
+
+test "a last day in another year is shown with its year" {
+  play(() => {
+    home = furnished_home()
+    home.cora.send(home.moving_to("2028-02-15"))
+    offers = home.residents_tab().texts(css(".offer"))
+    expect offers[0]
+      == "Standard Oatmeal loop Included · takes 56 days Last day Dec 21, in 295 days Choose"
+    expect offers[2]
+      == "Quick vinyl $120.50 extra · takes 10 days Last day Feb 5, 2028, in 341 days Choose"
+  })
+}
+
 test "a resident whose press is overtaken by the order is told so" {
   play(() => {
     home = furnished_home()

@@ -83,6 +83,20 @@ test "each bar of the timeline ends on its option's last day" with test_tabs {
   })
 }
 
+test "the timeline says when a choice has to be ordered, and then when it was due" with test_tabs {
+  play(() => {
+    var home = furnished_home()
+    home.choose("Carpet", "Sage wool")
+    for (today, line) in [
+      ("2027-03-02", "Sage wool Chosen, to order by Mar 3"),
+      ("2027-03-04", "Sage wool Chosen, was due Mar 3"),
+    ] {
+      home.wait_until(today)
+      expect home.residents_tab("timeline").texts(css(".line.selected"))[0] == line
+    }
+  })
+}
+
 test "the timeline's key says what a red bar means" with test_tabs {
   play(() => {
     home = home_awaiting_paint()

@@ -244,6 +244,10 @@ pub fn mail_count(since: Checkpoint, name: Str) -> Int {
   since.outgoing_calls("MAIL {name}@example.com").size
 }
 
+pub fn ruths_subjects(since: Checkpoint) -> List<Text> {
+  since.outgoing_calls("MAIL ruth@example.com").map(mail => mail.header("subject"))
+}
+
 pub fn ruths_last_mail(since: Checkpoint) -> List<Text> {
   body = last_as_reply(since.outgoing_calls("MAIL ruth@example.com")).body
   body.lines().filter(line => not line.is_blank()).map(line => Text(line))

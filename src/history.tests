@@ -1,8 +1,8 @@
 import calls { Edit }
 import test_tabs { BrowserTab, css }
-import server/scenarios { wait }
+import server/scenarios { checkpoint, wait }
 import ./choices
-import ./helpers { Home, furnished_home }
+import ./helpers { Home, furnished_home, quiet_home }
 import ./main { play }
 import ./option { Option }
 import ./orders
@@ -71,6 +71,22 @@ test "marking the standard that's already marked adds no entry" {
     home.make_free("Carpet", "Quick vinyl")
     for _ in 0..2 { home.make_standard("Carpet", "Quick vinyl") }
     expect home.actions() == ["made Quick vinyl the standard for Carpet"]
+  })
+}
+
+test "a change with nothing to change is refused, and adds no entry and sends no email" {
+  play(() => {
+    (home, since) = (quiet_home(), checkpoint())
+    expect home.cora.send(home.moving_to("2027-04-30")) fails e
+      and e.message == "That's already the moving date."
+    expect home.cancel("Paint") fails e and e.message == "There's no order to cancel."
+    for person in [copy home.ruth, copy home.cora] {
+      expect person.send(Server.choices.withdraw(home.seen("Paint"))) fails e
+        and e.message == "Nothing has been chosen."
+    }
+
+    wait(2h)
+    expect home.actions() == [] and since.outgoing_calls("MAIL").is_empty()
   })
 }
 

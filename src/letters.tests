@@ -5,7 +5,7 @@ import ./choices
 import ./decisions { Decision }
 import ./helpers {
   Home, edit_village, empty_home, furnished_home, mail_count, news_of, quiet_home,
-  quiet_home_awaiting_paint, quiet_home_with_wool, ruths_last_mail,
+  quiet_home_awaiting_paint, quiet_home_with_wool, ruths_last_mail, ruths_subjects,
 }
 import ./main { play }
 import ./village { Village }
@@ -25,6 +25,28 @@ pub const oatmeal_loop = "- Oatmeal loop (included, until March 5, 2027)"
 pub const quick_vinyl = "- Quick vinyl ($120.50, until April 20, 2027)"
 
 pub const nothing_fits = "You can switch until it's ordered, but no other option can be ready in time. Please call your counselor."
+
+test "each kind of email has its own subject" {
+  play(() => {
+    (home, since) = (quiet_home(), checkpoint())
+    home.cora.send(home.moving_to("2027-04-29"))
+    wait(1m)
+    home.set_lead_time("Paint", "Warm white", 50)
+    wait(1m)
+    home.choose("Carpet", "Sage wool")
+    home.set_lead_time("Carpet", "Sage wool", 70)
+    wait(1m)
+    home.order("Carpet")
+    wait(24h * 7 + 12h)  // It's now late on Monday, March 8.
+    expect ruths_subjects(since) == [
+      "A new moving date for Willow 12",
+      "Please check your choices for Willow 12",
+      "News of a choice for Willow 12",
+      "News of an order for Willow 12",
+      "Coming up for Willow 12",
+    ]
+  })
+}
 
 // ## Monday's reminder, and a new date
 

@@ -133,6 +133,19 @@ test "an old screen can't choose for a category that has become another" {
   })
 }
 
+test "an old screen is told that its option, or its category, has been removed" {
+  play(() => {
+    home = furnished_home()
+    (wool, blue) = (home.choosing("Carpet", "Sage wool"), home.choosing("Paint", "Sky blue"))
+    wool_id = home.offer("Carpet", "Sage wool").id
+    home.cora.send(Server.catalog.remove_option(home.seen("Carpet"), wool_id))
+    home.cora.send(Server.catalog.remove_category(home.seen("Paint")))
+    expect home.ruth.send(wool) fails e and e.message == "That option is no longer offered."
+    expect home.ruth.send(blue) fails e and e.message == "That category has been removed."
+    expect home.residents_tab().texts(css(".category .badge")) == ["Still to choose"]
+  })
+}
+
 // The ways in which an option can run out of time.
 type Setback = earlier_move | slower_supplier | time_passing
 

@@ -1,6 +1,7 @@
 import test_tabs { css }
 import server/scenarios
 import ./account { signed_in }
+import ./helpers { edit_village, furnished_home }
 import ./main { play }
 import ./people { invited }
 
@@ -49,5 +50,16 @@ test "only an admin changes the settings, and only to a real time zone" {
     moving = Server.village.update(Edit.of(Village {}, Village { time_zone: "Mars/Olympus" }))
     expect signed_in("admin").send(moving) fails e
       and e.message == "Choose a time zone from the list."
+  })
+}
+
+test "a resident is given the village's phone number once it has one, and a counselor isn't"
+    with test_tabs {
+  play(() => {
+    home = furnished_home()
+    expect not home.residents_tab().screen().contains("Questions?")
+    edit_village(it => Village { ..it, phone: "555 0100" })
+    expect home.residents_tab().is_visible("Questions? Call your move-in counselor on 555 0100.")
+    expect not home.counselors_tab("choices").screen().contains("555 0100")
   })
 }
