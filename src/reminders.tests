@@ -1,11 +1,11 @@
 // Who is emailed, and when. letters.tests has what the emails say.
 import calls
-import server/scenarios { checkpoint, kill, start, wait }
+import server/scenarios { checkpoint, kill, start, wait, write_file }
 import ./account { joined }
 import ./choices
 import ./helpers {
   furnished_home, mail_count, news_of, quiet_home, quiet_home_awaiting_paint, quiet_home_with_wool,
-  ruths_last_mail, set_time_zone,
+  ruths_last_mail, ruths_subjects, set_time_zone,
 }
 import ./households
 import ./letters { can_switch, late_by, nothing_fits, oatmeal_loop, quick_vinyl, too_late }
@@ -369,5 +369,28 @@ test "placing or canceling a late order is announced on moving day, and not afte
       for category in ["Paint", "Carpet"] { home.order(category) }
       home.cancel("Carpet")
     }).is_empty()
+  })
+}
+
+// ## Emails that an earlier release left waiting
+
+// It saved these files with the relay down, and with one email of each kind waiting for Ruth.
+const saved_files = embed "../test/emails_waiting/"
+
+test "each kind of email that an earlier release left waiting is sent" {
+  play(() => {
+    kill()
+    for (name, bytes) in saved_files { write_file("data/{name}", bytes) }
+    wait(3h)
+    since = checkpoint()
+    start([])
+    wait(1h)
+    expect ruths_subjects(since).sorted() == [
+      "A new moving date for Willow 12",
+      "Coming up for Willow 12",
+      "News of a choice for Willow 12",
+      "News of an order for Willow 12",
+      "Please check your choices for Willow 12",
+    ]
   })
 }
