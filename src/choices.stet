@@ -5,12 +5,13 @@ import server/backend { Tx, User }
 import ./access { Pass }
 import ./calendar { Countdown }
 import ./category { Category, Choice }
+import ./daily_limit
 import ./decisions { Standing }
 import ./expected
 import ./history
 import ./reminders
 import ./rules
-import ./state { Event, State, Tally }
+import ./state { Event, State }
 
 export mutation choose(
   user: User,
@@ -42,7 +43,7 @@ export mutation choose(
 
   prove seen.value.terms.any(it => it.option_id == option_id and it.is_in_reach)
   if saved.choice != earlier_choice {
-    add_to_tally(edit db, user, pass, tx.now, 1)
+    daily_limit.add_to_tally(edit db, user, pass, tx.now, 1)
     history.record(edit db, edit tx, pass, "chose {saved.selection_in_words()}")
   }
 }
@@ -68,7 +69,7 @@ export mutation withdraw(user: User, edit db: State, edit tx: Tx, seen: Seen<Sta
     }
   })
 
-  add_to_tally(edit db, user, pass, tx.now, 1)
+  daily_limit.add_to_tally(edit db, user, pass, tx.now, 1)
   history.record(edit db, edit tx, pass, "undid the choice for {saved.name}")
   if access.is_counselor(user) {
     reminders.announce_standard(db, edit tx, pass, seen.value.category_id)
@@ -143,7 +144,7 @@ export mutation take_standards(
 
   claim if succeeds and result.size == 0 { identical(db.history, old db.history) }
   claim if succeeds {
-    is_tallied(old db, db, user, apartment_id, tx.now, result.size)
+    daily_limit.is_tallied(old db, db, user, apartment_id, tx.now, result.size)
   }
 
   pass = access.pass(db, user, apartment_id)
@@ -171,7 +172,7 @@ export mutation take_standards(
   }
 
   choose_standards(edit db, edit tx, pass, ids, countdown)
-  add_to_tally(edit db, user, pass, tx.now, ids.size)
+  daily_limit.add_to_tally(edit db, user, pass, tx.now, ids.size)
   ids
 }
 
@@ -290,52 +291,4 @@ spec fn only_entries_added(
         and added.user_id == user_id
         and added.at == now)
   }
-}
-
-const most_per_day = 100
-
-// Counts a resident's choices or undo, or refuses them all if today's limit hasn't room for them.
-fn add_to_tally(edit db: State, user: User, pass: Pass, now: Moment, added: Size) {
-  claim succeeds
-    == (added == 0 or expected.has_choices_left(old db, user, pass.apartment_id(), now, added))
-  claim if succeeds {
-    is_tallied(old db, db, user, pass.apartment_id(), now, added)
-  }
-
-  if added == 0 or access.is_counselor(user) { return }
-
-  count = match db.tallies.get(pass.key(user.id)) {
-    some(tally) if db.village.date_at(tally.latest) == db.village.date_at(now) => tally.count
-    else => 0
-  }
-
-  if count >= most_per_day {
-    fail calls.invalid(
-      "You've made {most_per_day} changes today, which is the most for one day. Please call your counselor."
-    )
-  }
-
-  if count + added > most_per_day {
-    fail calls.invalid(
-      "That would be over {most_per_day} changes today, which is the most for one day. Please call your counselor."
-    )
-  }
-
-  db.tallies.put(pass.key(user.id), Tally { latest: now, count: count + added })
-}
-
-spec fn is_tallied(
-  earlier: State,
-  later: State,
-  user: User,
-  apartment_id: Text,
-  now: Moment,
-  added: Int,
-) -> Bool {
-  if added == 0 or access.is_counselor(user) { return identical(later.tallies, earlier.tallies) }
-  later.tallies.differs_only_at(earlier.tallies, (apartment_id, user.id))
-    and later.tallies.row((apartment_id, user.id)) is some(tally)
-    and tally.latest == now
-    and tally.count == expected.made_today(earlier, user, apartment_id, now) + added
-    and tally.count <= 100
 }
