@@ -7,7 +7,6 @@ import smtp
 import time
 import server/backend { Tx }
 import server/jobs
-import server/mail
 import server/members { Members }
 import ./access { Pass }
 import ./calendar
@@ -110,12 +109,5 @@ fn send(to: Str, letter: Letter, apartment_id: Str) {
   address = smtp.Address.parse_international(to) else fail jobs.give_up(error.other("bad address"))
   mailer = mail_settings.mailer()
   link: Href = "{mail_settings.site_url()}/apartments/{apartment_id}"
-  message = smtp.Mail {
-    sender: smtp.Mailbox { name: "", address: mailer.sender },
-    to: [smtp.Mailbox { name: "", address }],
-    subject: letter.subject,
-    text: "{letter.text}\n\nSee your choices at {link}\n",
-  }
-
-  with mail.Transport = mailer.relay { jobs.require_sent(mail.try_send("", message)) }
+  mailer.send(address, letter.subject, "{letter.text}\n\nSee your choices at {link}\n")
 }
