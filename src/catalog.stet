@@ -6,6 +6,7 @@ import ./category { Category, CategoryName }
 import ./decisions { Standing }
 import ./expected
 import ./history
+import ./old_screens
 import ./option { Option }
 import ./reminders
 import ./state { State }
@@ -111,7 +112,7 @@ export mutation make_standard(
   }
 
   pass = access.counselor_pass(db, counselor, seen.value.apartment_id)
-  saved = decisions.change(edit db, pass, tx.now, seen, (category, countdown) => {
+  (_, saved) = old_screens.edit_if_unchanged(edit db, pass, tx.now, seen, (category, countdown) => {
     category.make_standard(option_id, countdown)
   })
 
@@ -134,7 +135,13 @@ export mutation remove_option(
   }
 
   pass = access.counselor_pass(db, counselor, seen.value.apartment_id)
-  decisions.change(edit db, pass, now, seen, (category, _) => category.remove_option(option_id))
+  old_screens.edit_if_unchanged(
+    edit db,
+    pass,
+    now,
+    seen,
+    (category, _) => category.remove_option(option_id),
+  )
 }
 
 export mutation remove_category(counselor: Staff, edit db: State, now: Now, seen: Seen<Standing>) {

@@ -7,6 +7,7 @@ import ./daily_limit
 import ./decisions { Standing }
 import ./expected
 import ./history
+import ./old_screens
 import ./reminders
 import ./state { State }
 
@@ -35,13 +36,16 @@ export mutation choose(
   }
 
   pass = access.pass(db, user, seen.value.apartment_id)
-  earlier_choice = pass.category(db, seen.value.category_id).choice
-  saved = decisions.change(edit db, pass, tx.now, seen, (category, countdown) => {
-    category.choose(option_id, tx.user_id, countdown)
-  })
+  (was, saved) = old_screens.edit_if_unchanged(
+    edit db,
+    pass,
+    tx.now,
+    seen,
+    (category, countdown) => { category.choose(option_id, tx.user_id, countdown) },
+  )
 
   prove seen.value.terms.any(it => it.option_id == option_id and it.is_in_reach)
-  if saved.choice != earlier_choice {
+  if saved.choice != was.choice {
     daily_limit.add_to_tally(edit db, user, pass, tx.now, 1)
     history.record(edit db, edit tx, pass, "chose {saved.selection_in_words()}")
   }
@@ -61,7 +65,7 @@ export mutation withdraw(user: User, edit db: State, edit tx: Tx, seen: Seen<Sta
   }
 
   pass = access.pass(db, user, seen.value.apartment_id)
-  saved = decisions.change(edit db, pass, tx.now, seen, (category, countdown) => {
+  (_, saved) = old_screens.edit_if_unchanged(edit db, pass, tx.now, seen, (category, countdown) => {
     category.withdraw_choice()
     if not (countdown.has_time_for(category.standard().lead_days) or access.is_counselor(user)) {
       fail calls.invalid("It's too late to go back to the standard. Please talk to your counselor.")

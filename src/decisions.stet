@@ -1,5 +1,4 @@
 // A category as the page shows it, with its dates worked out.
-import calls { CallError, Seen }
 import time { Date }
 import ./access { Pass }
 import ./account
@@ -147,22 +146,4 @@ pub fn Standing.new(
       is_in_reach: countdown.has_time_for(option.lead_days),
     }),
   }
-}
-
-// Edits a category, unless it has changed since the person saw it. The edit is tried first, since
-// its own refusal says more about what happened.
-pub fn change(
-  edit db: State,
-  pass: Pass,
-  now: Moment,
-  seen: Seen<Standing>,
-  make_edit: fn(edit Category, Countdown) fails CallError,
-) -> ignorable Category {
-  id = seen.value.category_id
-  (saved, countdown) = (pass.category(db, id), pass.countdown(db, now))
-  var edited = copy saved
-  make_edit(edit edited, countdown)
-  seen.check_unchanged(Standing(pass, id, saved, countdown))
-  db.put_category(pass.key(id), edited)
-  edited
 }

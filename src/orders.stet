@@ -8,6 +8,7 @@ import ./calendar { in_words }
 import ./decisions { Decision, Standing }
 import ./expected
 import ./history
+import ./old_screens
 import ./reminders
 import ./state { State }
 
@@ -153,7 +154,7 @@ export mutation place(
   }
 
   pass = access.counselor_pass(db, counselor, seen.value.apartment_id)
-  saved = decisions.change(edit db, pass, tx.now, seen, (category, countdown) => {
+  (_, saved) = old_screens.edit_if_unchanged(edit db, pass, tx.now, seen, (category, countdown) => {
     category.order(day, countdown)
   })
 
@@ -172,8 +173,10 @@ export mutation cancel(counselor: Staff, edit db: State, edit tx: Tx, seen: Seen
   }
 
   pass = access.counselor_pass(db, counselor, seen.value.apartment_id)
-  saved =
-    decisions.change(edit db, pass, tx.now, seen, (category, _) => { category.cancel_order() })
+  (_, saved) = old_screens.edit_if_unchanged(edit db, pass, tx.now, seen, (category, _) => {
+    category.cancel_order()
+  })
+
   history.record(edit db, edit tx, pass, "canceled the order of {saved.selection_in_words()}")
   reminders.announce_standard(db, edit tx, pass, seen.value.category_id)
   reminders.announce_if_late(db, edit tx, pass, seen.value.category_id)
@@ -200,7 +203,7 @@ export mutation promise(
   }
 
   pass = access.counselor_pass(db, counselor, seen.value.apartment_id)
-  saved = decisions.change(edit db, pass, tx.now, seen, (category, countdown) => {
+  (_, saved) = old_screens.edit_if_unchanged(edit db, pass, tx.now, seen, (category, countdown) => {
     category.promise(day, countdown.today)
   })
 
@@ -233,7 +236,7 @@ export mutation install(
   }
 
   pass = access.counselor_pass(db, counselor, seen.value.apartment_id)
-  saved = decisions.change(edit db, pass, tx.now, seen, (category, countdown) => {
+  (_, saved) = old_screens.edit_if_unchanged(edit db, pass, tx.now, seen, (category, countdown) => {
     category.install(day, countdown.today)
   })
 
@@ -258,8 +261,10 @@ export mutation undo_installation(
   }
 
   pass = access.counselor_pass(db, counselor, seen.value.apartment_id)
-  saved =
-    decisions.change(edit db, pass, tx.now, seen, (category, _) => { category.undo_installation() })
+  (_, saved) = old_screens.edit_if_unchanged(edit db, pass, tx.now, seen, (category, _) => {
+    category.undo_installation()
+  })
+
   day = seen.value.installed_on else panic("the screen was up to date")
   action = "undid the mark that {saved.selection_in_words()} was installed on {in_words(day)}"
   history.record(edit db, edit tx, pass, action)
