@@ -37,6 +37,8 @@ pub fn Countdown.days_left(self) -> Int {
   time.days_between(@today, @moving_day)
 }
 
+pub fn Countdown.is_over(self) -> Bool { @days_left() < 0 }
+
 pub fn Countdown.has_time_for(self, lead_days: LeadDays) -> Bool {
   // The rules and the mutations both call this, so they'd agree on a mistake in it.
   claim result == (@today.day_number() + lead_days <= @moving_day.day_number())

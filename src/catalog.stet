@@ -23,8 +23,9 @@ export mutation add_category(
 ) -> Text {
   pass = access.counselor_pass(db, counselor, apartment_id)
   (id, standard_id) = (tx.new_id(), tx.new_id())
-  db.add_category(pass.key(id), Category(category_name, standard_id, standard))
-  reminders.announce_standard(db, edit tx, pass, id)
+  category = Category(category_name, standard_id, standard)
+  db.add_category(pass.key(id), category)
+  reminders.announce_change(db, edit tx, pass, id, none, category)
   id
 }
 
@@ -77,20 +78,16 @@ export mutation edit_option(
   change: Edit<Option>,
 ) -> Option {
   pass = access.counselor_pass(db, counselor, apartment_id)
-  var category = pass.category(db, category_id)
-  saved = category.option(option_id)
+  was = pass.category(db, category_id)
+  saved = was.option(option_id)
   edited = change.over(saved)
-  days_late = category.days_late(pass.countdown(db, tx.now))
+  var category = copy was
   category.put_option(option_id, edited)
   db.put_category(pass.key(category_id), category)
   if edited.lead_days != saved.lead_days {
     days = "from {saved.lead_days} to {edited.lead_days}"
     history.record(edit db, edit tx, pass, "changed the days that {edited.name} takes {days}")
-    reminders.announce_lateness(db, edit tx, pass, category_id, days_late)
-  }
-
-  if option_id == category.standard_id and edited.lead_days > saved.lead_days {
-    reminders.announce_standard(db, edit tx, pass, category_id)
+    reminders.announce_change(db, edit tx, pass, category_id, was, category)
   }
 
   edited
@@ -112,14 +109,14 @@ export mutation make_standard(
   }
 
   pass = access.counselor_pass(db, counselor, seen.value.apartment_id)
-  (_, saved) = old_screens.edit_if_unchanged(edit db, pass, tx.now, seen, (category, countdown) => {
+  (was, saved) = old_screens.guarded_edit(edit db, pass, tx.now, seen, (category, countdown) => {
     category.make_standard(option_id, countdown)
   })
 
   if option_id != seen.value.standard_id {
     action = "made {saved.standard().name} the standard for {saved.name}"
     history.record(edit db, edit tx, pass, action)
-    reminders.announce_standard(db, edit tx, pass, seen.value.category_id)
+    reminders.announce_change(db, edit tx, pass, seen.value.category_id, was, saved)
   }
 }
 
@@ -135,13 +132,9 @@ export mutation remove_option(
   }
 
   pass = access.counselor_pass(db, counselor, seen.value.apartment_id)
-  old_screens.edit_if_unchanged(
-    edit db,
-    pass,
-    now,
-    seen,
-    (category, _) => category.remove_option(option_id),
-  )
+  old_screens.guarded_edit(edit db, pass, now, seen, (category, _) => {
+    category.remove_option(option_id)
+  })
 }
 
 export mutation remove_category(counselor: Staff, edit db: State, now: Now, seen: Seen<Standing>) {

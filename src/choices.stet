@@ -36,13 +36,9 @@ export mutation choose(
   }
 
   pass = access.pass(db, user, seen.value.apartment_id)
-  (was, saved) = old_screens.edit_if_unchanged(
-    edit db,
-    pass,
-    tx.now,
-    seen,
-    (category, countdown) => { category.choose(option_id, tx.user_id, countdown) },
-  )
+  (was, saved) = old_screens.guarded_edit(edit db, pass, tx.now, seen, (category, countdown) => {
+    category.choose(option_id, tx.user_id, countdown)
+  })
 
   prove seen.value.terms.any(it => it.option_id == option_id and it.is_in_reach)
   if saved.choice != was.choice {
@@ -65,7 +61,7 @@ export mutation withdraw(user: User, edit db: State, edit tx: Tx, seen: Seen<Sta
   }
 
   pass = access.pass(db, user, seen.value.apartment_id)
-  (_, saved) = old_screens.edit_if_unchanged(edit db, pass, tx.now, seen, (category, countdown) => {
+  (was, saved) = old_screens.guarded_edit(edit db, pass, tx.now, seen, (category, countdown) => {
     category.withdraw_choice()
     if not (countdown.has_time_for(category.standard().lead_days) or access.is_counselor(user)) {
       fail calls.invalid("It's too late to go back to the standard. Please talk to your counselor.")
@@ -75,6 +71,6 @@ export mutation withdraw(user: User, edit db: State, edit tx: Tx, seen: Seen<Sta
   daily_limit.add_to_tally(edit db, user, pass, tx.now, 1)
   history.record(edit db, edit tx, pass, "undid the choice for {saved.name}")
   if access.is_counselor(user) {
-    reminders.announce_standard(db, edit tx, pass, seen.value.category_id)
+    reminders.announce_change(db, edit tx, pass, seen.value.category_id, was, saved)
   }
 }

@@ -4,7 +4,6 @@ import locale
 import messages { Intl }
 import time { Date }
 import ./calendar { Countdown, in_words }
-import ./category { Stage }
 import ./deadlines { Deadline }
 import ./decisions { Decision, Offer }
 import ./option { Option }
@@ -24,56 +23,68 @@ pub data Letter { subject: Text, text: Text }
 // Two weeks' notice puts each deadline in two weekly emails.
 const days_ahead = 14
 
-// Returns none if there's nothing to tell them.
-pub fn write(plan: Plan, occasion: Occasion) -> Letter? {
-  (subject, news) = match occasion {
-    :weekly => ("Coming up for {plan.details.name}", whole_apartment(plan))
-    :new_date => ("A new moving date for {plan.details.name}", whole_apartment(plan))
-    :changed_standard(id) =>
-      ("Please check your choices for {plan.details.name}", one_standard(plan, id))
-    :changed_order(id) => ("News of an order for {plan.details.name}", one_order(plan, id))
-    :changed_choice(id, option_id) =>
-      ("News of a choice for {plan.details.name}", one_choice(plan, id, option_id))
-  }
+// A day that has passed counts as near.
+pub fn is_near(day: Date, today: Date) -> Bool { time.days_between(today, day) <= days_ahead }
 
+// Returns none if there's nothing to tell them. A new date is always told, but once moving day is
+// over nothing else is news.
+pub fn write(plan: Plan, occasion: Occasion) -> Letter? {
+  countdown = Countdown { today: plan.today, moving_day: plan.moving_day }
+  news = if countdown.is_over() { [] } else { news_for(plan, occasion) }
   if news.is_empty() and occasion is not :new_date { return none }
+
   paragraphs = ["Moving day is {in_words(plan.moving_day)}."] + news
-  Letter { subject, text: paragraphs.join("\n\n") }
+  Letter { subject: "{headline(occasion)} for {plan.details.name}", text: paragraphs.join("\n\n") }
+}
+
+table headline(occasion: Occasion) -> Str {
+  :weekly               => "Coming up"
+  :new_date             => "A new moving date"
+  :changed_standard(_)  => "Please check your choices"
+  :changed_order(_)     => "News of an order"
+  :changed_choice(_, _) => "News of a choice"
+}
+
+fn news_for(plan: Plan, occasion: Occasion) -> List<Text> {
+  match occasion {
+    :weekly | :new_date => whole_apartment(plan)
+    :changed_standard(id) => one_category(plan, id, it => standard_news(it, plan.today))
+    :changed_order(id) => one_category(plan, id, order_news)
+    :changed_choice(id, option_id) =>
+      one_category(plan, id, it => choice_news(it, option_id, plan.currency))
+  }
 }
 
 fn whole_apartment(plan: Plan) -> List<Text> {
-  near = plan.deadlines.filter(
-    it => it.kind is not :last_day_to_switch and time.days_between(plan.today, it.day) <= days_ahead
-  )
-  late = plan.decisions.filter(it => it.standing.is_late and plan.today <= plan.moving_day)
+  near =
+    plan.deadlines.filter(it => it.kind is not :last_day_to_switch and is_near(it.day, plan.today))
+  late = plan.decisions.filter(it => it.standing.is_late)
   late.map(it => late_news(it, plan.currency)) + near.map(deadline_line)
 }
 
-// Whether a household should hear at once about a standard that applies on this day.
-pub fn is_pressing(stage: Stage, applies_on: Date, countdown: Countdown) -> Bool {
-  (stage is :open | :defaulted)
-    and time.days_between(countdown.today, applies_on) <= days_ahead
-    and countdown.days_left() >= 0
+// There's no news if the category has gone, or if what happened to it no longer applies.
+fn one_category(plan: Plan, id: Str, describe: fn(Decision) -> Text?) -> List<Text> {
+  decision = plan.decisions.first_where(it => it.id == id) else return []
+  [describe(decision) else return []]
 }
 
-fn one_standard(plan: Plan, category_id: Str) -> List<Text> {
-  Decision { name, standing, standard, .. } =
-    plan.decisions.first_where(it => it.id == category_id) else return []
-  countdown = Countdown { today: plan.today, moving_day: plan.moving_day }
-  if not is_pressing(standing.stage, standard.last_day, countdown) { return [] }
+fn standard_news(decision: Decision, today: Date) -> Text? {
+  Decision { name, standing, standard, .. } = decision
+  if not ((standing.stage is :open | :defaulted) and is_near(standard.last_day, today)) {
+    return none
+  }
 
   option = standard.option.name
   if standing.is_late {
-    ["{name}: nothing has been chosen, and the standard, {option}, can't be ready in time."]
+    "{name}: nothing has been chosen, and the standard, {option}, can't be ready in time."
   } else {
-    [standard_line(name, option, standard.last_day)]
+    standard_line(name, option, standard.last_day)
   }
 }
 
-fn one_order(plan: Plan, category_id: Str) -> List<Text> {
-  Decision { name, standing, selected, ready_day, is_past_due, .. } =
-    plan.decisions.first_where(it => it.id == category_id) else return []
-  if standing.stage is not :ordered or plan.today > plan.moving_day { return [] }
+fn order_news(decision: Decision) -> Text? {
+  Decision { name, standing, selected, ready_day, is_past_due, .. } = decision
+  if standing.stage is not :ordered { return none }
 
   news = if is_past_due {
     "is past due, and is expected any day now"
@@ -87,18 +98,14 @@ fn one_order(plan: Plan, category_id: Str) -> List<Text> {
     "in time for"
   }
 
-  ["{name}: {selected.option.name} {news}. That's {verdict} moving day."]
+  "{name}: {selected.option.name} {news}. That's {verdict} moving day."
 }
 
-fn one_choice(plan: Plan, category_id: Str, option_id: Str) -> List<Text> {
-  decision = plan.decisions.first_where(it => it.id == category_id) else return []
+fn choice_news(decision: Decision, option_id: Str, currency: Str) -> Text? {
   Decision { name, standing, selected, .. } = decision
-  if standing.stage is not :chosen or selected.id != option_id or plan.today > plan.moving_day {
-    return []
-  }
-
-  if standing.is_late { return [late_news(decision, plan.currency)] }
-  ["{name}: {selected.option.name} is in time again for moving day."]
+  if standing.stage is not :chosen or selected.id != option_id { return none }
+  if standing.is_late { return late_news(decision, currency) }
+  "{name}: {selected.option.name} is in time again for moving day."
 }
 
 fn standard_line(category: Str, option: Str, day: Date) -> Text {

@@ -97,5 +97,5 @@ export mutation change(counselor: Staff, edit db: State, edit tx: Tx, seen: Seen
   db.put_apartment(apartment_id, Apartment { ..pass.apartment(db), moving_day: new_day })
   dates = "from {calendar.in_words(old_day)} to {calendar.in_words(new_day)}"
   history.record(edit db, edit tx, pass, "changed moving day {dates}")
-  reminders.announce(db, edit tx, pass, :new_date)
+  reminders.announce_new_date(db, edit tx, pass)
 }

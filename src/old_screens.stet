@@ -8,7 +8,7 @@ import ./state { State }
 
 // Edits a category, unless it has changed since the person saw it. The edit is tried first, since
 // its own refusal says more about what happened. Returns the category before the edit and after.
-pub fn edit_if_unchanged(
+pub fn guarded_edit(
   edit db: State,
   pass: Pass,
   now: Moment,

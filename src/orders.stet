@@ -154,12 +154,12 @@ export mutation place(
   }
 
   pass = access.counselor_pass(db, counselor, seen.value.apartment_id)
-  (_, saved) = old_screens.edit_if_unchanged(edit db, pass, tx.now, seen, (category, countdown) => {
+  (was, saved) = old_screens.guarded_edit(edit db, pass, tx.now, seen, (category, countdown) => {
     category.order(day, countdown)
   })
 
   history.record(edit db, edit tx, pass, "ordered {saved.selection_in_words()} on {in_words(day)}")
-  reminders.announce_if_late(db, edit tx, pass, seen.value.category_id)
+  reminders.announce_change(db, edit tx, pass, seen.value.category_id, was, saved)
 }
 
 export mutation cancel(counselor: Staff, edit db: State, edit tx: Tx, seen: Seen<Standing>) {
@@ -173,13 +173,12 @@ export mutation cancel(counselor: Staff, edit db: State, edit tx: Tx, seen: Seen
   }
 
   pass = access.counselor_pass(db, counselor, seen.value.apartment_id)
-  (_, saved) = old_screens.edit_if_unchanged(edit db, pass, tx.now, seen, (category, _) => {
+  (was, saved) = old_screens.guarded_edit(edit db, pass, tx.now, seen, (category, _) => {
     category.cancel_order()
   })
 
   history.record(edit db, edit tx, pass, "canceled the order of {saved.selection_in_words()}")
-  reminders.announce_standard(db, edit tx, pass, seen.value.category_id)
-  reminders.announce_if_late(db, edit tx, pass, seen.value.category_id)
+  reminders.announce_change(db, edit tx, pass, seen.value.category_id, was, saved)
 }
 
 // Sets the day that the supplier has promised, or clears it if there's none.
@@ -203,7 +202,7 @@ export mutation promise(
   }
 
   pass = access.counselor_pass(db, counselor, seen.value.apartment_id)
-  (_, saved) = old_screens.edit_if_unchanged(edit db, pass, tx.now, seen, (category, countdown) => {
+  (was, saved) = old_screens.guarded_edit(edit db, pass, tx.now, seen, (category, countdown) => {
     category.promise(day, countdown.today)
   })
 
@@ -216,7 +215,7 @@ export mutation promise(
   }
 
   history.record(edit db, edit tx, pass, action)
-  reminders.announce_lateness(db, edit tx, pass, seen.value.category_id, seen.value.days_late)
+  reminders.announce_change(db, edit tx, pass, seen.value.category_id, was, saved)
 }
 
 export mutation install(
@@ -236,7 +235,7 @@ export mutation install(
   }
 
   pass = access.counselor_pass(db, counselor, seen.value.apartment_id)
-  (_, saved) = old_screens.edit_if_unchanged(edit db, pass, tx.now, seen, (category, countdown) => {
+  (_, saved) = old_screens.guarded_edit(edit db, pass, tx.now, seen, (category, countdown) => {
     category.install(day, countdown.today)
   })
 
@@ -261,12 +260,12 @@ export mutation undo_installation(
   }
 
   pass = access.counselor_pass(db, counselor, seen.value.apartment_id)
-  (_, saved) = old_screens.edit_if_unchanged(edit db, pass, tx.now, seen, (category, _) => {
+  (was, saved) = old_screens.guarded_edit(edit db, pass, tx.now, seen, (category, _) => {
     category.undo_installation()
   })
 
   day = seen.value.installed_on else panic("the screen was up to date")
   action = "undid the mark that {saved.selection_in_words()} was installed on {in_words(day)}"
   history.record(edit db, edit tx, pass, action)
-  reminders.announce_lateness(db, edit tx, pass, seen.value.category_id, seen.value.days_late)
+  reminders.announce_change(db, edit tx, pass, seen.value.category_id, was, saved)
 }

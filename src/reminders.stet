@@ -9,7 +9,8 @@ import server/backend { Tx }
 import server/jobs
 import server/members { Members }
 import ./access { Pass }
-import ./calendar
+import ./calendar { Countdown }
+import ./category { Category }
 import ./letters { Letter, Occasion }
 import ./mail_settings
 import ./plans { Plan }
@@ -32,44 +33,62 @@ pub fn add_jobs(edit router: backend.Router) {
   router.background(() => Reminders {}.run_calls(database, :one_peer, job => deliver(job.value)))
 }
 
-pub fn announce(db: State, edit tx: Tx, pass: Pass, occasion: Occasion) {
+pub fn is_queued_for(tx: Tx, user_id: Str) -> Bool { Reminders {}.count_for(tx, user_id) > 0 }
+
+fn queue(db: State, edit tx: Tx, pass: Pass, occasion: Occasion) {
   apartment_id = pass.apartment_id()
   for user_id in pass.household(db) {
     Reminders {}.add(edit tx, user_id, Reminder { apartment_id, user_id, occasion })
   }
 }
 
-pub fn is_queued_for(tx: Tx, user_id: Str) -> Bool { Reminders {}.count_for(tx, user_id) > 0 }
+pub fn announce_new_date(db: State, edit tx: Tx, pass: Pass) { queue(db, edit tx, pass, :new_date) }
 
-// Call this after saving a counselor's change that may have brought a standard's day forward.
-pub fn announce_standard(db: State, edit tx: Tx, pass: Pass, category_id: Str) {
-  (category, countdown) = (pass.category(db, category_id), pass.countdown(db, tx.now))
-  applies_on = calendar.last_day(category.standard().lead_days, countdown.moving_day)
-  if letters.is_pressing(category.stage(countdown), applies_on, countdown) {
-    announce(db, edit tx, pass, :changed_standard(category_id))
-  }
-}
-
-// Call this after saving a change that may have altered how late a choice or an order is.
-pub fn announce_lateness(
+// Call this with a category as it was and as it's saved, after a counselor has done anything to it
+// but choose. It works out whether that's news. `was` is none for a new category.
+pub fn announce_change(
   db: State,
   edit tx: Tx,
   pass: Pass,
   category_id: Str,
-  days_late_before: Int,
+  was: Category?,
+  saved: Category,
 ) {
-  (category, countdown) = (pass.category(db, category_id), pass.countdown(db, tx.now))
-  if category.days_late(countdown) == days_late_before or countdown.days_left() < 0 { return }
-  match category.stage(countdown) {
-    :chosen => announce(db, edit tx, pass, :changed_choice(category_id, category.selected_id()))
-    :ordered => announce(db, edit tx, pass, :changed_order(category_id))
-    :open | :defaulted | :installed => {}
+  countdown = pass.countdown(db, tx.now)
+  if countdown.is_over() { return }
+
+  occasion: Occasion = match saved.stage(countdown) {
+    :open | :defaulted if is_standard_news(was, saved, countdown) => :changed_standard(category_id)
+    :chosen if is_lateness_news(was, saved, countdown) =>
+      :changed_choice(category_id, saved.selected_id())
+    :ordered if is_lateness_news(was, saved, countdown) => :changed_order(category_id)
+    else => return
   }
+
+  queue(db, edit tx, pass, occasion)
 }
 
-// Call this after placing or canceling an order, which is news however late things were before.
-pub fn announce_if_late(db: State, edit tx: Tx, pass: Pass, category_id: Str) {
-  announce_lateness(db, edit tx, pass, category_id, days_late_before: 0)
+// Whether the standard's day is near, and the household may not have been counting on that.
+fn is_standard_news(earlier: Category?, saved: Category, countdown: Countdown) -> Bool {
+  lead_days = saved.standard().lead_days
+  if not letters.is_near(calendar.last_day(lead_days, countdown.moving_day), countdown.today) {
+    return false
+  }
+
+  was = earlier else return true
+  was.is_spoken_for()
+    or was.standard_id != saved.standard_id
+    or was.standard().lead_days < lead_days
+}
+
+// Placing or canceling an order is news if it leaves things late, however late they were before.
+fn is_lateness_news(earlier: Category?, saved: Category, countdown: Countdown) -> Bool {
+  days_late = saved.days_late(countdown)
+  if earlier is some(was) and was.ordered_on == saved.ordered_on {
+    days_late != was.days_late(countdown)
+  } else {
+    days_late > 0
+  }
 }
 
 // They go out on Monday morning, or later in the week if the server was down then.
