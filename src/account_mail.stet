@@ -2,9 +2,7 @@
 // password.
 import calls
 import logging
-import smtp
 import server/email_codes
-import server/jobs
 import server/mail
 import server/members
 import server/password_reset

@@ -4,8 +4,8 @@ import time { Date }
 import server/backend { Now, Request, User }
 import ./access { Pass }
 import ./expected
+import ./household_mail
 import ./plans { Plan }
-import ./reminders
 import ./state { database, State }
 
 pub data Overview {
@@ -82,7 +82,7 @@ export query unreached(user: User, request: Request) -> List<Text> {
   accounts = database.members()
   database.read(request, db => access.passes(db, user).filter_map(pass => {
     household = pass.household(db)
-    is_reached = household.any(id => reminders.address_of(accounts, id) is not none)
+    is_reached = household.any(id => household_mail.address_of(accounts, id) is not none)
     if household.is_empty() or is_reached { none } else { some(Text(pass.apartment_id())) }
   }))
 }

@@ -6,9 +6,9 @@ import ./category { Category, CategoryName }
 import ./decisions { Standing }
 import ./expected
 import ./history
+import ./household_mail
 import ./old_screens
 import ./option { Option }
-import ./reminders
 import ./state { State }
 
 // Returns the category's id.
@@ -25,7 +25,7 @@ export mutation add_category(
   (id, standard_id) = (tx.new_id(), tx.new_id())
   category = Category(category_name, standard_id, standard)
   db.add_category(pass.key(id), category)
-  reminders.announce_change(db, edit tx, pass, id, none, category)
+  household_mail.announce_change(db, edit tx, pass, id, none, category)
   id
 }
 
@@ -87,7 +87,7 @@ export mutation edit_option(
   if edited.lead_days != saved.lead_days {
     days = "from {saved.lead_days} to {edited.lead_days}"
     history.record(edit db, edit tx, pass, "changed the days that {edited.name} takes {days}")
-    reminders.announce_change(db, edit tx, pass, category_id, was, category)
+    household_mail.announce_change(db, edit tx, pass, category_id, was, category)
   }
 
   edited
@@ -116,7 +116,7 @@ export mutation make_standard(
   if option_id != seen.value.standard_id {
     action = "made {saved.standard().name} the standard for {saved.name}"
     history.record(edit db, edit tx, pass, action)
-    reminders.announce_change(db, edit tx, pass, seen.value.category_id, was, saved)
+    household_mail.announce_change(db, edit tx, pass, seen.value.category_id, was, saved)
   }
 }
 

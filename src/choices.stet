@@ -7,8 +7,8 @@ import ./daily_limit
 import ./decisions { Standing }
 import ./expected
 import ./history
+import ./household_mail
 import ./old_screens
-import ./reminders
 import ./state { State }
 
 part taking_standards, proofs/taking_standards
@@ -71,6 +71,6 @@ export mutation withdraw(user: User, edit db: State, edit tx: Tx, seen: Seen<Sta
   daily_limit.add_to_tally(edit db, user, pass, tx.now, 1)
   history.record(edit db, edit tx, pass, "undid the choice for {saved.name}")
   if access.is_counselor(user) {
-    reminders.announce_change(db, edit tx, pass, seen.value.category_id, was, saved)
+    household_mail.announce_change(db, edit tx, pass, seen.value.category_id, was, saved)
   }
 }

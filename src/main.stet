@@ -13,9 +13,9 @@ import server/http
 import server/private_rows
 import server/saved_state
 import ./access
+import ./household_mail
 import ./people
 import ./privacy
-import ./reminders
 import ./routes
 import ./state { database }
 
@@ -23,7 +23,7 @@ import ./state { database }
 claim never uses private_rows.read_as except [access.pass, access.household_pass, state.State.rules]
 
 // This pass goes by a bare user id, so an export could get it by naming someone else.
-claim never uses access.household_pass except [reminders.deliver]
+claim never uses access.household_pass except [household_mail.deliver]
 
 fn main() {
   system.private_file_modes()  // so that this machine's other users can't read what it saves

@@ -8,8 +8,8 @@ import ./category { Category }
 import ./effects { Effect }
 import ./expected
 import ./history
+import ./household_mail
 import ./option { Option }
-import ./reminders
 import ./state { Apartment, State }
 
 // `days_late` is 0 unless the option is the one that's selected.
@@ -97,5 +97,5 @@ export mutation change(counselor: Staff, edit db: State, edit tx: Tx, seen: Seen
   db.put_apartment(apartment_id, Apartment { ..pass.apartment(db), moving_day: new_day })
   dates = "from {calendar.in_words(old_day)} to {calendar.in_words(new_day)}"
   history.record(edit db, edit tx, pass, "changed moving day {dates}")
-  reminders.announce_new_date(db, edit tx, pass)
+  household_mail.announce_new_date(db, edit tx, pass)
 }

@@ -8,8 +8,8 @@ import ./calendar { in_words }
 import ./decisions { Decision, Standing }
 import ./expected
 import ./history
+import ./household_mail
 import ./old_screens
-import ./reminders
 import ./state { State }
 
 pub data Line { apartment: Text, decision: Decision }
@@ -159,7 +159,7 @@ export mutation place(
   })
 
   history.record(edit db, edit tx, pass, "ordered {saved.selection_in_words()} on {in_words(day)}")
-  reminders.announce_change(db, edit tx, pass, seen.value.category_id, was, saved)
+  household_mail.announce_change(db, edit tx, pass, seen.value.category_id, was, saved)
 }
 
 export mutation cancel(counselor: Staff, edit db: State, edit tx: Tx, seen: Seen<Standing>) {
@@ -178,7 +178,7 @@ export mutation cancel(counselor: Staff, edit db: State, edit tx: Tx, seen: Seen
   })
 
   history.record(edit db, edit tx, pass, "canceled the order of {saved.selection_in_words()}")
-  reminders.announce_change(db, edit tx, pass, seen.value.category_id, was, saved)
+  household_mail.announce_change(db, edit tx, pass, seen.value.category_id, was, saved)
 }
 
 // Sets the day that the supplier has promised, or clears it if there's none.
@@ -215,7 +215,7 @@ export mutation promise(
   }
 
   history.record(edit db, edit tx, pass, action)
-  reminders.announce_change(db, edit tx, pass, seen.value.category_id, was, saved)
+  household_mail.announce_change(db, edit tx, pass, seen.value.category_id, was, saved)
 }
 
 export mutation install(
@@ -267,5 +267,5 @@ export mutation undo_installation(
   day = seen.value.installed_on else panic("the screen was up to date")
   action = "undid the mark that {saved.selection_in_words()} was installed on {in_words(day)}"
   history.record(edit db, edit tx, pass, action)
-  reminders.announce_change(db, edit tx, pass, seen.value.category_id, was, saved)
+  household_mail.announce_change(db, edit tx, pass, seen.value.category_id, was, saved)
 }

@@ -8,12 +8,12 @@ import ./board
 import ./catalog
 import ./choices
 import ./history
+import ./household_mail
 import ./households
 import ./moving_date
 import ./orders
 import ./people
 import ./plans
-import ./reminders
 import ./reset
 import ./state { database }
 import ./village
@@ -41,7 +41,7 @@ pub fn add(edit router: backend.Router) {
   reset.add_routes(edit router)
   village.add_routes(edit router)
   backend.add_sign_out(edit router, database)
-  reminders.add_jobs(edit router)
+  household_mail.add_jobs(edit router)
   router.background(() => account_mail.send_codes(database))
   router.background(() => account_mail.send_links(database))
 }

@@ -4,8 +4,8 @@ import server/private_rows { Private }
 import server/saved_state { Tx }
 import ./calendar { Countdown }
 import ./category { Category }
+import ./household_mail
 import ./option { Option }
-import ./reminders
 import ./roles { Role }
 import ./state { Event, State }
 
@@ -385,7 +385,7 @@ pub fn new_dates_are_recorded(before: State, after: State, tx: Tx) -> Bool {
 // ## Emails
 
 fn is_household_emailed(db: State, apartment_id: Str, tx: Tx) -> Bool {
-  db.households.all().under(apartment_id).keys().all(key => reminders.is_queued_for(tx, key.1))
+  db.households.all().under(apartment_id).keys().all(key => household_mail.is_queued_for(tx, key.1))
 }
 
 // Placing an order that's late, or canceling one, is news even if the days late stay the same.

@@ -3,8 +3,8 @@
 import server/saved_state
 import ./category { Choice, carpet, priced }
 import ./helpers { day }
+import ./household_mail { queue_email }
 import ./option { Option }
-import ./reminders { queue_email }
 import ./state { Apartment, Event, Tally }
 
 fn willow(moving_day: Str = "2027-04-30") -> Apartment {

@@ -17,7 +17,7 @@ with scenarios
 
 // For the tests of the rules.
 pub fn queue_email(edit tx: Tx, user_id: Str) {
-  Reminders {}.add(edit tx, user_id, Reminder {
+  Outbox {}.add(edit tx, user_id, QueuedEmail {
     apartment_id: "willow",
     user_id,
     occasion: :weekly,

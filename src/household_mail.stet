@@ -1,6 +1,5 @@
-// Emails each household once a week while a deadline is near, when their moving date changes, and
-// when a counselor's change leaves them little time before a standard applies, or alters how late
-// a choice or an order is.
+// The emails to a household: a reminder each Monday, and news of a counselor's changes. This says
+// when one is queued and who gets it, and letters.stet has the words.
 import error
 import json { Json }
 import smtp
@@ -16,29 +15,29 @@ import ./mail_settings
 import ./plans { Plan }
 import ./state { database, State }
 
-data Reminder { apartment_id: Text, user_id: Text, occasion: Occasion }
+data QueuedEmail { apartment_id: Text, user_id: Text, occasion: Occasion }
 
-Reminder is Json { is_saved = true }
+QueuedEmail is Json { is_saved = true }
 
-data Reminders {}
+data Outbox {}
 
-Reminders is jobs.Queue {
-  name = "reminders"
-  Value = Reminder
+Outbox is jobs.Queue {
+  name = "reminders"  // Emails that are already waiting were saved under this name.
+  Value = QueuedEmail
 }
 
 pub fn add_jobs(edit router: backend.Router) {
   // This looks each hour, since the village's time zone can change while the server runs.
   router.background(() => jobs.every(database, "weekly reminders", 1h, queue_weekly))
-  router.background(() => Reminders {}.run_calls(database, :one_peer, job => deliver(job.value)))
+  router.background(() => Outbox {}.run_calls(database, :one_peer, job => deliver(job.value)))
 }
 
-pub fn is_queued_for(tx: Tx, user_id: Str) -> Bool { Reminders {}.count_for(tx, user_id) > 0 }
+pub fn is_queued_for(tx: Tx, user_id: Str) -> Bool { Outbox {}.count_for(tx, user_id) > 0 }
 
 fn queue(db: State, edit tx: Tx, pass: Pass, occasion: Occasion) {
   apartment_id = pass.apartment_id()
   for user_id in pass.household(db) {
-    Reminders {}.add(edit tx, user_id, Reminder { apartment_id, user_id, occasion })
+    Outbox {}.add(edit tx, user_id, QueuedEmail { apartment_id, user_id, occasion })
   }
 }
 
@@ -103,7 +102,7 @@ fn queue_weekly(edit db: State, edit tx: Tx) {
 
   db.reminded_week = monday
   for (apartment_id, user_id) in db.households.all().keys() {
-    Reminders {}.add(edit tx, user_id, Reminder { apartment_id, user_id, occasion: :weekly })
+    Outbox {}.add(edit tx, user_id, QueuedEmail { apartment_id, user_id, occasion: :weekly })
   }
 }
 
@@ -116,12 +115,12 @@ pub fn address_of(accounts: Members, user_id: Str) -> Text? {
 }
 
 // Everything is looked up afresh, so that nobody gets old news, or any once they've been removed.
-fn deliver(reminder: Reminder) {
+fn deliver(email: QueuedEmail) {
   db = database.state()
-  pass = access.household_pass(db, reminder.user_id, reminder.apartment_id) else return
-  address = address_of(database.members(), reminder.user_id) else return
+  pass = access.household_pass(db, email.user_id, email.apartment_id) else return
+  address = address_of(database.members(), email.user_id) else return
   plan = Plan(db, pass, Clock.now()) catch _ { panic("a household goes when its apartment does") }
-  if letters.write(plan, reminder.occasion) is some(letter) { send(address, letter, plan.id) }
+  if letters.write(plan, email.occasion) is some(letter) { send(address, letter, plan.id) }
 }
 
 fn send(to: Str, letter: Letter, apartment_id: Str) {
