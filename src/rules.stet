@@ -1,4 +1,8 @@
-// The rules that every change to the saved data has to follow. State.rules names and enforces each.
+// The rules that every change to the saved data has to follow. State.rules enforces each, under the
+// same headings. They repeat the code's words and numbers on purpose, so that one slip can't change
+// both.
+//
+// `all_changes` gives each row that changed. It's none before it's added, and after it's removed.
 import time
 import server/private_rows { Private }
 import server/saved_state { Tx }
@@ -16,6 +20,17 @@ fn opened<T>(stored: Private<T>) -> read T {
 
 fn is_counselor(tx: Tx) -> Bool { tx.role >= Role.counselor.rank() }
 
+fn countdown_for(db: State, apartment_id: Str, tx: Tx) -> Countdown? {
+  row = try db.apartments.get(apartment_id)
+  Countdown { today: db.village.date_at(tx.now), moving_day: opened(row).moving_day }
+}
+
+fn differ_only_in_choice(was: Category, now: Category) -> Bool {
+  Category { ..was, choice: none } == Category { ..now, choice: none }
+}
+
+// ## Who may change what
+
 pub fn names_are_own(before: State, after: State, tx: Tx) -> Bool {
   is_counselor(tx) or after.names.all_changes(before.names, (id, _, _) => id == tx.user_id)
 }
@@ -30,6 +45,16 @@ pub fn admins_keep_village(before: State, after: State, tx: Tx) -> Bool {
   tx.role >= Role.admin.rank() or after.village == before.village
 }
 
+pub fn residents_only_choose(before: State, after: State, tx: Tx) -> Bool {
+  if is_counselor(tx) { return true }
+  after.categories.all_changes(before.categories, (key, old_row, new_row) => {
+    (some(was), some(now)) = (old_row, new_row) else return false
+    before.households.has((key.0, tx.user_id)) and differ_only_in_choice(opened(was), opened(now))
+  })
+}
+
+// ## Moving dates
+
 pub fn moving_days_are_ahead(before: State, after: State, tx: Tx) -> Bool {
   today = after.village.date_at(tx.now)
   after.apartments.all_new_values(
@@ -39,91 +64,15 @@ pub fn moving_days_are_ahead(before: State, after: State, tx: Tx) -> Bool {
   )
 }
 
-// ## Categories
-// `all_changes` gives each row that changed. It's none before it's added, and after it's removed.
-
-fn countdown_for(db: State, apartment_id: Str, tx: Tx) -> Countdown? {
-  row = try db.apartments.get(apartment_id)
-  Countdown { today: db.village.date_at(tx.now), moving_day: opened(row).moving_day }
-}
-
-pub fn residents_only_choose(before: State, after: State, tx: Tx) -> Bool {
-  if is_counselor(tx) { return true }
-  after.categories.all_changes(before.categories, (key, old_row, new_row) => {
-    (some(was), some(now)) = (old_row, new_row) else return false
-    before.households.has((key.0, tx.user_id)) and differ_only_in_choice(opened(was), opened(now))
+pub fn new_dates_leave_categories(before: State, after: State) -> Bool {
+  after.categories.all_changes(before.categories, (key, _, _) => {
+    (some(was), some(now)) =
+      (before.apartments.get(key.0), after.apartments.get(key.0)) else return true
+    opened(now).moving_day == opened(was).moving_day
   })
 }
 
-fn differ_only_in_choice(was: Category, now: Category) -> Bool {
-  Category { ..was, choice: none } == Category { ..now, choice: none }
-}
-
-pub fn categories_start_undecided(before: State, after: State) -> Bool {
-  after.categories.all_changes(before.categories, (_, old_row, new_row) => {
-    now = opened(new_row else return true)
-    old_row is not none or (now.choice is none and now.ordered_on is none)
-  })
-}
-
-// So an edit of the options, an order or a cancellation can't clear or switch a choice in passing.
-pub fn choices_change_alone(before: State, after: State) -> Bool {
-  after.categories.all_changes(before.categories, (_, old_row, new_row) => {
-    (was, now) = (opened(old_row else return true), opened(new_row else return true))
-    now.choice == was.choice or differ_only_in_choice(was, now)
-  })
-}
-
-pub fn choices_are_signed(before: State, after: State, tx: Tx) -> Bool {
-  after.categories.all_changes(before.categories, (_, old_row, new_row) => {
-    choice = opened(new_row else return true).choice else return true
-    if old_row is some(was) and opened(was).choice == choice { return true }
-    choice.user_id == tx.user_id and choice.made_on == after.village.date_at(tx.now)
-  })
-}
-
-pub fn repeats_leave_choices(before: State, after: State) -> Bool {
-  after.categories.all_changes(before.categories, (_, old_row, new_row) => {
-    (was, now) = (opened(old_row else return true), opened(new_row else return true))
-    now.choice?.option_id != was.choice?.option_id or now.choice == was.choice
-  })
-}
-
-fn tally_today(db: State, key: (Text, Text), tx: Tx) -> Int {
-  tally = db.tallies.get(key) else return 0
-  if db.village.date_at(tally.latest) == db.village.date_at(tx.now) { tally.count } else { 0 }
-}
-
-// This goes by the history, since that's what the limit protects.
-pub fn residents_keep_to_the_limit(before: State, after: State, tx: Tx) -> Bool {
-  is_counselor(tx) or after.history.all_changes(before.history, (key, _, _) => {
-    own: (Text, Text) = (key.0, tx.user_id)
-    tally_today(before, own, tx) < tally_today(after, own, tx) <= 100
-  })
-}
-
-// A change that makes several choices adds one for each of their entries in the history.
-pub fn tallies_only_count_up(before: State, after: State, tx: Tx) -> Bool {
-  after.tallies.all_changes(before.tallies, (key, _, new_row) => {
-    tally = new_row else return not after.apartments.has(key.0)
-    entries = after.history.count_under(key.0) - before.history.count_under(key.0)
-    key.1 == tx.user_id
-      and tally.latest == tx.now
-      and tally.count - max(1, entries) == tally_today(before, key, tx)
-  })
-}
-
-// Undoing a choice selects the standard, so that has to fit too, unless a counselor undoes it.
-pub fn choices_fit(before: State, after: State, tx: Tx) -> Bool {
-  after.categories.all_changes(before.categories, (key, old_row, new_row) => {
-    now = opened(new_row else return true)
-    if old_row is some(was) and opened(was).choice == now.choice { return true }
-    if now.choice is none and is_counselor(tx) { return true }
-
-    countdown = countdown_for(after, key.0, tx) else return false
-    countdown.has_time_for(now.selected().lead_days)
-  })
-}
+// ## Standards
 
 // The standard is what a resident gets without choosing, so a new one has to fit as a choice does.
 // One that's late already may be replaced by any that's no slower, since perhaps nothing fits.
@@ -157,6 +106,71 @@ pub fn standards_are_included(before: State, after: State) -> Bool {
   })
 }
 
+// ## Choices
+
+// Undoing a choice selects the standard, so that has to fit too, unless a counselor undoes it.
+pub fn choices_fit(before: State, after: State, tx: Tx) -> Bool {
+  after.categories.all_changes(before.categories, (key, old_row, new_row) => {
+    now = opened(new_row else return true)
+    if old_row is some(was) and opened(was).choice == now.choice { return true }
+    if now.choice is none and is_counselor(tx) { return true }
+
+    countdown = countdown_for(after, key.0, tx) else return false
+    countdown.has_time_for(now.selected().lead_days)
+  })
+}
+
+// So an edit of the options, an order or a cancellation can't clear or switch a choice in passing.
+pub fn choices_change_alone(before: State, after: State) -> Bool {
+  after.categories.all_changes(before.categories, (_, old_row, new_row) => {
+    (was, now) = (opened(old_row else return true), opened(new_row else return true))
+    now.choice == was.choice or differ_only_in_choice(was, now)
+  })
+}
+
+pub fn choices_are_signed(before: State, after: State, tx: Tx) -> Bool {
+  after.categories.all_changes(before.categories, (_, old_row, new_row) => {
+    choice = opened(new_row else return true).choice else return true
+    if old_row is some(was) and opened(was).choice == choice { return true }
+    choice.user_id == tx.user_id and choice.made_on == after.village.date_at(tx.now)
+  })
+}
+
+pub fn repeats_leave_choices(before: State, after: State) -> Bool {
+  after.categories.all_changes(before.categories, (_, old_row, new_row) => {
+    (was, now) = (opened(old_row else return true), opened(new_row else return true))
+    now.choice?.option_id != was.choice?.option_id or now.choice == was.choice
+  })
+}
+
+// ## The daily limit
+
+fn tally_today(db: State, key: (Text, Text), tx: Tx) -> Int {
+  tally = db.tallies.get(key) else return 0
+  if db.village.date_at(tally.latest) == db.village.date_at(tx.now) { tally.count } else { 0 }
+}
+
+// This goes by the history, since that's what the limit protects.
+pub fn residents_keep_to_the_limit(before: State, after: State, tx: Tx) -> Bool {
+  is_counselor(tx) or after.history.all_changes(before.history, (key, _, _) => {
+    own: (Text, Text) = (key.0, tx.user_id)
+    tally_today(before, own, tx) < tally_today(after, own, tx) <= 100
+  })
+}
+
+// A change that makes several choices adds one for each of their entries in the history.
+pub fn tallies_only_count_up(before: State, after: State, tx: Tx) -> Bool {
+  after.tallies.all_changes(before.tallies, (key, _, new_row) => {
+    tally = new_row else return not after.apartments.has(key.0)
+    entries = after.history.count_under(key.0) - before.history.count_under(key.0)
+    key.1 == tx.user_id
+      and tally.latest == tx.now
+      and tally.count - max(1, entries) == tally_today(before, key, tx)
+  })
+}
+
+// ## Orders
+
 pub fn orders_wait_for_residents(before: State, after: State, tx: Tx) -> Bool {
   after.categories.all_changes(before.categories, (key, old_row, new_row) => {
     now = opened(new_row else return true)
@@ -166,6 +180,17 @@ pub fn orders_wait_for_residents(before: State, after: State, tx: Tx) -> Bool {
 
     countdown = countdown_for(after, key.0, tx) else return false
     now.choice is not none or countdown.days_left() <= now.standard().lead_days
+  })
+}
+
+// An order may be canceled, and goes when its apartment does.
+pub fn orders_stand(before: State, after: State) -> Bool {
+  after.categories.all_changes(before.categories, (key, old_row, new_row) => {
+    was = opened(old_row else return true)
+    if was.ordered_on is none { return true }
+    now = opened(new_row else return not after.apartments.has(key.0))
+    now.selected_id() == was.selected_id()
+      and (now.ordered_on is none or now.ordered_on == was.ordered_on)
   })
 }
 
@@ -184,21 +209,6 @@ pub fn orders_are_dated_fairly(before: State, after: State, tx: Tx) -> Bool {
     }
 
     day == today or (was_settled and 0 < time.days_between(day, today) <= 7)
-  })
-}
-
-// Placing, canceling, promising and installing are each a change of their own.
-pub fn orders_change_alone(before: State, after: State) -> Bool {
-  after.categories.all_changes(before.categories, (_, old_row, new_row) => {
-    (was, now) = (opened(old_row else return true), opened(new_row else return true))
-    if now.ordered_on != was.ordered_on {
-      now == Category { ..was, ordered_on: now.ordered_on, promised_for: none, installed_on: none }
-    } else if now.promised_for != was.promised_for {
-      now == Category { ..was, promised_for: now.promised_for }
-    } else {
-      now.installed_on == was.installed_on
-        or now == Category { ..was, installed_on: now.installed_on }
-    }
   })
 }
 
@@ -234,6 +244,21 @@ pub fn installations_stand(before: State, after: State, tx: Tx) -> Bool {
   })
 }
 
+// Placing, canceling, promising and installing are each a change of their own.
+pub fn orders_change_alone(before: State, after: State) -> Bool {
+  after.categories.all_changes(before.categories, (_, old_row, new_row) => {
+    (was, now) = (opened(old_row else return true), opened(new_row else return true))
+    if now.ordered_on != was.ordered_on {
+      now == Category { ..was, ordered_on: now.ordered_on, promised_for: none, installed_on: none }
+    } else if now.promised_for != was.promised_for {
+      now == Category { ..was, promised_for: now.promised_for }
+    } else {
+      now.installed_on == was.installed_on
+        or now == Category { ..was, installed_on: now.installed_on }
+    }
+  })
+}
+
 pub fn awaited_orders_stay(before: State, after: State) -> Bool {
   after.categories.all_changes(before.categories, (_, old_row, new_row) => {
     if new_row is not none { return true }
@@ -242,14 +267,12 @@ pub fn awaited_orders_stay(before: State, after: State) -> Bool {
   })
 }
 
-// An order may be canceled, and goes when its apartment does.
-pub fn orders_stand(before: State, after: State) -> Bool {
-  after.categories.all_changes(before.categories, (key, old_row, new_row) => {
-    was = opened(old_row else return true)
-    if was.ordered_on is none { return true }
-    now = opened(new_row else return not after.apartments.has(key.0))
-    now.selected_id() == was.selected_id()
-      and (now.ordered_on is none or now.ordered_on == was.ordered_on)
+// ## Choices and orders alike
+
+pub fn categories_start_undecided(before: State, after: State) -> Bool {
+  after.categories.all_changes(before.categories, (_, old_row, new_row) => {
+    now = opened(new_row else return true)
+    old_row is not none or (now.choice is none and now.ordered_on is none)
   })
 }
 
@@ -264,15 +287,7 @@ pub fn terms_stand(before: State, after: State) -> Bool {
   })
 }
 
-pub fn new_dates_leave_categories(before: State, after: State) -> Bool {
-  after.categories.all_changes(before.categories, (key, _, _) => {
-    (some(was), some(now)) =
-      (before.apartments.get(key.0), after.apartments.get(key.0)) else return true
-    opened(now).moving_day == opened(was).moving_day
-  })
-}
-
-// ## History
+// ## The history
 
 // An apartment's history goes only when the apartment does.
 pub fn history_stands(before: State, after: State) -> Bool {
@@ -286,14 +301,6 @@ pub fn entries_are_signed(before: State, after: State, tx: Tx) -> Bool {
   after.history.all_changes(before.history, (_, _, new_row) => {
     event = opened(new_row else return true)
     event.user_id == tx.user_id and event.at == tx.now
-  })
-}
-
-pub fn entries_record_changes(before: State, after: State) -> Bool {
-  after.history.all_changes(before.history, (key, _, new_row) => {
-    new_row is none
-      or not after.categories.all_changes(before.categories, (changed, _, _) => changed.0 != key.0)
-      or not after.apartments.all_changes(before.apartments, (changed, _, _) => changed != key.0)
   })
 }
 
@@ -379,6 +386,14 @@ pub fn new_dates_are_recorded(before: State, after: State, tx: Tx) -> Bool {
     new_day = opened(new_row else return true).moving_day
     dates = "from {calendar.in_words(old_day)} to {calendar.in_words(new_day)}"
     new_day == old_day or is_recorded(before, after, tx, id, "changed moving day {dates}")
+  })
+}
+
+pub fn entries_record_changes(before: State, after: State) -> Bool {
+  after.history.all_changes(before.history, (key, _, new_row) => {
+    new_row is none
+      or not after.categories.all_changes(before.categories, (changed, _, _) => changed.0 != key.0)
+      or not after.apartments.all_changes(before.apartments, (changed, _, _) => changed != key.0)
   })
 }
 

@@ -84,8 +84,8 @@ fn remove_willow(edit db: State) {
   _ = db.tallies.remove_range(:under("willow"))
 }
 
-// Returns the rule that Ruth would break by making this edit, if she had this role. She also adds
-// `entry` to the history of the apartment `under`, and queues an email for the user `emailed`.
+// Returns the first rule that Ruth would break by making this edit, if she had this role. She also
+// adds `entry` to the history of the apartment `under`, and queues an email for the user `emailed`.
 fn broken_by(
   role: Role,
   make_edit: fn(edit State),
@@ -106,6 +106,8 @@ fn broken_by(
   saved_state.run_rules(before, after, edit tx)
   tx.broken_rule.map(rule => "{rule.text()}")
 }
+
+// ## Who may change what
 
 test "only a counselor sets someone else's name" {
   expect broken_by(:resident, db => db.names.put("ruth", "Ruth")) is none
@@ -132,18 +134,6 @@ test "only an admin changes the settings" {
     == "only an admin changes the settings"
 }
 
-test "a moving date is never set in the past" {
-  id = each("willow", "birch")
-  expect broken_by(
-    :counselor,
-    db => db.put_apartment(id, willow("2027-03-01")),
-    entry: "changed moving day from April 30, 2027 to March 1, 2027",
-    under: id,
-  ) is none
-  expect broken_by(:counselor, db => db.put_apartment(id, willow("2027-02-28")))
-    == "a moving date is never set in the past"
-}
-
 test "a resident only chooses, and only at home" {
   rule = "a resident only chooses, and only at home"
   expect broken_by(:resident, db => {
@@ -160,36 +150,30 @@ test "a resident only chooses, and only at home" {
   expect broken_by(:resident, db => db.categories.remove(open_key)) == rule
 }
 
-test "an option is chosen only while it fits" {
-  rule = "an option is chosen only while it fits"
+// ## Moving dates
+
+test "a moving date is never set in the past" {
+  id = each("willow", "birch")
   expect broken_by(
     :counselor,
-    db => db.put_category(neighbors_key, chosen("loop")),
-    entry: "chose Oatmeal loop for Carpet",
-    under: "aspen",
+    db => db.put_apartment(id, willow("2027-03-01")),
+    entry: "changed moving day from April 30, 2027 to March 1, 2027",
+    under: id,
   ) is none
-  expect broken_by(:counselor, db => db.put_category(neighbors_key, chosen("wool"))) == rule
+  expect broken_by(:counselor, db => db.put_apartment(id, willow("2027-02-28")))
+    == "a moving date is never set in the past"
 }
 
-test "a resident undoes a choice only while the standard fits" {
-  expect broken_by(
-    :resident,
-    db => {
-      db.put_category(chosen_key, carpet())
-      db.tallies.put(ruths_key, tally(1, on: "2027-03-31"))
-    },
-    on: "2027-03-31",
-    entry: "undid the choice for Carpet",
-  ) is none
-  expect broken_by(
-    :counselor,
-    db => db.put_category(chosen_key, carpet()),
-    on: "2027-04-01",
-    entry: "undid the choice for Carpet",
-  ) is none
-  expect broken_by(:resident, db => db.put_category(chosen_key, carpet()), on: "2027-04-01")
-    == "an option is chosen only while it fits"
+test "a new moving date alters no choice or order" {
+  broken = broken_by(:counselor, db => {
+    db.put_apartment("willow", willow("2027-03-15"))
+    db.put_category(ordered_key, chosen("wool"))
+  })
+
+  expect broken == "a new moving date alters no choice or order"
 }
+
+// ## Standards
 
 test "a new standard fits, or is no later than the old one" {
   (wool, vinyl) =
@@ -237,13 +221,37 @@ test "a new standard costs nothing, and a standard's price never rises" {
   expect broken_by(:counselor, db => db.put_category(priced_key, cheaper)) == rule
 }
 
-test "a new category has no choice or order" {
-  key: (Text, Text) = ("aspen", "new")
-  expect broken_by(:counselor, db => db.put_category(key, carpet())) is none
-  for copied in [chosen("vinyl"), ordered(carpet())] {
-    expect broken_by(:counselor, db => db.put_category(key, copied))
-      == "a new category has no choice or order"
-  }
+// ## Choices
+
+test "an option is chosen only while it fits" {
+  rule = "an option is chosen only while it fits"
+  expect broken_by(
+    :counselor,
+    db => db.put_category(neighbors_key, chosen("loop")),
+    entry: "chose Oatmeal loop for Carpet",
+    under: "aspen",
+  ) is none
+  expect broken_by(:counselor, db => db.put_category(neighbors_key, chosen("wool"))) == rule
+}
+
+test "a resident undoes a choice only while the standard fits" {
+  expect broken_by(
+    :resident,
+    db => {
+      db.put_category(chosen_key, carpet())
+      db.tallies.put(ruths_key, tally(1, on: "2027-03-31"))
+    },
+    on: "2027-03-31",
+    entry: "undid the choice for Carpet",
+  ) is none
+  expect broken_by(
+    :counselor,
+    db => db.put_category(chosen_key, carpet()),
+    on: "2027-04-01",
+    entry: "undid the choice for Carpet",
+  ) is none
+  expect broken_by(:resident, db => db.put_category(chosen_key, carpet()), on: "2027-04-01")
+    == "an option is chosen only while it fits"
 }
 
 test "no other edit clears or switches a choice" {
@@ -289,6 +297,8 @@ test "choosing what's already chosen changes nothing" {
     == "choosing what's already chosen changes nothing"
 }
 
+// ## The daily limit
+
 test "a resident makes at most 100 choices and undos a day" {
   broken = broken_by(:resident, db => {
     db.put_category(open_key, chosen("vinyl"))
@@ -326,6 +336,8 @@ test "a change that makes two choices adds exactly two to the tally" {
   expect if count == 12 { broken is none } else { broken == rule }
 }
 
+// ## Orders
+
 test "the standard isn't ordered before it applies" {
   rule = "the standard isn't ordered before it applies"
   expect broken_by(
@@ -345,13 +357,16 @@ test "an order is never replaced" {
     entry: "canceled the order of Sage wool for Carpet",
   ) is none
   expect broken_by(:counselor, db => db.categories.remove(ordered_key)) == rule
-  for replaced in [
-    ordered(chosen("vinyl")),
-    chosen("vinyl"),
-    ordered(chosen("wool"), on: "2027-02-01"),
-  ] {
+  for replaced in [ordered(chosen("vinyl")), ordered(chosen("wool"), on: "2027-02-01")] {
     expect broken_by(:counselor, db => db.put_category(ordered_key, replaced)) == rule
   }
+
+  // Switching as the order is canceled breaks two rules, and only the first is reported.
+  expect broken_by(:counselor, db => db.put_category(ordered_key, chosen("vinyl")))
+    == "no other edit clears or switches a choice"
+  var switched = sample_state()
+  switched.put_category(ordered_key, chosen("vinyl"))
+  expect not orders_stand(sample_state(), switched)
 }
 
 test "an order is backdated at most 7 days, and not to before its choice or its standard's day" {
@@ -434,6 +449,17 @@ test "an order that's on its way isn't removed" {
   expect broken_by(:counselor, remove_willow, before: all_installed()) is none
 }
 
+// ## Choices and orders alike
+
+test "a new category has no choice or order" {
+  key: (Text, Text) = ("aspen", "new")
+  expect broken_by(:counselor, db => db.put_category(key, carpet())) is none
+  for copied in [chosen("vinyl"), ordered(carpet())] {
+    expect broken_by(:counselor, db => db.put_category(key, copied))
+      == "a new category has no choice or order"
+  }
+}
+
 test "what's chosen or ordered changes only in its lead time" {
   rule = "what's chosen or ordered changes only in its lead time"
   expect broken_by(:counselor, db => db.categories.remove(chosen_key)) == rule
@@ -451,14 +477,7 @@ test "what's chosen or ordered changes only in its lead time" {
   expect broken_by(:counselor, db => db.put_category(ordered_key, ordered(edited))) == rule
 }
 
-test "a new moving date alters no choice or order" {
-  broken = broken_by(:counselor, db => {
-    db.put_apartment("willow", willow("2027-03-15"))
-    db.put_category(ordered_key, chosen("wool"))
-  })
-
-  expect broken == "a new moving date alters no choice or order"
-}
+// ## The history
 
 test "the history is never rewritten" {
   rule = "the history is never rewritten"
@@ -542,6 +561,8 @@ test "an entry is added only when something has changed" {
   expect broken_by(:admin, db => db.categories.remove(neighbors_key), entry: entry) == rule
 }
 
+// ## Emails
+
 fn with_wool_taking(lead_days: Int, take category: Category) -> Category {
   category.options["wool"] = Option { ..category.option("wool"), lead_days }
   category
@@ -586,6 +607,8 @@ test "a household is emailed when their moving date changes" {
     emailed: "sam",
   ) == "a household is emailed when their moving date changes"
 }
+
+// ## How the tables agree
 
 test "a row belongs to the apartment that it's filed under" {
   rule = "a row belongs to the apartment that it's filed under"

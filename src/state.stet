@@ -71,7 +71,8 @@ pub State is saved_state.Stored {
   staff_role = Role.counselor.rank()  // The lowest rank for an export that takes `Staff`.
 
   // This runs after every change, and nothing is saved if a rule is broken. Each `proved require`
-  // has the prover show that no mutation or job ever breaks that rule.
+  // has the prover show that no mutation or job ever breaks that rule. Those lines can't move to a
+  // helper, since the prover would then ask them of any two states at all.
   fn rules(before: State, after: State, edit tx: saved_state.Tx) {
     // A new table won't compile until it's listed here, as a reminder to give it a rule.
     State {
@@ -85,176 +86,192 @@ pub State is saved_state.Stored {
       tallies: _,
     } = after
 
-    kept_names = tx.keeps_rule(
+    // ## Who may change what
+
+    names_are_own = tx.keeps_rule(
       "only a counselor sets someone else's name",
       rules.names_are_own(before, after, tx),
     )
-    proved require kept_names
+    proved require names_are_own
 
-    kept_apartments = tx.keeps_rule(
+    counselors_keep_apartments = tx.keeps_rule(
       "only a counselor changes an apartment or its household",
       rules.counselors_keep_apartments(before, after, tx),
     )
-    proved require kept_apartments
+    proved require counselors_keep_apartments
 
-    kept_village = tx.keeps_rule(
+    admins_keep_village = tx.keeps_rule(
       "only an admin changes the settings",
       rules.admins_keep_village(before, after, tx),
     )
-    proved require kept_village
+    proved require admins_keep_village
 
-    kept_moving_days = tx.keeps_rule(
-      "a moving date is never set in the past",
-      rules.moving_days_are_ahead(before, after, tx),
-    )
-    proved require kept_moving_days
-
-    kept_households = tx.keeps_rule(
+    residents_only_choose = tx.keeps_rule(
       "a resident only chooses, and only at home",
       rules.residents_only_choose(before, after, tx),
     )
-    proved require kept_households
+    proved require residents_only_choose
 
-    kept_choices =
-      tx.keeps_rule("an option is chosen only while it fits", rules.choices_fit(before, after, tx))
-    proved require kept_choices
+    // ## Moving dates
 
-    kept_standards = tx.keeps_rule(
-      "a new standard fits, or is no later than the old one",
-      rules.new_standards_fit(before, after, tx),
+    moving_days_are_ahead = tx.keeps_rule(
+      "a moving date is never set in the past",
+      rules.moving_days_are_ahead(before, after, tx),
     )
-    proved require kept_standards
+    proved require moving_days_are_ahead
 
-    kept_bills = tx.keeps_rule(
-      "a household never owes more where nothing is chosen",
-      rules.not_choosing_costs_no_more(before, after),
-    )
-    proved require kept_bills
-
-    kept_standard_prices = tx.keeps_rule(
-      "a new standard costs nothing, and a standard's price never rises",
-      rules.standards_are_included(before, after),
-    )
-    proved require kept_standard_prices
-
-    kept_pace = tx.keeps_rule(
-      "the standard isn't ordered before it applies",
-      rules.orders_wait_for_residents(before, after, tx),
-    )
-    proved require kept_pace
-
-    kept_orders = tx.keeps_rule("an order is never replaced", rules.orders_stand(before, after))
-    proved require kept_orders
-
-    kept_fresh_starts = tx.keeps_rule(
-      "a new category has no choice or order",
-      rules.categories_start_undecided(before, after),
-    )
-    proved require kept_fresh_starts
-
-    kept_wishes = tx.keeps_rule(
-      "no other edit clears or switches a choice",
-      rules.choices_change_alone(before, after),
-    )
-    proved require kept_wishes
-
-    kept_signatures = tx.keeps_rule(
-      "a choice says who really made it, and when",
-      rules.choices_are_signed(before, after, tx),
-    )
-    proved require kept_signatures
-
-    kept_repeats = tx.keeps_rule(
-      "choosing what's already chosen changes nothing",
-      rules.repeats_leave_choices(before, after),
-    )
-    proved require kept_repeats
-
-    kept_limit = tx.keeps_rule(
-      "a resident makes at most 100 choices and undos a day",
-      rules.residents_keep_to_the_limit(before, after, tx),
-    )
-    proved require kept_limit
-
-    kept_tallies = tx.keeps_rule(
-      "only a resident's own change adds to their tally, and none lowers it",
-      rules.tallies_only_count_up(before, after, tx),
-    )
-    proved require kept_tallies
-
-    kept_order_dates = tx.keeps_rule(
-      "an order is backdated at most 7 days, and not to before its choice or its standard's day",
-      rules.orders_are_dated_fairly(before, after, tx),
-    )
-    proved require kept_order_dates
-
-    kept_promises = tx.keeps_rule(
-      "a new promise is from today to 730 days ahead",
-      rules.promises_are_ahead(before, after, tx),
-    )
-    proved require kept_promises
-
-    kept_marks = tx.keeps_rule(
-      "a counselor marks an order as installed, on a day from its own to today",
-      rules.counselors_mark_installations(before, after, tx),
-    )
-    proved require kept_marks
-
-    kept_installations = tx.keeps_rule(
-      "an installed order changes only when a counselor undoes the mark",
-      rules.installations_stand(before, after, tx),
-    )
-    proved require kept_installations
-
-    kept_intents =
-      tx.keeps_rule("no other edit changes an order", rules.orders_change_alone(before, after))
-    proved require kept_intents
-
-    kept_deliveries = tx.keeps_rule(
-      "an order that's on its way isn't removed",
-      rules.awaited_orders_stay(before, after),
-    )
-    proved require kept_deliveries
-
-    kept_terms = tx.keeps_rule(
-      "what's chosen or ordered changes only in its lead time",
-      rules.terms_stand(before, after),
-    )
-    proved require kept_terms
-
-    kept_categories = tx.keeps_rule(
+    new_dates_leave_categories = tx.keeps_rule(
       "a new moving date alters no choice or order",
       rules.new_dates_leave_categories(before, after),
     )
-    proved require kept_categories
+    proved require new_dates_leave_categories
 
-    kept_history =
+    // ## Standards
+
+    new_standards_fit = tx.keeps_rule(
+      "a new standard fits, or is no later than the old one",
+      rules.new_standards_fit(before, after, tx),
+    )
+    proved require new_standards_fit
+
+    not_choosing_costs_no_more = tx.keeps_rule(
+      "a household never owes more where nothing is chosen",
+      rules.not_choosing_costs_no_more(before, after),
+    )
+    proved require not_choosing_costs_no_more
+
+    standards_are_included = tx.keeps_rule(
+      "a new standard costs nothing, and a standard's price never rises",
+      rules.standards_are_included(before, after),
+    )
+    proved require standards_are_included
+
+    // ## Choices
+
+    choices_fit =
+      tx.keeps_rule("an option is chosen only while it fits", rules.choices_fit(before, after, tx))
+    proved require choices_fit
+
+    choices_change_alone = tx.keeps_rule(
+      "no other edit clears or switches a choice",
+      rules.choices_change_alone(before, after),
+    )
+    proved require choices_change_alone
+
+    choices_are_signed = tx.keeps_rule(
+      "a choice says who really made it, and when",
+      rules.choices_are_signed(before, after, tx),
+    )
+    proved require choices_are_signed
+
+    repeats_leave_choices = tx.keeps_rule(
+      "choosing what's already chosen changes nothing",
+      rules.repeats_leave_choices(before, after),
+    )
+    proved require repeats_leave_choices
+
+    // ## The daily limit
+
+    residents_keep_to_the_limit = tx.keeps_rule(
+      "a resident makes at most 100 choices and undos a day",
+      rules.residents_keep_to_the_limit(before, after, tx),
+    )
+    proved require residents_keep_to_the_limit
+
+    tallies_only_count_up = tx.keeps_rule(
+      "only a resident's own change adds to their tally, and none lowers it",
+      rules.tallies_only_count_up(before, after, tx),
+    )
+    proved require tallies_only_count_up
+
+    // ## Orders
+
+    orders_wait_for_residents = tx.keeps_rule(
+      "the standard isn't ordered before it applies",
+      rules.orders_wait_for_residents(before, after, tx),
+    )
+    proved require orders_wait_for_residents
+
+    orders_stand = tx.keeps_rule("an order is never replaced", rules.orders_stand(before, after))
+    proved require orders_stand
+
+    orders_are_dated_fairly = tx.keeps_rule(
+      "an order is backdated at most 7 days, and not to before its choice or its standard's day",
+      rules.orders_are_dated_fairly(before, after, tx),
+    )
+    proved require orders_are_dated_fairly
+
+    promises_are_ahead = tx.keeps_rule(
+      "a new promise is from today to 730 days ahead",
+      rules.promises_are_ahead(before, after, tx),
+    )
+    proved require promises_are_ahead
+
+    counselors_mark_installations = tx.keeps_rule(
+      "a counselor marks an order as installed, on a day from its own to today",
+      rules.counselors_mark_installations(before, after, tx),
+    )
+    proved require counselors_mark_installations
+
+    installations_stand = tx.keeps_rule(
+      "an installed order changes only when a counselor undoes the mark",
+      rules.installations_stand(before, after, tx),
+    )
+    proved require installations_stand
+
+    orders_change_alone =
+      tx.keeps_rule("no other edit changes an order", rules.orders_change_alone(before, after))
+    proved require orders_change_alone
+
+    awaited_orders_stay = tx.keeps_rule(
+      "an order that's on its way isn't removed",
+      rules.awaited_orders_stay(before, after),
+    )
+    proved require awaited_orders_stay
+
+    // ## Choices and orders alike
+
+    categories_start_undecided = tx.keeps_rule(
+      "a new category has no choice or order",
+      rules.categories_start_undecided(before, after),
+    )
+    proved require categories_start_undecided
+
+    terms_stand = tx.keeps_rule(
+      "what's chosen or ordered changes only in its lead time",
+      rules.terms_stand(before, after),
+    )
+    proved require terms_stand
+
+    // ## The history
+
+    history_stands =
       tx.keeps_rule("the history is never rewritten", rules.history_stands(before, after))
-    proved require kept_history
+    proved require history_stands
 
-    kept_authors = tx.keeps_rule(
+    entries_are_signed = tx.keeps_rule(
       "an entry in the history says who really acted, and when",
       rules.entries_are_signed(before, after, tx),
     )
-    proved require kept_authors
+    proved require entries_are_signed
 
-    kept_records = tx.keeps_rule(
+    decisions_are_recorded = tx.keeps_rule(
       "each choice, order and new standard is in the history",
       rules.decisions_are_recorded(before, after, tx),
     )
-    proved require kept_records
+    proved require decisions_are_recorded
 
-    kept_name_records = tx.keeps_rule(
+    new_names_are_recorded = tx.keeps_rule(
       "a new name for a category with a choice or an order is in the history",
       rules.new_names_are_recorded(before, after, tx),
     )
-    proved require kept_name_records
+    proved require new_names_are_recorded
 
-    kept_date_records = tx.keeps_rule(
+    new_dates_are_recorded = tx.keeps_rule(
       "each new moving date is in the history",
       rules.new_dates_are_recorded(before, after, tx),
     )
-    proved require kept_date_records
+    proved require new_dates_are_recorded
 
     // The prover can't show that some row changed, so the mutations that accept a repeat have
     // claims of their own.
@@ -263,7 +280,9 @@ pub State is saved_state.Stored {
       rules.entries_record_changes(before, after),
     )
 
-    // Nor can it see what's in the queue of emails.
+    // ## Emails
+
+    // The prover can't see what's in the queue of emails.
     tx.guard_rule(
       "a household is emailed when a change makes a choice or an order late",
       rules.lateness_is_announced(before, after, tx),
@@ -275,17 +294,17 @@ pub State is saved_state.Stored {
   }
 
   fn invariants(before: State, after: State, edit checks: saved_state.Checks) {
-    kept_owners = checks.keeps_rule(
+    rows_are_filed_rightly = checks.keeps_rule(
       "a row belongs to the apartment that it's filed under",
       rules.rows_are_filed_rightly(before, after),
     )
-    proved require kept_owners
+    proved require rows_are_filed_rightly
 
-    kept_removals = checks.keeps_rule(
+    removals_leave_nothing = checks.keeps_rule(
       "an apartment's rows go when it does",
       rules.removals_leave_nothing(before, after),
     )
-    proved require kept_removals
+    proved require removals_leave_nothing
   }
 }
 
