@@ -272,7 +272,9 @@ pub fn Category.fresh_copy(self) -> Category {
 
 // Adds an option, or edits one. A lead time can always change, since suppliers' do.
 pub fn Category.put_option(edit self, id: Str, take option: Option) {
-  if @is_spoken_for() and id == @selected_id() and option.terms() != @selected().terms() {
+  if @is_spoken_for()
+      and id == @selected_id()
+      and not option.is_same_but_for_lead_time(@selected()) {
     fail calls.invalid(
       "{@selected().name} has been chosen or ordered, so only its lead time can change."
     )

@@ -219,7 +219,7 @@ pub spec fn are_all_deadlines(shown: [Deadline], decisions: [Decision]) -> Bool 
 
 // A resident who is given a last day with no warning has all of that day, since until it's over the
 // counselor has nothing that they could order.
-pub spec fn keeps_promises(plan: Plan, db: State) -> Bool {
+pub spec fn last_days_hold(plan: Plan, db: State) -> Bool {
   every it in plan.deadlines {
     if not (it.may_close_early or it.kind is :standard_applies) {
       db.saved_category(plan.id, it.category_id) is some(category)
@@ -266,7 +266,7 @@ pub spec fn is_true_plan(plan: Plan, db: State, now: Moment) -> Bool {
 
 pub proof fn true_plans_give_fair_notice(plan: Plan, db: State, now: Moment) {
   require is_true_plan(plan, db, now)
-  claim keeps_promises(plan, db)
+  claim last_days_hold(plan, db)
   claim announces_standards(plan, db)
 
   dates = Countdown { today: plan.today, moving_day: plan.moving_day }

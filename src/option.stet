@@ -29,5 +29,6 @@ pub data Option {
 // A counselor writes all of an option, and the household sees all of it.
 pub Option is Json
 
-// What a resident agrees to when they choose it, which is everything but its lead time.
-pub fn Option.terms(self) -> Option { Option { ..self, lead_days: 0 } }
+pub fn Option.is_same_but_for_lead_time(self, other: Option) -> Bool {
+  Option { ..self, lead_days: other.lead_days } == other
+}

@@ -45,7 +45,7 @@ export query get(user: User, db: State, now: Now, apartment_id: Text) -> Plan {
     result.id == apartment_id and expected.is_true_plan(result, db, now)
   }
 
-  claim if succeeds { expected.keeps_promises(result, db) }
+  claim if succeeds { expected.last_days_hold(result, db) }
   claim if succeeds { expected.announces_standards(result, db) }
 
   plan = Plan(db, access.pass(db, user, apartment_id), now)

@@ -158,7 +158,8 @@ pub fn residents_keep_to_the_limit(before: State, after: State, tx: Tx) -> Bool 
   })
 }
 
-// A change that makes several choices adds one for each of their entries in the history.
+// A change that makes several choices adds one for each of their entries in the history. One that
+// has no entry still has to add 1, so that a tally is never written without going up.
 pub fn tallies_only_count_up(before: State, after: State, tx: Tx) -> Bool {
   after.tallies.all_changes(before.tallies, (key, _, new_row) => {
     tally = new_row else return not after.apartments.has(key.0)
@@ -277,7 +278,7 @@ pub fn categories_start_undecided(before: State, after: State) -> Bool {
 }
 
 // This names the one field that may change, so it also covers any that an option gains later.
-pub fn terms_stand(before: State, after: State) -> Bool {
+pub fn selected_options_stand(before: State, after: State) -> Bool {
   after.categories.all_changes(before.categories, (key, old_row, new_row) => {
     was = opened(old_row else return true)
     if was.choice is none and was.ordered_on is none { return true }

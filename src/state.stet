@@ -237,11 +237,11 @@ pub State is saved_state.Stored {
     )
     proved require categories_start_undecided
 
-    terms_stand = tx.keeps_rule(
+    selected_options_stand = tx.keeps_rule(
       "what's chosen or ordered changes only in its lead time",
-      rules.terms_stand(before, after),
+      rules.selected_options_stand(before, after),
     )
-    proved require terms_stand
+    proved require selected_options_stand
 
     // ## The history
 
