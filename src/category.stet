@@ -82,16 +82,6 @@ pub fn Category.is_past_due(self, today: Date) -> Bool {
 // How long after moving day it's ready, or 0 if it's in time or installed. An order that's past due
 // counts as ready today.
 pub fn Category.days_late(self, countdown: Countdown) -> Int {
-  claim if @promised_for is none and @installed_on is none {
-    (result == 0)
-      == (countdown.days_left() >= 0
-        and calendar.fits(
-          @selected().lead_days,
-          @ordered_on else countdown.today,
-          countdown.moving_day,
-        ))
-  }
-
   claim result == expected.days_late(self, countdown)
 
   if @installed_on is not none { return 0 }
