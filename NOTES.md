@@ -23,9 +23,9 @@ No question about the spec is open. README.md has the app's limits, and says wha
 
 ### Taking the standard for the rest
 - The Choices tab offers it to the household and counselors while there's a category with no choice or order whose standard still fits. Its confirmation lists those, names any whose standard is too late as left out, says that the counselor may then order right away, and stays as it was when it opened.
-- It chooses only standards that were listed and still fit. It never replaces or alters a choice, however old the screen is, and never adds to the extra cost. A standard that has a price is listed with it, which the extra cost already includes.
+- It chooses only standards that were listed and still fit, though a counselor can still order one that's too late. It never replaces or alters a choice, however old the screen is, and never adds to the extra cost. A standard that has a price is listed with it, which the extra cost already includes.
 - A listed category that has since been removed, or has changed in a way that would refuse a single choice, is left as it is, and the others are still chosen. The screen says how many were, and names those that were left, as they were listed, until that notice is dismissed.
-- Each standard that it takes is an ordinary choice by whoever pressed it, made that day, with its own entry in the history and no email. Each counts toward a resident's 100, and if they don't all fit in that limit, none is chosen.
+- Each standard that it takes is an ordinary choice by whoever pressed it, made that day, with its own entry in the history and no email. Each counts toward a resident's 100. If there isn't room for them all, none is chosen, and the resident is advised to call the counselor.
 - In the 2-second pause after the confirmation, whether it was accepted or declined, the buttons that choose, undo or open it again look unavailable. A press that begins in the pause is dropped even if it ends later.
 - Whatever they list, 2,000 requests that choose nothing add under 10 MB to the disk.
 
